@@ -1,0 +1,134 @@
+// The parts and what each is made of, as read from the planner's two sheets.
+import csv
+import graph
+import unicode
+import ./basics { Positive, Quantity, refusal }
+
+pub const parts_sheet = "parts.csv"
+pub const assemblies_sheet = "assemblies.csv"
+
+// A position in `Catalog.parts`.
+pub type PartId = Size
+
+pub data Component { part: PartId, quantity: Positive }
+
+pub data Part {
+  name: Text,
+  // The name without regard to case, by which the sheets and the saved plan refer to the part.
+  key: Text,
+  sheet_stock: Quantity,
+  batch: Positive,
+  lead_days: Quantity,
+  components: List<Component> = [],
+  is_finished_good: Bool = true,
+}
+
+pub fn Part.is_assembly(self) -> Bool { not @components.is_empty() }
+
+pub type Catalog {
+  pub readonly parts: List<Part>,
+  // Every part, each after all the assemblies that use it.
+  pub readonly top_down: List<PartId>,
+  ids: Map<Text, PartId>,
+}
+
+pub fn Catalog.find(self, name: Str) -> PartId? { @ids.get(unicode.name_key(name)) }
+
+pub fn Catalog.parse(parts_csv: Str, assemblies_csv: Str) -> Catalog {
+  var catalog = Catalog { parts: [], top_down: [], ids: Map() }
+  for row in read_rows(parts_sheet, parts_csv, ["part", "stock", "batch", "lead_days"]) {
+    catalog.add_part(row)
+  }
+
+  if catalog.parts.is_empty() { fail refusal("{parts_sheet} lists no parts") }
+  for row in read_rows(assemblies_sheet, assemblies_csv, ["assembly", "part", "quantity"]) {
+    catalog.add_component(row)
+  }
+
+  catalog.top_down = sort_top_down(catalog.parts)
+  catalog
+}
+
+fn Catalog.add_part(edit self, row: Row) {
+  name = row.cell("part")
+  if name.is_empty() { fail refusal("{row.place}: the part has no name") }
+  if @find(name) is not none { fail refusal("{row.place}: {name} is listed twice") }
+
+  part = Part {
+    name,
+    key: unicode.name_key(name),
+    sheet_stock: row.number("stock", 0),
+    batch: row.number("batch", 1),
+    lead_days: row.number("lead_days", 0),
+  }
+
+  @ids[part.key] = @parts.size
+  @parts.push(part)
+}
+
+fn Catalog.add_component(edit self, row: Row) {
+  assembly = @part_named_in(row, "assembly")
+  part = @part_named_in(row, "part")
+  if @parts[assembly].components.any(component => component.part == part) {
+    fail refusal("{row.place}: {@parts[part].name} is listed twice for {@parts[assembly].name}")
+  }
+
+  @parts[assembly].components.push(Component { part, quantity: row.number("quantity", 1) })
+  @parts[part].is_finished_good = false
+}
+
+fn Catalog.part_named_in(self, row: Row, column: Str) -> PartId {
+  name = row.cell(column)
+  @find(name) else fail refusal("{row.place}: \"{name}\" isn't in {parts_sheet}")
+}
+
+fn sort_top_down(parts: [Part]) -> List<PartId> {
+  contains = graph.Graph.of_lists(parts.map(part => part.components.map(each => Int(each.part))))
+  bottom_up = contains.reverse_toposort() catch cycle {
+    names = cycle.nodes.map(id => parts[id].name)
+    fail refusal("{assemblies_sheet}: {names[0]} contains itself: {names.join(" > ")} > {names[0]}")
+  }
+
+  bottom_up.reversed().map(id => PartId(id))
+}
+
+// `place` names the sheet and the row, for a message.
+type Row { place: Text, cells: Map<Text, Text> }
+
+fn Row.cell(self, column: Str) -> Str {
+  @cells.get(column) else panic("only the columns given to read_rows are asked for")
+}
+
+fn Row.number(self, column: Str, least: Quantity) -> Int {
+  claim if succeeds { result >= least }
+
+  text = @cell(column)
+  if text.to_int() is some(number) and number >= least { return number }
+  fail refusal("{@place}: {column} has to be a whole number from {least} up, not \"{text}\"")
+}
+
+// Returns these columns of every row that isn't blank. Other columns are the planner's own.
+fn read_rows(sheet: Str, text: Str, columns: [Str]) -> List<Row> {
+  var rows = List<Row>()
+  {
+    var reader = csv.named_reader(text, csv.guess_separator(text))
+    reader.rename_columns(name => unicode.name_key(name))
+    for column in columns {
+      if not reader.names.has(column) { fail refusal("{sheet} has no column named {column}") }
+    }
+
+    while reader.next() {
+      if reader.row.all(cell => cell.is_blank()) { continue }
+      var row = Row { place: "{sheet}, row {reader.row_number}", cells: Map() }
+      for column in columns {
+        row.cells[column] = unicode.trim(reader.get(column) else panic("the column is there"))
+      }
+
+      rows.push(row)
+    }
+  } catch csv.ParseError(problem) {
+    fail refusal("{sheet}: {problem}")
+  }
+
+  rows
+}

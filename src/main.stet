@@ -1,0 +1,51 @@
+// partsplan FOLDER
+//
+// Plans the orders for the workshop whose sheets are in FOLDER.
+import cli
+import io
+import screen_io { ScreenIo }
+import system
+import terminal
+import extra/term_ui as ui
+import ./app { App }
+import ./files
+import ./view
+
+// Turns weekly demand into dated orders for parts. FOLDER has parts.csv, with the columns part,
+// stock, batch and lead_days, and assemblies.csv, with the columns assembly, part and quantity.
+data Options { folder: cli.File }
+
+Options is cli.Cli { folder as "FOLDER" }
+
+// How long the program has to finish after a signal such as SIGTERM.
+const time_to_stop = 5s
+
+// Takes over the terminal, runs the view until it ends, and then puts the terminal back.
+fn run_on_screen(edit app: App) -> ui.Ending {
+  (ending, received) = terminal.full_screen(time_to_stop, screen => with ScreenIo = screen.io() {
+    ui.run(edit app, (edit draft, edit provider) => with ui.View = edit provider {
+      view.show(edit draft)
+    })
+  })
+
+  // If a signal stopped the program, it exits by that signal once main has returned.
+  if received is some(signal) { Signals.exit_with_signal(signal) }
+  ending
+}
+
+fn main() -> u8 {
+  options = cli.read<Options>("partsplan") catch e { return cli.report(e) }
+  catalog = files.load_catalog(options.folder.path()) catch e {
+    return io.report(1, "partsplan: {system.unquoted_line(e.message)}")
+  }
+
+  var app = App { catalog: Frozen.of(catalog) }
+  ending = run_on_screen(edit app) catch e {
+    return io.report(1, "partsplan: can't use the terminal: {e}")
+  }
+
+  match ending {
+    :quit => 0
+    :interrupted => 130  // as a shell reports Ctrl-C
+  }
+}
