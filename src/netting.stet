@@ -1,0 +1,71 @@
+// Decides how much of one part to order, and for which days.
+import ./basics { Positive, Quantity }
+
+// Something that raises or lowers the stock on a day: positive for an arrival, negative for a need.
+pub data Movement { day: Int, change: Int }
+
+// `shortage` is what would be missing on `day` without this order.
+pub data Proposal { day: Int, shortage: Positive, quantity: Positive }
+
+// The stock at the end of a day, counting every movement and every order up to it.
+pub spec fn stock_after(day: Int, stock: Int, movements: [Movement], orders: [Proposal]) -> Int {
+  stock + moved_by(day, movements) + ordered_by(day, orders)
+}
+
+spec fn moved_by(day: Int, movements: [Movement]) -> Int {
+  movements.sum(movement => if movement.day <= day { movement.change } else { 0 })
+}
+
+spec fn ordered_by(day: Int, orders: [Proposal]) -> Int {
+  orders.sum(order => if order.day <= day { Int(order.quantity) } else { 0 })
+}
+
+// The movements may be in any order, and many may share a day.
+pub fn propose(stock: Quantity, batch: Positive, movements: [Movement]) -> List<Proposal> {
+  // The part never runs out.
+  claim every day: Int { stock_after(day, stock, movements, result) >= 0 }
+
+  claim every order in result { order.quantity % batch == 0 }
+
+  // With one batch fewer, or a day later, any of these orders would let the part run out.
+  claim every order in result { stock_after(order.day, stock, movements, result) < batch }
+
+  // A day's needs are combined into one order.
+  claim every at in 1..result.size { result[at - 1].day < result[at].day }
+
+  var sorted = copy movements
+  sorted.sort_by_int(movement => movement.day)
+  var orders = List<Proposal>(), balance = Int(stock)
+  for at, movement in sorted {
+    // From the latest movement on, `balance` is the stock.
+    invariant every day: Int {
+      if at == 0 or day >= sorted[at - 1].day {
+        stock_after(day, stock, sorted[..at], orders) == balance
+      }
+    }
+
+    // The days before the next movement are settled.
+    invariant every day: Int {
+      if at == sorted.size or day < sorted[at].day {
+        stock_after(day, stock, sorted[..at], orders) >= 0
+      }
+    }
+
+    invariant every order in orders {
+      at > 0
+        and order.day <= sorted[at - 1].day
+        and (at == sorted.size or order.day < sorted[at].day)
+        and stock_after(order.day, stock, sorted[..at], orders) < batch
+    }
+
+    balance += movement.change
+    is_last_of_day = at + 1 == sorted.size or sorted[at + 1].day > movement.day
+    if is_last_of_day and balance < 0 {
+      quantity = (-balance).round_up(batch)
+      orders.push(Proposal { day: movement.day, shortage: -balance, quantity })
+      balance += quantity
+    }
+  }
+
+  orders
+}
