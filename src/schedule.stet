@@ -1,0 +1,117 @@
+// Works out every order from the catalog, the book and today's date. Nothing here is saved: the
+// whole schedule is worked out again after each change.
+import ./basics { Day, Positive, Quantity, Refusal, first_day, refusal }
+import ./book { Book }
+import ./catalog { Catalog, Part, PartId, parts_sheet }
+import ./netting { Movement, Proposal }
+
+// A position in `Schedule.orders`.
+pub type OrderId = Size
+
+// A part is needed either for the planner's own demand, or for an order of an assembly.
+pub type Source = demand | order(OrderId)
+
+pub data Need { day: Day, quantity: Positive, source: Source }
+
+pub type Status = proposed(shortage: Positive)
+
+// `start` is the day to place the order, or to begin building an assembly.
+pub data Order {
+  part: PartId,
+  quantity: Positive,
+  start: Day,
+  due: Day,
+  is_late: Bool,
+  status: Status,
+}
+
+pub data PartPlan { stock: Quantity, needs: List<Need> = [], orders: List<OrderId> = [] }
+
+pub data Schedule {
+  today: Day,
+  // These are in the catalog's order.
+  parts: List<PartPlan>,
+  orders: List<Order> = [],
+  // The order list, as it's shown and exported.
+  by_date: List<OrderId> = [],
+}
+
+pub fn Schedule.new(catalog: Catalog, book: Book, today: Day) -> Schedule {
+  parts = catalog.parts.map(part => PartPlan { stock: part.sheet_stock })
+  var schedule = Schedule { today, parts }
+  for entry in book.demand {
+    need = Need { day: entry.week.day_number(), quantity: entry.quantity, source: :demand }
+    schedule.parts[listed_part(catalog, entry.part)].needs.push(need)
+  }
+
+  // In this order, a part has all of its needs by the time that its own orders are worked out.
+  for id in catalog.top_down {
+    part = catalog.parts[id]
+    for order in orders_for(id, part, schedule.parts[id], today) { schedule.add_order(part, order) }
+  }
+
+  schedule.by_date = List
+    .filled_by(schedule.orders.size, id => OrderId(id))
+    .sorted_by(id => (schedule.orders[id].start, schedule.orders[id].part))
+  schedule
+}
+
+fn listed_part(catalog: Catalog, key: Str) -> PartId {
+  catalog.find(key) else fail refusal("the plan still uses {key}, so it has to be in {parts_sheet}")
+}
+
+fn orders_for(id: PartId, part: Part, plan: PartPlan, today: Day) -> List<Order> {
+  movements = plan.needs.map(need => Movement { day: need.day, change: -need.quantity })
+
+  // No total of this part's stock, needs or orders can exceed this, here or on the screen.
+  bound = movements.sum(each => i128(each.change.abs())) + i128(plan.stock) + i128(part.batch)
+  if bound > Int.max_value() { fail too_many(part) }
+
+  netting.propose(plan.stock, part.batch, movements).map(each => dated(id, part, each, today))
+}
+
+fn dated(id: PartId, part: Part, proposal: Proposal, today: Day) -> Order {
+  claim if succeeds {
+    result.quantity == proposal.quantity and result.due == proposal.day
+  }
+
+  claim if succeeds { result.start + part.lead_days == result.due }
+  claim if succeeds { result.is_late == (result.start < today) }
+
+  // An order with no flag will arrive in time if it's placed today.
+  claim if succeeds and not result.is_late { today + part.lead_days <= proposal.day }
+
+  // Being late is no reason to leave an order out.
+  claim fails == (Day.of(proposal.day) is none or proposal.day - part.lead_days < first_day)
+
+  due = Day.of(proposal.day) else fail outside_calendar(part)
+  if part.lead_days > due - first_day { fail outside_calendar(part) }
+  start = due - part.lead_days
+  Order {
+    part: id,
+    quantity: proposal.quantity,
+    start,
+    due,
+    is_late: start < today,
+    status: :proposed(proposal.shortage),
+  }
+}
+
+// Adds an order, and the needs for its components on the day that it starts.
+fn Schedule.add_order(edit self, part: Part, order: Order) {
+  id = @orders.size
+  @orders.push(order)
+  @parts[order.part].orders.push(id)
+  for component in part.components {
+    quantity = order.quantity.checked_mul(component.quantity) else fail too_many(part)
+    @parts[component.part].needs.push(Need { day: order.start, quantity, source: :order(id) })
+  }
+}
+
+fn too_many(part: Part) -> Refusal {
+  refusal("the quantities for {part.name} would be too large to count")
+}
+
+fn outside_calendar(part: Part) -> Refusal {
+  refusal("an order for {part.name} would fall outside the years 0 to 9999")
+}
