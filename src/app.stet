@@ -1,4 +1,68 @@
 // The state of the interface, and what the planner can do to it.
-import ./catalog { Catalog }
+import ./basics { Quantity, Refusal, refusal }
+import ./book { Book }
+import ./grid { Cursor, Row }
+import ./workshop { Workshop }
 
-pub data App { catalog: Frozen<Catalog>, row: Size = 0 }
+pub data Notice { text: Text = "", is_problem: Bool = false }
+
+pub data App {
+  workshop: Workshop,
+  cursor: Cursor,
+  // What has been typed into the cell under the cursor, and not yet entered.
+  typed: Text = "",
+  notice: Notice = Notice {},
+}
+
+pub fn App.new(take workshop: Workshop) -> App {
+  App { cursor: Cursor.new(workshop.today()), workshop }
+}
+
+pub fn App.row(self) -> Row { grid.rows(@workshop)[@cursor.row] }
+
+pub fn App.move(edit self, rows_down: Int, weeks_right: Int) {
+  @cursor.move(rows_down, weeks_right, grid.rows(@workshop).size)
+}
+
+// Does what the planner asked, or else says why not.
+pub fn App.attempt(edit self, action: fn(edit App) fails Refusal) {
+  @notice = Notice {}
+  action(edit self) catch e { @notice = Notice { text: e.message, is_problem: true } }
+}
+
+pub fn App.type_text(edit self, text: Str) {
+  _ = @demand_part()
+  @typed.add(text)
+}
+
+// Sets the demand under the cursor to what was typed, if anything was.
+pub fn App.enter_typed(edit self) {
+  if @typed.is_empty() { return }
+  @set_demand(parse_quantity(@typed))
+  @typed.clear()
+}
+
+pub fn App.set_demand(edit self, quantity: Quantity) {
+  part = copy @demand_part()
+  week = @cursor.week()
+  @change(book => book.set_demand(part, week, quantity))
+}
+
+fn App.demand_part(self) -> Str {
+  :demand(id) = @row() else fail refusal("orders are worked out for you, so type in a demand row")
+  @workshop.catalog.parts[id].key
+}
+
+fn App.change(edit self, edit_book: fn(edit Book) fails Refusal) {
+  var book = copy @workshop.book.value
+  edit_book(edit book)
+  @workshop = Workshop.new(@workshop.catalog, book, @workshop.today())
+
+  // The table may have lost a row.
+  @move(0, 0)
+}
+
+fn parse_quantity(text: Str) -> Quantity {
+  if text.trim().to_int() is some(number) and number >= 0 { return number }
+  fail refusal("\"{text}\" isn't a quantity, which is a whole number such as 12")
+}

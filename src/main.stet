@@ -6,16 +6,24 @@ import io
 import screen_io { ScreenIo }
 import system
 import terminal
+import time
+import zone
 import extra/term_ui as ui
 import ./app { App }
+import ./basics { Day, refusal }
+import ./book { Book }
 import ./files
 import ./view
+import ./workshop { Workshop }
 
 // Turns weekly demand into dated orders for parts. FOLDER has parts.csv, with the columns part,
 // stock, batch and lead_days, and assemblies.csv, with the columns assembly, part and quantity.
-data Options { folder: cli.File }
+data Options {
+  folder: cli.File,
+  today: time.Date?,  // plan as if today were this date, as in 2027-01-06
+}
 
-Options is cli.Cli { folder as "FOLDER" }
+Options is cli.Cli { folder as "FOLDER", today as "--today DATE" }
 
 // How long the program has to finish after a signal such as SIGTERM.
 const time_to_stop = 5s
@@ -23,9 +31,11 @@ const time_to_stop = 5s
 // Takes over the terminal, runs the view until it ends, and then puts the terminal back.
 fn run_on_screen(edit app: App) -> ui.Ending {
   (ending, received) = terminal.full_screen(time_to_stop, screen => with ScreenIo = screen.io() {
-    ui.run(edit app, (edit draft, edit provider) => with ui.View = edit provider {
-      view.show(edit draft)
-    })
+    ui.run(
+      edit app,
+      ui.Options { uses_mouse: false, uses_alt: false },
+      (edit draft, edit provider) => with ui.View = edit provider { view.show(edit draft) },
+    )
   })
 
   // If a signal stopped the program, it exits by that signal once main has returned.
@@ -33,13 +43,23 @@ fn run_on_screen(edit app: App) -> ui.Ending {
   ending
 }
 
+fn current_day(options: Options) -> Day {
+  if options.today is some(date) { return date.day_number() }
+  local = zone.local(system.time_zone()) catch e { fail refusal("can't tell today's date: {e}") }
+  local.to_local(Clock.now()).date.day_number()
+}
+
+fn open(options: Options) -> App {
+  catalog = files.load_catalog(options.folder.path())
+  App.new(Workshop.new(Frozen.of(catalog), Book.new(), current_day(options)))
+}
+
 fn main() -> u8 {
   options = cli.read<Options>("partsplan") catch e { return cli.report(e) }
-  catalog = files.load_catalog(options.folder.path()) catch e {
+  var app = open(options) catch e {
     return io.report(1, "partsplan: {system.unquoted_line(e.message)}")
   }
 
-  var app = App { catalog: Frozen.of(catalog) }
   ending = run_on_screen(edit app) catch e {
     return io.report(1, "partsplan: can't use the terminal: {e}")
   }

@@ -25,6 +25,7 @@ pub data Order {
   status: Status,
 }
 
+// `needs` begins with the planner's own demand, if there is any.
 pub data PartPlan { stock: Quantity, needs: List<Need> = [], orders: List<OrderId> = [] }
 
 pub data Schedule {
@@ -34,6 +35,8 @@ pub data Schedule {
   orders: List<Order> = [],
   // The order list, as it's shown and exported.
   by_date: List<OrderId> = [],
+  // The most that any one part has in stock and on order together.
+  largest_total: Int = 0,
 }
 
 pub fn Schedule.new(catalog: Catalog, book: Book, today: Day) -> Schedule {
@@ -48,12 +51,25 @@ pub fn Schedule.new(catalog: Catalog, book: Book, today: Day) -> Schedule {
   for id in catalog.top_down {
     part = catalog.parts[id]
     for order in orders_for(id, part, schedule.parts[id], today) { schedule.add_order(part, order) }
+    ordered = schedule.orders_of(id).sum(order => Int(order.quantity))
+    schedule.largest_total = max(schedule.largest_total, schedule.parts[id].stock + ordered)
   }
 
   schedule.by_date = List
     .filled_by(schedule.orders.size, id => OrderId(id))
     .sorted_by(id => (schedule.orders[id].start, schedule.orders[id].part))
   schedule
+}
+
+pub fn Schedule.orders_of(self, part: PartId) -> List<Order> {
+  @parts[part].orders.map(id => @orders[id])
+}
+
+// What's left of a part as `day` begins, if every order arrives on its due date.
+pub fn Schedule.stock_before(self, part: PartId, day: Int) -> Int {
+  arrived = @orders_of(part).sum(order => if order.due < day { Int(order.quantity) } else { 0 })
+  used = @parts[part].needs.sum(need => if need.day < day { Int(need.quantity) } else { 0 })
+  @parts[part].stock + arrived - used
 }
 
 fn listed_part(catalog: Catalog, key: Str) -> PartId {

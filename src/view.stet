@@ -1,15 +1,101 @@
 // What the screen shows, and what each key does.
 import extra/term_ui as ui
+import extra/tui { Key }
 import ./app { App }
+import ./basics { day_text }
+import ./grid_view
+import ./styles
+
+const page_rows = 10
+
+// Each of these keys moves the cursor this many rows down and weeks to the right.
+const moves: List<(Key, Int, Int)> = [
+  (:up, -1, 0),
+  (:down, 1, 0),
+  (:left, 0, -1),
+  (:right, 0, 1),
+  (:page_up, -page_rows, 0),
+  (:page_down, page_rows, 0),
+]
 
 // This runs again after every key or timer, so change the state only inside a handler, such as
 // `if ui.is_pressed(…)` or `if ui.every(…)`.
 pub fn show(edit app: App) {
-  parts = app.catalog.parts
-  app.row = ui.list("parts", parts.size, app.row, row => {
-    ui.label("{parts[row].name}: {parts[row].sheet_stock} in stock")
-  })
+  title_bar(app)
+  grid_view.show(edit app)
+  notice_line(app)
+  move_keys(edit app)
+  if app.typed.is_empty() {
+    plan_keys(edit app)
+    if ui.is_pressed(:char('q'), help: "quit") { ui.quit() }
+  } else {
+    typing_keys(edit app)
+  }
 
-  if ui.is_pressed(:char('q'), help: "quit") { ui.quit() }
   ui.key_help()
+}
+
+fn title_bar(app: App) {
+  late = app.workshop.schedule.orders.count(order => order.is_late)
+  ui.row(gap: 2, () => {
+    ui.label("Plan", style: styles.heading)
+    ui.spacer()
+    if late > 0 {
+      ui.label(late.with_noun("late order", "late orders"), style: styles.warning)
+    }
+
+    ui.label("Today is {day_text(app.workshop.today())}")
+  })
+}
+
+fn notice_line(app: App) {
+  if app.notice.is_problem {
+    return ui.text("Not done: {app.notice.text}.", style: styles.warning)
+  }
+
+  ui.text(if app.notice.text.is_empty() { " " } else { app.notice.text[..] }, style: styles.settled)
+}
+
+// As in a spreadsheet, moving away from a cell enters what was typed in it.
+fn move_keys(edit app: App) {
+  for (key, rows_down, weeks_right) in moves {
+    if ui.is_pressed(key) { enter_and_move(edit app, rows_down, weeks_right) }
+  }
+}
+
+fn enter_and_move(edit app: App, rows_down: Int, weeks_right: Int) {
+  app.attempt(current => {
+    current.enter_typed()
+    current.move(rows_down, weeks_right)
+  })
+}
+
+fn plan_keys(edit app: App) {
+  // A sign or a point starts a number too, so that -5 or .5 is refused and isn't taken for 5.
+  for char in "0123456789-.,".chars {
+    help = if char == '0' and app.row() is :demand(_) { "to 9 set demand" } else { "" }
+    if ui.is_pressed(:char(char), help: help) {
+      app.attempt(current => current.type_text("{char}"))
+    }
+  }
+
+  if ui.is_pressed(:home) { app.cursor.go_to_week_of(app.workshop.today()) }
+
+  if app.row() is :demand(_) {
+    if ui.is_pressed(:enter) { enter_and_move(edit app, 0, 1) }
+    if ui.is_pressed(:delete) or ui.is_pressed(:backspace) {
+      app.attempt(current => current.set_demand(0))
+    }
+  }
+}
+
+fn typing_keys(edit app: App) {
+  if ui.is_pressed(:enter, help: "set demand") { enter_and_move(edit app, 0, 1) }
+  if ui.is_pressed(:escape, help: "cancel") { app.attempt(current => current.typed.clear()) }
+  if ui.is_pressed(:backspace) { _ = app.typed.pop() }
+  ui.on_event(event => {
+    :key(:char(char), :plain) = event else return false
+    app.typed.push_char(char)
+    true
+  })
 }

@@ -1,0 +1,92 @@
+// A Session runs the view with no terminal.
+import ./book { Book }
+import ./samples { bikes, today }
+import ./workshop { Workshop }
+
+const up = "\x1b[A"
+const down = "\x1b[B"
+const right = "\x1b[C"
+const left = "\x1b[D"
+const home = "\x1b[H"
+const delete = "\x1b[3~"
+const escape = "\x1b"
+
+// Asks for ten city bikes in the week of 1 February, and leaves the cursor on them.
+const ten_bikes = right.repeat(4) + "10\r" + left
+
+type Desk { app: App, session: ui.Session }
+
+fn Desk.new(size: (Int, Int) = (80, 24)) -> Desk {
+  workshop = Workshop.new(Frozen.of(bikes()), Book.new(), today())
+  Desk { app: App.new(workshop), session: ui.Session.new(size) }
+}
+
+// Types the keys, and returns the screen's lines with single spaces between their words.
+fn Desk.press(edit self, keys: Str) -> List<Text> {
+  @session.send_keys(keys, uses_alt: false)
+  frame = @session.render((edit provider) => with ui.View = edit provider { show(edit @app) })
+  frame.text().lines().map(line => line.words().list().join(" "))
+}
+
+fn after(keys: Str) -> List<Text> {
+  var desk = Desk.new()
+  desk.press(keys)
+}
+
+fn shows(screen: [Text], text: Str) -> Bool { screen.any(line => line.contains(text)) }
+
+test "demand that's typed in a week becomes orders in earlier weeks" {
+  expect after(ten_bikes)[..10] == [
+    "Plan Today is 6 Jan 2027",
+    "Week of 2027-02-01 Earlier 4 Jan 11 Jan 18 Jan 25 Jan 1 Feb 8 Feb",
+    "Demand",
+    "City bike · · · · · 10 ·",
+    "Cargo bike · · · · · · ·",
+    "Orders to place (! late)",
+    "Spoke · · 1000 · · · ·",
+    "City bike · · · · · 10 ·",
+    "Cargo bike · · · · · · ·",
+    "Wheel · · · · 20 · ·",
+  ]
+}
+
+test "the part under the cursor has its weekly figures below the table" {
+  screen = after(ten_bikes + down.repeat(2))
+  expect shows(screen, "Spoke: 100 in stock, batches of 500, 14 days to deliver")
+  expect screen.has("Needed · · · · 720 · ·") and screen.has("Arriving · · · · 1000 · ·")
+  expect screen.has("Stock at week's end 100 100 100 100 380 380 380")
+}
+
+test "late orders are marked and counted, even if their week is out of view" {
+  screen = after(right + "10\r")
+  expect shows(screen, "2 late orders")
+  expect screen.has("Spoke 1000! · · · · · ·") and screen.has("Wheel · 20! · · · · ·")
+}
+
+test "the weeks scroll, and Home comes back to this one" {
+  expect after(ten_bikes + right.repeat(60)).has("Spoke 1000 · · · · · ·")
+  expect shows(after(left), "Earlier 28 Dec 4 Jan")
+  expect shows(after(right.repeat(60) + home), "Week of 2027-01-04 Earlier 4 Jan")
+}
+
+test "demand can be corrected, abandoned and cleared" {
+  expect after(ten_bikes + "35\x7f" + down)[3] == "City bike · · · · · 3 ·"
+  expect after(ten_bikes + "35" + escape)[3] == "City bike · · · · · 10 ·"
+  expect after(ten_bikes + each(delete, "0\r")).has("Spoke · · · · · · ·")
+}
+
+test "what isn't a quantity is refused, and changes nothing" {
+  var desk = Desk.new()
+  typed = each("-5", "1.5", ".5", "1,000", "12x", "99999999999999999999", "4611686018427387904")
+  expect shows(desk.press(ten_bikes + typed + "\r"), "Not done: ")
+  expect desk.press(escape) == after(ten_bikes)
+}
+
+test "orders can't be typed over" {
+  expect shows(after(down.repeat(2) + "5"), "type in a demand row")
+  expect after(down.repeat(2) + "5\r" + up.repeat(2)) == after("")
+}
+
+test "the columns widen so that no figure is cut short" {
+  expect after("1000000000\r").has("Spoke 72000000000! · · ·")
+}
