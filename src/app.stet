@@ -1,12 +1,14 @@
 // The state of the interface, and what the planner can do to it.
-import ./basics { Quantity, Refusal, refusal }
+import ./basics { Day, Quantity, Refusal, refusal }
 import ./book { Book }
+import ./files
 import ./grid { Cursor, Row }
 import ./workshop { Workshop }
 
 pub data Notice { text: Text = "", is_problem: Bool = false }
 
 pub data App {
+  folder: Path,
   workshop: Workshop,
   cursor: Cursor,
   // What has been typed into the cell under the cursor, and not yet entered.
@@ -14,8 +16,9 @@ pub data App {
   notice: Notice = Notice {},
 }
 
-pub fn App.new(take workshop: Workshop) -> App {
-  App { cursor: Cursor.new(workshop.today()), workshop }
+pub fn App.open(folder: Path, today: Day) -> App {
+  workshop = Workshop.new(Frozen.of(files.load_catalog(folder)), files.load_book(folder), today)
+  App { folder, workshop, cursor: Cursor.new(today) }
 }
 
 pub fn App.row(self) -> Row { grid.rows(@workshop)[@cursor.row] }
@@ -56,7 +59,17 @@ fn App.demand_part(self) -> Str {
 fn App.change(edit self, edit_book: fn(edit Book) fails Refusal) {
   var book = copy @workshop.book.value
   edit_book(edit book)
-  @workshop = Workshop.new(@workshop.catalog, book, @workshop.today())
+  @adopt(Workshop.new(@workshop.catalog, book, @workshop.today()))
+}
+
+// Every change to the book goes through here.
+fn App.adopt(edit self, take changed: Workshop) {
+  // The screen shows a change only once it's on the disk.
+  claim if succeeds { files.save_book(book: changed.book.value) returned _ }
+  claim if fails { identical(@workshop, old @workshop) }
+
+  files.save_book(@folder, changed.book.value)
+  @workshop = changed
 
   // The table may have lost a row.
   @move(0, 0)

@@ -1,4 +1,5 @@
 // What the planner has entered. Parts are named by their keys, so the sheets can be rearranged.
+import json { Json }
 import time
 import ./basics { Positive, Quantity }
 
@@ -8,6 +9,8 @@ pub type Week = time.Date where it.weekday() == 1
 pub data Demand { part: Text, week: Week, quantity: Positive }
 
 pub type Book { pub readonly demand: List<Demand> = [] }
+
+pub Book is Json { is_saved = true }
 
 pub fn Book.new() -> Book { Book {} }
 

@@ -1,7 +1,19 @@
 // The files in the workshop's folder.
 import io
+import json
 import ./basics { refusal }
+import ./book { Book }
 import ./catalog { Catalog, assemblies_sheet, parts_sheet }
+
+const book_file = "plan.json"
+
+// Keeps a second copy of the program from overwriting this one's changes, until it's dropped.
+pub fn lock(folder: Path) -> io.Lock {
+  io.lock("{folder}/", 0s) catch e {
+    if e.reason is :busy { fail refusal("this plan is already open in another window") }
+    fail refusal("can't open {e.unquoted()}")
+  }
+}
 
 pub fn load_catalog(folder: Path) -> Catalog {
   Catalog.parse(read_sheet(folder, parts_sheet), read_sheet(folder, assemblies_sheet))
@@ -9,4 +21,21 @@ pub fn load_catalog(folder: Path) -> Catalog {
 
 fn read_sheet(folder: Path, name: Str) -> Text {
   io.read_text("{folder}/{name}") catch e { fail refusal("can't read {e.unquoted()}") }
+}
+
+pub fn load_book(folder: Path) -> Book {
+  saved = io.read("{folder}/{book_file}") catch e {
+    if e.reason is :missing { return Book.new() }
+    fail refusal("can't read {e.unquoted()}")
+  }
+
+  json.decode_saved<Book>(saved) catch e { fail refusal("{book_file} is damaged: {e}") }
+}
+
+pub fn save_book(folder: Path, book: Book) {
+  claim if succeeds { io.save returned _ }
+
+  io.save("{folder}/{book_file}", json.encode(book)) catch e {
+    fail refusal("can't save {e.unquoted()}")
+  }
 }

@@ -11,10 +11,8 @@ import zone
 import extra/term_ui as ui
 import ./app { App }
 import ./basics { Day, refusal }
-import ./book { Book }
 import ./files
 import ./view
-import ./workshop { Workshop }
 
 // Turns weekly demand into dated orders for parts. FOLDER has parts.csv, with the columns part,
 // stock, batch and lead_days, and assemblies.csv, with the columns assembly, part and quantity.
@@ -49,19 +47,17 @@ fn current_day(options: Options) -> Day {
   local.to_local(Clock.now()).date.day_number()
 }
 
-fn open(options: Options) -> App {
-  catalog = files.load_catalog(options.folder.path())
-  App.new(Workshop.new(Frozen.of(catalog), Book.new(), current_day(options)))
+fn run(options: Options) -> ui.Ending {
+  folder = options.folder.path()
+  _lock = files.lock(folder)
+  var app = App.open(folder, current_day(options))
+  run_on_screen(edit app) catch e { fail refusal("can't use the terminal: {e}") }
 }
 
 fn main() -> u8 {
   options = cli.read<Options>("partsplan") catch e { return cli.report(e) }
-  var app = open(options) catch e {
+  ending = run(options) catch e {
     return io.report(1, "partsplan: {system.unquoted_line(e.message)}")
-  }
-
-  ending = run_on_screen(edit app) catch e {
-    return io.report(1, "partsplan: can't use the terminal: {e}")
   }
 
   match ending {

@@ -1,6 +1,8 @@
 // These tests run the real main on a simulated machine.
 import extra/tui
-import server/scenarios { HostProcess, becomes_true, run_command, start_command, write_file }
+import server/scenarios {
+  HostProcess, becomes_true, main_host, read_file, run_command, start_command, write_file,
+}
 
 fn write_sheets() {
   write_file("shop/parts.csv", "part,stock,batch,lead_days\nBike,0,1,0\nSpoke,100,500,14\n")
@@ -44,5 +46,45 @@ test "it says why it can't start" with scenarios {
     refused = run_command("shop", has_terminal: true)
     expect refused.exit_code == 1
     expect (refused.stdout + refused.stderr).contains(`row 2: "Bell" isn't in parts.csv`)
+  })
+}
+
+test "what the screen has accepted outlasts a kill or a power cut" with scenarios {
+  scenarios.run(main, autostart: false, () => {
+    write_sheets()
+    program = start()
+    press(program, "10\r", "1000!")
+    if each(true, false) { program.signal(:kill) } else { main_host().power_loss() }
+    _ = program.wait_for_exit(5s)
+    press(start(), "", "1000!")
+  })
+}
+
+test "of two copies started together, only one opens the plan" with scenarios {
+  scenarios.run(main, autostart: false, () => {
+    write_sheets()
+    copies = [start_command("shop", has_terminal: true), start_command("shop", has_terminal: true)]
+    expect becomes_true(5s, () => copies.any(each => each.exit_code() == 1))
+    expect copies.count(each => screen(each).contains("already open in another window")) == 1
+    press(
+      copies.first_where(each => each.exit_code() is none) else panic("both ended"),
+      "10\r",
+      "1000!",
+    )
+  })
+}
+
+test "a damaged plan is left alone" with scenarios {
+  scenarios.run(main, autostart: false, () => {
+    write_sheets()
+    damaged = each(
+      "",
+      `{"demand":[{"part":"bike","week":"2027-03-02","quantity":1}]}`,
+      `{"demand":[{"part":"bike","week":"2027-03-01","quantity":-1}]}`,
+    )
+    write_file("shop/plan.json", damaged)
+    refused = run_command("shop")
+    expect refused.exit_code == 1 and refused.stderr.contains("plan.json is damaged")
+    expect read_file("shop/plan.json") == damaged
   })
 }

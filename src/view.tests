@@ -1,7 +1,8 @@
 // A Session runs the view with no terminal.
-import ./book { Book }
-import ./samples { bikes, today }
-import ./workshop { Workshop }
+import system { FakeDisk }
+import ./samples { assemblies_csv, parts_csv, today }
+
+with Fs, Disk, FileInfo, FileControl = FakeDisk.new()
 
 const up = "\x1b[A"
 const down = "\x1b[B"
@@ -16,9 +17,12 @@ const ten_bikes = right.repeat(4) + "10\r" + left
 
 type Desk { app: App, session: ui.Session }
 
+// Starts on a plan with nothing in it.
 fn Desk.new(size: (Int, Int) = (80, 24)) -> Desk {
-  workshop = Workshop.new(Frozen.of(bikes()), Book.new(), today())
-  Desk { app: App.new(workshop), session: ui.Session.new(size) }
+  Fs.files["shop/parts.csv"] = copy parts_csv.bytes
+  Fs.files["shop/assemblies.csv"] = copy assemblies_csv.bytes
+  _ = Fs.files.swap_remove("shop/plan.json")
+  Desk { app: App.open("shop", today()), session: ui.Session.new(size) }
 }
 
 // Types the keys, and returns the screen's lines with single spaces between their words.
@@ -89,4 +93,13 @@ test "orders can't be typed over" {
 
 test "the columns widen so that no figure is cut short" {
   expect after("1000000000\r").has("Spoke 72000000000! · · ·")
+}
+
+test "a change that can't be saved is refused, and can be tried again" {
+  var desk = Desk.new()
+  Fs.free_bytes = 0
+  screen = desk.press(right.repeat(4) + "10\r")
+  expect shows(screen, "Not done: can't save") and screen.has("Spoke · · · · · · ·")
+  Fs.free_bytes = 1_000_000
+  expect desk.press("\r" + left) == after(ten_bikes)
 }

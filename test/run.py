@@ -9,4 +9,9 @@ Path("assemblies.csv").write_text("assembly,part,quantity\nBike,Spoke,72\n")
 
 program = Program(".")
 program.press("", "Spoke")
+program.press("10\r", "1000!")
+program.quit()
+
+program = Program(".")
+program.press("", "1000!")
 program.quit()
