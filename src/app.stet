@@ -1,18 +1,24 @@
 // The state of the interface, and what the planner can do to it.
 import ./basics { Day, Quantity, Refusal, refusal }
 import ./book { Book }
+import ./export
 import ./files
 import ./grid { Cursor, Row }
 import ./workshop { Workshop }
 
 pub data Notice { text: Text = "", is_problem: Bool = false }
 
+pub type Screen = plan | orders
+
 pub data App {
   folder: Path,
   workshop: Workshop,
+  screen: Screen = :plan,
   cursor: Cursor,
   // What has been typed into the cell under the cursor, and not yet entered.
   typed: Text = "",
+  // A position in the order list.
+  order_row: Size = 0,
   notice: Notice = Notice {},
 }
 
@@ -54,6 +60,17 @@ pub fn App.set_demand(edit self, quantity: Quantity) {
 fn App.demand_part(self) -> Str {
   :demand(id) = @row() else fail refusal("orders are worked out for you, so type in a demand row")
   @workshop.catalog.parts[id].key
+}
+
+pub fn App.switch_screen(edit self) {
+  @enter_typed()
+  @screen = if @screen is :plan { :orders } else { :plan }
+}
+
+pub fn App.export(edit self) {
+  files.save_export(@folder, export.order_list(@workshop))
+  count = @workshop.schedule.by_date.size.with_noun("order", "orders")
+  @notice.text = "Exported {count} to {files.export_file}."
 }
 
 fn App.change(edit self, edit_book: fn(edit Book) fails Refusal) {

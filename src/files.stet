@@ -6,6 +6,7 @@ import ./book { Book }
 import ./catalog { Catalog, assemblies_sheet, parts_sheet }
 
 const book_file = "plan.json"
+pub const export_file = "orders.csv"
 
 // Keeps a second copy of the program from overwriting this one's changes, until it's dropped.
 pub fn lock(folder: Path) -> io.Lock {
@@ -36,6 +37,12 @@ pub fn save_book(folder: Path, book: Book) {
   claim if succeeds { io.save returned _ }
 
   io.save("{folder}/{book_file}", json.encode(book)) catch e {
+    fail refusal("can't save {e.unquoted()}")
+  }
+}
+
+pub fn save_export(folder: Path, order_list: Str) {
+  io.save("{folder}/{export_file}", order_list) catch e {
     fail refusal("can't save {e.unquoted()}")
   }
 }

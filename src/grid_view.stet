@@ -7,6 +7,7 @@ import ./basics { Day, date_of, first_day }
 import ./catalog { PartId }
 import ./grid { Row, Span }
 import ./styles
+import ./wording
 import ./workshop { Workshop }
 
 const name_width = 22
@@ -133,7 +134,7 @@ fn draw_detail(edit frame: Frame, y: Int, columns: Columns, workshop: Workshop, 
   plan = workshop.schedule.parts[id]
   orders = workshop.schedule.orders_of(id)
   verb = if part.is_assembly() { "build" } else { "deliver" }
-  lead = "{part.lead_days.with_noun("day", "days")} to {verb}"
+  lead = "{wording.days(part.lead_days)} to {verb}"
   title = " {part.name}: {plan.stock} in stock, batches of {part.batch}, {lead} "
   frame.put(0, y, "─".repeat(frame.columns), styles.muted)
   frame.put(1, y, title, styles.strong)

@@ -7,3 +7,4 @@ pub const muted = Style { dim: true }
 pub const heading = Style { color: :cyan, bold: true }
 pub const warning = Style { color: :red, bold: true }
 pub const settled = Style { color: :green }
+pub const current = Style { color: :cyan, bold: true, reverse: true }

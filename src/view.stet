@@ -1,9 +1,10 @@
 // What the screen shows, and what each key does.
 import extra/term_ui as ui
 import extra/tui { Key }
-import ./app { App }
+import ./app { App, Screen }
 import ./basics { day_text }
 import ./grid_view
+import ./orders_view
 import ./styles
 
 const page_rows = 10
@@ -22,23 +23,34 @@ const moves: List<(Key, Int, Int)> = [
 // `if ui.is_pressed(…)` or `if ui.every(…)`.
 pub fn show(edit app: App) {
   title_bar(app)
-  grid_view.show(edit app)
-  notice_line(app)
-  move_keys(edit app)
-  if app.typed.is_empty() {
-    plan_keys(edit app)
-    if ui.is_pressed(:char('q'), help: "quit") { ui.quit() }
-  } else {
-    typing_keys(edit app)
+  match app.screen {
+    :plan => {
+      grid_view.show(edit app)
+      move_keys(edit app)
+      if app.typed.is_empty() { plan_keys(edit app) } else { typing_keys(edit app) }
+    }
+    :orders => orders_view.show(edit app)
   }
 
+  other_screen = if app.screen is :plan { "orders" } else { "plan" }
+  if ui.is_pressed(:tab, help: other_screen) { app.attempt(current => current.switch_screen()) }
+  if app.typed.is_empty() { common_keys(edit app) }
+  notice_line(app)
   ui.key_help()
+}
+
+fn common_keys(edit app: App) {
+  if ui.is_pressed(:char('e'), help: "export") { app.attempt(current => current.export()) }
+  if ui.is_pressed(:char('q'), help: "quit") { ui.quit() }
 }
 
 fn title_bar(app: App) {
   late = app.workshop.schedule.orders.count(order => order.is_late)
   ui.row(gap: 2, () => {
-    ui.label("Plan", style: styles.heading)
+    for (screen, title) in [(Screen.plan, "Plan"), (Screen.orders, "Orders")] {
+      ui.label(" {title} ", style: if screen == app.screen { styles.current } else { styles.muted })
+    }
+
     ui.spacer()
     if late > 0 {
       ui.label(late.with_noun("late order", "late orders"), style: styles.warning)

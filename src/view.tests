@@ -41,7 +41,7 @@ fn shows(screen: [Text], text: Str) -> Bool { screen.any(line => line.contains(t
 
 test "demand that's typed in a week becomes orders in earlier weeks" {
   expect after(ten_bikes)[..10] == [
-    "Plan Today is 6 Jan 2027",
+    "Plan Orders Today is 6 Jan 2027",
     "Week of 2027-02-01 Earlier 4 Jan 11 Jan 18 Jan 25 Jan 1 Feb 8 Feb",
     "Demand",
     "City bike · · · · · 10 ·",
@@ -102,4 +102,39 @@ test "a change that can't be saved is refused, and can be tried again" {
   expect shows(screen, "Not done: can't save") and screen.has("Spoke · · · · · · ·")
   Fs.free_bytes = 1_000_000
   expect desk.press("\r" + left) == after(ten_bikes)
+}
+
+// Asks for ten city bikes next week, which is too soon for their wheels and spokes.
+const rush_job = right + "10\r" + left
+
+test "the order list is by date, and flags what's late" {
+  screen = after(rush_job + "\t")
+  expect screen[1..5] == [
+    "Order on Quantity Part Due Status",
+    "21 Dec 2026 buy 1000 Spoke 4 Jan 2027 proposed LATE",
+    "4 Jan 2027 build 20 Wheel 11 Jan 2027 proposed LATE",
+    "11 Jan 2027 build 10 City bike 11 Jan 2027 proposed",
+  ]
+  expect screen.has("Late: it had to be placed 16 days ago.")
+  expect after(rush_job + "\t" + down.repeat(2)).has("Place it in 5 days.")
+}
+
+test "Tab enters what was typed, and goes both ways" {
+  expect shows(after("\t"), "There's nothing to order.")
+  expect after(right + "10\t\t") == after(rush_job)
+}
+
+test "e exports the order list" {
+  expect after(rush_job + "e").has("Exported 3 orders to orders.csv.")
+  expect Fs.files["shop/orders.csv"]
+    == "\u{feff}order_on,action,quantity,part,due,status,late\r\n"
+      + "2026-12-21,buy,1000,Spoke,2027-01-04,proposed,yes\r\n"
+      + "2027-01-04,build,20,Wheel,2027-01-11,proposed,yes\r\n"
+      + "2027-01-11,build,10,City bike,2027-01-11,proposed,no\r\n"
+}
+
+test "an export that fails says so" {
+  var desk = Desk.new()
+  Fs.free_bytes = 0
+  expect shows(desk.press("e"), "Not done: can't save shop/orders.csv")
 }

@@ -1,0 +1,28 @@
+// The order list as CSV, for a spreadsheet.
+import csv
+import ./basics { date_of }
+import ./wording
+import ./workshop { Workshop }
+
+// Without this, Excel misreads letters that aren't ASCII.
+const byte_order_mark = "\u{feff}"
+
+pub fn order_list(workshop: Workshop) -> Text {
+  var sheet = csv.Writer.for_people(',', [:general, :general, :general, :words])
+  sheet.write_row(["order_on", "action", "quantity", "part", "due", "status", "late"])
+  for id in workshop.schedule.by_date {
+    order = workshop.schedule.orders[id]
+    part = workshop.catalog.parts[order.part]
+    sheet.write_row([
+      "{date_of(order.start)}",
+      wording.action(part),
+      "{order.quantity}",
+      part.name,
+      "{date_of(order.due)}",
+      wording.status(order),
+      if order.is_late { "yes" } else { "no" },
+    ])
+  }
+
+  byte_order_mark + sheet.take_text()
+}
