@@ -1,9 +1,11 @@
 // The state of the interface, and what the planner can do to it.
 import ./basics { Day, Quantity, Refusal, refusal }
 import ./book { Book }
+import ./explanation { Explanation }
 import ./export
 import ./files
 import ./grid { Cursor, Row }
+import ./schedule { OrderId }
 import ./workshop { Workshop }
 
 pub data Notice { text: Text = "", is_problem: Bool = false }
@@ -19,6 +21,8 @@ pub data App {
   typed: Text = "",
   // A position in the order list.
   order_row: Size = 0,
+  // A trace covers the screen that it was opened from.
+  explanation: Frozen<Explanation>? = none,
   notice: Notice = Notice {},
 }
 
@@ -65,6 +69,24 @@ fn App.demand_part(self) -> Str {
 pub fn App.switch_screen(edit self) {
   @enter_typed()
   @screen = if @screen is :plan { :orders } else { :plan }
+}
+
+// In the table, this is the first order in the cell under the cursor.
+fn App.selected_order(self) -> OrderId {
+  schedule = @workshop.schedule
+  if @screen is :orders {
+    return schedule.by_date.get(@order_row) else fail refusal("there are no orders")
+  }
+
+  monday = @cursor.monday
+  in_cell = schedule.parts[@row().part()].orders.filter(
+    id => monday <= schedule.orders[id].start < monday + 7
+  )
+  in_cell.min_by(id => schedule.orders[id].start) else fail refusal("there's no order in this cell")
+}
+
+pub fn App.explain(edit self) {
+  @explanation = Frozen.of(Explanation.new(@workshop, @selected_order()))
 }
 
 pub fn App.export(edit self) {

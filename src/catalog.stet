@@ -34,6 +34,11 @@ pub type Catalog {
 
 pub fn Catalog.find(self, name: Str) -> PartId? { @ids.get(unicode.name_key(name)) }
 
+// A part that has left the sheet is known only by its key.
+pub fn Catalog.name_of(self, key: Str) -> Text {
+  if @find(key) is some(id) { @parts[id].name } else { key }
+}
+
 pub fn Catalog.parse(parts_csv: Str, assemblies_csv: Str) -> Catalog {
   var catalog = Catalog { parts: [], top_down: [], ids: Map() }
   for row in read_rows(parts_sheet, parts_csv, ["part", "stock", "batch", "lead_days"]) {

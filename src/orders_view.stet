@@ -1,8 +1,9 @@
-// Draws the order list.
+// Draws the order list, and the trace of one order.
 import extra/term_ui as ui
 import extra/tui
 import ./app { App }
 import ./basics { day_text }
+import ./explanation { Explanation }
 import ./schedule { Order }
 import ./styles
 import ./wording
@@ -62,4 +63,27 @@ fn cell_text(workshop: Workshop, order: Order, column: Column) -> Text {
 
 fn style_of(order: Order) -> tui.Style {
   if order.is_late { styles.warning } else { styles.plain }
+}
+
+pub fn show_explanation(explanation: Explanation) {
+  ui.panel("Why {explanation.title}?", height: :fill, padding: (1, 0), () => {
+    ui.scroll_list("explanation", explanation.lines.size, at => {
+      line = explanation.lines[at]
+      if line.depth == 0 {
+        if at > 0 { ui.label("") }
+        ui.label(line.text, style: styles.heading)
+      } else {
+        ui.row(() => {
+          ui.label(indent(line.depth))
+          ui.text(line.text, width: :fill)
+        })
+      }
+    })
+  })
+}
+
+// Past a dozen levels there would be no room left for the text, so the level is given as a number.
+fn indent(depth: Size) -> Text {
+  if depth == 1 { return "  " }
+  if depth <= 12 { "  ".repeat(depth - 1) + "└ " } else { "{depth} └ ".pad_start(28) }
 }

@@ -23,13 +23,23 @@ const moves: List<(Key, Int, Int)> = [
 // `if ui.is_pressed(…)` or `if ui.every(…)`.
 pub fn show(edit app: App) {
   title_bar(app)
+  if app.explanation is some(explanation) {
+    orders_view.show_explanation(explanation.value)
+    if ui.is_pressed(:escape, help: "back") or ui.is_pressed(:enter) { app.explanation = none }
+    if ui.is_pressed(:char('q'), help: "quit") { ui.quit() }
+    return ui.key_help()
+  }
+
   match app.screen {
     :plan => {
       grid_view.show(edit app)
       move_keys(edit app)
       if app.typed.is_empty() { plan_keys(edit app) } else { typing_keys(edit app) }
     }
-    :orders => orders_view.show(edit app)
+    :orders => {
+      orders_view.show(edit app)
+      trace_key(edit app)
+    }
   }
 
   other_screen = if app.screen is :plan { "orders" } else { "plan" }
@@ -37,6 +47,10 @@ pub fn show(edit app: App) {
   if app.typed.is_empty() { common_keys(edit app) }
   notice_line(app)
   ui.key_help()
+}
+
+fn trace_key(edit app: App) {
+  if ui.is_pressed(:enter, help: "trace") { app.attempt(current => current.explain()) }
 }
 
 fn common_keys(edit app: App) {
@@ -98,6 +112,8 @@ fn plan_keys(edit app: App) {
     if ui.is_pressed(:delete) or ui.is_pressed(:backspace) {
       app.attempt(current => current.set_demand(0))
     }
+  } else {
+    trace_key(edit app)
   }
 }
 

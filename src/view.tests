@@ -138,3 +138,33 @@ test "an export that fails says so" {
   Fs.free_bytes = 0
   expect shows(desk.press("e"), "Not done: can't save shop/orders.csv")
 }
+
+fn without_borders(screen: [Text]) -> List<Text> {
+  screen.map(line => copy line.replace("│", "").trim()).filter(line => not line.is_empty())
+}
+
+test "Enter traces an order back to the bicycles" {
+  screen = without_borders(after(ten_bikes + down + "4\t\r"))
+  expect screen[1].contains("Why buy 1000 Spoke on 11 Jan 2027, due 25 Jan 2027?")
+  expect screen[2..14] == [
+    "Caused by",
+    "4 Cargo bike for the week of 1 Feb 2027",
+    "10 City bike for the week of 1 Feb 2027",
+    "How many",
+    "1080 needed on 25 Jan 2027, less 100 available, leaves 980 short",
+    "That takes 2 batches of 500, with 20 to spare",
+    "Needed for",
+    "1080 Spoke to build 30 Wheel on 25 Jan 2027",
+    "└ 20 Wheel to build 10 City bike on 1 Feb 2027",
+    "└ 10 City bike for the week of 1 Feb 2027",
+    "└ 12 Wheel to build 4 Cargo bike on 1 Feb 2027",
+    "└ 4 Cargo bike for the week of 1 Feb 2027",
+  ]
+}
+
+test "an order can be traced from its cell in the table, and Escape goes back there" {
+  to_spokes = ten_bikes + down.repeat(2) + left.repeat(3)
+  expect shows(after(to_spokes + "\r"), "Why buy 1000 Spoke on 11 Jan 2027")
+  expect after(to_spokes + "\r" + escape) == after(to_spokes)
+  expect shows(after(to_spokes + left + "\r"), "Not done: there's no order in this cell.")
+}

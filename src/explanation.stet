@@ -1,0 +1,59 @@
+// Puts an order's origin into words.
+import ./basics { day_text }
+import ./book { Demand }
+import ./origin { Link }
+import ./schedule { Order, OrderId }
+import ./wording
+import ./workshop { Workshop }
+
+// A line at depth 0 is a heading.
+pub data Line { depth: Size = 1, text: Text }
+
+pub data Explanation { title: Text, lines: List<Line> }
+
+pub fn Explanation.new(workshop: Workshop, id: OrderId) -> Explanation {
+  order = workshop.schedule.orders[id]
+  var lines: List<Line> = [Line { depth: 0, text: "Caused by" }]
+  for demand in origin.causes(workshop, id) {
+    lines.push(Line { text: demand_text(workshop, demand) })
+  }
+
+  match order.status {
+    :proposed(shortage) => lines.append(proposal_lines(workshop, id, shortage))
+  }
+
+  Explanation { title: "{order_text(workshop, order)}, due {day_text(order.due)}", lines }
+}
+
+fn proposal_lines(workshop: Workshop, id: OrderId, shortage: Int) -> List<Line> {
+  order = workshop.schedule.orders[id]
+  links = origin.links(workshop, id)
+  needed = links.sum(link => if link.depth == 0 { Int(link.need.quantity) } else { 0 })
+  need = "{needed} needed on {day_text(order.due)}"
+  batch = workshop.catalog.parts[order.part].batch
+  batches = (order.quantity / batch).with_noun("batch", "batches")
+  lines: List<Line> = [
+    Line { depth: 0, text: "How many" },
+    Line { text: "{need}, less {needed - shortage} available, leaves {shortage} short" },
+    Line { text: "That takes {batches} of {batch}, with {order.quantity - shortage} to spare" },
+    Line { depth: 0, text: "Needed for" },
+  ]
+  lines + links.map(link => Line { depth: link.depth + 1, text: link_text(workshop, link) })
+}
+
+fn demand_text(workshop: Workshop, demand: Demand) -> Text {
+  name = workshop.catalog.name_of(demand.part)
+  "{demand.quantity} {name} for the week of {day_text(demand.week.day_number())}"
+}
+
+pub fn order_text(workshop: Workshop, order: Order) -> Text {
+  part = workshop.catalog.parts[order.part]
+  "{wording.action(part)} {order.quantity} {part.name} on {day_text(order.start)}"
+}
+
+fn link_text(workshop: Workshop, link: Link) -> Text {
+  amount = "{link.need.quantity} {workshop.catalog.parts[link.part].name}"
+  :order(id) = link.need.source else return "{amount} for the week of {day_text(link.need.day)}"
+  repeat = if link.is_repeat { " (see above)" } else { "" }
+  "{amount} to {order_text(workshop, workshop.schedule.orders[id])}{repeat}"
+}

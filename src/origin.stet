@@ -1,0 +1,50 @@
+// Follows an order back up through the assemblies to the demand that caused it.
+import ./basics { date_of }
+import ./book { Demand, Week }
+import ./catalog { PartId }
+import ./schedule { Need, OrderId }
+import ./workshop { Workshop }
+
+// One need in the tree behind an order. The needs behind its source follow it, one level deeper,
+// unless that source has come up before. Repeating them could make the tree exponentially large.
+pub data Link { depth: Size, part: PartId, need: Need, is_repeat: Bool = false }
+
+pub fn links(workshop: Workshop, id: OrderId) -> List<Link> {
+  var found = List<Link>(), seen = Set<OrderId>()
+  var pending = links_behind(workshop, id, 0).reversed()
+  while pending.pop() is some(link) {
+    is_repeat = link.need.source is :order(source) and seen.has(source)
+    found.push(Link { ..link, is_repeat })
+    if link.need.source is :order(source) and not is_repeat {
+      seen.add(source)
+      pending.append(links_behind(workshop, source, link.depth + 1).reversed())
+    }
+  }
+
+  found
+}
+
+// An order is proposed for all of one day's needs together, so none is singled out as the cause.
+fn links_behind(workshop: Workshop, id: OrderId, depth: Size) -> List<Link> {
+  order = workshop.schedule.orders[id]
+  needs = workshop.schedule.parts[order.part].needs.filter(need => need.day == order.due)
+  in_sheet_order = needs.sorted_by(need => match need.source {
+    :demand => order.part
+    :order(source) => workshop.schedule.orders[source].part
+  })
+
+  in_sheet_order.map(need => Link { depth, part: order.part, need })
+}
+
+// The demand at the ends of an order's links, earliest first.
+pub fn causes(workshop: Workshop, id: OrderId) -> List<Demand> {
+  var found = Set<Demand>()
+  for link in links(workshop, id) {
+    if link.need.source is :demand {
+      part = workshop.catalog.parts[link.part].key
+      found.add(Demand { part, week: Week(date_of(link.need.day)), quantity: link.need.quantity })
+    }
+  }
+
+  found.keys().sorted_by(demand => (demand.week, demand.part[..]))
+}
