@@ -20,6 +20,10 @@ pub fn Explanation.new(workshop: Workshop, id: OrderId) -> Explanation {
 
   match order.status {
     :proposed(shortage) => lines.append(proposal_lines(workshop, id, shortage))
+    :confirmed(number, _) => {
+      lines.push(Line { depth: 0, text: "Confirmed as order {number}" })
+      lines.push(Line { text: "The demand above is as it stood when the order was confirmed." })
+    }
   }
 
   Explanation { title: "{order_text(workshop, order)}, due {day_text(order.due)}", lines }
@@ -54,6 +58,11 @@ pub fn order_text(workshop: Workshop, order: Order) -> Text {
 fn link_text(workshop: Workshop, link: Link) -> Text {
   amount = "{link.need.quantity} {workshop.catalog.parts[link.part].name}"
   :order(id) = link.need.source else return "{amount} for the week of {day_text(link.need.day)}"
-  repeat = if link.is_repeat { " (see above)" } else { "" }
-  "{amount} to {order_text(workshop, workshop.schedule.orders[id])}{repeat}"
+  order = workshop.schedule.orders[id]
+  note = match order.status {
+    :proposed(_) => if link.is_repeat { " (see above)" } else { "" }
+    :confirmed(number, _) => " (confirmed order {number})"
+  }
+
+  "{amount} to {order_text(workshop, order)}{note}"
 }

@@ -69,3 +69,15 @@ pub fn propose(stock: Quantity, batch: Positive, movements: [Movement]) -> List<
 
   orders
 }
+
+// For each day that has a movement, in order, the total of all the movements up to its end.
+pub fn running_totals(take movements: List<Movement>) -> List<Movement> {
+  movements.sort_by_int(movement => movement.day)
+  var totals = List<Movement>(), total = 0
+  for one_day in movements.chunks_by(movement => movement.day) {
+    total += one_day.sum(movement => movement.change)
+    totals.push(Movement { day: one_day[0].day, change: total })
+  }
+
+  totals
+}

@@ -25,8 +25,10 @@ pub fn links(workshop: Workshop, id: OrderId) -> List<Link> {
 }
 
 // An order is proposed for all of one day's needs together, so none is singled out as the cause.
+// A confirmed order no longer follows from the needs, so the links end there.
 fn links_behind(workshop: Workshop, id: OrderId, depth: Size) -> List<Link> {
   order = workshop.schedule.orders[id]
+  if order.status is :confirmed(_, _) { return [] }
   needs = workshop.schedule.parts[order.part].needs.filter(need => need.day == order.due)
   in_sheet_order = needs.sorted_by(need => match need.source {
     :demand => order.part
@@ -38,13 +40,21 @@ fn links_behind(workshop: Workshop, id: OrderId, depth: Size) -> List<Link> {
 
 // The demand at the ends of an order's links, earliest first.
 pub fn causes(workshop: Workshop, id: OrderId) -> List<Demand> {
-  var found = Set<Demand>()
+  var found = Set.of(recorded_causes(workshop, id))
   for link in links(workshop, id) {
-    if link.need.source is :demand {
-      part = workshop.catalog.parts[link.part].key
-      found.add(Demand { part, week: Week(date_of(link.need.day)), quantity: link.need.quantity })
+    match link.need.source {
+      :demand => {
+        part = workshop.catalog.parts[link.part].key
+        found.add(Demand { part, week: Week(date_of(link.need.day)), quantity: link.need.quantity })
+      }
+      :order(source) => if not link.is_repeat { found.extend(recorded_causes(workshop, source)) }
     }
   }
 
   found.keys().sorted_by(demand => (demand.week, demand.part[..]))
+}
+
+fn recorded_causes(workshop: Workshop, id: OrderId) -> List<Demand> {
+  :confirmed(number, _) = workshop.schedule.orders[id].status else return []
+  workshop.book.order(number).causes
 }

@@ -1,7 +1,7 @@
 // Works out every order from the catalog, the book and today's date. Nothing here is saved: the
 // whole schedule is worked out again after each change.
 import ./basics { Day, Positive, Quantity, Refusal, first_day, refusal }
-import ./book { Book }
+import ./book { Book, Confirmed }
 import ./catalog { Catalog, Part, PartId, parts_sheet }
 import ./netting { Movement, Proposal }
 
@@ -13,7 +13,8 @@ pub type Source = demand | order(OrderId)
 
 pub data Need { day: Day, quantity: Positive, source: Source }
 
-pub type Status = proposed(shortage: Positive)
+// `needed_on` is none if the plan could do without the order.
+pub type Status = proposed(shortage: Positive) | confirmed(number: Positive, needed_on: Day?)
 
 // `start` is the day to place the order, or to begin building an assembly.
 pub data Order {
@@ -47,10 +48,16 @@ pub fn Schedule.new(catalog: Catalog, book: Book, today: Day) -> Schedule {
     schedule.parts[listed_part(catalog, entry.part)].needs.push(need)
   }
 
+  var confirmed = List.filled(catalog.parts.size, List<Confirmed>())
+  for order in book.confirmed { confirmed[listed_part(catalog, order.part)].push(order) }
+
   // In this order, a part has all of its needs by the time that its own orders are worked out.
   for id in catalog.top_down {
     part = catalog.parts[id]
-    for order in orders_for(id, part, schedule.parts[id], today) { schedule.add_order(part, order) }
+    for order in orders_for(id, part, schedule.parts[id], confirmed[id], today) {
+      schedule.add_order(part, order)
+    }
+
     ordered = schedule.orders_of(id).sum(order => Int(order.quantity))
     schedule.largest_total = max(schedule.largest_total, schedule.parts[id].stock + ordered)
   }
@@ -76,14 +83,61 @@ fn listed_part(catalog: Catalog, key: Str) -> PartId {
   catalog.find(key) else fail refusal("the plan still uses {key}, so it has to be in {parts_sheet}")
 }
 
-fn orders_for(id: PartId, part: Part, plan: PartPlan, today: Day) -> List<Order> {
-  movements = plan.needs.map(need => Movement { day: need.day, change: -need.quantity })
+fn orders_for(
+  id: PartId,
+  part: Part,
+  plan: PartPlan,
+  confirmed: [Confirmed],
+  today: Day,
+) -> List<Order> {
+  uses = plan.needs.map(need => Movement { day: need.day, change: -need.quantity })
+  movements = uses + confirmed.map(order => Movement {
+    day: counts_from(order.due.day_number(), part.lead_days, today),
+    change: order.quantity,
+  })
 
   // No total of this part's stock, needs or orders can exceed this, here or on the screen.
   bound = movements.sum(each => i128(each.change.abs())) + i128(plan.stock) + i128(part.batch)
   if bound > Int.max_value() { fail too_many(part) }
 
-  netting.propose(plan.stock, part.batch, movements).map(each => dated(id, part, each, today))
+  proposals = netting.propose(plan.stock, part.batch, movements)
+  var orders = proposals.map(proposal => dated(id, part, proposal, today))
+  if confirmed.is_empty() { return orders }
+
+  // A confirmed order is first needed when the stock, the proposals and the confirmed orders that
+  // arrive ahead of it are used up.
+  changes = netting.running_totals(
+    uses + proposals.map(each => Movement { day: each.day, change: each.quantity })
+  )
+  var supply = Int(plan.stock)
+  for order in confirmed.sorted_by(order => order.due) {
+    needed_on = changes.first_where(total => supply + total.change < 0).map(total => Day(total.day))
+    orders.push(as_confirmed(id, order, needed_on, today))
+    supply += order.quantity
+  }
+
+  orders
+}
+
+// The first day whose needs a confirmed order is set against. If a new order couldn't arrive any
+// sooner, that's every day, or else confirming a late order would only propose it again.
+fn counts_from(due: Day, lead_days: Quantity, today: Day) -> Day {
+  if due - today <= lead_days { first_day } else { due }
+}
+
+fn as_confirmed(id: PartId, order: Confirmed, needed_on: Day?, today: Day) -> Order {
+  claim result.quantity == order.quantity
+  claim result.start == order.start.day_number() and result.due == order.due.day_number()
+
+  due = order.due.day_number()
+  Order {
+    part: id,
+    quantity: order.quantity,
+    start: order.start.day_number(),
+    due,
+    is_late: due < today or (needed_on is some(day) and day < due),
+    status: :confirmed(order.number, needed_on),
+  }
 }
 
 fn dated(id: PartId, part: Part, proposal: Proposal, today: Day) -> Order {

@@ -1,5 +1,5 @@
 // How an order is described, on the screen and in the exported list alike.
-import ./basics { Day }
+import ./basics { Day, day_text }
 import ./catalog { Part }
 import ./schedule { Order }
 
@@ -10,11 +10,22 @@ pub fn action(part: Part) -> Str {
 pub fn status(order: Order) -> Text {
   match order.status {
     :proposed(_) => "proposed"
+    :confirmed(number, _) => "confirmed {number}"
   }
 }
 
 // Says in a sentence how the order stands.
 pub fn standing(order: Order, today: Day) -> Text {
+  if order.status is :confirmed(_, needed_on) {
+    if order.due < today { return "Late: it was due {days(today - order.due)} ago." }
+    needed = needed_on else return "Nothing needs it now. It stays until you cancel it."
+    if needed < order.due {
+      return "Late: it arrives {days(order.due - needed)} after it's needed."
+    }
+
+    return "It's first needed on {day_text(needed)}."
+  }
+
   if order.is_late {
     return "Late: it had to be placed {days(today - order.start)} ago."
   }

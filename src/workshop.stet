@@ -1,8 +1,9 @@
 // The catalog and the book, together with the schedule that follows from them.
-import ./basics { Day }
-import ./book { Book }
+import ./basics { Day, date_of, refusal }
+import ./book { Book, Confirmed }
 import ./catalog { Catalog }
-import ./schedule { Schedule }
+import ./origin
+import ./schedule { OrderId, Schedule }
 
 // The interface copies its state at every key, so the large values are shared.
 pub type Workshop {
@@ -17,3 +18,23 @@ pub fn Workshop.new(take catalog: Frozen<Catalog>, take book: Book, today: Day) 
 }
 
 pub fn Workshop.today(self) -> Day { @schedule.today }
+
+// What confirming a proposed order commits to. A late one can't be placed before today, so its
+// dates are the earliest that can still be met.
+pub fn Workshop.confirmation(self, id: OrderId) -> Confirmed {
+  order = @schedule.orders[id]
+  if order.status is :confirmed(_, _) { fail refusal("that order is already confirmed") }
+
+  part = @catalog.parts[order.part]
+  start = date_of(max(order.start, @today()))
+  due = start.plus_days(part.lead_days) else fail refusal("it would arrive after the year 9999")
+  causes = origin.causes(self, id)
+  Confirmed {
+    number: @book.next_number,
+    part: part.key,
+    quantity: order.quantity,
+    start,
+    due,
+    causes,
+  }
+}

@@ -1,0 +1,58 @@
+import ./samples { bikes, day, today, week }
+
+const spoke = 0
+const wheel = 3
+
+fn wanting(quantity: Size, monday: Str, take book: Book = Book.new()) -> Workshop {
+  book.set_demand("city bike", week(monday), quantity)
+  Workshop.new(Frozen.of(bikes()), book, today())
+}
+
+fn Workshop.confirming(self, part: Size) -> Workshop {
+  var book = copy @book.value
+  book.confirm(@confirmation(@schedule.parts[part].orders[0]))
+  Workshop.new(@catalog, book, @today())
+}
+
+fn Workshop.summary(self, part: Size) -> List<Text> {
+  @schedule.orders_of(part).map(order => {
+    kind = if order.status is :proposed(_) { "proposed" } else { "confirmed" }
+    "{kind} {order.quantity} due {date_of(order.due)}{if order.is_late { " late" } else { "" }}"
+  })
+}
+
+test "a confirmed order stays as it is when demand rises, falls or goes" {
+  book = wanting(10, "2027-02-01").confirming(spoke).book.value
+  expect wanting(10, "2027-02-01", book).summary(spoke) == ["confirmed 1000 due 2027-01-25"]
+  expect wanting(20, "2027-02-01", book).summary(spoke)
+    == ["proposed 500 due 2027-01-25", "confirmed 1000 due 2027-01-25"]
+  expect wanting(each(0, 2), "2027-02-01", book).summary(spoke) == ["confirmed 1000 due 2027-01-25"]
+  expect wanting(0, "2027-02-01", book).schedule.orders[0].status == :confirmed(1, none)
+}
+
+test "a confirmed build still needs its parts, and they still trace to the bicycles" {
+  before = wanting(10, "2027-02-01")
+  after = wanting(0, "2027-02-01", before.confirming(wheel).book.value)
+  expect after.summary(spoke) == ["proposed 1000 due 2027-01-25"]
+  expect origin.causes(after, after.schedule.parts[spoke].orders[0]) == before.book.demand
+}
+
+test "a late order is confirmed from today, stays flagged and isn't proposed again" {
+  workshop = wanting(10, "2027-01-11")
+  expect workshop.summary(spoke) == ["proposed 1000 due 2027-01-04 late"]
+  expect workshop.confirming(spoke).summary(spoke) == ["confirmed 1000 due 2027-01-20 late"]
+}
+
+test "a confirmed order that's months away doesn't cover a need that's sooner" {
+  book = wanting(10, "2027-06-07").confirming(spoke).book.value
+  expect wanting(2, "2027-02-01", book).summary(spoke)
+    == ["proposed 500 due 2027-01-25", "confirmed 1000 due 2027-05-31"]
+}
+
+test "a confirmed order is late once its due date has passed" {
+  workshop = wanting(10, "2027-02-01").confirming(spoke)
+  expect Workshop.new(workshop.catalog, workshop.book.value, day("2027-01-25")).summary(spoke)
+    == ["confirmed 1000 due 2027-01-25"]
+  expect Workshop.new(workshop.catalog, workshop.book.value, day("2027-01-26")).summary(spoke)
+    == ["confirmed 1000 due 2027-01-25 late"]
+}
