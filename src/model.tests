@@ -1,0 +1,50 @@
+// A slow, plain planner, written from the spec and NOTES.md. It calls none of the program's code.
+
+pub data Item { stock: Int, batch: Int, lead: Int }
+pub data Use { assembly: Size, part: Size, quantity: Int }
+pub data Wish { part: Size, day: Int, quantity: Int }
+pub data Job { part: Size, start: Int, due: Int, quantity: Int, causes: Set<Wish> = Set() }
+
+pub data Model {
+  items: List<Item>,
+  uses: List<Use>,
+  today: Int,
+  wishes: List<Wish> = [],
+  confirmed: List<Job> = [],
+}
+
+// Each need is given as the job of using the part.
+pub fn Model.needs(self, part: Size) -> List<Job> {
+  var needs = List<Job>()
+  for wish in @wishes.filter(wish => wish.part == part) {
+    causes = Set.of([wish])
+    needs.push(Job { part, start: wish.day, due: wish.day, quantity: wish.quantity, causes })
+  }
+
+  for use in @uses.filter(use => use.part == part) {
+    for job in @proposals(use.assembly) + @confirmed.filter(job => job.part == use.assembly) {
+      needs.push(Job { ..job, part, due: job.start, quantity: job.quantity * use.quantity })
+    }
+  }
+
+  needs
+}
+
+// Goes through the days, and adds one batch at a time until there's enough.
+pub fn Model.proposals(self, part: Size) -> List<Job> {
+  item = @items[part]
+  needs = @needs(part)
+  var proposals = List<Job>()
+  for day in Set.of(needs.map(need => need.due)).keys().sorted() {
+    needed = needs.filter(need => need.due <= day).sum(need => need.quantity)
+    soonest = max(day, @today + item.lead)
+    coming = @confirmed.filter(job => job.part == part and job.due <= soonest) + proposals
+    supply = item.stock + coming.sum(job => job.quantity)
+    var job = Job { part, start: day - item.lead, due: day, quantity: 0 }
+    while supply + job.quantity < needed { job.quantity += item.batch }
+    for need in needs.filter(need => need.due == day) { job.causes.add_all(need.causes) }
+    if job.quantity > 0 { proposals.push(job) }
+  }
+
+  proposals
+}
