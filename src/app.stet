@@ -1,6 +1,6 @@
 // The state of the interface, and what the planner can do to it.
-import ./basics { Day, Quantity, Refusal, refusal }
-import ./book { Book }
+import ./basics { Day, Quantity, Refusal, day_text, refusal }
+import ./book { Book, Confirmed }
 import ./explanation { Explanation }
 import ./export
 import ./files
@@ -15,6 +15,8 @@ pub type Screen = plan | orders
 pub data App {
   folder: Path,
   workshop: Workshop,
+  // The book as it was before each change, the latest last.
+  history: List<Frozen<Book>> = [],
   screen: Screen = :plan,
   cursor: Cursor,
   // What has been typed into the cell under the cursor, and not yet entered.
@@ -89,6 +91,43 @@ pub fn App.explain(edit self) {
   @explanation = Frozen.of(Explanation.new(@workshop, @selected_order()))
 }
 
+pub fn App.confirm(edit self) {
+  order = @workshop.confirmation(@selected_order())
+  @change(book => book.confirm(order))
+  @notice.text = "Confirmed {@order_name(order)}, due {day_text(order.due.day_number())}."
+
+  // A late order moves down the list to today, and the selection goes with it.
+  schedule = @workshop.schedule
+  @order_row = schedule.by_date.find_where(id => {
+    schedule.orders[id].status is :confirmed(number, _) and number == order.number
+  }) else panic("a confirmed order is in the list")
+}
+
+pub fn App.cancel(edit self) {
+  order = @selected_confirmed()
+  @change(book => book.cancel(order.number))
+  @notice.text = "Canceled {@order_name(order)}. Press u to undo."
+}
+
+fn App.selected_confirmed(self) -> Confirmed {
+  :confirmed(number, _) = @workshop.schedule.orders[@selected_order()].status
+    else fail refusal("that order is only proposed")
+  @workshop.book.order(number)
+}
+
+fn App.order_name(self, order: Confirmed) -> Text {
+  "order {order.number} for {order.quantity} {@workshop.catalog.name_of(order.part)}"
+}
+
+pub fn App.undo(edit self) {
+  earlier = @history.last() else fail refusal("there's nothing to undo")
+  var book = copy earlier.value
+  book.skip_numbers_of(@workshop.book.value)
+  @adopt(Workshop.new(@workshop.catalog, book, @workshop.today()))
+  _ = @history.pop()
+  @notice.text = "Undid the last change."
+}
+
 pub fn App.export(edit self) {
   files.save_export(@folder, export.order_list(@workshop))
   count = @workshop.schedule.by_date.size.with_noun("order", "orders")
@@ -96,9 +135,12 @@ pub fn App.export(edit self) {
 }
 
 fn App.change(edit self, edit_book: fn(edit Book) fails Refusal) {
-  var book = copy @workshop.book.value
+  before = copy @workshop.book
+  var book = copy before.value
   edit_book(edit book)
+  if book == before.value { return }
   @adopt(Workshop.new(@workshop.catalog, book, @workshop.today()))
+  @history.push(before)
 }
 
 // Every change to the book goes through here.

@@ -60,6 +60,13 @@ pub fn Book.cancel(edit self, number: Int) {
   @confirmed.retain(order => order.number != number)
 }
 
+// An undone order may already have been exported, so its number isn't given to another.
+pub fn Book.skip_numbers_of(edit self, later: Book) {
+  claim @confirmed == old @confirmed
+
+  @next_number = max(@next_number, later.next_number)
+}
+
 pub fn Book.order(self, number: Int) -> read Confirmed {
   @confirmed.first_where(order => order.number == number) else panic("the number is from this book")
 }

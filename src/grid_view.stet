@@ -52,7 +52,10 @@ pub fn show(edit app: App) {
 fn lines_of(rows: [Row]) -> List<Line> {
   var lines: List<Line> = [:heading("Demand")]
   for at, row in rows {
-    if row == :orders(0) { lines.push(:heading("Orders to place (! late)")) }
+    if row == :orders(0) {
+      lines.push(:heading("Orders to place (! late, ✓ confirmed)"))
+    }
+
     lines.push(:row(at))
   }
 
@@ -126,6 +129,10 @@ fn orders_cell(workshop: Workshop, part: PartId, span: Span) -> Cell {
   orders = workshop.schedule.orders_of(part).filter(order => span.has(order.start))
   cell = number_cell(orders.sum(order => Int(order.quantity)))
   if orders.any(order => order.is_late) { return Cell { ..cell, mark: "!", style: styles.warning } }
+  if not orders.is_empty() and orders.all(order => order.status is :confirmed(_, _)) {
+    return Cell { ..cell, mark: "✓", style: styles.settled }
+  }
+
   cell
 }
 

@@ -62,7 +62,8 @@ fn cell_text(workshop: Workshop, order: Order, column: Column) -> Text {
 }
 
 fn style_of(order: Order) -> tui.Style {
-  if order.is_late { styles.warning } else { styles.plain }
+  if order.is_late { return styles.warning }
+  if order.status is :confirmed(_, _) { styles.settled } else { styles.plain }
 }
 
 pub fn show_explanation(explanation: Explanation) {

@@ -38,7 +38,7 @@ pub fn show(edit app: App) {
     }
     :orders => {
       orders_view.show(edit app)
-      trace_key(edit app)
+      order_keys(edit app)
     }
   }
 
@@ -49,11 +49,18 @@ pub fn show(edit app: App) {
   ui.key_help()
 }
 
+fn order_keys(edit app: App) {
+  trace_key(edit app)
+  if ui.is_pressed(:char('c'), help: "confirm") { app.attempt(current => current.confirm()) }
+  if ui.is_pressed(:char('x'), help: "cancel") { app.attempt(current => current.cancel()) }
+}
+
 fn trace_key(edit app: App) {
   if ui.is_pressed(:enter, help: "trace") { app.attempt(current => current.explain()) }
 }
 
 fn common_keys(edit app: App) {
+  if ui.is_pressed(:char('u'), help: "undo") { app.attempt(current => current.undo()) }
   if ui.is_pressed(:char('e'), help: "export") { app.attempt(current => current.export()) }
   if ui.is_pressed(:char('q'), help: "quit") { ui.quit() }
 }

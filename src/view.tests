@@ -46,7 +46,7 @@ test "demand that's typed in a week becomes orders in earlier weeks" {
     "Demand",
     "City bike · · · · · 10 ·",
     "Cargo bike · · · · · · ·",
-    "Orders to place (! late)",
+    "Orders to place (! late, ✓ confirmed)",
     "Spoke · · 1000 · · · ·",
     "City bike · · · · · 10 ·",
     "Cargo bike · · · · · · ·",
@@ -167,4 +167,40 @@ test "an order can be traced from its cell in the table, and Escape goes back th
   expect shows(after(to_spokes + "\r"), "Why buy 1000 Spoke on 11 Jan 2027")
   expect after(to_spokes + "\r" + escape) == after(to_spokes)
   expect shows(after(to_spokes + left + "\r"), "Not done: there's no order in this cell.")
+}
+
+test "c confirms an order, which then outlasts the demand for it" {
+  var desk = Desk.new()
+  var screen = desk.press(ten_bikes + "\tc")
+  expect screen.has("Confirmed order 1 for 1000 Spoke, due 25 Jan 2027.")
+  expect screen.has("It's first needed on 25 Jan 2027.")
+  expect shows(desk.press("c"), "Not done: that order is already confirmed.")
+  expect desk.press("\t" + delete).has("Spoke · · 1000✓ · · · ·")
+
+  screen = desk.press("\t")
+  expect screen.has("11 Jan 2027 buy 1000 Spoke 25 Jan 2027 confirmed 1")
+  expect screen.has("Nothing needs it now. It stays until you cancel it.")
+  expect shows(desk.press("\r"), "10 City bike for the week of 1 Feb 2027")
+}
+
+test "a late order that's confirmed says how late it will be" {
+  screen = after(rush_job + "\tc")
+  expect screen.has("6 Jan 2027 buy 1000 Spoke 20 Jan 2027 confirmed 1 LATE")
+  expect screen.has("Late: it arrives 16 days after it's needed.")
+}
+
+test "x cancels only a confirmed order, which is then proposed again" {
+  expect shows(after(ten_bikes + "\tx"), "Not done: that order is only proposed.")
+  expect shows(after(each("\tx", "\tc", "\t\r")), "Not done: there are no orders.")
+  expect after(ten_bikes + "\tcx").has("11 Jan 2027 buy 1000 Spoke 25 Jan 2027 proposed")
+}
+
+test "u undoes one change at a time, on the disk too" {
+  var desk = Desk.new()
+  expect shows(desk.press(ten_bikes + "\tcxu"), "confirmed 1")
+  expect not shows(desk.press("u"), "confirmed")
+  expect shows(desk.press("c"), "confirmed 2")
+  expect shows(desk.press("uu"), "There's nothing to order.")
+  expect App.open("shop", today()).workshop.schedule.orders.is_empty()
+  expect shows(desk.press("u"), "Not done: there's nothing to undo.")
 }
