@@ -1,6 +1,7 @@
 // The state of the interface, and what the planner can do to it.
 import ./basics { Day, Quantity, Refusal, day_text, refusal }
 import ./book { Book, Confirmed }
+import ./catalog { Part }
 import ./explanation { Explanation }
 import ./export
 import ./files
@@ -21,6 +22,8 @@ pub data App {
   cursor: Cursor,
   // What has been typed into the cell under the cursor, and not yet entered.
   typed: Text = "",
+  // What has been typed into the dialog for a stock count, while that's open.
+  count: Text? = none,
   // A position in the order list.
   order_row: Size = 0,
   // A trace covers the screen that it was opened from.
@@ -60,12 +63,17 @@ pub fn App.enter_typed(edit self) {
 pub fn App.set_demand(edit self, quantity: Quantity) {
   part = copy @demand_part()
   week = @cursor.week()
-  @change(book => book.set_demand(part, week, quantity))
+  @change(book => book.set_demand(part.key, week, quantity))
 }
 
-fn App.demand_part(self) -> Str {
-  :demand(id) = @row() else fail refusal("orders are worked out for you, so type in a demand row")
-  @workshop.catalog.parts[id].key
+pub fn App.part(self) -> read Part { @workshop.catalog.parts[@row().part()] }
+
+fn App.demand_part(self) -> read Part {
+  if @row() is :orders(_) {
+    fail refusal("orders are worked out for you, so type in a demand row")
+  }
+
+  @part()
 }
 
 pub fn App.switch_screen(edit self) {
@@ -107,6 +115,29 @@ pub fn App.cancel(edit self) {
   order = @selected_confirmed()
   @change(book => book.cancel(order.number))
   @notice.text = "Canceled {@order_name(order)}. Press u to undo."
+}
+
+pub fn App.receive(edit self) {
+  order = @selected_confirmed()
+  catalog = copy @workshop.catalog
+  @change(book => book.receive(catalog.value, order.number))
+  @notice.text = "Received {@order_name(order)} into stock."
+}
+
+pub fn App.deliver(edit self) {
+  part = copy @demand_part()
+  week = @cursor.week()
+  var quantity = 0
+  @change(book => quantity = book.deliver(part, week))
+  @notice.text = "Delivered {quantity} {part.name} from stock."
+}
+
+pub fn App.enter_count(edit self, text: Str) {
+  part = copy @part()
+  quantity = parse_quantity(text)
+  @change(book => book.set_stock(part, quantity))
+  @count = none
+  @notice.text = "The stock of {part.name} is now {quantity}."
 }
 
 fn App.selected_confirmed(self) -> Confirmed {

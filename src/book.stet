@@ -1,7 +1,8 @@
 // What the planner has entered. Parts are named by their keys, so the sheets can be rearranged.
 import json { Json }
 import time
-import ./basics { Positive, Quantity }
+import ./basics { Positive, Quantity, refusal }
+import ./catalog { Catalog, Part }
 
 // A week is named by its Monday, which is the day on which its goods are due.
 pub type Week = time.Date where it.weekday() == 1
@@ -18,7 +19,11 @@ pub data Confirmed {
   causes: List<Demand>,
 }
 
+// A part's stock, once it has moved from the figure `in_sheet`, which the parts sheet had then.
+pub data Stock { in_sheet: Quantity, on_hand: Quantity }
+
 pub type Book {
+  pub readonly stock: Map<Text, Stock> = Map(),
   pub readonly demand: List<Demand> = [],
   pub readonly confirmed: List<Confirmed> = [],
   pub readonly next_number: Positive = 1,
@@ -58,6 +63,60 @@ pub fn Book.cancel(edit self, number: Int) {
   claim @confirmed == (old @confirmed).filter(order => order.number != number)
 
   @confirmed.retain(order => order.number != number)
+}
+
+pub fn Book.stock_of(self, part: Part) -> Quantity {
+  @stock.get(part.key)?.on_hand else part.sheet_stock
+}
+
+pub fn Book.set_stock(edit self, part: Part, on_hand: Quantity) {
+  claim @confirmed == old @confirmed
+
+  @stock[part.key] = Stock { in_sheet: part.sheet_stock, on_hand }
+}
+
+// Closes an order, and adds it to the stock. An assembly uses up its components. If one is
+// short, others may already have been taken, so call this on a copy.
+pub fn Book.receive(edit self, catalog: Catalog, number: Int) {
+  claim if succeeds {
+    @confirmed == (old @confirmed).filter(order => order.number != number)
+  }
+
+  order = copy @order(number)
+  part = catalog.parts[catalog.find(order.part) else panic("a schedule checks the book's parts")]
+  for component in part.components {
+    @take_stock(catalog.parts[component.part], order.quantity * component.quantity)
+  }
+
+  @set_stock(part, @stock_of(part) + order.quantity)
+  @cancel(number)
+}
+
+// Closes a week's demand, and takes it out of the stock. Returns how many that was.
+pub fn Book.deliver(edit self, part: Part, week: Week) -> Int {
+  claim @confirmed == old @confirmed
+
+  quantity = @demand.sum(entry => if entry.part == part.key and entry.week == week {
+    Int(entry.quantity)
+  } else {
+    0
+  })
+
+  if quantity == 0 { fail refusal("there's no demand in this cell") }
+  @take_stock(part, quantity)
+  @set_demand(part.key, week, 0)
+  quantity
+}
+
+fn Book.take_stock(edit self, part: Part, quantity: Quantity) {
+  claim @confirmed == old @confirmed
+
+  on_hand = @stock_of(part)
+  if on_hand < quantity {
+    fail refusal("that takes {quantity} {part.name}, and the stock is {on_hand}")
+  }
+
+  @set_stock(part, on_hand - quantity)
 }
 
 // An undone order may already have been exported, so its number isn't given to another.

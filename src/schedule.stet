@@ -41,7 +41,7 @@ pub data Schedule {
 }
 
 pub fn Schedule.new(catalog: Catalog, book: Book, today: Day) -> Schedule {
-  parts = catalog.parts.map(part => PartPlan { stock: part.sheet_stock })
+  parts = catalog.parts.map(part => PartPlan { stock: book.stock_of(part) })
   var schedule = Schedule { today, parts }
   for entry in book.demand {
     need = Need { day: entry.week.day_number(), quantity: entry.quantity, source: :demand }

@@ -47,11 +47,23 @@ pub fn show(edit app: App) {
   if app.typed.is_empty() { common_keys(edit app) }
   notice_line(app)
   ui.key_help()
+  count_dialog(edit app)
+}
+
+fn count_dialog(edit app: App) {
+  var typed = app.count else return
+  ui.dialog("count", "How many {app.part().name} are in stock?", () => {
+    is_entered = ui.text_input("quantity", edit typed)
+    app.count = typed
+    if is_entered { app.attempt(current => current.enter_count(typed)) }
+    if ui.is_pressed(:escape, help: "cancel") { app.attempt(current => current.count = none) }
+  })
 }
 
 fn order_keys(edit app: App) {
   trace_key(edit app)
   if ui.is_pressed(:char('c'), help: "confirm") { app.attempt(current => current.confirm()) }
+  if ui.is_pressed(:char('r'), help: "received") { app.attempt(current => current.receive()) }
   if ui.is_pressed(:char('x'), help: "cancel") { app.attempt(current => current.cancel()) }
 }
 
@@ -106,7 +118,7 @@ fn enter_and_move(edit app: App, rows_down: Int, weeks_right: Int) {
 fn plan_keys(edit app: App) {
   // A sign or a point starts a number too, so that -5 or .5 is refused and isn't taken for 5.
   for char in "0123456789-.,".chars {
-    help = if char == '0' and app.row() is :demand(_) { "to 9 set demand" } else { "" }
+    help = if char == '0' and app.row() is :demand(_) { "to 9 demand" } else { "" }
     if ui.is_pressed(:char(char), help: help) {
       app.attempt(current => current.type_text("{char}"))
     }
@@ -119,9 +131,13 @@ fn plan_keys(edit app: App) {
     if ui.is_pressed(:delete) or ui.is_pressed(:backspace) {
       app.attempt(current => current.set_demand(0))
     }
+
+    if ui.is_pressed(:char('d'), help: "delivered") { app.attempt(current => current.deliver()) }
   } else {
     trace_key(edit app)
   }
+
+  if ui.is_pressed(:char('s'), help: "stock") { app.attempt(current => current.count = "") }
 }
 
 fn typing_keys(edit app: App) {

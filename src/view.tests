@@ -204,3 +204,41 @@ test "u undoes one change at a time, on the disk too" {
   expect App.open("shop", today()).workshop.schedule.orders.is_empty()
   expect shows(desk.press("u"), "Not done: there's nothing to undo.")
 }
+
+fn Desk.stock(self) -> List<Int> { @app.workshop.schedule.parts.map(part => Int(part.stock)) }
+
+test "parts are received, built into bicycles and delivered" {
+  var desk = Desk.new()
+  expect desk.press(ten_bikes + "\tcr").has("Received order 1 for 1000 Spoke into stock.")
+  expect desk.stock() == [1100, 0, 0, 2]
+  _ = desk.press("cr")
+  expect desk.stock() == [380, 0, 0, 22]
+  expect shows(desk.press("cr"), "There's nothing to order.")
+  expect desk.stock() == [380, 10, 0, 2]
+  expect desk.press("\td").has("Delivered 10 City bike from stock.")
+  expect desk.stock() == [380, 0, 0, 2] and desk.app.workshop.book.demand.is_empty()
+  expect App.open("shop", today()).workshop.schedule.parts[0].stock == 380
+}
+
+test "nothing is built or delivered from stock that isn't there" {
+  var desk = Desk.new()
+  expect desk.press("d").has("Not done: there's no demand in this cell.")
+  expect desk.press(ten_bikes + "d").has("Not done: that takes 10 City bike, and the stock is 0.")
+  expect desk.press("\t" + down + "cr").has("Not done: that takes 720 Spoke, and the stock is 100.")
+  expect desk.stock() == [100, 0, 0, 2] and desk.app.workshop.book.confirmed.size == 1
+}
+
+test "a build that lacks its second part doesn't use up its first" {
+  var desk = Desk.new()
+  _ = desk.press(down + right.repeat(4) + "1\r" + down + "s0\r" + down.repeat(3) + "s3\r")
+  expect desk.press("\t" + down + "cr").has("Not done: that takes 6 Spoke, and the stock is 0.")
+  expect desk.stock() == [0, 0, 0, 3]
+}
+
+test "s corrects the stock of the part under the cursor" {
+  on_spokes = ten_bikes + down.repeat(2)
+  expect shows(after(on_spokes + "s"), "How many Spoke are in stock?")
+  expect after(on_spokes + "s220\r").has("Spoke · · 500 · · · ·")
+  expect shows(after(on_spokes + each("s\r", "s-1\r")), "isn't a quantity")
+  expect after(on_spokes + "s220" + escape) == after(on_spokes)
+}
