@@ -32,8 +32,28 @@ pub data App {
 }
 
 pub fn App.open(folder: Path, today: Day) -> App {
-  workshop = Workshop.new(Frozen.of(files.load_catalog(folder)), files.load_book(folder), today)
+  saved = files.load_book(folder)
+  workshop = with_sheets(folder, saved, today)
+  if workshop.book.value != saved { files.save_book(folder, workshop.book.value) }
   App { folder, workshop, cursor: Cursor.new(today) }
+}
+
+pub fn App.reload(edit self) {
+  @adopt(with_sheets(@folder, @workshop.book.value, @workshop.today()))
+
+  // Earlier books may hold stock from before a new count, or parts that have gone.
+  @history.clear()
+  @notice.text = "Loaded {@workshop.catalog.parts.size.with_noun("part", "parts")} from the sheets."
+}
+
+fn with_sheets(folder: Path, take book: Book, today: Day) -> Workshop {
+  catalog = files.load_catalog(folder)
+  book.accept_new_counts(catalog)
+  Workshop.new(Frozen.of(catalog), book, today)
+}
+
+pub fn App.set_today(edit self, today: Day) {
+  @workshop = Workshop.new(@workshop.catalog, @workshop.book.value, today)
 }
 
 pub fn App.row(self) -> Row { grid.rows(@workshop)[@cursor.row] }

@@ -75,6 +75,18 @@ pub fn Book.set_stock(edit self, part: Part, on_hand: Quantity) {
   @stock[part.key] = Stock { in_sheet: part.sheet_stock, on_hand }
 }
 
+// A figure that has changed in the sheet is a new count. One that hasn't is older than what's
+// recorded here, so loading the sheets again doesn't undo receipts and deliveries.
+pub fn Book.accept_new_counts(edit self, catalog: Catalog) {
+  claim @confirmed == old @confirmed
+
+  // A part that's missing from the sheet keeps its stock, in case it comes back.
+  @stock.retain((key, stock) => {
+    id = catalog.find(key) else return true
+    catalog.parts[id].sheet_stock == stock.in_sheet
+  })
+}
+
 // Closes an order, and adds it to the stock. An assembly uses up its components. If one is
 // short, others may already have been taken, so call this on a copy.
 pub fn Book.receive(edit self, catalog: Catalog, number: Int) {

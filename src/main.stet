@@ -26,14 +26,40 @@ Options is cli.Cli { folder as "FOLDER", today as "--today DATE" }
 // How long the program has to finish after a signal such as SIGTERM.
 const time_to_stop = 5s
 
+// How often to look whether midnight has passed.
+const date_check_interval = 5s
+
+// Escape followed at once by another key is two keys, and the mouse is left for selecting text.
+const ui_options = ui.Options { uses_mouse: false, uses_alt: false }
+
+type Calendar = fixed(Day) | local(zone.Zone)
+
+fn Calendar.new(today: time.Date?) -> Calendar {
+  if today is some(date) { return :fixed(date.day_number()) }
+  :local(zone.local(system.time_zone()) catch e { fail refusal("can't tell today's date: {e}") })
+}
+
+fn Calendar.today(self) -> Day {
+  match self {
+    :fixed(day) => day
+    :local(place) => place.to_local(Clock.now()).date.day_number()
+  }
+}
+
+fn follow_date(edit app: App, calendar: Calendar) {
+  if ui.every("date", date_check_interval) {
+    today = calendar.today()
+    if today != app.workshop.today() { app.attempt(current => current.set_today(today)) }
+  }
+}
+
 // Takes over the terminal, runs the view until it ends, and then puts the terminal back.
-fn run_on_screen(edit app: App) -> ui.Ending {
+fn run_on_screen(edit app: App, calendar: Calendar) -> ui.Ending {
   (ending, received) = terminal.full_screen(time_to_stop, screen => with ScreenIo = screen.io() {
-    ui.run(
-      edit app,
-      ui.Options { uses_mouse: false, uses_alt: false },
-      (edit draft, edit provider) => with ui.View = edit provider { view.show(edit draft) },
-    )
+    ui.run(edit app, ui_options, (edit draft, edit provider) => with ui.View = edit provider {
+      view.show(edit draft)
+      follow_date(edit draft, calendar)
+    })
   })
 
   // If a signal stopped the program, it exits by that signal once main has returned.
@@ -41,17 +67,12 @@ fn run_on_screen(edit app: App) -> ui.Ending {
   ending
 }
 
-fn current_day(options: Options) -> Day {
-  if options.today is some(date) { return date.day_number() }
-  local = zone.local(system.time_zone()) catch e { fail refusal("can't tell today's date: {e}") }
-  local.to_local(Clock.now()).date.day_number()
-}
-
 fn run(options: Options) -> ui.Ending {
   folder = options.folder.path()
   _lock = files.lock(folder)
-  var app = App.open(folder, current_day(options))
-  run_on_screen(edit app) catch e { fail refusal("can't use the terminal: {e}") }
+  calendar = Calendar.new(options.today)
+  var app = App.open(folder, calendar.today())
+  run_on_screen(edit app, calendar) catch e { fail refusal("can't use the terminal: {e}") }
 }
 
 fn main() -> u8 {

@@ -1,4 +1,5 @@
 // These tests run the real main on a simulated machine.
+import tasks
 import extra/tui
 import server/scenarios {
   HostProcess, becomes_true, main_host, read_file, run_command, start_command, write_file,
@@ -86,5 +87,25 @@ test "a damaged plan is left alone" with scenarios {
     refused = run_command("shop")
     expect refused.exit_code == 1 and refused.stderr.contains("plan.json is damaged")
     expect read_file("shop/plan.json") == damaged
+  })
+}
+
+test "an order turns late at midnight, while the program is open" with scenarios {
+  scenarios.run(main, autostart: false, () => {
+    write_sheets()
+    program = start()
+    press(program, "\r\r10\r\t", "Place it today.")
+    expect screen(program).contains("Today is 1 Mar 2027") and not screen(program).contains("LATE")
+    main_host().move_clock(15h)
+    _ = tasks.sleep(5s)
+    press(program, "", "Late: it had to be placed 1 day ago.")
+  })
+}
+
+test "--today sets the date" with scenarios {
+  scenarios.run(main, autostart: false, () => {
+    write_sheets()
+    press(start_command("shop --today 2030-05-17", has_terminal: true), "", "Today is 17 May 2030")
+    expect run_command("shop --today 2030-02-30").exit_code == 2
   })
 }

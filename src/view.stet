@@ -73,6 +73,7 @@ fn trace_key(edit app: App) {
 
 fn common_keys(edit app: App) {
   if ui.is_pressed(:char('u'), help: "undo") { app.attempt(current => current.undo()) }
+  if ui.is_pressed(:char('l'), help: "load") { app.attempt(current => current.reload()) }
   if ui.is_pressed(:char('e'), help: "export") { app.attempt(current => current.export()) }
   if ui.is_pressed(:char('q'), help: "quit") { ui.quit() }
 }

@@ -242,3 +242,49 @@ test "s corrects the stock of the part under the cursor" {
   expect shows(after(on_spokes + each("s\r", "s-1\r")), "isn't a quantity")
   expect after(on_spokes + "s220" + escape) == after(on_spokes)
 }
+
+fn edit_parts_sheet(from: Str, to: Str) {
+  Fs.files["shop/parts.csv"] = copy parts_csv.replace(from, to).bytes
+}
+
+test "a new batch size and delivery time change proposals, and no confirmed order" {
+  var desk = Desk.new()
+  _ = desk.press(ten_bikes + "\tc")
+  edit_parts_sheet("Spoke,100,500,14", "Spoke,100,333,7")
+  var screen = desk.press("l")
+  expect screen.has("Loaded 4 parts from the sheets.")
+  expect screen.has("11 Jan 2027 buy 1000 Spoke 25 Jan 2027 confirmed 1")
+  screen = desk.press("x")
+  expect screen.has("18 Jan 2027 buy 666 Spoke 25 Jan 2027 proposed")
+}
+
+test "the sheet's stock replaces the plan's only when it changes" {
+  var desk = Desk.new()
+  _ = desk.press(ten_bikes + "\tcrl")
+  expect desk.stock()[0] == 1100
+
+  edit_parts_sheet("Spoke,100", "Spoke,950")
+  expect App.open("shop", today()).workshop.schedule.parts[0].stock == 950
+  edit_parts_sheet("Spoke,100", "SPOKE,100")
+  expect App.open("shop", today()).workshop.schedule.parts[0].stock == 100
+}
+
+test "sheets that are wrong, or that lose a part on order, aren't loaded" {
+  var desk = Desk.new()
+  before = desk.press(ten_bikes + "\tc" + up)
+  edit_parts_sheet("Spoke,100", "Spoke,lots")
+  expect shows(desk.press("l"), "Not done: parts.csv, row 2: stock has to be")
+
+  edit_parts_sheet("Spoke,100,500,14\n", "")
+  Fs.files["shop/assemblies.csv"] = copy "assembly,part,quantity\n".bytes
+  expect shows(desk.press("l"), "Not done: the plan still uses spoke")
+  expect desk.press("")[..5] == before[..5]
+}
+
+test "demand stays in view when its bicycle becomes part of something else" {
+  var desk = Desk.new()
+  _ = desk.press(ten_bikes)
+  Fs.files["shop/assemblies.csv"] = copy (assemblies_csv + "\nCargo bike,City bike,1").bytes
+  expect desk.press("l")[3] == "City bike · · · · · 10 ·"
+  expect desk.press(delete)[3] == "Cargo bike · · · · · · ·"
+}
