@@ -53,7 +53,7 @@ fn with_sheets(folder: Path, take book: Book, today: Day) -> Workshop {
 }
 
 pub fn App.set_today(edit self, today: Day) {
-  @workshop = Workshop.new(@workshop.catalog, @workshop.book.value, today)
+  @workshop = Workshop.new(@workshop.catalog, copy @workshop.book.value, today)
 }
 
 pub fn App.row(self) -> Row { grid.rows(@workshop)[@cursor.row] }

@@ -29,14 +29,20 @@ pub fn rows(workshop: Workshop) -> List<Row> {
 pub data Cursor { monday: Day, row: Size = 0, first_monday: Day, first_line: Size = 0 }
 
 pub fn Cursor.new(today: Day) -> Cursor {
-  monday = date_of(today).monday().day_number()
+  monday = monday_of(today)
   Cursor { monday, first_monday: monday }
+}
+
+// The calendar begins on a Saturday, so its first two days go with the week after.
+fn monday_of(day: Day) -> Day {
+  monday = day - (date_of(day).weekday() - 1)
+  Day.of(monday) else monday + 7
 }
 
 pub fn Cursor.week(self) -> Week { Week(date_of(@monday)) }
 
 pub fn Cursor.go_to_week_of(edit self, day: Day) {
-  @monday = date_of(day).monday().day_number()
+  @monday = monday_of(day)
   @first_monday = @monday
 }
 

@@ -1,6 +1,7 @@
 // A Session runs the view with no terminal.
 import system { FakeDisk }
-import ./samples { assemblies_csv, parts_csv, today }
+import ./samples { assemblies_csv, day, parts_csv, today }
+import ./files
 
 with Fs, Disk, FileInfo, FileControl = FakeDisk.new()
 
@@ -287,4 +288,46 @@ test "demand stays in view when its bicycle becomes part of something else" {
   Fs.files["shop/assemblies.csv"] = copy (assemblies_csv + "\nCargo bike,City bike,1").bytes
   expect desk.press("l")[3] == "City bike · · · · · 10 ·"
   expect desk.press(delete)[3] == "Cargo bike · · · · · · ·"
+}
+
+const all_keys: List<Text> = [
+  up,
+  down,
+  left,
+  right,
+  home,
+  delete,
+  escape,
+  ten_bikes,
+  rush_job,
+  "\x1b[6~",
+] + "\t\t\r\x7f059-ccrxdsule".char_list().map(char => "{char}")
+
+type Choices = List<u8> where it.size <= 25
+type Extent = Size where it <= 100
+
+test "whatever is pressed, on a screen of any size, the disk has what's shown" (
+  choices: Choices,
+  width: Extent,
+  height: Extent,
+) {
+  var desk = Desk.new((width, height))
+  for choice in choices {
+    key = all_keys[choice % all_keys.size]
+    before = copy desk.app.workshop.book.confirmed
+    _ = desk.press(key)
+    expect files.load_book("shop") == desk.app.workshop.book.value
+
+    // Only receiving, canceling and undoing can take a confirmed order away.
+    if not ["r", "x", "u"].has(key) {
+      expect desk.app.workshop.book.confirmed.first_items(before.size) == before
+    }
+  }
+}
+
+test "the table stops at the ends of the calendar" {
+  var desk = Desk.new()
+  desk.app = App.open("shop", day(each("0000-01-01", "0000-01-05", "9999-12-31")))
+  _ = desk.press(each(left, right).repeat(3) + "5\r" + home + "5\r\tc\r")
+  expect files.load_book("shop") == desk.app.workshop.book.value
 }
