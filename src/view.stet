@@ -42,8 +42,7 @@ pub fn show(edit app: App) {
     }
   }
 
-  other_screen = if app.screen is :plan { "orders" } else { "plan" }
-  if ui.is_pressed(:tab, help: other_screen) { app.attempt(current => current.switch_screen()) }
+  if ui.is_pressed(:tab) { app.attempt(current => current.switch_screen()) }
   if app.typed.is_empty() { common_keys(edit app) }
   notice_line(app)
   ui.key_help()
@@ -85,6 +84,7 @@ fn title_bar(app: App) {
       ui.label(" {title} ", style: if screen == app.screen { styles.current } else { styles.muted })
     }
 
+    ui.label("tab switches", style: styles.muted)
     ui.spacer()
     if late > 0 {
       ui.label(late.with_noun("late order", "late orders"), style: styles.warning)

@@ -42,7 +42,7 @@ fn shows(screen: [Text], text: Str) -> Bool { screen.any(line => line.contains(t
 
 test "demand that's typed in a week becomes orders in earlier weeks" {
   expect after(ten_bikes)[..10] == [
-    "Plan Orders Today is 6 Jan 2027",
+    "Plan Orders tab switches Today is 6 Jan 2027",
     "Week of 2027-02-01 Earlier 4 Jan 11 Jan 18 Jan 25 Jan 1 Feb 8 Feb",
     "Demand",
     "City bike · · · · · 10 ·",
@@ -330,4 +330,9 @@ test "the table stops at the ends of the calendar" {
   desk.app = App.open("shop", day(each("0000-01-01", "0000-01-05", "9999-12-31")))
   _ = desk.press(each(left, right).repeat(3) + "5\r" + home + "5\r\tc\r")
   expect files.load_book("shop") == desk.app.workshop.book.value
+}
+
+test "the keys fit on one line of a standard terminal" {
+  expect after(ten_bikes + each("", "\t")).last() is some(line)
+    and line.contains("u undo l load e export q quit")
 }
