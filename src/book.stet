@@ -9,13 +9,18 @@ pub type Week = time.Date where it.weekday() == 1
 
 pub data Demand { part: Text, week: Week, quantity: Positive }
 
-// An order that the planner has committed to. `causes` is the demand that it was proposed for.
+// How many of a part go into one of an assembly.
+pub data Usage { part: Text, quantity: Positive }
+
+// An order that the planner has committed to. It keeps its own `components`, which are empty for a
+// purchase, so that editing the sheets can't change it. `causes` is the demand it was proposed for.
 pub data Confirmed {
   number: Positive,
   part: Text,
   quantity: Positive,
   start: time.Date,
   due: time.Date,
+  components: List<Usage>,
   causes: List<Demand>,
 }
 
@@ -95,13 +100,17 @@ pub fn Book.receive(edit self, catalog: Catalog, number: Int) {
   }
 
   order = copy @order(number)
-  part = catalog.parts[catalog.find(order.part) else panic("a schedule checks the book's parts")]
-  for component in part.components {
-    @take_stock(catalog.parts[component.part], order.quantity * component.quantity)
+  for component in order.components {
+    @take_stock(part_of(catalog, component.part), order.quantity * component.quantity)
   }
 
+  part = part_of(catalog, order.part)
   @set_stock(part, @stock_of(part) + order.quantity)
   @cancel(number)
+}
+
+fn part_of(catalog: Catalog, key: Str) -> read Part {
+  catalog.parts[catalog.find(key) else panic("making a schedule checks the book's parts")]
 }
 
 // Closes a week's demand, and takes it out of the stock. Returns how many that was.

@@ -7,6 +7,7 @@ fn spokes(number: Positive) -> Confirmed {
     quantity: 500,
     start: date("2027-01-11"),
     due: date("2027-01-25"),
+    components: [],
     causes: [],
   }
 }

@@ -52,7 +52,7 @@ fn demand_text(workshop: Workshop, demand: Demand) -> Text {
 
 pub fn order_text(workshop: Workshop, order: Order) -> Text {
   part = workshop.catalog.parts[order.part]
-  "{wording.action(part)} {order.quantity} {part.name} on {day_text(order.start)}"
+  "{wording.action(order)} {order.quantity} {part.name} on {day_text(order.start)}"
 }
 
 fn link_text(workshop: Workshop, link: Link) -> Text {

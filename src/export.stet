@@ -15,7 +15,7 @@ pub fn order_list(workshop: Workshop) -> Text {
     part = workshop.catalog.parts[order.part]
     sheet.write_row([
       "{date_of(order.start)}",
-      wording.action(part),
+      wording.action(order),
       "{order.quantity}",
       part.name,
       "{date_of(order.due)}",

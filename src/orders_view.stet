@@ -52,7 +52,7 @@ fn cell_text(workshop: Workshop, order: Order, column: Column) -> Text {
   part = workshop.catalog.parts[order.part]
   match column {
     :start => day_text(order.start)
-    :action => wording.action(part)
+    :action => wording.action(order)
     :quantity => "{order.quantity}"
     :part => part.name
     :due => day_text(order.due)

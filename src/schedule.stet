@@ -2,7 +2,7 @@
 // whole schedule is worked out again after each change.
 import ./basics { Day, Positive, Quantity, Refusal, first_day, refusal }
 import ./book { Book, Confirmed }
-import ./catalog { Catalog, Part, PartId, parts_sheet }
+import ./catalog { Catalog, Component, Part, PartId, parts_sheet }
 import ./netting { Movement, Proposal }
 
 // A position in `Schedule.orders`.
@@ -22,6 +22,7 @@ pub data Order {
   quantity: Positive,
   start: Day,
   due: Day,
+  is_build: Bool,
   is_late: Bool,
   status: Status,
 }
@@ -48,19 +49,18 @@ pub fn Schedule.new(catalog: Catalog, book: Book, today: Day) -> Schedule {
     schedule.parts[listed_part(catalog, entry.part)].needs.push(need)
   }
 
-  var confirmed = List.filled(catalog.parts.size, List<Confirmed>())
-  for order in book.confirmed { confirmed[listed_part(catalog, order.part)].push(order) }
+  for order in book.confirmed.sorted_by(order => order.due) {
+    id = listed_part(catalog, order.part)
+    components = order.components.map(each => Component {
+      part: listed_part(catalog, each.part),
+      quantity: each.quantity,
+    })
+
+    schedule.add_order(catalog.parts[id], as_confirmed(id, order, today), components)
+  }
 
   // In this order, a part has all of its needs by the time that its own orders are worked out.
-  for id in catalog.top_down {
-    part = catalog.parts[id]
-    for order in orders_for(id, part, schedule.parts[id], confirmed[id], today) {
-      schedule.add_order(part, order)
-    }
-
-    ordered = schedule.orders_of(id).sum(order => Int(order.quantity))
-    schedule.largest_total = max(schedule.largest_total, schedule.parts[id].stock + ordered)
-  }
+  for id in catalog.top_down { schedule.plan_part(id, catalog.parts[id]) }
 
   schedule.by_date = List
     .filled_by(schedule.orders.size, id => OrderId(id))
@@ -83,40 +83,52 @@ fn listed_part(catalog: Catalog, key: Str) -> PartId {
   catalog.find(key) else fail refusal("the plan still uses {key}, so it has to be in {parts_sheet}")
 }
 
-fn orders_for(
-  id: PartId,
-  part: Part,
-  plan: PartPlan,
-  confirmed: [Confirmed],
-  today: Day,
-) -> List<Order> {
-  uses = plan.needs.map(need => Movement { day: need.day, change: -need.quantity })
-  movements = uses + confirmed.map(order => Movement {
-    day: counts_from(order.due.day_number(), part.lead_days, today),
+// On entry, the part's only orders are the confirmed ones, by due date.
+fn Schedule.plan_part(edit self, id: PartId, part: Part) {
+  stock = @parts[id].stock
+  uses = @parts[id].needs.map(need => Movement { day: need.day, change: -need.quantity })
+  movements = uses + @orders_of(id).map(order => Movement {
+    day: counts_from(order.due, part.lead_days, @today),
     change: order.quantity,
   })
 
   // No total of this part's stock, needs or orders can exceed this, here or on the screen.
-  bound = movements.sum(each => i128(each.change.abs())) + i128(plan.stock) + i128(part.batch)
+  bound = movements.sum(each => i128(each.change.abs())) + i128(stock) + i128(part.batch)
   if bound > Int.max_value() { fail too_many(part) }
 
-  proposals = netting.propose(plan.stock, part.batch, movements)
-  var orders = proposals.map(proposal => dated(id, part, proposal, today))
-  if confirmed.is_empty() { return orders }
-
-  // A confirmed order is first needed when the stock, the proposals and the confirmed orders that
-  // arrive ahead of it are used up.
-  changes = netting.running_totals(
-    uses + proposals.map(each => Movement { day: each.day, change: each.quantity })
+  proposals = netting.propose(stock, part.batch, movements)
+  @find_first_needs(
+    id,
+    uses + proposals.map(each => Movement { day: each.day, change: each.quantity }),
   )
-  var supply = Int(plan.stock)
-  for order in confirmed.sorted_by(order => order.due) {
-    needed_on = changes.first_where(total => supply + total.change < 0).map(total => Day(total.day))
-    orders.push(as_confirmed(id, order, needed_on, today))
-    supply += order.quantity
+  for proposal in proposals {
+    @add_order(part, dated(id, part, proposal, @today), part.components)
   }
 
-  orders
+  @largest_total = max(@largest_total, stock + @orders_of(id).sum(order => Int(order.quantity)))
+}
+
+// A confirmed order is first needed when the stock, the proposals and the confirmed orders that
+// arrive ahead of it are used up.
+fn Schedule.find_first_needs(edit self, part: PartId, take needs_and_proposals: List<Movement>) {
+  if @parts[part].orders.is_empty() { return }
+  totals = netting.running_totals(needs_and_proposals)
+  var supply = Int(@parts[part].stock)
+  for id in @parts[part].orders {
+    if totals.first_where(total => supply + total.change < 0) is some(total) {
+      @orders[id].note_first_need(Day(total.day))
+    }
+
+    supply += @orders[id].quantity
+  }
+}
+
+fn Order.note_first_need(edit self, day: Day) {
+  claim self == Order { ..old self, status: @status, is_late: @is_late }
+
+  :confirmed(number, _) = @status else panic("proposals are added afterward")
+  @status = :confirmed(number, day)
+  if day < @due { @is_late = true }
 }
 
 // The first day whose needs a confirmed order is set against. If a new order couldn't arrive any
@@ -125,7 +137,7 @@ fn counts_from(due: Day, lead_days: Quantity, today: Day) -> Day {
   if due - today <= lead_days { first_day } else { due }
 }
 
-fn as_confirmed(id: PartId, order: Confirmed, needed_on: Day?, today: Day) -> Order {
+fn as_confirmed(id: PartId, order: Confirmed, today: Day) -> Order {
   claim result.quantity == order.quantity
   claim result.start == order.start.day_number() and result.due == order.due.day_number()
 
@@ -135,8 +147,9 @@ fn as_confirmed(id: PartId, order: Confirmed, needed_on: Day?, today: Day) -> Or
     quantity: order.quantity,
     start: order.start.day_number(),
     due,
-    is_late: due < today or (needed_on is some(day) and day < due),
-    status: :confirmed(order.number, needed_on),
+    is_build: not order.components.is_empty(),
+    is_late: due < today,
+    status: :confirmed(order.number, none),
   }
 }
 
@@ -162,17 +175,18 @@ fn dated(id: PartId, part: Part, proposal: Proposal, today: Day) -> Order {
     quantity: proposal.quantity,
     start,
     due,
+    is_build: part.is_assembly(),
     is_late: start < today,
     status: :proposed(proposal.shortage),
   }
 }
 
 // Adds an order, and the needs for its components on the day that it starts.
-fn Schedule.add_order(edit self, part: Part, order: Order) {
+fn Schedule.add_order(edit self, part: Part, order: Order, components: [Component]) {
   id = @orders.size
   @orders.push(order)
   @parts[order.part].orders.push(id)
-  for component in part.components {
+  for component in components {
     quantity = order.quantity.checked_mul(component.quantity) else fail too_many(part)
     @parts[component.part].needs.push(Need { day: order.start, quantity, source: :order(id) })
   }

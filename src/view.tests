@@ -336,3 +336,13 @@ test "the keys fit on one line of a standard terminal" {
   expect after(ten_bikes + each("", "\t")).last() is some(line)
     and line.contains("u undo l load e export q quit")
 }
+
+test "a confirmed build keeps its components when the assembly changes" {
+  var desk = Desk.new()
+  _ = desk.press(ten_bikes + "\t" + down + "c")
+  changed = assemblies_csv.replace("Wheel,Spoke,36", each("", "Wheel,Spoke,2", "Spoke,Wheel,1"))
+  Fs.files["shop/assemblies.csv"] = copy changed.bytes
+  screen = desk.press("l")
+  expect screen.has("25 Jan 2027 build 20 Wheel 1 Feb 2027 confirmed 1")
+  expect desk.app.workshop.schedule.parts[0].needs.map(need => Int(need.quantity)) == [720]
+}

@@ -1,10 +1,9 @@
 // How an order is described, on the screen and in the exported list alike.
 import ./basics { Day, day_text }
-import ./catalog { Part }
 import ./schedule { Order }
 
-pub fn action(part: Part) -> Str {
-  if part.is_assembly() { "build" } else { "buy" }
+pub fn action(order: Order) -> Str {
+  if order.is_build { "build" } else { "buy" }
 }
 
 pub fn status(order: Order) -> Text {

@@ -1,6 +1,6 @@
 // The catalog and the book, together with the schedule that follows from them.
 import ./basics { Day, date_of, refusal }
-import ./book { Book, Confirmed }
+import ./book { Book, Confirmed, Usage }
 import ./catalog { Catalog }
 import ./origin
 import ./schedule { OrderId, Schedule }
@@ -28,6 +28,11 @@ pub fn Workshop.confirmation(self, id: OrderId) -> Confirmed {
   part = @catalog.parts[order.part]
   start = date_of(max(order.start, @today()))
   due = start.plus_days(part.lead_days) else fail refusal("it would arrive after the year 9999")
+  components = part.components.map(each => Usage {
+    part: @catalog.parts[each.part].key,
+    quantity: each.quantity,
+  })
+
   causes = origin.causes(self, id)
   Confirmed {
     number: @book.next_number,
@@ -35,6 +40,7 @@ pub fn Workshop.confirmation(self, id: OrderId) -> Confirmed {
     quantity: order.quantity,
     start,
     due,
+    components,
     causes,
   }
 }

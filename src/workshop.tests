@@ -27,7 +27,7 @@ test "a confirmed order stays as it is when demand rises, falls or goes" {
   book = wanting(10, "2027-02-01").confirming(spoke).book.value
   expect wanting(10, "2027-02-01", book).summary(spoke) == ["confirmed 1000 due 2027-01-25"]
   expect wanting(20, "2027-02-01", book).summary(spoke)
-    == ["proposed 500 due 2027-01-25", "confirmed 1000 due 2027-01-25"]
+    == ["confirmed 1000 due 2027-01-25", "proposed 500 due 2027-01-25"]
   expect wanting(each(0, 2), "2027-02-01", book).summary(spoke) == ["confirmed 1000 due 2027-01-25"]
   expect wanting(0, "2027-02-01", book).schedule.orders[0].status == :confirmed(1, none)
 }
@@ -48,7 +48,7 @@ test "a late order is confirmed from today, stays flagged and isn't proposed aga
 test "a confirmed order that's months away doesn't cover a need that's sooner" {
   book = wanting(10, "2027-06-07").confirming(spoke).book.value
   expect wanting(2, "2027-02-01", book).summary(spoke)
-    == ["proposed 500 due 2027-01-25", "confirmed 1000 due 2027-05-31"]
+    == ["confirmed 1000 due 2027-05-31", "proposed 500 due 2027-01-25"]
 }
 
 test "a confirmed order is late once its due date has passed" {
@@ -157,7 +157,7 @@ fn expect_agreement(workshop: Workshop, model: Model) {
   for part in 0..part_count {
     ids = workshop.schedule.parts[part].orders
     confirmed = model.confirmed.filter(job => job.part == part).sorted_by(job => job.due)
-    expect ids.map(id => workshop.job(id)) == model.proposals(part) + confirmed
+    expect ids.map(id => workshop.job(id)) == confirmed + model.proposals(part)
     expect ids.all(id => not workshop.job(id).causes.is_empty())
   }
 
