@@ -2,16 +2,44 @@
 
 ## Open questions
 - **On which day of its week is demand due?** The spec doesn't say. It's the Monday, which is the
-  earliest reading, so nothing runs out. An order for the current week is therefore late from Tuesday on.
+  earliest reading, so nothing runs out. An order for the current week is late from Tuesday on.
 - **Are delivery times working days?** They're taken as calendar days, so an order can fall on a weekend.
 - **What if a confirmed order arrives after it's needed?** It's never moved. If an order placed today
   would arrive sooner, one is proposed. If not, the confirmed order is flagged and nothing is ordered twice.
+- **Which bicycles "caused" an order?** Those behind all the needs on the day that it's due. Earlier
+  ones that used up the stock, and later ones that get what's left of the batch, aren't listed.
+- **Are there part deliveries, or fractions of a unit?** No. Receive the whole order and correct the
+  stock, and count tube or cable in a small unit.
 
 ## Rules that must always hold
-1. If I place the proposed orders on time, I don't run out of any part.
+1. If I place the proposed orders on time, I don't run out of any part, unless one of its orders is
+   flagged as late.
 2. All the needs for a part are combined before its stock is subtracted, so stock is never counted twice.
 3. A proposed order is a whole number of batches, and never a batch more than I need.
 4. A confirmed order stays exactly as it is until I receive it, cancel it or undo it.
-5. An order that had to be placed before today is flagged as late, and is never dropped.
+5. An order that had to be placed before today is flagged as late, and isn't hidden.
 6. Every proposed order can be traced back to the finished goods that caused it.
 7. A change that the screen has accepted is still there after a crash.
+
+## Other rules
+- Needs are netted by the day, so a part can have several orders in a week. An assembly's components
+  are needed on the day that its build starts.
+- Confirming a late order dates it from today, since it can't be placed earlier. Any other keeps its dates.
+- A confirmed order is flagged if it arrives after it's needed, or is past its due date and not yet
+  received. It still counts as coming. One that nothing needs any more says so, and stays.
+- A confirmed order keeps its components and its causes as they were when it was confirmed.
+- A late part doesn't move or flag the assemblies that wait for it.
+- Demand stays, even in a past week, until it's delivered or cleared. The Earlier column adds up every
+  week to the left of those in view.
+- "Stock at week's end" takes every order to arrive on its due date, including late proposals.
+- Components count as stock until their build is received. A build or a delivery is refused if the
+  stock is too low.
+- A stock figure in parts.csv replaces the recorded stock only if it has changed since the last load.
+  To count the same figure again, use `s`.
+- Part names match whatever their case. Sheets may use commas, semicolons or tabs, and have other
+  columns. They're refused whole for a bad number, a repeated or unknown part, an assembly that contains
+  itself, or leaving out a part that demand or a confirmed order uses.
+- Undo goes back as far as the start, or the last load. An order's number is never used again.
+- A change that can't be saved is refused. If the disk failed at the very end of the save, the change may
+  still turn up at the next start.
+- Only one copy of the program can have a folder open. A damaged plan.json stops it, and is left alone.
