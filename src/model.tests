@@ -36,7 +36,7 @@ pub fn Model.proposals(self, part: Size) -> List<Job> {
   needs = @needs(part)
   var proposals = List<Job>()
   for day in Set.of(needs.map(need => need.due)).keys().sorted() {
-    needed = needs.filter(need => need.due <= day).sum(need => need.quantity)
+    needed = total_by(day, needs)
     soonest = max(day, @today + item.lead)
     coming = @confirmed.filter(job => job.part == part and job.due <= soonest) + proposals
     supply = item.stock + coming.sum(job => job.quantity)
@@ -47,4 +47,22 @@ pub fn Model.proposals(self, part: Size) -> List<Job> {
   }
 
   proposals
+}
+
+// A part's confirmed orders, in the order that they arrive.
+pub fn Model.coming(self, part: Size) -> List<Job> {
+  @confirmed.filter(job => job.part == part).sorted_by(job => job.due)
+}
+
+// The first day on which the part would run out if only `count` of its confirmed orders ever came.
+pub fn Model.runs_out(self, part: Size, count: Size) -> Int? {
+  needs = @needs(part)
+  proposals = @proposals(part)
+  supply = @items[part].stock + @coming(part)[..count].sum(job => job.quantity)
+  days = needs.map(need => need.due)
+  days.filter(day => supply + total_by(day, proposals) < total_by(day, needs)).min()
+}
+
+pub fn total_by(day: Int, jobs: [Job]) -> Int {
+  jobs.filter(job => job.due <= day).sum(job => job.quantity)
 }

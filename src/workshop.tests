@@ -59,6 +59,18 @@ test "a confirmed order is late once its due date has passed" {
     == ["confirmed 1000 due 2027-01-25 late"]
 }
 
+test "a part's second confirmed order isn't needed until its first is used up" {
+  var book = copy wanting(10, "2027-02-01").confirming(spoke).book.value
+  var workshop = wanting(20, "2027-03-01", book)
+  book = copy workshop.book.value
+  book.confirm(workshop.confirmation(workshop.schedule.parts[spoke].orders[1]))
+  workshop = Workshop.new(workshop.catalog, book, today())
+  expect workshop.summary(spoke)
+    == ["confirmed 1000 due 2027-01-25", "confirmed 1500 due 2027-02-22"]
+  expect workshop.schedule.orders_of(spoke).map(order => order.status)
+    == [:confirmed(1, day("2027-01-25")), :confirmed(2, day("2027-02-22"))]
+}
+
 // The rest of this file tries small random workshops.
 
 const part_count = 4
@@ -156,9 +168,14 @@ fn take_step(step: Step, edit workshop: Workshop, edit model: Model) {
 fn expect_agreement(workshop: Workshop, model: Model) {
   for part in 0..part_count {
     ids = workshop.schedule.parts[part].orders
-    confirmed = model.confirmed.filter(job => job.part == part).sorted_by(job => job.due)
-    expect ids.map(id => workshop.job(id)) == confirmed + model.proposals(part)
+    expect ids.map(id => workshop.job(id)) == model.coming(part) + model.proposals(part)
     expect ids.all(id => not workshop.job(id).causes.is_empty())
+    for at, job in model.coming(part) {
+      order = workshop.schedule.orders[ids[at]]
+      needed_on = model.runs_out(part, at)
+      expect order.status is :confirmed(_, found) and found.map(day => Int(day)) == needed_on
+      expect order.is_late == (job.due < model.today or (needed_on is some(day) and day < job.due))
+    }
   }
 
   for id in workshop.proposed() {
