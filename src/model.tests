@@ -66,3 +66,37 @@ pub fn Model.runs_out(self, part: Size, count: Size) -> Int? {
 pub fn total_by(day: Int, jobs: [Job]) -> Int {
   jobs.filter(job => job.due <= day).sum(job => job.quantity)
 }
+
+// The rest is what the planner can do. Those that can be refused return whether they were done.
+
+pub fn Model.want(edit self, part: Size, day: Int, quantity: Int) {
+  @wishes.retain(wish => (wish.part, wish.day) != (part, day))
+  if quantity > 0 { @wishes.push(Wish { part, day, quantity }) }
+}
+
+pub fn Model.confirm(edit self, job: Job) {
+  start = max(job.start, @today)
+  @confirmed.push(Job { ..job, start, due: start + @items[job.part].lead })
+}
+
+pub fn Model.cancel(edit self, at: Size) { _ = @confirmed.remove(at) }
+
+pub fn Model.receive(edit self, at: Size) -> Bool {
+  job = copy @confirmed[at]
+  uses = @uses.filter(use => use.assembly == job.part)
+  if uses.any(use => @items[use.part].stock < job.quantity * use.quantity) { return false }
+  for use in uses { @items[use.part].stock -= job.quantity * use.quantity }
+  @items[job.part].stock += job.quantity
+  @cancel(at)
+  true
+}
+
+pub fn Model.deliver(edit self, at: Size) -> Bool {
+  wish = @wishes[at]
+  if @items[wish.part].stock < wish.quantity { return false }
+  @items[wish.part].stock -= wish.quantity
+  _ = @wishes.remove(at)
+  true
+}
+
+pub fn Model.count(edit self, part: Size, quantity: Int) { @items[part].stock = quantity }

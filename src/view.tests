@@ -221,6 +221,13 @@ test "parts are received, built into bicycles and delivered" {
   expect App.open("shop", today()).workshop.schedule.parts[0].stock == 380
 }
 
+test "a second receipt adds to the first" {
+  var desk = Desk.new()
+  _ = desk.press(ten_bikes + "\tcr\t20\r\t")
+  expect desk.press("cr").has("Received order 2 for 500 Spoke into stock.")
+  expect desk.stock()[0] == 1600
+}
+
 test "nothing is built or delivered from stock that isn't there" {
   var desk = Desk.new()
   expect desk.press("d").has("Not done: there's no demand in this cell.")

@@ -1,0 +1,230 @@
+// Does the same random things to the program and to a plain model, in small random workshops.
+import system { FakeDisk }
+import ./book { Demand }
+import ./catalog { PartId }
+import ./model { Item, Job, Model, Use, Wish, total_by }
+import ./origin
+import ./samples { day, today }
+
+with Fs, Disk, FileInfo, FileControl = FakeDisk.new()
+
+// The model knows a part by its place in this list.
+const names: List<Text> = ["A", "B", "C", "D"]
+const part_count = 4
+
+type Few = Size where it <= 3
+type Days = Size where it <= 15
+type Amount = Size where it <= 9
+type PartDraw { stock: Amount, batch: Few, lead: Days, rank: Few }
+type Sheets { parts: [PartDraw; part_count], counts: [[Few; part_count]; part_count] }
+
+// A u8 chooses among the orders, or the demand, that there are by then.
+type Step =
+  | want(part: Few, week: Few, quantity: Amount)
+  | confirm(u8)
+  | cancel(u8)
+  | receive(u8)
+  | deliver(u8)
+  | count(part: Few, quantity: Amount)
+  | wait(Days)
+
+// A part may only use parts of a higher rank, which rules out cycles.
+fn model_of(sheets: Sheets) -> Model {
+  parts = sheets.parts
+  items = parts.map(part => Item { stock: part.stock, batch: 1 + 2 * part.batch, lead: part.lead })
+  var uses = List<Use>()
+  for assembly in 0..part_count {
+    for part in 0..part_count {
+      quantity = sheets.counts[assembly][part]
+      if quantity > 0 and (parts[assembly].rank, assembly) < (parts[part].rank, part) {
+        uses.push(Use { assembly, part, quantity })
+      }
+    }
+  }
+
+  Model { items, uses, today: today() }
+}
+
+fn write_sheets(model: Model) {
+  var parts = "part,stock,batch,lead_days\n", assemblies = "assembly,part,quantity\n"
+  for at, item in model.items {
+    parts.add("{names[at]},{item.stock},{item.batch},{item.lead}\n")
+  }
+
+  for use in model.uses {
+    assemblies.add("{names[use.assembly]},{names[use.part]},{use.quantity}\n")
+  }
+
+  Fs.files["shop/parts.csv"] = parts.into_bytes()
+  Fs.files["shop/assemblies.csv"] = assemblies.into_bytes()
+}
+
+fn part_named(name: Str) -> Size {
+  names.find(name.upper_ascii()) else panic("it has no such part")
+}
+
+fn wish_of(demand: Demand) -> Wish {
+  Wish { part: part_named(demand.part), day: demand.week.day_number(), quantity: demand.quantity }
+}
+
+fn App.id_of(self, part: Size) -> PartId {
+  @workshop.catalog.find(names[part]) else panic("the part is in the sheet")
+}
+
+fn App.job(self, id: OrderId) -> Job {
+  order = @workshop.schedule.orders[id]
+  Job {
+    part: part_named(@workshop.catalog.parts[order.part].name),
+    start: order.start,
+    due: order.due,
+    quantity: order.quantity,
+    causes: Set.of(origin.causes(@workshop, id).map(wish_of)),
+  }
+}
+
+fn App.proposed(self) -> List<OrderId> {
+  @workshop.schedule.by_date.filter(id => @workshop.schedule.orders[id].status is :proposed(_))
+}
+
+fn App.proposed_units(self) -> List<Int> {
+  var units = List.filled(part_count, 0)
+  for id in @proposed() { units[@job(id).part] += @job(id).quantity }
+  units
+}
+
+fn App.select_order(edit self, id: OrderId) {
+  @screen = :orders
+  @order_row = @workshop.schedule.by_date.find(id) else panic("the order isn't in the list")
+}
+
+fn App.select_confirmed(edit self, at: Size) {
+  number = @workshop.book.confirmed[at].number
+  id = @workshop.schedule.orders.find_where(order => {
+    order.status is :confirmed(found, _) and found == number
+  })
+
+  @select_order(id else panic("the confirmed order isn't in the schedule"))
+}
+
+// Returns false if the table has no such row.
+fn App.select_row(edit self, row: Row) -> Bool {
+  @screen = :plan
+  @cursor.row = grid.rows(@workshop).find(row) else return false
+  true
+}
+
+fn App.is_done(edit self, action: fn(edit App) fails Refusal) -> Bool {
+  @attempt(action)
+  not @notice.is_problem
+}
+
+fn take_step(step: Step, edit app: App, edit model: Model) {
+  match step {
+    :want(part, weeks, quantity) => {
+      app.cursor.go_to_week_of(day("2027-01-11") + 7 * weeks)
+      if app.select_row(:demand(app.id_of(part))) {
+        app.set_demand(quantity)
+      } else {
+        // A planner gets here by typing the demand first, and adding the assembly afterward.
+        week = app.cursor.week()
+        app.change(book => book.set_demand(names[part].lower_ascii(), week, quantity))
+      }
+
+      model.want(part, app.cursor.monday, quantity)
+    }
+    :confirm(choice) => {
+      proposed = app.proposed()
+      if proposed.is_empty() { return }
+      id = proposed[choice % proposed.size]
+      model.confirm(app.job(id))
+      app.select_order(id)
+      app.confirm()
+    }
+    :cancel(choice) => if not model.confirmed.is_empty() {
+      at = choice % model.confirmed.size
+      app.select_confirmed(at)
+      app.cancel()
+      model.cancel(at)
+    }
+    :receive(choice) => if not model.confirmed.is_empty() {
+      at = choice % model.confirmed.size
+      app.select_confirmed(at)
+      expect app.is_done(current => current.receive()) == model.receive(at)
+    }
+    :deliver(choice) => if not model.wishes.is_empty() {
+      at = choice % model.wishes.size
+      app.cursor.go_to_week_of(model.wishes[at].day)
+      expect app.select_row(:demand(app.id_of(model.wishes[at].part)))
+      expect app.is_done(current => current.deliver()) == model.deliver(at)
+    }
+    :count(part, quantity) => {
+      expect app.select_row(:orders(app.id_of(part)))
+      app.enter_count("{quantity}")
+      model.count(part, quantity)
+    }
+    :wait(days) => {
+      model.today += days
+      app.set_today(model.today)
+    }
+  }
+}
+
+fn expect_agreement(app: App, model: Model, part: Size) {
+  schedule = app.workshop.schedule
+  plan = schedule.parts[app.id_of(part)]
+  expect plan.stock == model.items[part].stock
+  jobs = plan.orders.map(id => app.job(id))
+  expect jobs == model.coming(part) + model.proposals(part)
+  expect jobs.all(job => not job.causes.is_empty())
+
+  for at, id in plan.orders {
+    order = schedule.orders[id]
+    match order.status {
+      :proposed(_) => expect order.is_late == (order.start < model.today)
+      :confirmed(_, found) => {
+        needed_on = model.runs_out(part, at)
+        expect found.map(day => Int(day)) == needed_on
+        is_needed_sooner = needed_on is some(day) and day < order.due
+        expect order.is_late == (order.due < model.today or is_needed_sooner)
+      }
+    }
+  }
+}
+
+// A part can only run out if one of its orders carries a flag.
+fn expect_no_surprise(app: App, model: Model, part: Size) {
+  orders = app.workshop.schedule.orders_of(app.id_of(part))
+  if orders.any(order => order.is_late) { return }
+  needs = model.needs(part)
+  for day in needs.map(need => need.due) {
+    arrived = orders.filter(order => order.due <= day).sum(order => Int(order.quantity))
+    expect model.items[part].stock + arrived >= total_by(day, needs)
+  }
+}
+
+test "the stock, the orders, their flags and their causes agree with a plain model" (
+  sheets: Sheets,
+  steps: [Step; 40],
+) {
+  var model = model_of(sheets)
+  write_sheets(model)
+  var app = App.open("shop", model.today)
+  for step in steps {
+    take_step(step, edit app, edit model)
+    expect Set.of(app.workshop.book.demand.map(wish_of)) == Set.of(model.wishes)
+    for part in 0..part_count {
+      expect_agreement(app, model, part)
+      expect_no_surprise(app, model, part)
+    }
+  }
+
+  // Confirming takes exactly that much off the proposals. It may split another late one, as the
+  // needs of a late build move up to today, so this counts units and not orders.
+  while app.proposed().first() is some(id) {
+    job = app.job(id)
+    var expected = app.proposed_units()
+    expected[job.part] -= job.quantity
+    take_step(:confirm(0), edit app, edit model)
+    expect app.proposed_units() == expected
+  }
+}
