@@ -39,7 +39,8 @@
 - Part names match whatever their case. Sheets may use commas, semicolons or tabs, and have other
   columns. They're refused whole for a bad number, a repeated or unknown part, an assembly that contains
   itself, or leaving out a part that demand or a confirmed order uses.
-- Undo goes back as far as the start, or the last load. An order's number is never used again.
+- Undo goes back as far as the start, or the last load. Entering a figure that's already there isn't a
+  step to undo. An order's number is never used again.
 - A change that can't be saved is refused. If the disk failed at the very end of the save, the change may
   still turn up at the next start.
 - Only one copy of the program can have a folder open. A damaged plan.json stops it, and is left alone.

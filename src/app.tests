@@ -27,6 +27,7 @@ type Step =
   | deliver(u8)
   | count(part: Few, quantity: Amount)
   | wait(Days)
+  | undo
 
 // A part may only use parts of a higher rank, which rules out cycles.
 fn model_of(sheets: Sheets) -> Model {
@@ -79,6 +80,7 @@ fn App.job(self, id: OrderId) -> Job {
     due: order.due,
     quantity: order.quantity,
     causes: Set.of(origin.causes(@workshop, id).map(wish_of)),
+    number: if order.status is :confirmed(number, _) { Int(number) } else { none },
   }
 }
 
@@ -97,10 +99,9 @@ fn App.select_order(edit self, id: OrderId) {
   @order_row = @workshop.schedule.by_date.find(id) else panic("the order isn't in the list")
 }
 
-fn App.select_confirmed(edit self, at: Size) {
-  number = @workshop.book.confirmed[at].number
+fn App.select_confirmed(edit self, job: Job) {
   id = @workshop.schedule.orders.find_where(order => {
-    order.status is :confirmed(found, _) and found == number
+    order.status is :confirmed(found, _) and job.number == Int(found)
   })
 
   @select_order(id else panic("the confirmed order isn't in the schedule"))
@@ -142,13 +143,13 @@ fn take_step(step: Step, edit app: App, edit model: Model) {
     }
     :cancel(choice) => if not model.confirmed.is_empty() {
       at = choice % model.confirmed.size
-      app.select_confirmed(at)
+      app.select_confirmed(model.confirmed[at])
       app.cancel()
       model.cancel(at)
     }
     :receive(choice) => if not model.confirmed.is_empty() {
       at = choice % model.confirmed.size
-      app.select_confirmed(at)
+      app.select_confirmed(model.confirmed[at])
       expect app.is_done(current => current.receive()) == model.receive(at)
     }
     :deliver(choice) => if not model.wishes.is_empty() {
@@ -166,6 +167,7 @@ fn take_step(step: Step, edit app: App, edit model: Model) {
       model.today += days
       app.set_today(model.today)
     }
+    :undo => expect app.is_done(current => current.undo()) == model.undo()
   }
 }
 

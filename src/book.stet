@@ -48,9 +48,19 @@ pub Book is Json { is_saved = true }
 
 pub fn Book.new() -> Book { Book {} }
 
+fn Book.demand_for(self, part: Str, week: Week) -> Int {
+  @demand.sum(entry => if entry.part == part and entry.week == week {
+    Int(entry.quantity)
+  } else {
+    0
+  })
+}
+
+// Here and in `set_stock`, the same figure again leaves an equal book, so it isn't a step to undo.
 pub fn Book.set_demand(edit self, part: Str, week: Week, quantity: Quantity) {
   claim @confirmed == old @confirmed
 
+  if quantity == @demand_for(part, week) { return }
   @demand.retain(entry => not (entry.part == part and entry.week == week))
   if quantity > 0 { @demand.push(Demand { part, week, quantity }) }
 }
@@ -77,6 +87,7 @@ pub fn Book.stock_of(self, part: Part) -> Quantity {
 pub fn Book.set_stock(edit self, part: Part, on_hand: Quantity) {
   claim @confirmed == old @confirmed
 
+  if on_hand == @stock_of(part) { return }
   @stock[part.key] = Stock { in_sheet: part.sheet_stock, on_hand }
 }
 
@@ -117,12 +128,7 @@ fn part_of(catalog: Catalog, key: Str) -> read Part {
 pub fn Book.deliver(edit self, part: Part, week: Week) -> Int {
   claim @confirmed == old @confirmed
 
-  quantity = @demand.sum(entry => if entry.part == part.key and entry.week == week {
-    Int(entry.quantity)
-  } else {
-    0
-  })
-
+  quantity = @demand_for(part.key, week)
   if quantity == 0 { fail refusal("there's no demand in this cell") }
   @take_stock(part, quantity)
   @set_demand(part.key, week, 0)

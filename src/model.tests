@@ -3,7 +3,19 @@
 pub data Item { stock: Int, batch: Int, lead: Int }
 pub data Use { assembly: Size, part: Size, quantity: Int }
 pub data Wish { part: Size, day: Int, quantity: Int }
-pub data Job { part: Size, start: Int, due: Int, quantity: Int, causes: Set<Wish> = Set() }
+
+// Only a confirmed job has a number.
+pub data Job {
+  part: Size,
+  start: Int,
+  due: Int,
+  quantity: Int,
+  causes: Set<Wish> = Set(),
+  number: Int? = none,
+}
+
+// All that undo brings back.
+pub data Entries { stock: List<Int>, wishes: Set<Wish>, confirmed: List<Job> }
 
 pub data Model {
   items: List<Item>,
@@ -11,6 +23,8 @@ pub data Model {
   today: Int,
   wishes: List<Wish> = [],
   confirmed: List<Job> = [],
+  next_number: Int = 1,
+  history: List<Entries> = [],
 }
 
 // Each need is given as the job of using the part.
@@ -69,34 +83,68 @@ pub fn total_by(day: Int, jobs: [Job]) -> Int {
 
 // The rest is what the planner can do. Those that can be refused return whether they were done.
 
+fn Model.entries(self) -> Entries {
+  Entries { stock: @items.map(item => item.stock), wishes: Set.of(@wishes), confirmed: @confirmed }
+}
+
+// What changes nothing isn't there to be undone.
+fn Model.remember(edit self, take before: Entries) {
+  if before != @entries() { @history.push(before) }
+}
+
 pub fn Model.want(edit self, part: Size, day: Int, quantity: Int) {
+  before = @entries()
   @wishes.retain(wish => (wish.part, wish.day) != (part, day))
   if quantity > 0 { @wishes.push(Wish { part, day, quantity }) }
+  @remember(before)
 }
 
 pub fn Model.confirm(edit self, job: Job) {
+  before = @entries()
   start = max(job.start, @today)
-  @confirmed.push(Job { ..job, start, due: start + @items[job.part].lead })
+  @confirmed.push(Job { ..job, start, due: start + @items[job.part].lead, number: @next_number })
+  @next_number += 1
+  @remember(before)
 }
 
-pub fn Model.cancel(edit self, at: Size) { _ = @confirmed.remove(at) }
+pub fn Model.cancel(edit self, at: Size) {
+  before = @entries()
+  _ = @confirmed.remove(at)
+  @remember(before)
+}
 
 pub fn Model.receive(edit self, at: Size) -> Bool {
+  before = @entries()
   job = copy @confirmed[at]
   uses = @uses.filter(use => use.assembly == job.part)
   if uses.any(use => @items[use.part].stock < job.quantity * use.quantity) { return false }
   for use in uses { @items[use.part].stock -= job.quantity * use.quantity }
   @items[job.part].stock += job.quantity
-  @cancel(at)
+  _ = @confirmed.remove(at)
+  @remember(before)
   true
 }
 
 pub fn Model.deliver(edit self, at: Size) -> Bool {
+  before = @entries()
   wish = @wishes[at]
   if @items[wish.part].stock < wish.quantity { return false }
   @items[wish.part].stock -= wish.quantity
   _ = @wishes.remove(at)
+  @remember(before)
   true
 }
 
-pub fn Model.count(edit self, part: Size, quantity: Int) { @items[part].stock = quantity }
+pub fn Model.count(edit self, part: Size, quantity: Int) {
+  before = @entries()
+  @items[part].stock = quantity
+  @remember(before)
+}
+
+pub fn Model.undo(edit self) -> Bool {
+  earlier = @history.pop() else return false
+  for part, stock in earlier.stock { @items[part].stock = stock }
+  @wishes = earlier.wishes.keys()
+  @confirmed = earlier.confirmed
+  true
+}

@@ -206,6 +206,12 @@ test "u undoes one change at a time, on the disk too" {
   expect shows(desk.press("u"), "Not done: there's nothing to undo.")
 }
 
+test "entering a figure that's already there isn't a change to undo" {
+  same_again = each(up + "10\r", "s0\r")
+  screen = after(ten_bikes + down + "4\r" + left + same_again + "u")
+  expect screen[3..5] == ["City bike · · · · · 10 ·", "Cargo bike · · · · · · ·"]
+}
+
 fn Desk.stock(self) -> List<Int> { @app.workshop.schedule.parts.map(part => Int(part.stock)) }
 
 test "parts are received, built into bicycles and delivered" {
