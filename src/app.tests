@@ -16,7 +16,42 @@ type Few = Size where it <= 3
 type Days = Size where it <= 15
 type Amount = Size where it <= 9
 type PartDraw { stock: Amount, batch: Few, lead: Days, rank: Few }
-type Sheets { parts: [PartDraw; part_count], counts: [[Few; part_count]; part_count] }
+
+// The parts sheet starts at `first_row` and wraps around, so its order needn't be the model's.
+type Sheets {
+  parts: [PartDraw; part_count],
+  counts: [[Few; part_count]; part_count],
+  first_row: Few,
+  left_out: Few?,
+}
+
+type SheetEdit =
+  | nothing
+  | stock(part: Few, Amount)
+  | terms(part: Few, batch: Few, lead: Days)
+  | rank(part: Few, Few)
+  | usage(assembly: Few, part: Few, Few)
+  | first_row(Few)
+  | leave_out(Few?)
+
+fn Sheets.apply(edit self, change: SheetEdit) {
+  match change {
+    :nothing => {}
+    :stock(part, stock) => @parts[part].stock = stock
+    :terms(part, batch, lead) => @parts[part] = PartDraw { ..@parts[part], batch, lead }
+    :rank(part, rank) => @parts[part].rank = rank
+    :usage(assembly, part, quantity) => @counts[assembly][part] = quantity
+    :first_row(row) => @first_row = row
+    :leave_out(part) => @left_out = part
+  }
+}
+
+// The parts that are in the sheet, in its order.
+fn Sheets.rows(self) -> List<Size> {
+  List
+    .filled_by(part_count, row => Size((@first_row + row) % part_count))
+    .filter(part => part != @left_out)
+}
 
 // A u8 chooses among the orders, or the demand, that there are by then.
 type Step =
@@ -28,14 +63,22 @@ type Step =
   | count(part: Few, quantity: Amount)
   | wait(Days)
   | undo
+  | load(SheetEdit, by_restarting: Bool)
 
 // A part may only use parts of a higher rank, which rules out cycles.
 fn model_of(sheets: Sheets) -> Model {
   parts = sheets.parts
-  items = parts.map(part => Item { stock: part.stock, batch: 1 + 2 * part.batch, lead: part.lead })
+  items = List.filled_by(part_count, at => Item {
+    stock: parts[at].stock,
+    in_sheet: parts[at].stock,
+    batch: 1 + 2 * parts[at].batch,
+    lead: parts[at].lead,
+    is_listed: sheets.rows().has(at),
+  })
+
   var uses = List<Use>()
-  for assembly in 0..part_count {
-    for part in 0..part_count {
+  for assembly in sheets.rows() {
+    for part in sheets.rows() {
       quantity = sheets.counts[assembly][part]
       if quantity > 0 and (parts[assembly].rank, assembly) < (parts[part].rank, part) {
         uses.push(Use { assembly, part, quantity })
@@ -46,10 +89,12 @@ fn model_of(sheets: Sheets) -> Model {
   Model { items, uses, today: today() }
 }
 
-fn write_sheets(model: Model) {
+fn write_sheets(sheets: Sheets) {
+  model = model_of(sheets)
   var parts = "part,stock,batch,lead_days\n", assemblies = "assembly,part,quantity\n"
-  for at, item in model.items {
-    parts.add("{names[at]},{item.stock},{item.batch},{item.lead}\n")
+  for part in sheets.rows() {
+    item = model.items[part]
+    parts.add("{names[part]},{item.stock},{item.batch},{item.lead}\n")
   }
 
   for use in model.uses {
@@ -74,14 +119,19 @@ fn App.id_of(self, part: Size) -> PartId {
 
 fn App.job(self, id: OrderId) -> Job {
   order = @workshop.schedule.orders[id]
-  Job {
+  job = Job {
     part: part_named(@workshop.catalog.parts[order.part].name),
     start: order.start,
     due: order.due,
     quantity: order.quantity,
     causes: Set.of(origin.causes(@workshop, id).map(wish_of)),
-    number: if order.status is :confirmed(number, _) { Int(number) } else { none },
   }
+
+  :confirmed(number, _) = order.status else return job
+  uses = @workshop.book.order(number).components
+    .map(each => Use { assembly: job.part, part: part_named(each.part), quantity: each.quantity })
+
+  Job { ..job, number: Int(number), uses }
 }
 
 fn App.proposed(self) -> List<OrderId> {
@@ -119,9 +169,9 @@ fn App.is_done(edit self, action: fn(edit App) fails Refusal) -> Bool {
   not @notice.is_problem
 }
 
-fn take_step(step: Step, edit app: App, edit model: Model) {
+fn take_step(step: Step, edit sheets: Sheets, edit app: App, edit model: Model) {
   match step {
-    :want(part, weeks, quantity) => {
+    :want(part, weeks, quantity) => if model.items[part].is_listed {
       app.cursor.go_to_week_of(day("2027-01-11") + 7 * weeks)
       if app.select_row(:demand(app.id_of(part))) {
         app.set_demand(quantity)
@@ -158,7 +208,7 @@ fn take_step(step: Step, edit app: App, edit model: Model) {
       expect app.select_row(:demand(app.id_of(model.wishes[at].part)))
       expect app.is_done(current => current.deliver()) == model.deliver(at)
     }
-    :count(part, quantity) => {
+    :count(part, quantity) => if model.items[part].is_listed {
       expect app.select_row(:orders(app.id_of(part)))
       app.enter_count("{quantity}")
       model.count(part, quantity)
@@ -168,6 +218,17 @@ fn take_step(step: Step, edit app: App, edit model: Model) {
       app.set_today(model.today)
     }
     :undo => expect app.is_done(current => current.undo()) == model.undo()
+    :load(change, by_restarting) => {
+      sheets.apply(change)
+      write_sheets(sheets)
+      is_loaded = app.is_done(current => if by_restarting {
+        current = App.open("shop", model.today)
+      } else {
+        current.reload()
+      })
+
+      expect is_loaded == model.load(model_of(sheets))
+    }
   }
 }
 
@@ -205,16 +266,17 @@ fn expect_no_surprise(app: App, model: Model, part: Size) {
 }
 
 test "the stock, the orders, their flags and their causes agree with a plain model" (
-  sheets: Sheets,
-  steps: [Step; 40],
+  first_sheets: Sheets,
+  steps: [Step; 60],
 ) {
-  var model = model_of(sheets)
-  write_sheets(model)
+  var sheets = first_sheets, model = model_of(first_sheets)
+  write_sheets(sheets)
   var app = App.open("shop", model.today)
   for step in steps {
-    take_step(step, edit app, edit model)
+    take_step(step, edit sheets, edit app, edit model)
     expect Set.of(app.workshop.book.demand.map(wish_of)) == Set.of(model.wishes)
-    for part in 0..part_count {
+    for part, item in model.items {
+      if not item.is_listed { continue }
       expect_agreement(app, model, part)
       expect_no_surprise(app, model, part)
     }
@@ -226,7 +288,7 @@ test "the stock, the orders, their flags and their causes agree with a plain mod
     job = app.job(id)
     var expected = app.proposed_units()
     expected[job.part] -= job.quantity
-    take_step(:confirm(0), edit app, edit model)
+    take_step(:confirm(0), edit sheets, edit app, edit model)
     expect app.proposed_units() == expected
   }
 }

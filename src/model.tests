@@ -1,10 +1,11 @@
 // A slow, plain planner, written from the spec and NOTES.md. It calls none of the program's code.
 
-pub data Item { stock: Int, batch: Int, lead: Int }
+// `in_sheet` is the stock figure that the sheet had when the part was last loaded.
+pub data Item { stock: Int, in_sheet: Int, batch: Int, lead: Int, is_listed: Bool }
 pub data Use { assembly: Size, part: Size, quantity: Int }
 pub data Wish { part: Size, day: Int, quantity: Int }
 
-// Only a confirmed job has a number.
+// Only a confirmed job has a number, and uses of its own.
 pub data Job {
   part: Size,
   start: Int,
@@ -12,6 +13,7 @@ pub data Job {
   quantity: Int,
   causes: Set<Wish> = Set(),
   number: Int? = none,
+  uses: List<Use> = [],
 }
 
 // All that undo brings back.
@@ -36,12 +38,18 @@ pub fn Model.needs(self, part: Size) -> List<Job> {
   }
 
   for use in @uses.filter(use => use.part == part) {
-    for job in @proposals(use.assembly) + @confirmed.filter(job => job.part == use.assembly) {
-      needs.push(Job { ..job, part, due: job.start, quantity: job.quantity * use.quantity })
-    }
+    for job in @proposals(use.assembly) { needs.push(job.using(use)) }
+  }
+
+  for job in @confirmed {
+    for use in job.uses.filter(use => use.part == part) { needs.push(job.using(use)) }
   }
 
   needs
+}
+
+fn Job.using(self, use: Use) -> Job {
+  Job { ..self, part: use.part, due: @start, quantity: @quantity * use.quantity }
 }
 
 // Goes through the days, and adds one batch at a time until there's enough.
@@ -102,7 +110,9 @@ pub fn Model.want(edit self, part: Size, day: Int, quantity: Int) {
 pub fn Model.confirm(edit self, job: Job) {
   before = @entries()
   start = max(job.start, @today)
-  @confirmed.push(Job { ..job, start, due: start + @items[job.part].lead, number: @next_number })
+  due = start + @items[job.part].lead
+  uses = @uses.filter(use => use.assembly == job.part)
+  @confirmed.push(Job { ..job, start, due, number: @next_number, uses })
   @next_number += 1
   @remember(before)
 }
@@ -116,9 +126,8 @@ pub fn Model.cancel(edit self, at: Size) {
 pub fn Model.receive(edit self, at: Size) -> Bool {
   before = @entries()
   job = copy @confirmed[at]
-  uses = @uses.filter(use => use.assembly == job.part)
-  if uses.any(use => @items[use.part].stock < job.quantity * use.quantity) { return false }
-  for use in uses { @items[use.part].stock -= job.quantity * use.quantity }
+  if job.uses.any(use => @items[use.part].stock < job.quantity * use.quantity) { return false }
+  for use in job.uses { @items[use.part].stock -= job.quantity * use.quantity }
   @items[job.part].stock += job.quantity
   _ = @confirmed.remove(at)
   @remember(before)
@@ -146,5 +155,27 @@ pub fn Model.undo(edit self) -> Bool {
   for part, stock in earlier.stock { @items[part].stock = stock }
   @wishes = earlier.wishes.keys()
   @confirmed = earlier.confirmed
+  true
+}
+
+// Takes the items and the uses of a model that was made from the sheets alone.
+pub fn Model.load(edit self, sheets: Model) -> Bool {
+  in_use = @wishes.map(wish => wish.part)
+    + @confirmed.flat_map(job => job.uses.map(use => use.part) + [job.part])
+  if in_use.any(part => not sheets.items[part].is_listed) { return false }
+
+  for part, loaded in sheets.items {
+    edit item = @items[part]
+    if not loaded.is_listed {
+      item.is_listed = false
+    } else if loaded.in_sheet == item.in_sheet {
+      item = Item { ..loaded, stock: item.stock }
+    } else {
+      item = loaded
+    }
+  }
+
+  @uses = sheets.uses
+  @history.clear()
   true
 }

@@ -283,6 +283,26 @@ test "the sheet's stock replaces the plan's only when it changes" {
   expect App.open("shop", today()).workshop.schedule.parts[0].stock == 100
 }
 
+test "undo can't bring back the stock from before a new count" {
+  var desk = Desk.new()
+  _ = desk.press(ten_bikes + "\tcrc")
+  edit_parts_sheet("Spoke,100", "Spoke,950")
+  expect desk.press("lu").has("Not done: there's nothing to undo.")
+  expect desk.stock()[0] == 950
+}
+
+test "a part that leaves the sheet has its stock when it comes back" {
+  var desk = Desk.new()
+  _ = desk.press(down.repeat(2) + "s220\r")
+  edit_parts_sheet("Spoke,100,500,14\n", "")
+  Fs.files["shop/assemblies.csv"] = copy "assembly,part,quantity\n".bytes
+  expect desk.press("l").has("Loaded 3 parts from the sheets.")
+
+  Fs.files["shop/parts.csv"] = copy parts_csv.bytes
+  _ = desk.press("l")
+  expect desk.stock() == [220, 0, 0, 2]
+}
+
 test "sheets that are wrong, or that lose a part on order, aren't loaded" {
   var desk = Desk.new()
   before = desk.press(ten_bikes + "\tc" + up)
