@@ -1,5 +1,6 @@
 // Does the same random things to the program and to a plain model, in small random workshops.
 import system { FakeDisk }
+import ./basics { date_of }
 import ./book { Demand }
 import ./catalog { PartId }
 import ./model { Item, Job, Model, Use, Wish, total_by }
@@ -73,7 +74,6 @@ fn model_of(sheets: Sheets) -> Model {
     in_sheet: parts[at].stock,
     batch: 1 + 2 * parts[at].batch,
     lead: parts[at].lead,
-    is_listed: sheets.rows().has(at),
   })
 
   var uses = List<Use>()
@@ -86,13 +86,13 @@ fn model_of(sheets: Sheets) -> Model {
     }
   }
 
-  Model { items, uses, today: today() }
+  Model { items, rows: sheets.rows(), uses, today: today() }
 }
 
 fn write_sheets(sheets: Sheets) {
   model = model_of(sheets)
   var parts = "part,stock,batch,lead_days\n", assemblies = "assembly,part,quantity\n"
-  for part in sheets.rows() {
+  for part in model.rows {
     item = model.items[part]
     parts.add("{names[part]},{item.stock},{item.batch},{item.lead}\n")
   }
@@ -171,7 +171,7 @@ fn App.is_done(edit self, action: fn(edit App) fails Refusal) -> Bool {
 
 fn take_step(step: Step, edit sheets: Sheets, edit app: App, edit model: Model) {
   match step {
-    :want(part, weeks, quantity) => if model.items[part].is_listed {
+    :want(part, weeks, quantity) => if model.rows.has(part) {
       app.cursor.go_to_week_of(day("2027-01-11") + 7 * weeks)
       if app.select_row(:demand(app.id_of(part))) {
         app.set_demand(quantity)
@@ -208,7 +208,7 @@ fn take_step(step: Step, edit sheets: Sheets, edit app: App, edit model: Model) 
       expect app.select_row(:demand(app.id_of(model.wishes[at].part)))
       expect app.is_done(current => current.deliver()) == model.deliver(at)
     }
-    :count(part, quantity) => if model.items[part].is_listed {
+    :count(part, quantity) => if model.rows.has(part) {
       expect app.select_row(:orders(app.id_of(part)))
       app.enter_count("{quantity}")
       model.count(part, quantity)
@@ -242,16 +242,26 @@ fn expect_agreement(app: App, model: Model, part: Size) {
 
   for at, id in plan.orders {
     order = schedule.orders[id]
-    match order.status {
-      :proposed(_) => expect order.is_late == (order.start < model.today)
-      :confirmed(_, found) => {
-        needed_on = model.runs_out(part, at)
-        expect found.map(day => Int(day)) == needed_on
-        is_needed_sooner = needed_on is some(day) and day < order.due
-        expect order.is_late == (order.due < model.today or is_needed_sooner)
-      }
+    expect order.is_late == model.is_late(jobs[at])
+    if order.status is :confirmed(_, needed_on) {
+      expect needed_on.map(day => Int(day)) == model.needed_on(jobs[at])
     }
   }
+}
+
+// The list is by the day to place each order, and then in the sheet's order.
+fn expected_export(model: Model) -> Text {
+  jobs = model.rows.flat_map(part => model.coming(part) + model.proposals(part))
+  var text = "\u{feff}order_on,action,quantity,part,due,status,late\r\n"
+  for job in jobs.sorted_by(job => job.start) {
+    action = if model.is_build(job) { "build" } else { "buy" }
+    status = if job.number is some(number) { "confirmed {number}" } else { "proposed" }
+    late = if model.is_late(job) { "yes" } else { "no" }
+    text.add("{date_of(job.start)},{action},{job.quantity},{names[job.part]},")
+    text.add("{date_of(job.due)},{status},{late}\r\n")
+  }
+
+  text
 }
 
 // A part can only run out if one of its orders carries a flag.
@@ -265,7 +275,7 @@ fn expect_no_surprise(app: App, model: Model, part: Size) {
   }
 }
 
-test "the stock, the orders, their flags and their causes agree with a plain model" (
+test "the stock, the orders, their flags, their causes and the export agree with a plain model" (
   first_sheets: Sheets,
   steps: [Step; 60],
 ) {
@@ -275,11 +285,13 @@ test "the stock, the orders, their flags and their causes agree with a plain mod
   for step in steps {
     take_step(step, edit sheets, edit app, edit model)
     expect Set.of(app.workshop.book.demand.map(wish_of)) == Set.of(model.wishes)
-    for part, item in model.items {
-      if not item.is_listed { continue }
+    for part in model.rows {
       expect_agreement(app, model, part)
       expect_no_surprise(app, model, part)
     }
+
+    app.export()
+    expect Fs.files["shop/orders.csv"] == expected_export(model)
   }
 
   // Confirming takes exactly that much off the proposals. It may split another late one, as the

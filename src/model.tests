@@ -1,7 +1,7 @@
 // A slow, plain planner, written from the spec and NOTES.md. It calls none of the program's code.
 
 // `in_sheet` is the stock figure that the sheet had when the part was last loaded.
-pub data Item { stock: Int, in_sheet: Int, batch: Int, lead: Int, is_listed: Bool }
+pub data Item { stock: Int, in_sheet: Int, batch: Int, lead: Int }
 pub data Use { assembly: Size, part: Size, quantity: Int }
 pub data Wish { part: Size, day: Int, quantity: Int }
 
@@ -21,6 +21,8 @@ pub data Entries { stock: List<Int>, wishes: Set<Wish>, confirmed: List<Job> }
 
 pub data Model {
   items: List<Item>,
+  // The parts that are in the sheet, in its order.
+  rows: List<Size>,
   uses: List<Use>,
   today: Int,
   wishes: List<Wish> = [],
@@ -76,13 +78,25 @@ pub fn Model.coming(self, part: Size) -> List<Job> {
   @confirmed.filter(job => job.part == part).sorted_by(job => job.due)
 }
 
-// The first day on which the part would run out if only `count` of its confirmed orders ever came.
-pub fn Model.runs_out(self, part: Size, count: Size) -> Int? {
-  needs = @needs(part)
-  proposals = @proposals(part)
-  supply = @items[part].stock + @coming(part)[..count].sum(job => job.quantity)
+// The first day on which the part would run out if neither this confirmed job nor a later one came.
+pub fn Model.needed_on(self, job: Job) -> Int? {
+  needs = @needs(job.part)
+  proposals = @proposals(job.part)
+  coming = @coming(job.part)
+  earlier = coming[..coming.find(job) else panic("the job is confirmed")]
+  supply = @items[job.part].stock + earlier.sum(each => each.quantity)
   days = needs.map(need => need.due)
   days.filter(day => supply + total_by(day, proposals) < total_by(day, needs)).min()
+}
+
+pub fn Model.is_late(self, job: Job) -> Bool {
+  if job.number is none { return job.start < @today }
+  job.due < @today or (@needed_on(job) is some(day) and day < job.due)
+}
+
+pub fn Model.is_build(self, job: Job) -> Bool {
+  if job.number is none { return @uses.any(use => use.assembly == job.part) }
+  not job.uses.is_empty()
 }
 
 pub fn total_by(day: Int, jobs: [Job]) -> Int {
@@ -158,23 +172,19 @@ pub fn Model.undo(edit self) -> Bool {
   true
 }
 
-// Takes the items and the uses of a model that was made from the sheets alone.
+// `sheets` is a model that was made from the sheets alone.
 pub fn Model.load(edit self, sheets: Model) -> Bool {
   in_use = @wishes.map(wish => wish.part)
     + @confirmed.flat_map(job => job.uses.map(use => use.part) + [job.part])
-  if in_use.any(part => not sheets.items[part].is_listed) { return false }
+  if in_use.any(part => not sheets.rows.has(part)) { return false }
 
-  for part, loaded in sheets.items {
-    edit item = @items[part]
-    if not loaded.is_listed {
-      item.is_listed = false
-    } else if loaded.in_sheet == item.in_sheet {
-      item = Item { ..loaded, stock: item.stock }
-    } else {
-      item = loaded
-    }
+  for part in sheets.rows {
+    loaded = sheets.items[part]
+    is_new_count = loaded.in_sheet != @items[part].in_sheet
+    @items[part] = if is_new_count { loaded } else { Item { ..loaded, stock: @items[part].stock } }
   }
 
+  @rows = sheets.rows
   @uses = sheets.uses
   @history.clear()
   true

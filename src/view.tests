@@ -134,6 +134,13 @@ test "e exports the order list" {
       + "2027-01-11,build,10,City bike,2027-01-11,proposed,no\r\n"
 }
 
+test "the export flags a confirmed order that's late" {
+  _ = after(rush_job + "\tce")
+  expect Fs.files["shop/orders.csv"].contains(
+    "2027-01-06,buy,1000,Spoke,2027-01-20,confirmed 1,yes"
+  )
+}
+
 test "an export that fails says so" {
   var desk = Desk.new()
   Fs.free_bytes = 0
