@@ -31,6 +31,28 @@ pub type Catalog {
   pub readonly top_down: List<PartId>,
   ids: Map<Text, PartId>,
 }
+  claim is_index(@ids, @parts)
+  claim is_top_down(@top_down, @parts)
+
+// Each key leads to its own part, so no two parts share one.
+spec fn is_index(ids: Map<Text, PartId>, parts: [Part]) -> Bool {
+  (every _, id in ids { id < parts.size }) and every id, part in parts { ids.get(part.key) == id }
+}
+
+// The sequence has each part once, and an assembly's components all come after it.
+pub spec fn is_top_down(sequence: [PartId], parts: [Part]) -> Bool {
+  (every id in 0..parts.size {
+    any each in sequence { each == id }
+  })
+    and every at, id in sequence {
+      id < parts.size
+        and (every earlier in 0..at { sequence[earlier] != id })
+        and every component in parts[id].components {
+          component.part < parts.size
+            and every earlier in 0..=at { sequence[earlier] != component.part }
+        }
+    }
+}
 
 pub fn Catalog.find(self, name: Str) -> PartId? { @ids.get(unicode.name_key(name)) }
 
@@ -40,28 +62,33 @@ pub fn Catalog.name_of(self, key: Str) -> Text {
 }
 
 pub fn Catalog.parse(parts_csv: Str, assemblies_csv: Str) -> Catalog {
-  var catalog = Catalog { parts: [], top_down: [], ids: Map() }
+  var draft = Draft {}
   for row in read_rows(parts_sheet, parts_csv, ["part", "stock", "batch", "lead_days"]) {
-    catalog.add_part(row)
+    draft.add_part(row)
   }
 
-  if catalog.parts.is_empty() { fail refusal("{parts_sheet} lists no parts") }
+  if draft.parts.is_empty() { fail refusal("{parts_sheet} lists no parts") }
   for row in read_rows(assemblies_sheet, assemblies_csv, ["assembly", "part", "quantity"]) {
-    catalog.add_component(row)
+    draft.add_component(row)
   }
 
-  catalog.top_down = sort_top_down(catalog.parts)
-  catalog
+  top_down = sort_top_down(draft.parts)
+  Catalog { parts: draft.parts, top_down, ids: draft.ids }
 }
 
-fn Catalog.add_part(edit self, row: Row) {
+// The rows that have been read so far.
+type Draft { parts: List<Part> = [], ids: Map<Text, PartId> = Map() }
+  claim is_index(@ids, @parts)
+
+fn Draft.add_part(edit self, row: Row) {
   name = row.cell("part")
   if name.is_empty() { fail refusal("{row.place}: the part has no name") }
-  if @find(name) is not none { fail refusal("{row.place}: {name} is listed twice") }
+  key = unicode.name_key(name)
+  if @ids.has(key) { fail refusal("{row.place}: {name} is listed twice") }
 
   part = Part {
     name,
-    key: unicode.name_key(name),
+    key,
     sheet_stock: row.number("stock", 0),
     batch: row.number("batch", 1),
     lead_days: row.number("lead_days", 0),
@@ -71,7 +98,7 @@ fn Catalog.add_part(edit self, row: Row) {
   @parts.push(part)
 }
 
-fn Catalog.add_component(edit self, row: Row) {
+fn Draft.add_component(edit self, row: Row) {
   assembly = @part_named_in(row, "assembly")
   part = @part_named_in(row, "part")
   if @parts[assembly].components.any(component => component.part == part) {
@@ -82,19 +109,37 @@ fn Catalog.add_component(edit self, row: Row) {
   @parts[part].is_finished_good = false
 }
 
-fn Catalog.part_named_in(self, row: Row, column: Str) -> PartId {
+fn Draft.part_named_in(self, row: Row, column: Str) -> PartId {
   name = row.cell(column)
-  @find(name) else fail refusal("{row.place}: \"{name}\" isn't in {parts_sheet}")
+  @ids.get(unicode.name_key(name))
+    else fail refusal("{row.place}: \"{name}\" isn't in {parts_sheet}")
 }
 
 fn sort_top_down(parts: [Part]) -> List<PartId> {
+  claim if succeeds { is_top_down(result, parts) }
+
   contains = graph.Graph.of_lists(parts.map(part => part.components.map(each => Int(each.part))))
   bottom_up = contains.reverse_toposort() catch cycle {
     names = cycle.nodes.map(id => parts[id].name)
     fail refusal("{assemblies_sheet}: {names[0]} contains itself: {names.join(" > ")} > {names[0]}")
   }
 
-  bottom_up.reversed().map(id => PartId(id))
+  top_down = bottom_up.reversed().map(id => PartId(id))
+  if not checks_out(top_down, parts) { panic("the graph library sorts every node") }
+  top_down
+}
+
+// The graph library doesn't claim enough to prove its answer right, so that's checked at each load.
+fn checks_out(sequence: [PartId], parts: [Part]) -> Bool {
+  claim if result { is_top_down(sequence, parts) }
+
+  var places: List<Size?> = List.filled(parts.size, none)
+  for at, id in sequence { places[id] = at }
+  (every at, id in sequence { places[id] == at }) and every id, part in parts {
+    places[id] is some(at)
+      and sequence[at] == id
+      and part.components.all(component => places[component.part] is some(later) and later > at)
+  }
 }
 
 // `place` names the sheet and the row, for a message.

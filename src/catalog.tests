@@ -15,6 +15,14 @@ test "assemblies come before their parts, whatever the order of the sheets" {
   expect (spoke.sheet_stock, spoke.batch, spoke.lead_days) == (900, 500, 21)
 }
 
+test "a sequence fails the check if it leaves out a part, repeats one or has it too early" {
+  catalog = Catalog.parse(parts, assemblies + "Wheel,Spoke,36\n")
+  expect checks_out([1, 2, 0], catalog.parts) and checks_out([2, 0, 1], catalog.parts)
+  expect not checks_out([2, 0], catalog.parts)
+  expect not checks_out([1, 1, 2, 0], catalog.parts)
+  expect not checks_out([1, 0, 2], catalog.parts)
+}
+
 test "sheets are read as spreadsheets save them" {
   catalog = Catalog.parse(
     "\u{feff}Lead_days;Part; Stock ;Batch;Notes\r\n7; Rad, groß ;1;2;x\r\n;;;;\r\n0;Rim;0;1;\r\n",
