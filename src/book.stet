@@ -2,7 +2,7 @@
 import json { Json }
 import time
 import ./basics { Positive, Quantity, refusal }
-import ./catalog { Catalog, Part }
+import ./catalog { Catalog, Part, PartId }
 
 // A week is named by its Monday, which is the day on which its goods are due.
 pub type Week = time.Date where it.weekday() == 1
@@ -48,6 +48,14 @@ pub Book is Json { is_saved = true }
 
 pub fn Book.new() -> Book { Book {} }
 
+spec fn Book.wanted(self, part: Str, week: Week) -> Int {
+  @demand.sum(entry => if entry.part == part and entry.week == week { entry.quantity } else { 0 })
+}
+
+spec fn Book.demand_outside(self, part: Str, week: Week) -> [Demand] {
+  @demand.filter(entry => entry.part != part or entry.week != week)
+}
+
 fn Book.demand_for(self, part: Str, week: Week) -> Int {
   @demand.sum(entry => if entry.part == part and entry.week == week {
     Int(entry.quantity)
@@ -58,7 +66,9 @@ fn Book.demand_for(self, part: Str, week: Week) -> Int {
 
 // Here and in `set_stock`, the same figure again leaves an equal book, so it isn't a step to undo.
 pub fn Book.set_demand(edit self, part: Str, week: Week, quantity: Quantity) {
-  claim @confirmed == old @confirmed
+  claim @wanted(part, week) == quantity
+  claim @demand_outside(part, week) == (old self).demand_outside(part, week)
+  claim @confirmed == old @confirmed and identical(@stock, old @stock)
 
   if quantity == @demand_for(part, week) { return }
   @demand.retain(entry => not (entry.part == part and entry.week == week))
@@ -69,6 +79,7 @@ pub fn Book.set_demand(edit self, part: Str, week: Week, quantity: Quantity) {
 pub fn Book.confirm(edit self, take order: Confirmed) {
   require order.number == @next_number
   claim @confirmed == old @confirmed + [order]
+  claim @demand == old @demand and identical(@stock, old @stock)
 
   @next_number += 1
   @confirmed.push(order)
@@ -76,6 +87,7 @@ pub fn Book.confirm(edit self, take order: Confirmed) {
 
 pub fn Book.cancel(edit self, number: Int) {
   claim @confirmed == (old @confirmed).filter(order => order.number != number)
+  claim @demand == old @demand and identical(@stock, old @stock)
 
   @confirmed.retain(order => order.number != number)
 }
@@ -84,8 +96,21 @@ pub fn Book.stock_of(self, part: Part) -> Quantity {
   @stock.get(part.key)?.on_hand else part.sheet_stock
 }
 
+spec fn keeps_other_stock(before: Book, after: Book, part: Part) -> Bool {
+  every key: Text {
+    key == part.key or after.stock.get(key) == before.stock.get(key)
+  }
+}
+
 pub fn Book.set_stock(edit self, part: Part, on_hand: Quantity) {
-  claim @confirmed == old @confirmed
+  claim @stock_of(part) == on_hand
+  claim keeps_other_stock(old self, self, part)
+  claim @confirmed == old @confirmed and @demand == old @demand
+
+  // Otherwise the next load would take the sheet's old figure for a new count.
+  claim if on_hand != (old self).stock_of(part) {
+    @stock.get(part.key)?.in_sheet == part.sheet_stock
+  }
 
   if on_hand == @stock_of(part) { return }
   @stock[part.key] = Stock { in_sheet: part.sheet_stock, on_hand }
@@ -94,7 +119,16 @@ pub fn Book.set_stock(edit self, part: Part, on_hand: Quantity) {
 // A figure that has changed in the sheet is a new count. One that hasn't is older than what's
 // recorded here, so loading the sheets again doesn't undo receipts and deliveries.
 pub fn Book.accept_new_counts(edit self, catalog: Catalog) {
-  claim @confirmed == old @confirmed
+  claim every key, stock in old @stock {
+    if catalog.find(key) is some(id) and catalog.parts[id].sheet_stock != stock.in_sheet {
+      not @stock.has(key)
+    } else {
+      @stock.get(key) == stock
+    }
+  }
+
+  claim every key, _ in @stock { (old @stock).has(key) }
+  claim @confirmed == old @confirmed and @demand == old @demand
 
   // A part that's missing from the sheet keeps its stock, in case it comes back.
   @stock.retain((key, stock) => {
@@ -103,15 +137,49 @@ pub fn Book.accept_new_counts(edit self, catalog: Catalog) {
   })
 }
 
+// How many of a part it takes to build `quantity` from these components.
+pub spec fn used_by(components: [Usage], quantity: Int, catalog: Catalog, part: PartId) -> Int {
+  components.sum(each => if catalog.find(each.part) == part { quantity * each.quantity } else { 0 })
+}
+
 // Closes an order, and adds it to the stock. An assembly uses up its components. If one is
 // short, others may already have been taken, so call this on a copy.
 pub fn Book.receive(edit self, catalog: Catalog, number: Int) {
+  spec received = (old self).order(number)
   claim if succeeds {
     @confirmed == (old @confirmed).filter(order => order.number != number)
   }
 
+  claim if succeeds {
+    every id, part in catalog.parts {
+      @stock_of(part)
+        == (old self).stock_of(part)
+          - used_by(received.components, received.quantity, catalog, id)
+          + if catalog.find(received.part) == id { received.quantity } else { 0 }
+    }
+  }
+
+  claim fails == any id, part in catalog.parts {
+    (old self).stock_of(part) < used_by(received.components, received.quantity, catalog, id)
+  }
+
+  claim @demand == old @demand
+
   order = copy @order(number)
-  for component in order.components {
+  for at, component in order.components {
+    invariant every id, part in catalog.parts {
+      @stock_of(part)
+        == (old self).stock_of(part) - used_by(order.components[..at], order.quantity, catalog, id)
+    }
+
+    prove if catalog.find(component.part) is some(id) {
+      used_by(order.components[..at], order.quantity, catalog, id)
+          + order.quantity * component.quantity
+        <= used_by(order.components, order.quantity, catalog, id)
+    } by {
+      prove order.components == order.components[..at] + [component] + order.components[at + 1..]
+    }
+
     @take_stock(part_of(catalog, component.part), order.quantity * component.quantity)
   }
 
@@ -126,6 +194,16 @@ fn part_of(catalog: Catalog, key: Str) -> read Part {
 
 // Closes a week's demand, and takes it out of the stock. Returns how many that was.
 pub fn Book.deliver(edit self, part: Part, week: Week) -> Int {
+  spec wanted = (old self).wanted(part.key, week)
+  claim fails == (wanted == 0 or (old self).stock_of(part) < wanted)
+  claim if succeeds {
+    result == wanted
+      and @stock_of(part) == (old self).stock_of(part) - wanted
+      and @wanted(part.key, week) == 0
+  }
+
+  claim @demand_outside(part.key, week) == (old self).demand_outside(part.key, week)
+  claim keeps_other_stock(old self, self, part)
   claim @confirmed == old @confirmed
 
   quantity = @demand_for(part.key, week)
@@ -136,7 +214,10 @@ pub fn Book.deliver(edit self, part: Part, week: Week) -> Int {
 }
 
 fn Book.take_stock(edit self, part: Part, quantity: Quantity) {
-  claim @confirmed == old @confirmed
+  claim fails == ((old self).stock_of(part) < quantity)
+  claim if succeeds { @stock_of(part) == (old self).stock_of(part) - quantity }
+  claim keeps_other_stock(old self, self, part)
+  claim @confirmed == old @confirmed and @demand == old @demand
 
   on_hand = @stock_of(part)
   if on_hand < quantity {
@@ -148,11 +229,14 @@ fn Book.take_stock(edit self, part: Part, quantity: Quantity) {
 
 // An undone order may already have been exported, so its number isn't given to another.
 pub fn Book.skip_numbers_of(edit self, later: Book) {
-  claim @confirmed == old @confirmed
+  claim @next_number >= later.next_number
+  claim @confirmed == old @confirmed and @demand == old @demand and identical(@stock, old @stock)
 
   @next_number = max(@next_number, later.next_number)
 }
 
 pub fn Book.order(self, number: Int) -> read Confirmed {
+  claim result.number == number and @confirmed.has(result)
+
   @confirmed.first_where(order => order.number == number) else panic("the number is from this book")
 }
