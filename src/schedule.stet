@@ -1,5 +1,7 @@
 // Works out every order from the catalog, the book and today's date. Nothing here is saved: the
 // whole schedule is worked out again after each change.
+part schedule_rules, proofs/schedule
+
 import ./basics { Day, Positive, Quantity, Refusal, first_day, refusal }
 import ./book { Book, Confirmed }
 import ./catalog { Catalog, Component, Part, PartId, parts_sheet }
@@ -30,18 +32,42 @@ pub data Order {
 // `needs` begins with the planner's own demand, if there is any.
 pub data PartPlan { stock: Quantity, needs: List<Need> = [], orders: List<OrderId> = [] }
 
-pub data Schedule {
-  today: Day,
+pub type Schedule {
+  pub readonly today: Day,
   // These are in the catalog's order.
-  parts: List<PartPlan>,
-  orders: List<Order> = [],
+  pub readonly parts: List<PartPlan>,
+  pub readonly orders: List<Order> = [],
   // The order list, as it's shown and exported.
-  by_date: List<OrderId> = [],
+  pub readonly by_date: List<OrderId> = [],
   // The most that any one part has in stock and on order together.
-  largest_total: Int = 0,
+  pub readonly largest_total: Int = 0,
 }
+  // The table has the same orders as the list, each under its own part.
+  claim every part, plan in @parts { plan.orders == ids_of(@orders, part) }
 
 pub fn Schedule.new(catalog: Catalog, book: Book, today: Day) -> Schedule {
+  claim if succeeds {
+    result.today == today and has_stock_of(result.parts, catalog, book)
+  }
+
+  // Each confirmed order is there once, as it was saved. The others are all proposals.
+  spec saved = sort_by_due(book.confirmed)
+  claim if succeeds { begins_with(result.orders, saved, catalog) }
+  claim if succeeds {
+    every order in result.orders[saved.size..] { is_proposal(order, catalog, today) }
+  }
+
+  // No order is left out of the list, and the earliest come first.
+  claim if succeeds {
+    is_permutation(result.by_date, range_list(0, result.orders.size))
+  }
+
+  claim if succeeds {
+    every row in 1..result.by_date.size {
+      result.orders[result.by_date[row - 1]].start <= result.orders[result.by_date[row]].start
+    }
+  }
+
   parts = catalog.parts.map(part => PartPlan { stock: book.stock_of(part) })
   var schedule = Schedule { today, parts }
   for entry in book.demand {
@@ -49,26 +75,65 @@ pub fn Schedule.new(catalog: Catalog, book: Book, today: Day) -> Schedule {
     schedule.parts[listed_part(catalog, entry.part)].needs.push(need)
   }
 
-  for order in book.confirmed.sorted_by(order => order.due) {
+  schedule.add_confirmed(catalog, sort_by_due(book.confirmed))
+  schedule.plan_parts(catalog)
+  schedule.by_date = sort_by_date(schedule.orders)
+  schedule
+}
+
+fn sort_by_due(confirmed: [Confirmed]) -> List<Confirmed> {
+  claim is_permutation(result, confirmed)
+
+  confirmed.sorted_by(order => order.due)
+}
+
+fn sort_by_date(orders: [Order]) -> List<OrderId> {
+  claim is_permutation(result, range_list(0, orders.size))
+  claim every id in result { id < orders.size }
+  claim every row in 1..result.size { orders[result[row - 1]].start <= orders[result[row]].start }
+
+  List
+    .filled_by(orders.size, id => OrderId(id))
+    .sorted_by(id => (orders[id].start, orders[id].part))
+}
+
+fn Schedule.add_confirmed(edit self, catalog: Catalog, saved: [Confirmed]) {
+  proved require @orders.is_empty()
+  claim if succeeds { keeps_stock(old self, self) }
+  claim if succeeds {
+    @orders.size == saved.size and begins_with(@orders, saved, catalog)
+  }
+
+  for at, order in saved {
+    invariant keeps_stock(old self, self)
+    invariant @orders.size == at and begins_with(@orders, saved[..at], catalog)
+
     id = listed_part(catalog, order.part)
     components = order.components.map(each => Component {
       part: listed_part(catalog, each.part),
       quantity: each.quantity,
     })
 
-    schedule.add_order(catalog.parts[id], as_confirmed(id, order, today), components)
+    @add_order(catalog.parts[id], as_confirmed(id, order, @today), components)
   }
+}
+
+fn Schedule.plan_parts(edit self, catalog: Catalog) {
+  claim if succeeds { keeps_stock(old self, self) }
+  claim if succeeds { adds_proposals(old @orders, @orders, catalog, @today) }
 
   // In this order, a part has all of its needs by the time that its own orders are worked out.
-  for id in catalog.top_down { schedule.plan_part(id, catalog.parts[id]) }
+  for id in catalog.top_down {
+    invariant keeps_stock(old self, self)
+    invariant adds_proposals(old @orders, @orders, catalog, @today)
 
-  schedule.by_date = List
-    .filled_by(schedule.orders.size, id => OrderId(id))
-    .sorted_by(id => (schedule.orders[id].start, schedule.orders[id].part))
-  schedule
+    @plan_part(catalog, id)
+  }
 }
 
 pub fn Schedule.orders_of(self, part: PartId) -> List<Order> {
+  claim result == orders_for(@orders, part)
+
   @parts[part].orders.map(id => @orders[id])
 }
 
@@ -84,7 +149,11 @@ fn listed_part(catalog: Catalog, key: Str) -> PartId {
 }
 
 // On entry, the part's only orders are the confirmed ones, by due date.
-fn Schedule.plan_part(edit self, id: PartId, part: Part) {
+fn Schedule.plan_part(edit self, catalog: Catalog, id: PartId) {
+  claim if succeeds { keeps_stock(old self, self) }
+  claim if succeeds { adds_proposals(old @orders, @orders, catalog, @today) }
+
+  part = catalog.parts[id]
   stock = @parts[id].stock
   uses = @parts[id].needs.map(need => Movement { day: need.day, change: -need.quantity })
   movements = uses + @orders_of(id).map(order => Movement {
@@ -101,30 +170,52 @@ fn Schedule.plan_part(edit self, id: PartId, part: Part) {
     id,
     uses + proposals.map(each => Movement { day: each.day, change: each.quantity }),
   )
-  for proposal in proposals {
-    @add_order(part, dated(id, part, proposal, @today), part.components)
-  }
+  @add_proposals(catalog, id, proposals)
 
   @largest_total = max(@largest_total, stock + @orders_of(id).sum(order => Int(order.quantity)))
+}
+
+fn Schedule.add_proposals(edit self, catalog: Catalog, id: PartId, proposals: [Proposal]) {
+  proved require id < catalog.parts.size
+  proved require every each in proposals { each.quantity % catalog.parts[id].batch == 0 }
+  claim if succeeds { keeps_stock(old self, self) }
+  claim if succeeds { adds_proposals(old @orders, @orders, catalog, @today) }
+
+  part = catalog.parts[id]
+  for proposal in proposals {
+    invariant keeps_stock(old self, self)
+    invariant adds_proposals(old @orders, @orders, catalog, @today)
+
+    @add_order(part, dated(id, part, proposal, @today), part.components)
+  }
 }
 
 // A confirmed order is first needed when the stock, the proposals and the confirmed orders that
 // arrive ahead of it are used up.
 fn Schedule.find_first_needs(edit self, part: PartId, take needs_and_proposals: List<Movement>) {
+  claim @today == old @today and @parts == old @parts
+  claim differ_in_flags(old @orders, @orders)
+
   if @parts[part].orders.is_empty() { return }
   totals = netting.running_totals(needs_and_proposals)
   var supply = Int(@parts[part].stock)
   for id in @parts[part].orders {
+    invariant differ_in_flags(old @orders, @orders)
+
     if totals.first_where(total => supply + total.change < 0) is some(total) {
       @orders[id].note_first_need(Day(total.day))
     }
 
     supply += @orders[id].quantity
   }
+
+  prove every each in 0..@parts.size { ids_of(@orders, each) == ids_of(old @orders, each) } by {
+    flags_keep_ids(old @orders, @orders, each)
+  }
 }
 
 fn Order.note_first_need(edit self, day: Day) {
-  claim self == Order { ..old self, status: @status, is_late: @is_late }
+  claim unflagged(self) == unflagged(old self)
 
   :confirmed(number, _) = @status else panic("proposals are added afterward")
   @status = :confirmed(number, day)
@@ -183,6 +274,9 @@ fn dated(id: PartId, part: Part, proposal: Proposal, today: Day) -> Order {
 
 // Adds an order, and the needs for its components on the day that it starts.
 fn Schedule.add_order(edit self, part: Part, order: Order, components: [Component]) {
+  claim keeps_stock(old self, self)
+  claim @orders == old @orders + [order]
+
   id = @orders.size
   @orders.push(order)
   @parts[order.part].orders.push(id)
