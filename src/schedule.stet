@@ -3,7 +3,7 @@
 part schedule_rules, proofs/schedule
 
 import ./basics { Day, Positive, Quantity, Refusal, first_day, refusal }
-import ./book { Book, Confirmed }
+import ./book { Book, Confirmed, Demand, used_by }
 import ./catalog { Catalog, Component, Part, PartId, parts_sheet }
 import ./netting { Movement, Proposal }
 
@@ -57,6 +57,18 @@ pub fn Schedule.new(catalog: Catalog, book: Book, today: Day) -> Schedule {
     every order in result.orders[saved.size..] { is_proposal(order, catalog, today) }
   }
 
+  // A part's needs are its own demand and what every build takes, confirmed or proposed.
+  claim if succeeds {
+    every part, plan in result.parts {
+      every day: Int {
+        needed_by(day, plan.needs)
+          == demanded_by(day, part, book.demand, catalog)
+            + committed_by(day, part, book.confirmed, catalog)
+            + built_in_by(day, part, result.orders, catalog)
+      }
+    }
+  }
+
   // No order is left out of the list, and the earliest come first.
   claim if succeeds {
     is_permutation(result.by_date, range_list(0, result.orders.size))
@@ -68,17 +80,45 @@ pub fn Schedule.new(catalog: Catalog, book: Book, today: Day) -> Schedule {
     }
   }
 
-  parts = catalog.parts.map(part => PartPlan { stock: book.stock_of(part) })
-  var schedule = Schedule { today, parts }
-  for entry in book.demand {
-    need = Need { day: entry.week.day_number(), quantity: entry.quantity, source: :demand }
-    schedule.parts[listed_part(catalog, entry.part)].needs.push(need)
+  var schedule = Schedule { today, parts: stock_and_demand(catalog, book) }
+  schedule.add_confirmed(catalog, sort_by_due(book.confirmed))
+  prove every part in 0..schedule.parts.size {
+    every day: Int {
+      schedule.given_by(day, part, catalog)
+        == demanded_by(day, part, book.demand, catalog)
+          + committed_by(day, part, book.confirmed, catalog)
+    }
   }
 
-  schedule.add_confirmed(catalog, sort_by_due(book.confirmed))
   schedule.plan_parts(catalog)
   schedule.by_date = sort_by_date(schedule.orders)
   schedule
+}
+
+fn stock_and_demand(catalog: Catalog, book: Book) -> List<PartPlan> {
+  claim if succeeds { has_stock_of(result, catalog, book) }
+  claim if succeeds {
+    every part, plan in result {
+      plan.orders.is_empty() and every day: Int {
+        needed_by(day, plan.needs) == demanded_by(day, part, book.demand, catalog)
+      }
+    }
+  }
+
+  var plans = catalog.parts.map(part => PartPlan { stock: book.stock_of(part) })
+  for at, entry in book.demand {
+    invariant has_stock_of(plans, catalog, book)
+    invariant every part, plan in plans {
+      plan.orders.is_empty() and every day: Int {
+        needed_by(day, plan.needs) == demanded_by(day, part, book.demand[..at], catalog)
+      }
+    }
+
+    need = Need { day: entry.week.day_number(), quantity: entry.quantity, source: :demand }
+    plans[listed_part(catalog, entry.part)].needs.push(need)
+  }
+
+  plans
 }
 
 fn sort_by_due(confirmed: [Confirmed]) -> List<Confirmed> {
@@ -104,28 +144,56 @@ fn Schedule.add_confirmed(edit self, catalog: Catalog, saved: [Confirmed]) {
     @orders.size == saved.size and begins_with(@orders, saved, catalog)
   }
 
+  claim if succeeds {
+    every part, plan in @parts {
+      every day: Int {
+        needed_by(day, plan.needs)
+          == needed_by(day, (old @parts)[part].needs) + committed_by(day, part, saved, catalog)
+      }
+    }
+  }
+
   for at, order in saved {
     invariant keeps_stock(old self, self)
     invariant @orders.size == at and begins_with(@orders, saved[..at], catalog)
+    invariant every part, plan in @parts {
+      every day: Int {
+        needed_by(day, plan.needs)
+          == needed_by(day, (old @parts)[part].needs)
+            + committed_by(day, part, saved[..at], catalog)
+      }
+    }
 
     id = listed_part(catalog, order.part)
-    components = order.components.map(each => Component {
-      part: listed_part(catalog, each.part),
-      quantity: each.quantity,
-    })
-
+    components = listed_components(catalog, order)
     @add_order(catalog.parts[id], as_confirmed(id, order, @today), components)
   }
+}
+
+fn listed_components(catalog: Catalog, order: Confirmed) -> List<Component> {
+  claim if succeeds {
+    every part: PartId {
+      share_of(part, result, order.quantity)
+        == used_by(order.components, order.quantity, catalog, part)
+    }
+  }
+
+  order.components.map(each => Component {
+    part: listed_part(catalog, each.part),
+    quantity: each.quantity,
+  })
 }
 
 fn Schedule.plan_parts(edit self, catalog: Catalog) {
   claim if succeeds { keeps_stock(old self, self) }
   claim if succeeds { adds_proposals(old @orders, @orders, catalog, @today) }
+  claim if succeeds { keeps_given_needs(old self, self, catalog) }
 
   // In this order, a part has all of its needs by the time that its own orders are worked out.
   for id in catalog.top_down {
     invariant keeps_stock(old self, self)
     invariant adds_proposals(old @orders, @orders, catalog, @today)
+    invariant keeps_given_needs(old self, self, catalog)
 
     @plan_part(catalog, id)
   }
@@ -152,6 +220,7 @@ fn listed_part(catalog: Catalog, key: Str) -> PartId {
 fn Schedule.plan_part(edit self, catalog: Catalog, id: PartId) {
   claim if succeeds { keeps_stock(old self, self) }
   claim if succeeds { adds_proposals(old @orders, @orders, catalog, @today) }
+  claim if succeeds { keeps_given_needs(old self, self, catalog) }
 
   part = catalog.parts[id]
   stock = @parts[id].stock
@@ -170,6 +239,14 @@ fn Schedule.plan_part(edit self, catalog: Catalog, id: PartId) {
     id,
     uses + proposals.map(each => Movement { day: each.day, change: each.quantity }),
   )
+  prove every each in 0..@parts.size {
+    every day: Int {
+      built_in_by(day, each, @orders, catalog) == built_in_by(day, each, old @orders, catalog)
+    }
+  } by {
+    flags_keep_needs(old @orders, @orders, catalog, each, day)
+  }
+
   @add_proposals(catalog, id, proposals)
 
   @largest_total = max(@largest_total, stock + @orders_of(id).sum(order => Int(order.quantity)))
@@ -180,11 +257,13 @@ fn Schedule.add_proposals(edit self, catalog: Catalog, id: PartId, proposals: [P
   proved require every each in proposals { each.quantity % catalog.parts[id].batch == 0 }
   claim if succeeds { keeps_stock(old self, self) }
   claim if succeeds { adds_proposals(old @orders, @orders, catalog, @today) }
+  claim if succeeds { keeps_given_needs(old self, self, catalog) }
 
   part = catalog.parts[id]
   for proposal in proposals {
     invariant keeps_stock(old self, self)
     invariant adds_proposals(old @orders, @orders, catalog, @today)
+    invariant keeps_given_needs(old self, self, catalog)
 
     @add_order(part, dated(id, part, proposal, @today), part.components)
   }
@@ -276,11 +355,29 @@ fn dated(id: PartId, part: Part, proposal: Proposal, today: Day) -> Order {
 fn Schedule.add_order(edit self, part: Part, order: Order, components: [Component]) {
   claim keeps_stock(old self, self)
   claim @orders == old @orders + [order]
+  claim if succeeds {
+    every each, plan in @parts {
+      every day: Int {
+        needed_by(day, plan.needs)
+          == needed_by(day, (old @parts)[each].needs)
+            + if order.start <= day { share_of(each, components, order.quantity) } else { 0 }
+      }
+    }
+  }
 
   id = @orders.size
   @orders.push(order)
   @parts[order.part].orders.push(id)
-  for component in components {
+  for at, component in components {
+    invariant keeps_stock(old self, self)
+    invariant every each, plan in @parts {
+      every day: Int {
+        needed_by(day, plan.needs)
+          == needed_by(day, (old @parts)[each].needs)
+            + if order.start <= day { share_of(each, components[..at], order.quantity) } else { 0 }
+      }
+    }
+
     quantity = order.quantity.checked_mul(component.quantity) else fail too_many(part)
     @parts[component.part].needs.push(Need { day: order.start, quantity, source: :order(id) })
   }

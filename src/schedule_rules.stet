@@ -45,3 +45,42 @@ spec fn is_proposal(order: Order, catalog: Catalog, today: Day) -> Bool {
     and order.is_late == (order.start < today)
     and order.is_build == (part.components.size > 0)
 }
+
+spec fn needed_by(day: Int, needs: [Need]) -> Int {
+  needs.sum(need => if need.day <= day { need.quantity } else { 0 })
+}
+
+spec fn demanded_by(day: Int, part: PartId, demand: [Demand], catalog: Catalog) -> Int {
+  demand.sum(entry => if catalog.find(entry.part) == part and entry.week.day_number() <= day {
+    entry.quantity
+  } else {
+    0
+  })
+}
+
+// A confirmed build takes the components that were saved with it, on the day that it starts.
+spec fn committed_by(day: Int, part: PartId, confirmed: [Confirmed], catalog: Catalog) -> Int {
+  confirmed.sum(order => if order.start.day_number() <= day {
+    used_by(order.components, order.quantity, catalog, part)
+  } else {
+    0
+  })
+}
+
+// A proposed build takes those that are in the sheet.
+spec fn built_in_by(day: Int, part: PartId, orders: [Order], catalog: Catalog) -> Int {
+  orders.sum(order => built_in(day, part, order, catalog))
+}
+
+spec fn built_in(day: Int, part: PartId, order: Order, catalog: Catalog) -> Int {
+  assembly = catalog.parts.get(order.part) else return 0
+  if order.status is :proposed(_) and order.start <= day {
+    share_of(part, assembly.components, order.quantity)
+  } else {
+    0
+  }
+}
+
+spec fn share_of(part: PartId, components: [Component], quantity: Int) -> Int {
+  components.sum(each => if each.part == part { quantity * each.quantity } else { 0 })
+}

@@ -35,3 +35,32 @@ proof fn flags_keep_ids(before: [Order], after: [Order], part: Int) {
     flags_keep_ids(before[..before.size - 1], after[..after.size - 1], part)
   }
 }
+
+// A part's needs, less those of the proposals so far. Planning a part doesn't change this.
+spec fn Schedule.given_by(self, day: Int, part: PartId, catalog: Catalog) -> Int {
+  plan = @parts.get(part) else return 0
+  needed_by(day, plan.needs) - built_in_by(day, part, @orders, catalog)
+}
+
+spec fn keeps_given_needs(before: Schedule, after: Schedule, catalog: Catalog) -> Bool {
+  every part in 0..before.parts.size {
+    every day: Int {
+      after.given_by(day, part, catalog) == before.given_by(day, part, catalog)
+    }
+  }
+}
+
+proof fn flags_keep_needs(
+  before: [Order],
+  after: [Order],
+  catalog: Catalog,
+  part: PartId,
+  day: Int,
+) {
+  require differ_in_flags(before, after)
+  claim built_in_by(day, part, after, catalog) == built_in_by(day, part, before, catalog)
+
+  if before.size > 0 {
+    flags_keep_needs(before[..before.size - 1], after[..after.size - 1], catalog, part, day)
+  }
+}
