@@ -12,11 +12,11 @@ pub spec fn stock_after(day: Int, stock: Int, movements: [Movement], orders: [Pr
   stock + moved_by(day, movements) + ordered_by(day, orders)
 }
 
-spec fn moved_by(day: Int, movements: [Movement]) -> Int {
+pub spec fn moved_by(day: Int, movements: [Movement]) -> Int {
   movements.sum(movement => if movement.day <= day { movement.change } else { 0 })
 }
 
-spec fn ordered_by(day: Int, orders: [Proposal]) -> Int {
+pub spec fn ordered_by(day: Int, orders: [Proposal]) -> Int {
   orders.sum(order => if order.day <= day { Int(order.quantity) } else { 0 })
 }
 
@@ -30,8 +30,14 @@ pub fn propose(stock: Quantity, batch: Positive, movements: [Movement]) -> List<
   // With one batch fewer, or a day later, any of these orders would let the part run out.
   claim every order in result { stock_after(order.day, stock, movements, result) < batch }
 
+  claim every order in result {
+    stock_after(order.day, stock, movements, result) == order.quantity - order.shortage
+  }
+
   // A day's needs are combined into one order.
-  claim every at in 1..result.size { result[at - 1].day < result[at].day }
+  claim every at, order in result {
+    every later in at + 1..result.size { order.day < result[later].day }
+  }
 
   var sorted = copy movements
   sorted.sort_by_int(movement => movement.day)
@@ -55,7 +61,8 @@ pub fn propose(stock: Quantity, batch: Positive, movements: [Movement]) -> List<
       at > 0
         and order.day <= sorted[at - 1].day
         and (at == sorted.size or order.day < sorted[at].day)
-        and stock_after(order.day, stock, sorted[..at], orders) < batch
+        and stock_after(order.day, stock, sorted[..at], orders) == order.quantity - order.shortage
+        and order.quantity - order.shortage < batch
     }
 
     balance += movement.change

@@ -69,6 +69,13 @@ pub fn Schedule.new(catalog: Catalog, book: Book, today: Day) -> Schedule {
     }
   }
 
+  // The proposals in the list cover those needs, with less than a batch to spare.
+  claim if succeeds {
+    every id, part in catalog.parts {
+      is_netted(result.parts[id], orders_for(result.orders, id), part, today)
+    }
+  }
+
   // No order is left out of the list, and the earliest come first.
   claim if succeeds {
     is_permutation(result.by_date, range_list(0, result.orders.size))
@@ -185,12 +192,21 @@ fn listed_components(catalog: Catalog, order: Confirmed) -> List<Component> {
 }
 
 fn Schedule.plan_parts(edit self, catalog: Catalog) {
+  proved require @parts.size == catalog.parts.size and all_confirmed(@orders)
+  claim if succeeds {
+    every id in 0..@parts.size { @is_planned(id, catalog) }
+  }
+
   claim if succeeds { keeps_stock(old self, self) }
   claim if succeeds { adds_proposals(old @orders, @orders, catalog, @today) }
   claim if succeeds { keeps_given_needs(old self, self, catalog) }
 
   // In this order, a part has all of its needs by the time that its own orders are worked out.
-  for id in catalog.top_down {
+  for at, id in catalog.top_down {
+    invariant every place, each in catalog.top_down {
+      if place < at { @is_planned(each, catalog) } else { all_confirmed(orders_for(@orders, each)) }
+    }
+
     invariant keeps_stock(old self, self)
     invariant adds_proposals(old @orders, @orders, catalog, @today)
     invariant keeps_given_needs(old self, self, catalog)
@@ -218,17 +234,22 @@ fn listed_part(catalog: Catalog, key: Str) -> PartId {
 
 // On entry, the part's only orders are the confirmed ones, by due date.
 fn Schedule.plan_part(edit self, catalog: Catalog, id: PartId) {
+  proved require id < catalog.parts.size
+    and every each in catalog.parts[id].components { each.part != id }
+  proved require all_confirmed(orders_for(@orders, id))
+  claim if succeeds { @is_planned(id, catalog) }
+  claim if succeeds {
+    changes_only(id, catalog.parts[id].components, old self, self)
+  }
+
   claim if succeeds { keeps_stock(old self, self) }
   claim if succeeds { adds_proposals(old @orders, @orders, catalog, @today) }
   claim if succeeds { keeps_given_needs(old self, self, catalog) }
 
   part = catalog.parts[id]
   stock = @parts[id].stock
-  uses = @parts[id].needs.map(need => Movement { day: need.day, change: -need.quantity })
-  movements = uses + @orders_of(id).map(order => Movement {
-    day: counts_from(order.due, part.lead_days, @today),
-    change: order.quantity,
-  })
+  uses = as_uses(@parts[id].needs)
+  movements = uses + as_arrivals(@orders_of(id), part.lead_days, @today)
 
   // No total of this part's stock, needs or orders can exceed this, here or on the screen.
   bound = movements.sum(each => i128(each.change.abs())) + i128(stock) + i128(part.batch)
@@ -247,20 +268,65 @@ fn Schedule.plan_part(edit self, catalog: Catalog, id: PartId) {
     flags_keep_needs(old @orders, @orders, catalog, each, day)
   }
 
+  spec confirmed = orders_for(@orders, id)
+  spec first = @orders.size
   @add_proposals(catalog, id, proposals)
+  spec proposed = @orders[first..]
+  spec soonest = @today + part.lead_days
+  proof flags_keep_count(orders_for(old @orders, id), confirmed, soonest)
+  prove every day: Day {
+    left_on(day, @parts[id], confirmed + proposed, soonest)
+      == netting.stock_after(day, stock, movements, proposals)
+  } by {
+    proposals_add_up(day, proposed, proposals, soonest)
+  }
+
+  prove is_netted(@parts[id], confirmed + proposed, part, @today)
 
   @largest_total = max(@largest_total, stock + @orders_of(id).sum(order => Int(order.quantity)))
 }
 
+fn as_uses(needs: [Need]) -> List<Movement> {
+  claim every day: Int { netting.moved_by(day, result) == -needed_by(day, needs) }
+
+  needs.map(need => Movement { day: need.day, change: -need.quantity })
+}
+
+fn as_arrivals(confirmed: [Order], lead_days: Quantity, today: Day) -> List<Movement> {
+  proved require all_confirmed(confirmed)
+  claim every day: Day {
+    netting.moved_by(day, result) == counted_by(day, confirmed, today + lead_days)
+  }
+
+  confirmed.map(order => Movement {
+    day: counts_from(order.due, lead_days, today),
+    change: order.quantity,
+  })
+}
+
 fn Schedule.add_proposals(edit self, catalog: Catalog, id: PartId, proposals: [Proposal]) {
   proved require id < catalog.parts.size
+  claim if succeeds {
+    changes_only(id, catalog.parts[id].components, old self, self)
+  }
+
+  claim if succeeds {
+    (old @orders).is_prefix_of(@orders)
+      and are_made_from(@orders[(old @orders).size..], proposals)
+      and orders_for(@orders, id) == orders_for(old @orders, id) + @orders[(old @orders).size..]
+  }
+
   proved require every each in proposals { each.quantity % catalog.parts[id].batch == 0 }
   claim if succeeds { keeps_stock(old self, self) }
   claim if succeeds { adds_proposals(old @orders, @orders, catalog, @today) }
   claim if succeeds { keeps_given_needs(old self, self, catalog) }
 
   part = catalog.parts[id]
-  for proposal in proposals {
+  for at, proposal in proposals {
+    invariant changes_only(id, part.components, old self, self)
+    invariant (old @orders).is_prefix_of(@orders)
+      and are_made_from(@orders[(old @orders).size..], proposals[..at])
+    invariant orders_for(@orders, id) == orders_for(old @orders, id) + @orders[(old @orders).size..]
     invariant keeps_stock(old self, self)
     invariant adds_proposals(old @orders, @orders, catalog, @today)
     invariant keeps_given_needs(old self, self, catalog)
@@ -274,18 +340,28 @@ fn Schedule.add_proposals(edit self, catalog: Catalog, id: PartId, proposals: [P
 fn Schedule.find_first_needs(edit self, part: PartId, take needs_and_proposals: List<Movement>) {
   claim @today == old @today and @parts == old @parts
   claim differ_in_flags(old @orders, @orders)
+  claim differ_in_flags(orders_for(old @orders, part), orders_for(@orders, part))
+  claim changes_only(part, [], old self, self)
 
   if @parts[part].orders.is_empty() { return }
   totals = netting.running_totals(needs_and_proposals)
   var supply = Int(@parts[part].stock)
   for id in @parts[part].orders {
     invariant differ_in_flags(old @orders, @orders)
+    invariant every each, order in old @orders { order.part == part or @orders[each] == order }
 
     if totals.first_where(total => supply + total.change < 0) is some(total) {
       @orders[id].note_first_need(Day(total.day))
     }
 
     supply += @orders[id].quantity
+  }
+
+  proof flags_keep_orders(old @orders, @orders, part)
+  prove every each in 0..@parts.size {
+    each == part or orders_for(@orders, each) == orders_for(old @orders, each)
+  } by {
+    flags_keep_orders(old @orders, @orders, each)
   }
 
   prove every each in 0..@parts.size { ids_of(@orders, each) == ids_of(old @orders, each) } by {
@@ -355,6 +431,7 @@ fn dated(id: PartId, part: Part, proposal: Proposal, today: Day) -> Order {
 fn Schedule.add_order(edit self, part: Part, order: Order, components: [Component]) {
   claim keeps_stock(old self, self)
   claim @orders == old @orders + [order]
+  claim changes_only(order.part, components, old self, self)
   claim if succeeds {
     every each, plan in @parts {
       every day: Int {
@@ -369,6 +446,10 @@ fn Schedule.add_order(edit self, part: Part, order: Order, components: [Componen
   @orders.push(order)
   @parts[order.part].orders.push(id)
   for at, component in components {
+    invariant every each, plan in @parts {
+      components.any(used => used.part == each) or plan.needs == (old @parts)[each].needs
+    }
+
     invariant keeps_stock(old self, self)
     invariant every each, plan in @parts {
       every day: Int {

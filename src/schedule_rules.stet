@@ -84,3 +84,31 @@ spec fn built_in(day: Int, part: PartId, order: Order, catalog: Catalog) -> Int 
 spec fn share_of(part: PartId, components: [Component], quantity: Int) -> Int {
   components.sum(each => if each.part == part { quantity * each.quantity } else { 0 })
 }
+
+// Says that one part's proposals, which are among `orders`, are enough and no more.
+spec fn is_netted(plan: PartPlan, orders: [Order], part: Part, today: Day) -> Bool {
+  opaque
+  soonest = today + part.lead_days
+  (every day: Day { left_on(day, plan, orders, soonest) >= 0 }) and every at, order in orders {
+    if order.status is :proposed(shortage) {
+      left_on(order.due, plan, orders, soonest) == order.quantity - shortage
+        and order.quantity - shortage < part.batch
+        and every later in at + 1..orders.size { order.due < orders[later].due }
+    }
+  }
+}
+
+// A confirmed order counts early if it's due by `soonest`, since a new one couldn't beat it.
+spec fn left_on(day: Int, plan: PartPlan, orders: [Order], soonest: Int) -> Int {
+  plan.stock + counted_by(day, orders, soonest) - needed_by(day, plan.needs)
+}
+
+spec fn counted_by(day: Int, orders: [Order], soonest: Int) -> Int {
+  orders.sum(
+    order => if order.due <= day or (order.status is :confirmed(_, _) and order.due <= soonest) {
+      order.quantity
+    } else {
+      0
+    }
+  )
+}

@@ -64,3 +64,61 @@ proof fn flags_keep_needs(
     flags_keep_needs(before[..before.size - 1], after[..after.size - 1], catalog, part, day)
   }
 }
+
+spec fn Schedule.is_planned(self, id: Int, catalog: Catalog) -> Bool {
+  0 <= id < @parts.size
+    and id < catalog.parts.size
+    and is_netted(@parts[id], orders_for(@orders, id), catalog.parts[id], @today)
+}
+
+spec fn all_confirmed(orders: [Order]) -> Bool {
+  every order in orders { order.status is :confirmed(_, _) }
+}
+
+// Only this part's orders have changed, and only its components' needs.
+spec fn changes_only(id: Int, components: [Component], before: Schedule, after: Schedule) -> Bool {
+  after.parts.size == before.parts.size and every part, plan in before.parts {
+    (part == id or orders_for(after.orders, part) == orders_for(before.orders, part))
+      and (components.any(each => each.part == part) or after.parts[part].needs == plan.needs)
+  }
+}
+
+spec fn are_made_from(orders: [Order], proposals: [Proposal]) -> Bool {
+  orders.size == proposals.size and every at, each in proposals {
+    orders[at].due == each.day
+      and orders[at].quantity == each.quantity
+      and orders[at].status == :proposed(each.shortage)
+  }
+}
+
+proof fn flags_keep_orders(before: [Order], after: [Order], part: Int) {
+  require differ_in_flags(before, after)
+  claim differ_in_flags(orders_for(before, part), orders_for(after, part))
+  claim if every id, order in before { order.part != part or after[id] == order } {
+    orders_for(after, part) == orders_for(before, part)
+  }
+
+  if before.size > 0 {
+    flags_keep_orders(before[..before.size - 1], after[..after.size - 1], part)
+  }
+}
+
+proof fn proposals_add_up(day: Int, proposed: [Order], proposals: [Proposal], soonest: Int) {
+  require are_made_from(proposed, proposals)
+  claim netting.ordered_by(day, proposals) == counted_by(day, proposed, soonest)
+
+  if proposed.size > 0 {
+    proposals_add_up(day, proposed[..proposed.size - 1], proposals[..proposals.size - 1], soonest)
+  }
+}
+
+proof fn flags_keep_count(before: [Order], after: [Order], soonest: Int) {
+  require differ_in_flags(before, after)
+  claim every day: Int {
+    counted_by(day, after, soonest) == counted_by(day, before, soonest)
+  }
+
+  if before.size > 0 {
+    flags_keep_count(before[..before.size - 1], after[..after.size - 1], soonest)
+  }
+}
