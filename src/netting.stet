@@ -79,12 +79,45 @@ pub fn propose(stock: Quantity, batch: Positive, movements: [Movement]) -> List<
 
 // For each day that has a movement, in order, the total of all the movements up to its end.
 pub fn running_totals(take movements: List<Movement>) -> List<Movement> {
+  claim are_totals_of(result, old movements)
+
   movements.sort_by_int(movement => movement.day)
   var totals = List<Movement>(), total = 0
-  for one_day in movements.chunks_by(movement => movement.day) {
-    total += one_day.sum(movement => movement.change)
-    totals.push(Movement { day: one_day[0].day, change: total })
+  for at, movement in movements {
+    invariant every day: Int {
+      if at == 0 or day >= movements[at - 1].day { moved_by(day, movements[..at]) == total }
+    }
+
+    invariant every each in totals {
+      at > 0
+        and each.day <= movements[at - 1].day
+        and (at == movements.size or each.day < movements[at].day)
+        and each.change == moved_by(each.day, movements[..at])
+    }
+
+    invariant every day: Int {
+      if at == movements.size or day < movements[at].day {
+        has_total_for(day, totals, movements[..at])
+      }
+    }
+
+    total += movement.change
+    is_last_of_day = at + 1 == movements.size or movements[at + 1].day > movement.day
+    if is_last_of_day { totals.push(Movement { day: movement.day, change: total }) }
   }
 
   totals
+}
+
+pub spec fn are_totals_of(totals: [Movement], movements: [Movement]) -> Bool {
+  (every day: Int { has_total_for(day, totals, movements) }) and every at, total in totals {
+    total.change == moved_by(total.day, movements)
+      and every earlier in 0..at { totals[earlier].day < total.day }
+  }
+}
+
+spec fn has_total_for(day: Int, totals: [Movement], movements: [Movement]) -> Bool {
+  moved_by(day, movements) == 0 or any total in totals {
+    total.day <= day and total.change == moved_by(day, movements)
+  }
 }

@@ -76,6 +76,10 @@ pub fn Schedule.new(catalog: Catalog, book: Book, today: Day) -> Schedule {
     }
   }
 
+  claim if succeeds {
+    every id, plan in result.parts { has_right_flags(plan, orders_for(result.orders, id), today) }
+  }
+
   // No order is left out of the list, and the earliest come first.
   claim if succeeds {
     is_permutation(result.by_date, range_list(0, result.orders.size))
@@ -130,6 +134,7 @@ fn stock_and_demand(catalog: Catalog, book: Book) -> List<PartPlan> {
 
 fn sort_by_due(confirmed: [Confirmed]) -> List<Confirmed> {
   claim is_permutation(result, confirmed)
+  claim arrive_in_order(result)
 
   confirmed.sorted_by(order => order.due)
 }
@@ -145,7 +150,8 @@ fn sort_by_date(orders: [Order]) -> List<OrderId> {
 }
 
 fn Schedule.add_confirmed(edit self, catalog: Catalog, saved: [Confirmed]) {
-  proved require @orders.is_empty()
+  proved require @orders.is_empty() and arrive_in_order(saved)
+  claim if succeeds { are_waiting(@orders, @today) }
   claim if succeeds { keeps_stock(old self, self) }
   claim if succeeds {
     @orders.size == saved.size and begins_with(@orders, saved, catalog)
@@ -161,6 +167,7 @@ fn Schedule.add_confirmed(edit self, catalog: Catalog, saved: [Confirmed]) {
   }
 
   for at, order in saved {
+    invariant are_waiting(@orders, @today)
     invariant keeps_stock(old self, self)
     invariant @orders.size == at and begins_with(@orders, saved[..at], catalog)
     invariant every part, plan in @parts {
@@ -192,7 +199,7 @@ fn listed_components(catalog: Catalog, order: Confirmed) -> List<Component> {
 }
 
 fn Schedule.plan_parts(edit self, catalog: Catalog) {
-  proved require @parts.size == catalog.parts.size and all_confirmed(@orders)
+  proved require @parts.size == catalog.parts.size and are_waiting(@orders, @today)
   claim if succeeds {
     every id in 0..@parts.size { @is_planned(id, catalog) }
   }
@@ -201,10 +208,18 @@ fn Schedule.plan_parts(edit self, catalog: Catalog) {
   claim if succeeds { adds_proposals(old @orders, @orders, catalog, @today) }
   claim if succeeds { keeps_given_needs(old self, self, catalog) }
 
+  prove every id in 0..@parts.size { are_waiting(orders_for(@orders, id), @today) } by {
+    each_part_waits(@orders, @today, id)
+  }
+
   // In this order, a part has all of its needs by the time that its own orders are worked out.
   for at, id in catalog.top_down {
     invariant every place, each in catalog.top_down {
-      if place < at { @is_planned(each, catalog) } else { all_confirmed(orders_for(@orders, each)) }
+      if place < at {
+        @is_planned(each, catalog)
+      } else {
+        are_waiting(orders_for(@orders, each), @today)
+      }
     }
 
     invariant keeps_stock(old self, self)
@@ -236,7 +251,7 @@ fn listed_part(catalog: Catalog, key: Str) -> PartId {
 fn Schedule.plan_part(edit self, catalog: Catalog, id: PartId) {
   proved require id < catalog.parts.size
     and every each in catalog.parts[id].components { each.part != id }
-  proved require all_confirmed(orders_for(@orders, id))
+  proved require are_waiting(orders_for(@orders, id), @today)
   claim if succeeds { @is_planned(id, catalog) }
   claim if succeeds {
     changes_only(id, catalog.parts[id].components, old self, self)
@@ -256,10 +271,15 @@ fn Schedule.plan_part(edit self, catalog: Catalog, id: PartId) {
   if bound > Int.max_value() { fail too_many(part) }
 
   proposals = netting.propose(stock, part.batch, movements)
-  @find_first_needs(
-    id,
-    uses + proposals.map(each => Movement { day: each.day, change: each.quantity }),
-  )
+  needs_and_proposals =
+    uses + proposals.map(each => Movement { day: each.day, change: each.quantity })
+  spec others = needs_and_proposals
+  prove every day: Int {
+    netting.moved_by(day, others)
+      == netting.ordered_by(day, proposals) - needed_by(day, @parts[id].needs)
+  }
+
+  @find_first_needs(id, needs_and_proposals)
   prove every each in 0..@parts.size {
     every day: Int {
       built_in_by(day, each, @orders, catalog) == built_in_by(day, each, old @orders, catalog)
@@ -282,6 +302,13 @@ fn Schedule.plan_part(edit self, catalog: Catalog, id: PartId) {
   }
 
   prove is_netted(@parts[id], confirmed + proposed, part, @today)
+  prove every day: Int {
+    netting.ordered_by(day, proposals) == proposed_by(day, proposed)
+  } by {
+    proposals_add_up(day, proposed, proposals, soonest)
+  }
+
+  proof noted_flags_are_right(@parts[id], confirmed, proposed, others, @today)
 
   @largest_total = max(@largest_total, stock + @orders_of(id).sum(order => Int(order.quantity)))
 }
@@ -338,6 +365,8 @@ fn Schedule.add_proposals(edit self, catalog: Catalog, id: PartId, proposals: [P
 // A confirmed order is first needed when the stock, the proposals and the confirmed orders that
 // arrive ahead of it are used up.
 fn Schedule.find_first_needs(edit self, part: PartId, take needs_and_proposals: List<Movement>) {
+  proved require part < @parts.size and are_waiting(orders_for(@orders, part), @today)
+  claim are_noted(orders_for(@orders, part), @parts[part].stock, old needs_and_proposals, @today)
   claim @today == old @today and @parts == old @parts
   claim differ_in_flags(old @orders, @orders)
   claim differ_in_flags(orders_for(old @orders, part), orders_for(@orders, part))
@@ -346,7 +375,22 @@ fn Schedule.find_first_needs(edit self, part: PartId, take needs_and_proposals: 
   if @parts[part].orders.is_empty() { return }
   totals = netting.running_totals(needs_and_proposals)
   var supply = Int(@parts[part].stock)
-  for id in @parts[part].orders {
+  spec waiting = orders_for(@orders, part)
+  for at, id in @parts[part].orders {
+    invariant supply == @parts[part].stock + waiting[..at].sum(each => each.quantity)
+    invariant every place, each in @parts[part].orders {
+      if place < at {
+        is_noted(
+          @orders[each],
+          @parts[part].stock + waiting[..place].sum(order => order.quantity),
+          old needs_and_proposals,
+          @today,
+        )
+      } else {
+        @orders[each] == waiting[place]
+      }
+    }
+
     invariant differ_in_flags(old @orders, @orders)
     invariant every each, order in old @orders { order.part == part or @orders[each] == order }
 
@@ -354,10 +398,22 @@ fn Schedule.find_first_needs(edit self, part: PartId, take needs_and_proposals: 
       @orders[id].note_first_need(Day(total.day))
     }
 
+    prove is_noted(@orders[id], supply, old needs_and_proposals, @today) by {
+      note_is_right(waiting[at], @orders[id], supply, totals, old needs_and_proposals, @today)
+    }
+
     supply += @orders[id].quantity
   }
 
   proof flags_keep_orders(old @orders, @orders, part)
+  proof flags_keep_ids(old @orders, @orders, part)
+  prove every at in 0..waiting.size {
+    orders_for(@orders, part)[..at].sum(each => each.quantity)
+      == waiting[..at].sum(each => each.quantity)
+  } by {
+    flags_keep_total(waiting[..at], orders_for(@orders, part)[..at])
+  }
+
   prove every each in 0..@parts.size {
     each == part or orders_for(@orders, each) == orders_for(old @orders, each)
   } by {
@@ -371,6 +427,8 @@ fn Schedule.find_first_needs(edit self, part: PartId, take needs_and_proposals: 
 
 fn Order.note_first_need(edit self, day: Day) {
   claim unflagged(self) == unflagged(old self)
+  claim @status is :confirmed(_, needed_on) and needed_on == day
+  claim @is_late == (old @is_late or day < @due)
 
   :confirmed(number, _) = @status else panic("proposals are added afterward")
   @status = :confirmed(number, day)

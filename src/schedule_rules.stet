@@ -9,6 +9,10 @@ spec fn orders_for(orders: [Order], part: Int) -> [Order] {
 spec fn ids_of(orders: [Order], part: Int) -> [Int] {
   claim result.size == orders_for(orders, part).size
   claim every at, id in result {
+    every earlier in 0..at { result[earlier] < id }
+  }
+
+  claim every at, id in result {
     0 <= id < orders.size and orders[id] == orders_for(orders, part)[at]
   }
 
@@ -111,4 +115,43 @@ spec fn counted_by(day: Int, orders: [Order], soonest: Int) -> Int {
       0
     }
   )
+}
+
+// A confirmed order is first needed when the stock, the proposals and the confirmed orders ahead of
+// it are used up. It's flagged if that's before it's due, or if it's overdue.
+spec fn has_right_flags(plan: PartPlan, orders: [Order], today: Day) -> Bool {
+  opaque
+  every at, order in orders {
+    if order.status is :confirmed(_, needed_on) {
+      supply = plan.stock + orders[..at].sum(each => each.quantity)
+      is_by_due(orders[..at + 1])
+        and all_confirmed(orders[..at])
+        and order.is_late == (order.due < today or (needed_on is some(first) and first < order.due))
+        and (if needed_on is some(first) {
+          supply + proposed_by(first, orders) < needed_by(first, plan.needs)
+        })
+        and every day: Int {
+          (needed_on is some(first) and first <= day)
+            or supply + proposed_by(day, orders) >= needed_by(day, plan.needs)
+        }
+    }
+  }
+}
+
+spec fn proposed_by(day: Int, orders: [Order]) -> Int {
+  orders.sum(order => if order.status is :proposed(_) and order.due <= day {
+    order.quantity
+  } else {
+    0
+  })
+}
+
+spec fn is_by_due(orders: [Order]) -> Bool {
+  every at, order in orders {
+    every earlier in 0..at { orders[earlier].due <= order.due }
+  }
+}
+
+spec fn all_confirmed(orders: [Order]) -> Bool {
+  every order in orders { order.status is :confirmed(_, _) }
 }

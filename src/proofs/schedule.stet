@@ -69,10 +69,30 @@ spec fn Schedule.is_planned(self, id: Int, catalog: Catalog) -> Bool {
   0 <= id < @parts.size
     and id < catalog.parts.size
     and is_netted(@parts[id], orders_for(@orders, id), catalog.parts[id], @today)
+    and has_right_flags(@parts[id], orders_for(@orders, id), @today)
 }
 
-spec fn all_confirmed(orders: [Order]) -> Bool {
-  every order in orders { order.status is :confirmed(_, _) }
+// These are confirmed orders that haven't yet been set against any needs.
+spec fn are_waiting(orders: [Order], today: Day) -> Bool {
+  is_by_due(orders) and every order in orders {
+    order.status is :confirmed(_, none) and order.is_late == (order.due < today)
+  }
+}
+
+spec fn is_noted(order: Order, supply: Int, movements: [Movement], today: Day) -> Bool {
+  opaque
+  :confirmed(_, needed_on) = order.status else return false
+  order.is_late == (order.due < today or (needed_on is some(first) and first < order.due))
+    and (if needed_on is some(first) { supply + netting.moved_by(first, movements) < 0 })
+    and every day: Int {
+      (needed_on is some(first) and first <= day) or supply + netting.moved_by(day, movements) >= 0
+    }
+}
+
+spec fn are_noted(orders: [Order], stock: Int, movements: [Movement], today: Day) -> Bool {
+  every at, order in orders {
+    is_noted(order, stock + orders[..at].sum(each => each.quantity), movements, today)
+  }
 }
 
 // Only this part's orders have changed, and only its components' needs.
@@ -106,6 +126,7 @@ proof fn flags_keep_orders(before: [Order], after: [Order], part: Int) {
 proof fn proposals_add_up(day: Int, proposed: [Order], proposals: [Proposal], soonest: Int) {
   require are_made_from(proposed, proposals)
   claim netting.ordered_by(day, proposals) == counted_by(day, proposed, soonest)
+  claim netting.ordered_by(day, proposals) == proposed_by(day, proposed)
 
   if proposed.size > 0 {
     proposals_add_up(day, proposed[..proposed.size - 1], proposals[..proposals.size - 1], soonest)
@@ -121,4 +142,68 @@ proof fn flags_keep_count(before: [Order], after: [Order], soonest: Int) {
   if before.size > 0 {
     flags_keep_count(before[..before.size - 1], after[..after.size - 1], soonest)
   }
+}
+
+proof fn each_part_waits(orders: [Order], today: Day, part: Int) {
+  require are_waiting(orders, today)
+  claim are_waiting(orders_for(orders, part), today)
+}
+
+proof fn noted_flags_are_right(
+  plan: PartPlan,
+  confirmed: [Order],
+  proposed: [Order],
+  movements: [Movement],
+  today: Day,
+) {
+  require is_by_due(confirmed), are_noted(confirmed, plan.stock, movements, today)
+  require every order in proposed { order.status is :proposed(_) }
+  require every day: Int {
+    netting.moved_by(day, movements) == proposed_by(day, proposed) - needed_by(day, plan.needs)
+  }
+
+  claim has_right_flags(plan, confirmed + proposed, today)
+
+  prove all_confirmed(confirmed)
+  prove every day: Int {
+    proposed_by(day, confirmed + proposed) == proposed_by(day, proposed)
+  }
+
+  prove every at in 0..=confirmed.size { (confirmed + proposed)[..at] == confirmed[..at] }
+}
+
+spec fn arrive_in_order(saved: [Confirmed]) -> Bool {
+  every at, order in saved {
+    every earlier in 0..at { saved[earlier].due.day_number() <= order.due.day_number() }
+  }
+}
+
+proof fn flags_keep_total(before: [Order], after: [Order]) {
+  require differ_in_flags(before, after)
+  claim after.sum(each => each.quantity) == before.sum(each => each.quantity)
+
+  if before.size > 0 {
+    flags_keep_total(before[..before.size - 1], after[..after.size - 1])
+  }
+}
+
+proof fn note_is_right(
+  before: Order,
+  after: Order,
+  supply: Int,
+  totals: [Movement],
+  movements: [Movement],
+  today: Day,
+) {
+  require netting.are_totals_of(totals, movements), supply >= 0
+  require before.status is :confirmed(_, none) and before.is_late == (before.due < today)
+  require if totals.first_where(total => supply + total.change < 0) is some(total) {
+    after.status is :confirmed(_, some(day))
+      and day == total.day
+      and after.is_late == (after.due < today or day < after.due)
+  } else {
+    after == before
+  }
+
+  claim is_noted(after, supply, movements, today)
 }
