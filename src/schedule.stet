@@ -80,6 +80,22 @@ pub fn Schedule.new(catalog: Catalog, book: Book, today: Day) -> Schedule {
     every id, plan in result.parts { has_right_flags(plan, orders_for(result.orders, id), today) }
   }
 
+  // No part runs out unless one of its orders is flagged. A confirmed order that isn't overdue is
+  // only flagged if the part does run out before it comes.
+  claim if succeeds {
+    every id, plan in result.parts { warns_of_shortage(plan, orders_for(result.orders, id)) }
+  } by {
+    flags_are_enough(plan, orders_for(result.orders, id), catalog.parts[id], today)
+  }
+
+  claim if succeeds {
+    every id, plan in result.parts {
+      has_no_false_alarm(plan, orders_for(result.orders, id), today)
+    }
+  } by {
+    flags_are_earned(plan, orders_for(result.orders, id), today)
+  }
+
   // No order is left out of the list, and the earliest come first.
   claim if succeeds {
     is_permutation(result.by_date, range_list(0, result.orders.size))
@@ -238,6 +254,8 @@ pub fn Schedule.orders_of(self, part: PartId) -> List<Order> {
 
 // What's left of a part as `day` begins, if every order arrives on its due date.
 pub fn Schedule.stock_before(self, part: PartId, day: Int) -> Int {
+  claim result == on_hand(day - 1, @parts[part], orders_for(@orders, part))
+
   arrived = @orders_of(part).sum(order => if order.due < day { Int(order.quantity) } else { 0 })
   used = @parts[part].needs.sum(need => if need.day < day { Int(need.quantity) } else { 0 })
   @parts[part].stock + arrived - used

@@ -155,3 +155,24 @@ spec fn is_by_due(orders: [Order]) -> Bool {
 spec fn all_confirmed(orders: [Order]) -> Bool {
   every order in orders { order.status is :confirmed(_, _) }
 }
+
+// What there is at the end of a day, if every order arrives on its due date.
+spec fn on_hand(day: Int, plan: PartPlan, orders: [Order]) -> Int {
+  plan.stock + due_by(day, orders) - needed_by(day, plan.needs)
+}
+
+spec fn due_by(day: Int, orders: [Order]) -> Int {
+  orders.sum(order => if order.due <= day { order.quantity } else { 0 })
+}
+
+spec fn warns_of_shortage(plan: PartPlan, orders: [Order]) -> Bool {
+  orders.any(order => order.is_late) or every day: Day { on_hand(day, plan, orders) >= 0 }
+}
+
+spec fn has_no_false_alarm(plan: PartPlan, orders: [Order], today: Day) -> Bool {
+  every order in orders {
+    if order.status is :confirmed(_, needed_on) and order.is_late and order.due >= today {
+      needed_on is some(day) and day < order.due and on_hand(day, plan, orders) < 0
+    }
+  }
+}

@@ -207,3 +207,49 @@ proof fn note_is_right(
 
   claim is_noted(after, supply, movements, today)
 }
+
+proof fn flags_are_enough(plan: PartPlan, orders: [Order], part: Part, today: Day) {
+  require is_netted(plan, orders, part, today), has_right_flags(plan, orders, today)
+  claim warns_of_shortage(plan, orders)
+
+  prove every day: Day {
+    orders.any(order => order.is_late) or on_hand(day, plan, orders) >= 0
+  } by {
+    if orders.find_where(order => order.status is :confirmed(_, _) and order.due > day)
+        is some(next) {
+      splits_at(next, day, orders)
+    } else {
+      prove counted_by(day, orders, today + part.lead_days) == due_by(day, orders)
+      prove left_on(day, plan, orders, today + part.lead_days) >= 0
+    }
+  }
+}
+
+proof fn flags_are_earned(plan: PartPlan, orders: [Order], today: Day) {
+  require has_right_flags(plan, orders, today)
+  claim has_no_false_alarm(plan, orders, today)
+
+  prove every at, order in orders {
+    if order.status is :confirmed(_, some(day)) and day < order.due {
+      on_hand(day, plan, orders) < 0
+    }
+  } by {
+    if order.status is :confirmed(_, some(day)) and day < order.due { splits_at(at, day, orders) }
+  }
+}
+
+// Of the confirmed orders, only those ahead of `at` can have come by a day before it's due.
+proof fn splits_at(at: Int, day: Int, orders: [Order]) {
+  require 0 <= at < orders.size, day < orders[at].due, all_confirmed(orders[..at])
+  require every later in at..orders.size {
+    orders[later].status is :proposed(_) or orders[at].due <= orders[later].due
+  }
+
+  spec supplied = orders[..at].sum(each => each.quantity) + proposed_by(day, orders)
+  claim due_by(day, orders) <= supplied
+  claim if every order in orders[..at] { order.due <= day } { due_by(day, orders) == supplied }
+
+  prove orders == orders[..at] + orders[at..]
+  prove proposed_by(day, orders[..at]) == 0
+  prove due_by(day, orders[at..]) == proposed_by(day, orders[at..])
+}
