@@ -20,6 +20,10 @@ pub spec fn ordered_by(day: Int, orders: [Proposal]) -> Int {
   orders.sum(order => if order.day <= day { Int(order.quantity) } else { 0 })
 }
 
+pub spec fn has_need_on(day: Int, movements: [Movement]) -> Bool {
+  any movement in movements { movement.day == day and movement.change < 0 }
+}
+
 // The movements may be in any order, and many may share a day.
 pub fn propose(stock: Quantity, batch: Positive, movements: [Movement]) -> List<Proposal> {
   // The part never runs out.
@@ -33,6 +37,8 @@ pub fn propose(stock: Quantity, batch: Positive, movements: [Movement]) -> List<
   claim every order in result {
     stock_after(order.day, stock, movements, result) == order.quantity - order.shortage
   }
+
+  claim every order in result { has_need_on(order.day, movements) }
 
   // A day's needs are combined into one order.
   claim every at, order in result {
@@ -64,6 +70,9 @@ pub fn propose(stock: Quantity, batch: Positive, movements: [Movement]) -> List<
         and stock_after(order.day, stock, sorted[..at], orders) == order.quantity - order.shortage
         and order.quantity - order.shortage < batch
     }
+
+    invariant every order in orders { has_need_on(order.day, sorted) }
+    invariant balance >= 0 or (at < sorted.size and has_need_on(sorted[at].day, sorted))
 
     balance += movement.change
     is_last_of_day = at + 1 == sorted.size or sorted[at + 1].day > movement.day

@@ -45,6 +45,12 @@ pub type Schedule {
   // The table has the same orders as the list, each under its own part.
   claim every part, plan in @parts { plan.orders == ids_of(@orders, part) }
 
+  // Every proposal can be followed back to demand or to a confirmed order.
+  claim every plan in @parts { have_real_sources(plan.needs, @orders) }
+  claim every id, order in @orders {
+    order.status is :confirmed(_, _) or has_cause(id, order, @parts)
+  }
+
 pub fn Schedule.new(catalog: Catalog, book: Book, today: Day) -> Schedule {
   claim if succeeds {
     result.today == today and has_stock_of(result.parts, catalog, book)
@@ -67,6 +73,10 @@ pub fn Schedule.new(catalog: Catalog, book: Book, today: Day) -> Schedule {
             + built_in_by(day, part, result.orders, catalog)
       }
     }
+  }
+
+  claim if succeeds {
+    every part, plan in result.parts { has_real_demand(part, plan.needs, book, catalog) }
   }
 
   // The proposals in the list cover those needs, with less than a batch to spare.
@@ -126,6 +136,12 @@ fn stock_and_demand(catalog: Catalog, book: Book) -> List<PartPlan> {
   claim if succeeds { has_stock_of(result, catalog, book) }
   claim if succeeds {
     every part, plan in result {
+      have_real_sources(plan.needs, []) and has_real_demand(part, plan.needs, book, catalog)
+    }
+  }
+
+  claim if succeeds {
+    every part, plan in result {
       plan.orders.is_empty() and every day: Int {
         needed_by(day, plan.needs) == demanded_by(day, part, book.demand, catalog)
       }
@@ -135,6 +151,10 @@ fn stock_and_demand(catalog: Catalog, book: Book) -> List<PartPlan> {
   var plans = catalog.parts.map(part => PartPlan { stock: book.stock_of(part) })
   for at, entry in book.demand {
     invariant has_stock_of(plans, catalog, book)
+    invariant every part, plan in plans {
+      have_real_sources(plan.needs, []) and has_real_demand(part, plan.needs, book, catalog)
+    }
+
     invariant every part, plan in plans {
       plan.orders.is_empty() and every day: Int {
         needed_by(day, plan.needs) == demanded_by(day, part, book.demand[..at], catalog)
@@ -168,7 +188,7 @@ fn sort_by_date(orders: [Order]) -> List<OrderId> {
 fn Schedule.add_confirmed(edit self, catalog: Catalog, saved: [Confirmed]) {
   proved require @orders.is_empty() and arrive_in_order(saved)
   claim if succeeds { are_waiting(@orders, @today) }
-  claim if succeeds { keeps_stock(old self, self) }
+  claim if succeeds { keeps_inputs(old self, self) }
   claim if succeeds {
     @orders.size == saved.size and begins_with(@orders, saved, catalog)
   }
@@ -184,7 +204,7 @@ fn Schedule.add_confirmed(edit self, catalog: Catalog, saved: [Confirmed]) {
 
   for at, order in saved {
     invariant are_waiting(@orders, @today)
-    invariant keeps_stock(old self, self)
+    invariant keeps_inputs(old self, self)
     invariant @orders.size == at and begins_with(@orders, saved[..at], catalog)
     invariant every part, plan in @parts {
       every day: Int {
@@ -220,7 +240,7 @@ fn Schedule.plan_parts(edit self, catalog: Catalog) {
     every id in 0..@parts.size { @is_planned(id, catalog) }
   }
 
-  claim if succeeds { keeps_stock(old self, self) }
+  claim if succeeds { keeps_inputs(old self, self) }
   claim if succeeds { adds_proposals(old @orders, @orders, catalog, @today) }
   claim if succeeds { keeps_given_needs(old self, self, catalog) }
 
@@ -238,7 +258,7 @@ fn Schedule.plan_parts(edit self, catalog: Catalog) {
       }
     }
 
-    invariant keeps_stock(old self, self)
+    invariant keeps_inputs(old self, self)
     invariant adds_proposals(old @orders, @orders, catalog, @today)
     invariant keeps_given_needs(old self, self, catalog)
 
@@ -275,7 +295,7 @@ fn Schedule.plan_part(edit self, catalog: Catalog, id: PartId) {
     changes_only(id, catalog.parts[id].components, old self, self)
   }
 
-  claim if succeeds { keeps_stock(old self, self) }
+  claim if succeeds { keeps_inputs(old self, self) }
   claim if succeeds { adds_proposals(old @orders, @orders, catalog, @today) }
   claim if succeeds { keeps_given_needs(old self, self, catalog) }
 
@@ -333,12 +353,14 @@ fn Schedule.plan_part(edit self, catalog: Catalog, id: PartId) {
 
 fn as_uses(needs: [Need]) -> List<Movement> {
   claim every day: Int { netting.moved_by(day, result) == -needed_by(day, needs) }
+  claim every use in result { is_needed_on(use.day, needs) }
 
   needs.map(need => Movement { day: need.day, change: -need.quantity })
 }
 
 fn as_arrivals(confirmed: [Order], lead_days: Quantity, today: Day) -> List<Movement> {
   proved require all_confirmed(confirmed)
+  claim every arrival in result { arrival.change > 0 }
   claim every day: Day {
     netting.moved_by(day, result) == counted_by(day, confirmed, today + lead_days)
   }
@@ -350,7 +372,8 @@ fn as_arrivals(confirmed: [Order], lead_days: Quantity, today: Day) -> List<Move
 }
 
 fn Schedule.add_proposals(edit self, catalog: Catalog, id: PartId, proposals: [Proposal]) {
-  proved require id < catalog.parts.size
+  proved require id < catalog.parts.size and id < @parts.size
+  proved require every each in proposals { is_needed_on(each.day, @parts[id].needs) }
   claim if succeeds {
     changes_only(id, catalog.parts[id].components, old self, self)
   }
@@ -362,7 +385,7 @@ fn Schedule.add_proposals(edit self, catalog: Catalog, id: PartId, proposals: [P
   }
 
   proved require every each in proposals { each.quantity % catalog.parts[id].batch == 0 }
-  claim if succeeds { keeps_stock(old self, self) }
+  claim if succeeds { keeps_inputs(old self, self) }
   claim if succeeds { adds_proposals(old @orders, @orders, catalog, @today) }
   claim if succeeds { keeps_given_needs(old self, self, catalog) }
 
@@ -372,7 +395,7 @@ fn Schedule.add_proposals(edit self, catalog: Catalog, id: PartId, proposals: [P
     invariant (old @orders).is_prefix_of(@orders)
       and are_made_from(@orders[(old @orders).size..], proposals[..at])
     invariant orders_for(@orders, id) == orders_for(old @orders, id) + @orders[(old @orders).size..]
-    invariant keeps_stock(old self, self)
+    invariant keeps_inputs(old self, self)
     invariant adds_proposals(old @orders, @orders, catalog, @today)
     invariant keeps_given_needs(old self, self, catalog)
 
@@ -505,7 +528,9 @@ fn dated(id: PartId, part: Part, proposal: Proposal, today: Day) -> Order {
 
 // Adds an order, and the needs for its components on the day that it starts.
 fn Schedule.add_order(edit self, part: Part, order: Order, components: [Component]) {
-  claim keeps_stock(old self, self)
+  proved require order.status is :confirmed(_, _)
+    or (order.part < @parts.size and is_needed_on(order.due, @parts[order.part].needs))
+  claim keeps_inputs(old self, self)
   claim @orders == old @orders + [order]
   claim changes_only(order.part, components, old self, self)
   claim if succeeds {
@@ -522,11 +547,12 @@ fn Schedule.add_order(edit self, part: Part, order: Order, components: [Componen
   @orders.push(order)
   @parts[order.part].orders.push(id)
   for at, component in components {
+    invariant every plan in @parts { have_real_sources(plan.needs, @orders) }
     invariant every each, plan in @parts {
       components.any(used => used.part == each) or plan.needs == (old @parts)[each].needs
     }
 
-    invariant keeps_stock(old self, self)
+    invariant keeps_inputs(old self, self)
     invariant every each, plan in @parts {
       every day: Int {
         needed_by(day, plan.needs)

@@ -176,3 +176,28 @@ spec fn has_no_false_alarm(plan: PartPlan, orders: [Order], today: Day) -> Bool 
     }
   }
 }
+
+// A need that names an order as its source falls on the day that this order starts.
+spec fn have_real_sources(needs: [Need], orders: [Order]) -> Bool {
+  every need in needs {
+    if need.source is :order(source) { source < orders.size and orders[source].start == need.day }
+  }
+}
+
+// Each step back from a proposal leads to an earlier order or to demand, so the steps come to an
+// end.
+spec fn has_cause(id: Int, order: Order, plans: [PartPlan]) -> Bool {
+  order.part < plans.size and any need in plans[order.part].needs {
+    need.day == order.due and if need.source is :order(source) { source < id } else { true }
+  }
+}
+
+spec fn has_real_demand(part: PartId, needs: [Need], book: Book, catalog: Catalog) -> Bool {
+  every need in needs {
+    need.source is :order(_) or any entry in book.demand {
+      catalog.find(entry.part) == part
+        and entry.week.day_number() == need.day
+        and entry.quantity == need.quantity
+    }
+  }
+}

@@ -1,10 +1,23 @@
 // What the steps of making a schedule promise one another, and the lemmas that join them up.
 part of schedule
 
-spec fn keeps_stock(before: Schedule, after: Schedule) -> Bool {
+// Steps only add needs, and only for orders.
+spec fn keeps_inputs(before: Schedule, after: Schedule) -> Bool {
   after.today == before.today
     and after.parts.size == before.parts.size
-    and every id, plan in before.parts { after.parts[id].stock == plan.stock }
+    and every id, plan in before.parts {
+      after.parts[id].stock == plan.stock and adds_order_needs(plan.needs, after.parts[id].needs)
+    }
+}
+
+spec fn adds_order_needs(before: [Need], after: [Need]) -> Bool {
+  before.size <= after.size and every at, need in after {
+    if at < before.size { need == before[at] } else { need.source is :order(_) }
+  }
+}
+
+spec fn is_needed_on(day: Int, needs: [Need]) -> Bool {
+  any need in needs { need.day == day }
 }
 
 spec fn unflagged(order: Order) -> Order {
