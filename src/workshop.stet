@@ -11,8 +11,14 @@ pub type Workshop {
   pub readonly book: Frozen<Book>,
   pub readonly schedule: Frozen<Schedule>,
 }
+  // The schedule is never out of date, so all that's claimed of a new one holds of this one.
+  claim @schedule.value == Schedule.new(@catalog.value, @book.value, @schedule.today)
 
 pub fn Workshop.new(take catalog: Frozen<Catalog>, take book: Book, today: Day) -> Workshop {
+  claim if succeeds {
+    identical(result.book.value, old book) and result.today() == today
+  }
+
   schedule = Frozen.of(Schedule.new(catalog.value, book, today))
   Workshop { catalog, book: Frozen.of(book), schedule }
 }
@@ -22,6 +28,26 @@ pub fn Workshop.today(self) -> Day { @schedule.today }
 // What confirming a proposed order commits to. A late one can't be placed before today, so its
 // dates are the earliest that can still be met.
 pub fn Workshop.confirmation(self, id: OrderId) -> Confirmed {
+  spec proposal = @schedule.orders[id]
+  spec listed = @catalog.parts[proposal.part]
+  claim if succeeds {
+    proposal.status is :proposed(_)
+      and result.part == listed.key
+      and result.quantity == proposal.quantity
+  }
+
+  claim if succeeds {
+    result.start.day_number() == max(proposal.start, @today())
+      and result.due.day_number() == result.start.day_number() + listed.lead_days
+  }
+
+  claim if succeeds {
+    result.components.size == listed.components.size and every at, each in listed.components {
+      result.components[at].part == @catalog.parts[each.part].key
+        and result.components[at].quantity == each.quantity
+    }
+  }
+
   order = @schedule.orders[id]
   if order.status is :confirmed(_, _) { fail refusal("that order is already confirmed") }
 
