@@ -39,6 +39,16 @@ pub fn App.open(folder: Path, today: Day) -> App {
 }
 
 pub fn App.reload(edit self) {
+  claim if succeeds {
+    @history.is_empty() and @workshop.book.value.confirmed == (old @workshop).book.value.confirmed
+  }
+
+  claim if succeeds {
+    last files.save_book(_, saved) returned _ and identical(saved, @workshop.book.value)
+  }
+
+  claim if fails { identical(self, old self) }
+
   @adopt(with_sheets(@folder, @workshop.book.value, @workshop.today()))
 
   // Earlier books may hold stock from before a new count, or parts that have gone.
@@ -171,12 +181,31 @@ fn App.order_name(self, order: Confirmed) -> Text {
 }
 
 pub fn App.undo(edit self) {
+  claim if succeeds {
+    (old @history).last() is some(previous)
+      and restores(previous.value, @workshop.book.value)
+      and identical(@history, (old @history)[..(old @history).size - 1])
+  }
+
+  claim @workshop.book.value.next_number >= (old @workshop).book.value.next_number
+  claim if succeeds {
+    last files.save_book(_, saved) returned _ and identical(saved, @workshop.book.value)
+  }
+
+  claim if fails { identical(self, old self) }
+
   earlier = @history.last() else fail refusal("there's nothing to undo")
   var book = copy earlier.value
   book.skip_numbers_of(@workshop.book.value)
   @adopt(Workshop.new(@workshop.catalog, book, @workshop.today()))
   _ = @history.pop()
   @notice.text = "Undid the last change."
+}
+
+spec fn restores(earlier: Book, now: Book) -> Bool {
+  now.confirmed == earlier.confirmed
+    and now.demand == earlier.demand
+    and identical(now.stock, earlier.stock)
 }
 
 pub fn App.export(edit self) {
@@ -186,6 +215,12 @@ pub fn App.export(edit self) {
 }
 
 fn App.change(edit self, edit_book: fn(edit Book) fails Refusal) {
+  claim identical(self, old self)
+    or (last files.save_book(_, saved) returned _
+      and identical(saved, @workshop.book.value)
+      and identical(@history, old @history + [old @workshop.book]))
+  claim if fails { identical(self, old self) }
+
   before = copy @workshop.book
   var book = copy before.value
   edit_book(edit book)
@@ -197,8 +232,15 @@ fn App.change(edit self, edit_book: fn(edit Book) fails Refusal) {
 // Every change to the book goes through here.
 fn App.adopt(edit self, take changed: Workshop) {
   // The screen shows a change only once it's on the disk.
-  claim if succeeds { files.save_book(book: changed.book.value) returned _ }
-  claim if fails { identical(@workshop, old @workshop) }
+  claim if succeeds {
+    last files.save_book(_, saved) returned _ and identical(saved, @workshop.book.value)
+  }
+
+  claim if succeeds {
+    identical(@workshop, old changed) and identical(@history, old @history)
+  }
+
+  claim if fails { identical(self, old self) }
 
   files.save_book(@folder, changed.book.value)
   @workshop = changed

@@ -34,7 +34,9 @@ pub fn load_book(folder: Path) -> Book {
 }
 
 pub fn save_book(folder: Path, book: Book) {
-  claim if succeeds { io.save returned _ }
+  claim if succeeds {
+    last io.save(_, contents) returned _ and contents == json.encode(book)
+  }
 
   io.save("{folder}/{book_file}", json.encode(book)) catch e {
     fail refusal("can't save {e.unquoted()}")
