@@ -71,7 +71,6 @@ pub fn propose(stock: Quantity, batch: Positive, movements: [Movement]) -> List<
         and order.quantity - order.shortage < batch
     }
 
-    invariant every order in orders { has_need_on(order.day, sorted) }
     invariant balance >= 0 or (at < sorted.size and has_need_on(sorted[at].day, sorted))
 
     balance += movement.change

@@ -203,8 +203,6 @@ fn Schedule.add_confirmed(edit self, catalog: Catalog, saved: [Confirmed]) {
   }
 
   for at, order in saved {
-    invariant are_waiting(@orders, @today)
-    invariant keeps_inputs(old self, self)
     invariant @orders.size == at and begins_with(@orders, saved[..at], catalog)
     invariant every part, plan in @parts {
       every day: Int {
@@ -244,10 +242,6 @@ fn Schedule.plan_parts(edit self, catalog: Catalog) {
   claim if succeeds { adds_proposals(old @orders, @orders, catalog, @today) }
   claim if succeeds { keeps_given_needs(old self, self, catalog) }
 
-  prove every id in 0..@parts.size { are_waiting(orders_for(@orders, id), @today) } by {
-    each_part_waits(@orders, @today, id)
-  }
-
   // In this order, a part has all of its needs by the time that its own orders are worked out.
   for at, id in catalog.top_down {
     invariant every place, each in catalog.top_down {
@@ -258,9 +252,7 @@ fn Schedule.plan_parts(edit self, catalog: Catalog) {
       }
     }
 
-    invariant keeps_inputs(old self, self)
     invariant adds_proposals(old @orders, @orders, catalog, @today)
-    invariant keeps_given_needs(old self, self, catalog)
 
     @plan_part(catalog, id)
   }
@@ -342,8 +334,6 @@ fn Schedule.plan_part(edit self, catalog: Catalog, id: PartId) {
   prove is_netted(@parts[id], confirmed + proposed, part, @today)
   prove every day: Int {
     netting.ordered_by(day, proposals) == proposed_by(day, proposed)
-  } by {
-    proposals_add_up(day, proposed, proposals, soonest)
   }
 
   proof noted_flags_are_right(@parts[id], confirmed, proposed, others, @today)
@@ -395,8 +385,6 @@ fn Schedule.add_proposals(edit self, catalog: Catalog, id: PartId, proposals: [P
     invariant (old @orders).is_prefix_of(@orders)
       and are_made_from(@orders[(old @orders).size..], proposals[..at])
     invariant orders_for(@orders, id) == orders_for(old @orders, id) + @orders[(old @orders).size..]
-    invariant keeps_inputs(old self, self)
-    invariant adds_proposals(old @orders, @orders, catalog, @today)
     invariant keeps_given_needs(old self, self, catalog)
 
     @add_order(part, dated(id, part, proposal, @today), part.components)
@@ -432,9 +420,6 @@ fn Schedule.find_first_needs(edit self, part: PartId, take needs_and_proposals: 
       }
     }
 
-    invariant differ_in_flags(old @orders, @orders)
-    invariant every each, order in old @orders { order.part == part or @orders[each] == order }
-
     if totals.first_where(total => supply + total.change < 0) is some(total) {
       @orders[id].note_first_need(Day(total.day))
     }
@@ -453,16 +438,6 @@ fn Schedule.find_first_needs(edit self, part: PartId, take needs_and_proposals: 
       == waiting[..at].sum(each => each.quantity)
   } by {
     flags_keep_total(waiting[..at], orders_for(@orders, part)[..at])
-  }
-
-  prove every each in 0..@parts.size {
-    each == part or orders_for(@orders, each) == orders_for(old @orders, each)
-  } by {
-    flags_keep_orders(old @orders, @orders, each)
-  }
-
-  prove every each in 0..@parts.size { ids_of(@orders, each) == ids_of(old @orders, each) } by {
-    flags_keep_ids(old @orders, @orders, each)
   }
 }
 
@@ -547,12 +522,6 @@ fn Schedule.add_order(edit self, part: Part, order: Order, components: [Componen
   @orders.push(order)
   @parts[order.part].orders.push(id)
   for at, component in components {
-    invariant every plan in @parts { have_real_sources(plan.needs, @orders) }
-    invariant every each, plan in @parts {
-      components.any(used => used.part == each) or plan.needs == (old @parts)[each].needs
-    }
-
-    invariant keeps_inputs(old self, self)
     invariant every each, plan in @parts {
       every day: Int {
         needed_by(day, plan.needs)

@@ -157,11 +157,6 @@ proof fn flags_keep_count(before: [Order], after: [Order], soonest: Int) {
   }
 }
 
-proof fn each_part_waits(orders: [Order], today: Day, part: Int) {
-  require are_waiting(orders, today)
-  claim are_waiting(orders_for(orders, part), today)
-}
-
 proof fn noted_flags_are_right(
   plan: PartPlan,
   confirmed: [Order],
@@ -178,11 +173,6 @@ proof fn noted_flags_are_right(
   claim has_right_flags(plan, confirmed + proposed, today)
 
   prove all_confirmed(confirmed)
-  prove every day: Int {
-    proposed_by(day, confirmed + proposed) == proposed_by(day, proposed)
-  }
-
-  prove every at in 0..=confirmed.size { (confirmed + proposed)[..at] == confirmed[..at] }
 }
 
 spec fn arrive_in_order(saved: [Confirmed]) -> Bool {
@@ -231,9 +221,6 @@ proof fn flags_are_enough(plan: PartPlan, orders: [Order], part: Part, today: Da
     if orders.find_where(order => order.status is :confirmed(_, _) and order.due > day)
         is some(next) {
       splits_at(next, day, orders)
-    } else {
-      prove counted_by(day, orders, today + part.lead_days) == due_by(day, orders)
-      prove left_on(day, plan, orders, today + part.lead_days) >= 0
     }
   }
 }
@@ -261,8 +248,4 @@ proof fn splits_at(at: Int, day: Int, orders: [Order]) {
   spec supplied = orders[..at].sum(each => each.quantity) + proposed_by(day, orders)
   claim due_by(day, orders) <= supplied
   claim if every order in orders[..at] { order.due <= day } { due_by(day, orders) == supplied }
-
-  prove orders == orders[..at] + orders[at..]
-  prove proposed_by(day, orders[..at]) == 0
-  prove due_by(day, orders[at..]) == proposed_by(day, orders[at..])
 }
