@@ -75,6 +75,7 @@ pub fn Schedule.new(catalog: Catalog, book: Book, today: Day) -> Schedule {
     }
   }
 
+  // A need that's put down to demand is an entry in the book.
   claim if succeeds {
     every part, plan in result.parts { has_real_demand(part, plan.needs, book, catalog) }
   }
@@ -277,7 +278,6 @@ fn listed_part(catalog: Catalog, key: Str) -> PartId {
   catalog.find(key) else fail refusal("the plan still uses {key}, so it has to be in {parts_sheet}")
 }
 
-// On entry, the part's only orders are the confirmed ones, by due date.
 fn Schedule.plan_part(edit self, catalog: Catalog, id: PartId) {
   proved require id < catalog.parts.size
     and every each in catalog.parts[id].components { each.part != id }
@@ -318,6 +318,7 @@ fn Schedule.plan_part(edit self, catalog: Catalog, id: PartId) {
     flags_keep_needs(old @orders, @orders, catalog, each, day)
   }
 
+  // What netting claims of its movements and proposals carries over to the part's orders.
   spec confirmed = orders_for(@orders, id)
   spec first = @orders.size
   @add_proposals(catalog, id, proposals)
@@ -364,6 +365,7 @@ fn as_arrivals(confirmed: [Order], lead_days: Quantity, today: Day) -> List<Move
 fn Schedule.add_proposals(edit self, catalog: Catalog, id: PartId, proposals: [Proposal]) {
   proved require id < catalog.parts.size and id < @parts.size
   proved require every each in proposals { is_needed_on(each.day, @parts[id].needs) }
+  proved require every each in proposals { each.quantity % catalog.parts[id].batch == 0 }
   claim if succeeds {
     changes_only(id, catalog.parts[id].components, old self, self)
   }
@@ -374,7 +376,6 @@ fn Schedule.add_proposals(edit self, catalog: Catalog, id: PartId, proposals: [P
       and orders_for(@orders, id) == orders_for(old @orders, id) + @orders[(old @orders).size..]
   }
 
-  proved require every each in proposals { each.quantity % catalog.parts[id].batch == 0 }
   claim if succeeds { keeps_inputs(old self, self) }
   claim if succeeds { adds_proposals(old @orders, @orders, catalog, @today) }
   claim if succeeds { keeps_given_needs(old self, self, catalog) }

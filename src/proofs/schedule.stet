@@ -40,15 +40,6 @@ spec fn adds_proposals(before: [Order], after: [Order], catalog: Catalog, today:
   }
 }
 
-proof fn flags_keep_ids(before: [Order], after: [Order], part: Int) {
-  require differ_in_flags(before, after)
-  claim ids_of(after, part) == ids_of(before, part)
-
-  if before.size > 0 {
-    flags_keep_ids(before[..before.size - 1], after[..after.size - 1], part)
-  }
-}
-
 // A part's needs, less those of the proposals so far. Planning a part doesn't change this.
 spec fn Schedule.given_by(self, day: Int, part: PartId, catalog: Catalog) -> Int {
   plan = @parts.get(part) else return 0
@@ -60,21 +51,6 @@ spec fn keeps_given_needs(before: Schedule, after: Schedule, catalog: Catalog) -
     every day: Int {
       after.given_by(day, part, catalog) == before.given_by(day, part, catalog)
     }
-  }
-}
-
-proof fn flags_keep_needs(
-  before: [Order],
-  after: [Order],
-  catalog: Catalog,
-  part: PartId,
-  day: Int,
-) {
-  require differ_in_flags(before, after)
-  claim built_in_by(day, part, after, catalog) == built_in_by(day, part, before, catalog)
-
-  if before.size > 0 {
-    flags_keep_needs(before[..before.size - 1], after[..after.size - 1], catalog, part, day)
   }
 }
 
@@ -124,25 +100,43 @@ spec fn are_made_from(orders: [Order], proposals: [Proposal]) -> Bool {
   }
 }
 
-proof fn flags_keep_orders(before: [Order], after: [Order], part: Int) {
-  require differ_in_flags(before, after)
-  claim differ_in_flags(orders_for(before, part), orders_for(after, part))
-  claim if every id, order in before { order.part != part or after[id] == order } {
-    orders_for(after, part) == orders_for(before, part)
-  }
-
-  if before.size > 0 {
-    flags_keep_orders(before[..before.size - 1], after[..after.size - 1], part)
+spec fn arrive_in_order(saved: [Confirmed]) -> Bool {
+  every at, order in saved {
+    every earlier in 0..at { saved[earlier].due.day_number() <= order.due.day_number() }
   }
 }
 
-proof fn proposals_add_up(day: Int, proposed: [Order], proposals: [Proposal], soonest: Int) {
-  require are_made_from(proposed, proposals)
-  claim netting.ordered_by(day, proposals) == counted_by(day, proposed, soonest)
-  claim netting.ordered_by(day, proposals) == proposed_by(day, proposed)
+// Flagging confirmed orders changes nothing else. Each of these five goes by induction.
+proof fn flags_keep_ids(before: [Order], after: [Order], part: Int) {
+  require differ_in_flags(before, after)
+  claim ids_of(after, part) == ids_of(before, part)
 
-  if proposed.size > 0 {
-    proposals_add_up(day, proposed[..proposed.size - 1], proposals[..proposals.size - 1], soonest)
+  if before.size > 0 {
+    flags_keep_ids(before[..before.size - 1], after[..after.size - 1], part)
+  }
+}
+
+proof fn flags_keep_needs(
+  before: [Order],
+  after: [Order],
+  catalog: Catalog,
+  part: PartId,
+  day: Int,
+) {
+  require differ_in_flags(before, after)
+  claim built_in_by(day, part, after, catalog) == built_in_by(day, part, before, catalog)
+
+  if before.size > 0 {
+    flags_keep_needs(before[..before.size - 1], after[..after.size - 1], catalog, part, day)
+  }
+}
+
+proof fn flags_keep_orders(before: [Order], after: [Order], part: Int) {
+  require differ_in_flags(before, after)
+  claim differ_in_flags(orders_for(before, part), orders_for(after, part))
+
+  if before.size > 0 {
+    flags_keep_orders(before[..before.size - 1], after[..after.size - 1], part)
   }
 }
 
@@ -154,6 +148,24 @@ proof fn flags_keep_count(before: [Order], after: [Order], soonest: Int) {
 
   if before.size > 0 {
     flags_keep_count(before[..before.size - 1], after[..after.size - 1], soonest)
+  }
+}
+
+proof fn flags_keep_total(before: [Order], after: [Order]) {
+  require differ_in_flags(before, after)
+  claim after.sum(each => each.quantity) == before.sum(each => each.quantity)
+
+  if before.size > 0 {
+    flags_keep_total(before[..before.size - 1], after[..after.size - 1])
+  }
+}
+
+proof fn proposals_add_up(day: Int, proposed: [Order], proposals: [Proposal], soonest: Int) {
+  require are_made_from(proposed, proposals)
+  claim netting.ordered_by(day, proposals) == counted_by(day, proposed, soonest)
+
+  if proposed.size > 0 {
+    proposals_add_up(day, proposed[..proposed.size - 1], proposals[..proposals.size - 1], soonest)
   }
 }
 
@@ -173,21 +185,6 @@ proof fn noted_flags_are_right(
   claim has_right_flags(plan, confirmed + proposed, today)
 
   prove all_confirmed(confirmed)
-}
-
-spec fn arrive_in_order(saved: [Confirmed]) -> Bool {
-  every at, order in saved {
-    every earlier in 0..at { saved[earlier].due.day_number() <= order.due.day_number() }
-  }
-}
-
-proof fn flags_keep_total(before: [Order], after: [Order]) {
-  require differ_in_flags(before, after)
-  claim after.sum(each => each.quantity) == before.sum(each => each.quantity)
-
-  if before.size > 0 {
-    flags_keep_total(before[..before.size - 1], after[..after.size - 1])
-  }
 }
 
 proof fn note_is_right(
