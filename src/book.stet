@@ -93,6 +93,8 @@ pub fn Book.cancel(edit self, number: Int) {
 }
 
 pub fn Book.stock_of(self, part: Part) -> Quantity {
+  claim @stock.has(part.key) or result == part.sheet_stock
+
   @stock.get(part.key)?.on_hand else part.sheet_stock
 }
 
