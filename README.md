@@ -53,25 +53,54 @@ that no assembly uses. Its demand is due on the Monday of its week.
 
 ## What's proved
 
-- Given a part's stock, needs and arrivals, the proposed orders keep it from running out on any day.
-  Each is a whole number of batches, with less than a batch left over, and all of a day's needs share
-  one order.
-- A proposed order is dated its lead time before it's needed, and is flagged exactly when that's
+These hold of every plan that's accepted. They start from the sheets as they've been read, and stop at
+the orders that the screens and the export are drawn from.
+
+- The plan is always the one that follows from the loaded sheets, your entries and its date.
+- A part is planned from its current stock, counted once, and from all of its needs: its own demand, and
+  what each confirmed or proposed build takes on the day that it starts.
+- If every order arrives on its due date, no part runs out, unless one of its orders is flagged as late.
+- A proposed order is a whole number of batches, with less than a batch left over, and all of a day's
+  needs share one order. It's dated its lead time before it's needed, and is flagged exactly when that's
   before today.
-- Entering demand or stock, delivering and taking new counts from the sheet leave the confirmed orders
-  as they were. Confirming adds one, and receiving or canceling removes just that one. No two have
-  the same number.
-- The step that puts a change on the screen succeeds only if saving it did, and otherwise leaves the
-  plan as it was.
+- The order list has every proposal, and each confirmed order once, with the number, part, quantity and
+  dates that were saved. It has nothing else, the earliest come first, and each part has the same orders
+  in the table.
+- A confirmed order is flagged exactly when it's overdue, or is due after the day that it's first
+  needed. In the second case the part really does run out before it comes.
+- Every proposed order is due on a day when its part is needed, and following such needs back ends at
+  demand that you entered or at a confirmed order.
+- Confirming commits to the proposal's part, quantity and components, and to its dates, which move up
+  to today if it's late.
+- Entering demand or stock, delivering and loading the sheets leave the confirmed orders as they were.
+  Confirming adds one, and receiving or canceling removes just that one. No two have the same number.
+- Receiving adds the order to the current stock and takes out its saved components. Delivering takes out
+  the week's demand and clears it. Neither changes another part's stock. Each is refused just when the
+  stock is too low, or there's no demand to deliver.
+- Loading drops a part's recorded stock exactly when its figure in the sheet has changed.
+- Undo brings back the stock, demand and confirmed orders from before the last change, and never frees an
+  order's number. After a load there's nothing to undo.
+- The steps that change, undo and load show a new plan only once its entries have been saved, and leave
+  the plan as it was if they fail.
+
+## What's checked at run time
+
+- At each load, that the parts have been put in an order in which each assembly comes before its
+  components. The proofs above rely on that check, and the program would stop if it failed.
+- Quantities too large for 64 bits, and dates outside the years 0 to 9999. The change is refused.
+- That the order numbers in plan.json are distinct, when it's read.
 
 ## What's only tested
 
-- Gathering each part's needs through the assemblies, which needs a confirmed order counts toward,
-  putting the order list together, and the traces. These are compared with a plain model on random workshops.
-- The flags on confirmed orders, the stock arithmetic, undo, reading the sheets, the export and the
-  screens, including that each key makes the change that it should.
-- Saving, under simulated crashes, power cuts and disk failures.
+- That a sound plan is accepted, and that the program doesn't stop with an internal error.
+- Reading the sheets, and matching a part's name to its row, which the claims share with the code.
+- Collecting the causes that a trace shows, and that a confirmed order keeps.
+- The export and the screens, including that each key makes the change that it should, by one of the
+  steps above.
+- That a saved plan reads back the same, and outlasts simulated crashes, power cuts and disk failures.
 
-Quantities too large for 64 bits and dates outside the years 0 to 9999 are checked for at run time,
-and the change is refused. A year's plan for 1,000 parts, which has 300,000 orders, takes about 0.1 s
-for each change.
+The stock, orders, flags, causes and export are also compared with a plain model, in random workshops,
+after each of a random series of entries, confirmations, receipts, deliveries, counts, undos, changes to
+the sheets and restarts.
+
+A year's plan for 1,000 parts, which has 300,000 orders, takes about 0.1 s for each change.
