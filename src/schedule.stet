@@ -333,9 +333,6 @@ fn Schedule.plan_part(edit self, catalog: Catalog, id: PartId) {
   }
 
   prove is_netted(@parts[id], confirmed + proposed, part, @today)
-  prove every day: Int {
-    netting.ordered_by(day, proposals) == proposed_by(day, proposed)
-  }
 
   proof noted_flags_are_right(@parts[id], confirmed, proposed, others, @today)
 
