@@ -191,6 +191,18 @@ test "c confirms an order, which then outlasts the demand for it" {
   expect shows(desk.press("\r"), "10 City bike for the week of 1 Feb 2027")
 }
 
+test "a trace names a week's bicycles once, and says if that demand has changed" {
+  (typed, cause) = each(
+    ("20\r", "20 City bike for the week of 1 Feb 2027"),
+    ("4\r", "10 City bike for the week of 1 Feb 2027 (now 4)"),
+    (delete, "10 City bike for the week of 1 Feb 2027 (now 0)"),
+  )
+
+  confirm_bikes = ten_bikes + "\t" + down.repeat(2) + "c\t"
+  screen = without_borders(after(confirm_bikes + typed + "\t" + home + "\r"))
+  expect screen[2..5] == ["Caused by", cause, "How many"]
+}
+
 test "a late order that's confirmed says how late it will be" {
   screen = after(rush_job + "\tc")
   expect screen.has("6 Jan 2027 buy 1000 Spoke 20 Jan 2027 confirmed 1 LATE")
