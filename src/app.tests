@@ -1,6 +1,6 @@
 // Does the same random things to the program and to a plain model, in small random workshops.
 import system { FakeDisk }
-import ./basics { date_of }
+import ./basics { date_of, day_text }
 import ./book { Demand }
 import ./catalog { PartId }
 import ./model { Item, Job, Model, Use, Wish, total_by }
@@ -134,6 +134,13 @@ fn App.job(self, id: OrderId) -> Job {
   Job { ..job, number: Int(number), uses }
 }
 
+// The lines under the trace's first heading.
+fn App.causes_in_trace(self, id: OrderId) -> List<Text> {
+  lines = Explanation.new(@workshop, id).lines[1..]
+  end = lines.find_where(line => line.depth == 0) else panic("another heading follows")
+  lines[..end].map(line => line.text)
+}
+
 fn App.proposed(self) -> List<OrderId> {
   @workshop.schedule.by_date.filter(id => @workshop.schedule.orders[id].status is :proposed(_))
 }
@@ -243,10 +250,20 @@ fn expect_agreement(app: App, model: Model, part: Size) {
   for at, id in plan.orders {
     order = schedule.orders[id]
     expect order.is_late == model.is_late(jobs[at])
+    expect app.causes_in_trace(id) == expected_causes(model, jobs[at])
     if order.status is :confirmed(_, needed_on) {
       expect needed_on.map(day => Int(day)) == model.needed_on(jobs[at])
     }
   }
+}
+
+// A figure that isn't the one in the table any more is followed by the one that is.
+fn expected_causes(model: Model, job: Job) -> List<Text> {
+  job.causes.keys().sorted_by(wish => (wish.day, wish.part)).map(wish => {
+    now = model.wanted(wish.part, wish.day)
+    note = if now == wish.quantity { "" } else { " (now {now})" }
+    "{wish.quantity} {names[wish.part]} for the week of {day_text(wish.day)}{note}"
+  })
 }
 
 // The list is by the day to place each order, and then in the sheet's order.

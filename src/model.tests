@@ -67,10 +67,22 @@ pub fn Model.proposals(self, part: Size) -> List<Job> {
     var job = Job { part, start: day - item.lead, due: day, quantity: 0 }
     while supply + job.quantity < needed { job.quantity += item.batch }
     for need in needs.filter(need => need.due == day) { job.causes.add_all(need.causes) }
+    job.causes = largest_of_each_week(job.causes)
     if job.quantity > 0 { proposals.push(job) }
   }
 
   proposals
+}
+
+// Confirmed jobs may remember other figures for the same week, which aren't more demand.
+fn largest_of_each_week(causes: Set<Wish>) -> Set<Wish> {
+  Set.of(causes.keys().filter(wish => causes.all(other => {
+    (other.part, other.day) != (wish.part, wish.day) or other.quantity <= wish.quantity
+  })))
+}
+
+pub fn Model.wanted(self, part: Size, day: Int) -> Int {
+  @wishes.filter(wish => (wish.part, wish.day) == (part, day)).sum(wish => wish.quantity)
 }
 
 // A part's confirmed orders, in the order that they arrive.

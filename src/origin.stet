@@ -40,6 +40,11 @@ fn links_behind(workshop: Workshop, id: OrderId, depth: Size) -> List<Link> {
 
 // The demand at the ends of an order's links, earliest first.
 pub fn causes(workshop: Workshop, id: OrderId) -> List<Demand> {
+  // A week's demand for a finished good isn't counted twice.
+  claim every at, cause in result {
+    every other in result[..at] { other.week != cause.week or other.part != cause.part }
+  }
+
   var found = Set.of(recorded_causes(workshop, id))
   for link in links(workshop, id) {
     match link.need.source {
