@@ -28,6 +28,8 @@
 - A confirmed order is flagged if it arrives after it's needed, or is past its due date and not yet
   received. It still counts as coming. One that nothing needs any more says so, and stays.
 - A confirmed order keeps its components and its causes as they were when it was confirmed.
+- A trace names each week's demand once, by the largest figure that the orders behind it were made for.
+  If that has since been changed or delivered, today's figure follows, as in "(now 0)".
 - A late part doesn't move or flag the assemblies that wait for it.
 - Demand stays, even in a past week, until it's delivered or cleared. The Earlier column adds up every
   week to the left of those in view.

@@ -56,7 +56,7 @@ spec fn Book.demand_outside(self, part: Str, week: Week) -> [Demand] {
   @demand.filter(entry => entry.part != part or entry.week != week)
 }
 
-fn Book.demand_for(self, part: Str, week: Week) -> Int {
+pub fn Book.demand_for(self, part: Str, week: Week) -> Int {
   @demand.sum(entry => if entry.part == part and entry.week == week {
     Int(entry.quantity)
   } else {

@@ -22,7 +22,7 @@ pub fn Explanation.new(workshop: Workshop, id: OrderId) -> Explanation {
     :proposed(shortage) => lines.append(proposal_lines(workshop, id, shortage))
     :confirmed(number, _) => {
       lines.push(Line { depth: 0, text: "Confirmed as order {number}" })
-      lines.push(Line { text: "The demand above is as it stood when the order was confirmed." })
+      lines.push(Line { text: "The demand above is what the order was confirmed for." })
     }
   }
 
@@ -45,9 +45,12 @@ fn proposal_lines(workshop: Workshop, id: OrderId, shortage: Int) -> List<Line> 
   lines + links.map(link => Line { depth: link.depth + 1, text: link_text(workshop, link) })
 }
 
+// Demand that a confirmed order remembers may have been changed or delivered since.
 fn demand_text(workshop: Workshop, demand: Demand) -> Text {
   name = workshop.catalog.name_of(demand.part)
-  "{demand.quantity} {name} for the week of {day_text(demand.week.day_number())}"
+  now = workshop.book.demand_for(demand.part, demand.week)
+  note = if now == demand.quantity { "" } else { " (now {now})" }
+  "{demand.quantity} {name} for the week of {day_text(demand.week.day_number())}{note}"
 }
 
 pub fn order_text(workshop: Workshop, order: Order) -> Text {

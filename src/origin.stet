@@ -38,7 +38,8 @@ fn links_behind(workshop: Workshop, id: OrderId, depth: Size) -> List<Link> {
   in_sheet_order.map(need => Link { depth, part: order.part, need })
 }
 
-// The demand at the ends of an order's links, earliest first.
+// The demand at the ends of an order's links, earliest first. Confirmed orders may remember other
+// figures for the same week, and then the largest stands for them all.
 pub fn causes(workshop: Workshop, id: OrderId) -> List<Demand> {
   // A week's demand for a finished good isn't counted twice.
   claim every at, cause in result {
@@ -56,7 +57,9 @@ pub fn causes(workshop: Workshop, id: OrderId) -> List<Demand> {
     }
   }
 
-  found.keys().sorted_by(demand => (demand.week, demand.part[..]))
+  var listed = found.keys().sorted_by(demand => (demand.week, demand.part[..], -demand.quantity))
+  listed.dedup_by(demand => (demand.week, demand.part))
+  listed
 }
 
 fn recorded_causes(workshop: Workshop, id: OrderId) -> List<Demand> {
