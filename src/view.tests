@@ -105,6 +105,18 @@ test "a change that can't be saved is refused, and can be tried again" {
   expect desk.press("\r" + left) == after(ten_bikes)
 }
 
+test "after a save that failed at its very end, entering the old figure again saves that" {
+  var desk = Desk.new()
+  _ = desk.press(down.repeat(2) + "s220\r")
+
+  // The new file is synced and takes its name, and then the folder can't be synced.
+  Fs.syncs_before_failure = 1
+  expect shows(desk.press("s5000\r"), "Not done: can't save")
+  Fs.syncs_before_failure = none
+  expect desk.press(escape + "s220\r").has("The stock of Spoke is now 220.")
+  expect App.open("shop", today()).workshop.schedule.parts[0].stock == 220
+}
+
 // Asks for ten city bikes next week, which is too soon for their wheels and spokes.
 const rush_job = right + "10\r" + left
 
