@@ -215,10 +215,11 @@ pub fn App.export(edit self) {
 }
 
 fn App.change(edit self, edit_book: fn(edit Book) fails Refusal) {
-  claim identical(self, old self)
-    or (last files.save_book(_, saved) returned _
-      and identical(saved, @workshop.book.value)
-      and identical(@history, old @history + [old @workshop.book]))
+  claim if succeeds {
+    last files.save_book(_, saved) returned _ and identical(saved, @workshop.book.value)
+  }
+
+  claim identical(self, old self) or identical(@history, old @history + [old @workshop.book])
   claim if fails { identical(self, old self) }
 
   before = copy @workshop.book
