@@ -44,5 +44,5 @@
 - Undo goes back as far as the start, or the last load. Entering a figure that's already there isn't a
   step to undo. An order's number is never used again.
 - A change that can't be saved is refused. If the disk failed at the very end of the save, the change may
-  still turn up at the next start.
+  still turn up at the next start, unless another entry has been accepted since.
 - Only one copy of the program can have a folder open. A damaged plan.json stops it, and is left alone.

@@ -225,7 +225,9 @@ fn App.change(edit self, edit_book: fn(edit Book) fails Refusal) {
   before = copy @workshop.book
   var book = copy before.value
   edit_book(edit book)
-  if book == before.value { return }
+
+  // This isn't a step to undo, but a save that failed may have left another book on the disk.
+  if book == before.value { return files.save_book(@folder, before.value) }
   @adopt(Workshop.new(@workshop.catalog, book, @workshop.today()))
   @history.push(before)
 }
