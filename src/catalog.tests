@@ -32,6 +32,16 @@ test "sheets are read as spreadsheets save them" {
   expect catalog.parts[0].is_assembly() and catalog.parts[0].lead_days == 7
 }
 
+test "the planner's own columns and blank rows don't get a sheet refused" {
+  sheet = each(
+    "part,stock,batch,lead_days,Supplier,Price,Supplier,Price\nRim,1,1,1,Ash,9,Birch,8\n",
+    "part;stock;batch;lead_days;Firm, street, town, zip, land, phone\nRim;1;1;1;A, B, C, D, E, F\n",
+    "part,stock,batch,lead_days\nRim,1,1,1\n \n",
+    ",,,\npart,stock,batch,lead_days\nRim,1,1,1\n",
+  )
+  expect complaint(sheet, assemblies) == "none"
+}
+
 test "a mistake in the parts sheet is refused with its row" {
   expect complaint(parts + " wheel,1,1,1\n", assemblies)
     == "parts.csv, row 5: wheel is listed twice"
