@@ -42,6 +42,42 @@ test "the planner's own columns and blank rows don't get a sheet refused" {
   expect complaint(sheet, assemblies) == "none"
 }
 
+const own_texts: List<Text> = ["", "Price", "price", "a,b,c,d,e,f,g,h", "a;b;c;d;e;f;g;h", "28\"\n"]
+
+// `heading` and `cell` choose among `own_texts`.
+type OwnColumn { place: u8, heading: u8, cell: u8 }
+type BlankRow { place: u8, extra_cells: u8 }
+
+fn laid_out(sheet: Str, separator: csv.Separator, own: [OwnColumn], blanks: [BlankRow]) -> Text {
+  var rows = csv.rows(sheet, ',')
+  for column in own {
+    place = column.place % (rows[0].size + 1)
+    for at, edit row in rows {
+      choice = if at == 0 { column.heading } else { column.cell }
+      row.insert(place, own_texts[choice % own_texts.size])
+    }
+  }
+
+  for blank in blanks {
+    rows.insert(blank.place % (rows.size + 1), List.filled(1 + blank.extra_cells % 8, " "))
+  }
+
+  var writer = csv.Writer.for_programs(separator)
+  for row in rows { writer.write_row(row) }
+  writer.take_text()
+}
+
+test "the separator, other columns and blank rows make no difference to what's read" (
+  own: List<OwnColumn>,
+  blanks: List<BlankRow>,
+) {
+  separator: csv.Separator = each(',', ';', '\t')
+  uses = assemblies + "Wheel,Spoke,36\nBike,Wheel,2\n"
+  catalog =
+    Catalog.parse(laid_out(parts, separator, own, blanks), laid_out(uses, separator, own, blanks))
+  expect catalog.parts == Catalog.parse(parts, uses).parts
+}
+
 test "a mistake in the parts sheet is refused with its row" {
   expect complaint(parts + " wheel,1,1,1\n", assemblies)
     == "parts.csv, row 5: wheel is listed twice"
