@@ -39,8 +39,9 @@
 - A stock figure in parts.csv replaces the recorded stock only if it has changed since the last load.
   To count the same figure again, use `s`.
 - Part names match whatever their case. Sheets may use commas, semicolons or tabs, and have other
-  columns. They're refused whole for a bad number, a repeated or unknown part, an assembly that contains
-  itself, or leaving out a part that demand or a confirmed order uses.
+  columns and blank rows. They're refused whole for broken CSV, a row with too few or too many cells, a
+  missing or repeated column that's needed, a bad number, a repeated or unknown part, an assembly that
+  contains itself, or leaving out a part that demand or a confirmed order uses.
 - Undo goes back as far as the start, or the last load. Entering a figure that's already there isn't a
   step to undo. An order's number is never used again.
 - A change that can't be saved is refused. If the disk failed at the very end of the save, the change may

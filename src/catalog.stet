@@ -7,6 +7,8 @@ import ./basics { Positive, Quantity, refusal }
 pub const parts_sheet = "parts.csv"
 pub const assemblies_sheet = "assemblies.csv"
 
+const separators: List<csv.Separator> = [',', ';', '\t']
+
 // A position in `Catalog.parts`.
 pub type PartId = Size
 
@@ -161,19 +163,17 @@ fn Row.number(self, column: Str, least: Quantity) -> Int {
 fn read_rows(sheet: Str, text: Str, columns: [Str]) -> List<Row> {
   var rows = List<Row>()
   {
-    var reader = csv.named_reader(text, csv.guess_separator(text))
-    reader.rename_columns(name => unicode.name_key(name))
-    for column in columns {
-      if not reader.names.has(column) { fail refusal("{sheet} has no column named {column}") }
-    }
-
-    while reader.next() {
-      if reader.row.all(cell => cell.is_blank()) { continue }
-      var row = Row { place: "{sheet}, row {reader.row_number}", cells: Map() }
-      for column in columns {
-        row.cells[column] = unicode.trim(reader.get(column) else panic("the column is there"))
+    var reader = csv.reader(text, separator_of(text, columns))
+    headings = read_headings(edit reader)
+    places = columns.map(column => place_of(column, headings, sheet))
+    while next_filled_row(edit reader) {
+      if reader.row.size != headings.size {
+        problem = csv.ParseError { line: reader.line, kind: :wrong_cell_count }
+        fail refusal("{sheet}: {problem}")
       }
 
+      var row = Row { place: "{sheet}, row {reader.row_number}", cells: Map() }
+      for at, column in columns { row.cells[column] = unicode.trim(reader.row[places[at]]) }
       rows.push(row)
     }
   } catch csv.ParseError(problem) {
@@ -181,4 +181,36 @@ fn read_rows(sheet: Str, text: Str, columns: [Str]) -> List<Row> {
   }
 
   rows
+}
+
+// The one that splits the headings into these columns. If none does, a guess gives the best
+// message.
+fn separator_of(text: Str, columns: [Str]) -> csv.Separator {
+  for separator in separators {
+    var reader = csv.reader(text, separator)
+    headings = read_headings(edit reader) catch _ { continue }
+    if columns.all(column => headings.has(column)) { return separator }
+  }
+
+  csv.guess_separator(text)
+}
+
+fn read_headings(edit reader: csv.Reader) -> List<Text> {
+  if next_filled_row(edit reader) { reader.row.map(name => unicode.name_key(name)) } else { [] }
+}
+
+fn next_filled_row(edit reader: csv.Reader) -> Bool {
+  while reader.next() {
+    if not reader.row.all(cell => cell.is_blank()) { return true }
+  }
+
+  false
+}
+
+fn place_of(column: Str, headings: [Text], sheet: Str) -> Size {
+  if headings.count(heading => heading == column) > 1 {
+    fail refusal("{sheet} has two columns named {column}")
+  }
+
+  headings.find(column) else fail refusal("{sheet} has no column named {column}")
 }

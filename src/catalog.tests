@@ -96,6 +96,13 @@ test "a sheet that lacks a column, a cell or any part is refused" {
     == "parts.csv: a row has a different number of cells than the header, on line 5"
 }
 
+test "a sheet is refused if it's unclear which cell is meant" {
+  expect complaint("part,stock,batch,lead_days,Stock\nRim,1,1,1,2\n", assemblies)
+    == "parts.csv has two columns named stock"
+  expect complaint(parts + "Rim,1,000,1,1\n", assemblies)
+    == "parts.csv: a row has a different number of cells than the header, on line 5"
+}
+
 test "a mistake in the assemblies sheet is refused with its row" {
   expect complaint(parts, assemblies + "Wheel,Spokes,36\n")
     == `assemblies.csv, row 2: "Spokes" isn't in parts.csv`
