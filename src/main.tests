@@ -82,6 +82,8 @@ test "a damaged plan is left alone" with scenarios {
       "",
       `{"demand":[{"part":"bike","week":"2027-03-02","quantity":1}]}`,
       `{"demand":[{"part":"bike","week":"2027-03-01","quantity":-1}]}`,
+      `{"demand":[{"part":"Bike","week":"2027-03-01","quantity":1}]}`,
+      `{"stock":{"Spoke":{"in_sheet":100,"on_hand":0}}}`,
     )
     write_file("shop/plan.json", damaged)
     refused = run_command("shop")
