@@ -56,7 +56,12 @@ pub spec fn is_top_down(sequence: [PartId], parts: [Part]) -> Bool {
     }
 }
 
-pub fn Catalog.find(self, name: Str) -> PartId? { @ids.get(unicode.name_key(name)) }
+pub fn Catalog.find(self, key: Str) -> PartId? {
+  // The book compares keys with `==`, so the two agree on which part an entry is about.
+  claim every id, part in @parts { (result == id) == (part.key == key) }
+
+  @ids.get(unicode.name_key(key))
+}
 
 // A part that has left the sheet is known only by its key.
 pub fn Catalog.name_of(self, key: Str) -> Text {
