@@ -47,3 +47,4 @@
 - A change that can't be saved is refused. If the disk failed at the very end of the save, the change may
   still turn up at the next start, unless another entry has been accepted since.
 - Only one copy of the program can have a folder open. A damaged plan.json stops it, and is left alone.
+  That includes one that names a part other than in lower case.

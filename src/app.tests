@@ -114,7 +114,7 @@ fn wish_of(demand: Demand) -> Wish {
 }
 
 fn App.id_of(self, part: Size) -> PartId {
-  @workshop.catalog.find(names[part]) else panic("the part is in the sheet")
+  @workshop.catalog.find(names[part].lower_ascii()) else panic("the part is in the sheet")
 }
 
 fn App.job(self, id: OrderId) -> Job {

@@ -48,6 +48,14 @@ pub Book is Json { is_saved = true }
 
 pub fn Book.new() -> Book { Book {} }
 
+pub fn Book.part_keys(self) -> List<Text> {
+  in_orders = @confirmed.flat_map(order => {
+    order.components.map(each => each.part) + order.causes.map(each => each.part) + [order.part]
+  })
+
+  @stock.keys() + @demand.map(entry => entry.part) + in_orders
+}
+
 spec fn Book.wanted(self, part: Str, week: Week) -> Int {
   @demand.sum(entry => if entry.part == part and entry.week == week { entry.quantity } else { 0 })
 }

@@ -38,7 +38,8 @@ pub type Catalog {
 
 // Each key leads to its own part, so no two parts share one.
 spec fn is_index(ids: Map<Text, PartId>, parts: [Part]) -> Bool {
-  (every _, id in ids { id < parts.size }) and every id, part in parts { ids.get(part.key) == id }
+  (every key, id in ids { id < parts.size and parts[id].key == key })
+    and every id, part in parts { ids.get(part.key) == id }
 }
 
 // The sequence has each part once, and an assembly's components all come after it.
@@ -60,7 +61,7 @@ pub fn Catalog.find(self, key: Str) -> PartId? {
   // The book compares keys with `==`, so the two agree on which part an entry is about.
   claim every id, part in @parts { (result == id) == (part.key == key) }
 
-  @ids.get(unicode.name_key(key))
+  @ids.get(key)
 }
 
 // A part that has left the sheet is known only by its key.

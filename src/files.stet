@@ -1,6 +1,7 @@
 // The files in the workshop's folder.
 import io
 import json
+import unicode
 import ./basics { refusal }
 import ./book { Book }
 import ./catalog { Catalog, assemblies_sheet, parts_sheet }
@@ -30,7 +31,17 @@ pub fn load_book(folder: Path) -> Book {
     fail refusal("can't read {e.unquoted()}")
   }
 
-  json.decode_saved<Book>(saved) catch e { fail refusal("{book_file} is damaged: {e}") }
+  book = json.decode_saved<Book>(saved) catch e { fail refusal("{book_file} is damaged: {e}") }
+
+  // Any other spelling would be taken for a part that has left the sheet.
+  for written in book.part_keys() {
+    key = unicode.name_key(written)
+    if written != key {
+      fail refusal("{book_file} is damaged: \"{written}\" has to be \"{key}\"")
+    }
+  }
+
+  book
 }
 
 pub fn save_book(folder: Path, book: Book) {

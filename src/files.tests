@@ -1,5 +1,7 @@
+import csv
 import sim
 import system { FakeDisk }
+import ./basics { Refusal }
 import ./samples { week }
 
 with Fs, Disk, FileInfo, FileControl = FakeDisk.new()
@@ -23,8 +25,27 @@ test "whatever fails during a save, the file has the old book or the new one" {
   expect found == book_with(2) or (not is_saved and found == book_with(1))
 }
 
-test "any book reads back as it was saved" (book: Book) {
+test "any book reads back as it was saved, and is only refused for a name that isn't a key" (
+  book: Book,
+) {
   io.make_folders("shop")
   save_book("shop", book)
-  expect load_book("shop") == book
+  expect json.decode_saved<Book>(io.read("shop/plan.json")) == book
+  if book.part_keys().all(key => key == unicode.name_key(key)) {
+    expect load_book("shop") == book
+  } else {
+    expect load_book("shop") fails Refusal { .. }
+  }
+}
+
+test "whatever a part is called, a book with its key is accepted" (name: Text) {
+  var sheet = csv.Writer.for_programs(',')
+  sheet.write_row(["part", "stock", "batch", "lead_days"])
+  sheet.write_row([if unicode.trim(name).is_empty() { "Rim" } else { name }, "0", "1", "0"])
+  part = Catalog.parse(sheet.take_text(), "assembly,part,quantity").parts[0]
+  var book = Book.new()
+  book.set_stock(part, 5)
+  io.make_folders("shop")
+  save_book("shop", book)
+  expect load_book("shop").stock_of(part) == 5
 }
