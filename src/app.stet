@@ -1,6 +1,6 @@
 // The state of the interface, and what the planner can do to it.
 import ./basics { Day, Quantity, Refusal, day_text, refusal }
-import ./book { Book, Confirmed }
+import ./book { Book, Confirmed, takes_new_counts }
 import ./catalog { Part }
 import ./explanation { Explanation }
 import ./export
@@ -32,6 +32,14 @@ pub data App {
 }
 
 pub fn App.open(folder: Path, today: Day) -> App {
+  claim if succeeds {
+    last files.load_catalog(_) returned loaded and identical(result.workshop.catalog.value, loaded)
+  }
+
+  claim if succeeds {
+    last files.load_book(_) returned found and follows_from(found, result.workshop, today)
+  }
+
   saved = files.load_book(folder)
   workshop = with_sheets(folder, saved, today)
   if workshop.book.value != saved { files.save_book(folder, workshop.book.value) }
@@ -40,7 +48,12 @@ pub fn App.open(folder: Path, today: Day) -> App {
 
 pub fn App.reload(edit self) {
   claim if succeeds {
-    @history.is_empty() and @workshop.book.value.confirmed == (old @workshop).book.value.confirmed
+    last files.load_catalog(_) returned loaded and identical(@workshop.catalog.value, loaded)
+  }
+
+  claim if succeeds {
+    @history.is_empty()
+      and follows_from((old @workshop).book.value, @workshop, (old @workshop).today())
   }
 
   claim if succeeds {
@@ -62,7 +75,16 @@ fn with_sheets(folder: Path, take book: Book, today: Day) -> Workshop {
   Workshop.new(Frozen.of(catalog), book, today)
 }
 
+spec fn follows_from(book: Book, loaded: Workshop, today: Day) -> Bool {
+  takes_new_counts(book, loaded.book.value, loaded.catalog.value) and loaded.today() == today
+}
+
 pub fn App.set_today(edit self, today: Day) {
+  // This happens by itself at midnight, so it mustn't touch what the planner has entered.
+  claim identical(@workshop.book.value, (old @workshop).book.value)
+  claim identical(@workshop.catalog.value, (old @workshop).catalog.value)
+  claim if succeeds { @workshop.today() == today }
+
   @workshop = Workshop.new(@workshop.catalog, copy @workshop.book.value, today)
 }
 

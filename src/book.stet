@@ -126,19 +126,25 @@ pub fn Book.set_stock(edit self, part: Part, on_hand: Quantity) {
   @stock[part.key] = Stock { in_sheet: part.sheet_stock, on_hand }
 }
 
+// Only the recorded stock differs, and just where the sheet's figure has changed.
+pub spec fn takes_new_counts(before: Book, after: Book, catalog: Catalog) -> Bool {
+  after.confirmed == before.confirmed
+    and after.demand == before.demand
+    and after.next_number == before.next_number
+    and (every key, _ in after.stock { before.stock.has(key) })
+    and every key, stock in before.stock {
+      if catalog.find(key) is some(id) and catalog.parts.get(id)?.sheet_stock != stock.in_sheet {
+        not after.stock.has(key)
+      } else {
+        after.stock.get(key) == stock
+      }
+    }
+}
+
 // A figure that has changed in the sheet is a new count. One that hasn't is older than what's
 // recorded here, so loading the sheets again doesn't undo receipts and deliveries.
 pub fn Book.accept_new_counts(edit self, catalog: Catalog) {
-  claim every key, stock in old @stock {
-    if catalog.find(key) is some(id) and catalog.parts[id].sheet_stock != stock.in_sheet {
-      not @stock.has(key)
-    } else {
-      @stock.get(key) == stock
-    }
-  }
-
-  claim every key, _ in @stock { (old @stock).has(key) }
-  claim @confirmed == old @confirmed and @demand == old @demand
+  claim takes_new_counts(old self, self, catalog)
 
   // A part that's missing from the sheet keeps its stock, in case it comes back.
   @stock.retain((key, stock) => {

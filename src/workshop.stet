@@ -16,7 +16,9 @@ pub type Workshop {
 
 pub fn Workshop.new(take catalog: Frozen<Catalog>, take book: Book, today: Day) -> Workshop {
   claim if succeeds {
-    identical(result.book.value, old book) and result.today() == today
+    identical(result.catalog.value, (old catalog).value)
+      and identical(result.book.value, old book)
+      and result.today() == today
   }
 
   schedule = Frozen.of(Schedule.new(catalog.value, book, today))
