@@ -113,6 +113,8 @@ pub fn App.enter_typed(edit self) {
 }
 
 pub fn App.set_demand(edit self, quantity: Quantity) {
+  claim @confirmed() == (old self).confirmed()
+
   part = copy @demand_part()
   week = @cursor.week()
   @change(book => book.set_demand(part.key, week, quantity))
@@ -152,6 +154,11 @@ pub fn App.explain(edit self) {
 }
 
 pub fn App.confirm(edit self) {
+  claim if succeeds {
+    last Workshop.confirmation(_, _) returned made
+      and @confirmed() == (old self).confirmed() + [made]
+  }
+
   order = @workshop.confirmation(@selected_order())
   @change(book => book.confirm(order))
   @notice.text = "Confirmed {@order_name(order)}, due {day_text(order.due.day_number())}."
@@ -164,12 +171,20 @@ pub fn App.confirm(edit self) {
 }
 
 pub fn App.cancel(edit self) {
+  claim if succeeds {
+    @confirmed() == without((old self).confirmed(), (old self).selected_confirmed().number)
+  }
+
   order = @selected_confirmed()
   @change(book => book.cancel(order.number))
   @notice.text = "Canceled {@order_name(order)}. Press u to undo."
 }
 
 pub fn App.receive(edit self) {
+  claim if succeeds {
+    @confirmed() == without((old self).confirmed(), (old self).selected_confirmed().number)
+  }
+
   order = @selected_confirmed()
   catalog = copy @workshop.catalog
   @change(book => book.receive(catalog.value, order.number))
@@ -177,6 +192,8 @@ pub fn App.receive(edit self) {
 }
 
 pub fn App.deliver(edit self) {
+  claim @confirmed() == (old self).confirmed()
+
   part = copy @demand_part()
   week = @cursor.week()
   var quantity = 0
@@ -185,11 +202,19 @@ pub fn App.deliver(edit self) {
 }
 
 pub fn App.enter_count(edit self, text: Str) {
+  claim @confirmed() == (old self).confirmed()
+
   part = copy @part()
   quantity = parse_quantity(text)
   @change(book => book.set_stock(part, quantity))
   @count = none
   @notice.text = "The stock of {part.name} is now {quantity}."
+}
+
+spec fn App.confirmed(self) -> [Confirmed] { @workshop.book.value.confirmed }
+
+spec fn without(orders: [Confirmed], number: Int) -> [Confirmed] {
+  orders.filter(order => order.number != number)
 }
 
 fn App.selected_confirmed(self) -> Confirmed {
