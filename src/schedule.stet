@@ -506,6 +506,14 @@ fn Schedule.add_order(edit self, part: Part, order: Order, components: [Componen
   claim keeps_inputs(old self, self)
   claim @orders == old @orders + [order]
   claim changes_only(order.part, components, old self, self)
+
+  // A trace goes from each of these needs to this order, and not to another of the same day.
+  claim every each, plan in @parts {
+    every at, need in plan.needs {
+      at < (old @parts)[each].needs.size or need.source == :order((old @orders).size)
+    }
+  }
+
   claim if succeeds {
     every each, plan in @parts {
       every day: Int {
