@@ -25,6 +25,18 @@ test "whatever fails during a save, the file has the old book or the new one" {
   expect found == book_with(2) or (not is_saved and found == book_with(1))
 }
 
+test "a book that can't be read isn't taken for an empty one" {
+  io.make_folders("shop")
+  save_book("shop", book_with(1))
+  Fs.denied = ["shop/plan.json"]
+  expect load_book("shop") fails Refusal { .. }
+
+  Fs.denied = []
+  Fs.failing_calls = [each(0..10)]
+  found = load_book("shop") catch _ { return }
+  expect found == book_with(1)
+}
+
 test "any book reads back as it was saved, and is only refused for a name that isn't a key" (
   book: Book,
 ) {
