@@ -221,6 +221,13 @@ test "a late order that's confirmed says how late it will be" {
   expect screen.has("Late: it arrives 16 days after it's needed.")
 }
 
+test "an order isn't confirmed if there's no number left for it" {
+  var desk = Desk.new()
+  Fs.files["shop/plan.json"] = copy `{"next_number":9223372036854775807}`.bytes
+  desk.app = App.open("shop", today())
+  expect desk.press(ten_bikes + "\tc").has("Not done: the order numbers have run out.")
+}
+
 test "x cancels only a confirmed order, which is then proposed again" {
   expect shows(after(ten_bikes + "\tx"), "Not done: that order is only proposed.")
   expect shows(after(each("\tx", "\tc", "\t\r")), "Not done: there are no orders.")
