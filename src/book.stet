@@ -86,10 +86,11 @@ pub fn Book.set_demand(edit self, part: Str, week: Week, quantity: Quantity) {
 // The order has to have the next number.
 pub fn Book.confirm(edit self, take order: Confirmed) {
   require order.number == @next_number
-  claim @confirmed == old @confirmed + [order]
+  claim fails == (old @next_number == Int.max_value())
+  claim @confirmed == if succeeds { old @confirmed + [order] } else { old @confirmed }
   claim @demand == old @demand and identical(@stock, old @stock)
 
-  @next_number += 1
+  @next_number = @next_number.checked_add(1) else fail refusal("the order numbers have run out")
   @confirmed.push(order)
 }
 
