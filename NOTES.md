@@ -1,6 +1,20 @@
 # Notes
 
 ## Open questions
+- **Should a renamed part keep its stock?** It's taken for a new part, so it silently goes back to the
+  figure in parts.csv, which the program never updates. With 20 spokes left and 900 in the sheet, a
+  rename makes it 900. So count it again after a rename. The alternatives are a column of fixed part
+  numbers, or a warning when a part with recorded stock leaves the sheet.
+- **When was a new figure in parts.csv counted?** It's taken as counted at the load, so it silently
+  replaces receipts and builds that were entered between the edit and the load. The alternative is to
+  list the changed figures and ask.
+- **Does confirming an order mean that it has been placed?** It's taken to. One that's confirmed ahead of
+  its day gives no reminder, and isn't flagged when that day passes. The alternative is a separate
+  "placed" step.
+- **Should a late part flag the assemblies that wait for it?** Only its own order is flagged, and nothing
+  is moved, so a bicycle can look on time while its spokes are late. The alternative is to flag them too.
+- **When do a build's components leave the stock?** When the build is received. A count of the shelf
+  during a build has to include them, or they're taken out twice. The alternative is a "started" step.
 - **On which day of its week is demand due?** The spec doesn't say. It's the Monday, which is the
   earliest reading, so nothing runs out. An order for the current week is late from Tuesday on.
 - **Are delivery times working days?** They're taken as calendar days, so an order can fall on a weekend.
@@ -30,18 +44,17 @@
 - A confirmed order keeps its components and its causes as they were when it was confirmed.
 - A trace names each week's demand once, by the largest figure that the orders behind it were made for.
   If that has since been changed or delivered, today's figure follows, as in "(now 0)".
-- A late part doesn't move or flag the assemblies that wait for it.
 - Demand stays, even in a past week, until it's delivered or cleared. The Earlier column adds up every
   week to the left of those in view.
 - "Stock at week's end" takes every order to arrive on its due date, including late proposals.
-- Components count as stock until their build is received. A build or a delivery is refused if the
-  stock is too low.
+- A build or a delivery is refused if the stock is too low.
 - A stock figure in parts.csv replaces the recorded stock only if it has changed since the last load.
   To count the same figure again, use `s`.
 - Part names match whatever their case. Sheets may use commas, semicolons or tabs, and have other
   columns and blank rows. They're refused whole for broken CSV, a row with too few or too many cells, a
   missing or repeated column that's needed, a bad number, a repeated or unknown part, an assembly that
   contains itself, or leaving out a part that demand or a confirmed order uses.
+- Text that's pasted into the table is ignored.
 - Undo goes back as far as the start, or the last load. Entering a figure that's already there isn't a
   step to undo. An order's number is never used again.
 - A change that can't be saved is refused. If the disk failed at the very end of the save, the change may

@@ -41,7 +41,7 @@ that no assembly uses. Its demand is due on the Monday of its week.
 | Where | Key | What it does |
 |-|-|-|
 | Plan | arrows, Page Up, Page Down | Move. Home goes back to this week |
-| | digits, then Enter or an arrow | Set the week's demand. Escape abandons it, and Delete clears a cell |
+| | digits, then Enter or an arrow | Set the week's demand. Escape abandons it, and Delete or Backspace clears a cell |
 | | Enter, in a row of orders | Trace the first order in that cell |
 | | `d` | The week's demand was delivered: clear it, and take it from stock |
 | | `s` | Enter a stock count for this part |
@@ -56,7 +56,9 @@ that no assembly uses. Its demand is due on the Monday of its week.
 These hold of every plan that's accepted. They start from the sheets as they've been read, and stop at
 the orders that the screens and the export are drawn from.
 
-- The plan is always the one that follows from the loaded sheets, your entries and its date.
+- The plan is always the one that follows from the loaded sheets, your entries and its date. Starting,
+  loading the sheets and a change of date keep the demand and the confirmed orders as they were.
+- An entry is about the part with exactly its key, which is the part's name in lower case.
 - A part is planned from its current stock, counted once, and from all of its needs: its own demand, and
   what each confirmed or proposed build takes on the day that it starts.
 - If every order arrives on its due date, no part runs out, unless one of its orders is flagged as late.
@@ -69,32 +71,32 @@ the orders that the screens and the export are drawn from.
 - A confirmed order is flagged exactly when it's overdue, or is due after the day that it's first
   needed. In the second case the part really does run out before it comes.
 - Every proposed order is due on a day when its part is needed, and following such needs back ends at
-  demand that you entered or at a confirmed order.
+  demand that you entered or at a confirmed order. An order's causes have no week's demand twice.
 - Confirming commits to the proposal's part, quantity and components, and to its dates, which move up
   to today if it's late.
-- Entering demand or stock, delivering and loading the sheets leave the confirmed orders as they were.
+- Entering demand or stock and delivering leave the confirmed orders as they were.
   Confirming adds one, and receiving or canceling removes just that one. No two have the same number.
 - Receiving adds the order to the current stock and takes out its saved components. Delivering takes out
-  the week's demand and clears it. Neither changes another part's stock. Each is refused just when the
-  stock is too low, or there's no demand to deliver.
-- Loading drops a part's recorded stock exactly when its figure in the sheet has changed.
+  the week's demand and clears it. Neither changes another part's stock. Unless the plan can't be worked
+  out or saved, each is refused just when the stock is too low, or there's no demand to deliver.
+- Starting or loading drops a part's recorded stock exactly when its figure in the sheet has changed.
 - Undo brings back the stock, demand and confirmed orders from before the last change, and never frees an
   order's number. After a load there's nothing to undo.
-- The steps that change, undo and load show a new plan only once its entries have been saved, and leave
-  the plan as it was if they fail.
+- The steps that change, undo and load succeed only once the entries that they show have been saved, and
+  leave the plan on the screen as it was if they fail.
 
 ## What's checked at run time
 
 - At each load, that the parts have been put in an order in which each assembly comes before its
   components. The proofs above rely on that check, and the program would stop if it failed.
 - Quantities too large for 64 bits, and dates outside the years 0 to 9999. The change is refused.
-- That the order numbers in plan.json are distinct, when it's read.
+- That the order numbers in plan.json are distinct, and that it names parts by their keys, when it's read.
 
 ## What's only tested
 
 - That a sound plan is accepted, and that the program doesn't stop with an internal error.
-- Reading the sheets, and matching a part's name to its row, which the claims share with the code.
-- Collecting the causes that a trace shows, and that a confirmed order keeps.
+- Reading the sheets, which includes making a key from each name, and reading plan.json.
+- That the causes which a trace shows, and which a confirmed order keeps, are the right ones.
 - The export and the screens, including that each key makes the change that it should, by one of the
   steps above.
 - That a saved plan reads back the same, and outlasts simulated crashes, power cuts and disk failures.
@@ -103,4 +105,5 @@ The stock, orders, flags, causes and export are also compared with a plain model
 after each of a random series of entries, confirmations, receipts, deliveries, counts, undos, changes to
 the sheets and restarts.
 
-A year's plan for 1,000 parts, which has 300,000 orders, takes about 0.1 s for each change.
+A year's plan for 1,000 parts, which has 300,000 orders, takes about 0.1 s for each change. Undo keeps
+a copy of all the entries for each change, about 0.2 MB at that size, until the next load or start.
