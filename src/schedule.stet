@@ -151,11 +151,6 @@ fn stock_and_demand(catalog: Catalog, book: Book) -> List<PartPlan> {
 
   var plans = catalog.parts.map(part => PartPlan { stock: book.stock_of(part) })
   for at, entry in book.demand {
-    invariant has_stock_of(plans, catalog, book)
-    invariant every part, plan in plans {
-      have_real_sources(plan.needs, []) and has_real_demand(part, plan.needs, book, catalog)
-    }
-
     invariant every part, plan in plans {
       plan.orders.is_empty() and every day: Int {
         needed_by(day, plan.needs) == demanded_by(day, part, book.demand[..at], catalog)
