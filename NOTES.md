@@ -8,22 +8,6 @@
 - **When was a new figure in parts.csv counted?** It's taken as counted at the load, so it silently
   replaces receipts and builds that were entered between the edit and the load. The alternative is to
   list the changed figures and ask.
-- **Does confirming an order mean that it has been placed?** It's taken to. One that's confirmed ahead of
-  its day gives no reminder, and isn't flagged when that day passes. The alternative is a separate
-  "placed" step.
-- **Should a late part flag the assemblies that wait for it?** Only its own order is flagged, and nothing
-  is moved, so a bicycle can look on time while its spokes are late. The alternative is to flag them too.
-- **When do a build's components leave the stock?** When the build is received. A count of the shelf
-  during a build has to include them, or they're taken out twice. The alternative is a "started" step.
-- **On which day of its week is demand due?** The spec doesn't say. It's the Monday, which is the
-  earliest reading, so nothing runs out. An order for the current week is late from Tuesday on.
-- **Are delivery times working days?** They're taken as calendar days, so an order can fall on a weekend.
-- **What if a confirmed order arrives after it's needed?** It's never moved. If an order placed today
-  would arrive sooner, one is proposed. If not, the confirmed order is flagged and nothing is ordered twice.
-- **Which bicycles "caused" an order?** Those behind all the needs on the day that it's due. Earlier
-  ones that used up the stock, and later ones that get what's left of the batch, aren't listed.
-- **Are there part deliveries, or fractions of a unit?** No. Receive the whole order and correct the
-  stock, and count tube or cable in a small unit.
 
 ## Rules that must always hold
 1. If I place the proposed orders on time, I don't run out of any part, unless one of its orders is
@@ -36,18 +20,30 @@
 7. A change that the screen has accepted is still there after a crash.
 
 ## Other rules
+- Demand is due on the Monday of its week, so an order for the current week is late from Tuesday on.
+- Days are calendar days, so an order can fall on a weekend.
 - Needs are netted by the day, so a part can have several orders in a week. An assembly's components
   are needed on the day that its build starts.
+- Confirming an order means that it's placed. One that's confirmed ahead of its day gives no reminder,
+  and isn't flagged when that day passes.
 - Confirming a late order dates it from today, since it can't be placed earlier. Any other keeps its dates.
 - A confirmed order is flagged if it arrives after it's needed, or is past its due date and not yet
   received. It still counts as coming. One that nothing needs any more says so, and stays.
+- A confirmed order that arrives after it's needed is never moved. If an order placed today would arrive
+  sooner, one is proposed. If not, nothing is ordered twice.
+- A late part flags only its own order, and not those of the assemblies that wait for it.
 - A confirmed order keeps its components and its causes as they were when it was confirmed.
+- An order's causes are the finished goods behind all the needs on the day that it's due. Earlier ones
+  that used up the stock, and later ones that get what's left of the batch, aren't listed.
 - A trace names each week's demand once, by the largest figure that the orders behind it were made for.
   If that has since been changed or delivered, today's figure follows, as in "(now 0)".
 - Demand stays, even in a past week, until it's delivered or cleared. The Earlier column adds up every
   week to the left of those in view.
 - "Stock at week's end" takes every order to arrive on its due date, including late proposals.
+- Components leave the stock when their build is received, so a count during a build has to include them.
 - A build or a delivery is refused if the stock is too low.
+- There are no part deliveries, and no fractions of a unit. Receive the whole order and correct the
+  stock, and count tube or cable in a small unit.
 - A stock figure in parts.csv replaces the recorded stock only if it has changed since the last load.
   To count the same figure again, use `s`.
 - Part names match whatever their case. Sheets may use commas, semicolons or tabs, and have other
@@ -55,8 +51,8 @@
   missing or repeated column that's needed, a bad number, a repeated or unknown part, an assembly that
   contains itself, or leaving out a part that demand or a confirmed order uses.
 - Text that's pasted into the table is ignored.
-- Undo goes back as far as the start, or the last load. Entering a figure that's already there isn't a
-  step to undo. An order's number is never used again.
+- Undo has no limit, and goes back as far as the start, or the last load. Entering a figure that's already
+  there isn't a step to undo. An order's number is never used again.
 - A change that can't be saved is refused. If the disk failed at the very end of the save, the change may
   still turn up at the next start, unless another entry has been accepted since.
 - Only one copy of the program can have a folder open. A damaged plan.json stops it, and is left alone.

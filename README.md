@@ -46,7 +46,7 @@ that no assembly uses. Its demand is due on the Monday of its week.
 | | `d` | The week's demand was delivered: clear it, and take it from stock |
 | | `s` | Enter a stock count for this part |
 | Orders | Enter | Trace the order back to the finished goods |
-| | `c` | Confirm a proposed order |
+| | `c` | Confirm a proposed order, which means that you've placed it |
 | | `r` | A confirmed order was received or built: add it to stock, and use up its components |
 | | `x` | Cancel a confirmed order |
 | Both | Tab, `u`, `l`, `e`, `q` | Switch screens, undo, load the sheets, export, quit |
