@@ -1,4 +1,4 @@
-// A small workshop for the tests.
+// Two workshops for the tests: a small one, and the one in example/.
 import time
 import ./basics { Day }
 import ./book { Week }
@@ -20,6 +20,9 @@ pub const assemblies_csv = """
   Cargo bike,Spoke,6
   Wheel,Spoke,36
   """
+
+pub const example_parts: Str = embed "../example/parts.csv"
+pub const example_assemblies: Str = embed "../example/assemblies.csv"
 
 pub fn bikes() -> Catalog {
   Catalog.parse(parts_csv, assemblies_csv) catch e { panic("{e.message}") }

@@ -1,6 +1,8 @@
 // A Session runs the view with no terminal.
 import system { FakeDisk }
-import ./samples { assemblies_csv, day, parts_csv, today }
+import ./basics { Day }
+import ./samples { assemblies_csv, day, example_assemblies, example_parts, parts_csv, today }
+import ./explanation
 import ./files
 
 with Fs, Disk, FileInfo, FileControl = FakeDisk.new()
@@ -20,10 +22,31 @@ type Desk { app: App, session: ui.Session }
 
 // Starts on a plan with nothing in it.
 fn Desk.new(size: (Int, Int) = (80, 24)) -> Desk {
-  Fs.files["shop/parts.csv"] = copy parts_csv.bytes
-  Fs.files["shop/assemblies.csv"] = copy assemblies_csv.bytes
+  write_sheets(parts_csv, assemblies_csv)
+  Desk.on_sheets(today(), size)
+}
+
+// Starts on the example workshop, after replacing each of these texts in its sheets.
+fn Desk.example(edits: [(Str, Str)] = [], on: Day = today()) -> Desk {
+  write_sheets(example_parts, example_assemblies)
+  for (from, to) in edits { edit_sheets(from, to) }
+  Desk.on_sheets(on, (80, 24))
+}
+
+fn Desk.on_sheets(on: Day, size: (Int, Int)) -> Desk {
   _ = Fs.files.swap_remove("shop/plan.json")
-  Desk { app: App.open("shop", today()), session: ui.Session.new(size) }
+  Desk { app: App.open("shop", on), session: ui.Session.new(size) }
+}
+
+fn write_sheets(parts: Str, assemblies: Str) {
+  Fs.files["shop/parts.csv"] = copy parts.bytes
+  Fs.files["shop/assemblies.csv"] = copy assemblies.bytes
+}
+
+fn edit_sheets(from: Str, to: Str) {
+  for sheet in ["shop/parts.csv", "shop/assemblies.csv"] {
+    Fs.files[sheet] = Fs.files[sheet].replace(from, to)
+  }
 }
 
 // Types the keys, and returns the screen's lines with single spaces between their words.
@@ -31,6 +54,13 @@ fn Desk.press(edit self, keys: Str) -> List<Text> {
   @session.send_keys(keys, uses_alt: false)
   frame = @session.render((edit provider) => with ui.View = edit provider { show(edit @app) })
   frame.text().lines().map(line => line.words().list().join(" "))
+}
+
+// Moves the cursor to the part's row of orders.
+fn Desk.go_to(edit self, name: Str) -> List<Text> {
+  _ = @press(up.repeat(@app.cursor.row))
+  while @app.row() is :demand(_) or @app.part().name != name { _ = @press(down) }
+  @press("")
 }
 
 fn after(keys: Str) -> List<Text> {
@@ -416,4 +446,59 @@ test "a confirmed build keeps its components when the assembly changes" {
   screen = desk.press("l")
   expect screen.has("25 Jan 2027 build 20 Wheel 1 Feb 2027 confirmed 1")
   expect desk.app.workshop.schedule.parts[0].needs.map(need => Int(need.quantity)) == [720]
+}
+
+// The rest of these tests are in the example workshop.
+
+// Asks for 50 city bikes in the week of 1 February, and leaves the cursor a week later.
+const fifty_bikes = right.repeat(4) + "50\r"
+
+test "a cell is late if any of its orders is, and confirmed only if all of them are" {
+  both_kinds = fifty_bikes + down + "10\r" + home
+  var desk = Desk.example()
+  expect desk.press(both_kinds).has("Spoke · 3500! · · · · ·")
+
+  desk = Desk.example(on: day("2027-01-04"))
+  expect desk.press(both_kinds).has("Spoke · 3500 · · · · ·")
+  desk.select_order("2000 Spoke")
+  expect desk.press("c\t").has("Spoke · 3500 · · · · ·")
+  desk.select_order("1500 Spoke")
+  expect desk.press("c\t").has("Spoke · 3500✓ · · · · ·")
+}
+
+// Goes from the table to the order list, and down it to the first order such as "50 Wheel".
+fn Desk.select_order(edit self, order: Str) {
+  _ = @press("\t" + home)
+  workshop = copy @app.workshop
+  row = workshop.schedule.by_date.find_where(id => {
+    explanation.order_text(workshop, workshop.schedule.orders[id]).contains(" {order} on ")
+  })
+
+  _ = @press(down.repeat(row else panic("there's no order of {order}")))
+}
+
+test "a late order is marked as late even when it's confirmed" {
+  var desk = Desk.example()
+  _ = desk.press(fifty_bikes + home)
+  desk.select_order("2000 Spoke")
+  expect desk.press("c\t").has("Spoke · 2000! · · · · ·")
+}
+
+test "the stock at a week's end includes its Sunday" {
+  var desk = Desk.example(on: day("2027-01-10"))
+  _ = desk.press(fifty_bikes + home)
+  desk.select_order("2000 Spoke")
+  expect desk.press("c").has("Confirmed order 1 for 2000 Spoke, due 31 Jan 2027.")
+  _ = desk.press("\t")
+  screen = desk.go_to("Spoke")
+  expect screen[1].ends_with("Earlier 4 Jan 11 Jan 18 Jan 25 Jan 1 Feb 8 Feb")
+  expect screen.has("Needed · · · · 2880 · ·") and screen.has("Arriving · · · · 2000 · ·")
+  expect screen.has("Stock at week's end 900 900 900 900 20 20 20")
+}
+
+test "a trace adds up all of the day's needs" {
+  var desk = Desk.example([("Cargo bike,0,1,7", "Cargo bike,0,1,3")])
+  _ = desk.press(right.repeat(5) + "22" + down + "10\r")
+  desk.select_order("50 Wheel")
+  expect shows(desk.press("\r"), "70 needed on 5 Feb 2027, less 20 available, leaves 50 short")
 }
