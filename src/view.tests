@@ -502,3 +502,26 @@ test "a trace adds up all of the day's needs" {
   desk.select_order("50 Wheel")
   expect shows(desk.press("\r"), "70 needed on 5 Feb 2027, less 20 available, leaves 50 short")
 }
+
+test "the order list's foot tells two long names apart" {
+  var desk = Desk.example([
+    ("Spoke", "Spoke stainless 2.0mm x 258mm"),
+    ("Hub", "Spoke stainless 2.0mm x 262mm"),
+  ])
+
+  _ = desk.press(fifty_bikes)
+  desk.select_order("2000 Spoke stainless 2.0mm x 258mm")
+  expect foot(desk.press(""))[..2]
+    == ["Spoke stainless 2.0mm x 258mm", "Late: it had to be placed 2 days ago."]
+
+  _ = desk.press("\t")
+  desk.select_order("50 Spoke stainless 2.0mm x 262mm")
+  expect foot(desk.press(""))[..2] == ["Spoke stainless 2.0mm x 262mm", "Place it in 5 days."]
+}
+
+// The lines below the order list.
+fn foot(screen: [Text]) -> [Text] {
+  screen[
+    (screen.find_where(line => line.starts_with("──")) else panic("the list has no foot")) + 1..
+  ]
+}
