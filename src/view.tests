@@ -525,3 +525,36 @@ fn foot(screen: [Text]) -> [Text] {
     (screen.find_where(line => line.starts_with("──")) else panic("the list has no foot")) + 1..
   ]
 }
+
+type Word = Size where 1 <= it <= 90
+type Words = List<Word> where 1 <= it.size <= 4
+type Width = Size where 60 <= it <= 120
+
+// A name made of words of these lengths, some of which are wider than the screen.
+fn long_name(words: Words, letter: Str) -> Text { words.map(size => letter.repeat(size)).join(" ") }
+
+// Text that has been wrapped still has all of its characters, in their order.
+fn shows_whole(screen: [Text], text: Str) -> Bool {
+  without_borders(screen).join("").replace(" ", "").contains(text.replace(" ", ""))
+}
+
+test "whichever order is selected, its part's whole name and its standing are on the screen" (
+  spoke: Words,
+  wheel: Words,
+  letter_choice: u8,
+  width: Width,
+) {
+  letter = ["x", "é", "車"][letter_choice % 3]
+  write_sheets(parts_csv, assemblies_csv)
+  edit_sheets("Spoke", long_name(spoke, letter) + "1")
+  edit_sheets("Wheel", long_name(wheel, letter) + "2")
+  var desk = Desk.on_sheets(today(), (width, 24))
+  var screen = desk.press(ten_bikes + "\t")
+  workshop = copy desk.app.workshop
+  for id in workshop.schedule.by_date {
+    order = workshop.schedule.orders[id]
+    expect shows_whole(foot(screen), workshop.catalog.parts[order.part].name)
+    expect shows(foot(screen), "Place it in {order.start - today()} days.")
+    screen = desk.press(down)
+  }
+}
