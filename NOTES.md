@@ -50,6 +50,7 @@
   columns and blank rows. They're refused whole for broken CSV, a row with too few or too many cells, a
   missing or repeated column that's needed, a bad number, a repeated or unknown part, an assembly that
   contains itself, or leaving out a part that demand or a confirmed order uses.
+- The order list's foot gives the selected order's whole part name, wrapped if need be, and how it stands.
 - Text that's pasted into the table is ignored.
 - Undo has no limit, and goes back as far as the start, or the last load. Entering a figure that's already
   there isn't a step to undo. An order's number is never used again.

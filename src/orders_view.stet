@@ -44,8 +44,11 @@ pub fn show(edit app: App) {
     },
   )
 
+  // The list cuts a long name short, so the foot has all of it.
+  selected = schedule.orders[schedule.by_date[app.order_row]]
   ui.separator()
-  ui.label(wording.standing(schedule.orders[schedule.by_date[app.order_row]], schedule.today))
+  ui.text(app.workshop.catalog.parts[selected.part].name, style: styles.strong)
+  ui.label(wording.standing(selected, schedule.today))
 }
 
 fn cell_text(workshop: Workshop, order: Order, column: Column) -> Text {
