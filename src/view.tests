@@ -558,3 +558,38 @@ test "whichever order is selected, its part's whole name and its standing are on
     screen = desk.press(down)
   }
 }
+
+fn Desk.count(edit self, name: Str, quantity: Size) {
+  _ = @go_to(name)
+  expect @press("s{quantity}\r").has("The stock of {name} is now {quantity}.")
+}
+
+fn Desk.stock_of(edit self, name: Str) -> Int {
+  _ = @go_to(name)
+  @app.workshop.schedule.parts[@app.row().part()].stock
+}
+
+// The parts that the question lists.
+fn listed(screen: [Text]) -> List<Text> {
+  without_borders(screen)
+    .filter(line => line.contains(" in stock, ") and line.ends_with("the sheet"))
+}
+
+test "renaming a part doesn't lose its stock without asking" {
+  var desk = Desk.example()
+  _ = desk.press(right.repeat(5) + "20\r")
+  desk.count("Spoke", 20)
+  saved = copy Fs.files["shop/plan.json"]
+  edit_sheets("Spoke", "Spoke 2mm")
+  expect listed(desk.press("l")) == ["Spoke: 20 in stock, gone from the sheet"]
+  expect Fs.files["shop/plan.json"] == saved
+
+  screen = desk.press(escape)
+  expect shows(screen, "Spoke: 20 in stock, batches") and screen.has("Spoke · · 1000 · · · ·")
+  expect Fs.files["shop/plan.json"] == saved
+
+  edit_sheets("Spoke 2mm,900", "Spoke 2mm,20")
+  expect desk.press("ly\t").has("11 Jan 2027 buy 1000 Spoke 2mm 1 Feb 2027 proposed")
+  expect desk.press("l").has("Loaded 12 parts from the sheets.")
+  expect App.open("shop", today()).workshop.book.stock.is_empty()
+}
