@@ -1,6 +1,6 @@
 // The state of the interface, and what the planner can do to it.
 import ./basics { Day, Quantity, Refusal, day_text, refusal }
-import ./book { Book, Confirmed, takes_new_counts }
+import ./book { Book, Confirmed, keeps_stock, takes_new_counts }
 import ./catalog { Part }
 import ./explanation { Explanation }
 import ./export
@@ -47,6 +47,11 @@ pub fn App.open(folder: Path, today: Day) -> App {
 }
 
 pub fn App.reload(edit self) {
+  // The planner hasn't agreed to anything, so no stock that they've entered is lost.
+  claim identical(@workshop, old @workshop) or every key, stock in (old @workshop).book.stock {
+    keeps_stock(key, stock, @workshop.book.value, @workshop.catalog.value)
+  }
+
   claim if succeeds {
     last files.load_catalog(_) returned loaded and identical(@workshop.catalog.value, loaded)
   }

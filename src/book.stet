@@ -127,6 +127,13 @@ pub fn Book.set_stock(edit self, part: Part, on_hand: Quantity) {
   @stock[part.key] = Stock { in_sheet: part.sheet_stock, on_hand }
 }
 
+// The plan for this catalog has the same stock of the part, unless that was only the sheet's
+// figure.
+pub spec fn keeps_stock(key: Str, stock: Stock, after: Book, catalog: Catalog) -> Bool {
+  stock.on_hand == stock.in_sheet
+    or any part in catalog.parts { part.key == key and after.stock_of(part) == stock.on_hand }
+}
+
 // Only the recorded stock differs, and just where the sheet's figure has changed.
 pub spec fn takes_new_counts(before: Book, after: Book, catalog: Catalog) -> Bool {
   after.confirmed == before.confirmed
