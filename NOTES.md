@@ -1,10 +1,6 @@
 # Notes
 
 ## Open questions
-- **Should a renamed part keep its stock?** It's taken for a new part, so it silently goes back to the
-  figure in parts.csv, which the program never updates. With 20 spokes left and 900 in the sheet, a
-  rename makes it 900. So count it again after a rename. The alternatives are a column of fixed part
-  numbers, or a warning when a part with recorded stock leaves the sheet.
 - **When was a new figure in parts.csv counted?** It's taken as counted at the load, so it silently
   replaces receipts and builds that were entered between the edit and the load. The alternative is to
   list the changed figures and ask.

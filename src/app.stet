@@ -1,11 +1,12 @@
 // The state of the interface, and what the planner can do to it.
 import ./basics { Day, Quantity, Refusal, day_text, refusal }
 import ./book { Book, Confirmed, keeps_stock, takes_new_counts }
-import ./catalog { Part }
+import ./catalog { Catalog, Part }
 import ./explanation { Explanation }
 import ./export
 import ./files
 import ./grid { Cursor, Row }
+import ./loading { AtRisk, Question }
 import ./schedule { OrderId }
 import ./workshop { Workshop }
 
@@ -28,6 +29,8 @@ pub data App {
   order_row: Size = 0,
   // A trace covers the screen that it was opened from.
   explanation: Frozen<Explanation>? = none,
+  // So does the question whether to load the sheets, until it's answered.
+  question: Question? = none,
   notice: Notice = Notice {},
 }
 
@@ -52,26 +55,43 @@ pub fn App.reload(edit self) {
     keeps_stock(key, stock, @workshop.book.value, @workshop.catalog.value)
   }
 
-  claim if succeeds {
+  claim if succeeds and @question is none {
     last files.load_catalog(_) returned loaded and identical(@workshop.catalog.value, loaded)
   }
 
-  claim if succeeds {
+  claim if succeeds and @question is none {
     @history.is_empty()
       and follows_from((old @workshop).book.value, @workshop, (old @workshop).today())
   }
 
-  claim if succeeds {
+  claim if succeeds and @question is none {
     last files.save_book(_, saved) returned _ and identical(saved, @workshop.book.value)
   }
 
   claim if fails { identical(self, old self) }
 
-  @adopt(with_sheets(@folder, @workshop.book.value, @workshop.today()))
+  @load(Frozen.of(files.load_catalog(@folder)), agreed: [])
+}
 
-  // Earlier books may hold stock from before a new count, or parts that have gone.
-  @history.clear()
-  @notice.text = "Loaded {@workshop.catalog.parts.size.with_noun("part", "parts")} from the sheets."
+pub fn App.accept(edit self) {
+  question = copy @question else panic("there's a question to answer")
+  @load(question.catalog, agreed: question.at_risk.value)
+}
+
+pub fn App.decline(edit self) { @question = none }
+
+fn App.load(edit self, catalog: Frozen<Catalog>, agreed: [AtRisk]) {
+  match loading.load(catalog, @workshop.book.value, @workshop.today(), agreed) {
+    :ask(question) => @question = question
+    :loaded(workshop) => {
+      @adopt(workshop)
+      @question = none
+
+      // Earlier books may hold stock from before a new count, or parts that have gone.
+      @history.clear()
+      @notice.text = "Loaded {catalog.parts.size.with_noun("part", "parts")} from the sheets."
+    }
+  }
 }
 
 fn with_sheets(folder: Path, take book: Book, today: Day) -> Workshop {

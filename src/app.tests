@@ -64,7 +64,7 @@ type Step =
   | count(part: Few, quantity: Amount)
   | wait(Days)
   | undo
-  | load(SheetEdit, by_restarting: Bool)
+  | load(SheetEdit, by_restarting: Bool, agrees: Bool)
 
 // A part may only use parts of a higher rank, which rules out cycles.
 fn model_of(sheets: Sheets) -> Model {
@@ -225,18 +225,48 @@ fn take_step(step: Step, edit sheets: Sheets, edit app: App, edit model: Model) 
       app.set_today(model.today)
     }
     :undo => expect app.is_done(current => current.undo()) == model.undo()
-    :load(change, by_restarting) => {
+    :load(change, by_restarting, agrees) => {
       sheets.apply(change)
       write_sheets(sheets)
-      is_loaded = app.is_done(current => if by_restarting {
-        current = App.open("shop", model.today)
+      if by_restarting {
+        restart(model_of(sheets), edit app, edit model)
       } else {
-        current.reload()
-      })
-
-      expect is_loaded == model.load(model_of(sheets))
+        press_load(model_of(sheets), agrees, edit app, edit model)
+      }
     }
   }
+}
+
+fn listed(question: Question?) -> List<(Size, Int, Int?)> {
+  asked = question else return []
+  expect not asked.at_risk.is_empty()
+  asked.at_risk.map(part => {
+    (part_named(part.key), Int(part.on_hand), part.new_figure.map(figure => Int(figure)))
+  })
+}
+
+fn press_load(sheets: Model, agrees: Bool, edit app: App, edit model: Model) {
+  saved = copy Fs.files.get("shop/plan.json")
+  expect app.is_done(current => current.reload()) == model.can_load(sheets)
+  if not model.can_load(sheets) {
+    expect app.question is none
+    return
+  }
+
+  expect listed(app.question) == model.at_risk(sheets)
+  if app.question is not none {
+    expect Fs.files.get("shop/plan.json") == saved
+    if not agrees { return app.decline() }
+    app.accept()
+  }
+
+  expect app.question is none
+  model.load(sheets)
+}
+
+fn restart(sheets: Model, edit app: App, edit model: Model) {
+  expect app.is_done(current => current = App.open("shop", model.today)) == model.can_load(sheets)
+  if model.can_load(sheets) { model.load(sheets) }
 }
 
 fn expect_agreement(app: App, model: Model, part: Size) {

@@ -134,29 +134,29 @@ pub spec fn keeps_stock(key: Str, stock: Stock, after: Book, catalog: Catalog) -
     or any part in catalog.parts { part.key == key and after.stock_of(part) == stock.on_hand }
 }
 
-// Only the recorded stock differs, and just where the sheet's figure has changed.
+// Only the recorded stock differs, and just where the part has gone or its figure has changed.
 pub spec fn takes_new_counts(before: Book, after: Book, catalog: Catalog) -> Bool {
   after.confirmed == before.confirmed
     and after.demand == before.demand
     and after.next_number == before.next_number
     and (every key, _ in after.stock { before.stock.has(key) })
     and every key, stock in before.stock {
-      if catalog.find(key) is some(id) and catalog.parts.get(id)?.sheet_stock != stock.in_sheet {
-        not after.stock.has(key)
-      } else {
+      if catalog.find(key) is some(id) and catalog.parts.get(id)?.sheet_stock == stock.in_sheet {
         after.stock.get(key) == stock
+      } else {
+        not after.stock.has(key)
       }
     }
 }
 
 // A figure that has changed in the sheet is a new count. One that hasn't is older than what's
-// recorded here, so loading the sheets again doesn't undo receipts and deliveries.
+// recorded here, so loading the sheets again doesn't undo receipts and deliveries. A part that
+// has gone is forgotten.
 pub fn Book.accept_new_counts(edit self, catalog: Catalog) {
   claim takes_new_counts(old self, self, catalog)
 
-  // A part that's missing from the sheet keeps its stock, in case it comes back.
   @stock.retain((key, stock) => {
-    id = catalog.find(key) else return true
+    id = catalog.find(key) else return false
     catalog.parts[id].sheet_stock == stock.in_sheet
   })
 }

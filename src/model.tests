@@ -184,20 +184,38 @@ pub fn Model.undo(edit self) -> Bool {
   true
 }
 
-// `sheets` is a model that was made from the sheets alone.
-pub fn Model.load(edit self, sheets: Model) -> Bool {
+// Here and below, `sheets` is a model that was made from the sheets alone.
+pub fn Model.can_load(self, sheets: Model) -> Bool {
   in_use = @wishes.map(wish => wish.part)
     + @confirmed.flat_map(job => job.uses.map(use => use.part) + [job.part])
-  if in_use.any(part => not sheets.rows.has(part)) { return false }
+  in_use.all(part => sheets.rows.has(part))
+}
 
+// Each part at risk, with its stock, and its new figure unless it has gone.
+pub fn Model.at_risk(self, sheets: Model) -> List<(Size, Int, Int?)> {
+  var listed = List<(Size, Int, Int?)>()
+  for part in @rows.sorted() {
+    item = @items[part]
+    if item.stock == item.in_sheet { continue }
+    figure = sheets.items[part].in_sheet
+    if not sheets.rows.has(part) {
+      listed.push((part, item.stock, none))
+    } else if figure != item.in_sheet and figure != item.stock {
+      listed.push((part, item.stock, figure))
+    }
+  }
+
+  listed
+}
+
+pub fn Model.load(edit self, sheets: Model) {
   for part in sheets.rows {
     loaded = sheets.items[part]
-    is_new_count = loaded.in_sheet != @items[part].in_sheet
+    is_new_count = not @rows.has(part) or loaded.in_sheet != @items[part].in_sheet
     @items[part] = if is_new_count { loaded } else { Item { ..loaded, stock: @items[part].stock } }
   }
 
   @rows = sheets.rows
   @uses = sheets.uses
   @history.clear()
-  true
 }

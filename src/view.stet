@@ -5,6 +5,7 @@ import ./app { App, Screen }
 import ./basics { day_text }
 import ./grid_view
 import ./orders_view
+import ./question_view
 import ./styles
 
 const page_rows = 10
@@ -22,6 +23,15 @@ const moves: List<(Key, Int, Int)> = [
 // This runs again after every key or timer, so change the state only inside a handler, such as
 // `if ui.is_pressed(…)` or `if ui.every(…)`.
 pub fn show(edit app: App) {
+  if app.question is some(question) {
+    question_view.show(question.at_risk.value, app.workshop.catalog.value)
+    if ui.is_pressed(:char('y'), help: "load") { app.attempt(current => current.accept()) }
+    if ui.is_pressed(:escape, help: "back") { app.attempt(current => current.decline()) }
+    if ui.is_pressed(:char('q'), help: "quit") { ui.quit() }
+    notice_line(app)
+    return ui.key_help()
+  }
+
   title_bar(app)
   if app.explanation is some(explanation) {
     orders_view.show_explanation(explanation.value)

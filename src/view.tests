@@ -355,20 +355,21 @@ test "undo can't bring back the stock from before a new count" {
   var desk = Desk.new()
   _ = desk.press(ten_bikes + "\tcrc")
   edit_parts_sheet("Spoke,100", "Spoke,950")
-  expect desk.press("lu").has("Not done: there's nothing to undo.")
+  expect desk.press("lyu").has("Not done: there's nothing to undo.")
   expect desk.stock()[0] == 950
 }
 
-test "a part that leaves the sheet has its stock when it comes back" {
+test "a part that has gone is asked about once, and comes back with the sheet's figure" {
   var desk = Desk.new()
   _ = desk.press(down.repeat(2) + "s220\r")
   edit_parts_sheet("Spoke,100,500,14\n", "")
   Fs.files["shop/assemblies.csv"] = copy "assembly,part,quantity\n".bytes
+  expect desk.press("ly").has("Loaded 3 parts from the sheets.")
   expect desk.press("l").has("Loaded 3 parts from the sheets.")
 
   Fs.files["shop/parts.csv"] = copy parts_csv.bytes
-  _ = desk.press("l")
-  expect desk.stock() == [220, 0, 0, 2]
+  expect desk.press("l").has("Loaded 4 parts from the sheets.")
+  expect desk.stock() == [100, 0, 0, 2]
 }
 
 test "sheets that are wrong, or that lose a part on order, aren't loaded" {
@@ -564,11 +565,6 @@ fn Desk.count(edit self, name: Str, quantity: Size) {
   expect @press("s{quantity}\r").has("The stock of {name} is now {quantity}.")
 }
 
-fn Desk.stock_of(edit self, name: Str) -> Int {
-  _ = @go_to(name)
-  @app.workshop.schedule.parts[@app.row().part()].stock
-}
-
 // The parts that the question lists.
 fn listed(screen: [Text]) -> List<Text> {
   without_borders(screen)
@@ -577,7 +573,7 @@ fn listed(screen: [Text]) -> List<Text> {
 
 test "renaming a part doesn't lose its stock without asking" {
   var desk = Desk.example()
-  _ = desk.press(right.repeat(5) + "20\r")
+  _ = desk.press(right.repeat(5) + "20\r" + home)
   desk.count("Spoke", 20)
   saved = copy Fs.files["shop/plan.json"]
   edit_sheets("Spoke", "Spoke 2mm")
@@ -592,4 +588,43 @@ test "renaming a part doesn't lose its stock without asking" {
   expect desk.press("ly\t").has("11 Jan 2027 buy 1000 Spoke 2mm 1 Feb 2027 proposed")
   expect desk.press("l").has("Loaded 12 parts from the sheets.")
   expect App.open("shop", today()).workshop.book.stock.is_empty()
+}
+
+fn Desk.stock_of(self, name: Str) -> Int {
+  id = @app.workshop.catalog.find(name.lower_ascii()) else panic("there's no {name}")
+  @app.workshop.schedule.parts[id].stock
+}
+
+test "nothing is asked if no stock would be lost" {
+  var desk = Desk.example()
+  desk.count("Spoke", 20)
+  desk.count("Tyre", 5)
+  edit_sheets("Spoke,900", "Spoke,20")
+  edit_sheets("Rim,30", "Rim,10")
+  edit_sheets("Tyre,60,50", "Tyre,60,25")
+  expect desk.press("l").has("Loaded 12 parts from the sheets.")
+  expect ["Spoke", "Rim", "Tyre"].map(name => desk.stock_of(name)) == [20, 10, 5]
+}
+
+// Has the question open, about two parts.
+fn Desk.asked() -> Desk {
+  var desk = Desk.example()
+  _ = desk.press(fifty_bikes + "\tc\t")
+  desk.count("Spoke", 20)
+  desk.count("Rim", 7)
+  edit_sheets("Spoke,900", "Spoke,850")
+  edit_sheets("Rim,30", "Rim,12")
+  expect listed(desk.press("l"))
+    == ["Rim: 7 in stock, 12 in the sheet", "Spoke: 20 in stock, 850 in the sheet"]
+  desk
+}
+
+test "declining keeps the undo, and accepting loads the sheets as they were listed" {
+  var desk = Desk.asked()
+  _ = desk.press(escape + "u")
+  expect desk.stock_of("Rim") == 30
+  expect listed(desk.press("l")) == ["Spoke: 20 in stock, 850 in the sheet"]
+  edit_sheets("Spoke,850", "Spoke,600")
+  expect desk.press("y").has("Loaded 12 parts from the sheets.")
+  expect desk.stock_of("Spoke") == 850 and desk.stock_of("Rim") == 12
 }
