@@ -4,6 +4,7 @@ import extra/tui
 import server/scenarios {
   HostProcess, becomes_true, main_host, read_file, run_command, start_command, write_file,
 }
+import ./samples { example_assemblies, example_parts }
 
 fn write_sheets() {
   write_file("shop/parts.csv", "part,stock,batch,lead_days\nBike,0,1,0\nSpoke,100,500,14\n")
@@ -109,5 +110,37 @@ test "--today sets the date" with scenarios {
     write_sheets()
     press(start_command("shop --today 2030-05-17", has_terminal: true), "", "Today is 17 May 2030")
     expect run_command("shop --today 2030-02-30").exit_code == 2
+  })
+}
+
+const right = "\x1b[C"
+const down = "\x1b[B"
+const escape = "\x1b"
+
+fn start_example() -> HostProcess { start_command("shop --today 2027-01-06", has_terminal: true) }
+
+test "a figure in the sheet doesn't wipe out a receipt without asking" with scenarios {
+  scenarios.run(main, autostart: false, () => {
+    write_file("shop/parts.csv", example_parts)
+    write_file("shop/assemblies.csv", example_assemblies)
+    var program = start_example()
+    press(program, "", "Spoke")
+    press(program, right.repeat(5) + "40\r\t" + down + "c", "Confirmed order 1 for 1500 Spoke")
+    write_file("shop/parts.csv", example_parts.replace("Spoke,900", "Spoke,850"))
+    press(program, "r", "Received order 1 for 1500 Spoke")
+    program.type_text("q")
+    expect program.wait_for_exit(5s) == 0
+    saved = read_file("shop/plan.json")
+
+    program = start_example()
+    press(program, "", "Spoke: 2400 in stock, 850 in the sheet")
+    program.type_text(each(escape, "q"))
+    expect program.wait_for_exit(5s) == 0
+    expect read_file("shop/plan.json") == saved
+
+    program = start_example()
+    press(program, "", "Spoke: 2400 in stock, 850 in the sheet")
+    press(program, "y" + down.repeat(7), "Spoke: 850 in stock, batches")
+    press(program, "\t" + down + "\r", "Why buy 1500 Spoke on 11 Jan 2027")
   })
 }
