@@ -35,6 +35,13 @@ pub data App {
 }
 
 pub fn App.open(folder: Path, today: Day) -> App {
+  // The planner hasn't agreed to anything, so no stock that they've entered is lost.
+  claim if succeeds {
+    last files.load_book(_) returned found and every key, stock in found.stock {
+      keeps_stock(key, stock, result.workshop.book.value, result.workshop.catalog.value)
+    }
+  }
+
   claim if succeeds {
     last files.load_catalog(_) returned loaded and identical(result.workshop.catalog.value, loaded)
   }
