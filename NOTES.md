@@ -1,9 +1,10 @@
 # Notes
 
 ## Open questions
-- **When was a new figure in parts.csv counted?** It's taken as counted at the load, so it silently
-  replaces receipts and builds that were entered between the edit and the load. The alternative is to
-  list the changed figures and ask.
+- **Is stock at risk if it has come back to the sheet's figure?** With 900 in the sheet, count 900, or
+  receive 500 and use 500. It doesn't differ from the figure at the last load, so by the owner's definition
+  it isn't at risk, and a new figure replaces it with no question. Rule 8 is read that way. The
+  alternative is to ask about any part that has been counted, received or used since its figure was loaded.
 
 ## Rules that must always hold
 1. If I place the proposed orders on time, I don't run out of any part, unless one of its orders is
@@ -14,6 +15,9 @@
 5. An order that had to be placed before today is flagged as late, and isn't hidden.
 6. Every proposed order can be traced back to the finished goods that caused it.
 7. A change that the screen has accepted is still there after a crash.
+8. Starting or loading never replaces or drops stock that I've counted, received or used, unless it has
+   shown me the figures and I've agreed.
+9. Declining changes nothing, and accepting changes no demand and no confirmed order.
 
 ## Other rules
 - Demand is due on the Monday of its week, so an order for the current week is late from Tuesday on.
@@ -42,6 +46,12 @@
   stock, and count tube or cable in a small unit.
 - A stock figure in parts.csv replaces the recorded stock only if it has changed since the last load.
   To count the same figure again, use `s`.
+- A part is at risk when its stock differs from the sheet's figure at the last load, and the new sheet
+  either leaves it out, or changes its figure to something other than that stock. A start or a load asks
+  just when some part is at risk. Sheets that are refused are refused before any question.
+- The question lists the parts by name. At the start, one that has gone is in lower case, as in plan.json.
+- While the question is open, only `y`, Escape, `q`, Ctrl-C and the keys that scroll it do anything. If
+  accepting can't be saved, it says so and stays open. Declining at the start exits with 0, as `q` does.
 - Part names match whatever their case. Sheets may use commas, semicolons or tabs, and have other
   columns and blank rows. They're refused whole for broken CSV, a row with too few or too many cells, a
   missing or repeated column that's needed, a bad number, a repeated or unknown part, an assembly that

@@ -36,6 +36,29 @@ after each, and the spokes turn late. Then press Tab for the order list, and Ent
 The sheets are UTF-8, and are read at the start and when you press `l`. A finished good is anything
 that no assembly uses. Its demand is due on the Monday of its week.
 
+## When the sheets would overwrite your stock
+
+The program never updates parts.csv. If a part's stock has moved from the figure there, and you then
+change that figure or leave the part out, starting or loading first lists the stock that you'd lose:
+
+    Rim: 7 in stock, 12 in the sheet
+    Spoke: 20 in stock, gone from the sheet
+
+`y` loads the sheets as they were when listed, and forgets the stock of any part that has gone. Escape
+leaves the plan and its undo as they were, or at the start ends the program. Until you accept, plan.json
+is untouched. A new figure that's the same as the stock isn't asked about.
+
+It has to ask, because it can't tell a rename from a new part, or when a figure was counted. If you've
+received or used some since you counted, decline, and put today's stock in the sheet.
+
+**To rename a part:**
+
+1. Note its stock, which is below the table when the cursor is on the part.
+2. Receive or cancel the confirmed orders for it or for builds that take it, and clear any demand for it.
+   Sheets are refused if they leave out a part that those use.
+3. Change its name in both sheets, and put that stock in its row of parts.csv.
+4. Press `l`. If the old name is listed as gone, press `y`. Then enter again what you canceled or cleared.
+
 ## Keys
 
 | Where | Key | What it does |
@@ -50,6 +73,7 @@ that no assembly uses. Its demand is due on the Monday of its week.
 | | `r` | A confirmed order was received or built: add it to stock, and use up its components |
 | | `x` | Cancel a confirmed order |
 | Both | Tab, `u`, `l`, `e`, `q` | Switch screens, undo, load the sheets, export, quit |
+| The question | `y`, Escape, `q` | Load the sheets, decline, quit without loading. The arrows, Page Up and Page Down scroll |
 
 ## What's proved
 

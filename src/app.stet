@@ -1,16 +1,20 @@
 // The state of the interface, and what the planner can do to it.
 import ./basics { Day, Quantity, Refusal, day_text, refusal }
-import ./book { Book, Confirmed, keeps_stock, takes_new_counts }
+import ./book { Book, Confirmed, keeps_stock }
 import ./catalog { Catalog, Part }
 import ./explanation { Explanation }
 import ./export
 import ./files
 import ./grid { Cursor, Row }
-import ./loading { AtRisk, Question }
+import ./loading { AtRisk, Question, follows_from }
 import ./schedule { OrderId }
 import ./workshop { Workshop }
 
 pub data Notice { text: Text = "", is_problem: Bool = false }
+
+pub fn Notice.not_done(reason: Refusal) -> Notice {
+  Notice { text: reason.message, is_problem: true }
+}
 
 pub type Screen = plan | orders
 
@@ -32,28 +36,6 @@ pub data App {
   // So does the question whether to load the sheets, until it's answered.
   question: Question? = none,
   notice: Notice = Notice {},
-}
-
-pub fn App.open(folder: Path, today: Day) -> App {
-  // The planner hasn't agreed to anything, so no stock that they've entered is lost.
-  claim if succeeds {
-    last files.load_book(_) returned found and every key, stock in found.stock {
-      keeps_stock(key, stock, result.workshop.book.value, result.workshop.catalog.value)
-    }
-  }
-
-  claim if succeeds {
-    last files.load_catalog(_) returned loaded and identical(result.workshop.catalog.value, loaded)
-  }
-
-  claim if succeeds {
-    last files.load_book(_) returned found and follows_from(found, result.workshop, today)
-  }
-
-  saved = files.load_book(folder)
-  workshop = with_sheets(folder, saved, today)
-  if workshop.book.value != saved { files.save_book(folder, workshop.book.value) }
-  App { folder, workshop, cursor: Cursor.new(today) }
 }
 
 pub fn App.reload(edit self) {
@@ -101,16 +83,6 @@ fn App.load(edit self, catalog: Frozen<Catalog>, agreed: [AtRisk]) {
   }
 }
 
-fn with_sheets(folder: Path, take book: Book, today: Day) -> Workshop {
-  catalog = files.load_catalog(folder)
-  book.accept_new_counts(catalog)
-  Workshop.new(Frozen.of(catalog), book, today)
-}
-
-spec fn follows_from(book: Book, loaded: Workshop, today: Day) -> Bool {
-  takes_new_counts(book, loaded.book.value, loaded.catalog.value) and loaded.today() == today
-}
-
 pub fn App.set_today(edit self, today: Day) {
   // This happens by itself at midnight, so it mustn't touch what the planner has entered.
   claim identical(@workshop.book.value, (old @workshop).book.value)
@@ -129,7 +101,7 @@ pub fn App.move(edit self, rows_down: Int, weeks_right: Int) {
 // Does what the planner asked, or else says why not.
 pub fn App.attempt(edit self, action: fn(edit App) fails Refusal) {
   @notice = Notice {}
-  action(edit self) catch e { @notice = Notice { text: e.message, is_problem: true } }
+  action(edit self) catch e { @notice = Notice.not_done(e) }
 }
 
 pub fn App.type_text(edit self, text: Str) {

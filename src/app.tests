@@ -6,6 +6,7 @@ import ./catalog { PartId }
 import ./model { Item, Job, Model, Use, Wish, total_by }
 import ./origin
 import ./samples { day, today }
+import ./stage { Stage }
 
 with Fs, Disk, FileInfo, FileControl = FakeDisk.new()
 
@@ -229,7 +230,7 @@ fn take_step(step: Step, edit sheets: Sheets, edit app: App, edit model: Model) 
       sheets.apply(change)
       write_sheets(sheets)
       if by_restarting {
-        restart(model_of(sheets), edit app, edit model)
+        restart(model_of(sheets), agrees, edit app, edit model)
       } else {
         press_load(model_of(sheets), agrees, edit app, edit model)
       }
@@ -264,9 +265,31 @@ fn press_load(sheets: Model, agrees: Bool, edit app: App, edit model: Model) {
   model.load(sheets)
 }
 
-fn restart(sheets: Model, edit app: App, edit model: Model) {
-  expect app.is_done(current => current = App.open("shop", model.today)) == model.can_load(sheets)
-  if model.can_load(sheets) { model.load(sheets) }
+// If the start is refused or declined, the test goes on with the program that it had.
+fn restart(sheets: Model, agrees: Bool, edit app: App, edit model: Model) {
+  saved = copy Fs.files.get("shop/plan.json")
+  var stage = Stage.open("shop", model.today) catch _ {
+    expect not model.can_load(sheets)
+    return
+  }
+
+  expect model.can_load(sheets)
+  if stage is :asking(start) {
+    expect listed(start.question) == model.at_risk(sheets)
+    expect Fs.files.get("shop/plan.json") == saved
+    if not agrees { return }
+    stage = start.accept()
+  } else {
+    expect model.at_risk(sheets).is_empty()
+  }
+
+  app = running(stage)
+  model.load(sheets)
+}
+
+fn running(take stage: Stage) -> App {
+  :running(app) = stage else panic("the start is still asking")
+  app
 }
 
 fn expect_agreement(app: App, model: Model, part: Size) {
@@ -328,7 +351,7 @@ test "the stock, the orders, their flags, their causes and the export agree with
 ) {
   var sheets = first_sheets, model = model_of(first_sheets)
   write_sheets(sheets)
-  var app = App.open("shop", model.today)
+  var app = running(Stage.open("shop", model.today))
   for step in steps {
     take_step(step, edit sheets, edit app, edit model)
     expect Set.of(app.workshop.book.demand.map(wish_of)) == Set.of(model.wishes)

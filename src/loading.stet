@@ -1,6 +1,6 @@
 // Decides whether new sheets can be loaded, or the planner has to be asked about the stock first.
 import ./basics { Day, Quantity }
-import ./book { Book }
+import ./book { Book, takes_new_counts }
 import ./catalog { Catalog }
 import ./workshop { Workshop }
 
@@ -22,6 +22,10 @@ pub fn load(catalog: Frozen<Catalog>, book: Book, today: Day, agreed: [AtRisk]) 
   at_risk = parts_at_risk(book, catalog.value)
   if at_risk == agreed { return :loaded(workshop) }
   :ask(Question { catalog, at_risk: Frozen.of(at_risk) })
+}
+
+pub spec fn follows_from(book: Book, loaded: Workshop, today: Day) -> Bool {
+  takes_new_counts(book, loaded.book.value, loaded.catalog.value) and loaded.today() == today
 }
 
 fn parts_at_risk(book: Book, catalog: Catalog) -> List<AtRisk> {

@@ -9,9 +9,9 @@ import terminal
 import time
 import zone
 import extra/term_ui as ui
-import ./app { App }
 import ./basics { Day, refusal }
 import ./files
+import ./stage { Stage }
 import ./view
 
 // Turns weekly demand into dated orders for parts. FOLDER has parts.csv, with the columns part,
@@ -46,19 +46,12 @@ fn Calendar.today(self) -> Day {
   }
 }
 
-fn follow_date(edit app: App, calendar: Calendar) {
-  if ui.every("date", date_check_interval) {
-    today = calendar.today()
-    if today != app.workshop.today() { app.attempt(current => current.set_today(today)) }
-  }
-}
-
 // Takes over the terminal, runs the view until it ends, and then puts the terminal back.
-fn run_on_screen(edit app: App, calendar: Calendar) -> ui.Ending {
+fn run_on_screen(edit stage: Stage, calendar: Calendar) -> ui.Ending {
   (ending, received) = terminal.full_screen(time_to_stop, screen => with ScreenIo = screen.io() {
-    ui.run(edit app, ui_options, (edit draft, edit provider) => with ui.View = edit provider {
+    ui.run(edit stage, ui_options, (edit draft, edit provider) => with ui.View = edit provider {
       view.show(edit draft)
-      follow_date(edit draft, calendar)
+      if ui.every("date", date_check_interval) { draft.follow_date(calendar.today()) }
     })
   })
 
@@ -71,8 +64,8 @@ fn run(options: Options) -> ui.Ending {
   folder = options.folder.path()
   _lock = files.lock(folder)
   calendar = Calendar.new(options.today)
-  var app = App.open(folder, calendar.today())
-  run_on_screen(edit app, calendar) catch e { fail refusal("can't use the terminal: {e}") }
+  var stage = Stage.open(folder, calendar.today())
+  run_on_screen(edit stage, calendar) catch e { fail refusal("can't use the terminal: {e}") }
 }
 
 fn main() -> u8 {

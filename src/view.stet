@@ -1,11 +1,14 @@
 // What the screen shows, and what each key does.
 import extra/term_ui as ui
 import extra/tui { Key }
-import ./app { App, Screen }
+import ./app { App, Notice, Screen }
 import ./basics { day_text }
+import ./catalog { Catalog }
 import ./grid_view
+import ./loading { Question }
 import ./orders_view
 import ./question_view
+import ./stage { Stage }
 import ./styles
 
 const page_rows = 10
@@ -22,14 +25,45 @@ const moves: List<(Key, Int, Int)> = [
 
 // This runs again after every key or timer, so change the state only inside a handler, such as
 // `if ui.is_pressed(…)` or `if ui.every(…)`.
-pub fn show(edit app: App) {
+pub fn show(edit stage: Stage) {
+  match edit stage {
+    :running(app) => show_app(edit app)
+    :asking(start) => match ask(start.question, start.question.catalog.value, start.notice) {
+      :accept => {
+        begun = start.accept() catch e {
+          start.notice = Notice.not_done(e)
+          return
+        }
+
+        stage = begun
+      }
+      :decline => ui.quit()
+      :waiting => {}
+    }
+  }
+}
+
+type Answer = accept | decline | waiting
+
+// The question has the screen to itself, so no other key does anything meanwhile.
+fn ask(question: Question, names: Catalog, notice: Notice) -> Answer {
+  question_view.show(question.at_risk.value, names)
+  var answer = Answer.waiting
+  if ui.is_pressed(:char('y'), help: "load") { answer = :accept }
+  if ui.is_pressed(:escape, help: "don't load") { answer = :decline }
+  if ui.is_pressed(:char('q'), help: "quit") { ui.quit() }
+  notice_line(notice)
+  ui.key_help()
+  answer
+}
+
+fn show_app(edit app: App) {
   if app.question is some(question) {
-    question_view.show(question.at_risk.value, app.workshop.catalog.value)
-    if ui.is_pressed(:char('y'), help: "load") { app.attempt(current => current.accept()) }
-    if ui.is_pressed(:escape, help: "back") { app.attempt(current => current.decline()) }
-    if ui.is_pressed(:char('q'), help: "quit") { ui.quit() }
-    notice_line(app)
-    return ui.key_help()
+    return match ask(question, app.workshop.catalog.value, app.notice) {
+      :accept => app.attempt(current => current.accept())
+      :decline => app.attempt(current => current.decline())
+      :waiting => {}
+    }
   }
 
   title_bar(app)
@@ -54,7 +88,7 @@ pub fn show(edit app: App) {
 
   if ui.is_pressed(:tab) { app.attempt(current => current.switch_screen()) }
   if app.typed.is_empty() { common_keys(edit app) }
-  notice_line(app)
+  notice_line(app.notice)
   ui.key_help()
   count_dialog(edit app)
 }
@@ -104,12 +138,12 @@ fn title_bar(app: App) {
   })
 }
 
-fn notice_line(app: App) {
-  if app.notice.is_problem {
-    return ui.text("Not done: {app.notice.text}.", style: styles.warning)
+fn notice_line(notice: Notice) {
+  if notice.is_problem {
+    return ui.text("Not done: {notice.text}.", style: styles.warning)
   }
 
-  ui.text(if app.notice.text.is_empty() { " " } else { app.notice.text[..] }, style: styles.settled)
+  ui.text(if notice.text.is_empty() { " " } else { notice.text[..] }, style: styles.settled)
 }
 
 // As in a spreadsheet, moving away from a cell enters what was typed in it.

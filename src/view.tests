@@ -35,7 +35,13 @@ fn Desk.example(edits: [(Str, Str)] = [], on: Day = today()) -> Desk {
 
 fn Desk.on_sheets(on: Day, size: (Int, Int)) -> Desk {
   _ = Fs.files.swap_remove("shop/plan.json")
-  Desk { app: App.open("shop", on), session: ui.Session.new(size) }
+  Desk { app: opened(on), session: ui.Session.new(size) }
+}
+
+// Starts the program, which mustn't have anything to ask.
+fn opened(on: Day = today()) -> App {
+  :running(app) = Stage.open("shop", on) else panic("the start asked a question")
+  app
 }
 
 fn write_sheets(parts: Str, assemblies: Str) {
@@ -52,7 +58,7 @@ fn edit_sheets(from: Str, to: Str) {
 // Types the keys, and returns the screen's lines with single spaces between their words.
 fn Desk.press(edit self, keys: Str) -> List<Text> {
   @session.send_keys(keys, uses_alt: false)
-  frame = @session.render((edit provider) => with ui.View = edit provider { show(edit @app) })
+  frame = @session.render((edit provider) => with ui.View = edit provider { show_app(edit @app) })
   frame.text().lines().map(line => line.words().list().join(" "))
 }
 
@@ -144,7 +150,7 @@ test "after a save that failed at its very end, entering the old figure again sa
   expect shows(desk.press("s5000\r"), "Not done: can't save")
   Fs.syncs_before_failure = none
   expect desk.press(escape + "s220\r").has("The stock of Spoke is now 220.")
-  expect App.open("shop", today()).workshop.schedule.parts[0].stock == 220
+  expect opened().workshop.schedule.parts[0].stock == 220
 }
 
 // Asks for ten city bikes next week, which is too soon for their wheels and spokes.
@@ -254,7 +260,7 @@ test "a late order that's confirmed says how late it will be" {
 test "an order isn't confirmed if there's no number left for it" {
   var desk = Desk.new()
   Fs.files["shop/plan.json"] = copy `{"next_number":9223372036854775807}`.bytes
-  desk.app = App.open("shop", today())
+  desk.app = opened()
   expect desk.press(ten_bikes + "\tc").has("Not done: the order numbers have run out.")
 }
 
@@ -270,7 +276,7 @@ test "u undoes one change at a time, on the disk too" {
   expect not shows(desk.press("u"), "confirmed")
   expect shows(desk.press("c"), "confirmed 2")
   expect shows(desk.press("uu"), "There's nothing to order.")
-  expect App.open("shop", today()).workshop.schedule.orders.is_empty()
+  expect opened().workshop.schedule.orders.is_empty()
   expect shows(desk.press("u"), "Not done: there's nothing to undo.")
 }
 
@@ -292,7 +298,7 @@ test "parts are received, built into bicycles and delivered" {
   expect desk.stock() == [380, 10, 0, 2]
   expect desk.press("\td").has("Delivered 10 City bike from stock.")
   expect desk.stock() == [380, 0, 0, 2] and desk.app.workshop.book.demand.is_empty()
-  expect App.open("shop", today()).workshop.schedule.parts[0].stock == 380
+  expect opened().workshop.schedule.parts[0].stock == 380
 }
 
 test "a second receipt adds to the first" {
@@ -346,9 +352,10 @@ test "the sheet's stock replaces the plan's only when it changes" {
   expect desk.stock()[0] == 1100
 
   edit_parts_sheet("Spoke,100", "Spoke,950")
-  expect App.open("shop", today()).workshop.schedule.parts[0].stock == 950
+  :asking(start) = Stage.open("shop", today()) else panic("the start didn't ask")
+  expect start.accept() is :running(app) and app.workshop.schedule.parts[0].stock == 950
   edit_parts_sheet("Spoke,100", "SPOKE,100")
-  expect App.open("shop", today()).workshop.schedule.parts[0].stock == 100
+  expect opened().workshop.schedule.parts[0].stock == 100
 }
 
 test "undo can't bring back the stock from before a new count" {
@@ -429,7 +436,7 @@ test "whatever is pressed, on a screen of any size, the disk has what's shown" (
 
 test "the table stops at the ends of the calendar" {
   var desk = Desk.new()
-  desk.app = App.open("shop", day(each("0000-01-01", "0000-01-05", "9999-12-31")))
+  desk.app = opened(day(each("0000-01-01", "0000-01-05", "9999-12-31")))
   _ = desk.press(each(left, right).repeat(3) + "5\r" + home + "5\r\tc\r")
   expect files.load_book("shop") == desk.app.workshop.book.value
 }
@@ -587,7 +594,7 @@ test "renaming a part doesn't lose its stock without asking" {
   edit_sheets("Spoke 2mm,900", "Spoke 2mm,20")
   expect desk.press("ly\t").has("11 Jan 2027 buy 1000 Spoke 2mm 1 Feb 2027 proposed")
   expect desk.press("l").has("Loaded 12 parts from the sheets.")
-  expect App.open("shop", today()).workshop.book.stock.is_empty()
+  expect opened().workshop.book.stock.is_empty()
 }
 
 fn Desk.stock_of(self, name: Str) -> Int {
