@@ -144,3 +144,44 @@ test "a figure in the sheet doesn't wipe out a receipt without asking" with scen
     press(program, "\t" + down + "\r", "Why buy 1500 Spoke on 11 Jan 2027")
   })
 }
+
+test "the plan is for the day on which the question is answered" with scenarios {
+  scenarios.run(main, autostart: false, () => {
+    write_sheets()
+    var program = start()
+    press(program, "s5\r", "The stock of Bike is now 5.")
+    write_file("shop/parts.csv", "part,stock,batch,lead_days\nBike,1,1,0\nSpoke,100,500,14\n")
+    if each(true, false) {
+      program.type_text("l")
+    } else {
+      program.type_text("q")
+      _ = program.wait_for_exit(5s)
+      program = start_command("shop", has_terminal: true)
+    }
+
+    press(program, "", "Bike: 5 in stock, 1 in the sheet")
+    main_host().move_clock(15h)
+    _ = tasks.sleep(6s)
+    press(program, "y", "Bike: 1 in stock, batches")
+    expect screen(program).contains("Today is 2 Mar 2027")
+  })
+}
+
+test "the start asks once about a part that has gone, and only about stock that has moved"
+    with scenarios {
+  scenarios.run(main, autostart: false, () => {
+    write_sheets()
+    write_file(
+      "shop/plan.json",
+      `{"stock":{"bell":{"in_sheet":9,"on_hand":0},"horn":{"in_sheet":9,"on_hand":9}}}`,
+    )
+
+    program = start_command("shop", has_terminal: true)
+    press(program, "", "bell: 0 in stock, gone from the sheet")
+    expect not screen(program).contains("horn")
+    press(program, "y", "Demand")
+    program.signal(:kill)
+    _ = program.wait_for_exit(5s)
+    press(start(), "", "Demand")
+  })
+}

@@ -1,6 +1,6 @@
 // A Session runs the view with no terminal.
 import system { FakeDisk }
-import ./basics { Day }
+import ./basics { Day, Refusal }
 import ./samples { assemblies_csv, day, example_assemblies, example_parts, parts_csv, today }
 import ./explanation
 import ./files
@@ -196,7 +196,9 @@ test "an export that fails says so" {
 }
 
 fn without_borders(screen: [Text]) -> List<Text> {
-  screen.map(line => copy line.replace("│", "").trim()).filter(line => not line.is_empty())
+  screen
+    .map(line => copy line.replace("│", "").replace("┃", "").trim())
+    .filter(line => not line.is_empty())
 }
 
 test "Enter traces an order back to the bicycles" {
@@ -634,4 +636,78 @@ test "declining keeps the undo, and accepting loads the sheets as they were list
   edit_sheets("Spoke,850", "Spoke,600")
   expect desk.press("y").has("Loaded 12 parts from the sheets.")
   expect desk.stock_of("Spoke") == 850 and desk.stock_of("Rim") == 12
+}
+
+test "the table's and the order list's keys do nothing while the question is open" {
+  var desk = Desk.asked()
+  screen = desk.press(escape + each("", "\t", "\t" + down) + "l")
+  before = copy desk.app
+  files_before = copy Fs.files
+  for key in all_keys.filter(key => key != escape) + ["Y", "n", "\x1b[200~y\x1b[201~"] {
+    expect desk.press(key) == screen
+  }
+
+  expect desk.app.cursor == before.cursor and desk.app.order_row == before.order_row
+  expect desk.app.screen == before.screen and desk.app.history == before.history
+  _ = desk.press("q")
+  expect desk.session.has_quit() and Fs.files == files_before
+}
+
+test "Escape goes back to the screen that the question covered" {
+  var desk = Desk.asked()
+  before = desk.press(escape + each("", "\t" + down))
+  expect desk.press("l" + escape) == before
+}
+
+test "sheets that are refused aren't asked about" {
+  var desk = Desk.asked()
+  (from, to, reason) = each(
+    ("Hub,45", "Hub,lots", "stock has to be a whole number"),
+    ("City bike", "Town bike", "the plan still uses city bike"),
+    ("Spoke,850,500,21", "Spoke,850,500,9000000", "year"),
+  )
+
+  edit_sheets(from, to)
+  screen = desk.press(escape + "l")
+  expect shows(screen, "Not done: ") and shows(screen, reason) and listed(screen).is_empty()
+  expect Stage.open("shop", today()) fails Refusal { .. }
+}
+
+test "if accepting can't be saved, the question stays open" {
+  var desk = Desk.asked()
+  Fs.free_bytes = 0
+  screen = desk.press("y")
+  expect shows(screen, "Not done: can't save") and listed(screen).size == 2
+  expect desk.stock_of("Spoke") == 20
+
+  Fs.free_bytes = 1_000_000
+  _ = desk.press("y")
+  expect desk.stock_of("Spoke") == 850
+}
+
+test "if accepting can't be saved at the start, the question stays open" {
+  _ = Desk.asked()
+  var stage = Stage.open("shop", today()), session = ui.Session.new((80, 24))
+  Fs.free_bytes = 0
+  session.send_keys("y")
+  frame = session.render((edit provider) => with ui.View = edit provider { show(edit stage) })
+  expect frame.text().contains("Not done: can't save") and stage is :asking(_)
+}
+
+test "the question scrolls through every part at risk, and cuts no name short" {
+  names = List.filled_by(40, at => "{"Spoke stainless ".repeat(at % 7)}no. {at.zero_pad(2)}")
+  write_sheets(parts_csv + names.map(name => "\n{name},1,1,1").join(""), assemblies_csv)
+  var desk = Desk.on_sheets(today(), (80, 24))
+  _ = desk.go_to(names[0])
+  _ = desk.press(("s7\r" + down).repeat(40))
+
+  write_sheets(parts_csv, assemblies_csv)
+  var screen = desk.press("l"), unseen = copy names
+  expect shows(screen, "your stock of 40 parts")
+  for _ in 0..80 {
+    unseen.retain(name => not shows_whole(screen, "{name}: 7 in stock, gone from the sheet"))
+    screen = desk.press(down)
+  }
+
+  expect unseen.is_empty()
 }
