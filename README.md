@@ -103,7 +103,12 @@ the orders that the screens and the export are drawn from.
 - Receiving adds the order to the current stock and takes out its saved components. Delivering takes out
   the week's demand and clears it. Neither changes another part's stock. Unless the plan can't be worked
   out or saved, each is refused just when the stock is too low, or there's no demand to deliver.
-- Starting or loading drops a part's recorded stock exactly when its figure in the sheet has changed.
+- Starting or loading drops a part's recorded stock exactly when the part has gone from the sheet, or its
+  figure there has changed.
+- If a part's stock has moved from the sheet's figure, starting or loading keeps it, unless a question that
+  lists the part and its stock is accepted. A question has every part at risk, with its true figures, and
+  no other. Accepting loads the sheets that were listed, and changes no demand and no confirmed order.
+- Asking and declining save nothing, and leave the plan and its undo as they were.
 - Undo brings back the stock, demand and confirmed orders from before the last change, and never frees an
   order's number. After a load there's nothing to undo.
 - The steps that change, undo and load succeed only once the entries that they show have been saved, and
@@ -122,12 +127,13 @@ the orders that the screens and the export are drawn from.
 - Reading the sheets, which includes making a key from each name, and reading plan.json.
 - That the causes which a trace shows, and which a confirmed order keeps, are the right ones.
 - The export and the screens, including that each key makes the change that it should, by one of the
-  steps above.
+  steps above. So it's only tested that the question's list is all shown, that only `y` accepts it, that
+  accepting doesn't just ask again, and that Escape at the start ends the program.
 - That a saved plan reads back the same, and outlasts simulated crashes, power cuts and disk failures.
 
 The stock, orders, flags, causes and export are also compared with a plain model, in random workshops,
 after each of a random series of entries, confirmations, receipts, deliveries, counts, undos, changes to
-the sheets and restarts.
+the sheets and restarts. So are the questions, which are accepted or declined at random.
 
 A year's plan for 1,000 parts, which has 300,000 orders, takes about 0.1 s for each change. Undo keeps
 a copy of all the entries for each change, about 0.2 MB at that size, until the next load or start.

@@ -6,7 +6,7 @@ import ./explanation { Explanation }
 import ./export
 import ./files
 import ./grid { Cursor, Row }
-import ./loading { AtRisk, Question, follows_from }
+import ./loading { AtRisk, Question, has_to_ask, is_loaded }
 import ./schedule { OrderId }
 import ./workshop { Workshop }
 
@@ -44,13 +44,24 @@ pub fn App.reload(edit self) {
     keeps_stock(key, stock, @workshop.book.value, @workshop.catalog.value)
   }
 
-  claim if succeeds and @question is none {
-    last files.load_catalog(_) returned loaded and identical(@workshop.catalog.value, loaded)
+  claim if succeeds {
+    last files.load_catalog(_) returned found and asks_or_loads(old self, self, found, [])
   }
 
   claim if succeeds and @question is none {
-    @history.is_empty()
-      and follows_from((old @workshop).book.value, @workshop, (old @workshop).today())
+    last files.save_book(_, saved) returned _ and identical(saved, @workshop.book.value)
+  }
+
+  claim if succeeds and @question is not none { files.save_book never called }
+  claim if fails { identical(self, old self) }
+
+  @load(Frozen.of(files.load_catalog(@folder)), agreed: [])
+}
+
+pub fn App.accept(edit self) {
+  claim if succeeds {
+    old @question is some(shown)
+      and asks_or_loads(old self, self, shown.catalog.value, shown.at_risk.value)
   }
 
   claim if succeeds and @question is none {
@@ -59,17 +70,39 @@ pub fn App.reload(edit self) {
 
   claim if fails { identical(self, old self) }
 
-  @load(Frozen.of(files.load_catalog(@folder)), agreed: [])
-}
-
-pub fn App.accept(edit self) {
   question = copy @question else panic("there's a question to answer")
   @load(question.catalog, agreed: question.at_risk.value)
 }
 
-pub fn App.decline(edit self) { @question = none }
+pub fn App.decline(edit self) {
+  claim identical(self, App { ..old self, question: none })
+  claim never uses files
+
+  @question = none
+}
+
+// Either the question is all that has changed, or the sheets are loaded at the cost that was
+// agreed.
+spec fn asks_or_loads(before: App, after: App, catalog: Catalog, agreed: [AtRisk]) -> Bool {
+  book = before.workshop.book.value
+  if after.question is some(question) {
+    identical(after, App { ..before, question: after.question })
+      and has_to_ask(question, book, catalog, agreed)
+  } else {
+    after.history.is_empty()
+      and is_loaded(after.workshop, book, catalog, before.workshop.today(), agreed)
+  }
+}
 
 fn App.load(edit self, catalog: Frozen<Catalog>, agreed: [AtRisk]) {
+  claim if succeeds { asks_or_loads(old self, self, catalog.value, agreed) }
+  claim if succeeds and @question is none {
+    last files.save_book(_, saved) returned _ and identical(saved, @workshop.book.value)
+  }
+
+  claim if succeeds and @question is not none { files.save_book never called }
+  claim if fails { identical(self, old self) }
+
   match loading.load(catalog, @workshop.book.value, @workshop.today(), agreed) {
     :ask(question) => @question = question
     :loaded(workshop) => {

@@ -5,7 +5,7 @@ import ./book { Book, keeps_stock }
 import ./catalog { Catalog }
 import ./files
 import ./grid { Cursor }
-import ./loading { AtRisk, Question, follows_from }
+import ./loading { AtRisk, Question, has_to_ask, is_loaded }
 
 // A start that's waiting for an answer. `saved` is what plan.json has.
 pub data Start {
@@ -26,20 +26,45 @@ pub fn Stage.open(folder: Path, today: Day) -> Stage {
     }
   }
 
-  claim if succeeds and result is :running(app) {
-    last files.load_catalog(_) returned loaded and identical(app.workshop.catalog.value, loaded)
+  claim if succeeds {
+    last files.load_book(_) returned found
+      and last files.load_catalog(_) returned catalog
+      and asks_or_runs(result, found, catalog, today, [])
   }
 
-  claim if succeeds and result is :running(app) {
-    last files.load_book(_) returned found and follows_from(found, app.workshop, today)
-  }
+  claim if succeeds and result is :asking(_) { files.save_book never called }
 
   saved = Frozen.of(files.load_book(folder))
   begin(folder, saved, Frozen.of(files.load_catalog(folder)), today, agreed: [])
 }
 
 pub fn Start.accept(self) -> Stage {
+  claim if succeeds {
+    asks_or_runs(result, @saved.value, @question.catalog.value, @today, @question.at_risk.value)
+  }
+
+  claim if succeeds and result is :running(app) and app.workshop.book.value != @saved.value {
+    last files.save_book(_, written) returned _ and identical(written, app.workshop.book.value)
+  }
+
   begin(@folder, @saved, @question.catalog, @today, agreed: @question.at_risk.value)
+}
+
+spec fn asks_or_runs(
+  stage: Stage,
+  saved: Book,
+  catalog: Catalog,
+  today: Day,
+  agreed: [AtRisk],
+) -> Bool {
+  match stage {
+    :asking(start) => {
+      identical(start.saved.value, saved)
+        and start.today == today
+        and has_to_ask(start.question, saved, catalog, agreed)
+    }
+    :running(app) => is_loaded(app.workshop, saved, catalog, today, agreed)
+  }
 }
 
 fn begin(
