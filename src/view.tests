@@ -711,3 +711,14 @@ test "the question scrolls through every part at risk, and cuts no name short" {
 
   expect unseen.is_empty()
 }
+
+test "the question can be answered on a screen of any size" (width: Extent, height: Extent) {
+  var desk = Desk.new()
+  desk.count("Spoke", 220)
+  edit_parts_sheet("Spoke,100", "Spoke,950")
+  desk.session.resize((width, height))
+  _ = desk.press("l" + down)
+  expect desk.stock_of("Spoke") == 220
+  _ = desk.press("y")
+  expect desk.stock_of("Spoke") == 950
+}

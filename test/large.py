@@ -36,10 +36,15 @@ with open("parts.csv", "w") as sheet:
 with open("assemblies.csv", "w") as sheet:
     sheet.write("assembly,part,quantity\n")
     csv.writer(sheet).writerows((name, *use) for name in contents for use in contents[name].items())
-Path("plan.json").write_text(json.dumps({"demand": demand}))
+
+# Every figure in the sheet is new, so the start asks about all of the parts.
+recorded = {name: {"in_sheet": 50, "on_hand": 5000} for name in parts}
+Path("plan.json").write_text(json.dumps({"demand": demand, "stock": recorded}))
 
 program = Program(".", "--today", str(today))
-program.press("", "Demand")
+program.press("", "your stock of 1,000 parts")
+program.press("\x1b[F", "unit 99: 5000 in stock")
+program.press("y", "Demand")
 program.press("777\r", "777")
 demand[0]["quantity"] = 777
 program.press("\t\r", "Caused by")
