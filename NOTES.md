@@ -1,10 +1,10 @@
 # Notes
 
 ## Open questions
-- **Is stock at risk if it has come back to the sheet's figure?** With 900 in the sheet, count 900, or
-  receive 500 and use 500. It doesn't differ from the figure at the last load, so by the owner's definition
-  it isn't at risk, and a new figure replaces it with no question. Rule 8 is read that way. The
-  alternative is to ask about any part that has been counted, received or used since its figure was loaded.
+- **Should a plan open if its confirmed builds alone make a circle?** The earlier program let you confirm
+  wheels made with hubs, turn the sheet around, and confirm hubs made with wheels. Every sheet is now refused
+  for such a plan, naming one of the orders, which has to be canceled in the earlier program or taken out of
+  plan.json by hand. The alternative is to open it with no outlook until that order has gone.
 
 ## Rules that must always hold
 1. If I place the proposed orders on time, I don't run out of any part, unless one of its orders is
@@ -18,6 +18,10 @@
 8. Starting or loading never replaces or drops stock that I've counted, received or used, unless it has
    shown me the figures and I've agreed.
 9. Declining changes nothing, and accepting changes no demand and no confirmed order.
+10. The outlook never promises anything twice: if orders come as expected, every build can begin, and all
+    demand can be delivered, on the days that it gives.
+11. If no order is flagged late, no demand is late.
+12. Builds never wait for each other in a circle.
 
 ## Other rules
 - Demand is due on the Monday of its week, so an order for the current week is late from Tuesday on.
@@ -39,7 +43,8 @@
   If that has since been changed or delivered, today's figure follows, as in "(now 0)".
 - Demand stays, even in a past week, until it's delivered or cleared. The Earlier column adds up every
   week to the left of those in view.
-- "Stock at week's end" takes every order to arrive on its due date, including late proposals.
+- "Arriving" and "Stock at week's end" count each order on its expected day. Needs stay on their planned
+  days, so a shortage shows as a negative figure.
 - Components leave the stock when their build is received, so a count during a build has to include them.
 - A build or a delivery is refused if the stock is too low.
 - There are no part deliveries, and no fractions of a unit. Receive the whole order and correct the
@@ -49,6 +54,7 @@
 - A part is at risk when its stock differs from the sheet's figure at the last load, and the new sheet
   either leaves it out, or changes its figure to something other than that stock. A start or a load asks
   just when some part is at risk. Sheets that are refused are refused before any question.
+- Stock that has come back to the sheet's figure isn't at risk, and rule 8 doesn't cover it.
 - The question lists the parts by name. At the start, one that has gone is in lower case, as in plan.json.
 - While the question is open, only `y`, Escape, `q`, Ctrl-C and the keys that scroll it do anything. If
   accepting can't be saved, it says so and stays open. Declining at the start exits with 0, as `q` does.
@@ -56,7 +62,11 @@
   columns and blank rows. They're refused whole for broken CSV, a row with too few or too many cells, a
   missing or repeated column that's needed, a bad number, a repeated or unknown part, an assembly that
   contains itself, or leaving out a part that demand or a confirmed order uses.
+- Sheets are also refused, at the start as well, if a part would contain itself once confirmed builds' saved
+  components are counted. The order that's named has a component in the circle that the sheets don't give it.
 - The order list's foot gives the selected order's whole part name, wrapped if need be, and how it stands.
+  If the order is expected after its due date, it adds that day, and any component that it waits for longest.
+  On a tie, that's the first in parts.csv.
 - Text that's pasted into the table is ignored.
 - Undo has no limit, and goes back as far as the start, or the last load. Entering a figure that's already
   there isn't a step to undo. An order's number is never used again.
@@ -64,3 +74,22 @@
   still turn up at the next start, unless another entry has been accepted since.
 - Only one copy of the program can have a folder open. A damaged plan.json stops it, and is left alone.
   That includes one that names a part other than in lower case.
+
+### The outlook
+- A proposed order can begin on its day, or today if that's later. A confirmed one can begin on its own day,
+  even a past one. A build also waits until all of its components are there in full, and a confirmed build
+  uses those that it saved. One that's there on the day that the build can begin isn't waited for.
+- From its beginning, an order takes as many days as lie between its two dates. It's never expected before today.
+- A part's stock goes out first, and then its orders, by expected day and then as in the order list. Stock
+  counts as having always been there.
+- Needs queue by day: demand by its Monday, and a build by the day that it can begin before any waiting. Within
+  a day, demand goes first, then confirmed builds, then proposed ones, each as in the order list.
+- A need is met once it and all those ahead of it are covered. It keeps its place while its build waits for
+  something else.
+- Demand is late if it's met after its Monday, so demand that stock covers never is. It's ready on the day
+  that it's met, which may be before its Monday. A demand cell has `!` if any of its demand is late.
+- The outlook lists all demand by week, and then as in parts.csv. No key changes the plan there, and `e` works.
+- What to chase is the order that completes the demand, then the order that this one waits for longest, and
+  so on. Enter on a row that isn't late just says so.
+- A day beyond the calendar is given as "after 9999", and is no reason to refuse a plan.
+- `e` writes orders.csv and then outlook.csv. If it can't write one, it names that file and stops.
