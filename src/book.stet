@@ -212,8 +212,10 @@ pub fn Book.receive(edit self, catalog: Catalog, number: Int) {
   @cancel(number)
 }
 
-fn part_of(catalog: Catalog, key: Str) -> read Part {
-  catalog.parts[catalog.find(key) else panic("making a schedule checks the book's parts")]
+fn part_of(catalog: Catalog, key: Str) -> read Part { catalog.parts[part_id(catalog, key)] }
+
+pub fn part_id(catalog: Catalog, key: Str) -> PartId {
+  catalog.find(key) else panic("making a schedule checks the book's parts")
 }
 
 // Closes a week's demand, and takes it out of the stock. Returns how many that was.

@@ -188,7 +188,18 @@ pub fn Model.undo(edit self) -> Bool {
 pub fn Model.can_load(self, sheets: Model) -> Bool {
   in_use = @wishes.map(wish => wish.part)
     + @confirmed.flat_map(job => job.uses.map(use => use.part) + [job.part])
-  in_use.all(part => sheets.rows.has(part))
+  in_use.all(part => sheets.rows.has(part)) and not @has_circle(sheets)
+}
+
+// A chain of uses that's as long as there are parts has to come back to one of them.
+fn Model.has_circle(self, sheets: Model) -> Bool {
+  uses = sheets.uses + @confirmed.flat_map(job => job.uses)
+  var reached = copy sheets.rows
+  for _ in sheets.rows {
+    reached = uses.filter(use => reached.has(use.assembly)).map(use => use.part)
+  }
+
+  not reached.is_empty()
 }
 
 // Each part at risk, with its stock, and its new figure unless it has gone.

@@ -454,6 +454,7 @@ test "a confirmed build keeps its components when the assembly changes" {
   changed = assemblies_csv.replace("Wheel,Spoke,36", each("", "Wheel,Spoke,2", "Spoke,Wheel,1"))
   Fs.files["shop/assemblies.csv"] = copy changed.bytes
   screen = desk.press("l")
+  expect shows(screen, "Wheel would contain itself") == changed.contains("Spoke,Wheel")
   expect screen.has("25 Jan 2027 build 20 Wheel 1 Feb 2027 confirmed 1")
   expect desk.app.workshop.schedule.parts[0].needs.map(need => Int(need.quantity)) == [720]
 }
@@ -721,4 +722,36 @@ test "the question can be answered on a screen of any size" (width: Extent, heig
   expect desk.stock_of("Spoke") == 220
   _ = desk.press("y")
   expect desk.stock_of("Spoke") == 950
+}
+
+// Asks for 6, 10 and 12 city bikes in the weeks of 18 January to 1 February.
+const three_weeks = right.repeat(2) + "6\r10\r12\r" + home
+
+test "sheets are refused if a confirmed build would make a part contain itself" {
+  var desk = Desk.example()
+  _ = desk.press(three_weeks)
+  desk.select_order("10 Wheel")
+  before = desk.press("c")
+  saved = copy Fs.files["shop/plan.json"]
+  edit_sheets("Wheel,Hub,1", "Hub,Wheel,1")
+  reason = "order 1 is built with Hub, so Wheel would contain itself: Wheel > Hub > Wheel"
+  screen = desk.press("l")
+  expect shows_whole(screen, "Not done: {reason}.") and screen[..12] == before[..12]
+  expect Stage.open("shop", today()) fails Refusal { message: reason }
+  expect Fs.files["shop/plan.json"] == saved
+  expect desk.press("xl").has("Loaded 12 parts from the sheets.")
+}
+
+test "the order that's named for a circle is one that differs from the sheets" {
+  var desk = Desk.example()
+  _ = desk.press(three_weeks)
+  desk.select_order("12 City bike")
+  _ = desk.press("c\t")
+  desk.select_order("10 Wheel")
+  _ = desk.press("c")
+  edit_sheets("Wheel,Hub,1", "Hub,City bike,1")
+  expect shows_whole(
+    desk.press("l"),
+    "order 2 is built with Hub, so Wheel would contain itself: Wheel > Hub > City bike > Wheel",
+  )
 }

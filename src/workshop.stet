@@ -2,6 +2,7 @@
 import ./basics { Day, date_of, refusal }
 import ./book { Book, Confirmed, Usage }
 import ./catalog { Catalog }
+import ./nesting
 import ./origin
 import ./schedule { OrderId, Schedule }
 
@@ -22,6 +23,7 @@ pub fn Workshop.new(take catalog: Frozen<Catalog>, take book: Book, today: Day) 
   }
 
   schedule = Frozen.of(Schedule.new(catalog.value, book, today))
+  _ = nesting.bottom_up(catalog.value, book)
   Workshop { catalog, book: Frozen.of(book), schedule }
 }
 
