@@ -5,6 +5,7 @@ import ./book { Demand }
 import ./catalog { PartId }
 import ./model { Item, Job, Model, Use, Wish, total_by }
 import ./origin
+import ./outlook_model { PlainOutlook }
 import ./samples { day, today }
 import ./stage { Stage }
 
@@ -345,7 +346,16 @@ fn expect_no_surprise(app: App, model: Model, part: Size) {
   }
 }
 
-test "the stock, the orders, their flags, their causes and the export agree with a plain model" (
+fn expect_same_outlook(app: App, plain: PlainOutlook) {
+  listed = app.workshop.schedule.by_date
+  for row, id in listed {
+    forecast = app.workshop.outlook.orders[id]
+    expect forecast.begin == plain.list[row].begin and forecast.expected == plain.expected(row)
+    expect forecast.waits_for == plain.list[row].waits_for.map(other => listed[other])
+  }
+}
+
+test "the stock, the orders, their flags, their causes, the outlook and the export agree with a plain model" (
   first_sheets: Sheets,
   steps: [Step; 60],
 ) {
@@ -362,6 +372,7 @@ test "the stock, the orders, their flags, their causes and the export agree with
 
     app.export()
     expect Fs.files["shop/orders.csv"] == expected_export(model)
+    expect_same_outlook(app, PlainOutlook.new(model))
   }
 
   // Confirming takes exactly that much off the proposals. It may split another late one, as the

@@ -4,7 +4,7 @@ import extra/tui
 import ./app { App }
 import ./basics { day_text }
 import ./explanation { Explanation }
-import ./schedule { Order }
+import ./schedule { Order, OrderId }
 import ./styles
 import ./wording
 import ./workshop { Workshop }
@@ -45,10 +45,21 @@ pub fn show(edit app: App) {
   )
 
   // The list cuts a long name short, so the foot has all of it.
-  selected = schedule.orders[schedule.by_date[app.order_row]]
+  id = schedule.by_date[app.order_row]
+  selected = schedule.orders[id]
   ui.separator()
   ui.text(app.workshop.catalog.parts[selected.part].name, style: styles.strong)
   ui.label(wording.standing(selected, schedule.today))
+  if app.workshop.outlook.orders[id].expected > selected.due {
+    ui.text(expectation(app.workshop, id))
+  }
+}
+
+fn expectation(workshop: Workshop, id: OrderId) -> Text {
+  forecast = workshop.outlook.orders[id]
+  day = wording.expected_day(forecast.expected)
+  awaited = forecast.waits_for else return "Expected {day}."
+  "Expected {day}, waiting for {workshop.catalog.parts[workshop.schedule.orders[awaited].part].name}."
 }
 
 fn cell_text(workshop: Workshop, order: Order, column: Column) -> Text {

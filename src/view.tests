@@ -755,3 +755,49 @@ test "the order that's named for a circle is one that differs from the sheets" {
     "order 2 is built with Hub, so Wheel would contain itself: Wheel > Hub > City bike > Wheel",
   )
 }
+
+// Goes from the table to this order and back, and returns what its foot adds.
+fn Desk.expectation(edit self, order: Str) -> Text? {
+  @select_order(order)
+  screen = @press("")
+  _ = @press("\t")
+  foot(screen).first_where(line => line.starts_with("Expected"))
+}
+
+test "the foot says when an order is expected, and only the late part is flagged" {
+  var desk = Desk.example()
+  _ = desk.press(three_weeks)
+  expect desk.expectation("1000 Spoke") == "Expected 27 Jan 2027."
+  expect desk.expectation("30 Wheel") == "Expected 31 Jan 2027, waiting for Spoke."
+  expect desk.expectation("12 City bike") == "Expected 3 Feb 2027, waiting for Wheel."
+  expect desk.expectation("10 Wheel") is none
+  expect desk.press("\t").filter(line => line.contains("LATE"))
+    == ["4 Jan 2027 buy 1000 Spoke 25 Jan 2027 proposed LATE"]
+}
+
+// Has three confirmed orders, for five cargo bikes in the week of 15 February.
+fn Desk.with_cargo_confirmed() -> Desk {
+  var desk = Desk.example()
+  _ = desk.press(down + right.repeat(6) + "5\r\tc" + down + "c" + down + "c\t")
+  expect desk.app.workshop.book.confirmed.size == 3 and desk.app.workshop.schedule.orders.size == 3
+  desk
+}
+
+test "overdue orders come today, and on a tie a build waits for the first part in the sheet" {
+  var desk = Desk.with_cargo_confirmed()
+  expect desk.expectation("5 Cargo bike") is none
+  desk.app = opened(day("2027-02-10"))
+  expect desk.expectation(each("4 Cargo box", "4 Cargo frame")) == "Expected 10 Feb 2027."
+  expect desk.expectation("5 Cargo bike") == "Expected 17 Feb 2027, waiting for Cargo frame."
+
+  edit_sheets("Cargo box,4,4,28\n", "")
+  edit_sheets("Cargo frame,2,2,14", "Cargo box,4,4,28\nCargo frame,2,2,14")
+  _ = desk.press("l")
+  expect desk.expectation("5 Cargo bike") == "Expected 17 Feb 2027, waiting for Cargo box."
+}
+
+test "a plan isn't refused for an order that's expected after the calendar ends" {
+  var desk = Desk.example(on: day("9999-12-31"))
+  _ = desk.press("50\r")
+  expect desk.expectation("48 City bike") == "Expected after 9999, waiting for City frame."
+}

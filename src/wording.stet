@@ -2,6 +2,8 @@
 import ./basics { Day, day_text }
 import ./schedule { Order }
 
+const beyond_calendar = "after 9999"
+
 pub fn action(order: Order) -> Str {
   if order.is_build { "build" } else { "buy" }
 }
@@ -31,5 +33,7 @@ pub fn standing(order: Order, today: Day) -> Text {
 
   if order.start == today { "Place it today." } else { "Place it in {days(order.start - today)}." }
 }
+
+pub fn expected_day(day: Int) -> Text { day_text(Day.of(day) else return beyond_calendar) }
 
 pub fn days(count: Int) -> Text { count.with_noun("day", "days") }

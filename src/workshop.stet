@@ -1,9 +1,10 @@
-// The catalog and the book, together with the schedule that follows from them.
+// The catalog and the book, together with the schedule and the outlook that follow from them.
 import ./basics { Day, date_of, refusal }
 import ./book { Book, Confirmed, Usage }
 import ./catalog { Catalog }
 import ./nesting
 import ./origin
+import ./outlook { Outlook }
 import ./schedule { OrderId, Schedule }
 
 // The interface copies its state at every key, so the large values are shared.
@@ -11,6 +12,7 @@ pub type Workshop {
   pub readonly catalog: Frozen<Catalog>,
   pub readonly book: Frozen<Book>,
   pub readonly schedule: Frozen<Schedule>,
+  pub readonly outlook: Frozen<Outlook>,
 }
   // The schedule is never out of date, so all that's claimed of a new one holds of this one.
   claim @schedule.value == Schedule.new(@catalog.value, @book.value, @schedule.today)
@@ -23,8 +25,8 @@ pub fn Workshop.new(take catalog: Frozen<Catalog>, take book: Book, today: Day) 
   }
 
   schedule = Frozen.of(Schedule.new(catalog.value, book, today))
-  _ = nesting.bottom_up(catalog.value, book)
-  Workshop { catalog, book: Frozen.of(book), schedule }
+  outlook = Frozen.of(Outlook.new(schedule.value, nesting.bottom_up(catalog.value, book)))
+  Workshop { catalog, book: Frozen.of(book), schedule, outlook }
 }
 
 pub fn Workshop.today(self) -> Day { @schedule.today }

@@ -1,0 +1,82 @@
+// What happens if every order is placed on its day, or today if that has passed.
+import ./basics { Day }
+import ./catalog { PartId }
+import ./schedule { Need, Order, OrderId, Schedule }
+import ./supply { Arrival, Supply }
+
+// `waits_for` is the order of a component that holds up a build the longest. The days are Ints,
+// since waiting can take them past the end of the calendar.
+pub data Forecast { begin: Int, expected: Int, waits_for: OrderId? = none }
+
+pub type Outlook {
+  // These are in the order of `Schedule.orders`.
+  pub readonly orders: List<Forecast>,
+}
+
+// `bottom_up` has every part, each after the components of all its builds.
+pub fn Outlook.new(schedule: Schedule, bottom_up: [PartId]) -> Outlook {
+  var outlook = Outlook {
+    orders: schedule.orders.map(order => {
+      Forecast.new(order, earliest_begin(order, schedule.today), schedule.today)
+    }),
+  }
+
+  rows = list_rows(schedule)
+  for part in bottom_up { outlook.share_out(schedule, rows, part) }
+  outlook
+}
+
+fn earliest_begin(order: Order, today: Day) -> Day {
+  if order.status is :confirmed(_, _) { order.start } else { max(order.start, today) }
+}
+
+fn Forecast.new(order: Order, begin: Int, today: Day) -> Forecast {
+  Forecast { begin, expected: max(begin + order.due - order.start, today) }
+}
+
+// Each order's position in the order list.
+fn list_rows(schedule: Schedule) -> List<Size> {
+  var rows = List.filled(schedule.orders.size, Size(0))
+  for row, id in schedule.by_date { rows[id] = row }
+  rows
+}
+
+// The part's own orders have to have done all of their waiting by now.
+fn Outlook.share_out(edit self, schedule: Schedule, rows: [Size], part: PartId) {
+  plan = schedule.parts[part]
+  arrivals = plan.orders.sorted_by(id => rows[id]).map(id => Arrival {
+    order: id,
+    day: @orders[id].expected,
+    quantity: schedule.orders[id].quantity,
+  })
+
+  supply = Supply.new(plan.stock, arrivals)
+  var ahead = 0
+  for need in plan.needs.sorted_by(need => place_in_queue(need, schedule, rows)) {
+    if need.source is :order(id) and supply.completing(ahead + need.quantity) is some(arrival) {
+      @wait_for(arrival, id, schedule)
+    }
+
+    ahead += need.quantity
+  }
+}
+
+// Within a day, demand goes first, then confirmed builds and then proposed ones.
+fn place_in_queue(need: Need, schedule: Schedule, rows: [Size]) -> (Day, Int, Size) {
+  :order(id) = need.source else return (need.day, 0, 0)
+  order = schedule.orders[id]
+  rank = if order.status is :confirmed(_, _) { 1 } else { 2 }
+  (earliest_begin(order, schedule.today), rank, rows[id])
+}
+
+// Of components that come on the same day, the build waits for the first in the parts sheet.
+fn Outlook.wait_for(edit self, arrival: Arrival, build: OrderId, schedule: Schedule) {
+  forecast = @orders[build]
+  wins_tie = arrival.day == forecast.begin
+    and forecast.waits_for is some(other)
+    and schedule.orders[arrival.order].part < schedule.orders[other].part
+  if arrival.day > forecast.begin or wins_tie {
+    delayed = Forecast.new(schedule.orders[build], arrival.day, schedule.today)
+    @orders[build] = Forecast { ..delayed, waits_for: arrival.order }
+  }
+}
