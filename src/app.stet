@@ -293,9 +293,10 @@ spec fn restores(earlier: Book, now: Book) -> Bool {
 }
 
 pub fn App.export(edit self) {
-  files.save_export(@folder, export.order_list(@workshop))
+  files.save_export(@folder, files.orders_file, export.order_list(@workshop))
+  files.save_export(@folder, files.outlook_file, export.outlook(@workshop))
   count = @workshop.schedule.by_date.size.with_noun("order", "orders")
-  @notice.text = "Exported {count} to {files.export_file}."
+  @notice.text = "Exported {count} to {files.orders_file}. The outlook is in {files.outlook_file}."
 }
 
 fn App.change(edit self, edit_book: fn(edit Book) fails Refusal) {

@@ -5,7 +5,7 @@ import ./book { Demand }
 import ./catalog { PartId }
 import ./model { Item, Job, Model, Use, Wish, total_by }
 import ./origin
-import ./outlook_model { PlainOutlook }
+import ./outlook_model { Answer, PlainOutlook }
 import ./samples { day, today }
 import ./stage { Stage }
 
@@ -355,7 +355,50 @@ fn expect_same_outlook(app: App, plain: PlainOutlook) {
   }
 }
 
-test "the stock, the orders, their flags, their causes, the outlook and the export agree with a plain model" (
+fn expected_outlook_export(plain: PlainOutlook) -> Text {
+  var text = "\u{feff}week,quantity,part,on_time,ready,days_late\r\n"
+  for Answer { wish, on_time, ready } in plain.answers() {
+    text.add("{date_of(wish.day)},{wish.quantity},{names[wish.part]},{on_time},")
+    text.add(
+      if ready is some(day) {
+        "{date_of(day)},{max(day - wish.day, 0)}\r\n"
+      } else {
+        "in stock,0\r\n"
+      }
+    )
+  }
+
+  text
+}
+
+// Does all that the outlook promises, each thing on its day, and never runs out of the part.
+fn expect_promises_kept(app: App, model: Model, part: Size) {
+  outlook = app.workshop.outlook
+  var changes = List<(Int, Int)>()
+  for id, order in app.workshop.schedule.orders {
+    job = app.job(id)
+    if job.part == part { changes.push((outlook.orders[id].expected, job.quantity)) }
+    for use in if order.status is :proposed(_) { model.uses } else { job.uses } {
+      if (use.assembly, use.part) == (job.part, part) {
+        changes.push((outlook.orders[id].begin, -use.quantity * job.quantity))
+      }
+    }
+  }
+
+  for promise in outlook.demand.filter(promise => promise.part == app.id_of(part)) {
+    ready = promise.completed_by?.day else Int.min_value()
+    changes.push((min(ready, promise.monday), -promise.on_time))
+    changes.push((ready, promise.on_time - promise.quantity))
+  }
+
+  var stock = model.items[part].stock
+  for (_, change) in changes.sorted_by(((day, change)) => (day, -change)) {
+    stock += change
+    expect stock >= 0
+  }
+}
+
+test "the stock, the orders, their flags, their causes, the outlook and the exports agree with a plain model" (
   first_sheets: Sheets,
   steps: [Step; 60],
 ) {
@@ -368,11 +411,16 @@ test "the stock, the orders, their flags, their causes, the outlook and the expo
     for part in model.rows {
       expect_agreement(app, model, part)
       expect_no_surprise(app, model, part)
+      expect_promises_kept(app, model, part)
     }
 
     app.export()
     expect Fs.files["shop/orders.csv"] == expected_export(model)
-    expect_same_outlook(app, PlainOutlook.new(model))
+    plain = PlainOutlook.new(model)
+    expect_same_outlook(app, plain)
+    expect Fs.files["shop/outlook.csv"] == expected_outlook_export(plain)
+    expect app.workshop.schedule.orders.any(order => order.is_late)
+      or not app.workshop.outlook.demand.any(promise => promise.is_late())
   }
 
   // Confirming takes exactly that much off the proposals. It may split another late one, as the

@@ -1,4 +1,4 @@
-// The order list as CSV, for a spreadsheet.
+// The order list and the outlook as CSV, for a spreadsheet.
 import csv
 import ./basics { date_of }
 import ./wording
@@ -21,6 +21,23 @@ pub fn order_list(workshop: Workshop) -> Text {
       "{date_of(order.due)}",
       wording.status(order),
       if order.is_late { "yes" } else { "no" },
+    ])
+  }
+
+  byte_order_mark + sheet.take_text()
+}
+
+pub fn outlook(workshop: Workshop) -> Text {
+  var sheet = csv.Writer.for_people(',', [:general, :general, :words])
+  sheet.write_row(["week", "quantity", "part", "on_time", "ready", "days_late"])
+  for promise in workshop.outlook.demand {
+    sheet.write_row([
+      "{date_of(promise.monday)}",
+      "{promise.quantity}",
+      workshop.catalog.parts[promise.part].name,
+      "{promise.on_time}",
+      wording.ready(promise, day => "{date_of(day)}"),
+      "{promise.days_late()}",
     ])
   }
 

@@ -7,7 +7,8 @@ import ./book { Book }
 import ./catalog { Catalog, assemblies_sheet, parts_sheet }
 
 const book_file = "plan.json"
-pub const export_file = "orders.csv"
+pub const orders_file = "orders.csv"
+pub const outlook_file = "outlook.csv"
 
 // Keeps a second copy of the program from overwriting this one's changes, until it's dropped.
 pub fn lock(folder: Path) -> io.Lock {
@@ -54,8 +55,6 @@ pub fn save_book(folder: Path, book: Book) {
   }
 }
 
-pub fn save_export(folder: Path, order_list: Str) {
-  io.save("{folder}/{export_file}", order_list) catch e {
-    fail refusal("can't save {e.unquoted()}")
-  }
+pub fn save_export(folder: Path, name: Str, contents: Str) {
+  io.save("{folder}/{name}", contents) catch e { fail refusal("can't save {e.unquoted()}") }
 }

@@ -1,5 +1,5 @@
 // What happens if every order is placed on its day, or today if that has passed.
-import ./basics { Day }
+import ./basics { Day, Positive, Quantity }
 import ./catalog { PartId }
 import ./schedule { Need, Order, OrderId, Schedule }
 import ./supply { Arrival, Supply }
@@ -8,9 +8,28 @@ import ./supply { Arrival, Supply }
 // since waiting can take them past the end of the calendar.
 pub data Forecast { begin: Int, expected: Int, waits_for: OrderId? = none }
 
+// How a week's demand for a part will be met. `on_time` is how many are there by the Monday, and
+// `completed_by` is none if the stock covers them all.
+pub data Promise {
+  part: PartId,
+  monday: Day,
+  quantity: Positive,
+  on_time: Quantity,
+  completed_by: Arrival?,
+}
+
+pub fn Promise.days_late(self) -> Int {
+  arrival = @completed_by else return 0
+  max(arrival.day - @monday, 0)
+}
+
+pub fn Promise.is_late(self) -> Bool { @days_late() > 0 }
+
 pub type Outlook {
   // These are in the order of `Schedule.orders`.
   pub readonly orders: List<Forecast>,
+  // These are by week, and then in the catalog's order.
+  pub readonly demand: List<Promise> = [],
 }
 
 // `bottom_up` has every part, each after the components of all its builds.
@@ -23,6 +42,7 @@ pub fn Outlook.new(schedule: Schedule, bottom_up: [PartId]) -> Outlook {
 
   rows = list_rows(schedule)
   for part in bottom_up { outlook.share_out(schedule, rows, part) }
+  outlook.demand.sort_by(promise => (promise.monday, promise.part))
   outlook
 }
 
@@ -53,8 +73,19 @@ fn Outlook.share_out(edit self, schedule: Schedule, rows: [Size], part: PartId) 
   supply = Supply.new(plan.stock, arrivals)
   var ahead = 0
   for need in plan.needs.sorted_by(need => place_in_queue(need, schedule, rows)) {
-    if need.source is :order(id) and supply.completing(ahead + need.quantity) is some(arrival) {
-      @wait_for(arrival, id, schedule)
+    completed_by = supply.completing(ahead + need.quantity)
+    match need.source {
+      :order(id) => if completed_by is some(arrival) { @wait_for(arrival, id, schedule) }
+      :demand => {
+        on_time = (supply.total_by(need.day) - ahead).clamp(0, need.quantity)
+        @demand.push(Promise {
+          part,
+          monday: need.day,
+          quantity: need.quantity,
+          on_time,
+          completed_by,
+        })
+      }
     }
 
     ahead += need.quantity

@@ -1,5 +1,5 @@
 // A slow, plain outlook, written from the rules in NOTES.md. It calls none of the program's code.
-import ./model { Job, Model }
+import ./model { Job, Model, Wish }
 
 // `waits_for` is a row of the order list.
 pub data Listed { job: Job, begin: Int, waits_for: Size? = none }
@@ -79,4 +79,25 @@ fn PlainOutlook.completing(self, at: Size) -> Size? {
   }
 
   last
+}
+
+// `ready` is none for demand that the stock covers.
+pub data Answer { wish: Wish, on_time: Int, ready: Int? }
+
+pub fn PlainOutlook.answers(self) -> List<Answer> {
+  in_sheet_order = @model.rows.flat_map(part => @model.wishes.filter(wish => wish.part == part))
+  in_sheet_order.sorted_by(wish => wish.day).map(wish => @answer(wish))
+}
+
+fn PlainOutlook.answer(self, wish: Wish) -> Answer {
+  at = @queue.find(Want { part: wish.part, quantity: wish.quantity, day: wish.day, row: none })
+    else panic("all demand is in the queue")
+  in_time = @coming(wish.part).filter(row => @expected(row) <= wish.day)
+  missing = @lacking(at) - in_time.sum(row => @list[row].job.quantity)
+  var on_time = 0
+  for behind in 0..wish.quantity {
+    if behind >= missing { on_time += 1 }
+  }
+
+  Answer { wish, on_time, ready: @completing(at).map(row => @expected(row)) }
 }

@@ -24,3 +24,8 @@ pub fn Supply.completing(self, units: Int) -> Arrival? {
   if count == 0 { return none }
   @arrivals.get(count - 1) else panic("a schedule orders enough for all of a part's needs")
 }
+
+// The stock, and all that has arrived by the end of the day.
+pub fn Supply.total_by(self, day: Int) -> Int {
+  @totals[@arrivals.partition_point(arrival => arrival.day <= day)]
+}

@@ -174,7 +174,8 @@ test "Tab enters what was typed, and goes both ways" {
 }
 
 test "e exports the order list" {
-  expect after(rush_job + "e").has("Exported 3 orders to orders.csv.")
+  expect after(rush_job + "e")
+    .has("Exported 3 orders to orders.csv. The outlook is in outlook.csv.")
   expect Fs.files["shop/orders.csv"]
     == "\u{feff}order_on,action,quantity,part,due,status,late\r\n"
       + "2026-12-21,buy,1000,Spoke,2027-01-04,proposed,yes\r\n"
@@ -800,4 +801,87 @@ test "a plan isn't refused for an order that's expected after the calendar ends"
   var desk = Desk.example(on: day("9999-12-31"))
   _ = desk.press("50\r")
   expect desk.expectation("48 City bike") == "Expected after 9999, waiting for City frame."
+  expect desk.outlook() == ["9999-12-27,50,City bike,2,after 9999,35"]
+}
+
+// Exports the outlook, and returns the rows below its headings.
+fn Desk.outlook(edit self) -> List<Text> {
+  expect shows(@press("e"), "The outlook is in outlook.csv.")
+  lines = Fs.files["shop/outlook.csv"].utf8_lossy().lines().map(line => copy line)
+  expect lines[0] == "week,quantity,part,on_time,ready,days_late"
+  lines[1..]
+}
+
+test "e exports the outlook" {
+  var desk = Desk.example()
+  expect desk.outlook().is_empty()
+  _ = desk.press(three_weeks)
+  expect desk.outlook() == [
+    "2027-01-18,6,City bike,6,2027-01-18,0",
+    "2027-01-25,10,City bike,10,2027-01-25,0",
+    "2027-02-01,12,City bike,0,2027-02-03,2",
+  ]
+}
+
+test "an outlook that can't be exported says so" {
+  var desk = Desk.example()
+  Fs.denied = ["shop/outlook.csv"]
+  expect shows(desk.press("e"), "Not done: can't save shop/outlook.csv")
+}
+
+test "the outlook follows counts and undo" {
+  var desk = Desk.example()
+  _ = desk.press(fifty_bikes)
+  expect desk.outlook() == ["2027-02-01,50,City bike,2,2027-02-06,5"]
+  desk.count("Steel tube", 160)
+  expect desk.outlook() == ["2027-02-01,50,City bike,2,2027-02-03,2"]
+  desk.count("Spoke", 2880)
+  expect desk.outlook() == ["2027-02-01,50,City bike,50,2027-02-01,0"]
+  _ = desk.press("u")
+  expect desk.outlook() == ["2027-02-01,50,City bike,2,2027-02-03,2"]
+}
+
+test "demand that stock covers isn't late, even in a past week" {
+  var desk = Desk.example()
+  _ = desk.press(left + "1\r1\r" + left)
+  expect desk.outlook()
+    == ["2026-12-28,1,City bike,1,in stock,0", "2027-01-04,1,City bike,1,in stock,0"]
+  _ = desk.press("3\r")
+  expect desk.outlook()
+    == ["2026-12-28,1,City bike,1,in stock,0", "2027-01-04,3,City bike,1,2027-01-09,5"]
+}
+
+test "on the same day, a confirmed build gets a scarce part before a proposed one" {
+  var desk = Desk.example()
+  _ = desk.press(right + "7\r" + down + right + "3\r")
+  desk.count("City frame", 0)
+  desk.count("Steel tube", 20)
+  expect desk.outlook()
+    == ["2027-01-11,7,City bike,2,2027-01-16,5", "2027-01-25,3,Cargo bike,0,2027-02-17,23"]
+  desk.select_order("2 Cargo frame")
+  _ = desk.press("c")
+  expect desk.outlook()
+    == ["2027-01-11,7,City bike,2,2027-02-06,26", "2027-01-25,3,Cargo bike,0,2027-01-27,2"]
+}
+
+test "demand turns late when its confirmed orders are overdue" {
+  var desk = Desk.with_cargo_confirmed()
+  expect desk.outlook() == ["2027-02-15,5,Cargo bike,5,2027-02-15,0"]
+  desk.app = opened(day("2027-02-10"))
+  expect desk.outlook() == ["2027-02-15,5,Cargo bike,0,2027-02-17,2"]
+}
+
+test "a confirmed build waits for the components that it saved, and takes the days that it saved" {
+  var desk = Desk.example()
+  _ = desk.press(right + "4\r")
+  desk.count("Saddle", 0)
+  desk.select_order("2 City bike")
+  _ = desk.press("c\t")
+  edit_sheets("City bike,Saddle,1\n", "")
+  edit_sheets("City bike,2,1,3", "City bike,2,1,1")
+  expect desk.press("l").has("Loaded 12 parts from the sheets.")
+  expect desk.outlook() == ["2027-01-11,4,City bike,2,2027-01-16,5"]
+  desk.select_order("2 City bike")
+  _ = desk.press("x")
+  expect desk.outlook() == ["2027-01-11,4,City bike,4,2027-01-11,0"]
 }

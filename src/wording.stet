@@ -1,5 +1,6 @@
-// How an order is described, on the screen and in the exported list alike.
+// How orders and demand are described, on the screen and in the exports alike.
 import ./basics { Day, day_text }
+import ./outlook { Promise }
 import ./schedule { Order }
 
 const beyond_calendar = "after 9999"
@@ -35,5 +36,11 @@ pub fn standing(order: Order, today: Day) -> Text {
 }
 
 pub fn expected_day(day: Int) -> Text { day_text(Day.of(day) else return beyond_calendar) }
+
+// When all of the demand is ready. `format` writes a day that's in the calendar.
+pub fn ready(promise: Promise, format: fn(Day) -> Text) -> Text {
+  arrival = promise.completed_by else return "in stock"
+  format(Day.of(arrival.day) else return beyond_calendar)
+}
 
 pub fn days(count: Int) -> Text { count.with_noun("day", "days") }
