@@ -120,15 +120,24 @@ fn number_cell(number: Int) -> Cell {
 
 fn demand_cell(workshop: Workshop, part: PartId, span: Span) -> Cell {
   needs = workshop.schedule.parts[part].needs
-  number_cell(needs.sum(need => {
+  cell = number_cell(needs.sum(need => {
     if need.source is :demand and span.has(need.day) { Int(need.quantity) } else { 0 }
   }))
+
+  promises = workshop.outlook.demand_in(span.first, span.end)
+  if promises.any(promise => promise.part == part and promise.is_late()) {
+    cell.late()
+  } else {
+    cell
+  }
 }
+
+fn Cell.late(take self) -> Cell { Cell { ..self, mark: "!", style: styles.warning } }
 
 fn orders_cell(workshop: Workshop, part: PartId, span: Span) -> Cell {
   orders = workshop.schedule.orders_of(part).filter(order => span.has(order.start))
   cell = number_cell(orders.sum(order => Int(order.quantity)))
-  if orders.any(order => order.is_late) { return Cell { ..cell, mark: "!", style: styles.warning } }
+  if orders.any(order => order.is_late) { return cell.late() }
   if not orders.is_empty() and orders.all(order => order.status is :confirmed(_, _)) {
     return Cell { ..cell, mark: "✓", style: styles.settled }
   }
@@ -138,8 +147,9 @@ fn orders_cell(workshop: Workshop, part: PartId, span: Span) -> Cell {
 
 fn draw_detail(edit frame: Frame, y: Int, columns: Columns, workshop: Workshop, id: PartId) {
   part = workshop.catalog.parts[id]
-  plan = workshop.schedule.parts[id]
-  orders = workshop.schedule.orders_of(id)
+  schedule = workshop.schedule.value
+  outlook = workshop.outlook.value
+  plan = schedule.parts[id]
   verb = if part.is_assembly() { "build" } else { "deliver" }
   lead = "{wording.days(part.lead_days)} to {verb}"
   title = " {part.name}: {plan.stock} in stock, batches of {part.batch}, {lead} "
@@ -159,10 +169,11 @@ fn draw_detail(edit frame: Frame, y: Int, columns: Columns, workshop: Workshop, 
   })
 
   draw_cells(edit frame, y + 3, columns, span => {
-    number_cell(orders.sum(order => if span.has(order.due) { Int(order.quantity) } else { 0 }))
+    earlier = outlook.arrived_before(schedule, id, span.first)
+    number_cell(outlook.arrived_before(schedule, id, span.end) - earlier)
   })
 
   draw_cells(edit frame, y + 4, columns, span => {
-    number_cell(workshop.schedule.stock_before(id, span.end))
+    number_cell(outlook.stock_before(schedule, id, span.end))
   })
 }

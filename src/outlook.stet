@@ -1,7 +1,7 @@
 // What happens if every order is placed on its day, or today if that has passed.
 import ./basics { Day, Positive, Quantity }
 import ./catalog { PartId }
-import ./schedule { Need, Order, OrderId, Schedule }
+import ./schedule { Need, Order, OrderId, Schedule, needed_by }
 import ./supply { Arrival, Supply }
 
 // `waits_for` is the order of a component that holds up a build the longest. The days are Ints,
@@ -44,6 +44,39 @@ pub fn Outlook.new(schedule: Schedule, bottom_up: [PartId]) -> Outlook {
   for part in bottom_up { outlook.share_out(schedule, rows, part) }
   outlook.demand.sort_by(promise => (promise.monday, promise.part))
   outlook
+}
+
+// The demand for the weeks whose Mondays are from `first` up to, but not including, `end`.
+pub fn Outlook.demand_in(self, first: Int, end: Int) -> [Promise] {
+  later = @demand[@demand.partition_point(promise => promise.monday < first)..]
+  later[..later.partition_point(promise => promise.monday < end)]
+}
+
+// How many of a part are expected before `day`.
+pub fn Outlook.arrived_before(self, schedule: Schedule, part: PartId, day: Int) -> Int {
+  schedule.parts[part].orders.sum(id => {
+    if @orders[id].expected < day { Int(schedule.orders[id].quantity) } else { 0 }
+  })
+}
+
+// What's left of a part as `day` begins. Needs stay on their planned days, so it can be negative.
+pub fn Outlook.stock_before(self, schedule: Schedule, part: PartId, day: Int) -> Int {
+  claim result
+    == schedule.parts[part].stock
+      + expected_by(day - 1, schedule.parts[part].orders, schedule.orders, @orders)
+      - needed_by(day - 1, schedule.parts[part].needs)
+
+  plan = schedule.parts[part]
+  used = plan.needs.sum(need => if need.day < day { Int(need.quantity) } else { 0 })
+  plan.stock + @arrived_before(schedule, part, day) - used
+}
+
+spec fn expected_by(day: Int, ids: [OrderId], orders: [Order], forecasts: [Forecast]) -> Int {
+  ids.sum(id => if id < orders.size and id < forecasts.size and forecasts[id].expected <= day {
+    orders[id].quantity
+  } else {
+    0
+  })
 }
 
 fn earliest_begin(order: Order, today: Day) -> Day {

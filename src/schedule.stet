@@ -260,15 +260,6 @@ pub fn Schedule.orders_of(self, part: PartId) -> List<Order> {
   @parts[part].orders.map(id => @orders[id])
 }
 
-// What's left of a part as `day` begins, if every order arrives on its due date.
-pub fn Schedule.stock_before(self, part: PartId, day: Int) -> Int {
-  claim result == on_hand(day - 1, @parts[part], orders_for(@orders, part))
-
-  arrived = @orders_of(part).sum(order => if order.due < day { Int(order.quantity) } else { 0 })
-  used = @parts[part].needs.sum(need => if need.day < day { Int(need.quantity) } else { 0 })
-  @parts[part].stock + arrived - used
-}
-
 fn listed_part(catalog: Catalog, key: Str) -> PartId {
   catalog.find(key) else fail refusal("the plan still uses {key}, so it has to be in {parts_sheet}")
 }

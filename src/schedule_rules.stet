@@ -50,7 +50,7 @@ spec fn is_proposal(order: Order, catalog: Catalog, today: Day) -> Bool {
     and order.is_build == (part.components.size > 0)
 }
 
-spec fn needed_by(day: Int, needs: [Need]) -> Int {
+pub spec fn needed_by(day: Int, needs: [Need]) -> Int {
   needs.sum(need => if need.day <= day { need.quantity } else { 0 })
 }
 

@@ -837,7 +837,8 @@ test "the outlook follows counts and undo" {
   expect desk.outlook() == ["2027-02-01,50,City bike,2,2027-02-03,2"]
   desk.count("Spoke", 2880)
   expect desk.outlook() == ["2027-02-01,50,City bike,50,2027-02-01,0"]
-  _ = desk.press("u")
+  expect desk.press("")[3] == "City bike · · · · · 50 ·"
+  expect desk.press("u")[3] == "City bike · · · · · 50! ·"
   expect desk.outlook() == ["2027-02-01,50,City bike,2,2027-02-03,2"]
 }
 
@@ -884,4 +885,24 @@ test "a confirmed build waits for the components that it saved, and takes the da
   desk.select_order("2 City bike")
   _ = desk.press("x")
   expect desk.outlook() == ["2027-01-11,4,City bike,4,2027-01-11,0"]
+}
+
+test "a demand cell is marked if any of its demand is late, in Earlier too" {
+  var desk = Desk.example()
+  expect desk.press(three_weeks)[3] == "City bike · · · 6 10 12! ·"
+  expect desk.press(right.repeat(9))[3] == "City bike 16 12! · · · · ·"
+  expect desk.press(right)[3] == "City bike 28! · · · · · ·"
+
+  // One late bicycle doesn't mark another's cell for the same week.
+  expect desk.press(home + down + right.repeat(4) + "1\r")[3..5]
+    == ["City bike · · · 6 10 12! ·", "Cargo bike · · · · · 1 ·"]
+}
+
+test "orders arrive on their expected days, so a shortage is a negative stock" {
+  var desk = Desk.example()
+  _ = desk.press(right + "8\r12" + down + "2\r")
+  screen = desk.go_to("Spoke")
+  expect screen[1].ends_with("Earlier 4 Jan 11 Jan 18 Jan 25 Jan 1 Feb 8 Feb")
+  expect screen.has("Arriving · · · · 500 · ·")
+  expect screen.has("Stock at week's end 900 900 -180 -180 320 320 320")
 }
