@@ -35,6 +35,9 @@ pub data App {
   explanation: Frozen<Explanation>? = none,
   // So does the question whether to load the sheets, until it's answered.
   question: Question? = none,
+  is_outlook_open: Bool = false,
+  // A position in the outlook's demand.
+  outlook_row: Size = 0,
   notice: Notice = Notice {},
 }
 
@@ -188,6 +191,11 @@ fn App.selected_order(self) -> OrderId {
 
 pub fn App.explain(edit self) {
   @explanation = Frozen.of(Explanation.new(@workshop, @selected_order()))
+}
+
+pub fn App.open_outlook(edit self) {
+  @is_outlook_open = true
+  @outlook_row = 0
 }
 
 pub fn App.confirm(edit self) {

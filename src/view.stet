@@ -7,6 +7,7 @@ import ./catalog { Catalog }
 import ./grid_view
 import ./loading { Question }
 import ./orders_view
+import ./outlook_view
 import ./question_view
 import ./stage { Stage }
 import ./styles
@@ -74,6 +75,8 @@ fn show_app(edit app: App) {
     return ui.key_help()
   }
 
+  if app.is_outlook_open { return show_outlook(edit app) }
+
   match app.screen {
     :plan => {
       grid_view.show(edit app)
@@ -91,6 +94,18 @@ fn show_app(edit app: App) {
   notice_line(app.notice)
   ui.key_help()
   count_dialog(edit app)
+}
+
+// None of the keys that change the plan work here.
+fn show_outlook(edit app: App) {
+  outlook_view.show(edit app)
+  if ui.is_pressed(:escape, help: "back") {
+    app.attempt(current => current.is_outlook_open = false)
+  }
+
+  export_and_quit_keys(edit app)
+  notice_line(app.notice)
+  ui.key_help()
 }
 
 fn count_dialog(edit app: App) {
@@ -115,8 +130,14 @@ fn trace_key(edit app: App) {
 }
 
 fn common_keys(edit app: App) {
+  // The line of keys is full, so the title bar names this one.
+  if ui.is_pressed(:char('o')) { app.attempt(current => current.open_outlook()) }
   if ui.is_pressed(:char('u'), help: "undo") { app.attempt(current => current.undo()) }
   if ui.is_pressed(:char('l'), help: "load") { app.attempt(current => current.reload()) }
+  export_and_quit_keys(edit app)
+}
+
+fn export_and_quit_keys(edit app: App) {
   if ui.is_pressed(:char('e'), help: "export") { app.attempt(current => current.export()) }
   if ui.is_pressed(:char('q'), help: "quit") { ui.quit() }
 }
@@ -128,8 +149,7 @@ fn title_bar(app: App) {
       ui.label(" {title} ", style: if screen == app.screen { styles.current } else { styles.muted })
     }
 
-    ui.label("tab switches", style: styles.muted)
-    ui.spacer()
+    ui.label("tab switches  o outlook", style: styles.muted, width: :fill)
     if late > 0 {
       ui.label(late.with_noun("late order", "late orders"), style: styles.warning)
     }

@@ -78,7 +78,7 @@ fn shows(screen: [Text], text: Str) -> Bool { screen.any(line => line.contains(t
 
 test "demand that's typed in a week becomes orders in earlier weeks" {
   expect after(ten_bikes)[..10] == [
-    "Plan Orders tab switches Today is 6 Jan 2027",
+    "Plan Orders tab switches o outlook Today is 6 Jan 2027",
     "Week of 2027-02-01 Earlier 4 Jan 11 Jan 18 Jan 25 Jan 1 Feb 8 Feb",
     "Demand",
     "City bike · · · · · 10 ·",
@@ -413,7 +413,7 @@ const all_keys: List<Text> = [
   ten_bikes,
   rush_job,
   "\x1b[6~",
-] + "\t\t\r\x7f059-ccrxdsule".char_list().map(char => "{char}")
+] + "\t\t\r\x7f059-ccrxdsuleo".char_list().map(char => "{char}")
 
 type Choices = List<u8> where it.size <= 25
 type Extent = Size where it <= 100
@@ -905,4 +905,49 @@ test "orders arrive on their expected days, so a shortage is a negative stock" {
   expect screen[1].ends_with("Earlier 4 Jan 11 Jan 18 Jan 25 Jan 1 Feb 8 Feb")
   expect screen.has("Arriving · · · · 500 · ·")
   expect screen.has("Stock at week's end 900 900 -180 -180 320 320 320")
+}
+
+test "o opens the outlook from either screen, and Escape goes back there" {
+  var desk = Desk.example()
+  _ = desk.press(left + "1\r" + home + down + right.repeat(4) + "1" + up + home + three_weeks)
+  before = desk.press(each("", "\t" + down))
+  expect desk.press("o")[2..8] == [
+    "Week of Quantity Part On time All ready Days late",
+    "28 Dec 2026 1 City bike 1 in stock 0",
+    "18 Jan 2027 6 City bike 6 18 Jan 2027 0",
+    "25 Jan 2027 10 City bike 10 25 Jan 2027 0",
+    "1 Feb 2027 12 City bike 0 3 Feb 2027 2",
+    "1 Feb 2027 1 Cargo bike 1 1 Feb 2027 0",
+  ]
+  expect desk.press(escape) == before
+}
+
+test "the outlook says when there's no demand" {
+  earlier = each("", ten_bikes + right + "5\ro" + down + escape + "uu")
+  expect shows(after(earlier + "o"), "There's no demand.")
+}
+
+test "the outlook scrolls through all demand" {
+  var desk = Desk.example()
+  var screen = desk.press(right + "1\r".repeat(60) + "o")
+  expect not shows(screen, "2028")
+  for week in 0..60 {
+    expect shows(screen, "{day_text(day("2027-01-11") + 7 * week)} 1 City bike")
+    screen = desk.press(down)
+  }
+}
+
+test "no key changes the plan in the outlook" {
+  var desk = Desk.example()
+  _ = desk.press(three_weeks + right.repeat(2) + "\tc" + each("", "\t") + "o")
+  edit_sheets("Spoke,900", "Spoke,5000")
+  before = copy desk.app
+  saved = copy Fs.files["shop/plan.json"]
+  for key in all_keys.filter(key => key != escape) { _ = desk.press(key) }
+  expect desk.app.workshop.catalog.parts == before.workshop.catalog.parts
+  expect desk.app.workshop.book == before.workshop.book and desk.app.history == before.history
+  expect desk.app.cursor == before.cursor and desk.app.screen == before.screen
+  expect Fs.files["shop/plan.json"] == saved and desk.outlook().size == 3
+  _ = desk.press("q")
+  expect desk.session.has_quit()
 }

@@ -1,0 +1,57 @@
+// Draws the outlook, which has a row for each week's demand.
+import extra/term_ui as ui
+import ./app { App }
+import ./basics { day_text }
+import ./outlook { Promise }
+import ./styles
+import ./wording
+import ./workshop { Workshop }
+
+table Column | title: Str  | width: ui.Length | align: ui.Align {
+  week       | "Week of"   | :fixed(11)       | :right
+  quantity   | "Quantity"  | :fit             | :right
+  part       | "Part"      | :fill            | :left
+  on_time    | "On time"   | :fit             | :right
+  ready      | "All ready" | :fixed(11)       | :right
+  days_late  | "Days late" | :fit             | :right
+}
+
+pub fn show(edit app: App) {
+  demand = app.workshop.outlook.demand
+  ui.label(
+    "Outlook, if each order is placed on its day, or today if that has passed",
+    style: styles.heading,
+  )
+  if demand.is_empty() {
+    ui.text("There's no demand. Type some into the table's weeks.")
+    return ui.spacer()
+  }
+
+  headings = Column.all.map(each => ui.TableColumn {
+    title: each.title,
+    width: each.width,
+    align: each.align,
+  })
+
+  app.outlook_row = ui.table_list("outlook", headings, demand.size, app.outlook_row, (row, at) => {
+    promise = demand[row]
+    column = Column.all[at]
+    style = if promise.is_late() { styles.warning } else { styles.plain }
+    ui.label(cell_text(app.workshop, promise, column), style: style, align: column.align)
+  })
+
+  // The list cuts a long name short, so the foot has all of it.
+  ui.separator()
+  ui.text(app.workshop.catalog.parts[demand[app.outlook_row].part].name, style: styles.strong)
+}
+
+fn cell_text(workshop: Workshop, promise: Promise, column: Column) -> Text {
+  match column {
+    :week => day_text(promise.monday)
+    :quantity => "{promise.quantity}"
+    :part => workshop.catalog.parts[promise.part].name
+    :on_time => "{promise.on_time}"
+    :ready => wording.ready(promise, day_text)
+    :days_late => "{promise.days_late()}"
+  }
+}
