@@ -38,6 +38,8 @@ pub data App {
   is_outlook_open: Bool = false,
   // A position in the outlook's demand.
   outlook_row: Size = 0,
+  // What to chase for that row covers the outlook.
+  is_chasing: Bool = false,
   notice: Notice = Notice {},
 }
 
@@ -196,6 +198,15 @@ pub fn App.explain(edit self) {
 pub fn App.open_outlook(edit self) {
   @is_outlook_open = true
   @outlook_row = 0
+}
+
+pub fn App.chase(edit self) {
+  promise = @workshop.outlook.demand.get(@outlook_row) else fail refusal("there's no demand")
+  if not promise.is_late() {
+    fail refusal("that demand isn't late, so there's nothing to chase")
+  }
+
+  @is_chasing = true
 }
 
 pub fn App.confirm(edit self) {

@@ -353,11 +353,14 @@ fn expect_same_outlook(app: App, plain: PlainOutlook) {
     expect forecast.begin == plain.list[row].begin and forecast.expected == plain.expected(row)
     expect forecast.waits_for == plain.list[row].waits_for.map(other => listed[other])
   }
+
+  expect app.workshop.outlook.demand.map(promise => app.workshop.outlook.to_chase(promise))
+    == plain.answers().map(answer => answer.to_chase.map(row => listed[row]))
 }
 
 fn expected_outlook_export(plain: PlainOutlook) -> Text {
   var text = "\u{feff}week,quantity,part,on_time,ready,days_late\r\n"
-  for Answer { wish, on_time, ready } in plain.answers() {
+  for Answer { wish, on_time, ready, .. } in plain.answers() {
     text.add("{date_of(wish.day)},{wish.quantity},{names[wish.part]},{on_time},")
     text.add(
       if ready is some(day) {

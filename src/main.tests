@@ -105,6 +105,21 @@ test "an order turns late at midnight, while the program is open" with scenarios
   })
 }
 
+test "the outlook and what to chase follow the date, while they're open" with scenarios {
+  scenarios.run(main, autostart: false, () => {
+    write_sheets()
+    program = start()
+    press(program, "\r10\ro", "15 Mar 2027")
+    main_host().move_clock(15h)
+    _ = tasks.sleep(5s)
+    press(program, "", "16 Mar 2027")
+    press(program, "\r", "1000 Spoke, expected 16 Mar 2027")
+    main_host().move_clock(24h)
+    _ = tasks.sleep(5s)
+    press(program, "", "1000 Spoke, expected 17 Mar 2027")
+  })
+}
+
 test "--today sets the date" with scenarios {
   scenarios.run(main, autostart: false, () => {
     write_sheets()

@@ -52,6 +52,17 @@ pub fn Outlook.demand_in(self, first: Int, end: Int) -> [Promise] {
   later[..later.partition_point(promise => promise.monday < end)]
 }
 
+// The order that completes the demand, then the order that this one waits for longest, and so on.
+pub fn Outlook.to_chase(self, promise: Promise) -> List<OrderId> {
+  var chain = List<OrderId>(), next = promise.completed_by?.order
+  while next is some(id) {
+    chain.push(id)
+    next = @orders[id].waits_for
+  }
+
+  chain
+}
+
 // How many of a part are expected before `day`.
 pub fn Outlook.arrived_before(self, schedule: Schedule, part: PartId, day: Int) -> Int {
   schedule.parts[part].orders.sum(id => {

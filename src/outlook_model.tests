@@ -81,8 +81,8 @@ fn PlainOutlook.completing(self, at: Size) -> Size? {
   last
 }
 
-// `ready` is none for demand that the stock covers.
-pub data Answer { wish: Wish, on_time: Int, ready: Int? }
+// `ready` is none for demand that the stock covers. `to_chase` has rows of the order list.
+pub data Answer { wish: Wish, on_time: Int, ready: Int?, to_chase: List<Size> }
 
 pub fn PlainOutlook.answers(self) -> List<Answer> {
   in_sheet_order = @model.rows.flat_map(part => @model.wishes.filter(wish => wish.part == part))
@@ -99,5 +99,11 @@ fn PlainOutlook.answer(self, wish: Wish) -> Answer {
     if behind >= missing { on_time += 1 }
   }
 
-  Answer { wish, on_time, ready: @completing(at).map(row => @expected(row)) }
+  last = @completing(at)
+  Answer { wish, on_time, ready: last.map(row => @expected(row)), to_chase: @chain_from(last) }
+}
+
+fn PlainOutlook.chain_from(self, first: Size?) -> List<Size> {
+  row = first else return []
+  [row] + @chain_from(@list[row].waits_for)
 }

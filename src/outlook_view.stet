@@ -1,4 +1,4 @@
-// Draws the outlook, which has a row for each week's demand.
+// Draws the outlook, which has a row for each week's demand, and what to chase for a late one.
 import extra/term_ui as ui
 import ./app { App }
 import ./basics { day_text }
@@ -54,4 +54,26 @@ fn cell_text(workshop: Workshop, promise: Promise, column: Column) -> Text {
     :ready => wording.ready(promise, day_text)
     :days_late => "{promise.days_late()}"
   }
+}
+
+pub fn show_chase(workshop: Workshop, promise: Promise) {
+  parts = workshop.catalog.parts
+  ui.panel("What to chase", height: :fill, padding: (1, 0), () => {
+    demand =
+      "{promise.quantity} {parts[promise.part].name} for the week of {day_text(promise.monday)}"
+
+    // The date can change while this is open.
+    if not promise.is_late() { return ui.text("{demand}: no longer late") }
+    ui.text("{demand}: {wording.days(promise.days_late())} late", style: styles.warning)
+    chain = workshop.outlook.to_chase(promise)
+    ui.scroll_list("chase", chain.size, at => {
+      order = workshop.schedule.orders[chain[at]]
+      link = if at == 0 { "Completed by" } else { "which waits for" }
+      day = wording.expected_day(workshop.outlook.orders[chain[at]].expected)
+      ui.row(gap: 1, () => {
+        ui.label(link, align: :right, width: :fixed(15))
+        ui.text("{order.quantity} {parts[order.part].name}, expected {day}", width: :fill)
+      })
+    })
+  })
 }

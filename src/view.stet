@@ -98,9 +98,17 @@ fn show_app(edit app: App) {
 
 // None of the keys that change the plan work here.
 fn show_outlook(edit app: App) {
-  outlook_view.show(edit app)
-  if ui.is_pressed(:escape, help: "back") {
-    app.attempt(current => current.is_outlook_open = false)
+  if app.is_chasing {
+    outlook_view.show_chase(app.workshop, app.workshop.outlook.demand[app.outlook_row])
+    if ui.is_pressed(:escape, help: "back") or ui.is_pressed(:enter) {
+      app.attempt(current => current.is_chasing = false)
+    }
+  } else {
+    outlook_view.show(edit app)
+    if ui.is_pressed(:enter, help: "what to chase") { app.attempt(current => current.chase()) }
+    if ui.is_pressed(:escape, help: "back") {
+      app.attempt(current => current.is_outlook_open = false)
+    }
   }
 
   export_and_quit_keys(edit app)

@@ -951,3 +951,54 @@ test "no key changes the plan in the outlook" {
   _ = desk.press("q")
   expect desk.session.has_quit()
 }
+
+// Opens the outlook, and returns what there is to chase for its last row.
+fn Desk.to_chase(edit self) -> List<Text> {
+  list = @press("o\x1b[F")
+  lines = without_borders(@press("\r")).filter(line => line.contains(", expected "))
+  expect @press(escape) == list
+  _ = @press(escape)
+  lines
+}
+
+test "Enter on a late row shows what to chase" {
+  var desk = Desk.example()
+  expect shows(desk.press("o\r"), "Not done: there's no demand.")
+  _ = desk.press(escape + three_weeks)
+  expect desk.to_chase() == [
+    "Completed by 12 City bike, expected 3 Feb 2027",
+    "which waits for 30 Wheel, expected 31 Jan 2027",
+    "which waits for 1000 Spoke, expected 27 Jan 2027",
+  ]
+  expect shows(desk.press("o\r"), "Not done: that demand isn't late")
+  expect shows(
+    desk.press(down + down + "\r"),
+    "12 City bike for the week of 1 Feb 2027: 2 days late",
+  )
+}
+
+test "what to chase is whatever holds up the build longest" {
+  var desk = Desk.example()
+  _ = desk.press(fifty_bikes)
+  expect desk.to_chase() == [
+    "Completed by 48 City bike, expected 6 Feb 2027",
+    "which waits for 40 City frame, expected 3 Feb 2027",
+    "which waits for 80 Steel tube, expected 27 Jan 2027",
+  ]
+  desk.count("Steel tube", 160)
+  expect desk.to_chase() == [
+    "Completed by 48 City bike, expected 3 Feb 2027",
+    "which waits for 80 Wheel, expected 31 Jan 2027",
+    "which waits for 2000 Spoke, expected 27 Jan 2027",
+  ]
+}
+
+test "the outlook, what to chase and the foot have long names whole" (bike: Word, spoke: Word) {
+  (bike_name, spoke_name) = ("b".repeat(bike) + "1", "s".repeat(spoke) + "2")
+  var desk = Desk.example([("City bike", bike_name), ("Spoke", spoke_name)])
+  expect shows_whole(foot(desk.press(three_weeks + "o" + down + down)), bike_name)
+  expect shows_whole(desk.press("\r"), "1000 {spoke_name}, expected 27 Jan 2027")
+  _ = desk.press(escape + escape)
+  desk.select_order("30 Wheel")
+  expect shows_whole(foot(desk.press("")), "Expected 31 Jan 2027, waiting for {spoke_name}.")
+}
