@@ -1,5 +1,5 @@
 #!/usr/bin/env python3
-"""Plans a year for a factory of 1,000 parts, and checks the exported list against the sheets."""
+"""Plans a year for a factory of 1,000 parts, and checks both exports against the sheets."""
 import collections
 import csv
 import datetime
@@ -48,15 +48,19 @@ program.press("y", "Demand")
 program.press("777\r", "777")
 demand[0]["quantity"] = 777
 program.press("\t\r", "Caused by")
-program.press("\re", "Exported")
+program.press("\ro", "Days late")
+program.press("\r", "which waits for")
+program.press("\r\x1b[F", "27 Dec 2027")
+program.press("e", "Exported")
 program.quit()
 
 changes = {name: collections.Counter() for name in parts}
 arrivals = set()
+orders = {name: [] for name in parts}
 for entry in demand:
     changes[entry["part"]][entry["week"]] -= entry["quantity"]
 with open("orders.csv", encoding="utf-8-sig", newline="") as sheet:
-    for order in csv.DictReader(sheet):
+    for row, order in enumerate(csv.DictReader(sheet)):
         name, quantity = order["part"], int(order["quantity"])
         _, batch, lead_days = parts[name]
         start, due = (datetime.date.fromisoformat(order[column]) for column in ("order_on", "due"))
@@ -64,6 +68,7 @@ with open("orders.csv", encoding="utf-8-sig", newline="") as sheet:
         assert (order["late"] == "yes") == (start < today), order
         changes[name][order["due"]] += quantity
         arrivals.add((name, order["due"]))
+        orders[name].append((max(start, today), row, quantity))
         for part, each in contents.get(name, {}).items():
             changes[part][order["order_on"]] -= quantity * each
 
@@ -72,3 +77,36 @@ for name, (stock, batch, _) in parts.items():
         stock += change
         assert stock >= 0, f"{name} runs out on {day}"
         assert stock < batch or (name, day) not in arrivals, f"too many {name} arrive on {day}"
+
+# A need is its day, its build's row in the order list or -1 for demand, and its quantity.
+needs = {name: [] for name in parts}
+for entry in demand:
+    needs[entry["part"]].append((datetime.date.fromisoformat(entry["week"]), -1, entry["quantity"]))
+for name in contents:
+    for part, each in contents[name].items():
+        needs[part] += [(day, row, quantity * each) for day, row, quantity in orders[name]]
+
+begins = {row: day for listed in orders.values() for day, row, _ in listed}
+outlook = []
+for name in reversed(parts):
+    stock, _, lead_days = parts[name]
+    lead = datetime.timedelta(lead_days)
+    coming = sorted((begins[row] + lead, row, quantity) for _, row, quantity in orders[name])
+    unopened, ready, left, ahead = iter(coming), None, stock, 0
+    for day, row, quantity in sorted(needs[name]):
+        while left < quantity:
+            ready, _, more = next(unopened)
+            left += more
+        if row < 0:
+            there = stock + sum(more for expected, _, more in coming if expected <= day) - ahead
+            days_late = max((ready - day).days, 0) if ready else 0
+            cells = (day, quantity, name, min(max(there, 0), quantity), ready or "in stock", days_late)
+            outlook.append([str(cell) for cell in cells])
+        elif ready:
+            begins[row] = max(begins[row], ready)
+        left -= quantity
+        ahead += quantity
+
+outlook.sort(key=lambda cells: (cells[0], levels[0].index(cells[2])))
+with open("outlook.csv", encoding="utf-8-sig", newline="") as sheet:
+    assert list(csv.reader(sheet))[1:] == outlook
