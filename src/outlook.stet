@@ -1,8 +1,10 @@
 // What happens if every order is placed on its day, or today if that has passed.
+part outlook_rules, proofs/outlook
+
 import ./basics { Day, Positive, Quantity }
 import ./catalog { PartId }
 import ./schedule { Need, Order, OrderId, Schedule, needed_by }
-import ./supply { Arrival, Supply }
+import ./supply { Arrival, Supply, arrived_by }
 
 // `waits_for` is the order of a component that holds up a build the longest. The days are Ints,
 // since waiting can take them past the end of the calendar.
@@ -16,6 +18,22 @@ pub data Promise {
   quantity: Positive,
   on_time: Quantity,
   completed_by: Arrival?,
+}
+
+// `ahead` is how many of the part go to the needs that are ahead of this one.
+fn Promise.new(part: PartId, need: Need, ahead: Int, supply: Supply) -> Promise {
+  claim result.part == part and result.monday == need.day and result.quantity == need.quantity
+  claim every day: Int {
+    result.units_by(day) <= min(need.quantity, max(supply.there_by(day) - ahead, 0))
+  }
+
+  Promise {
+    part,
+    monday: need.day,
+    quantity: need.quantity,
+    on_time: (supply.total_by(need.day) - ahead).clamp(0, need.quantity),
+    completed_by: supply.completing(ahead + need.quantity),
+  }
 }
 
 pub fn Promise.days_late(self) -> Int {
@@ -34,6 +52,14 @@ pub type Outlook {
 
 // `bottom_up` has every part, each after the components of all its builds.
 pub fn Outlook.new(schedule: Schedule, bottom_up: [PartId]) -> Outlook {
+  claim are_timed(result.orders, schedule.orders, schedule.today)
+
+  // All demand is listed, and nothing is promised twice.
+  claim every part in 0..schedule.parts.size {
+    result.lists_demand(schedule, part) and result.can_be_kept(schedule, part)
+  }
+
+  if not checks_out(bottom_up, schedule) { panic("components come before their assemblies") }
   var outlook = Outlook {
     orders: schedule.orders.map(order => {
       Forecast.new(order, earliest_begin(order, schedule.today), schedule.today)
@@ -41,7 +67,23 @@ pub fn Outlook.new(schedule: Schedule, bottom_up: [PartId]) -> Outlook {
   }
 
   rows = list_rows(schedule)
-  for part in bottom_up { outlook.share_out(schedule, rows, part) }
+  for at, part in bottom_up {
+    invariant are_timed(outlook.orders, schedule.orders, schedule.today)
+    invariant every place, each in bottom_up {
+      if place < at {
+        outlook.lists_demand(schedule, each) and outlook.can_be_kept(schedule, each)
+      } else {
+        has_no_rows(each, outlook.demand)
+      }
+    }
+
+    spec before = outlook
+    outlook.share_out(schedule, rows, part)
+    prove every place in 0..at { outlook.can_be_kept(schedule, bottom_up[place]) } by {
+      stays_kept(before, outlook, schedule, part, bottom_up[place])
+    }
+  }
+
   outlook.demand.sort_by(promise => (promise.monday, promise.part))
   outlook
 }
@@ -82,12 +124,18 @@ pub fn Outlook.stock_before(self, schedule: Schedule, part: PartId, day: Int) ->
   plan.stock + @arrived_before(schedule, part, day) - used
 }
 
-spec fn expected_by(day: Int, ids: [OrderId], orders: [Order], forecasts: [Forecast]) -> Int {
-  ids.sum(id => if id < orders.size and id < forecasts.size and forecasts[id].expected <= day {
-    orders[id].quantity
-  } else {
-    0
-  })
+// The graph library doesn't claim enough to prove its answer right, so that's checked each time.
+fn checks_out(sequence: [PartId], schedule: Schedule) -> Bool {
+  claim if result { is_bottom_up(sequence, schedule) }
+
+  var places: List<Size?> = List.filled(schedule.parts.size, none)
+  for at, part in sequence { places[part] = at }
+  (every at, part in sequence { places[part] == at }) and every part, plan in schedule.parts {
+    places[part] is some(at) and sequence[at] == part and plan.needs.all(need => {
+      :order(id) = need.source else return true
+      places[schedule.orders[id].part] is some(later) and later > at
+    })
+  }
 }
 
 fn earliest_begin(order: Order, today: Day) -> Day {
@@ -107,33 +155,65 @@ fn list_rows(schedule: Schedule) -> List<Size> {
 
 // The part's own orders have to have done all of their waiting by now.
 fn Outlook.share_out(edit self, schedule: Schedule, rows: [Size], part: PartId) {
-  plan = schedule.parts[part]
-  arrivals = plan.orders.sorted_by(id => rows[id]).map(id => Arrival {
-    order: id,
-    day: @orders[id].expected,
-    quantity: schedule.orders[id].quantity,
-  })
+  proved require part < schedule.parts.size and has_no_rows(part, @demand)
+  proved require is_unused_by(part, schedule.parts[part].needs, schedule.orders)
+  proved require are_timed(@orders, schedule.orders, schedule.today)
+  claim are_timed(@orders, schedule.orders, schedule.today)
+  claim @lists_demand(schedule, part) and @can_be_kept(schedule, part)
+  claim only_delays(schedule.parts[part].needs, old @orders, @orders)
+  claim adds_demand_for(part, old @demand, @demand)
 
-  supply = Supply.new(plan.stock, arrivals)
+  plan = schedule.parts[part]
+  supply = Supply.new(plan.stock, @arrivals(plan.orders.sorted_by(id => rows[id]), schedule))
+  queue = plan.needs.sorted_by(need => place_in_queue(need, schedule, rows))
   var ahead = 0
-  for need in plan.needs.sorted_by(need => place_in_queue(need, schedule, rows)) {
-    completed_by = supply.completing(ahead + need.quantity)
+  for at, need in queue {
+    invariant are_timed(@orders, schedule.orders, schedule.today)
+    invariant only_delays(plan.needs, old @orders, @orders)
+    invariant adds_demand_for(part, old @demand, @demand)
+    invariant every monday: Int {
+      listed_for(monday, part, @demand) == wanted_for(monday, queue[..at])
+    }
+
+    invariant every day: Int {
+      taken_by(day, queue[..at], @orders) + promised_by(day, part, @demand)
+        <= min(ahead, supply.there_by(day))
+    }
+
+    spec before = @orders
     match need.source {
-      :order(id) => if completed_by is some(arrival) { @wait_for(arrival, id, schedule) }
-      :demand => {
-        on_time = (supply.total_by(need.day) - ahead).clamp(0, need.quantity)
-        @demand.push(Promise {
-          part,
-          monday: need.day,
-          quantity: need.quantity,
-          on_time,
-          completed_by,
-        })
+      :order(id) => if supply.completing(ahead + need.quantity) is some(arrival) {
+        @wait_for(arrival, id, schedule)
       }
+      :demand => @demand.push(Promise.new(part, need, ahead, supply))
+    }
+
+    prove every day: Int {
+      taken_by(day, queue[..at], @orders) <= taken_by(day, queue[..at], before)
+    } by {
+      delays_take_less(day, queue[..at], before, @orders)
     }
 
     ahead += need.quantity
   }
+
+  prove every day: Int {
+    supply.there_by(day) == plan.stock + expected_by(day, plan.orders, schedule.orders, @orders)
+  } by {
+    same_days_bring_the_same(day, plan.orders, schedule.orders, old @orders, @orders)
+  }
+}
+
+fn Outlook.arrivals(self, ids: [OrderId], schedule: Schedule) -> List<Arrival> {
+  claim every day: Int {
+    arrived_by(day, result) == expected_by(day, ids, schedule.orders, @orders)
+  }
+
+  ids.map(id => Arrival {
+    order: id,
+    day: @orders[id].expected,
+    quantity: schedule.orders[id].quantity,
+  })
 }
 
 // Within a day, demand goes first, then confirmed builds and then proposed ones.

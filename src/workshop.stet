@@ -17,6 +17,10 @@ pub type Workshop {
   // The schedule is never out of date, so all that's claimed of a new one holds of this one.
   claim @schedule.value == Schedule.new(@catalog.value, @book.value, @schedule.today)
 
+  // Nor is the outlook.
+  claim @outlook.value
+    == Outlook.new(@schedule.value, nesting.bottom_up(@catalog.value, @book.value))
+
 pub fn Workshop.new(take catalog: Frozen<Catalog>, take book: Book, today: Day) -> Workshop {
   claim if succeeds {
     identical(result.catalog.value, (old catalog).value)
