@@ -3,7 +3,7 @@ part outlook_rules, proofs/outlook
 
 import ./basics { Day, Positive, Quantity }
 import ./catalog { PartId }
-import ./schedule { Need, Order, OrderId, Schedule, needed_by }
+import ./schedule { Need, Order, OrderId, Schedule, due_by, needed_by, orders_for }
 import ./supply { Arrival, Supply, arrived_by }
 
 // `waits_for` is the order of a component that holds up a build the longest. The days are Ints,
@@ -26,6 +26,8 @@ fn Promise.new(part: PartId, need: Need, ahead: Int, supply: Supply) -> Promise 
   claim every day: Int {
     result.units_by(day) <= min(need.quantity, max(supply.there_by(day) - ahead, 0))
   }
+
+  claim result.is_met_in_time() == (ahead + need.quantity <= supply.there_by(need.day))
 
   Promise {
     part,
@@ -59,6 +61,8 @@ pub fn Outlook.new(schedule: Schedule, bottom_up: [PartId]) -> Outlook {
     result.lists_demand(schedule, part) and result.can_be_kept(schedule, part)
   }
 
+  claim if schedule.is_on_track() { result.is_as_planned(schedule) }
+
   if not checks_out(bottom_up, schedule) { panic("components come before their assemblies") }
   var outlook = Outlook {
     orders: schedule.orders.map(order => {
@@ -69,6 +73,7 @@ pub fn Outlook.new(schedule: Schedule, bottom_up: [PartId]) -> Outlook {
   rows = list_rows(schedule)
   for at, part in bottom_up {
     invariant are_timed(outlook.orders, schedule.orders, schedule.today)
+    invariant if schedule.is_on_track() { outlook.is_as_planned(schedule) }
     invariant every place, each in bottom_up {
       if place < at {
         outlook.lists_demand(schedule, each) and outlook.can_be_kept(schedule, each)
@@ -162,15 +167,32 @@ fn Outlook.share_out(edit self, schedule: Schedule, rows: [Size], part: PartId) 
   claim @lists_demand(schedule, part) and @can_be_kept(schedule, part)
   claim only_delays(schedule.parts[part].needs, old @orders, @orders)
   claim adds_demand_for(part, old @demand, @demand)
+  spec is_smooth = schedule.is_on_track() and (old self).is_as_planned(schedule)
+  claim if is_smooth { @is_as_planned(schedule) }
 
   plan = schedule.parts[part]
   supply = Supply.new(plan.stock, @arrivals(plan.orders.sorted_by(id => rows[id]), schedule))
   queue = plan.needs.sorted_by(need => place_in_queue(need, schedule, rows))
+  prove if is_smooth {
+    every day: Day { needed_by(day, queue) <= supply.there_by(day) }
+  } by {
+    prove every day: Int {
+      expected_by(day, plan.orders, schedule.orders, @orders)
+        == due_by(day, orders_for(schedule.orders, part))
+    } by {
+      punctual_is_due(day, plan.orders, orders_for(schedule.orders, part), schedule.orders, @orders)
+    }
+  }
+
+  prove if is_smooth { are_by_day(queue) }
+
   var ahead = 0
   for at, need in queue {
     invariant are_timed(@orders, schedule.orders, schedule.today)
     invariant only_delays(plan.needs, old @orders, @orders)
     invariant adds_demand_for(part, old @demand, @demand)
+    invariant ahead == queue[..at].sum(each => each.quantity)
+    invariant if is_smooth { @is_as_planned(schedule) }
     invariant every monday: Int {
       listed_for(monday, part, @demand) == wanted_for(monday, queue[..at])
     }
@@ -178,6 +200,10 @@ fn Outlook.share_out(edit self, schedule: Schedule, rows: [Size], part: PartId) 
     invariant every day: Int {
       taken_by(day, queue[..at], @orders) + promised_by(day, part, @demand)
         <= min(ahead, supply.there_by(day))
+    }
+
+    prove if is_smooth { ahead + need.quantity <= supply.there_by(need.day) } by {
+      queued_by_then(at, queue)
     }
 
     spec before = @orders

@@ -64,3 +64,19 @@ spec fn listed_for(monday: Int, part: Int, demand: [Promise]) -> Int {
 spec fn wanted_for(monday: Int, needs: [Need]) -> Int {
   needs.sum(need => if need.source is :demand and need.day == monday { need.quantity } else { 0 })
 }
+
+// Every order is expected on its due date, and all demand is there by its Monday.
+pub spec fn Outlook.is_as_planned(self, schedule: Schedule) -> Bool {
+  are_punctual(@orders, schedule.orders) and every promise in @demand { promise.is_met_in_time() }
+}
+
+spec fn are_punctual(forecasts: [Forecast], orders: [Order]) -> Bool {
+  forecasts.size == orders.size and every id, order in orders {
+    forecasts[id].begin == order.start and forecasts[id].expected == order.due
+  }
+}
+
+spec fn Promise.is_met_in_time(self) -> Bool {
+  @on_time == @quantity
+    and if @completed_by is some(arrival) { arrival.day <= @monday } else { true }
+}

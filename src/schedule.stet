@@ -107,6 +107,10 @@ pub fn Schedule.new(catalog: Catalog, book: Book, today: Day) -> Schedule {
     flags_are_earned(plan, orders_for(result.orders, id), today)
   }
 
+  claim if succeeds and not result.orders.any(order => order.is_late) { result.is_on_track() } by {
+    unflagged_is_on_track(result, catalog)
+  }
+
   // No order is left out of the list, and the earliest come first.
   claim if succeeds {
     is_permutation(result.by_date, range_list(0, result.orders.size))

@@ -1,7 +1,7 @@
 // The terms in which a schedule's claims are stated. None of this is run.
 part of schedule
 
-spec fn orders_for(orders: [Order], part: Int) -> [Order] {
+pub spec fn orders_for(orders: [Order], part: Int) -> [Order] {
   orders.filter(order => order.part == part)
 }
 
@@ -161,12 +161,22 @@ spec fn on_hand(day: Int, plan: PartPlan, orders: [Order]) -> Int {
   plan.stock + due_by(day, orders) - needed_by(day, plan.needs)
 }
 
-spec fn due_by(day: Int, orders: [Order]) -> Int {
+pub spec fn due_by(day: Int, orders: [Order]) -> Int {
   orders.sum(order => if order.due <= day { order.quantity } else { 0 })
 }
 
 spec fn warns_of_shortage(plan: PartPlan, orders: [Order]) -> Bool {
   orders.any(order => order.is_late) or every day: Day { on_hand(day, plan, orders) >= 0 }
+}
+
+// No order is behind time, and no part runs out.
+pub spec fn Schedule.is_on_track(self) -> Bool {
+  (every order in @orders {
+    order.due >= @today and (order.status is :confirmed(_, _) or order.start >= @today)
+  })
+    and every part, plan in @parts {
+      every day: Day { on_hand(day, plan, orders_for(@orders, part)) >= 0 }
+    }
 }
 
 spec fn has_no_false_alarm(plan: PartPlan, orders: [Order], today: Day) -> Bool {

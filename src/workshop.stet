@@ -22,6 +22,11 @@ pub type Workshop {
     == Outlook.new(@schedule.value, nesting.bottom_up(@catalog.value, @book.value))
 
 pub fn Workshop.new(take catalog: Frozen<Catalog>, take book: Book, today: Day) -> Workshop {
+  claim if succeeds and not result.schedule.value.orders.any(order => order.is_late) {
+    result.outlook.value.is_as_planned(result.schedule.value)
+      and every promise in result.outlook.value.demand { not promise.is_late() }
+  }
+
   claim if succeeds {
     identical(result.catalog.value, (old catalog).value)
       and identical(result.book.value, old book)

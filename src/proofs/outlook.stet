@@ -91,3 +91,32 @@ proof fn stays_kept(before: Outlook, after: Outlook, schedule: Schedule, part: I
     same_days_bring_the_same(day, plan.orders, schedule.orders, before.orders, after.orders)
   }
 }
+
+spec fn are_by_day(queue: [Need]) -> Bool {
+  every at, need in queue {
+    every earlier in 0..at { queue[earlier].day <= need.day }
+  }
+}
+
+proof fn queued_by_then(at: Int, queue: [Need]) {
+  require 0 <= at < queue.size, are_by_day(queue)
+  claim queue[..at].sum(each => each.quantity) + queue[at].quantity
+    <= needed_by(queue[at].day, queue)
+}
+
+// `own` is the orders that have these ids.
+proof fn punctual_is_due(
+  day: Int,
+  ids: [OrderId],
+  own: [Order],
+  orders: [Order],
+  forecasts: [Forecast],
+) {
+  require are_punctual(forecasts, orders), own.size == ids.size
+  require every at, id in ids { id < orders.size and orders[id] == own[at] }
+  claim expected_by(day, ids, orders, forecasts) == due_by(day, own)
+
+  if ids.size > 0 {
+    punctual_is_due(day, ids[..ids.size - 1], own[..own.size - 1], orders, forecasts)
+  }
+}

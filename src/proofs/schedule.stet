@@ -235,6 +235,32 @@ proof fn flags_are_earned(plan: PartPlan, orders: [Order], today: Day) {
   }
 }
 
+proof fn unflagged_is_on_track(schedule: Schedule, catalog: Catalog) {
+  require not schedule.orders.any(order => order.is_late)
+  require every order in schedule.orders {
+    order.part < schedule.parts.size
+      and (order.status is :confirmed(_, _) or is_proposal(order, catalog, schedule.today))
+  }
+
+  require every id, plan in schedule.parts {
+    has_right_flags(plan, orders_for(schedule.orders, id), schedule.today)
+      and warns_of_shortage(plan, orders_for(schedule.orders, id))
+  }
+
+  claim schedule.is_on_track()
+
+  prove every order in schedule.orders {
+    order.status is :proposed(_) or order.due >= schedule.today
+  } by {
+    prove orders_for(schedule.orders, order.part).has(order)
+    prove has_right_flags(
+      schedule.parts[order.part],
+      orders_for(schedule.orders, order.part),
+      schedule.today,
+    )
+  }
+}
+
 // Of the confirmed orders, only those ahead of `at` can have come by a day before it's due.
 proof fn splits_at(at: Int, day: Int, orders: [Order]) {
   require 0 <= at < orders.size, day < orders[at].due, all_confirmed(orders[..at])
