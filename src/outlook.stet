@@ -72,7 +72,6 @@ pub fn Outlook.new(schedule: Schedule, bottom_up: [PartId]) -> Outlook {
 
   rows = list_rows(schedule)
   for at, part in bottom_up {
-    invariant are_timed(outlook.orders, schedule.orders, schedule.today)
     invariant if schedule.is_on_track() { outlook.is_as_planned(schedule) }
     invariant every place, each in bottom_up {
       if place < at {

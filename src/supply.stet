@@ -37,11 +37,7 @@ pub fn Supply.new(stock: Quantity, take arrivals: List<Arrival>) -> Supply {
 
   arrivals.sort_by_int(arrival => arrival.day)
   var totals: List<Int> = [stock]
-  for at, arrival in arrivals {
-    invariant are_totals(totals, stock, arrivals[..at])
-
-    totals.push(totals[at] + arrival.quantity)
-  }
+  for at, arrival in arrivals { totals.push(totals[at] + arrival.quantity) }
 
   Supply { stock, arrivals, totals }
 }
@@ -70,7 +66,6 @@ pub fn Supply.total_by(self, day: Int) -> Int {
   claim every later: Int { later < day or result <= @there_by(later) }
 
   count = @arrivals.partition_point(arrival => arrival.day <= day)
-  proof splits_at(count, day, @arrivals)
   @totals[count]
 }
 

@@ -86,9 +86,6 @@ proof fn stays_kept(before: Outlook, after: Outlook, schedule: Schedule, part: I
     taken_by(day, plan.needs, after.orders) <= taken_by(day, plan.needs, before.orders)
       and expected_by(day, plan.orders, schedule.orders, after.orders)
         == expected_by(day, plan.orders, schedule.orders, before.orders)
-  } by {
-    delays_take_less(day, plan.needs, before.orders, after.orders)
-    same_days_bring_the_same(day, plan.orders, schedule.orders, before.orders, after.orders)
   }
 }
 

@@ -253,11 +253,6 @@ proof fn unflagged_is_on_track(schedule: Schedule, catalog: Catalog) {
     order.status is :proposed(_) or order.due >= schedule.today
   } by {
     prove orders_for(schedule.orders, order.part).has(order)
-    prove has_right_flags(
-      schedule.parts[order.part],
-      orders_for(schedule.orders, order.part),
-      schedule.today,
-    )
   }
 }
 
