@@ -787,6 +787,8 @@ fn Desk.with_cargo_confirmed() -> Desk {
 test "overdue orders come today, and on a tie a build waits for the first part in the sheet" {
   var desk = Desk.with_cargo_confirmed()
   expect desk.expectation("5 Cargo bike") is none
+  desk.app = opened(day("2027-02-09"))
+  expect desk.expectation("4 Cargo box") == "Expected 9 Feb 2027."
   desk.app = opened(day("2027-02-10"))
   expect desk.expectation(each("4 Cargo box", "4 Cargo frame")) == "Expected 10 Feb 2027."
   expect desk.expectation("5 Cargo bike") == "Expected 17 Feb 2027, waiting for Cargo frame."
@@ -1001,4 +1003,45 @@ test "the outlook, what to chase and the foot have long names whole" (bike: Word
   _ = desk.press(escape + escape)
   desk.select_order("30 Wheel")
   expect shows_whole(foot(desk.press("")), "Expected 31 Jan 2027, waiting for {spoke_name}.")
+}
+
+test "what to chase says so if a new day has put the demand back on time" {
+  write_sheets("part,stock,batch,lead_days\nBike,0,1,10\n", "assembly,part,quantity\n")
+  var desk = Desk.on_sheets(day("2027-01-12"), (80, 24))
+  expect shows(desk.press(right + "1\ro\r"), "1 Bike for the week of 18 Jan 2027: 4 days late")
+
+  // The computer's clock was ahead, and has been put right.
+  desk.app.set_today(today())
+  screen = desk.press("")
+  expect shows(screen, "no longer late") and not shows(screen, "expected")
+}
+
+test "the outlook and what to chase work on a screen of any size" (width: Extent, height: Extent) {
+  var desk = Desk.new((width, height))
+  _ = desk.press(rush_job + "o" + down + "\r" + down)
+  expect desk.app.is_chasing
+  _ = desk.press(escape + escape)
+  expect not desk.app.is_outlook_open
+}
+
+test "a saved plan whose confirmed builds alone make a circle is refused, and left alone" {
+  write_sheets(parts_csv, "assembly,part,quantity\n")
+  orders = [(1, "wheel", "spoke"), (2, "spoke", "wheel")].map(((number, part, component)) => {
+    `{"number":`
+      + "{number}"
+      + `,"part":"`
+      + part
+      + `","quantity":1,"start":"2027-02-01",`
+      + `"due":"2027-02-08","components":[{"part":"`
+      + component
+      + `","quantity":1}],"causes":[]}`
+  })
+
+  saved = `{"next_number":3,"confirmed":[` + orders.join(",") + "]}"
+  Fs.files["shop/plan.json"] = copy saved.bytes
+  expect Stage.open("shop", today()) fails Refusal {
+    message: "order 2 is built with Wheel, so Spoke would contain itself: Spoke > Wheel > Spoke",
+  }
+
+  expect Fs.files["shop/plan.json"] == saved
 }
