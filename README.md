@@ -24,6 +24,36 @@ after each, and the spokes turn late. Then press Tab for the order list, and Ent
       └ 24 Wheel to build 12 City bike on 29 Jan 2027
         └ 12 City bike for the week of 1 Feb 2027
 
+## Which bicycles will be late
+
+The outlook is what happens if you place every order on its day, or today if that has passed. A build
+waits for all of its components, and a scarce part goes to whatever needs it first. NOTES.md has the rules.
+
+Late demand has `!` in the table. "Arriving" and "Stock at week's end" count each order on its expected
+day, so a shortage is a negative figure. The order list's foot says when a delayed order is expected, and
+what it's waiting for. Press `o` for all the demand, and Enter on a late row for what to chase:
+
+        Week of Quantity Part          On time   All ready Days late
+    18 Jan 2027        6 City bike           6 18 Jan 2027         0
+    25 Jan 2027       10 City bike          10 25 Jan 2027         0
+     1 Feb 2027       12 City bike           0  3 Feb 2027         2
+
+    12 City bike for the week of 1 Feb 2027: 2 days late
+       Completed by 12 City bike, expected 3 Feb 2027
+    which waits for 30 Wheel, expected 31 Jan 2027
+    which waits for 1000 Spoke, expected 27 Jan 2027
+
+Its limits:
+
+- Builds aren't split. If there are spokes for half of the wheels, the whole build still waits.
+- The program doesn't know when stock arrived, so stock counts as having always been there. Once you
+  receive a late part, a confirmed build that waited for it is taken to have begun on its own day.
+- Nor does it know when an overdue order will arrive. An overdue purchase is taken to come today.
+
+Builds mustn't wait for each other in a circle, so sheets are refused if a part would contain itself once
+the components saved with confirmed builds are counted. Receive or cancel the order that's named, and
+load again. If it's the start that's refused, put the sheet back as it was until you have.
+
 ## The folder
 
 | File | What it has |
@@ -32,6 +62,7 @@ after each, and the spokes turn late. Then press Tab for the order list, and Ent
 | assemblies.csv | Yours. What goes into one of each assembly, in the columns `assembly`, `part` and `quantity` |
 | plan.json | The program's. Demand, confirmed orders and current stock, saved at every change |
 | orders.csv | The exported order list, replaced at every export |
+| outlook.csv | The exported outlook, replaced with it, in the columns `week`, `quantity`, `part`, `on_time`, `ready` and `days_late` |
 
 The sheets are UTF-8, and are read at the start and when you press `l`. A finished good is anything
 that no assembly uses. Its demand is due on the Monday of its week.
@@ -72,15 +103,16 @@ received or used some since you counted, decline, and put today's stock in the s
 | | `c` | Confirm a proposed order, which means that you've placed it |
 | | `r` | A confirmed order was received or built: add it to stock, and use up its components |
 | | `x` | Cancel a confirmed order |
-| Both | Tab, `u`, `l`, `e`, `q` | Switch screens, undo, load the sheets, export, quit |
+| Both | Tab, `o`, `u`, `l`, `e`, `q` | Switch screens, open the outlook, undo, load the sheets, export, quit |
+| Outlook | Enter, Escape, `e`, `q` | Show what to chase, go back, export, quit. The arrows, Page Up and Page Down scroll |
 | The question | `y`, Escape, `q` | Load the sheets, decline, quit without loading. The arrows, Page Up and Page Down scroll |
 
 ## What's proved
 
 These hold of every plan that's accepted. They start from the sheets as they've been read, and stop at
-the orders that the screens and the export are drawn from.
+the orders and the outlook that the screens and the exports are drawn from.
 
-- The plan is always the one that follows from the loaded sheets, your entries and its date. Starting,
+- The plan and its outlook always follow from the loaded sheets, your entries and the plan's date. Starting,
   loading the sheets and a change of date keep the demand and the confirmed orders as they were.
 - An entry is about the part with exactly its key, which is the part's name in lower case.
 - A part is planned from its current stock, counted once, and from all of its needs: its own demand, and
@@ -96,6 +128,11 @@ the orders that the screens and the export are drawn from.
   needed. In the second case the part really does run out before it comes.
 - Every proposed order is due on a day when its part is needed, and following such needs back ends at
   demand that you entered or at a confirmed order. An order's causes have no week's demand twice.
+- The outlook lists all of the plan's demand. No order in it begins before its day, nor a proposed one before
+  today. Each is expected as many days later as lie between its dates, or today if that has passed.
+- The outlook never promises anything twice. By any day, the builds that have begun and the demand that's
+  said to be there take no more of a part than its stock and the orders expected by then.
+- If no order is flagged late, every order is expected on its due date, and no demand is late.
 - Confirming commits to the proposal's part, quantity and components, and to its dates, which move up
   to today if it's late.
 - Entering demand or stock and delivering leave the confirmed orders as they were.
@@ -118,7 +155,9 @@ the orders that the screens and the export are drawn from.
 
 - At each load, that the parts have been put in an order in which each assembly comes before its
   components. The proofs above rely on that check, and the program would stop if it failed.
-- Quantities too large for 64 bits, and dates outside the years 0 to 9999. The change is refused.
+- At each change, that the outlook takes each part before the builds that use it, confirmed ones included,
+  so that none wait in a circle. The outlook's proofs rely on that in the same way.
+- Quantities too large for 64 bits, and orders dated outside the years 0 to 9999. The change is refused.
 - That the order numbers in plan.json are distinct, and that it names parts by their keys, when it's read.
 
 ## What's only tested
@@ -126,14 +165,17 @@ the orders that the screens and the export are drawn from.
 - That a sound plan is accepted, and that the program doesn't stop with an internal error.
 - Reading the sheets, which includes making a key from each name, and reading plan.json.
 - That the causes which a trace shows, and which a confirmed order keeps, are the right ones.
-- The export and the screens, including that each key makes the change that it should, by one of the
+- That a scarce part goes out in the right order, that the outlook's days are no later than they have to be
+  when something is late, and that it names the right things to wait for and to chase.
+- That sheets are refused just when they would make a circle, and that the right order is named.
+- The exports and the screens, including that each key makes the change that it should, by one of the
   steps above. So it's only tested that the question's list is all shown, that only `y` accepts it, that
   accepting doesn't just ask again, and that Escape at the start ends the program.
 - That a saved plan reads back the same, and outlasts simulated crashes, power cuts and disk failures.
 
-The stock, orders, flags, causes and export are also compared with a plain model, in random workshops,
+The stock, orders, flags, causes, outlook and exports are also compared with a plain model, in random workshops,
 after each of a random series of entries, confirmations, receipts, deliveries, counts, undos, changes to
 the sheets and restarts. So are the questions, which are accepted or declined at random.
 
-A year's plan for 1,000 parts, which has 300,000 orders, takes about 0.1 s for each change. Undo keeps
+A year's plan for 1,000 parts, which has 300,000 orders, takes about 0.2 s for each change. Undo keeps
 a copy of all the entries for each change, about 0.2 MB at that size, until the next load or start.
