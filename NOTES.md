@@ -1,17 +1,18 @@
 # Notes
 
 ## Open questions
-- **Should a plan open if its confirmed builds alone make a circle?** The earlier program let you confirm
-  wheels made with hubs, turn the sheet around, and confirm hubs made with wheels. Every sheet is now refused
-  for such a plan, naming one of the orders, which has to be canceled in the earlier program or taken out of
-  plan.json by hand. The alternative is to open it with no outlook until that order has gone.
+- **Should a supplier's new day move the LATE flag?** The ticket doesn't say, but a later day could make
+  bicycles late with no order flagged, against rules 1 and 11. So a purchase is flagged if its new day is
+  after it's needed. By the same rule, an earlier day that's in time clears the flag, unless the order is
+  past its due date. The alternative is to keep the flag in that case, until the parts have come.
 
 ## Rules that must always hold
 1. If I place the proposed orders on time, I don't run out of any part, unless one of its orders is
    flagged as late.
 2. All the needs for a part are combined before its stock is subtracted, so stock is never counted twice.
 3. A proposed order is a whole number of batches, and never a batch more than I need.
-4. A confirmed order stays exactly as it is until I receive it, cancel it or undo it.
+4. A confirmed order stays exactly as it is until I receive it, cancel it or undo it, apart from a new day
+   that I give it.
 5. An order that had to be placed before today is flagged as late, and isn't hidden.
 6. Every proposed order can be traced back to the finished goods that caused it.
 7. A change that the screen has accepted is still there after a crash.
@@ -22,6 +23,8 @@
     demand can be delivered, on the days that it gives.
 11. If no order is flagged late, no demand is late.
 12. Builds never wait for each other in a circle.
+13. Entering a new day changes no order's quantity, order day or due date, and no stock or demand.
+14. New days make no difference to a plan that has none, and a plan that was saved before they existed opens.
 
 ## Other rules
 - Demand is due on the Monday of its week, so an order for the current week is late from Tuesday on.
@@ -64,6 +67,7 @@
   contains itself, or leaving out a part that demand or a confirmed order uses.
 - Sheets are also refused, at the start as well, if a part would contain itself once confirmed builds' saved
   components are counted. The order that's named has a component in the circle that the sheets don't give it.
+  A plan whose confirmed builds alone make a circle is refused with any sheets, until that order is taken out.
 - The order list's foot gives the selected order's whole part name, wrapped if need be, and how it stands.
   If the order is expected after its due date, it adds that day, and any component that it waits for longest.
   On a tie, that's the first in parts.csv.
@@ -75,11 +79,24 @@
 - Only one copy of the program can have a folder open. A damaged plan.json stops it, and is left alone.
   That includes one that names a part other than in lower case.
 
+### A supplier's new day
+- Only a confirmed purchase can have one, which is an order that was confirmed with no components. A plan.json
+  that gives one to a build is damaged.
+- It's typed as 2027-02-03, and can be any day from today on, even one before the order's own day. A day that's
+  refused stays in the dialog to be corrected. Spaces alone count as nothing typed.
+- The purchase arrives on its new day, or today once that has passed. That goes for the outlook, for its flag,
+  and for which of a part's confirmed orders is needed first. It's still overdue from its due date.
+- Proposals go by due dates alone, so a later day adds none, and an earlier day takes none away. No order moves
+  in the list.
+- The foot names `n` while a confirmed purchase is selected. It gives the new day, and adds the expected day
+  just when the new day has passed, even if the due date hasn't.
+
 ### The outlook
 - A proposed order can begin on its day, or today if that's later. A confirmed one can begin on its own day,
   even a past one. A build also waits until all of its components are there in full, and a confirmed build
   uses those that it saved. One that's there on the day that the build can begin isn't waited for.
-- From its beginning, an order takes as many days as lie between its two dates. It's never expected before today.
+- From its beginning, an order takes as many days as lie between its two dates, unless it has a new day. It's
+  never expected before today.
 - A part's stock goes out first, and then its orders, by expected day and then as in the order list. Stock
   counts as having always been there.
 - Needs queue by day: demand by its Monday, and a build by the day that it can begin before any waiting. Within
