@@ -22,7 +22,11 @@ pub data Confirmed {
   due: time.Date,
   components: List<Usage>,
   causes: List<Demand>,
-}
+  // The day that the supplier now promises, in place of `due`.
+  new_day: time.Date? = none,
+} where @new_day is none or @components.is_empty(), "only a purchase can have a new day"
+
+pub spec fn Confirmed.as_placed(self) -> Confirmed { Confirmed { ..self, new_day: none } }
 
 // A part's stock, once it has moved from the figure `in_sheet`, which the parts sheet had then.
 pub data Stock { in_sheet: Quantity, on_hand: Quantity }
@@ -37,10 +41,12 @@ pub type Book {
   claim every order in @confirmed { order.number < @next_number }
   claim every at in 1..@confirmed.size { @confirmed[at - 1].number < @confirmed[at].number }
 
-  // Nothing rewrites a confirmed order. The methods' own claims say which of them remove one.
+  // Nothing rewrites a confirmed order as it was placed. The methods' own claims say which of them
+  // remove one, or change its new day.
   claim every method {
     @next_number >= old @next_number and every order in @confirmed {
-      order.number >= old @next_number or (old @confirmed).has(order)
+      order.number >= old @next_number
+        or any earlier in old @confirmed { earlier.as_placed() == order.as_placed() }
     }
   }
 
@@ -99,6 +105,26 @@ pub fn Book.cancel(edit self, number: Int) {
   claim @demand == old @demand and identical(@stock, old @stock)
 
   @confirmed.retain(order => order.number != number)
+}
+
+// The order with this number has the day, and nothing else differs.
+pub spec fn gives_new_day(before: Book, after: Book, number: Int, day: time.Date?) -> Bool {
+  after.demand == before.demand
+    and identical(after.stock, before.stock)
+    and after.confirmed.size == before.confirmed.size
+    and every at, order in before.confirmed {
+      after.confirmed[at].as_placed() == order.as_placed()
+        and after.confirmed[at].new_day == if order.number == number { day } else { order.new_day }
+    }
+}
+
+// The order has to be a purchase. A day of none takes its new day away.
+pub fn Book.set_new_day(edit self, number: Int, day: time.Date?) {
+  claim gives_new_day(old self, self, number, day)
+
+  at = @confirmed.find_where(order => order.number == number)
+    else panic("the number is from this book")
+  @confirmed[at].new_day = day
 }
 
 pub fn Book.stock_of(self, part: Part) -> Quantity {

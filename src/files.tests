@@ -2,7 +2,7 @@ import csv
 import sim
 import system { FakeDisk }
 import ./basics { Refusal }
-import ./samples { week }
+import ./samples { date, week }
 
 with Fs, Disk, FileInfo, FileControl = FakeDisk.new()
 
@@ -60,4 +60,27 @@ test "whatever a part is called, a book with its key is accepted" (name: Text) {
   io.make_folders("shop")
   save_book("shop", book)
   expect load_book("shop").stock_of(part) == 5
+}
+
+// The program wrote this before there were new days.
+const earlier_plan =
+  `{"stock":{},"demand":[{"part":"city bike","week":"2027-02-01","quantity":12}],`
+    + `"confirmed":[{"number":1,"part":"spoke","quantity":1000,"start":"2027-01-06",`
+    + `"due":"2027-01-27","components":[],`
+    + `"causes":[{"part":"city bike","week":"2027-02-01","quantity":12}]}],"next_number":2}`
+
+test "a plan from before there were new days opens with none" {
+  Fs.files["shop/plan.json"] = copy earlier_plan.bytes
+  order = load_book("shop").order(1)
+  expect order.due == date("2027-01-27") and order.new_day is none
+}
+
+test "a plan that gives a build a new day is damaged" {
+  purchase = earlier_plan.replace(`"components"`, `"new_day":"2027-02-03","components"`)
+  Fs.files["shop/plan.json"] = copy purchase.bytes
+  expect load_book("shop").order(1).new_day == date("2027-02-03")
+
+  build = purchase.replace("[]", `[{"part":"wire","quantity":1}]`)
+  Fs.files["shop/plan.json"] = copy build.bytes
+  expect load_book("shop") fails Refusal { .. }
 }
