@@ -185,10 +185,10 @@ fn App.selected_order(self) -> OrderId {
   }
 
   monday = @cursor.monday
-  in_cell = schedule.parts[@row().part()].orders.filter(
-    id => monday <= schedule.orders[id].start < monday + 7
-  )
-  in_cell.min_by(id => schedule.orders[id].start) else fail refusal("there's no order in this cell")
+  part = @row().part()
+  schedule.by_date.first_where(id => {
+    schedule.orders[id].part == part and monday <= schedule.orders[id].start < monday + 7
+  }) else fail refusal("there's no order in this cell")
 }
 
 pub fn App.explain(edit self) {

@@ -3,7 +3,7 @@ part outlook_rules, proofs/outlook
 
 import ./basics { Day, Positive, Quantity }
 import ./catalog { PartId }
-import ./schedule { Need, Order, OrderId, Schedule, due_by, needed_by, orders_for }
+import ./schedule { Need, Order, OrderId, Schedule, delivered_by, needed_by, orders_for }
 import ./supply { Arrival, Supply, arrived_by }
 
 // `waits_for` is the order of a component that holds up a build the longest. The days are Ints,
@@ -177,7 +177,7 @@ fn Outlook.share_out(edit self, schedule: Schedule, rows: [Size], part: PartId) 
   } by {
     prove every day: Int {
       expected_by(day, plan.orders, schedule.orders, @orders)
-        == due_by(day, orders_for(schedule.orders, part))
+        == delivered_by(day, orders_for(schedule.orders, part))
     } by {
       punctual_is_due(day, plan.orders, orders_for(schedule.orders, part), schedule.orders, @orders)
     }

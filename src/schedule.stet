@@ -18,12 +18,14 @@ pub data Need { day: Day, quantity: Positive, source: Source }
 // `needed_on` is none if the plan could do without the order.
 pub type Status = proposed(shortage: Positive) | confirmed(number: Positive, needed_on: Day?)
 
-// `start` is the day to place the order, or to begin building an assembly.
+// `start` is the day to place the order, or to begin building an assembly. `arrival` is the due
+// date, unless the supplier has given a new day. Then it's that day, or today once that has passed.
 pub data Order {
   part: PartId,
   quantity: Positive,
   start: Day,
   due: Day,
+  arrival: Day,
   is_build: Bool,
   is_late: Bool,
   status: Status,
@@ -57,8 +59,8 @@ pub fn Schedule.new(catalog: Catalog, book: Book, today: Day) -> Schedule {
   }
 
   // Each confirmed order is there once, as it was saved. The others are all proposals.
-  spec saved = sort_by_due(book.confirmed)
-  claim if succeeds { begins_with(result.orders, saved, catalog) }
+  spec saved = sort_by_arrival(book.confirmed, today)
+  claim if succeeds { begins_with(result.orders, saved, catalog, today) }
   claim if succeeds {
     every order in result.orders[saved.size..] { is_proposal(order, catalog, today) }
   }
@@ -123,7 +125,7 @@ pub fn Schedule.new(catalog: Catalog, book: Book, today: Day) -> Schedule {
   }
 
   var schedule = Schedule { today, parts: stock_and_demand(catalog, book) }
-  schedule.add_confirmed(catalog, sort_by_due(book.confirmed))
+  schedule.add_confirmed(catalog, sort_by_arrival(book.confirmed, today))
   prove every part in 0..schedule.parts.size {
     every day: Int {
       schedule.given_by(day, part, catalog)
@@ -168,11 +170,16 @@ fn stock_and_demand(catalog: Catalog, book: Book) -> List<PartPlan> {
   plans
 }
 
-fn sort_by_due(confirmed: [Confirmed]) -> List<Confirmed> {
-  claim is_permutation(result, confirmed)
-  claim arrive_in_order(result)
+fn arrival_of(order: Confirmed, today: Day) -> Day {
+  new_day = order.new_day else return order.due.day_number()
+  max(new_day.day_number(), today)
+}
 
-  confirmed.sorted_by(order => order.due)
+fn sort_by_arrival(confirmed: [Confirmed], today: Day) -> List<Confirmed> {
+  claim is_permutation(result, confirmed)
+  claim arrive_in_order(result, today)
+
+  confirmed.sorted_by(order => arrival_of(order, today))
 }
 
 fn sort_by_date(orders: [Order]) -> List<OrderId> {
@@ -182,15 +189,21 @@ fn sort_by_date(orders: [Order]) -> List<OrderId> {
 
   List
     .filled_by(orders.size, id => OrderId(id))
-    .sorted_by(id => (orders[id].start, orders[id].part))
+    .sorted_by(id => (orders[id].start, orders[id].part, place_in_tie(orders[id])))
+}
+
+// Of a part's orders on one day, the confirmed ones go first. A new day doesn't move any of them.
+fn place_in_tie(order: Order) -> (Bool, Day, Int) {
+  :confirmed(number, _) = order.status else return (true, order.due, 0)
+  (false, order.due, number)
 }
 
 fn Schedule.add_confirmed(edit self, catalog: Catalog, saved: [Confirmed]) {
-  proved require @orders.is_empty() and arrive_in_order(saved)
+  proved require @orders.is_empty() and arrive_in_order(saved, @today)
   claim if succeeds { are_waiting(@orders, @today) }
   claim if succeeds { keeps_inputs(old self, self) }
   claim if succeeds {
-    @orders.size == saved.size and begins_with(@orders, saved, catalog)
+    @orders.size == saved.size and begins_with(@orders, saved, catalog, @today)
   }
 
   claim if succeeds {
@@ -203,7 +216,7 @@ fn Schedule.add_confirmed(edit self, catalog: Catalog, saved: [Confirmed]) {
   }
 
   for at, order in saved {
-    invariant @orders.size == at and begins_with(@orders, saved[..at], catalog)
+    invariant @orders.size == at and begins_with(@orders, saved[..at], catalog, @today)
     invariant every part, plan in @parts {
       every day: Int {
         needed_by(day, plan.needs)
@@ -432,15 +445,16 @@ fn Schedule.find_first_needs(edit self, part: PartId, take needs_and_proposals: 
 fn Order.note_first_need(edit self, day: Day) {
   claim unflagged(self) == unflagged(old self)
   claim @status is :confirmed(_, needed_on) and needed_on == day
-  claim @is_late == (old @is_late or day < @due)
+  claim @is_late == (old @is_late or day < @arrival)
 
   :confirmed(number, _) = @status else panic("proposals are added afterward")
   @status = :confirmed(number, day)
-  if day < @due { @is_late = true }
+  if day < @arrival { @is_late = true }
 }
 
 // The first day whose needs a confirmed order is set against. If a new order couldn't arrive any
-// sooner, that's every day, or else confirming a late order would only propose it again.
+// sooner, that's every day, or else confirming a late order would only propose it again. A
+// new day makes no difference here, since it mustn't change what's proposed.
 fn counts_from(due: Day, lead_days: Quantity, today: Day) -> Day {
   if due - today <= lead_days { first_day } else { due }
 }
@@ -455,6 +469,7 @@ fn as_confirmed(id: PartId, order: Confirmed, today: Day) -> Order {
     quantity: order.quantity,
     start: order.start.day_number(),
     due,
+    arrival: arrival_of(order, today),
     is_build: not order.components.is_empty(),
     is_late: due < today,
     status: :confirmed(order.number, none),
@@ -483,6 +498,7 @@ fn dated(id: PartId, part: Part, proposal: Proposal, today: Day) -> Order {
     quantity: proposal.quantity,
     start,
     due,
+    arrival: due,
     is_build: part.is_assembly(),
     is_late: start < today,
     status: :proposed(proposal.shortage),

@@ -26,17 +26,20 @@ spec fn has_stock_of(plans: [PartPlan], catalog: Catalog, book: Book) -> Bool {
     and every id, part in catalog.parts { plans[id].stock == book.stock_of(part) }
 }
 
-spec fn begins_with(orders: [Order], saved: [Confirmed], catalog: Catalog) -> Bool {
-  saved.size <= orders.size and every id, each in saved { is_as_saved(orders[id], each, catalog) }
+spec fn begins_with(orders: [Order], saved: [Confirmed], catalog: Catalog, today: Day) -> Bool {
+  saved.size <= orders.size
+    and every id, each in saved { is_as_saved(orders[id], each, catalog, today) }
 }
 
-spec fn is_as_saved(order: Order, saved: Confirmed, catalog: Catalog) -> Bool {
+spec fn is_as_saved(order: Order, saved: Confirmed, catalog: Catalog, today: Day) -> Bool {
   order.status is :confirmed(number, _)
     and number == saved.number
     and catalog.find(saved.part) == order.part
     and order.quantity == saved.quantity
     and order.start == saved.start.day_number()
     and order.due == saved.due.day_number()
+    and order.arrival
+      == (if saved.new_day is some(day) { max(day.day_number(), today) } else { order.due })
     and order.is_build == (saved.components.size > 0)
 }
 
@@ -46,6 +49,7 @@ spec fn is_proposal(order: Order, catalog: Catalog, today: Day) -> Bool {
   order.status is :proposed(_)
     and order.quantity % part.batch == 0
     and order.start + part.lead_days == order.due
+    and order.arrival == order.due
     and order.is_late == (order.start < today)
     and order.is_build == (part.components.size > 0)
 }
@@ -118,15 +122,16 @@ spec fn counted_by(day: Int, orders: [Order], soonest: Int) -> Int {
 }
 
 // A confirmed order is first needed when the stock, the proposals and the confirmed orders ahead of
-// it are used up. It's flagged if that's before it's due, or if it's overdue.
+// it are used up. It's flagged if that's before it arrives, or if it's overdue.
 spec fn has_right_flags(plan: PartPlan, orders: [Order], today: Day) -> Bool {
   opaque
   every at, order in orders {
     if order.status is :confirmed(_, needed_on) {
       supply = plan.stock + orders[..at].sum(each => each.quantity)
-      is_by_due(orders[..at + 1])
+      is_by_arrival(orders[..at + 1])
         and all_confirmed(orders[..at])
-        and order.is_late == (order.due < today or (needed_on is some(first) and first < order.due))
+        and order.is_late
+          == (order.due < today or (needed_on is some(first) and first < order.arrival))
         and (if needed_on is some(first) {
           supply + proposed_by(first, orders) < needed_by(first, plan.needs)
         })
@@ -146,9 +151,9 @@ spec fn proposed_by(day: Int, orders: [Order]) -> Int {
   })
 }
 
-spec fn is_by_due(orders: [Order]) -> Bool {
+spec fn is_by_arrival(orders: [Order]) -> Bool {
   every at, order in orders {
-    every earlier in 0..at { orders[earlier].due <= order.due }
+    every earlier in 0..at { orders[earlier].arrival <= order.arrival }
   }
 }
 
@@ -156,13 +161,14 @@ spec fn all_confirmed(orders: [Order]) -> Bool {
   every order in orders { order.status is :confirmed(_, _) }
 }
 
-// What there is at the end of a day, if every order arrives on its due date.
+// What there is at the end of a day, if every order arrives on its due date, or its new day if it
+// has one.
 spec fn on_hand(day: Int, plan: PartPlan, orders: [Order]) -> Int {
-  plan.stock + due_by(day, orders) - needed_by(day, plan.needs)
+  plan.stock + delivered_by(day, orders) - needed_by(day, plan.needs)
 }
 
-pub spec fn due_by(day: Int, orders: [Order]) -> Int {
-  orders.sum(order => if order.due <= day { order.quantity } else { 0 })
+pub spec fn delivered_by(day: Int, orders: [Order]) -> Int {
+  orders.sum(order => if order.arrival <= day { order.quantity } else { 0 })
 }
 
 spec fn warns_of_shortage(plan: PartPlan, orders: [Order]) -> Bool {
@@ -172,7 +178,7 @@ spec fn warns_of_shortage(plan: PartPlan, orders: [Order]) -> Bool {
 // No order is behind time, and no part runs out.
 pub spec fn Schedule.is_on_track(self) -> Bool {
   (every order in @orders {
-    order.due >= @today and (order.status is :confirmed(_, _) or order.start >= @today)
+    order.arrival >= @today and (order.status is :confirmed(_, _) or order.start >= @today)
   })
     and every part, plan in @parts {
       every day: Day { on_hand(day, plan, orders_for(@orders, part)) >= 0 }
@@ -182,7 +188,7 @@ pub spec fn Schedule.is_on_track(self) -> Bool {
 spec fn has_no_false_alarm(plan: PartPlan, orders: [Order], today: Day) -> Bool {
   every order in orders {
     if order.status is :confirmed(_, needed_on) and order.is_late and order.due >= today {
-      needed_on is some(day) and day < order.due and on_hand(day, plan, orders) < 0
+      needed_on is some(day) and day < order.arrival and on_hand(day, plan, orders) < 0
     }
   }
 }

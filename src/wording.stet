@@ -21,8 +21,8 @@ pub fn standing(order: Order, today: Day) -> Text {
   if order.status is :confirmed(_, needed_on) {
     if order.due < today { return "Late: it was due {days(today - order.due)} ago." }
     needed = needed_on else return "Nothing needs it now. It stays until you cancel it."
-    if needed < order.due {
-      return "Late: it arrives {days(order.due - needed)} after it's needed."
+    if needed < order.arrival {
+      return "Late: it arrives {days(order.arrival - needed)} after it's needed."
     }
 
     return "It's first needed on {day_text(needed)}."

@@ -1,4 +1,4 @@
-import ./samples { bikes, day, today, week }
+import ./samples { bikes, date, day, today, week }
 
 const spoke = 0
 const wheel = 3
@@ -67,4 +67,52 @@ test "a part's second confirmed order isn't needed until its first is used up" {
     == ["confirmed 1000 due 2027-01-25", "confirmed 1500 due 2027-02-22"]
   expect workshop.schedule.orders_of(spoke).map(order => order.status)
     == [:confirmed(1, day("2027-01-25")), :confirmed(2, day("2027-02-22"))]
+}
+
+fn Workshop.with_new_day(self, number: Int, new_day: Str) -> Workshop {
+  var book = copy @book.value
+  book.set_new_day(number, date(new_day))
+  Workshop.new(@catalog, book, @today())
+}
+
+fn Workshop.on(self, now: Str) -> Workshop { Workshop.new(@catalog, @book.value, day(now)) }
+
+test "a purchase is flagged if its new day is after it's needed, and nothing more is proposed" {
+  workshop = wanting(10, "2027-02-01").confirming(spoke)
+  expect workshop.with_new_day(1, "2027-01-25").summary(spoke) == ["confirmed 1000 due 2027-01-25"]
+  expect workshop.with_new_day(1, each("2027-01-26", "9999-12-31")).summary(spoke)
+    == ["confirmed 1000 due 2027-01-25 late"]
+}
+
+test "a new day that's in time clears the flag, until it has passed" {
+  workshop = wanting(10, "2027-01-18").confirming(spoke)
+  expect workshop.summary(spoke) == ["confirmed 1000 due 2027-01-20 late"]
+  sooner = workshop.with_new_day(1, "2027-01-09")
+  expect sooner.on("2027-01-11").summary(spoke) == ["confirmed 1000 due 2027-01-20"]
+  expect sooner.on("2027-01-12").summary(spoke) == ["confirmed 1000 due 2027-01-20 late"]
+}
+
+test "a purchase with a new day is still late once its due date has passed" {
+  book = wanting(10, "2027-02-01").confirming(spoke).book.value
+  workshop = wanting(0, "2027-02-01", book).with_new_day(1, "2027-02-10")
+  expect workshop.on("2027-01-25").summary(spoke) == ["confirmed 1000 due 2027-01-25"]
+  expect workshop.on("2027-01-26").summary(spoke) == ["confirmed 1000 due 2027-01-25 late"]
+}
+
+test "an earlier day takes no proposal away" {
+  book = wanting(10, "2027-06-07").confirming(spoke).book.value
+  expect wanting(2, "2027-02-01", book).with_new_day(1, "2027-01-20").summary(spoke)
+    == ["confirmed 1000 due 2027-05-31", "proposed 500 due 2027-01-25"]
+}
+
+test "of two orders, the one that now comes first is needed first, and neither moves in the list" {
+  book = wanting(10, "2027-02-01").confirming(spoke).book.value
+  var workshop = wanting(20, "2027-02-01", book)
+  var both = copy book
+  both.confirm(workshop.confirmation(workshop.schedule.parts[spoke].orders[1]))
+  both.set_demand("city bike", week("2027-02-01"), 5)
+  workshop = wanting(15, "2027-03-01", both).with_new_day(1, "2027-02-15")
+  expect workshop.schedule.by_date[..2].map(id => workshop.schedule.orders[id].status)
+    == [:confirmed(1, day("2027-02-22")), :confirmed(2, day("2027-01-25"))]
+  expect not workshop.schedule.orders.any(order => order.is_late)
 }

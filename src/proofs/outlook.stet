@@ -111,7 +111,7 @@ proof fn punctual_is_due(
 ) {
   require are_punctual(forecasts, orders), own.size == ids.size
   require every at, id in ids { id < orders.size and orders[id] == own[at] }
-  claim expected_by(day, ids, orders, forecasts) == due_by(day, own)
+  claim expected_by(day, ids, orders, forecasts) == delivered_by(day, own)
 
   if ids.size > 0 {
     punctual_is_due(day, ids[..ids.size - 1], own[..own.size - 1], orders, forecasts)

@@ -63,7 +63,7 @@ spec fn Schedule.is_planned(self, id: Int, catalog: Catalog) -> Bool {
 
 // These are confirmed orders that haven't yet been set against any needs.
 spec fn are_waiting(orders: [Order], today: Day) -> Bool {
-  is_by_due(orders) and every order in orders {
+  is_by_arrival(orders) and every order in orders {
     order.status is :confirmed(_, none) and order.is_late == (order.due < today)
   }
 }
@@ -71,7 +71,7 @@ spec fn are_waiting(orders: [Order], today: Day) -> Bool {
 spec fn is_noted(order: Order, supply: Int, movements: [Movement], today: Day) -> Bool {
   opaque
   :confirmed(_, needed_on) = order.status else return false
-  order.is_late == (order.due < today or (needed_on is some(first) and first < order.due))
+  order.is_late == (order.due < today or (needed_on is some(first) and first < order.arrival))
     and (if needed_on is some(first) { supply + netting.moved_by(first, movements) < 0 })
     and every day: Int {
       (needed_on is some(first) and first <= day) or supply + netting.moved_by(day, movements) >= 0
@@ -100,9 +100,11 @@ spec fn are_made_from(orders: [Order], proposals: [Proposal]) -> Bool {
   }
 }
 
-spec fn arrive_in_order(saved: [Confirmed]) -> Bool {
+spec fn arrive_in_order(saved: [Confirmed], today: Day) -> Bool {
   every at, order in saved {
-    every earlier in 0..at { saved[earlier].due.day_number() <= order.due.day_number() }
+    every earlier in 0..at {
+      arrival_of(saved[earlier], today) <= arrival_of(order, today)
+    }
   }
 }
 
@@ -176,7 +178,7 @@ proof fn noted_flags_are_right(
   movements: [Movement],
   today: Day,
 ) {
-  require is_by_due(confirmed), are_noted(confirmed, plan.stock, movements, today)
+  require is_by_arrival(confirmed), are_noted(confirmed, plan.stock, movements, today)
   require every order in proposed { order.status is :proposed(_) }
   require every day: Int {
     netting.moved_by(day, movements) == proposed_by(day, proposed) - needed_by(day, plan.needs)
@@ -200,7 +202,7 @@ proof fn note_is_right(
   require if totals.first_where(total => supply + total.change < 0) is some(total) {
     after.status is :confirmed(_, some(day))
       and day == total.day
-      and after.is_late == (after.due < today or day < after.due)
+      and after.is_late == (after.due < today or day < after.arrival)
   } else {
     after == before
   }
@@ -215,7 +217,7 @@ proof fn flags_are_enough(plan: PartPlan, orders: [Order], part: Part, today: Da
   prove every day: Day {
     orders.any(order => order.is_late) or on_hand(day, plan, orders) >= 0
   } by {
-    if orders.find_where(order => order.status is :confirmed(_, _) and order.due > day)
+    if orders.find_where(order => order.status is :confirmed(_, _) and order.arrival > day)
         is some(next) {
       splits_at(next, day, orders)
     }
@@ -227,11 +229,13 @@ proof fn flags_are_earned(plan: PartPlan, orders: [Order], today: Day) {
   claim has_no_false_alarm(plan, orders, today)
 
   prove every at, order in orders {
-    if order.status is :confirmed(_, some(day)) and day < order.due {
+    if order.status is :confirmed(_, some(day)) and day < order.arrival {
       on_hand(day, plan, orders) < 0
     }
   } by {
-    if order.status is :confirmed(_, some(day)) and day < order.due { splits_at(at, day, orders) }
+    if order.status is :confirmed(_, some(day)) and day < order.arrival {
+      splits_at(at, day, orders)
+    }
   }
 }
 
@@ -256,14 +260,16 @@ proof fn unflagged_is_on_track(schedule: Schedule, catalog: Catalog) {
   }
 }
 
-// Of the confirmed orders, only those ahead of `at` can have come by a day before it's due.
+// Of the confirmed orders, only those ahead of `at` can have come by a day before it arrives.
 proof fn splits_at(at: Int, day: Int, orders: [Order]) {
-  require 0 <= at < orders.size, day < orders[at].due, all_confirmed(orders[..at])
+  require 0 <= at < orders.size, day < orders[at].arrival, all_confirmed(orders[..at])
   require every later in at..orders.size {
-    orders[later].status is :proposed(_) or orders[at].due <= orders[later].due
+    orders[later].status is :proposed(_) or orders[at].arrival <= orders[later].arrival
   }
 
   spec supplied = orders[..at].sum(each => each.quantity) + proposed_by(day, orders)
-  claim due_by(day, orders) <= supplied
-  claim if every order in orders[..at] { order.due <= day } { due_by(day, orders) == supplied }
+  claim delivered_by(day, orders) <= supplied
+  claim if every order in orders[..at] { order.arrival <= day } {
+    delivered_by(day, orders) == supplied
+  }
 }
