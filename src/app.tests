@@ -17,6 +17,7 @@ const part_count = 4
 
 type Few = Size where it <= 3
 type Days = Size where it <= 15
+type Delay = Size where it <= 40
 type Amount = Size where it <= 9
 type PartDraw { stock: Amount, batch: Few, lead: Days, rank: Few }
 
@@ -62,6 +63,7 @@ type Step =
   | confirm(u8)
   | cancel(u8)
   | receive(u8)
+  | new_day(u8, days_from_yesterday: Delay?)
   | deliver(u8)
   | count(part: Few, quantity: Amount)
   | wait(Days)
@@ -130,10 +132,19 @@ fn App.job(self, id: OrderId) -> Job {
   }
 
   :confirmed(number, _) = order.status else return job
-  uses = @workshop.book.order(number).components
-    .map(each => Use { assembly: job.part, part: part_named(each.part), quantity: each.quantity })
+  saved = @workshop.book.order(number)
+  uses = saved.components.map(each => Use {
+    assembly: job.part,
+    part: part_named(each.part),
+    quantity: each.quantity,
+  })
 
-  Job { ..job, number: Int(number), uses }
+  Job {
+    ..job,
+    number: Int(number),
+    uses,
+    new_day: saved.new_day.map(date => Int(date.day_number())),
+  }
 }
 
 // The lines under the trace's first heading.
@@ -210,6 +221,14 @@ fn take_step(step: Step, edit sheets: Sheets, edit app: App, edit model: Model) 
       at = choice % model.confirmed.size
       app.select_confirmed(model.confirmed[at])
       expect app.is_done(current => current.receive()) == model.receive(at)
+    }
+    :new_day(choice, days_from_yesterday) => if not model.confirmed.is_empty() {
+      at = choice % model.confirmed.size
+      new_day = days_from_yesterday.map(days => model.today - 1 + days)
+      if model.give_new_day(at, new_day) {
+        number = model.confirmed[at].number else panic("the job is confirmed")
+        app.change(book => book.set_new_day(number, new_day.map(day => date_of(day))))
+      }
     }
     :deliver(choice) => if not model.wishes.is_empty() {
       at = choice % model.wishes.size
@@ -320,11 +339,9 @@ fn expected_causes(model: Model, job: Job) -> List<Text> {
   })
 }
 
-// The list is by the day to place each order, and then in the sheet's order.
 fn expected_export(model: Model) -> Text {
-  jobs = model.rows.flat_map(part => model.coming(part) + model.proposals(part))
   var text = "\u{feff}order_on,action,quantity,part,due,status,late\r\n"
-  for job in jobs.sorted_by(job => job.start) {
+  for job in model.order_list() {
     action = if model.is_build(job) { "build" } else { "buy" }
     status = if job.number is some(number) { "confirmed {number}" } else { "proposed" }
     late = if model.is_late(job) { "yes" } else { "no" }
@@ -340,8 +357,9 @@ fn expect_no_surprise(app: App, model: Model, part: Size) {
   orders = app.workshop.schedule.orders_of(app.id_of(part))
   if orders.any(order => order.is_late) { return }
   needs = model.needs(part)
+  jobs = app.workshop.schedule.parts[app.id_of(part)].orders.map(id => app.job(id))
   for day in needs.map(need => need.due) {
-    arrived = orders.filter(order => order.due <= day).sum(order => Int(order.quantity))
+    arrived = jobs.filter(job => model.arrives(job) <= day).sum(job => job.quantity)
     expect model.items[part].stock + arrived >= total_by(day, needs)
   }
 }

@@ -5,7 +5,7 @@ pub data Item { stock: Int, in_sheet: Int, batch: Int, lead: Int }
 pub data Use { assembly: Size, part: Size, quantity: Int }
 pub data Wish { part: Size, day: Int, quantity: Int }
 
-// Only a confirmed job has a number, and uses of its own.
+// Only a confirmed job has a number, uses of its own and perhaps a new day.
 pub data Job {
   part: Size,
   start: Int,
@@ -14,6 +14,7 @@ pub data Job {
   causes: Set<Wish> = Set(),
   number: Int? = none,
   uses: List<Use> = [],
+  new_day: Int? = none,
 }
 
 // All that undo brings back.
@@ -87,7 +88,20 @@ pub fn Model.wanted(self, part: Size, day: Int) -> Int {
 
 // A part's confirmed orders, in the order that they arrive.
 pub fn Model.coming(self, part: Size) -> List<Job> {
-  @confirmed.filter(job => job.part == part).sorted_by(job => job.due)
+  @confirmed.filter(job => job.part == part).sorted_by(job => @arrives(job))
+}
+
+// A new day that has passed is taken to be today.
+pub fn Model.arrives(self, job: Job) -> Int {
+  new_day = job.new_day else return job.due
+  if new_day < @today { @today } else { new_day }
+}
+
+// The list is by the day to place each order, and then in the sheet's order.
+pub fn Model.order_list(self) -> List<Job> {
+  by_due = @confirmed.sorted_by(job => job.due)
+  jobs = @rows.flat_map(part => by_due.filter(job => job.part == part) + @proposals(part))
+  jobs.sorted_by(job => job.start)
 }
 
 // The first day on which the part would run out if neither this confirmed job nor a later one came.
@@ -103,7 +117,7 @@ pub fn Model.needed_on(self, job: Job) -> Int? {
 
 pub fn Model.is_late(self, job: Job) -> Bool {
   if job.number is none { return job.start < @today }
-  job.due < @today or (@needed_on(job) is some(day) and day < job.due)
+  job.due < @today or (@needed_on(job) is some(day) and day < @arrives(job))
 }
 
 pub fn Model.is_build(self, job: Job) -> Bool {
@@ -147,6 +161,14 @@ pub fn Model.cancel(edit self, at: Size) {
   before = @entries()
   _ = @confirmed.remove(at)
   @remember(before)
+}
+
+pub fn Model.give_new_day(edit self, at: Size, day: Int?) -> Bool {
+  if @is_build(@confirmed[at]) or (day is some(given) and given < @today) { return false }
+  before = @entries()
+  @confirmed[at].new_day = day
+  @remember(before)
+  true
 }
 
 pub fn Model.receive(edit self, at: Size) -> Bool {

@@ -147,7 +147,7 @@ fn earliest_begin(order: Order, today: Day) -> Day {
 }
 
 fn Forecast.new(order: Order, begin: Int, today: Day) -> Forecast {
-  Forecast { begin, expected: max(begin + order.due - order.start, today) }
+  Forecast { begin, expected: max(begin + order.arrival - order.start, today) }
 }
 
 // Each order's position in the order list.

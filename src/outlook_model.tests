@@ -10,8 +10,7 @@ type Want { part: Size, quantity: Int, day: Int, row: Size? }
 pub type PlainOutlook { model: Model, pub list: List<Listed>, queue: List<Want> }
 
 pub fn PlainOutlook.new(model: Model) -> PlainOutlook {
-  jobs = model.rows.flat_map(part => model.coming(part) + model.proposals(part))
-  list = jobs.sorted_by(job => job.start).map(job => Listed {
+  list = model.order_list().map(job => Listed {
     job,
     begin: if job.number is none and job.start < model.today { model.today } else { job.start },
   })
@@ -54,6 +53,7 @@ fn PlainOutlook.after_waiting(self, take listed: Listed, row: Int) -> Listed {
 
 pub fn PlainOutlook.expected(self, row: Size) -> Int {
   listed = @list[row]
+  if listed.job.new_day is some(day) { return max(@model.today, day) }
   max(@model.today, listed.begin + (listed.job.due - listed.job.start))
 }
 

@@ -2,12 +2,12 @@
 part of outlook
 
 // An order doesn't begin before its day, nor a proposed one before today. It takes as many days as
-// lie between its dates, and isn't expected before today.
+// lie between its day and its arrival, and isn't expected before today.
 spec fn are_timed(forecasts: [Forecast], orders: [Order], today: Day) -> Bool {
   forecasts.size == orders.size and every id, order in orders {
     forecasts[id].begin >= order.start
       and (order.status is :confirmed(_, _) or forecasts[id].begin >= today)
-      and forecasts[id].expected == max(today, forecasts[id].begin + order.due - order.start)
+      and forecasts[id].expected == max(today, forecasts[id].begin + order.arrival - order.start)
   }
 }
 
@@ -65,14 +65,14 @@ spec fn wanted_for(monday: Int, needs: [Need]) -> Int {
   needs.sum(need => if need.source is :demand and need.day == monday { need.quantity } else { 0 })
 }
 
-// Every order is expected on its due date, and all demand is there by its Monday.
+// Every order is expected on its due date or its new day, and all demand is there by its Monday.
 pub spec fn Outlook.is_as_planned(self, schedule: Schedule) -> Bool {
   are_punctual(@orders, schedule.orders) and every promise in @demand { promise.is_met_in_time() }
 }
 
 spec fn are_punctual(forecasts: [Forecast], orders: [Order]) -> Bool {
   forecasts.size == orders.size and every id, order in orders {
-    forecasts[id].begin == order.start and forecasts[id].expected == order.due
+    forecasts[id].begin == order.start and forecasts[id].expected == order.arrival
   }
 }
 
