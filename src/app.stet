@@ -1,6 +1,7 @@
 // The state of the interface, and what the planner can do to it.
-import ./basics { Day, Quantity, Refusal, day_text, refusal }
-import ./book { Book, Confirmed, keeps_stock }
+import time
+import ./basics { Day, Positive, Quantity, Refusal, day_text, refusal }
+import ./book { Book, Confirmed, gives_new_day, keeps_stock }
 import ./catalog { Catalog, Part }
 import ./explanation { Explanation }
 import ./export
@@ -18,6 +19,9 @@ pub fn Notice.not_done(reason: Refusal) -> Notice {
 
 pub type Screen = plan | orders
 
+// The dialog keeps its order's number, since the list can change under it at midnight.
+pub data NewDayDialog { number: Positive, typed: Text = "" }
+
 pub data App {
   folder: Path,
   workshop: Workshop,
@@ -29,6 +33,7 @@ pub data App {
   typed: Text = "",
   // What has been typed into the dialog for a stock count, while that's open.
   count: Text? = none,
+  new_day: NewDayDialog? = none,
   // A position in the order list.
   order_row: Size = 0,
   // A trace covers the screen that it was opened from.
@@ -247,6 +252,36 @@ pub fn App.receive(edit self) {
   @notice.text = "Received {@order_name(order)} into stock."
 }
 
+pub fn App.ask_new_day(edit self) {
+  order = @selected_confirmed()
+  if not order.components.is_empty() {
+    fail refusal("that order is a build, and only a purchase can have a new day")
+  }
+
+  @new_day = NewDayDialog { number: order.number }
+}
+
+pub fn App.enter_new_day(edit self) {
+  claim if succeeds {
+    old @new_day is some(dialog)
+      and last parse_new_day(_, _) returned day
+      and gives_new_day((old @workshop).book.value, @workshop.book.value, dialog.number, day)
+  }
+
+  claim if fails { identical(self, old self) }
+
+  dialog = copy @new_day else panic("the dialog is open")
+  day = parse_new_day(dialog.typed, @workshop.today())
+  @change(book => book.set_new_day(dialog.number, day))
+  @new_day = none
+  name = @order_name(@workshop.book.order(dialog.number))
+  @notice.text = if day is some(date) {
+    "The new day of {name} is {day_text(date.day_number())}."
+  } else {
+    "There's now no new day for {name}."
+  }
+}
+
 pub fn App.deliver(edit self) {
   claim @confirmed() == (old self).confirmed()
 
@@ -359,4 +394,18 @@ fn App.adopt(edit self, take changed: Workshop) {
 fn parse_quantity(text: Str) -> Quantity {
   if text.trim().to_int() is some(number) and number >= 0 { return number }
   fail refusal("\"{text}\" isn't a quantity, which is a whole number such as 12")
+}
+
+// Returns none if nothing was typed.
+fn parse_new_day(text: Str, today: Day) -> time.Date? {
+  claim if succeeds and result is some(date) { date.day_number() >= today }
+
+  if text.is_blank() { return none }
+  date = time.Date.parse(text.trim())
+    else fail refusal("\"{text}\" isn't a date, which is a year, month and day such as 2027-02-03")
+  if date.day_number() < today {
+    fail refusal("{day_text(date.day_number())} is before today")
+  }
+
+  date
 }

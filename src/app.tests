@@ -154,6 +154,10 @@ fn App.causes_in_trace(self, id: OrderId) -> List<Text> {
   lines[..end].map(line => line.text)
 }
 
+fn App.orders_as_placed(self) -> List<Job> {
+  @workshop.schedule.by_date.map(id => Job { ..@job(id), new_day: none })
+}
+
 fn App.proposed(self) -> List<OrderId> {
   @workshop.schedule.by_date.filter(id => @workshop.schedule.orders[id].status is :proposed(_))
 }
@@ -225,10 +229,8 @@ fn take_step(step: Step, edit sheets: Sheets, edit app: App, edit model: Model) 
     :new_day(choice, days_from_yesterday) => if not model.confirmed.is_empty() {
       at = choice % model.confirmed.size
       new_day = days_from_yesterday.map(days => model.today - 1 + days)
-      if model.give_new_day(at, new_day) {
-        number = model.confirmed[at].number else panic("the job is confirmed")
-        app.change(book => book.set_new_day(number, new_day.map(day => date_of(day))))
-      }
+      app.select_confirmed(model.confirmed[at])
+      expect give_new_day(new_day, edit app) == model.give_new_day(at, new_day)
     }
     :deliver(choice) => if not model.wishes.is_empty() {
       at = choice % model.wishes.size
@@ -256,6 +258,22 @@ fn take_step(step: Step, edit sheets: Sheets, edit app: App, edit model: Model) 
       }
     }
   }
+}
+
+// Returns whether it was done. Either way, no order has changed or moved in the list.
+fn give_new_day(new_day: Int?, edit app: App) -> Bool {
+  before = app.orders_as_placed()
+  is_given = app.is_done(current => {
+    current.ask_new_day()
+    if edit current.new_day is some(dialog) and new_day is some(day) {
+      dialog.typed = "{date_of(day)}"
+    }
+
+    current.enter_new_day()
+  })
+
+  expect app.orders_as_placed() == before
+  is_given
 }
 
 fn listed(question: Question?) -> List<(Size, Int, Int?)> {

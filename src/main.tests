@@ -200,3 +200,30 @@ test "the start asks once about a part that has gone, and only about stock that 
     press(start(), "", "Demand")
   })
 }
+
+test "a new day outlasts a load and a kill, and once it has passed the order comes today"
+    with scenarios {
+  scenarios.run(main, autostart: false, () => {
+    write_file("shop/parts.csv", example_parts)
+    write_file("shop/assemblies.csv", example_assemblies)
+    var program = start_example()
+    press(program, "", "Spoke")
+    press(program, right.repeat(2) + "6\r10\r12\r\tc", "Confirmed order 1 for 1000 Spoke")
+    press(program, "n2027-02-03\rl", "Loaded 12 parts")
+    program.signal(:kill)
+    _ = program.wait_for_exit(5s)
+
+    program = start_command("shop --today 2027-01-07", has_terminal: true)
+    press(program, "", "Spoke")
+    press(program, "e", "Exported")
+    expect read_file("shop/outlook.csv") is some(text)
+      and text.ends_with("2027-02-01,12,City bike,0,2027-02-10,9\r\n")
+    program.signal(:kill)
+    _ = program.wait_for_exit(5s)
+
+    program = start_command("shop --today 2027-02-05", has_terminal: true)
+    press(program, "", "Spoke")
+    press(program, "\t", "Promised for 3 Feb 2027.")
+    expect screen(program).contains("Expected 5 Feb 2027.")
+  })
+}

@@ -2,7 +2,7 @@
 import extra/term_ui as ui
 import extra/tui
 import ./app { App }
-import ./basics { day_text }
+import ./basics { Day, day_text }
 import ./explanation { Explanation }
 import ./schedule { Order, OrderId }
 import ./styles
@@ -50,9 +50,20 @@ pub fn show(edit app: App) {
   ui.separator()
   ui.text(app.workshop.catalog.parts[selected.part].name, style: styles.strong)
   ui.label(wording.standing(selected, schedule.today))
-  if app.workshop.outlook.orders[id].expected > selected.due {
+  new_day = new_day_of(app.workshop, selected)
+  if new_day is some(day) { ui.label("Promised for {day_text(day)}.") }
+  if app.workshop.outlook.orders[id].expected > (new_day else selected.due) {
     ui.text(expectation(app.workshop, id))
   }
+
+  if selected.status is :confirmed(_, _) and not selected.is_build {
+    ui.label("Press n to enter a new day from the supplier.", style: styles.muted)
+  }
+}
+
+fn new_day_of(workshop: Workshop, order: Order) -> Day? {
+  :confirmed(number, _) = order.status else return none
+  workshop.book.order(number).new_day.map(date => date.day_number())
 }
 
 fn expectation(workshop: Workshop, id: OrderId) -> Text {

@@ -94,6 +94,7 @@ fn show_app(edit app: App) {
   notice_line(app.notice)
   ui.key_help()
   count_dialog(edit app)
+  new_day_dialog(edit app)
 }
 
 // None of the keys that change the plan work here.
@@ -126,11 +127,25 @@ fn count_dialog(edit app: App) {
   })
 }
 
+fn new_day_dialog(edit app: App) {
+  var dialog = app.new_day else return
+  ui.dialog("new day", "What's the new day for order {dialog.number}?", () => {
+    is_entered = ui.text_input("day", edit dialog.typed, placeholder: "YYYY-MM-DD")
+    ui.text("Enter with nothing typed takes it away.", style: styles.muted)
+    app.new_day = dialog
+    if is_entered { app.attempt(current => current.enter_new_day()) }
+    if ui.is_pressed(:escape, help: "cancel") { app.attempt(current => current.new_day = none) }
+  })
+}
+
 fn order_keys(edit app: App) {
   trace_key(edit app)
   if ui.is_pressed(:char('c'), help: "confirm") { app.attempt(current => current.confirm()) }
   if ui.is_pressed(:char('r'), help: "received") { app.attempt(current => current.receive()) }
   if ui.is_pressed(:char('x'), help: "cancel") { app.attempt(current => current.cancel()) }
+
+  // The line of keys is full, so the foot names this one.
+  if ui.is_pressed(:char('n')) { app.attempt(current => current.ask_new_day()) }
 }
 
 fn trace_key(edit app: App) {

@@ -2,6 +2,7 @@
 import system { FakeDisk }
 import ./basics { Day, Refusal }
 import ./samples { assemblies_csv, day, example_assemblies, example_parts, parts_csv, today }
+import ./book { Confirmed }
 import ./explanation
 import ./files
 
@@ -413,7 +414,8 @@ const all_keys: List<Text> = [
   ten_bikes,
   rush_job,
   "\x1b[6~",
-] + "\t\t\r\x7f059-ccrxdsuleo".char_list().map(char => "{char}")
+  "n2027-02-03\r",
+] + "\t\t\r\x7f059-ccrxdsuleon".char_list().map(char => "{char}")
 
 type Choices = List<u8> where it.size <= 25
 type Extent = Size where it <= 100
@@ -427,12 +429,20 @@ test "whatever is pressed, on a screen of any size, the disk has what's shown" (
   for choice in choices {
     key = all_keys[choice % all_keys.size]
     before = copy desk.app.workshop.book.confirmed
+    asked_about = desk.app.new_day?.number
     _ = desk.press(key)
     expect files.load_book("shop") == desk.app.workshop.book.value
 
     // Only receiving, canceling and undoing can take a confirmed order away.
     if not ["r", "x", "u"].has(key) {
-      expect desk.app.workshop.book.confirmed.first_items(before.size) == before
+      now = desk.app.workshop.book.confirmed
+      for at, order in before {
+        may_have_new_day = key.starts_with("n2027") or asked_about == order.number
+        expect now[at] == Confirmed {
+          ..order,
+          new_day: if may_have_new_day { now[at].new_day } else { order.new_day },
+        }
+      }
     }
   }
 }
@@ -645,7 +655,7 @@ test "the table's and the order list's keys do nothing while the question is ope
   screen = desk.press(escape + each("", "\t", "\t" + down) + "l")
   before = copy desk.app
   files_before = copy Fs.files
-  for key in all_keys.filter(key => key != escape) + ["Y", "n", "\x1b[200~y\x1b[201~"] {
+  for key in all_keys.filter(key => key != escape) + ["Y", "\x1b[200~y\x1b[201~"] {
     expect desk.press(key) == screen
   }
 
@@ -1044,4 +1054,129 @@ test "a saved plan whose confirmed builds alone make a circle is refused, and le
   }
 
   expect Fs.files["shop/plan.json"] == saved
+}
+
+// Has the 1000 Spoke confirmed and selected. They're due on 27 January, two days after they're
+// needed.
+fn Desk.with_spokes_confirmed() -> Desk {
+  var desk = Desk.example()
+  _ = desk.press(three_weeks)
+  desk.select_order("1000 Spoke")
+  expect desk.press("c").has("Confirmed order 1 for 1000 Spoke, due 27 Jan 2027.")
+  expect desk.last_row() == ready_on_3_feb
+  desk
+}
+
+fn Desk.last_row(edit self) -> Text { @outlook().last() else panic("there's no demand") }
+
+const ready_on_3_feb = "2027-02-01,12,City bike,0,2027-02-03,2"
+const ready_on_10_feb = "2027-02-01,12,City bike,0,2027-02-10,9"
+const ready_on_time = "2027-02-01,12,City bike,12,2027-02-01,0"
+const new_day_hint = "Press n to enter a new day from the supplier."
+
+test "n gives a purchase a new day, on which it's then expected" {
+  var desk = Desk.with_spokes_confirmed()
+  orders_before = copy Fs.files["shop/orders.csv"]
+  expect shows(desk.press("n"), "What's the new day for order 1?")
+  var screen = desk.press("2027-02-03\r")
+  expect screen.has("The new day of order 1 for 1000 Spoke is 3 Feb 2027.")
+  expect screen.has("6 Jan 2027 buy 1000 Spoke 27 Jan 2027 confirmed 1 LATE")
+  expect foot(screen)[..4] == [
+    "Spoke",
+    "Late: it arrives 9 days after it's needed.",
+    "Promised for 3 Feb 2027.",
+    new_day_hint,
+  ]
+
+  expect desk.last_row() == ready_on_10_feb
+  expect Fs.files["shop/orders.csv"] == orders_before
+    and desk.app.workshop.schedule.orders.size == 10
+  expect desk.to_chase() == [
+    "Completed by 12 City bike, expected 10 Feb 2027",
+    "which waits for 30 Wheel, expected 7 Feb 2027",
+    "which waits for 1000 Spoke, expected 3 Feb 2027",
+  ]
+
+  _ = desk.press("\t")
+  screen = desk.go_to("Spoke")
+  expect screen[1].ends_with("Earlier 4 Jan 11 Jan 18 Jan 25 Jan 1 Feb 8 Feb")
+  expect screen.has("Arriving · · · · · 1000 ·")
+  expect screen.has("Stock at week's end 900 900 900 540 -540 460 460")
+}
+
+test "a second new day replaces the first, and Enter with nothing typed takes it away" {
+  var desk = Desk.with_spokes_confirmed()
+  expect foot(desk.press("n2027-02-03\rn2027-01-25\r"))[1..4]
+    == ["It's first needed on 25 Jan 2027.", "Promised for 25 Jan 2027.", new_day_hint]
+  expect desk.last_row() == ready_on_time
+  expect desk.press("\t")[3] == "City bike · · · 6 10 12 ·"
+  _ = desk.press("\tu")
+  expect desk.last_row() == ready_on_10_feb
+
+  screen = desk.press(each("n\r", "n  \r"))
+  expect screen.has("There's now no new day for order 1 for 1000 Spoke.")
+  expect not shows(screen, "Promised") and desk.last_row() == ready_on_3_feb
+}
+
+test "a new day is refused for what isn't a date, or is before today" {
+  var desk = Desk.with_spokes_confirmed()
+  before = desk.press("n" + escape)
+  saved = copy Fs.files["shop/plan.json"]
+  (typed, reason) = each(
+    ("2027-01-05", "5 Jan 2027 is before today."),
+    ("2027-02-30", `"2027-02-30" isn't a date`),
+    ("soon", `"soon" isn't a date`),
+    ("crxuleq", `"crxuleq" isn't a date`),
+  )
+
+  expect shows(desk.press("n{typed}\r"), "Not done: {reason}")
+  expect desk.press(escape) == before and desk.press("n2027-02-03" + escape) == before
+  expect Fs.files["shop/plan.json"] == saved
+  expect foot(desk.press("n2027-01-06\r"))[2..4] == ["Promised for 6 Jan 2027.", new_day_hint]
+}
+
+test "n is named and accepted just on a confirmed purchase" {
+  expect after("\tn").has("Not done: there are no orders.")
+  var desk = Desk.with_spokes_confirmed()
+  expect desk.press("").has(new_day_hint)
+  _ = desk.press("\t")
+  desk.select_order("20 Rim")
+  var screen = desk.press("n")
+  expect screen.has("Not done: that order is only proposed.") and not screen.has(new_day_hint)
+
+  _ = desk.press("\t")
+  desk.select_order("10 Wheel")
+  screen = desk.press("cn")
+  expect screen.has("Not done: that order is a build, and only a purchase can have a new day.")
+  expect not screen.has(new_day_hint) and desk.app.new_day is none
+}
+
+test "a new day goes when the order is received or canceled" {
+  var desk = Desk.with_spokes_confirmed()
+  _ = desk.press("n2027-02-03\rr")
+  expect desk.stock_of("Spoke") == 1900 and desk.last_row() == ready_on_time
+  _ = desk.press("u\t")
+  expect desk.last_row() == ready_on_10_feb
+  desk.select_order("1000 Spoke")
+  _ = desk.press("x\t")
+  desk.select_order("1000 Spoke")
+  screen = desk.press("c")
+  expect screen.has("Confirmed order 2 for 1000 Spoke, due 27 Jan 2027.")
+  expect not shows(screen, "Promised") and desk.last_row() == ready_on_3_feb
+}
+
+test "a new day that's in time makes nothing late" {
+  var desk = Desk.example()
+  _ = desk.press(down + right.repeat(6) + "5\r" + left)
+  desk.select_order("4 Cargo box")
+  expect desk.press("c").has("Confirmed order 1 for 4 Cargo box, due 8 Feb 2027.")
+  _ = desk.press("\t" + delete + right.repeat(2) + "5\r")
+  desk.select_order("4 Cargo box")
+  expect not shows(desk.press("n2027-02-17\r"), "LATE")
+  expect desk.outlook() == ["2027-03-01,5,Cargo bike,5,2027-03-01,0"]
+
+  _ = desk.press("\t")
+  screen = desk.go_to("Cargo box")
+  expect screen[1].ends_with("Earlier 1 Feb 8 Feb 15 Feb 22 Feb 1 Mar 8 Mar")
+  expect screen.has("Arriving · · · 4 · · ·") and screen.has("Stock at week's end 4 4 4 8 3 3 3")
 }
