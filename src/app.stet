@@ -401,8 +401,8 @@ fn parse_new_day(text: Str, today: Day) -> time.Date? {
   claim if succeeds and result is some(date) { date.day_number() >= today }
 
   if text.is_blank() { return none }
-  date = time.Date.parse(text.trim())
-    else fail refusal("\"{text}\" isn't a date, which is a year, month and day such as 2027-02-03")
+  date =
+    time.Date.parse(text.trim()) else fail refusal("\"{text}\" isn't a date in the form 2027-02-03")
   if date.day_number() < today {
     fail refusal("{day_text(date.day_number())} is before today")
   }

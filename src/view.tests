@@ -1180,3 +1180,60 @@ test "a new day that's in time makes nothing late" {
   expect screen[1].ends_with("Earlier 1 Feb 8 Feb 15 Feb 22 Feb 1 Mar 8 Mar")
   expect screen.has("Arriving · · · 4 · · ·") and screen.has("Stock at week's end 4 4 4 8 3 3 3")
 }
+
+test "the foot gives the expected day once the new day has passed, even before the due date" {
+  var desk = Desk.with_spokes_confirmed()
+  _ = desk.press("n2027-01-20\r")
+  desk.app.set_today(day("2027-01-20"))
+  expect foot(desk.press(""))[2..4] == ["Promised for 20 Jan 2027.", new_day_hint]
+  desk.app.set_today(day("2027-01-21"))
+  expect foot(desk.press(""))[2..5]
+    == ["Promised for 20 Jan 2027.", "Expected 21 Jan 2027.", new_day_hint]
+}
+
+test "a new day that's already there isn't a change to undo" {
+  var desk = Desk.with_spokes_confirmed()
+  screen = desk.press("n\rn2027-02-03\rn2027-02-03\ru")
+  expect shows(screen, "confirmed 1") and not shows(screen, "Promised")
+  expect not shows(desk.press("u"), "confirmed 1")
+}
+
+test "a new day that can't be saved is refused, and can be tried again" {
+  var desk = Desk.with_spokes_confirmed()
+  Fs.free_bytes = 0
+  screen = desk.press("n2027-02-03\r")
+  expect shows(screen, "Not done: can't save") and not shows(screen, "Promised")
+  Fs.free_bytes = 1_000_000
+  expect desk.press("\r").has("Promised for 3 Feb 2027.")
+}
+
+test "a purchase can be given a new day after its part has become an assembly" {
+  var desk = Desk.with_spokes_confirmed()
+  edit_sheets("Wheel,Spoke,36", "Wheel,Spoke,36\nSpoke,Steel tube,1")
+  _ = desk.press("ln2027-02-03\r")
+  expect desk.last_row() == ready_on_10_feb
+}
+
+test "the last day of the calendar can be a new day" {
+  var desk = Desk.with_spokes_confirmed()
+  expect desk.press("n9999-12-31\r").has("Promised for 31 Dec 9999.")
+  expect desk.last_row().starts_with("2027-02-01,12,City bike,0,after 9999,")
+}
+
+test "the new day goes to the order that was asked about, if the list changes at midnight" {
+  write_sheets("part,stock,batch,lead_days\nBike,0,1,12\n", "assembly,part,quantity\n")
+  var desk = Desk.on_sheets(day("2027-01-05"), (80, 24))
+  _ = desk.press(right.repeat(2) + "1\r\tc\t" + left + delete + left + "1\r\t" + down + "n")
+
+  // From tomorrow, a new order couldn't beat the confirmed one, so the row above it goes.
+  expect desk.app.workshop.schedule.by_date.size == 2
+  desk.app.set_today(today())
+  expect desk.app.workshop.schedule.by_date.size == 1
+  expect desk.press("2027-02-03\r").has("The new day of order 1 for 1 Bike is 3 Feb 2027.")
+}
+
+test "a new day can be entered on a screen of any size" (width: Extent, height: Extent) {
+  var desk = Desk.new((width, height))
+  _ = desk.press(ten_bikes + "\tcn2027-02-03\r")
+  expect desk.app.workshop.book.order(1).new_day?.day_number() == day("2027-02-03")
+}
