@@ -52,6 +52,16 @@ program.press("\ro", "Days late")
 program.press("\r", "which waits for")
 program.press("\r\x1b[F", "27 Dec 2027")
 program.press("e", "Exported")
+
+# The last purchase in the list is confirmed, and then put off until after all the demand.
+with open("orders.csv", encoding="utf-8-sig", newline="") as sheet:
+    actions = [order["action"] for order in csv.DictReader(sheet)]
+rows_up = actions[::-1].index("buy")
+new_days = {len(actions) - 1 - rows_up: datetime.date(2028, 2, 1)}
+program.press("\x1b", "Order on")
+program.press("\x1b[F" + "\x1b[A" * rows_up + "c", "Confirmed order 1")
+program.press("n2028-02-01\r", "is 1 Feb 2028.")
+program.press("e", "Exported")
 program.quit()
 
 changes = {name: collections.Counter() for name in parts}
@@ -65,7 +75,7 @@ with open("orders.csv", encoding="utf-8-sig", newline="") as sheet:
         _, batch, lead_days = parts[name]
         start, due = (datetime.date.fromisoformat(order[column]) for column in ("order_on", "due"))
         assert quantity > 0 and quantity % batch == 0 and (due - start).days == lead_days, order
-        assert (order["late"] == "yes") == (start < today), order
+        assert (order["late"] == "yes") == (start < today or row in new_days), order
         changes[name][order["due"]] += quantity
         arrivals.add((name, order["due"]))
         orders[name].append((max(start, today), row, quantity))
@@ -91,7 +101,9 @@ outlook = []
 for name in reversed(parts):
     stock, _, lead_days = parts[name]
     lead = datetime.timedelta(lead_days)
-    coming = sorted((begins[row] + lead, row, quantity) for _, row, quantity in orders[name])
+    coming = sorted(
+        (new_days.get(row, begins[row] + lead), row, quantity) for _, row, quantity in orders[name]
+    )
     unopened, ready, left, ahead = iter(coming), None, stock, 0
     for day, row, quantity in sorted(needs[name]):
         while left < quantity:
@@ -107,6 +119,7 @@ for name in reversed(parts):
         left -= quantity
         ahead += quantity
 
+assert any(cells[4].startswith("2028-02") for cells in outlook), "the new day delayed nothing"
 outlook.sort(key=lambda cells: (cells[0], levels[0].index(cells[2])))
 with open("outlook.csv", encoding="utf-8-sig", newline="") as sheet:
     assert list(csv.reader(sheet))[1:] == outlook
