@@ -135,7 +135,7 @@ pub fn Schedule.new(catalog: Catalog, book: Book, today: Day) -> Schedule {
   }
 
   schedule.plan_parts(catalog)
-  schedule.by_date = sort_by_date(schedule.orders)
+  schedule.by_date = sort_by_date(schedule.orders, book.confirmed.size)
   schedule
 }
 
@@ -182,20 +182,22 @@ fn sort_by_arrival(confirmed: [Confirmed], today: Day) -> List<Confirmed> {
   confirmed.sorted_by(order => arrival_of(order, today))
 }
 
-fn sort_by_date(orders: [Order]) -> List<OrderId> {
+// The confirmed orders have the first ids.
+fn sort_by_date(orders: [Order], confirmed_count: Size) -> List<OrderId> {
   claim is_permutation(result, range_list(0, orders.size))
   claim every id in result { id < orders.size }
   claim every row in 1..result.size { orders[result[row - 1]].start <= orders[result[row]].start }
 
-  List
-    .filled_by(orders.size, id => OrderId(id))
-    .sorted_by(id => (orders[id].start, orders[id].part, place_in_tie(orders[id])))
+  var ids = List.filled_by(orders.size, id => OrderId(id))
+
+  // Ties go by due date and not by arrival, so that a new day moves no order in the list.
+  ids[..confirmed_count].sort_by(id => (orders[id].due, number_of(orders[id])))
+  ids.sorted_by(id => (orders[id].start, orders[id].part))
 }
 
-// Of a part's orders on one day, the confirmed ones go first. A new day doesn't move any of them.
-fn place_in_tie(order: Order) -> (Bool, Day, Int) {
-  :confirmed(number, _) = order.status else return (true, order.due, 0)
-  (false, order.due, number)
+fn number_of(order: Order) -> Positive {
+  :confirmed(number, _) = order.status else panic("the order is confirmed")
+  number
 }
 
 fn Schedule.add_confirmed(edit self, catalog: Catalog, saved: [Confirmed]) {
