@@ -29,7 +29,7 @@ pub data Order {
   is_build: Bool,
   is_late: Bool,
   status: Status,
-}
+} where @status is :confirmed(_, _) or @arrival == @due
 
 // `needs` begins with the planner's own demand, if there is any.
 pub data PartPlan { stock: Quantity, needs: List<Need> = [], orders: List<OrderId> = [] }

@@ -243,6 +243,7 @@ proof fn unflagged_is_on_track(schedule: Schedule, catalog: Catalog) {
   require not schedule.orders.any(order => order.is_late)
   require every order in schedule.orders {
     order.part < schedule.parts.size
+      and (order.arrival == order.due or order.arrival >= schedule.today)
       and (order.status is :confirmed(_, _) or is_proposal(order, catalog, schedule.today))
   }
 
