@@ -264,7 +264,9 @@ pub fn App.ask_new_day(edit self) {
 pub fn App.enter_new_day(edit self) {
   claim if succeeds {
     old @new_day is some(dialog)
-      and last parse_new_day(_, _) returned day
+      and last parse_new_day(typed, today) returned day
+      and typed == dialog.typed
+      and today == @workshop.today()
       and gives_new_day((old @workshop).book.value, @workshop.book.value, dialog.number, day)
   }
 
@@ -398,7 +400,12 @@ fn parse_quantity(text: Str) -> Quantity {
 
 // Returns none if nothing was typed.
 fn parse_new_day(text: Str, today: Day) -> time.Date? {
-  claim if succeeds and result is some(date) { date.day_number() >= today }
+  claim succeeds
+    == (text.is_blank()
+      or time.Date.parse(text.trim()) is some(date) and date.day_number() >= today)
+  claim if succeeds {
+    result == if text.is_blank() { none } else { time.Date.parse(text.trim()) }
+  }
 
   if text.is_blank() { return none }
   date =

@@ -1,12 +1,14 @@
 // The terms in which an outlook's claims are stated. None of this is run.
 part of outlook
 
-// An order doesn't begin before its day, nor a proposed one before today. It takes as many days as
-// lie between its day and its arrival, and isn't expected before today.
+// An order doesn't begin before its day, nor a proposed one before today, and only a build waits
+// any longer. It takes as many days as lie between its day and its arrival, and isn't expected
+// before today.
 spec fn are_timed(forecasts: [Forecast], orders: [Order], today: Day) -> Bool {
   forecasts.size == orders.size and every id, order in orders {
     forecasts[id].begin >= order.start
       and (order.status is :confirmed(_, _) or forecasts[id].begin >= today)
+      and (order.is_build or forecasts[id].begin == earliest_begin(order, today))
       and forecasts[id].expected == max(today, forecasts[id].begin + order.arrival - order.start)
   }
 }

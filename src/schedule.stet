@@ -511,6 +511,7 @@ fn dated(id: PartId, part: Part, proposal: Proposal, today: Day) -> Order {
 fn Schedule.add_order(edit self, part: Part, order: Order, components: [Component]) {
   proved require order.status is :confirmed(_, _)
     or (order.part < @parts.size and is_needed_on(order.due, @parts[order.part].needs))
+  proved require order.is_build or components.is_empty()
   claim keeps_inputs(old self, self)
   claim @orders == old @orders + [order]
   claim changes_only(order.part, components, old self, self)

@@ -193,10 +193,12 @@ spec fn has_no_false_alarm(plan: PartPlan, orders: [Order], today: Day) -> Bool 
   }
 }
 
-// A need that names an order as its source falls on the day that this order starts.
+// An order that's the source of a need is a build, and the need falls on the day that it starts.
 spec fn have_real_sources(needs: [Need], orders: [Order]) -> Bool {
   every need in needs {
-    if need.source is :order(source) { source < orders.size and orders[source].start == need.day }
+    if need.source is :order(source) {
+      source < orders.size and orders[source].is_build and orders[source].start == need.day
+    }
   }
 }
 

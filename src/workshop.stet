@@ -27,6 +27,13 @@ pub fn Workshop.new(take catalog: Frozen<Catalog>, take book: Book, today: Day) 
       and every promise in result.outlook.value.demand { not promise.is_late() }
   }
 
+  // A purchase is expected on its new day, or today once that has passed.
+  claim if succeeds {
+    every saved in (old book).confirmed {
+      if saved.new_day is some(day) { result.expects(saved.number, max(day.day_number(), today)) }
+    }
+  }
+
   claim if succeeds {
     identical(result.catalog.value, (old catalog).value)
       and identical(result.book.value, old book)
@@ -36,6 +43,14 @@ pub fn Workshop.new(take catalog: Frozen<Catalog>, take book: Book, today: Day) 
   schedule = Frozen.of(Schedule.new(catalog.value, book, today))
   outlook = Frozen.of(Outlook.new(schedule.value, nesting.bottom_up(catalog.value, book)))
   Workshop { catalog, book: Frozen.of(book), schedule, outlook }
+}
+
+spec fn Workshop.expects(self, number: Int, day: Int) -> Bool {
+  any id, order in @schedule.orders {
+    order.status is :confirmed(found, _)
+      and found == number
+      and @outlook.orders.get(id)?.expected == day
+  }
 }
 
 pub fn Workshop.today(self) -> Day { @schedule.today }
