@@ -219,6 +219,8 @@ fn Schedule.add_confirmed(edit self, catalog: Catalog, saved: [Confirmed]) {
 
   for at, order in saved {
     invariant @orders.size == at and begins_with(@orders, saved[..at], catalog, @today)
+
+    // Each part has gained what the builds so far take of it.
     invariant every part, plan in @parts {
       every day: Int {
         needed_by(day, plan.needs)
