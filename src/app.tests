@@ -437,29 +437,34 @@ fn expect_promises_kept(app: App, model: Model, part: Size) {
   }
 }
 
+fn expect_same_plan(edit app: App, model: Model) {
+  expect Set.of(app.workshop.book.demand.map(wish_of)) == Set.of(model.wishes)
+  for part in model.rows {
+    expect_agreement(app, model, part)
+    expect_no_surprise(app, model, part)
+    expect_promises_kept(app, model, part)
+  }
+
+  app.export()
+  expect Fs.files["shop/orders.csv"] == expected_export(model)
+  plain = PlainOutlook.new(model)
+  expect_same_outlook(app, plain)
+  expect Fs.files["shop/outlook.csv"] == expected_outlook_export(plain)
+  expect app.workshop.schedule.orders.any(order => order.is_late)
+    or not app.workshop.outlook.demand.any(promise => promise.is_late())
+}
+
 test "the stock, the orders, their flags, their causes, the outlook and the exports agree with a plain model" (
   first_sheets: Sheets,
   steps: [Step; 60],
+  calls: [(u8, Delay, Few); 15],
 ) {
   var sheets = first_sheets, model = model_of(first_sheets)
   write_sheets(sheets)
   var app = running(Stage.open("shop", model.today))
   for step in steps {
     take_step(step, edit sheets, edit app, edit model)
-    expect Set.of(app.workshop.book.demand.map(wish_of)) == Set.of(model.wishes)
-    for part in model.rows {
-      expect_agreement(app, model, part)
-      expect_no_surprise(app, model, part)
-      expect_promises_kept(app, model, part)
-    }
-
-    app.export()
-    expect Fs.files["shop/orders.csv"] == expected_export(model)
-    plain = PlainOutlook.new(model)
-    expect_same_outlook(app, plain)
-    expect Fs.files["shop/outlook.csv"] == expected_outlook_export(plain)
-    expect app.workshop.schedule.orders.any(order => order.is_late)
-      or not app.workshop.outlook.demand.any(promise => promise.is_late())
+    expect_same_plan(edit app, model)
   }
 
   // Confirming takes exactly that much off the proposals. It may split another late one, as the
@@ -470,5 +475,12 @@ test "the stock, the orders, their flags, their causes, the outlook and the expo
     expected[job.part] -= job.quantity
     take_step(:confirm(0), edit sheets, edit app, edit model)
     expect app.proposed_units() == expected
+  }
+
+  // With every order confirmed, new days can overtake one another, and pass.
+  for (choice, delay, days) in calls {
+    take_step(:new_day(choice, delay), edit sheets, edit app, edit model)
+    take_step(:wait(days), edit sheets, edit app, edit model)
+    expect_same_plan(edit app, model)
   }
 }
