@@ -48,11 +48,25 @@ Its limits:
 - Builds aren't split. If there are spokes for half of the wheels, the whole build still waits.
 - The program doesn't know when stock arrived, so stock counts as having always been there. Once you
   receive a late part, a confirmed build that waited for it is taken to have begun on its own day.
-- Nor does it know when an overdue order will arrive. An overdue purchase is taken to come today.
+- Nor does it know when an overdue order will arrive. An overdue purchase is taken to come today, unless
+  you give it a new day.
 
 Builds mustn't wait for each other in a circle, so sheets are refused if a part would contain itself once
 the components saved with confirmed builds are counted. Receive or cancel the order that's named, and
 load again. If it's the start that's refused, put the sheet back as it was until you have.
+
+## When a supplier gives you a new day
+
+Select the confirmed purchase in the order list, press `n`, type the day, as in `2027-02-03`, and press
+Enter. The purchase is then expected on that day, or today once that has passed, and the foot says:
+
+    Spoke
+    Late: it arrives 9 days after it's needed.
+    Promised for 3 Feb 2027.
+
+The order keeps its due date, and the proposals stay as they are. It's flagged as late if the new day is
+after it's needed, or once its due date has passed. Another day replaces the first, and Enter with nothing
+typed takes it away. An earlier version of the program won't open a plan that has a new day.
 
 ## The folder
 
@@ -60,7 +74,7 @@ load again. If it's the start that's refused, put the sheet back as it was until
 |-|-|
 | parts.csv | Yours. Every bicycle, assembly and part, in the columns `part`, `stock`, `batch` and `lead_days`, which is the time to deliver or build it |
 | assemblies.csv | Yours. What goes into one of each assembly, in the columns `assembly`, `part` and `quantity` |
-| plan.json | The program's. Demand, confirmed orders and current stock, saved at every change |
+| plan.json | The program's. Demand, confirmed orders, their new days and current stock, saved at every change |
 | orders.csv | The exported order list, replaced at every export |
 | outlook.csv | The exported outlook, replaced with it, in the columns `week`, `quantity`, `part`, `on_time`, `ready` and `days_late` |
 
@@ -103,6 +117,7 @@ received or used some since you counted, decline, and put today's stock in the s
 | | `c` | Confirm a proposed order, which means that you've placed it |
 | | `r` | A confirmed order was received or built: add it to stock, and use up its components |
 | | `x` | Cancel a confirmed order |
+| | `n` | Enter the day that the supplier now promises for a confirmed purchase |
 | Both | Tab, `o`, `u`, `l`, `e`, `q` | Switch screens, open the outlook, undo, load the sheets, export, quit |
 | Outlook | Enter, Escape, `e`, `q` | Show what to chase, go back, export, quit. The arrows, Page Up and Page Down scroll |
 | The question | `y`, Escape, `q` | Load the sheets, decline, quit without loading. The arrows, Page Up and Page Down scroll |
@@ -110,33 +125,37 @@ received or used some since you counted, decline, and put today's stock in the s
 ## What's proved
 
 These hold of every plan that's accepted. They start from the sheets as they've been read, and stop at
-the orders and the outlook that the screens and the exports are drawn from.
+the orders and the outlook that the screens and the exports are drawn from. An order's *day of arrival* is
+its due date. If it has a new day, it's that day instead, or today once that has passed.
 
 - The plan and its outlook always follow from the loaded sheets, your entries and the plan's date. Starting,
   loading the sheets and a change of date keep the demand and the confirmed orders as they were.
 - An entry is about the part with exactly its key, which is the part's name in lower case.
 - A part is planned from its current stock, counted once, and from all of its needs: its own demand, and
   what each confirmed or proposed build takes on the day that it starts.
-- If every order arrives on its due date, no part runs out, unless one of its orders is flagged as late.
+- If every order comes on its day of arrival, no part runs out, unless one of its orders is flagged as late.
 - A proposed order is a whole number of batches, with less than a batch left over, and all of a day's
   needs share one order. It's dated its lead time before it's needed, and is flagged exactly when that's
   before today.
 - The order list has every proposal, and each confirmed order once, with the number, part, quantity and
   dates that were saved. It has nothing else, the earliest come first, and each part has the same orders
   in the table.
-- A confirmed order is flagged exactly when it's overdue, or is due after the day that it's first
+- A confirmed order is flagged exactly when it's overdue, or its day of arrival is after it's first
   needed. In the second case the part really does run out before it comes.
 - Every proposed order is due on a day when its part is needed, and following such needs back ends at
   demand that you entered or at a confirmed order. An order's causes have no week's demand twice.
 - The outlook lists all of the plan's demand. No order in it begins before its day, nor a proposed one before
-  today. Each is expected as many days later as lie between its dates, or today if that has passed.
+  today. Each is expected as many days later as lie between its dates, or today if that has passed. A purchase
+  with a new day is instead expected on that day, or today if that has passed.
 - The outlook never promises anything twice. By any day, the builds that have begun and the demand that's
   said to be there take no more of a part than its stock and the orders expected by then.
-- If no order is flagged late, every order is expected on its due date, and no demand is late.
+- If no order is flagged late, every order is expected on its day of arrival, and no demand is late.
 - Confirming commits to the proposal's part, quantity and components, and to its dates, which move up
   to today if it's late.
 - Entering demand or stock and delivering leave the confirmed orders as they were.
   Confirming adds one, and receiving or canceling removes just that one. No two have the same number.
+- Entering a new day changes just that order's new day, and no stock, demand or other part of a confirmed order.
+  What you type is read as a day just when it's a date from today on, and a refusal changes nothing.
 - Receiving adds the order to the current stock and takes out its saved components. Delivering takes out
   the week's demand and clears it. Neither changes another part's stock. Unless the plan can't be worked
   out or saved, each is refused just when the stock is too low, or there's no demand to deliver.
@@ -158,7 +177,8 @@ the orders and the outlook that the screens and the exports are drawn from.
 - At each change, that the outlook takes each part before the builds that use it, confirmed ones included,
   so that none wait in a circle. The outlook's proofs rely on that in the same way.
 - Quantities too large for 64 bits, and orders dated outside the years 0 to 9999. The change is refused.
-- That the order numbers in plan.json are distinct, and that it names parts by their keys, when it's read.
+- That the order numbers in plan.json are distinct, that it names parts by their keys, and that no build has a
+  new day, when it's read.
 
 ## What's only tested
 
@@ -167,15 +187,18 @@ the orders and the outlook that the screens and the exports are drawn from.
 - That the causes which a trace shows, and which a confirmed order keeps, are the right ones.
 - That a scarce part goes out in the right order, that the outlook's days are no later than they have to be
   when something is late, and that it names the right things to wait for and to chase.
+- That a new day changes no proposal and moves no order in the list, and that `n` is refused for a proposed
+  order or a build.
 - That sheets are refused just when they would make a circle, and that the right order is named.
 - The exports and the screens, including that each key makes the change that it should, by one of the
   steps above. So it's only tested that the question's list is all shown, that only `y` accepts it, that
   accepting doesn't just ask again, and that Escape at the start ends the program.
-- That a saved plan reads back the same, and outlasts simulated crashes, power cuts and disk failures.
+- That a saved plan reads back the same, and outlasts simulated crashes, power cuts and disk failures. A
+  plan from before there were new days still opens.
 
 The stock, orders, flags, causes, outlook and exports are also compared with a plain model, in random workshops,
-after each of a random series of entries, confirmations, receipts, deliveries, counts, undos, changes to
-the sheets and restarts. So are the questions, which are accepted or declined at random.
+after each of a random series of entries, confirmations, new days, receipts, deliveries, counts, undos,
+changes to the sheets and restarts. So are the questions, which are accepted or declined at random.
 
 A year's plan for 1,000 parts, which has 300,000 orders, takes about 0.2 s for each change. Undo keeps
 a copy of all the entries for each change, about 0.2 MB at that size, until the next load or start.
