@@ -69,8 +69,8 @@
   components are counted. The order that's named has a component in the circle that the sheets don't give it.
   A plan whose confirmed builds alone make a circle is refused with any sheets, until that order is taken out.
 - The order list's foot gives the selected order's whole part name, wrapped if need be, and how it stands.
-  If the order is expected after its due date, it adds that day, and any component that it waits for longest.
-  On a tie, that's the first in parts.csv.
+  If an order with no new day is expected after its due date, it adds that day, and any component that it waits
+  for longest. On a tie, that's the first in parts.csv.
 - Text that's pasted into the table is ignored.
 - Undo has no limit, and goes back as far as the start, or the last load. Entering a figure that's already
   there isn't a step to undo. An order's number is never used again.
