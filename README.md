@@ -124,51 +124,70 @@ received or used some since you counted, decline, and put today's stock in the s
 
 ## What's proved
 
-These hold of every plan that's accepted. They start from the sheets as they've been read, and stop at
-the orders and the outlook that the screens and the exports are drawn from. An order's *day of arrival* is
-its due date. If it has a new day, it's that day instead, or today once that has passed.
+These rules hold of every plan that's accepted. They cover working out the plan, and the steps that change it.
+Reading the files, drawing the screens and exports, and which step a key takes are only tested.
 
-- The plan and its outlook always follow from the loaded sheets, your entries and the plan's date. Starting,
-  loading the sheets and a change of date keep the demand and the confirmed orders as they were.
-- An entry is about the part with exactly its key, which is the part's name in lower case.
+An order's *day of arrival* is its due date. If it has a new day, it's that day instead, or today once that
+has passed.
+
+**Orders**
+
+- The plan and its outlook always follow from the loaded sheets, your entries and the plan's date.
 - A part is planned from its current stock, counted once, and from all of its needs: its own demand, and
   what each confirmed or proposed build takes on the day that it starts.
 - If every order comes on its day of arrival, no part runs out, unless one of its orders is flagged as late.
 - A proposed order is a whole number of batches, with less than a batch left over, and all of a day's
   needs share one order. It's dated its lead time before it's needed, and is flagged exactly when that's
   before today.
-- The order list has every proposal, and each confirmed order once, with the number, part, quantity and
-  dates that were saved. It has nothing else, the earliest come first, and each part has the same orders
-  in the table.
+- The order list has every proposal and each confirmed order, once each and earliest first, and nothing else.
+  A confirmed order has the number, part, quantity and dates that were saved. The table has the same orders.
 - A confirmed order is flagged exactly when it's overdue, or its day of arrival is after it's first
-  needed. In the second case the part really does run out before it comes.
+  needed. If it's flagged and isn't overdue, the part really does run out before it comes.
 - Every proposed order is due on a day when its part is needed, and following such needs back ends at
   demand that you entered or at a confirmed order. An order's causes have no week's demand twice.
-- The outlook lists all of the plan's demand. No order in it begins before its day, nor a proposed one before
-  today. Each is expected as many days later as lie between its dates, or today if that has passed. A purchase
-  with a new day is instead expected on that day, or today if that has passed.
-- The outlook never promises anything twice. By any day, the builds that have begun and the demand that's
-  said to be there take no more of a part than its stock and the orders expected by then.
+
+These rules leave two gaps when a purchase has a new day:
+
+- "Left over" ignores new days. After an earlier day, a proposal may be for parts that you no longer need.
+- "First needed" takes every proposal to come on its due date, even a late one that can't. So the foot may say
+  "Nothing needs it now" of a purchase that your bicycles depend on. If you cancel one, look at the outlook,
+  and undo if it's worse.
+
+**The outlook**
+
+- It lists all of the plan's demand.
+- No order begins before its day, nor a proposed one before today. From its beginning, an order takes as many
+  days as lie between its two dates, and it's never expected before today.
+- A purchase with a new day is instead expected on that day, or today if that has passed.
+- Nothing is promised twice. By any day, builds and demand have been given no more of a part than its stock and
+  the orders expected by then. But stock counts as having always been there, so once you receive a late part,
+  the outlook can give a day that's too early.
 - If no order is flagged late, every order is expected on its day of arrival, and no demand is late.
-- Confirming commits to the proposal's part, quantity and components, and to its dates, which move up
-  to today if it's late.
-- Entering demand or stock and delivering leave the confirmed orders as they were.
-  Confirming adds one, and receiving or canceling removes just that one. No two have the same number.
-- Entering a new day changes just that order's new day, and no stock, demand or other part of a confirmed order.
-  What you type is read as a day just when it's a date from today on, and a refusal changes nothing.
+
+**Your entries**
+
+- An entry belongs to just one part: the one with that name in lower case.
+- Confirming commits to the proposal's part, quantity, components and dates. A late one is dated from today.
+- Confirming adds one confirmed order, and receiving or canceling removes just that one. No two have the same
+  number. Entering demand or stock and delivering leave them all as they were.
+- Entering a new day changes just that order's new day. What you type is read as a day just when it's a date
+  from today on, and a refusal changes nothing.
 - Receiving adds the order to the current stock and takes out its saved components. Delivering takes out
   the week's demand and clears it. Neither changes another part's stock. Unless the plan can't be worked
   out or saved, each is refused just when the stock is too low, or there's no demand to deliver.
-- Starting or loading drops a part's recorded stock exactly when the part has gone from the sheet, or its
-  figure there has changed.
-- If a part's stock has moved from the sheet's figure, starting or loading keeps it, unless a question that
-  lists the part and its stock is accepted. A question has every part at risk, with its true figures, and
-  no other. Accepting loads the sheets that were listed, and changes no demand and no confirmed order.
-- Asking and declining save nothing, and leave the plan and its undo as they were.
 - Undo brings back the stock, demand and confirmed orders from before the last change, and never frees an
   order's number. After a load there's nothing to undo.
-- The steps that change, undo and load succeed only once the entries that they show have been saved, and
-  leave the plan on the screen as it was if they fail.
+- A change, an undo or a load is saved before it's shown. If it fails, the plan on the screen stays as it was.
+
+**Starting and loading**
+
+- Starting, loading the sheets and a change of date keep the demand and the confirmed orders as they were.
+- Starting or loading drops a part's recorded stock exactly when the part has gone from the sheet, or its
+  figure there has changed.
+- If a part's stock differs from the sheet's figure at the last load, you don't lose it unless you accept a
+  question that lists it. A question has every part whose stock you'd lose that way, with its true figures,
+  and no other. Accepting loads the sheets that were listed.
+- Asking and declining save nothing, and leave the plan and its undo as they were.
 
 ## What's checked at run time
 
@@ -177,16 +196,17 @@ its due date. If it has a new day, it's that day instead, or today once that has
 - At each change, that the outlook takes each part before the builds that use it, confirmed ones included,
   so that none wait in a circle. The outlook's proofs rely on that in the same way.
 - Quantities too large for 64 bits, and orders dated outside the years 0 to 9999. The change is refused.
-- That the order numbers in plan.json are distinct, that it names parts by their keys, and that no build has a
+- That the order numbers in plan.json are distinct, that it names parts in lower case, and that no build has a
   new day, when it's read.
 
 ## What's only tested
 
 - That a sound plan is accepted, and that the program doesn't stop with an internal error.
-- Reading the sheets, which includes making a key from each name, and reading plan.json.
+- Reading the sheets, which includes putting each name in lower case, and reading plan.json.
 - That the causes which a trace shows, and which a confirmed order keeps, are the right ones.
 - That a scarce part goes out in the right order, that the outlook's days are no later than they have to be
   when something is late, and that it names the right things to wait for and to chase.
+- How many days late demand is, and so that late demand gets its `!`.
 - That a new day changes no proposal and moves no order in the list, and that `n` is refused for a proposed
   order or a build.
 - That sheets are refused just when they would make a circle, and that the right order is named.
@@ -201,4 +221,5 @@ after each of a random series of entries, confirmations, new days, receipts, del
 changes to the sheets and restarts. So are the questions, which are accepted or declined at random.
 
 A year's plan for 1,000 parts, which has 300,000 orders, takes about 0.2 s for each change. Undo keeps
-a copy of all the entries for each change, about 0.2 MB at that size, until the next load or start.
+a copy of all the entries for each change, until the next load or start. At that size a copy is about 0.2 MB,
+and about 1 MB once 1,000 orders are confirmed.
