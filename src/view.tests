@@ -1237,3 +1237,52 @@ test "a new day can be entered on a screen of any size" (width: Extent, height: 
   _ = desk.press(ten_bikes + "\tcn2027-02-03\r")
   expect desk.app.workshop.book.order(1).new_day?.day_number() == day("2027-02-03")
 }
+
+// Goes to the order list from either screen, and selects the confirmed order with this number.
+fn Desk.select_confirmed(edit self, number: Int) -> List<Text> {
+  if @app.screen is :plan { _ = @press("\t") }
+  schedule = copy @app.workshop.schedule
+  row = schedule.by_date.find_where(id => {
+    schedule.orders[id].status is :confirmed(found, _) and found == number
+  })
+
+  @press(home + down.repeat(row else panic("there's no order {number}")))
+}
+
+const late_spokes = "4 Jan 2027 buy 1000 Spoke 25 Jan 2027 proposed LATE"
+
+// Has 1000 Spoke confirmed for 22 February and selected, and a need for them on 25 January.
+fn Desk.with_spokes_due_too_late() -> Desk {
+  var desk = Desk.example()
+  _ = desk.press(right.repeat(8) + "28\r" + left)
+  desk.select_order("1000 Spoke")
+  expect desk.press("c").has("Confirmed order 1 for 1000 Spoke, due 22 Feb 2027.")
+  _ = desk.press("\t" + delete + left.repeat(4) + "28\r")
+  expect desk.select_confirmed(1).has(late_spokes) and desk.app.workshop.schedule.orders.size == 7
+  desk
+}
+
+test "an earlier day takes away the proposal for the same spokes, which stay selected" {
+  var desk = Desk.with_spokes_due_too_late()
+  screen = desk.press("n2027-01-20\r")
+  expect screen.filter(line => line.contains(" buy 1000 Spoke "))
+    == ["1 Feb 2027 buy 1000 Spoke 22 Feb 2027 confirmed 1"]
+  expect desk.app.workshop.schedule.orders.size == 6 and not shows(screen, "LATE")
+  expect foot(screen)[..3]
+    == ["Spoke", "It's first needed on 25 Jan 2027.", "Promised for 20 Jan 2027."]
+  expect desk.outlook() == ["2027-02-01,28,City bike,28,2027-02-01,0"]
+  expect desk.press(each("u", "n\r")).has(late_spokes)
+}
+
+test "after an earlier day, more is proposed only if that could come sooner" {
+  var desk = Desk.with_spokes_due_too_late()
+  var screen = desk.press("n2027-01-27\r")
+  expect not shows(screen, "Spoke 25 Jan 2027 proposed")
+  expect foot(screen)[..2] == ["Spoke", "Late: it arrives 2 days after it's needed."]
+  expect desk.outlook() == ["2027-02-01,28,City bike,2,2027-02-03,2"]
+
+  screen = desk.press("n2027-01-28\r")
+  expect screen.has(late_spokes)
+  expect foot(screen)[..2] == ["Spoke", "Nothing needs it now. It stays until you cancel it."]
+  expect desk.outlook() == ["2027-02-01,28,City bike,2,2027-02-03,2"]
+}

@@ -99,10 +99,19 @@ test "a purchase with a new day is still late once its due date has passed" {
   expect workshop.on("2027-01-26").summary(spoke) == ["confirmed 1000 due 2027-01-25 late"]
 }
 
-test "an earlier day takes no proposal away" {
+test "an earlier day takes a proposal away, shrinks it or puts it off" {
   book = wanting(10, "2027-06-07").confirming(spoke).book.value
-  expect wanting(2, "2027-02-01", book).with_new_day(1, "2027-01-20").summary(spoke)
-    == ["confirmed 1000 due 2027-05-31", "proposed 500 due 2027-01-25"]
+  confirmed = "confirmed 1000 due 2027-05-31"
+  expect wanting(2, "2027-02-01", book).with_new_day(1, "2027-01-20").summary(spoke) == [confirmed]
+
+  var workshop = wanting(20, "2027-02-01", wanting(0, "2027-06-07", book).book.value)
+  expect workshop.summary(spoke) == [confirmed, "proposed 1500 due 2027-01-25"]
+  expect workshop.with_new_day(1, "2027-01-25").summary(spoke)
+    == [confirmed, "proposed 500 due 2027-01-25"]
+
+  workshop = wanting(10, "2027-02-01", wanting(10, "2027-03-01", book).book.value)
+  expect workshop.summary(spoke)[1] == "proposed 1000 due 2027-01-25"
+  expect workshop.with_new_day(1, "2027-01-25").summary(spoke)[1] == "proposed 500 due 2027-02-22"
 }
 
 test "of two orders, the one that now comes first is needed first, and neither moves in the list" {
