@@ -154,8 +154,9 @@ fn App.causes_in_trace(self, id: OrderId) -> List<Text> {
   lines[..end].map(line => line.text)
 }
 
-fn App.orders_as_placed(self) -> List<Job> {
-  @workshop.schedule.by_date.map(id => Job { ..@job(id), new_day: none })
+fn App.confirmed_as_placed(self) -> List<Job> {
+  jobs = @workshop.schedule.by_date.map(id => Job { ..@job(id), new_day: none })
+  jobs.filter(job => job.number is not none)
 }
 
 fn App.proposed(self) -> List<OrderId> {
@@ -260,9 +261,11 @@ fn take_step(step: Step, edit sheets: Sheets, edit app: App, edit model: Model) 
   }
 }
 
-// Returns whether it was done. Either way, no order has changed or moved in the list.
+// Returns whether it was done. Either way, no confirmed order has changed or passed another in the
+// list, and the same one is selected.
 fn give_new_day(new_day: Int?, edit app: App) -> Bool {
-  before = app.orders_as_placed()
+  before = app.confirmed_as_placed()
+  number = app.selected_confirmed().number
   is_given = app.is_done(current => {
     current.ask_new_day()
     if edit current.new_day is some(dialog) and new_day is some(day) {
@@ -272,7 +275,7 @@ fn give_new_day(new_day: Int?, edit app: App) -> Bool {
     current.enter_new_day()
   })
 
-  expect app.orders_as_placed() == before
+  expect app.confirmed_as_placed() == before and app.selected_confirmed().number == number
   is_given
 }
 
@@ -437,6 +440,27 @@ fn expect_promises_kept(app: App, model: Model, part: Size) {
   }
 }
 
+// The program as it would be after this change, which isn't saved.
+fn App.supposing(self, edit_book: fn(edit Book)) -> App {
+  var book = copy @workshop.book.value
+  edit_book(edit book)
+  App { ..self, workshop: Workshop.new(@workshop.catalog, book, @workshop.today()) }
+}
+
+fn App.proposals(self) -> List<Job> { @proposed().map(id => @job(id)) }
+
+// New days never add to what's proposed, and later ones make no difference to it.
+fn expect_no_more_for_new_days(app: App) {
+  promised = app.workshop.book.confirmed.filter(order => order.new_day is not none)
+  if promised.is_empty() { return }
+  without = app.supposing(book => for order in promised { book.set_new_day(order.number, none) })
+  for part, units in app.proposed_units() { expect units <= without.proposed_units()[part] }
+
+  later = promised.filter(order => order.new_day is some(day) and day >= order.due)
+  earlier_only = app.supposing(book => for order in later { book.set_new_day(order.number, none) })
+  expect earlier_only.proposals() == app.proposals()
+}
+
 fn expect_same_plan(edit app: App, model: Model) {
   expect Set.of(app.workshop.book.demand.map(wish_of)) == Set.of(model.wishes)
   for part in model.rows {
@@ -445,6 +469,7 @@ fn expect_same_plan(edit app: App, model: Model) {
     expect_promises_kept(app, model, part)
   }
 
+  expect_no_more_for_new_days(app)
   app.export()
   expect Fs.files["shop/orders.csv"] == expected_export(model)
   plain = PlainOutlook.new(model)

@@ -55,6 +55,10 @@ fn Job.using(self, use: Use) -> Job {
   Job { ..self, part: use.part, due: @start, quantity: @quantity * use.quantity }
 }
 
+fn Job.counts_as_due(self) -> Int {
+  if @new_day is some(day) and day < @due { day } else { @due }
+}
+
 // Goes through the days, and adds one batch at a time until there's enough.
 pub fn Model.proposals(self, part: Size) -> List<Job> {
   item = @items[part]
@@ -63,7 +67,7 @@ pub fn Model.proposals(self, part: Size) -> List<Job> {
   for day in Set.of(needs.map(need => need.due)).keys().sorted() {
     needed = total_by(day, needs)
     soonest = max(day, @today + item.lead)
-    coming = @confirmed.filter(job => job.part == part and job.due <= soonest) + proposals
+    coming = @confirmed.filter(job => job.part == part and job.counts_as_due() <= soonest) + proposals
     supply = item.stock + coming.sum(job => job.quantity)
     var job = Job { part, start: day - item.lead, due: day, quantity: 0 }
     while supply + job.quantity < needed { job.quantity += item.batch }

@@ -89,6 +89,16 @@ pub fn Schedule.new(catalog: Catalog, book: Book, today: Day) -> Schedule {
     }
   }
 
+  // Nothing is bought twice: whatever the new days are, less than a batch is left on the shelf on
+  // the day that a proposal comes.
+  claim if succeeds {
+    every id, part in catalog.parts {
+      has_no_spare_batch(result.parts[id], orders_for(result.orders, id), part)
+    }
+  } by {
+    netting_spares_no_batch(result.parts[id], orders_for(result.orders, id), part, today)
+  }
+
   claim if succeeds {
     every id, plan in result.parts { has_right_flags(plan, orders_for(result.orders, id), today) }
   }

@@ -171,6 +171,12 @@ pub spec fn delivered_by(day: Int, orders: [Order]) -> Int {
   orders.sum(order => if order.arrival <= day { order.quantity } else { 0 })
 }
 
+spec fn has_no_spare_batch(plan: PartPlan, orders: [Order], part: Part) -> Bool {
+  every order in orders {
+    order.status is :confirmed(_, _) or on_hand(order.due, plan, orders) < part.batch
+  }
+}
+
 spec fn warns_of_shortage(plan: PartPlan, orders: [Order]) -> Bool {
   orders.any(order => order.is_late) or every day: Day { on_hand(day, plan, orders) >= 0 }
 }

@@ -210,6 +210,16 @@ proof fn note_is_right(
   claim is_noted(after, supply, movements, today)
 }
 
+// All that has arrived by a day has been counted by then.
+proof fn netting_spares_no_batch(plan: PartPlan, orders: [Order], part: Part, today: Day) {
+  require is_netted(plan, orders, part, today)
+  claim has_no_spare_batch(plan, orders, part)
+
+  prove every day: Int {
+    delivered_by(day, orders) <= counted_by(day, orders, today + part.lead_days)
+  }
+}
+
 proof fn flags_are_enough(plan: PartPlan, orders: [Order], part: Part, today: Day) {
   require is_netted(plan, orders, part, today), has_right_flags(plan, orders, today)
   claim warns_of_shortage(plan, orders)
