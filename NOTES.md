@@ -1,10 +1,7 @@
 # Notes
 
 ## Open questions
-- **Should a supplier's new day move the LATE flag?** The ticket doesn't say, but a later day could make
-  bicycles late with no order flagged, against rules 1 and 11. So a purchase is flagged if its new day is
-  after it's needed. By the same rule, an earlier day that's in time clears the flag, unless the order is
-  past its due date. The alternative is to keep the flag in that case, until the parts have come.
+None.
 
 ## Rules that must always hold
 1. If I place the proposed orders on time, I don't run out of any part, unless one of its orders is
@@ -23,7 +20,8 @@
     demand can be delivered, on the days that it gives.
 11. If no order is flagged late, no demand is late.
 12. Builds never wait for each other in a circle.
-13. Entering a new day changes no order's quantity, order day or due date, and no stock or demand.
+13. Entering a new day changes no confirmed order's quantity, order day or due date, and no stock or demand.
+    No more of any part is proposed with new days than without them.
 14. New days make no difference to a plan that has none, and a plan that was saved before they existed opens.
 
 ## Other rules
@@ -86,8 +84,8 @@
   refused stays in the dialog to be corrected. Spaces alone count as nothing typed.
 - The purchase arrives on its new day, or today once that has passed. That goes for the outlook, for its flag,
   and for which of a part's confirmed orders is needed first. It's still overdue from its due date.
-- Proposals go by due dates alone, so a later day adds none, and an earlier day takes none away. No order moves
-  in the list.
+- The flag follows the new day both ways, so an earlier day that's in time clears it, unless the order is overdue.
+- The list still goes by order days and due dates. The purchase stays selected as proposals come or go above it.
 - The foot names `n` while a confirmed purchase is selected. It gives the new day, and adds the expected day
   just when the new day has passed, even if the due date hasn't.
 

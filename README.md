@@ -64,9 +64,13 @@ Enter. The purchase is then expected on that day, or today once that has passed,
     Late: it arrives 9 days after it's needed.
     Promised for 3 Feb 2027.
 
-The order keeps its due date, and the proposals stay as they are. It's flagged as late if the new day is
-after it's needed, or once its due date has passed. Another day replaces the first, and Enter with nothing
-typed takes it away. An earlier version of the program won't open a plan that has a new day.
+The order keeps its due date. It's flagged as late if the new day is after it's needed, or once its due date
+has passed. Another day replaces the first, and Enter with nothing typed takes it away. An earlier version of
+the program won't open a plan that has a new day.
+
+If the new day is before the due date, proposals are worked out as if the purchase were due on that day. So an
+earlier day can shrink, put off or remove them, and taking it away brings them back. A day after the due date
+changes no proposal.
 
 ## The folder
 
@@ -136,9 +140,9 @@ has passed.
 - A part is planned from its current stock, counted once, and from all of its needs: its own demand, and
   what each confirmed or proposed build takes on the day that it starts.
 - If every order comes on its day of arrival, no part runs out, unless one of its orders is flagged as late.
-- A proposed order is a whole number of batches, with less than a batch left over, and all of a day's
-  needs share one order. It's dated its lead time before it's needed, and is flagged exactly when that's
-  before today.
+- A proposed order is a whole number of batches, and all of a day's needs share one order. Less than a batch
+  is left over on its due date, counting every order whose day of arrival has come. It's dated its lead time
+  before it's needed, and is flagged exactly when that's before today.
 - The order list has every proposal and each confirmed order, once each and earliest first, and nothing else.
   A confirmed order has the number, part, quantity and dates that were saved. The table has the same orders.
 - A confirmed order is flagged exactly when it's overdue, or its day of arrival is after it's first
@@ -146,9 +150,8 @@ has passed.
 - Every proposed order is due on a day when its part is needed, and following such needs back ends at
   demand that you entered or at a confirmed order. An order's causes have no week's demand twice.
 
-These rules leave two gaps when a purchase has a new day:
+These rules leave a gap when a purchase has a new day:
 
-- "Left over" ignores new days. After an earlier day, a proposal may be for parts that you no longer need.
 - "First needed" takes every proposal to come on its due date, even a late one that can't. So the foot may say
   "Nothing needs it now" of a purchase that your bicycles depend on. If you cancel one, look at the outlook,
   and undo if it's worse.
@@ -207,7 +210,8 @@ These rules leave two gaps when a purchase has a new day:
 - That a scarce part goes out in the right order, that the outlook's days are no later than they have to be
   when something is late, and that it names the right things to wait for and to chase.
 - How many days late demand is, and so that late demand gets its `!`.
-- That a new day changes no proposal and moves no order in the list, and that `n` is refused for a proposed
+- That no more of a part is proposed with new days than without them, that a day after the due date changes no
+  proposal, that confirmed orders keep their sequence in the list, and that `n` is refused for a proposed
   order or a build.
 - That sheets are refused just when they would make a circle, and that the right order is named.
 - The exports and the screens, including that each key makes the change that it should, by one of the

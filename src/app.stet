@@ -225,9 +225,13 @@ pub fn App.confirm(edit self) {
   @notice.text = "Confirmed {@order_name(order)}, due {day_text(order.due.day_number())}."
 
   // A late order moves down the list to today, and the selection goes with it.
+  @select_number(order.number)
+}
+
+fn App.select_number(edit self, number: Int) {
   schedule = @workshop.schedule
   @order_row = schedule.by_date.find_where(id => {
-    schedule.orders[id].status is :confirmed(number, _) and number == order.number
+    schedule.orders[id].status is :confirmed(found, _) and found == number
   }) else panic("a confirmed order is in the list")
 }
 
@@ -276,6 +280,9 @@ pub fn App.enter_new_day(edit self) {
   day = parse_new_day(dialog.typed, @workshop.today())
   @change(book => book.set_new_day(dialog.number, day))
   @new_day = none
+
+  // Proposals above the order may have come or gone.
+  @select_number(dialog.number)
   name = @order_name(@workshop.book.order(dialog.number))
   @notice.text = if day is some(date) {
     "The new day of {name} is {day_text(date.day_number())}."

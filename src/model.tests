@@ -67,7 +67,8 @@ pub fn Model.proposals(self, part: Size) -> List<Job> {
   for day in Set.of(needs.map(need => need.due)).keys().sorted() {
     needed = total_by(day, needs)
     soonest = max(day, @today + item.lead)
-    coming = @confirmed.filter(job => job.part == part and job.counts_as_due() <= soonest) + proposals
+    coming =
+      @confirmed.filter(job => job.part == part and job.counts_as_due() <= soonest) + proposals
     supply = item.stock + coming.sum(job => job.quantity)
     var job = Job { part, start: day - item.lead, due: day, quantity: 0 }
     while supply + job.quantity < needed { job.quantity += item.batch }

@@ -200,7 +200,7 @@ fn sort_by_date(orders: [Order], confirmed_count: Size) -> List<OrderId> {
 
   var ids = List.filled_by(orders.size, id => OrderId(id))
 
-  // Ties go by due date and not by arrival, so that a new day moves no order in the list.
+  // Ties go by due date and not by arrival, so that a new day doesn't reorder the confirmed orders.
   ids[..confirmed_count].sort_by(id => (orders[id].due, number_of(orders[id])))
   ids.sorted_by(id => (orders[id].start, orders[id].part))
 }
@@ -371,7 +371,7 @@ fn as_arrivals(confirmed: [Order], lead_days: Quantity, today: Day) -> List<Move
   }
 
   confirmed.map(order => Movement {
-    day: counts_from(order.due, lead_days, today),
+    day: counts_from(order, lead_days, today),
     change: order.quantity,
   })
 }
@@ -467,9 +467,10 @@ fn Order.note_first_need(edit self, day: Day) {
 }
 
 // The first day whose needs a confirmed order is set against. If a new order couldn't arrive any
-// sooner, that's every day, or else confirming a late order would only propose it again. A
-// new day makes no difference here, since it mustn't change what's proposed.
-fn counts_from(due: Day, lead_days: Quantity, today: Day) -> Day {
+// sooner, that's every day, or else confirming a late order would only propose it again. An
+// earlier new day stands for the due date, but a later one mustn't add to what's proposed.
+fn counts_from(order: Order, lead_days: Quantity, today: Day) -> Day {
+  due = min(order.due, order.arrival)
   if due - today <= lead_days { first_day } else { due }
 }
 

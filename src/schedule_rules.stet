@@ -106,19 +106,21 @@ spec fn is_netted(plan: PartPlan, orders: [Order], part: Part, today: Day) -> Bo
   }
 }
 
-// A confirmed order counts early if it's due by `soonest`, since a new one couldn't beat it.
+// A confirmed order counts from its due date, or its new day if that's earlier. It counts from the
+// start if that's by `soonest`, since a new one couldn't beat it.
 spec fn left_on(day: Int, plan: PartPlan, orders: [Order], soonest: Int) -> Int {
   plan.stock + counted_by(day, orders, soonest) - needed_by(day, plan.needs)
 }
 
 spec fn counted_by(day: Int, orders: [Order], soonest: Int) -> Int {
-  orders.sum(
-    order => if order.due <= day or (order.status is :confirmed(_, _) and order.due <= soonest) {
+  orders.sum(order => {
+    due = min(order.due, order.arrival)
+    if due <= day or (order.status is :confirmed(_, _) and due <= soonest) {
       order.quantity
     } else {
       0
     }
-  )
+  })
 }
 
 // A confirmed order is first needed when the stock, the proposals and the confirmed orders ahead of
