@@ -1283,6 +1283,43 @@ test "after an earlier day, more is proposed only if that could come sooner" {
 
   screen = desk.press("n2027-01-28\r")
   expect screen.has(late_spokes)
-  expect foot(screen)[..2] == ["Spoke", "Nothing needs it now. It stays until you cancel it."]
+  expect foot(screen)[..2] == ["Spoke", not_needed]
   expect desk.outlook() == ["2027-02-01,28,City bike,2,2027-02-03,2"]
+}
+
+const not_needed = "Nothing needs it now. It stays until you cancel it."
+const counted_on = "The plan still counts on it."
+
+test "the plan still counts on a purchase that would be proposed again if it were canceled" {
+  var desk = Desk.with_spokes_confirmed()
+  _ = desk.press("\t" + right.repeat(8) + "20\r" + left + "\t\x1b[F")
+  while foot(desk.press(""))[0] != "Spoke" { _ = desk.press(up) }
+  expect desk.press("c").has("Confirmed order 2 for 1000 Spoke, due 22 Feb 2027.")
+  _ = desk.press("\t" + delete)
+  expect foot(desk.select_confirmed(2))[1] == not_needed
+
+  _ = desk.select_confirmed(1)
+  screen = desk.press("n2027-03-15\r")
+  expect foot(screen)[1] == counted_on
+  expect screen.filter(line => line.contains(" buy ") and line.contains(" Spoke ")) == [
+    "6 Jan 2027 buy 1000 Spoke 27 Jan 2027 confirmed 1",
+    "1 Feb 2027 buy 1000 Spoke 22 Feb 2027 confirmed 2 LATE",
+  ]
+  expect foot(desk.select_confirmed(2))[1] == "Late: it arrives 28 days after it's needed."
+  expect desk.last_row() == "2027-02-01,12,City bike,0,2027-03-01,28"
+}
+
+test "the plan still counts on a build that will come before a delayed proposal" {
+  var desk = Desk.example()
+  _ = desk.press(right.repeat(4) + "14\r" + left)
+  desk.select_order("10 Wheel")
+  _ = desk.press("c\t" + delete + left.repeat(2) + "14\r")
+  expect foot(desk.select_confirmed(1))[1] == not_needed
+
+  edit_sheets("Wheel,Tyre,1", "Wheel,Tyre,1\nWheel,Cargo box,1")
+  _ = desk.press("l")
+  expect foot(desk.select_confirmed(1))[1] == counted_on
+  expect desk.outlook() == ["2027-01-18,14,City bike,2,2027-02-01,14"]
+  _ = desk.press("x")
+  expect desk.outlook() == ["2027-01-18,14,City bike,2,2027-02-10,23"]
 }
