@@ -8,6 +8,7 @@ import ./origin
 import ./outlook_model { Answer, PlainOutlook }
 import ./samples { day, today }
 import ./stage { Stage }
+import ./wording
 
 with Fs, Disk, FileInfo, FileControl = FakeDisk.new()
 
@@ -461,6 +462,27 @@ fn expect_no_more_for_new_days(app: App) {
   expect earlier_only.proposals() == app.proposals()
 }
 
+// The foot says that nothing needs an order just when the plan can do without it. If it says so of
+// a purchase, canceling that does no harm.
+fn expect_sound_advice(app: App, model: Model, plain: PlainOutlook) {
+  for row, id in app.workshop.schedule.by_date {
+    job = app.job(id)
+    number = job.number else continue
+    standing = wording.standing(app.workshop.schedule.orders[id], model.today)
+    if standing.starts_with("Nothing needs it now") and not model.is_build(job) {
+      canceled = app.supposing(book => book.cancel(number))
+      expect canceled.proposals() == app.proposals()
+      expect export.outlook(canceled.workshop) == export.outlook(app.workshop)
+    }
+
+    has_no_day = job.due >= model.today and model.needed_on(job) is none
+    without = Model { ..model, confirmed: model.confirmed.filter(each => each.number != number) }
+    is_counted_on = plain.gives_out(row) or without.proposals(job.part) != model.proposals(job.part)
+    expect standing.starts_with("Nothing needs it now") == (has_no_day and not is_counted_on)
+    expect (standing == "The plan still counts on it.") == (has_no_day and is_counted_on)
+  }
+}
+
 fn expect_same_plan(edit app: App, model: Model) {
   expect Set.of(app.workshop.book.demand.map(wish_of)) == Set.of(model.wishes)
   for part in model.rows {
@@ -474,6 +496,7 @@ fn expect_same_plan(edit app: App, model: Model) {
   expect Fs.files["shop/orders.csv"] == expected_export(model)
   plain = PlainOutlook.new(model)
   expect_same_outlook(app, plain)
+  expect_sound_advice(app, model, plain)
   expect Fs.files["shop/outlook.csv"] == expected_outlook_export(plain)
   expect app.workshop.schedule.orders.any(order => order.is_late)
     or not app.workshop.outlook.demand.any(promise => promise.is_late())
@@ -507,5 +530,41 @@ test "the stock, the orders, their flags, their causes, the outlook and the expo
     take_step(:new_day(choice, delay), edit sheets, edit app, edit model)
     take_step(:wait(days), edit sheets, edit app, edit model)
     expect_same_plan(edit app, model)
+  }
+}
+
+// An order is confirmed for some demand, which then moves, and so may the order's day.
+type Upset {
+  part: Few,
+  quantity: Amount,
+  week: Few,
+  new_week: Few,
+  new_quantity: Amount,
+  order: u8,
+  delay: Delay?,
+  change: SheetEdit,
+}
+
+test "the plan and its advice agree with the model when confirmed orders no longer fit the demand" (
+  first_sheets: Sheets,
+  upsets: [Upset; 8],
+) {
+  var sheets = first_sheets, model = model_of(first_sheets)
+  write_sheets(sheets)
+  var app = running(Stage.open("shop", model.today))
+  for upset in upsets {
+    steps: List<Step> = [
+      :want(upset.part, 3 - upset.week, 9 - upset.quantity),
+      :confirm(upset.order),
+      :want(upset.part, 3 - upset.week, 0),
+      :want(upset.part, upset.new_week, upset.new_quantity),
+      :new_day(upset.order, upset.delay.map(days => Delay(40 - days))),
+      :load(upset.change, false, true),
+    ]
+
+    for step in steps {
+      take_step(step, edit sheets, edit app, edit model)
+      expect_same_plan(edit app, model)
+    }
   }
 }

@@ -81,6 +81,18 @@ fn PlainOutlook.completing(self, at: Size) -> Size? {
   last
 }
 
+// Whether any of the order in this row goes to a build or to demand.
+pub fn PlainOutlook.gives_out(self, row: Size) -> Bool {
+  part = @list[row].job.part
+  var lacking = @lacking(@queue.find_last_where(want => want.part == part) else return false)
+  for each in @coming(part) {
+    if each == row { break }
+    lacking -= @list[each].job.quantity
+  }
+
+  lacking > 0
+}
+
 // `ready` is none for demand that the stock covers. `to_chase` has rows of the order list.
 pub data Answer { wish: Wish, on_time: Int, ready: Int?, to_chase: List<Size> }
 
