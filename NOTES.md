@@ -23,6 +23,7 @@ None.
 13. Entering a new day changes no confirmed order's quantity, order day or due date, and no stock or demand.
     No more of any part is proposed with new days than without them.
 14. New days make no difference to a plan that has none, and a plan that was saved before they existed opens.
+15. If the foot says that nothing needs a purchase, canceling it changes no proposal and no row of the outlook.
 
 ## Other rules
 - Demand is due on the Monday of its week, so an order for the current week is late from Tuesday on.
@@ -33,7 +34,9 @@ None.
   and isn't flagged when that day passes.
 - Confirming a late order dates it from today, since it can't be placed earlier. Any other keeps its dates.
 - A confirmed order is flagged if it arrives after it's needed, or is past its due date and not yet
-  received. It still counts as coming. One that nothing needs any more says so, and stays.
+  received. It still counts as coming.
+- For the foot's "Nothing needs it now", a proposal has changed if its day or its quantity has, and not if it
+  only has less to spare. An overdue order says that it's late instead, whether or not anything needs it.
 - A confirmed order that arrives after it's needed is never moved. If an order placed today would arrive
   sooner, one is proposed. If not, nothing is ordered twice.
 - A late part flags only its own order, and not those of the assemblies that wait for it.
@@ -41,7 +44,8 @@ None.
 - An order's causes are the finished goods behind all the needs on the day that it's due. Earlier ones
   that used up the stock, and later ones that get what's left of the batch, aren't listed.
 - A trace names each week's demand once, by the largest figure that the orders behind it were made for.
-  If that has since been changed or delivered, today's figure follows, as in "(now 0)".
+  If that has since been changed or delivered, today's figure follows, as in "(now 0)". A finished good that
+  has since left the sheets is named in lower case.
 - Demand stays, even in a past week, until it's delivered or cleared. The Earlier column adds up every
   week to the left of those in view.
 - "Arriving" and "Stock at week's end" count each order on its expected day. Needs stay on their planned

@@ -72,6 +72,12 @@ If the new day is before the due date, proposals are worked out as if the purcha
 earlier day can shrink, put off or remove them, and taking it away brings them back. A day after the due date
 changes no proposal.
 
+## Before you cancel an order
+
+The foot says "Nothing needs it now" only if canceling the order would change none of its part's proposals,
+and the outlook gives none of it to any build or demand. Otherwise, an order with no day on which it's first
+needed says "The plan still counts on it." That doesn't flag it.
+
 ## The folder
 
 | File | What it has |
@@ -150,11 +156,8 @@ has passed.
 - Every proposed order is due on a day when its part is needed, and following such needs back ends at
   demand that you entered or at a confirmed order. An order's causes have no week's demand twice.
 
-These rules leave a gap when a purchase has a new day:
-
-- "First needed" takes every proposal to come on its due date, even a late one that can't. So the foot may say
-  "Nothing needs it now" of a purchase that your bicycles depend on. If you cancel one, look at the outlook,
-  and undo if it's worse.
+An order is *first needed* when the stock, the proposals and the confirmed orders that arrive ahead of it are
+used up. That takes every proposal to come on its due date, even a late one that can't.
 
 **The outlook**
 
@@ -213,6 +216,8 @@ These rules leave a gap when a purchase has a new day:
 - That no more of a part is proposed with new days than without them, that a day after the due date changes no
   proposal, that confirmed orders keep their sequence in the list, and that `n` is refused for a proposed
   order or a build.
+- That the foot says "Nothing needs it now" just when it should, and that canceling such a purchase changes no
+  proposal and no row of the outlook.
 - That sheets are refused just when they would make a circle, and that the right order is named.
 - The exports and the screens, including that each key makes the change that it should, by one of the
   steps above. So it's only tested that the question's list is all shown, that only `y` accepts it, that

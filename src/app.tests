@@ -357,7 +357,8 @@ fn expected_causes(model: Model, job: Job) -> List<Text> {
   job.causes.keys().sorted_by(wish => (wish.day, wish.part)).map(wish => {
     now = model.wanted(wish.part, wish.day)
     note = if now == wish.quantity { "" } else { " (now {now})" }
-    "{wish.quantity} {names[wish.part]} for the week of {day_text(wish.day)}{note}"
+    name = if model.rows.has(wish.part) { names[wish.part] } else { names[wish.part].lower_ascii() }
+    "{wish.quantity} {name} for the week of {day_text(wish.day)}{note}"
   })
 }
 
@@ -468,7 +469,7 @@ fn expect_sound_advice(app: App, model: Model, plain: PlainOutlook) {
   for row, id in app.workshop.schedule.by_date {
     job = app.job(id)
     number = job.number else continue
-    standing = wording.standing(app.workshop.schedule.orders[id], model.today)
+    standing = wording.standing(app.workshop, id)
     if standing.starts_with("Nothing needs it now") and not model.is_build(job) {
       canceled = app.supposing(book => book.cancel(number))
       expect canceled.proposals() == app.proposals()

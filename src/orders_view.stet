@@ -49,7 +49,7 @@ pub fn show(edit app: App) {
   selected = schedule.orders[id]
   ui.separator()
   ui.text(app.workshop.catalog.parts[selected.part].name, style: styles.strong)
-  ui.label(wording.standing(selected, schedule.today))
+  ui.label(wording.standing(app.workshop, id))
   new_day = new_day_of(app.workshop, selected)
   if new_day is some(day) { ui.label("Promised for {day_text(day)}.") }
   if app.workshop.outlook.orders[id].expected > (new_day else selected.due) {

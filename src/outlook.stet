@@ -3,7 +3,7 @@ part outlook_rules, proofs/outlook
 
 import ./basics { Day, Positive, Quantity }
 import ./catalog { PartId }
-import ./schedule { Need, Order, OrderId, Schedule, delivered_by, needed_by, orders_for }
+import ./schedule { Need, Order, OrderId, PartPlan, Schedule, delivered_by, needed_by, orders_for }
 import ./supply { Arrival, Supply, arrived_by }
 
 // `waits_for` is the order of a component that holds up a build the longest. The days are Ints,
@@ -109,6 +109,13 @@ pub fn Outlook.to_chase(self, promise: Promise) -> List<OrderId> {
   chain
 }
 
+// Whether any of the order goes to a build or to demand.
+pub fn Outlook.gives_out(self, schedule: Schedule, id: OrderId) -> Bool {
+  plan = schedule.parts[schedule.orders[id].part]
+  supply = @supply_of(plan, schedule, list_rows(schedule))
+  supply.draws_on(id, plan.needs.sum(need => Int(need.quantity)))
+}
+
 // How many of a part are expected before `day`.
 pub fn Outlook.arrived_before(self, schedule: Schedule, part: PartId, day: Int) -> Int {
   schedule.parts[part].orders.sum(id => {
@@ -170,7 +177,7 @@ fn Outlook.share_out(edit self, schedule: Schedule, rows: [Size], part: PartId) 
   claim if is_smooth { @is_as_planned(schedule) }
 
   plan = schedule.parts[part]
-  supply = Supply.new(plan.stock, @arrivals(plan.orders.sorted_by(id => rows[id]), schedule))
+  supply = @supply_of(plan, schedule, rows)
   queue = plan.needs.sorted_by(need => place_in_queue(need, schedule, rows))
   prove if is_smooth {
     every day: Day { needed_by(day, queue) <= supply.there_by(day) }
@@ -227,6 +234,10 @@ fn Outlook.share_out(edit self, schedule: Schedule, rows: [Size], part: PartId) 
   } by {
     same_days_bring_the_same(day, plan.orders, schedule.orders, old @orders, @orders)
   }
+}
+
+fn Outlook.supply_of(self, plan: PartPlan, schedule: Schedule, rows: [Size]) -> Supply {
+  Supply.new(plan.stock, @arrivals(plan.orders.sorted_by(id => rows[id]), schedule))
 }
 
 fn Outlook.arrivals(self, ids: [OrderId], schedule: Schedule) -> List<Arrival> {

@@ -15,7 +15,8 @@ pub type Source = demand | order(OrderId)
 
 pub data Need { day: Day, quantity: Positive, source: Source }
 
-// `needed_on` is none if the plan could do without the order.
+// `needed_on` is none if the stock, the proposals and the confirmed orders that arrive ahead of
+// this one cover every need. The plan may still count on it, which `Workshop.counts_on` says.
 pub type Status = proposed(shortage: Positive) | confirmed(number: Positive, needed_on: Day?)
 
 // `start` is the day to place the order, or to begin building an assembly. `arrival` is the due
@@ -289,6 +290,18 @@ pub fn Schedule.orders_of(self, part: PartId) -> List<Order> {
   claim result == orders_for(@orders, part)
 
   @parts[part].orders.map(id => @orders[id])
+}
+
+// Whether its part's proposals would have other days or quantities without this confirmed order.
+pub fn Schedule.proposals_rely_on(self, catalog: Catalog, id: OrderId) -> Bool {
+  part = catalog.parts[@orders[id].part]
+  plan = @parts[@orders[id].part]
+  others = plan.orders.filter(other => other != id).map(other => @orders[other])
+  confirmed = others.filter(order => order.status is :confirmed(_, _))
+  proposed = others.filter(order => order.status is :proposed(_))
+  movements = as_uses(plan.needs) + as_arrivals(confirmed, part.lead_days, @today)
+  netting.propose(plan.stock, part.batch, movements).map(each => (each.day, each.quantity))
+    != proposed.map(order => (Int(order.due), order.quantity))
 }
 
 fn listed_part(catalog: Catalog, key: Str) -> PartId {

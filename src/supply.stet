@@ -60,6 +60,13 @@ pub fn Supply.completing(self, units: Int) -> Arrival? {
   arrival
 }
 
+// Whether the order brings any of the first `units`.
+pub fn Supply.draws_on(self, order: OrderId, units: Int) -> Bool {
+  at = @arrivals.find_where(arrival => arrival.order == order)
+    else panic("the order is this part's")
+  @totals[at] < units
+}
+
 // The stock, and all that has arrived by the end of the day.
 pub fn Supply.total_by(self, day: Int) -> Int {
   claim result == @there_by(day)

@@ -1,7 +1,8 @@
 // How orders and demand are described, on the screen and in the exports alike.
 import ./basics { Day, day_text }
 import ./outlook { Promise }
-import ./schedule { Order }
+import ./schedule { Order, OrderId }
+import ./workshop { Workshop }
 
 const beyond_calendar = "after 9999"
 
@@ -17,10 +18,16 @@ pub fn status(order: Order) -> Text {
 }
 
 // Says in a sentence how the order stands.
-pub fn standing(order: Order, today: Day) -> Text {
+pub fn standing(workshop: Workshop, id: OrderId) -> Text {
+  order = workshop.schedule.orders[id]
+  today = workshop.today()
   if order.status is :confirmed(_, needed_on) {
     if order.due < today { return "Late: it was due {days(today - order.due)} ago." }
-    needed = needed_on else return "Nothing needs it now. It stays until you cancel it."
+    needed = needed_on else {
+      if workshop.counts_on(id) { return "The plan still counts on it." }
+      return "Nothing needs it now. It stays until you cancel it."
+    }
+
     if needed < order.arrival {
       return "Late: it arrives {days(order.arrival - needed)} after it's needed."
     }

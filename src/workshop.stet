@@ -55,6 +55,11 @@ spec fn Workshop.expects(self, number: Int, day: Int) -> Bool {
 
 pub fn Workshop.today(self) -> Day { @schedule.today }
 
+// Whether the outlook or its part's proposals depend on a confirmed order.
+pub fn Workshop.counts_on(self, id: OrderId) -> Bool {
+  @outlook.gives_out(@schedule.value, id) or @schedule.proposals_rely_on(@catalog.value, id)
+}
+
 // What confirming a proposed order commits to. A late one can't be placed before today, so its
 // dates are the earliest that can still be met.
 pub fn Workshop.confirmation(self, id: OrderId) -> Confirmed {
