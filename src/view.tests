@@ -1323,3 +1323,59 @@ test "the plan still counts on a build that will come before a delayed proposal"
   _ = desk.press("x")
   expect desk.outlook() == ["2027-01-18,14,City bike,2,2027-02-10,23"]
 }
+
+// Has eight late orders and one that isn't, with the first selected.
+fn Desk.with_late_orders() -> Desk {
+  var desk = Desk.example()
+  expect shows(desk.press(right + "100\r\t" + home), "8 late orders")
+  desk
+}
+
+fn Desk.confirmed_parts(self) -> List<Text> {
+  @app.workshop.book.confirmed.map(order => @app.workshop.catalog.name_of(order.part))
+}
+
+test "confirming down the list takes the late orders in turn" {
+  var desk = Desk.with_late_orders()
+  screen = desk.press(("c" + down).repeat(8))
+  expect desk.confirmed_parts()
+    == ["Steel tube", "Spoke", "Rim", "Hub", "Tyre", "City frame", "Saddle", "Wheel"]
+  expect screen.has("8 Jan 2027 build 98 City bike 11 Jan 2027 proposed")
+}
+
+test "n acts on the order that was confirmed, and Down still goes on from its old place" {
+  var desk = Desk.with_late_orders()
+  expect foot(desk.press("cn2027-01-29\r")).has("Promised for 29 Jan 2027.")
+  expect desk.press(down + "c").has("Confirmed order 2 for 6000 Spoke, due 27 Jan 2027.")
+  expect desk.confirmed_parts()[0] == "Steel tube"
+    and desk.app.workshop.book.order(1).new_day?.day_number() == day("2027-01-29")
+}
+
+// The part of the order that's selected after these keys.
+fn selected_after(keys: Str) -> Text {
+  var desk = Desk.with_late_orders()
+  foot(desk.press(keys))[0]
+}
+
+test "Up goes to the order before the old place, or stays if there's none" {
+  expect selected_after(down + down + "c" + up) == "Spoke"
+  expect selected_after("c" + up) == "Steel tube"
+  expect selected_after("c" + up + up) == "Wheel"
+}
+
+test "the old place outlasts whatever is done with n, but no other key" {
+  expect selected_after("cn" + each(escape, "\r", "soon\r" + up + down + escape) + down) == "Spoke"
+  expect selected_after(down.repeat(5) + "cn" + down) == "Saddle"
+
+  other = each("c", "e", "z", "N", right, escape, "\t\t", "\r\r", "o" + escape, "l", "\x1b[1;2B")
+  expect selected_after("c" + other + down) == "City bike"
+}
+
+test "a proposal that takes the old place is reached by both Down and Up" {
+  var desk = Desk.example()
+  _ = desk.press(right + "30\r30\r")
+  desk.select_order("2000 Spoke")
+  screen = desk.press("c" + each(down, up))
+  expect screen.has("21 Dec 2026 buy 1000 Spoke 11 Jan 2027 proposed LATE")
+  expect foot(screen)[..2] == ["Spoke", "Late: it had to be placed 16 days ago."]
+}
