@@ -1379,3 +1379,62 @@ test "a proposal that takes the old place is reached by both Down and Up" {
   expect screen.has("21 Dec 2026 buy 1000 Spoke 11 Jan 2027 proposed LATE")
   expect foot(screen)[..2] == ["Spoke", "Late: it had to be placed 16 days ago."]
 }
+
+// Demand for both bicycles, from this week on.
+type Rush = [(u8, u8); 4]
+
+fn Desk.with_rush(rush: Rush) -> Desk {
+  var desk = Desk.example()
+  for (city, cargo) in rush { _ = desk.press("{city}" + down + "{cargo}" + up + right) }
+  _ = desk.press("\t")
+  desk
+}
+
+// A row of the order list, by what stays the same when other orders are confirmed.
+type Listing { start: Int, part: Int, number: Int? }
+
+fn Desk.listings(self) -> List<Listing> {
+  schedule = @app.workshop.schedule
+  schedule.by_date.map(id => {
+    order = schedule.orders[id]
+    number = if order.status is :confirmed(found, _) { some(Int(found)) } else { none }
+    Listing { start: order.start, part: order.part, number }
+  })
+}
+
+test "after confirming any order, an arrow passes over none that was on that side of it" (
+  rush: Rush,
+  turns: [(u8, Bool, Bool); 6],
+) {
+  var desk = Desk.with_rush(rush)
+  for (choice, gives_day, goes_down) in turns {
+    before = desk.listings()
+    if before.is_empty() { return }
+    row = choice % before.size
+    if before[row].number is not none { continue }
+    expect shows(desk.press(home + down.repeat(row) + "c"), "Confirmed order")
+    if gives_day and desk.press("").has(new_day_hint) { _ = desk.press("n2027-01-07\r") }
+    followed = desk.app.order_row
+    expect desk.listings()[followed].number == Int(desk.app.workshop.book.confirmed.size)
+
+    _ = desk.press(if goes_down { down } else { up })
+    selected = desk.app.order_row
+    for at, listing in desk.listings() {
+      was_at = before.find(listing) else continue
+      if was_at == row { continue }
+      if goes_down == (was_at > row) {
+        expect selected != followed and if goes_down { selected <= at } else { selected >= at }
+      } else if selected != followed {
+        expect if goes_down { selected > at } else { selected < at }
+      }
+    }
+  }
+}
+
+test "c and Down, over and over, leave no proposal behind" (rush: Rush) {
+  var desk = Desk.with_rush(rush)
+  for _ in 0..20 {
+    _ = desk.press("c" + down)
+    expect desk.listings()[..desk.app.order_row].all(listing => listing.number is not none)
+  }
+}
