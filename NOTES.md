@@ -73,6 +73,10 @@ None.
 - The order list's foot gives the selected order's whole part name, wrapped if need be, and how it stands.
   If an order with no new day is expected after its due date, it adds that day, and any component that it waits
   for longest. On a tie, that's the first in parts.csv.
+- An order's old place in the list goes by its order day and its part, and not by a row, since confirming can
+  change other rows. A proposal for the same part may take that very place, and then both Down and Up go to it.
+- The keys in `n`'s dialog don't end the old place, even Escape, and nor does an `n` that's refused.
+  Every other key does, even one that does nothing else, or Ctrl-L.
 - Text that's pasted into the table is ignored.
 - Undo has no limit, and goes back as far as the start, or the last load. Entering a figure that's already
   there isn't a step to undo. An order's number is never used again.

@@ -132,6 +132,10 @@ received or used some since you counted, decline, and put today's stock in the s
 | Outlook | Enter, Escape, `e`, `q` | Show what to chase, go back, export, quit. The arrows, Page Up and Page Down scroll |
 | The question | `y`, Escape, `q` | Load the sheets, decline, quit without loading. The arrows, Page Up and Page Down scroll |
 
+Confirming a late order moves it down the list to today, and the selection follows it, so that `n` acts on it.
+Your next Down or Up goes on from its old place, so `c`, Down, `c` takes the late orders in turn. If there's no
+other order that way, the selection stays. That still holds after `n`, but any other key ends it.
+
 ## What's proved
 
 These rules hold of every plan that's accepted. They cover working out the plan, and the steps that change it.

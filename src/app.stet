@@ -8,7 +8,7 @@ import ./export
 import ./files
 import ./grid { Cursor, Row }
 import ./loading { AtRisk, Question, has_to_ask, is_loaded }
-import ./schedule { OrderId }
+import ./schedule { OrderId, Place }
 import ./workshop { Workshop }
 
 pub data Notice { text: Text = "", is_problem: Bool = false }
@@ -21,6 +21,9 @@ pub type Screen = plan | orders
 
 // The dialog keeps its order's number, since the list can change under it at midnight.
 pub data NewDayDialog { number: Positive, typed: Text = "" }
+
+// Confirming has moved the order with this number away from its place in the list.
+pub data Moved { number: Positive, from: Place }
 
 pub data App {
   folder: Path,
@@ -36,6 +39,8 @@ pub data App {
   new_day: NewDayDialog? = none,
   // A position in the order list.
   order_row: Size = 0,
+  // While this is set, Down and Up go on from the order's old place.
+  moved: Moved? = none,
   // A trace covers the screen that it was opened from.
   explanation: Frozen<Explanation>? = none,
   // So does the question whether to load the sheets, until it's answered.
@@ -220,17 +225,39 @@ pub fn App.confirm(edit self) {
       and @confirmed() == (old self).confirmed() + [made]
   }
 
-  order = @workshop.confirmation(@selected_order())
+  proposal = @selected_order()
+  place = @workshop.schedule.orders[proposal].place()
+  order = @workshop.confirmation(proposal)
   @change(book => book.confirm(order))
   @notice.text = "Confirmed {@order_name(order)}, due {day_text(order.due.day_number())}."
 
   // A late order moves down the list to today, and the selection goes with it.
-  @select_number(order.number)
+  @order_row = @row_of(order.number)
+
+  // One that hasn't moved is now the last before its proposal's place.
+  schedule = @workshop.schedule
+  if schedule.by_date.find_last_where(id => schedule.orders[id].place() < place) != @order_row {
+    @moved = Moved { number: order.number, from: place }
+  }
 }
 
-fn App.select_number(edit self, number: Int) {
+// What's left of an earlier proposal for the part may have taken the old place. Down and Up both go
+// to that, so that neither skips it.
+pub fn App.go_on_from(edit self, moved: Moved, is_down: Bool) {
   schedule = @workshop.schedule
-  @order_row = schedule.by_date.find_where(id => {
+  own = schedule.by_date[@row_of(moved.number)]
+  row = if is_down {
+    schedule.by_date.find_where(id => id != own and schedule.orders[id].place() >= moved.from)
+  } else {
+    schedule.by_date.find_last_where(id => id != own and schedule.orders[id].place() <= moved.from)
+  }
+
+  @order_row = row else @order_row
+}
+
+fn App.row_of(self, number: Int) -> Size {
+  schedule = @workshop.schedule
+  schedule.by_date.find_where(id => {
     schedule.orders[id].status is :confirmed(found, _) and found == number
   }) else panic("a confirmed order is in the list")
 }
@@ -282,7 +309,7 @@ pub fn App.enter_new_day(edit self) {
   @new_day = none
 
   // Proposals above the order may have come or gone.
-  @select_number(dialog.number)
+  @order_row = @row_of(dialog.number)
   name = @order_name(@workshop.book.order(dialog.number))
   @notice.text = if day is some(date) {
     "The new day of {name} is {day_text(date.day_number())}."

@@ -32,6 +32,15 @@ pub data Order {
   status: Status,
 } where @status is :confirmed(_, _) or @arrival == @due
 
+// The order list is sorted by this, so it still marks a spot once other rows have come or gone.
+pub data Place { start: Day, part: PartId, is_proposed: Bool }
+
+pub Place is Ordered
+
+pub fn Order.place(self) -> Place {
+  Place { start: @start, part: @part, is_proposed: @status is :proposed(_) }
+}
+
 // `needs` begins with the planner's own demand, if there is any.
 pub data PartPlan { stock: Quantity, needs: List<Need> = [], orders: List<OrderId> = [] }
 

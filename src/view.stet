@@ -84,6 +84,7 @@ fn show_app(edit app: App) {
       if app.typed.is_empty() { plan_keys(edit app) } else { typing_keys(edit app) }
     }
     :orders => {
+      keys_after_move(edit app)
       orders_view.show(edit app)
       order_keys(edit app)
     }
@@ -135,6 +136,19 @@ fn new_day_dialog(edit app: App) {
     app.new_day = dialog
     if is_entered { app.attempt(current => current.enter_new_day()) }
     if ui.is_pressed(:escape, help: "cancel") { app.attempt(current => current.new_day = none) }
+  })
+}
+
+// After confirming has moved an order, the next key decides whether its old place is used. Neither
+// `n` nor the keys in its dialog count.
+fn keys_after_move(edit app: App) {
+  ui.intercept_keys(event => {
+    :key(key, mods) = event else return false
+    if app.new_day is not none or event is :key(:char('n'), :plain) { return false }
+    moved = app.moved.take() else return false
+    if key is not :down | :up or mods is not :plain { return false }
+    app.go_on_from(moved, is_down: key is :down)
+    true
   })
 }
 

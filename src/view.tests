@@ -1412,8 +1412,10 @@ test "after confirming any order, an arrow passes over none that was on that sid
     if before.is_empty() { return }
     row = choice % before.size
     if before[row].number is not none { continue }
-    expect shows(desk.press(home + down.repeat(row) + "c"), "Confirmed order")
-    if gives_day and desk.press("").has(new_day_hint) { _ = desk.press("n2027-01-07\r") }
+    desk.app.order_row = row
+    screen = desk.press("c")
+    expect shows(screen, "Confirmed order")
+    if gives_day and screen.has(new_day_hint) { _ = desk.press("n2027-01-07\r") }
     followed = desk.app.order_row
     expect desk.listings()[followed].number == Int(desk.app.workshop.book.confirmed.size)
 
