@@ -1440,3 +1440,59 @@ test "c and Down, over and over, leave no proposal behind" (rush: Rush) {
     expect desk.listings()[..desk.app.order_row].all(listing => listing.number is not none)
   }
 }
+
+// Opens the part's dialog for a count, and returns the line that's added for builds, if any.
+fn Desk.count_hint(edit self, name: Str) -> Text? {
+  _ = @go_to(name)
+  screen = @press("s")
+  expect shows(screen, "How many {name} are in stock?")
+  _ = @press(escape)
+  line = try screen.first_where(line => line.contains("Include"))
+  line.split_text("│")
+    .first_where(piece => piece.contains("Include"))
+    .map(piece => copy piece.trim())
+}
+
+fn up_to(quantity: Int) -> Text { "Include any taken for builds under way (up to {quantity})." }
+
+// Has 10 Wheel confirmed for 18 January, and starts again on this day.
+fn Desk.with_wheels_confirmed(on: Str) -> Desk {
+  var desk = Desk.example()
+  _ = desk.press(right.repeat(2) + "6\r10\r")
+  desk.select_order("10 Wheel")
+  expect desk.press("c").has("18 Jan 2027 build 10 Wheel 22 Jan 2027 confirmed 1")
+  desk.app = opened(day(on))
+  desk
+}
+
+test "a count's dialog says what the builds under way may have taken" {
+  var desk = Desk.with_wheels_confirmed("2027-01-17")
+  expect desk.count_hint("Spoke") is none
+
+  desk = Desk.with_wheels_confirmed(each("2027-01-18", "2027-01-19"))
+  expect desk.count_hint("Spoke") == up_to(360) and desk.count_hint("Rim") == up_to(10)
+  expect desk.count_hint("Wheel") is none and desk.count_hint("Saddle") is none
+
+  (counted, left_over) = each((900, 540), (540, 180))
+  desk.count("Spoke", counted)
+  _ = desk.select_confirmed(1)
+  _ = desk.press("r\t")
+  expect desk.stock_of("Spoke") == left_over and desk.count_hint("Spoke") is none
+}
+
+test "the figure for builds under way goes by their saved components" {
+  var desk = Desk.with_wheels_confirmed("2027-01-19")
+  edit_sheets("Wheel,Spoke,36", "Wheel,Saddle,1")
+  _ = desk.press("l")
+  expect desk.count_hint("Spoke") == up_to(360) and desk.count_hint("Saddle") is none
+}
+
+test "the largest figure for builds under way fits on its line" {
+  write_sheets(
+    "part,stock,batch,lead_days\nBike,0,1,0\nSpoke,0,1,0\n",
+    "assembly,part,quantity\nBike,Spoke,4000000000000000000\n",
+  )
+  var desk = Desk.on_sheets(today(), (80, 24))
+  _ = desk.press("1\r\tc\t")
+  expect desk.count_hint("Spoke") == up_to(4_000_000_000_000_000_000)
+}
