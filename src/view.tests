@@ -1496,3 +1496,37 @@ test "the largest figure for builds under way fits on its line" {
   _ = desk.press("1\r\tc\t")
   expect desk.count_hint("Spoke") == up_to(4_000_000_000_000_000_000)
 }
+
+test "a count that includes what the dialog says leaves the shelf's figure after the builds" (
+  rush: Rush,
+  confirmed: [u8; 8],
+  days: u8,
+  part_choice: u8,
+  on_shelf: u8,
+) {
+  var desk = Desk.with_rush(rush)
+  for choice in confirmed {
+    desk.app.order_row = choice % max(desk.listings().size, 1)
+    _ = desk.press("c")
+  }
+
+  now = today() + days % 20
+  desk.app = opened(now)
+  catalog = copy desk.app.workshop.catalog
+  part = catalog.parts[part_choice % catalog.parts.size]
+  hint = desk.count_hint(part.name)
+  taken = hint?.trim_suffix(").").cut_last(' ').1?.to_int() else 0
+  expect hint == if taken > 0 { up_to(taken) } else { none }
+  desk.count(part.name, on_shelf + taken)
+
+  // Every build that has begun is finished, with plenty of its other components.
+  var book = copy desk.app.workshop.book.value
+  for other in catalog.parts.filter(other => other != part) { book.set_stock(other, 1_000_000) }
+  for order in desk.app.workshop.book.confirmed {
+    if order.part != part.key and order.start.day_number() <= now {
+      book.receive(catalog.value, order.number)
+    }
+  }
+
+  expect book.stock_of(part) == on_shelf
+}
