@@ -50,7 +50,6 @@ None.
   week to the left of those in view.
 - "Arriving" and "Stock at week's end" count each order on its expected day. Needs stay on their planned
   days, so a shortage shows as a negative figure.
-- Components leave the stock when their build is received, so a count during a build has to include them.
 - A build or a delivery is refused if the stock is too low.
 - There are no part deliveries, and no fractions of a unit. Receive the whole order and correct the
   stock, and count tube or cable in a small unit.

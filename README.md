@@ -78,6 +78,18 @@ The foot says "Nothing needs it now" only if canceling the order would change no
 and the outlook gives none of it to any build or demand. Otherwise, an order with no day on which it's first
 needed says "The plan still counts on it." That doesn't flag it.
 
+## Counting during a build
+
+Components leave the stock when you receive their build. So until then, a count has to include any that the
+build has taken off the shelf, whether you enter it with `s` or in parts.csv. Otherwise they're taken twice.
+
+The program can't know what a build has really taken, so what you type becomes the stock. But if confirmed
+builds that take the part have an order day of today or earlier, the dialog for `s` adds:
+
+    Include any taken for builds under way (up to 360).
+
+The figure is all that those builds take, by the components that were saved with them.
+
 ## The folder
 
 | File | What it has |
@@ -222,6 +234,7 @@ used up. That takes every proposal to come on its due date, even a late one that
   order or a build.
 - That the foot says "Nothing needs it now" just when it should, and that canceling such a purchase changes no
   proposal and no row of the outlook.
+- The figure that a count's dialog gives for builds under way.
 - That sheets are refused just when they would make a circle, and that the right order is named.
 - The exports and the screens, including that each key makes the change that it should, by one of the
   steps above. So it's only tested that the question's list is all shown, that only `y` accepts it, that

@@ -1,7 +1,7 @@
 // What the planner has entered. Parts are named by their keys, so the sheets can be rearranged.
 import json { Json }
 import time
-import ./basics { Positive, Quantity, refusal }
+import ./basics { Day, Positive, Quantity, refusal }
 import ./catalog { Catalog, Part, PartId }
 
 // A week is named by its Monday, which is the day on which its goods are due.
@@ -190,6 +190,18 @@ pub fn Book.accept_new_counts(edit self, catalog: Catalog) {
 // How many of a part it takes to build `quantity` from these components.
 pub spec fn used_by(components: [Usage], quantity: Int, catalog: Catalog, part: PartId) -> Int {
   components.sum(each => if catalog.find(each.part) == part { quantity * each.quantity } else { 0 })
+}
+
+// How many of a part the builds under way take. Those stay in its stock until they're received.
+pub fn Book.in_builds_under_way(self, part: Part, today: Day) -> Int {
+  @confirmed.sum(order => {
+    if order.start.day_number() > today { return 0 }
+    order.components.sum(each => if each.part == part.key {
+      order.quantity * each.quantity
+    } else {
+      0
+    })
+  })
 }
 
 // Closes an order, and adds it to the stock. An assembly uses up its components. If one is

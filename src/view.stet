@@ -14,6 +14,10 @@ import ./styles
 
 const page_rows = 10
 
+// A dialog's usual width, and how much of that goes to its border and padding.
+const dialog_width = 50
+const dialog_margins = 4
+
 // Each of these keys moves the cursor this many rows down and weeks to the right.
 const moves: List<(Key, Int, Int)> = [
   (:up, -1, 0),
@@ -120,8 +124,12 @@ fn show_outlook(edit app: App) {
 
 fn count_dialog(edit app: App) {
   var typed = app.count else return
-  ui.dialog("count", "How many {app.part().name} are in stock?", () => {
+  taken = app.workshop.book.in_builds_under_way(app.part(), app.workshop.today())
+  hint = if taken > 0 { "Include any taken for builds under way (up to {taken})." } else { "" }
+  width = max(dialog_width, hint.size + dialog_margins)
+  ui.dialog("count", "How many {app.part().name} are in stock?", width: :fixed(width), () => {
     is_entered = ui.text_input("quantity", edit typed)
+    if taken > 0 { ui.text(hint) }
     app.count = typed
     if is_entered { app.attempt(current => current.enter_count(typed)) }
     if ui.is_pressed(:escape, help: "cancel") { app.attempt(current => current.count = none) }
