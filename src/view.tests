@@ -1530,3 +1530,32 @@ test "a count that includes what the dialog says leaves the shelf's figure after
 
   expect book.stock_of(part) == on_shelf
 }
+
+// The line below the table, with single spaces between its words, and without its rule.
+fn detail_line(screen: [Text]) -> Text {
+  line = screen.first_where(line => line.starts_with("─")) else panic("there's no such line")
+  line.replace("─", "").trim()
+}
+
+test "a long name is shortened below the table, so that the figures are whole" {
+  name = each(
+    "Spoke DT Swiss Competition 2.0/1.8 x 260 mm black",
+    "Spoke DT Swiss Competition double butted 2.0/1.8 x 260 mm black J-bend SP1",
+  )
+
+  figures = ": 900 in stock, batches of 500, 21 days to deliver"
+  var desk = Desk.example([("Spoke", name)])
+  expect detail_line(desk.press(down.repeat(7))) == "Spoke DT Swiss Competition …" + figures
+  desk.session.resize((140, 24))
+  expect detail_line(desk.press("")) == name + figures
+}
+
+test "if even the figures don't fit below the table, the line ends in an ellipsis" {
+  var desk = Desk.new((30, 24))
+  expect detail_line(desk.press(down.repeat(2))) == "…: 100 in stock, batches of…"
+}
+
+test "a figure that's typed past the width of its cell begins with an ellipsis" {
+  expect after("1234567")[3] == "City bike · 1234567_ · · · · ·"
+  expect after("12345678")[3] == "City bike · …345678_ · · · · ·"
+}
