@@ -1559,3 +1559,70 @@ test "a figure that's typed past the width of its cell begins with an ellipsis" 
   expect after("1234567")[3] == "City bike · 1234567_ · · · · ·"
   expect after("12345678")[3] == "City bike · …345678_ · · · · ·"
 }
+
+type Digits = Size where 1 <= it <= 18
+
+fn figure_of(digits: Digits) -> Text { "123456789123456789".first_bytes(digits) }
+
+// Each run of digits on the screen, unless an ellipsis beside it says that it isn't whole.
+fn figures_on(screen: [Text]) -> List<Text> {
+  var figures = List<Text>()
+  for line in screen {
+    var spaced = ""
+    for char in line.replace(",", "").chars {
+      spaced.push_char(if char.is_digit() or char == '…' { char } else { ' ' })
+    }
+
+    figures.append(spaced.words().filter(word => not word.contains("…")).map(word => copy word))
+  }
+
+  figures
+}
+
+test "whatever a part's name and figures, 80 columns show no figure that a wide screen doesn't" (
+  name: Words,
+  letter_choice: u8,
+  stock: Digits,
+  batch: Digits,
+  demand: Digits,
+  lead_days: u8,
+) {
+  spoke = long_name(name, ["x", "é", "車", "x\tx", "e\u{301}"][letter_choice % 5])
+  write_sheets(
+    "part,stock,batch,lead_days\nBike,0,1,0\n{spoke},{figure_of(stock)},{figure_of(batch)},{lead_days}\n",
+    "assembly,part,quantity\nBike,{spoke},2\n",
+  )
+
+  var desk = Desk.on_sheets(today(), (80, 24))
+  expect figures_on(desk.press(figure_of(demand))[3..4]).all(figure => figure == figure_of(demand))
+  for keys in ["\r" + left, down + down, "\t", "\r", "\rc", "o", "\r"] {
+    narrow = desk.press(keys)
+    var wide = Desk { app: desk.app, session: ui.Session.new((400, 24)) }
+    whole = figures_on(wide.press(""))
+    expect figures_on(narrow).all(figure => whole.has(figure))
+  }
+}
+
+test "the line below the table has as much of the name as leaves the figures whole" (
+  name: Word,
+  stock: Digits,
+  batch: Digits,
+  width: Width,
+) {
+  write_sheets(
+    "part,stock,batch,lead_days\n{"x".repeat(name)},{figure_of(stock)},{figure_of(batch)},21\n",
+    "assembly,part,quantity\n",
+  )
+
+  var desk = Desk.on_sheets(today(), (width, 24))
+  line = detail_line(desk.press(""))
+  figures = ": {figure_of(stock)} in stock, batches of {figure_of(batch)}, 21 days to deliver"
+  room = width - "─ ".char_count() - figures.size
+  if name <= room {
+    expect line == "x".repeat(name) + figures
+  } else if room >= 1 {
+    expect line == "x".repeat(room - 1) + "…" + figures
+  } else {
+    expect line.ends_with("…")
+  }
+}
