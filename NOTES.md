@@ -24,6 +24,7 @@ None.
     No more of any part is proposed with new days than without them.
 14. New days make no difference to a plan that has none, and a plan that was saved before they existed opens.
 15. If the foot says that nothing needs a purchase, canceling it changes no proposal and no row of the outlook.
+16. At 80 columns, no figure is shown cut short as if it were whole.
 
 ## Other rules
 - Demand is due on the Monday of its week, so an order for the current week is late from Tuesday on.
@@ -76,6 +77,8 @@ None.
   change other rows. A proposal for the same part may take that very place, and then both Down and Up go to it.
 - The keys in `n`'s dialog don't end the old place, even Escape, and nor does an `n` that's refused.
   Every other key does, even one that does nothing else, or Ctrl-L.
+- On the line below the table, a long name is shortened with `…` so that the stock, batch and days are whole. If
+  even those don't fit, the line ends in `…`. A figure that's typed past its cell's width begins with `…`.
 - Text that's pasted into the table is ignored.
 - Undo has no limit, and goes back as far as the start, or the last load. Entering a figure that's already
   there isn't a step to undo. An order's number is never used again.

@@ -3,8 +3,8 @@ import zone
 import extra/term_ui as ui
 import extra/tui { Frame, Style }
 import ./app { App }
-import ./basics { Day, date_of, first_day }
-import ./catalog { PartId }
+import ./basics { Day, Quantity, date_of, first_day }
+import ./catalog { Part, PartId }
 import ./grid { Row, Span }
 import ./styles
 import ./wording
@@ -82,9 +82,14 @@ fn spans_from(first_monday: Day, weeks: Size) -> List<Span> {
 fn draw_cells(edit frame: Frame, y: Int, columns: Columns, cell_for: fn(Span) -> Cell) {
   for at, span in columns.spans {
     cell = cell_for(span)
-    text = cell.text.last_bytes(columns.width - 1).pad_start(columns.width - 1) + cell.mark
+    text = end_of(cell.text, columns.width - 1).pad_start(columns.width - 1) + cell.mark
     frame.put(name_width + at * columns.width, y, text, cell.style)
   }
+}
+
+// What's being typed can outgrow its cell, which then shows the latest of it.
+fn end_of(text: Str, room: Size) -> Text {
+  if text.size <= room { text } else { "…" + text.last_bytes(room - 1) }
 }
 
 fn draw_weeks(edit frame: Frame, columns: Columns, app: App) {
@@ -145,16 +150,22 @@ fn orders_cell(workshop: Workshop, part: PartId, span: Span) -> Cell {
   cell
 }
 
+// The name gives way to the figures.
+fn detail_title(part: Part, stock: Quantity, room: Size) -> Text {
+  verb = if part.is_assembly() { "build" } else { "deliver" }
+  lead = "{wording.days(part.lead_days)} to {verb}"
+  figures = ": {stock} in stock, batches of {part.batch}, {lead}"
+  name = tui.truncate(part.name, max(room - figures.size, 1))
+  tui.truncate(name + figures, room)
+}
+
 fn draw_detail(edit frame: Frame, y: Int, columns: Columns, workshop: Workshop, id: PartId) {
   part = workshop.catalog.parts[id]
   schedule = workshop.schedule.value
   outlook = workshop.outlook.value
   plan = schedule.parts[id]
-  verb = if part.is_assembly() { "build" } else { "deliver" }
-  lead = "{wording.days(part.lead_days)} to {verb}"
-  title = " {part.name}: {plan.stock} in stock, batches of {part.batch}, {lead} "
-  frame.put(0, y, "─".repeat(frame.columns), styles.muted)
-  frame.put(1, y, title, styles.strong)
+  frame.put(0, y, "─ " + "─".repeat(frame.columns), styles.muted)
+  frame.put(2, y, detail_title(part, plan.stock, max(frame.columns - 2, 0)) + " ", styles.strong)
 
   contents = part.components.map(each => "{each.quantity} {workshop.catalog.parts[each.part].name}")
   made_of = if part.is_assembly() { "Made of {contents.join(", ")}" } else { "Bought in" }
