@@ -3,6 +3,7 @@
 import collections
 import csv
 import datetime
+import itertools
 import json
 import random
 from pathlib import Path
@@ -62,7 +63,14 @@ program.press("\x1b", "Order on")
 program.press("\x1b[F" + "\x1b[A" * rows_up + "c", "Confirmed order 1")
 program.press("n2028-02-01\r", "is 1 Feb 2028.")
 program.press("e", "Exported")
+
+# The first two orders are late, and are confirmed in turn. The exports stay as they were.
+program.press("\x1b[Hc\x1b[Bc", "Confirmed order 3")
 program.quit()
+with open("orders.csv", encoding="utf-8-sig", newline="") as sheet:
+    first_two = [order["part"] for order in itertools.islice(csv.DictReader(sheet), 2)]
+confirmed = json.loads(Path("plan.json").read_text())["confirmed"]
+assert [order["part"] for order in confirmed[1:]] == first_two
 
 changes = {name: collections.Counter() for name in parts}
 arrivals = set()
