@@ -1,7 +1,9 @@
 # Notes
 
 ## Open questions
-None.
+- **Where do Down and Up go if a proposal takes a confirmed order's old place?** Confirm the second of a part's
+  two late proposals, and what's left of the first moves to that very place, which is neither before nor after
+  it. Both keys go to that proposal, so that neither skips a late order.
 
 ## Rules that must always hold
 1. If I place the proposed orders on time, I don't run out of any part, unless one of its orders is
@@ -74,7 +76,7 @@ None.
   If an order with no new day is expected after its due date, it adds that day, and any component that it waits
   for longest. On a tie, that's the first in parts.csv.
 - An order's old place in the list goes by its order day and its part, and not by a row, since confirming can
-  change other rows. A proposal for the same part may take that very place, and then both Down and Up go to it.
+  change other rows.
 - The keys in `n`'s dialog don't end the old place, even Escape, and nor does an `n` that's refused.
   Every other key does, even one that does nothing else, or Ctrl-L.
 - On the line below the table, a long name is shortened with `…` so that the stock, batch and days are whole. If

@@ -162,6 +162,8 @@ has passed.
 - A part is planned from its current stock, counted once, and from all of its needs: its own demand, and
   what each confirmed or proposed build takes on the day that it starts.
 - If every order comes on its day of arrival, no part runs out, unless one of its orders is flagged as late.
+- Proposals cover every need. They count a confirmed order from its due date, or its new day if that's earlier,
+  and for every need if an order placed today couldn't come before then.
 - A proposed order is a whole number of batches, and all of a day's needs share one order. Less than a batch
   is left over on its due date, counting every order whose day of arrival has come. It's dated its lead time
   before it's needed, and is flagged exactly when that's before today.
@@ -235,6 +237,7 @@ used up. That takes every proposal to come on its due date, even a late one that
 - That the foot says "Nothing needs it now" just when it should, and that canceling such a purchase changes no
   proposal and no row of the outlook.
 - The figure that a count's dialog gives for builds under way.
+- Where the selection goes after confirming or a new day, and that 80 columns cut no figure short unmarked.
 - That sheets are refused just when they would make a circle, and that the right order is named.
 - The exports and the screens, including that each key makes the change that it should, by one of the
   steps above. So it's only tested that the question's list is all shown, that only `y` accepts it, that
@@ -244,7 +247,8 @@ used up. That takes every proposal to come on its due date, even a late one that
 
 The stock, orders, flags, causes, outlook and exports are also compared with a plain model, in random workshops,
 after each of a random series of entries, confirmations, new days, receipts, deliveries, counts, undos,
-changes to the sheets and restarts. So are the questions, which are accepted or declined at random.
+changes to the sheets and restarts. So are the questions, which are accepted or declined at random, and what
+the foot says of an order that may not be needed.
 
 A year's plan for 1,000 parts, which has 300,000 orders, takes about 0.2 s for each change. Undo keeps
 a copy of all the entries for each change, until the next load or start. At that size a copy is about 0.2 MB,
