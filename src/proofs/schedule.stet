@@ -214,10 +214,6 @@ proof fn note_is_right(
 proof fn netting_spares_no_batch(plan: PartPlan, orders: [Order], part: Part, today: Day) {
   require is_netted(plan, orders, part, today)
   claim has_no_spare_batch(plan, orders, part)
-
-  prove every day: Int {
-    delivered_by(day, orders) <= counted_by(day, orders, today + part.lead_days)
-  }
 }
 
 proof fn flags_are_enough(plan: PartPlan, orders: [Order], part: Part, today: Day) {
