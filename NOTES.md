@@ -97,7 +97,8 @@
 - The purchase arrives on its new day, or today once that has passed. That goes for the outlook, for its flag,
   and for which of a part's confirmed orders is needed first. It's still overdue from its due date.
 - The flag follows the new day both ways, so an earlier day that's in time clears it, unless the order is overdue.
-- The list still goes by order days and due dates. The purchase stays selected as proposals come or go above it.
+- The list still goes by order days and due dates. The purchase stays selected as proposals come or go above it,
+  also when its new day is undone.
 - The foot names `n` while a confirmed purchase is selected. It gives the new day, and adds the expected day
   just when the new day has passed, even if the due date hasn't.
 

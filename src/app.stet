@@ -371,8 +371,15 @@ pub fn App.undo(edit self) {
   earlier = @history.last() else fail refusal("there's nothing to undo")
   var book = copy earlier.value
   book.skip_numbers_of(@workshop.book.value)
+  schedule = copy @workshop.schedule
+  selected = schedule.by_date.get(@order_row).map(id => schedule.orders[id].status)
+  undoes_new_day = book.confirmed.size == @workshop.book.confirmed.size
+    and book.confirmed != @workshop.book.confirmed
   @adopt(Workshop.new(@workshop.catalog, book, @workshop.today()))
   _ = @history.pop()
+
+  // As when the day was entered, proposals above the selected order may have come or gone.
+  if undoes_new_day and selected is some(:confirmed(number, _)) { @order_row = @row_of(number) }
   @notice.text = "Undid the last change."
 }
 

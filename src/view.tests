@@ -1272,6 +1272,7 @@ test "an earlier day takes away the proposal for the same spokes, which stay sel
     == ["Spoke", "It's first needed on 25 Jan 2027.", "Promised for 20 Jan 2027."]
   expect desk.outlook() == ["2027-02-01,28,City bike,28,2027-02-01,0"]
   expect desk.press(each("u", "n\r")).has(late_spokes)
+  expect shows(desk.press("n"), "What's the new day for order 1?")
 }
 
 test "after an earlier day, more is proposed only if that could come sooner" {
