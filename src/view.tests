@@ -3,8 +3,8 @@ import system { FakeDisk }
 import ./basics { Day, Refusal }
 import ./samples { assemblies_csv, day, example_assemblies, example_parts, parts_csv, today }
 import ./book { Confirmed }
-import ./explanation
 import ./files
+import ./wording
 
 with Fs, Disk, FileInfo, FileControl = FakeDisk.new()
 
@@ -21,22 +21,24 @@ const ten_bikes = right.repeat(4) + "10\r" + left
 
 type Desk { app: App, session: ui.Session }
 
-// Starts on a plan with nothing in it.
-fn Desk.new(size: (Int, Int) = (80, 24)) -> Desk {
-  write_sheets(parts_csv, assemblies_csv)
-  Desk.on_sheets(today(), size)
+// Starts on these sheets, with nothing entered.
+fn Desk.new(parts: Str, assemblies: Str, on: Day = today(), size: (Int, Int) = (80, 24)) -> Desk {
+  write_sheets(parts, assemblies)
+  _ = Fs.files.swap_remove("shop/plan.json")
+  Desk { app: opened(on), session: ui.Session.new(size) }
+}
+
+// Starts on the small workshop, which has Spoke, City bike, Cargo bike and Wheel.
+fn Desk.small(size: (Int, Int) = (80, 24)) -> Desk {
+  Desk.new(parts_csv, assemblies_csv, size: size)
 }
 
 // Starts on the example workshop, after replacing each of these texts in its sheets.
 fn Desk.example(edits: [(Str, Str)] = [], on: Day = today()) -> Desk {
-  write_sheets(example_parts, example_assemblies)
+  var desk = Desk.new(example_parts, example_assemblies, on)
   for (from, to) in edits { edit_sheets(from, to) }
-  Desk.on_sheets(on, (80, 24))
-}
-
-fn Desk.on_sheets(on: Day, size: (Int, Int)) -> Desk {
-  _ = Fs.files.swap_remove("shop/plan.json")
-  Desk { app: opened(on), session: ui.Session.new(size) }
+  desk.app = opened(on)
+  desk
 }
 
 // Starts the program, which mustn't have anything to ask.
@@ -45,15 +47,18 @@ fn opened(on: Day = today()) -> App {
   app
 }
 
+const no_assemblies = "assembly,part,quantity\n"
+
 fn write_sheets(parts: Str, assemblies: Str) {
   Fs.files["shop/parts.csv"] = copy parts.bytes
   Fs.files["shop/assemblies.csv"] = copy assemblies.bytes
 }
 
+// Replaces a text wherever it is in either sheet.
 fn edit_sheets(from: Str, to: Str) {
-  for sheet in ["shop/parts.csv", "shop/assemblies.csv"] {
-    Fs.files[sheet] = Fs.files[sheet].replace(from, to)
-  }
+  sheets = ["shop/parts.csv", "shop/assemblies.csv"]
+  expect sheets.any(sheet => Fs.files[sheet].contains(from))
+  for sheet in sheets { Fs.files[sheet] = Fs.files[sheet].replace(from, to) }
 }
 
 // Types the keys, and returns the screen's lines with single spaces between their words.
@@ -71,7 +76,7 @@ fn Desk.go_to(edit self, name: Str) -> List<Text> {
 }
 
 fn after(keys: Str) -> List<Text> {
-  var desk = Desk.new()
+  var desk = Desk.small()
   desk.press(keys)
 }
 
@@ -118,7 +123,7 @@ test "demand can be corrected, abandoned and cleared" {
 }
 
 test "what isn't a quantity is refused, and changes nothing" {
-  var desk = Desk.new()
+  var desk = Desk.small()
   typed = each("-5", "1.5", ".5", "1,000", "12x", "99999999999999999999", "4611686018427387904")
   expect shows(desk.press(ten_bikes + typed + "\r"), "Not done: ")
   expect desk.press(escape) == after(ten_bikes)
@@ -134,7 +139,7 @@ test "the columns widen so that no figure is cut short" {
 }
 
 test "a change that can't be saved is refused, and can be tried again" {
-  var desk = Desk.new()
+  var desk = Desk.small()
   Fs.free_bytes = 0
   screen = desk.press(right.repeat(4) + "10\r")
   expect shows(screen, "Not done: can't save") and screen.has("Spoke · · · · · · ·")
@@ -143,7 +148,7 @@ test "a change that can't be saved is refused, and can be tried again" {
 }
 
 test "after a save that failed at its very end, entering the old figure again saves that" {
-  var desk = Desk.new()
+  var desk = Desk.small()
   _ = desk.press(down.repeat(2) + "s220\r")
 
   // The new file is synced and takes its name, and then the folder can't be synced.
@@ -192,7 +197,7 @@ test "the export flags a confirmed order that's late" {
 }
 
 test "an export that fails says so" {
-  var desk = Desk.new()
+  var desk = Desk.small()
   Fs.free_bytes = 0
   expect shows(desk.press("e"), "Not done: can't save shop/orders.csv")
 }
@@ -230,7 +235,7 @@ test "an order can be traced from its cell in the table, and Escape goes back th
 }
 
 test "c confirms an order, which then outlasts the demand for it" {
-  var desk = Desk.new()
+  var desk = Desk.small()
   var screen = desk.press(ten_bikes + "\tc")
   expect screen.has("Confirmed order 1 for 1000 Spoke, due 25 Jan 2027.")
   expect screen.has("It's first needed on 25 Jan 2027.")
@@ -262,7 +267,7 @@ test "a late order that's confirmed says how late it will be" {
 }
 
 test "an order isn't confirmed if there's no number left for it" {
-  var desk = Desk.new()
+  var desk = Desk.small()
   Fs.files["shop/plan.json"] = copy `{"next_number":9223372036854775807}`.bytes
   desk.app = opened()
   expect desk.press(ten_bikes + "\tc").has("Not done: the order numbers have run out.")
@@ -275,7 +280,7 @@ test "x cancels only a confirmed order, which is then proposed again" {
 }
 
 test "u undoes one change at a time, on the disk too" {
-  var desk = Desk.new()
+  var desk = Desk.small()
   expect shows(desk.press(ten_bikes + "\tcxu"), "confirmed 1")
   expect not shows(desk.press("u"), "confirmed")
   expect shows(desk.press("c"), "confirmed 2")
@@ -290,41 +295,49 @@ test "entering a figure that's already there isn't a change to undo" {
   expect screen[3..5] == ["City bike · · · · · 10 ·", "Cargo bike · · · · · · ·"]
 }
 
-fn Desk.stock(self) -> List<Int> { @app.workshop.schedule.parts.map(part => Int(part.stock)) }
+// Each part's stock by its name, in the order of the sheet.
+fn Desk.stock(self) -> Map<Text, Int> {
+  var stock = Map<Text, Int>()
+  for id, part in @app.workshop.catalog.parts {
+    stock[part.name] = @app.workshop.schedule.parts[id].stock
+  }
+
+  stock
+}
 
 test "parts are received, built into bicycles and delivered" {
-  var desk = Desk.new()
+  var desk = Desk.small()
   expect desk.press(ten_bikes + "\tcr").has("Received order 1 for 1000 Spoke into stock.")
-  expect desk.stock() == [1100, 0, 0, 2]
+  expect desk.stock().values() == [1100, 0, 0, 2]
   _ = desk.press("cr")
-  expect desk.stock() == [380, 0, 0, 22]
+  expect desk.stock().values() == [380, 0, 0, 22]
   expect shows(desk.press("cr"), "There's nothing to order.")
-  expect desk.stock() == [380, 10, 0, 2]
+  expect desk.stock().values() == [380, 10, 0, 2]
   expect desk.press("\td").has("Delivered 10 City bike from stock.")
-  expect desk.stock() == [380, 0, 0, 2] and desk.app.workshop.book.demand.is_empty()
+  expect desk.stock().values() == [380, 0, 0, 2] and desk.app.workshop.book.demand.is_empty()
   expect opened().workshop.schedule.parts[0].stock == 380
 }
 
 test "a second receipt adds to the first" {
-  var desk = Desk.new()
+  var desk = Desk.small()
   _ = desk.press(ten_bikes + "\tcr\t20\r\t")
   expect desk.press("cr").has("Received order 2 for 500 Spoke into stock.")
-  expect desk.stock()[0] == 1600
+  expect desk.stock()["Spoke"] == 1600
 }
 
 test "nothing is built or delivered from stock that isn't there" {
-  var desk = Desk.new()
+  var desk = Desk.small()
   expect desk.press("d").has("Not done: there's no demand in this cell.")
   expect desk.press(ten_bikes + "d").has("Not done: that takes 10 City bike, and the stock is 0.")
   expect desk.press("\t" + down + "cr").has("Not done: that takes 720 Spoke, and the stock is 100.")
-  expect desk.stock() == [100, 0, 0, 2] and desk.app.workshop.book.confirmed.size == 1
+  expect desk.stock().values() == [100, 0, 0, 2] and desk.app.workshop.book.confirmed.size == 1
 }
 
 test "a build that lacks its second part doesn't use up its first" {
-  var desk = Desk.new()
+  var desk = Desk.small()
   _ = desk.press(down + right.repeat(4) + "1\r" + down + "s0\r" + down.repeat(3) + "s3\r")
   expect desk.press("\t" + down + "cr").has("Not done: that takes 6 Spoke, and the stock is 0.")
-  expect desk.stock() == [0, 0, 0, 3]
+  expect desk.stock().values() == [0, 0, 0, 3]
 }
 
 test "s corrects the stock of the part under the cursor" {
@@ -335,14 +348,10 @@ test "s corrects the stock of the part under the cursor" {
   expect after(on_spokes + "s220" + escape) == after(on_spokes)
 }
 
-fn edit_parts_sheet(from: Str, to: Str) {
-  Fs.files["shop/parts.csv"] = copy parts_csv.replace(from, to).bytes
-}
-
 test "a new batch size and delivery time change proposals, and no confirmed order" {
-  var desk = Desk.new()
+  var desk = Desk.small()
   _ = desk.press(ten_bikes + "\tc")
-  edit_parts_sheet("Spoke,100,500,14", "Spoke,100,333,7")
+  edit_sheets("Spoke,100,500,14", "Spoke,100,333,7")
   var screen = desk.press("l")
   expect screen.has("Loaded 4 parts from the sheets.")
   expect screen.has("11 Jan 2027 buy 1000 Spoke 25 Jan 2027 confirmed 1")
@@ -351,54 +360,54 @@ test "a new batch size and delivery time change proposals, and no confirmed orde
 }
 
 test "the sheet's stock replaces the plan's only when it changes" {
-  var desk = Desk.new()
+  var desk = Desk.small()
   _ = desk.press(ten_bikes + "\tcrl")
-  expect desk.stock()[0] == 1100
+  expect desk.stock()["Spoke"] == 1100
 
-  edit_parts_sheet("Spoke,100", "Spoke,950")
+  edit_sheets("Spoke,100", "Spoke,950")
   :asking(start) = Stage.open("shop", today()) else panic("the start didn't ask")
   expect start.accept() is :running(app) and app.workshop.schedule.parts[0].stock == 950
-  edit_parts_sheet("Spoke,100", "SPOKE,100")
+  edit_sheets("Spoke,950", "SPOKE,100")
   expect opened().workshop.schedule.parts[0].stock == 100
 }
 
 test "undo can't bring back the stock from before a new count" {
-  var desk = Desk.new()
+  var desk = Desk.small()
   _ = desk.press(ten_bikes + "\tcrc")
-  edit_parts_sheet("Spoke,100", "Spoke,950")
+  edit_sheets("Spoke,100", "Spoke,950")
   expect desk.press("lyu").has("Not done: there's nothing to undo.")
-  expect desk.stock()[0] == 950
+  expect desk.stock()["Spoke"] == 950
 }
 
+const parts_without_spokes: Text = parts_csv.replace("Spoke,100,500,14\n", "")
+
 test "a part that has gone is asked about once, and comes back with the sheet's figure" {
-  var desk = Desk.new()
+  var desk = Desk.small()
   _ = desk.press(down.repeat(2) + "s220\r")
-  edit_parts_sheet("Spoke,100,500,14\n", "")
-  Fs.files["shop/assemblies.csv"] = copy "assembly,part,quantity\n".bytes
+  write_sheets(parts_without_spokes, no_assemblies)
   expect desk.press("ly").has("Loaded 3 parts from the sheets.")
   expect desk.press("l").has("Loaded 3 parts from the sheets.")
 
-  Fs.files["shop/parts.csv"] = copy parts_csv.bytes
+  write_sheets(parts_csv, no_assemblies)
   expect desk.press("l").has("Loaded 4 parts from the sheets.")
-  expect desk.stock() == [100, 0, 0, 2]
+  expect desk.stock().values() == [100, 0, 0, 2]
 }
 
 test "sheets that are wrong, or that lose a part on order, aren't loaded" {
-  var desk = Desk.new()
+  var desk = Desk.small()
   before = desk.press(ten_bikes + "\tc" + up)
-  edit_parts_sheet("Spoke,100", "Spoke,lots")
+  edit_sheets("Spoke,100", "Spoke,lots")
   expect shows(desk.press("l"), "Not done: parts.csv, row 2: stock has to be")
 
-  edit_parts_sheet("Spoke,100,500,14\n", "")
-  Fs.files["shop/assemblies.csv"] = copy "assembly,part,quantity\n".bytes
+  write_sheets(parts_without_spokes, no_assemblies)
   expect shows(desk.press("l"), "Not done: the plan still uses spoke")
   expect desk.press("")[..5] == before[..5]
 }
 
 test "demand stays in view when its bicycle becomes part of something else" {
-  var desk = Desk.new()
+  var desk = Desk.small()
   _ = desk.press(ten_bikes)
-  Fs.files["shop/assemblies.csv"] = copy (assemblies_csv + "\nCargo bike,City bike,1").bytes
+  edit_sheets("Wheel,Spoke,36", "Wheel,Spoke,36\nCargo bike,City bike,1")
   expect desk.press("l")[3] == "City bike · · · · · 10 ·"
   expect desk.press(delete)[3] == "Cargo bike · · · · · · ·"
 }
@@ -425,7 +434,7 @@ test "whatever is pressed, on a screen of any size, the disk has what's shown" (
   width: Extent,
   height: Extent,
 ) {
-  var desk = Desk.new((width, height))
+  var desk = Desk.small((width, height))
   for choice in choices {
     key = all_keys[choice % all_keys.size]
     before = copy desk.app.workshop.book.confirmed
@@ -448,7 +457,7 @@ test "whatever is pressed, on a screen of any size, the disk has what's shown" (
 }
 
 test "the table stops at the ends of the calendar" {
-  var desk = Desk.new()
+  var desk = Desk.small()
   desk.app = opened(day(each("0000-01-01", "0000-01-05", "9999-12-31")))
   _ = desk.press(each(left, right).repeat(3) + "5\r" + home + "5\r\tc\r")
   expect files.load_book("shop") == desk.app.workshop.book.value
@@ -460,17 +469,15 @@ test "the keys fit on one line of a standard terminal" {
 }
 
 test "a confirmed build keeps its components when the assembly changes" {
-  var desk = Desk.new()
+  var desk = Desk.small()
   _ = desk.press(ten_bikes + "\t" + down + "c")
-  changed = assemblies_csv.replace("Wheel,Spoke,36", each("", "Wheel,Spoke,2", "Spoke,Wheel,1"))
-  Fs.files["shop/assemblies.csv"] = copy changed.bytes
+  changed = each("", "Wheel,Spoke,2", "Spoke,Wheel,1")
+  edit_sheets("Wheel,Spoke,36", changed)
   screen = desk.press("l")
   expect shows(screen, "Wheel would contain itself") == changed.contains("Spoke,Wheel")
   expect screen.has("25 Jan 2027 build 20 Wheel 1 Feb 2027 confirmed 1")
   expect desk.app.workshop.schedule.parts[0].needs.map(need => Int(need.quantity)) == [720]
 }
-
-// The rest of these tests are in the example workshop.
 
 // Asks for 50 city bikes in the week of 1 February, and leaves the cursor a week later.
 const fifty_bikes = right.repeat(4) + "50\r"
@@ -482,34 +489,37 @@ test "a cell is late if any of its orders is, and confirmed only if all of them 
 
   desk = Desk.example(on: day("2027-01-04"))
   expect desk.press(both_kinds).has("Spoke · 3500 · · · · ·")
-  desk.select_order("2000 Spoke")
+  _ = desk.select("2000 Spoke")
   expect desk.press("c\t").has("Spoke · 3500 · · · · ·")
-  desk.select_order("1500 Spoke")
+  _ = desk.select("1500 Spoke")
   expect desk.press("c\t").has("Spoke · 3500✓ · · · · ·")
 }
 
-// Goes from the table to the order list, and down it to the first order such as "50 Wheel".
-fn Desk.select_order(edit self, order: Str) {
-  _ = @press("\t" + home)
+// Goes to the order list from either screen, and down it to the first order that answers to this
+// name, such as "50 Wheel", "50 Wheel due 5 Feb 2027" or "confirmed 2".
+fn Desk.select(edit self, name: Str) -> List<Text> {
+  if @app.screen is :plan { _ = @press("\t") }
   workshop = copy @app.workshop
   row = workshop.schedule.by_date.find_where(id => {
-    explanation.order_text(workshop, workshop.schedule.orders[id]).contains(" {order} on ")
+    order = workshop.schedule.orders[id]
+    amount = "{order.quantity} {workshop.catalog.parts[order.part].name}"
+    [amount, "{amount} due {day_text(order.due)}", wording.status(order)].has(name)
   })
 
-  _ = @press(down.repeat(row else panic("there's no order of {order}")))
+  @press(home + down.repeat(row else panic("the list has no {name}")))
 }
 
 test "a late order is marked as late even when it's confirmed" {
   var desk = Desk.example()
   _ = desk.press(fifty_bikes + home)
-  desk.select_order("2000 Spoke")
+  _ = desk.select("2000 Spoke")
   expect desk.press("c\t").has("Spoke · 2000! · · · · ·")
 }
 
 test "the stock at a week's end includes its Sunday" {
   var desk = Desk.example(on: day("2027-01-10"))
   _ = desk.press(fifty_bikes + home)
-  desk.select_order("2000 Spoke")
+  _ = desk.select("2000 Spoke")
   expect desk.press("c").has("Confirmed order 1 for 2000 Spoke, due 31 Jan 2027.")
   _ = desk.press("\t")
   screen = desk.go_to("Spoke")
@@ -521,7 +531,7 @@ test "the stock at a week's end includes its Sunday" {
 test "a trace adds up all of the day's needs" {
   var desk = Desk.example([("Cargo bike,0,1,7", "Cargo bike,0,1,3")])
   _ = desk.press(right.repeat(5) + "22" + down + "10\r")
-  desk.select_order("50 Wheel")
+  _ = desk.select("50 Wheel")
   expect shows(desk.press("\r"), "70 needed on 5 Feb 2027, less 20 available, leaves 50 short")
 }
 
@@ -532,13 +542,11 @@ test "the order list's foot tells two long names apart" {
   ])
 
   _ = desk.press(fifty_bikes)
-  desk.select_order("2000 Spoke stainless 2.0mm x 258mm")
-  expect foot(desk.press(""))[..2]
+  expect foot(desk.select("2000 Spoke stainless 2.0mm x 258mm"))[..2]
     == ["Spoke stainless 2.0mm x 258mm", "Late: it had to be placed 2 days ago."]
 
-  _ = desk.press("\t")
-  desk.select_order("50 Spoke stainless 2.0mm x 262mm")
-  expect foot(desk.press(""))[..2] == ["Spoke stainless 2.0mm x 262mm", "Place it in 5 days."]
+  expect foot(desk.select("50 Spoke stainless 2.0mm x 262mm"))[..2]
+    == ["Spoke stainless 2.0mm x 262mm", "Place it in 5 days."]
 }
 
 // The lines below the order list.
@@ -567,10 +575,10 @@ test "whichever order is selected, its part's whole name and its standing are on
   width: Width,
 ) {
   letter = ["x", "é", "車"][letter_choice % 3]
-  write_sheets(parts_csv, assemblies_csv)
+  var desk = Desk.small((width, 24))
   edit_sheets("Spoke", long_name(spoke, letter) + "1")
   edit_sheets("Wheel", long_name(wheel, letter) + "2")
-  var desk = Desk.on_sheets(today(), (width, 24))
+  desk.app = opened()
   var screen = desk.press(ten_bikes + "\t")
   workshop = copy desk.app.workshop
   for id in workshop.schedule.by_date {
@@ -611,11 +619,6 @@ test "renaming a part doesn't lose its stock without asking" {
   expect opened().workshop.book.stock.is_empty()
 }
 
-fn Desk.stock_of(self, name: Str) -> Int {
-  id = @app.workshop.catalog.find(name.lower_ascii()) else panic("there's no {name}")
-  @app.workshop.schedule.parts[id].stock
-}
-
 test "nothing is asked if no stock would be lost" {
   var desk = Desk.example()
   desk.count("Spoke", 20)
@@ -624,7 +627,7 @@ test "nothing is asked if no stock would be lost" {
   edit_sheets("Rim,30", "Rim,10")
   edit_sheets("Tyre,60,50", "Tyre,60,25")
   expect desk.press("l").has("Loaded 12 parts from the sheets.")
-  expect ["Spoke", "Rim", "Tyre"].map(name => desk.stock_of(name)) == [20, 10, 5]
+  expect ["Spoke", "Rim", "Tyre"].map(name => desk.stock()[name]) == [20, 10, 5]
 }
 
 // Has the question open, about two parts.
@@ -643,11 +646,11 @@ fn Desk.asked() -> Desk {
 test "declining keeps the undo, and accepting loads the sheets as they were listed" {
   var desk = Desk.asked()
   _ = desk.press(escape + "u")
-  expect desk.stock_of("Rim") == 30
+  expect desk.stock()["Rim"] == 30
   expect listed(desk.press("l")) == ["Spoke: 20 in stock, 850 in the sheet"]
   edit_sheets("Spoke,850", "Spoke,600")
   expect desk.press("y").has("Loaded 12 parts from the sheets.")
-  expect desk.stock_of("Spoke") == 850 and desk.stock_of("Rim") == 12
+  expect desk.stock()["Spoke"] == 850 and desk.stock()["Rim"] == 12
 }
 
 test "the table's and the order list's keys do nothing while the question is open" {
@@ -690,11 +693,11 @@ test "if accepting can't be saved, the question stays open" {
   Fs.free_bytes = 0
   screen = desk.press("y")
   expect shows(screen, "Not done: can't save") and listed(screen).size == 2
-  expect desk.stock_of("Spoke") == 20
+  expect desk.stock()["Spoke"] == 20
 
   Fs.free_bytes = 1_000_000
   _ = desk.press("y")
-  expect desk.stock_of("Spoke") == 850
+  expect desk.stock()["Spoke"] == 850
 }
 
 test "if accepting can't be saved at the start, the question stays open" {
@@ -708,8 +711,7 @@ test "if accepting can't be saved at the start, the question stays open" {
 
 test "the question scrolls through every part at risk, and cuts no name short" {
   names = List.filled_by(40, at => "{"Spoke stainless ".repeat(at % 7)}no. {at.zero_pad(2)}")
-  write_sheets(parts_csv + names.map(name => "\n{name},1,1,1").join(""), assemblies_csv)
-  var desk = Desk.on_sheets(today(), (80, 24))
+  var desk = Desk.new(parts_csv + names.map(name => "\n{name},1,1,1").join(""), assemblies_csv)
   _ = desk.go_to(names[0])
   _ = desk.press(("s7\r" + down).repeat(40))
 
@@ -725,14 +727,14 @@ test "the question scrolls through every part at risk, and cuts no name short" {
 }
 
 test "the question can be answered on a screen of any size" (width: Extent, height: Extent) {
-  var desk = Desk.new()
+  var desk = Desk.small()
   desk.count("Spoke", 220)
-  edit_parts_sheet("Spoke,100", "Spoke,950")
+  edit_sheets("Spoke,100", "Spoke,950")
   desk.session.resize((width, height))
   _ = desk.press("l" + down)
-  expect desk.stock_of("Spoke") == 220
+  expect desk.stock()["Spoke"] == 220
   _ = desk.press("y")
-  expect desk.stock_of("Spoke") == 950
+  expect desk.stock()["Spoke"] == 950
 }
 
 // Asks for 6, 10 and 12 city bikes in the weeks of 18 January to 1 February.
@@ -741,7 +743,7 @@ const three_weeks = right.repeat(2) + "6\r10\r12\r" + home
 test "sheets are refused if a confirmed build would make a part contain itself" {
   var desk = Desk.example()
   _ = desk.press(three_weeks)
-  desk.select_order("10 Wheel")
+  _ = desk.select("10 Wheel")
   before = desk.press("c")
   saved = copy Fs.files["shop/plan.json"]
   edit_sheets("Wheel,Hub,1", "Hub,Wheel,1")
@@ -756,9 +758,9 @@ test "sheets are refused if a confirmed build would make a part contain itself" 
 test "the order that's named for a circle is one that differs from the sheets" {
   var desk = Desk.example()
   _ = desk.press(three_weeks)
-  desk.select_order("12 City bike")
+  _ = desk.select("12 City bike")
   _ = desk.press("c\t")
-  desk.select_order("10 Wheel")
+  _ = desk.select("10 Wheel")
   _ = desk.press("c")
   edit_sheets("Wheel,Hub,1", "Hub,City bike,1")
   expect shows_whole(
@@ -769,8 +771,7 @@ test "the order that's named for a circle is one that differs from the sheets" {
 
 // Goes from the table to this order and back, and returns what its foot adds.
 fn Desk.expectation(edit self, order: Str) -> Text? {
-  @select_order(order)
-  screen = @press("")
+  screen = @select(order)
   _ = @press("\t")
   foot(screen).first_where(line => line.starts_with("Expected"))
 }
@@ -871,7 +872,7 @@ test "on the same day, a confirmed build gets a scarce part before a proposed on
   desk.count("Steel tube", 20)
   expect desk.outlook()
     == ["2027-01-11,7,City bike,2,2027-01-16,5", "2027-01-25,3,Cargo bike,0,2027-02-17,23"]
-  desk.select_order("2 Cargo frame")
+  _ = desk.select("2 Cargo frame")
   _ = desk.press("c")
   expect desk.outlook()
     == ["2027-01-11,7,City bike,2,2027-02-06,26", "2027-01-25,3,Cargo bike,0,2027-01-27,2"]
@@ -888,13 +889,13 @@ test "a confirmed build waits for the components that it saved, and takes the da
   var desk = Desk.example()
   _ = desk.press(right + "4\r")
   desk.count("Saddle", 0)
-  desk.select_order("2 City bike")
+  _ = desk.select("2 City bike")
   _ = desk.press("c\t")
   edit_sheets("City bike,Saddle,1\n", "")
   edit_sheets("City bike,2,1,3", "City bike,2,1,1")
   expect desk.press("l").has("Loaded 12 parts from the sheets.")
   expect desk.outlook() == ["2027-01-11,4,City bike,2,2027-01-16,5"]
-  desk.select_order("2 City bike")
+  _ = desk.select("2 City bike")
   _ = desk.press("x")
   expect desk.outlook() == ["2027-01-11,4,City bike,4,2027-01-11,0"]
 }
@@ -1011,13 +1012,15 @@ test "the outlook, what to chase and the foot have long names whole" (bike: Word
   expect shows_whole(foot(desk.press(three_weeks + "o" + down + down)), bike_name)
   expect shows_whole(desk.press("\r"), "1000 {spoke_name}, expected 27 Jan 2027")
   _ = desk.press(escape + escape)
-  desk.select_order("30 Wheel")
-  expect shows_whole(foot(desk.press("")), "Expected 31 Jan 2027, waiting for {spoke_name}.")
+  expect shows_whole(
+    foot(desk.select("30 Wheel")),
+    "Expected 31 Jan 2027, waiting for {spoke_name}.",
+  )
 }
 
-test "what to chase says so if a new day has put the demand back on time" {
-  write_sheets("part,stock,batch,lead_days\nBike,0,1,10\n", "assembly,part,quantity\n")
-  var desk = Desk.on_sheets(day("2027-01-12"), (80, 24))
+test "what to chase says so if putting the clock back has made the demand on time" {
+  var desk =
+    Desk.new("part,stock,batch,lead_days\nBike,0,1,10\n", no_assemblies, on: day("2027-01-12"))
   expect shows(desk.press(right + "1\ro\r"), "1 Bike for the week of 18 Jan 2027: 4 days late")
 
   // The computer's clock was ahead, and has been put right.
@@ -1027,7 +1030,7 @@ test "what to chase says so if a new day has put the demand back on time" {
 }
 
 test "the outlook and what to chase work on a screen of any size" (width: Extent, height: Extent) {
-  var desk = Desk.new((width, height))
+  var desk = Desk.small((width, height))
   _ = desk.press(rush_job + "o" + down + "\r" + down)
   expect desk.app.is_chasing
   _ = desk.press(escape + escape)
@@ -1035,7 +1038,7 @@ test "the outlook and what to chase work on a screen of any size" (width: Extent
 }
 
 test "a saved plan whose confirmed builds alone make a circle is refused, and left alone" {
-  write_sheets(parts_csv, "assembly,part,quantity\n")
+  write_sheets(parts_csv, no_assemblies)
   orders = [(1, "wheel", "spoke"), (2, "spoke", "wheel")].map(((number, part, component)) => {
     `{"number":`
       + "{number}"
@@ -1061,7 +1064,7 @@ test "a saved plan whose confirmed builds alone make a circle is refused, and le
 fn Desk.with_spokes_confirmed() -> Desk {
   var desk = Desk.example()
   _ = desk.press(three_weeks)
-  desk.select_order("1000 Spoke")
+  _ = desk.select("1000 Spoke")
   expect desk.press("c").has("Confirmed order 1 for 1000 Spoke, due 27 Jan 2027.")
   expect desk.last_row() == ready_on_3_feb
   desk
@@ -1139,13 +1142,11 @@ test "n is named and accepted just on a confirmed purchase" {
   expect after("\tn").has("Not done: there are no orders.")
   var desk = Desk.with_spokes_confirmed()
   expect desk.press("").has(new_day_hint)
-  _ = desk.press("\t")
-  desk.select_order("20 Rim")
+  _ = desk.select("20 Rim")
   var screen = desk.press("n")
   expect screen.has("Not done: that order is only proposed.") and not screen.has(new_day_hint)
 
-  _ = desk.press("\t")
-  desk.select_order("10 Wheel")
+  _ = desk.select("10 Wheel")
   screen = desk.press("cn")
   expect screen.has("Not done: that order is a build, and only a purchase can have a new day.")
   expect not screen.has(new_day_hint) and desk.app.new_day is none
@@ -1154,12 +1155,12 @@ test "n is named and accepted just on a confirmed purchase" {
 test "a new day goes when the order is received or canceled" {
   var desk = Desk.with_spokes_confirmed()
   _ = desk.press("n2027-02-03\rr")
-  expect desk.stock_of("Spoke") == 1900 and desk.last_row() == ready_on_time
+  expect desk.stock()["Spoke"] == 1900 and desk.last_row() == ready_on_time
   _ = desk.press("u\t")
   expect desk.last_row() == ready_on_10_feb
-  desk.select_order("1000 Spoke")
+  _ = desk.select("1000 Spoke")
   _ = desk.press("x\t")
-  desk.select_order("1000 Spoke")
+  _ = desk.select("1000 Spoke")
   screen = desk.press("c")
   expect screen.has("Confirmed order 2 for 1000 Spoke, due 27 Jan 2027.")
   expect not shows(screen, "Promised") and desk.last_row() == ready_on_3_feb
@@ -1168,10 +1169,10 @@ test "a new day goes when the order is received or canceled" {
 test "a new day that's in time makes nothing late" {
   var desk = Desk.example()
   _ = desk.press(down + right.repeat(6) + "5\r" + left)
-  desk.select_order("4 Cargo box")
+  _ = desk.select("4 Cargo box")
   expect desk.press("c").has("Confirmed order 1 for 4 Cargo box, due 8 Feb 2027.")
   _ = desk.press("\t" + delete + right.repeat(2) + "5\r")
-  desk.select_order("4 Cargo box")
+  _ = desk.select("4 Cargo box")
   expect not shows(desk.press("n2027-02-17\r"), "LATE")
   expect desk.outlook() == ["2027-03-01,5,Cargo bike,5,2027-03-01,0"]
 
@@ -1221,8 +1222,8 @@ test "the last day of the calendar can be a new day" {
 }
 
 test "the new day goes to the order that was asked about, if the list changes at midnight" {
-  write_sheets("part,stock,batch,lead_days\nBike,0,1,12\n", "assembly,part,quantity\n")
-  var desk = Desk.on_sheets(day("2027-01-05"), (80, 24))
+  var desk =
+    Desk.new("part,stock,batch,lead_days\nBike,0,1,12\n", no_assemblies, on: day("2027-01-05"))
   _ = desk.press(right.repeat(2) + "1\r\tc\t" + left + delete + left + "1\r\t" + down + "n")
 
   // From tomorrow, a new order couldn't beat the confirmed one, so the row above it goes.
@@ -1233,20 +1234,9 @@ test "the new day goes to the order that was asked about, if the list changes at
 }
 
 test "a new day can be entered on a screen of any size" (width: Extent, height: Extent) {
-  var desk = Desk.new((width, height))
+  var desk = Desk.small((width, height))
   _ = desk.press(ten_bikes + "\tcn2027-02-03\r")
   expect desk.app.workshop.book.order(1).new_day?.day_number() == day("2027-02-03")
-}
-
-// Goes to the order list from either screen, and selects the confirmed order with this number.
-fn Desk.select_confirmed(edit self, number: Int) -> List<Text> {
-  if @app.screen is :plan { _ = @press("\t") }
-  schedule = copy @app.workshop.schedule
-  row = schedule.by_date.find_where(id => {
-    schedule.orders[id].status is :confirmed(found, _) and found == number
-  })
-
-  @press(home + down.repeat(row else panic("there's no order {number}")))
 }
 
 const late_spokes = "4 Jan 2027 buy 1000 Spoke 25 Jan 2027 proposed LATE"
@@ -1255,10 +1245,10 @@ const late_spokes = "4 Jan 2027 buy 1000 Spoke 25 Jan 2027 proposed LATE"
 fn Desk.with_spokes_due_too_late() -> Desk {
   var desk = Desk.example()
   _ = desk.press(right.repeat(8) + "28\r" + left)
-  desk.select_order("1000 Spoke")
+  _ = desk.select("1000 Spoke")
   expect desk.press("c").has("Confirmed order 1 for 1000 Spoke, due 22 Feb 2027.")
   _ = desk.press("\t" + delete + left.repeat(4) + "28\r")
-  expect desk.select_confirmed(1).has(late_spokes) and desk.app.workshop.schedule.orders.size == 7
+  expect desk.select("confirmed 1").has(late_spokes) and desk.app.workshop.schedule.orders.size == 7
   desk
 }
 
@@ -1293,33 +1283,33 @@ const counted_on = "The plan still counts on it."
 
 test "the plan still counts on a purchase that would be proposed again if it were canceled" {
   var desk = Desk.with_spokes_confirmed()
-  _ = desk.press("\t" + right.repeat(8) + "20\r" + left + "\t\x1b[F")
-  while foot(desk.press(""))[0] != "Spoke" { _ = desk.press(up) }
+  _ = desk.press("\t" + right.repeat(8) + "20\r" + left)
+  _ = desk.select("1000 Spoke due 22 Feb 2027")
   expect desk.press("c").has("Confirmed order 2 for 1000 Spoke, due 22 Feb 2027.")
   _ = desk.press("\t" + delete)
-  expect foot(desk.select_confirmed(2))[1] == not_needed
+  expect foot(desk.select("confirmed 2"))[1] == not_needed
 
-  _ = desk.select_confirmed(1)
+  _ = desk.select("confirmed 1")
   screen = desk.press("n2027-03-15\r")
   expect foot(screen)[1] == counted_on
   expect screen.filter(line => line.contains(" buy ") and line.contains(" Spoke ")) == [
     "6 Jan 2027 buy 1000 Spoke 27 Jan 2027 confirmed 1",
     "1 Feb 2027 buy 1000 Spoke 22 Feb 2027 confirmed 2 LATE",
   ]
-  expect foot(desk.select_confirmed(2))[1] == "Late: it arrives 28 days after it's needed."
+  expect foot(desk.select("confirmed 2"))[1] == "Late: it arrives 28 days after it's needed."
   expect desk.last_row() == "2027-02-01,12,City bike,0,2027-03-01,28"
 }
 
 test "the plan still counts on a build that will come before a delayed proposal" {
   var desk = Desk.example()
   _ = desk.press(right.repeat(4) + "14\r" + left)
-  desk.select_order("10 Wheel")
+  _ = desk.select("10 Wheel")
   _ = desk.press("c\t" + delete + left.repeat(2) + "14\r")
-  expect foot(desk.select_confirmed(1))[1] == not_needed
+  expect foot(desk.select("confirmed 1"))[1] == not_needed
 
   edit_sheets("Wheel,Tyre,1", "Wheel,Tyre,1\nWheel,Cargo box,1")
   _ = desk.press("l")
-  expect foot(desk.select_confirmed(1))[1] == counted_on
+  expect foot(desk.select("confirmed 1"))[1] == counted_on
   expect desk.outlook() == ["2027-01-18,14,City bike,2,2027-02-01,14"]
   _ = desk.press("x")
   expect desk.outlook() == ["2027-01-18,14,City bike,2,2027-02-10,23"]
@@ -1375,7 +1365,7 @@ test "the old place outlasts whatever is done with n, but no other key" {
 test "a proposal that takes the old place is reached by both Down and Up" {
   var desk = Desk.example()
   _ = desk.press(right + "30\r30\r")
-  desk.select_order("2000 Spoke")
+  _ = desk.select("2000 Spoke")
   screen = desk.press("c" + each(down, up))
   expect screen.has("21 Dec 2026 buy 1000 Spoke 11 Jan 2027 proposed LATE")
   expect foot(screen)[..2] == ["Spoke", "Late: it had to be placed 16 days ago."]
@@ -1460,7 +1450,7 @@ fn up_to(quantity: Int) -> Text { "Include any taken for builds under way (up to
 fn Desk.with_wheels_confirmed(on: Str) -> Desk {
   var desk = Desk.example()
   _ = desk.press(right.repeat(2) + "6\r10\r")
-  desk.select_order("10 Wheel")
+  _ = desk.select("10 Wheel")
   expect desk.press("c").has("18 Jan 2027 build 10 Wheel 22 Jan 2027 confirmed 1")
   desk.app = opened(day(on))
   desk
@@ -1476,9 +1466,9 @@ test "a count's dialog says what the builds under way may have taken" {
 
   (counted, left_over) = each((900, 540), (540, 180))
   desk.count("Spoke", counted)
-  _ = desk.select_confirmed(1)
+  _ = desk.select("confirmed 1")
   _ = desk.press("r\t")
-  expect desk.stock_of("Spoke") == left_over and desk.count_hint("Spoke") is none
+  expect desk.stock()["Spoke"] == left_over and desk.count_hint("Spoke") is none
 }
 
 test "the figure for builds under way goes by their saved components" {
@@ -1489,11 +1479,10 @@ test "the figure for builds under way goes by their saved components" {
 }
 
 test "the largest figure for builds under way fits on its line" {
-  write_sheets(
+  var desk = Desk.new(
     "part,stock,batch,lead_days\nBike,0,1,0\nSpoke,0,1,0\n",
     "assembly,part,quantity\nBike,Spoke,4000000000000000000\n",
   )
-  var desk = Desk.on_sheets(today(), (80, 24))
   _ = desk.press("1\r\tc\t")
   expect desk.count_hint("Spoke") == up_to(4_000_000_000_000_000_000)
 }
@@ -1552,7 +1541,7 @@ test "a long name is shortened below the table, so that the figures are whole" {
 }
 
 test "if even the figures don't fit below the table, the line ends in an ellipsis" {
-  var desk = Desk.new((30, 24))
+  var desk = Desk.small((30, 24))
   expect detail_line(desk.press(down.repeat(2))) == "…: 100 in stock, batches of…"
 }
 
@@ -1589,12 +1578,10 @@ test "whatever a part's name and figures, 80 columns show no figure that a wide 
   lead_days: u8,
 ) {
   spoke = long_name(name, ["x", "é", "車", "x\tx", "e\u{301}"][letter_choice % 5])
-  write_sheets(
+  var desk = Desk.new(
     "part,stock,batch,lead_days\nBike,0,1,0\n{spoke},{figure_of(stock)},{figure_of(batch)},{lead_days}\n",
     "assembly,part,quantity\nBike,{spoke},2\n",
   )
-
-  var desk = Desk.on_sheets(today(), (80, 24))
   expect figures_on(desk.press(figure_of(demand))[3..4]).all(figure => figure == figure_of(demand))
   for keys in ["\r" + left, down + down, "\t", "\r", "\rc", "o", "\r"] {
     narrow = desk.press(keys)
@@ -1610,12 +1597,11 @@ test "the line below the table has as much of the name as leaves the figures who
   batch: Digits,
   width: Width,
 ) {
-  write_sheets(
+  var desk = Desk.new(
     "part,stock,batch,lead_days\n{"x".repeat(name)},{figure_of(stock)},{figure_of(batch)},21\n",
-    "assembly,part,quantity\n",
+    no_assemblies,
+    size: (width, 24),
   )
-
-  var desk = Desk.on_sheets(today(), (width, 24))
   line = detail_line(desk.press(""))
   figures = ": {figure_of(stock)} in stock, batches of {figure_of(batch)}, 21 days to deliver"
   room = width - "─ ".char_count() - figures.size
