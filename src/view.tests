@@ -1,86 +1,17 @@
-// A Session runs the view with no terminal.
 import system { FakeDisk }
-import ./basics { Day, Refusal }
-import ./samples { assemblies_csv, day, example_assemblies, example_parts, parts_csv, today }
+import ./basics { Refusal }
 import ./book { Confirmed }
 import ./files
-import ./wording
+import ./keys { delete, down, escape, home, left, pasted, right, shift_down, up }
+import ./samples { assemblies_csv, day, parts_csv, today }
+import ./screen_tests/desk {
+  Desk, Digits, Extent, Rush, Width, Word, Words, after, all_keys, edit_sheets, fifty_bikes,
+  figure_of, foot, listed, long_name, new_day_hint, no_assemblies, not_needed, opened,
+  ready_on_3_feb, rush_job, shows, shows_whole, ten_bikes, three_weeks, without_borders,
+  write_sheets,
+}
 
 with Fs, Disk, FileInfo, FileControl = FakeDisk.new()
-
-const up = "\x1b[A"
-const down = "\x1b[B"
-const right = "\x1b[C"
-const left = "\x1b[D"
-const home = "\x1b[H"
-const delete = "\x1b[3~"
-const escape = "\x1b"
-
-// Asks for ten city bikes in the week of 1 February, and leaves the cursor on them.
-const ten_bikes = right.repeat(4) + "10\r" + left
-
-type Desk { app: App, session: ui.Session }
-
-// Starts on these sheets, with nothing entered.
-fn Desk.new(parts: Str, assemblies: Str, on: Day = today(), size: (Int, Int) = (80, 24)) -> Desk {
-  write_sheets(parts, assemblies)
-  _ = Fs.files.swap_remove("shop/plan.json")
-  Desk { app: opened(on), session: ui.Session.new(size) }
-}
-
-// Starts on the small workshop, which has Spoke, City bike, Cargo bike and Wheel.
-fn Desk.small(size: (Int, Int) = (80, 24)) -> Desk {
-  Desk.new(parts_csv, assemblies_csv, size: size)
-}
-
-// Starts on the example workshop, after replacing each of these texts in its sheets.
-fn Desk.example(edits: [(Str, Str)] = [], on: Day = today()) -> Desk {
-  var desk = Desk.new(example_parts, example_assemblies, on)
-  for (from, to) in edits { edit_sheets(from, to) }
-  desk.app = opened(on)
-  desk
-}
-
-// Starts the program, which mustn't have anything to ask.
-fn opened(on: Day = today()) -> App {
-  :running(app) = Stage.open("shop", on) else panic("the start asked a question")
-  app
-}
-
-const no_assemblies = "assembly,part,quantity\n"
-
-fn write_sheets(parts: Str, assemblies: Str) {
-  Fs.files["shop/parts.csv"] = copy parts.bytes
-  Fs.files["shop/assemblies.csv"] = copy assemblies.bytes
-}
-
-// Replaces a text wherever it is in either sheet.
-fn edit_sheets(from: Str, to: Str) {
-  sheets = ["shop/parts.csv", "shop/assemblies.csv"]
-  expect sheets.any(sheet => Fs.files[sheet].contains(from))
-  for sheet in sheets { Fs.files[sheet] = Fs.files[sheet].replace(from, to) }
-}
-
-// Types the keys, and returns the screen's lines with single spaces between their words.
-fn Desk.press(edit self, keys: Str) -> List<Text> {
-  @session.send_keys(keys, uses_alt: false)
-  frame = @session.render((edit provider) => with ui.View = edit provider { show_app(edit @app) })
-  frame.text().lines().map(line => line.words().list().join(" "))
-}
-
-// Moves the cursor to the part's row of orders.
-fn Desk.go_to(edit self, name: Str) -> List<Text> {
-  _ = @press(up.repeat(@app.cursor.row))
-  while @app.row() is :demand(_) or @app.part().name != name { _ = @press(down) }
-  @press("")
-}
-
-fn after(keys: Str) -> List<Text> {
-  var desk = Desk.small()
-  desk.press(keys)
-}
-
-fn shows(screen: [Text], text: Str) -> Bool { screen.any(line => line.contains(text)) }
 
 test "demand that's typed in a week becomes orders in earlier weeks" {
   expect after(ten_bikes)[..10] == [
@@ -159,9 +90,6 @@ test "after a save that failed at its very end, entering the old figure again sa
   expect opened().workshop.schedule.parts[0].stock == 220
 }
 
-// Asks for ten city bikes next week, which is too soon for their wheels and spokes.
-const rush_job = right + "10\r" + left
-
 test "the order list is by date, and flags what's late" {
   screen = after(rush_job + "\t")
   expect screen[1..5] == [
@@ -200,12 +128,6 @@ test "an export that fails says so" {
   var desk = Desk.small()
   Fs.free_bytes = 0
   expect shows(desk.press("e"), "Not done: can't save shop/orders.csv")
-}
-
-fn without_borders(screen: [Text]) -> List<Text> {
-  screen
-    .map(line => copy line.replace("│", "").replace("┃", "").trim())
-    .filter(line => not line.is_empty())
 }
 
 test "Enter traces an order back to the bicycles" {
@@ -293,16 +215,6 @@ test "entering a figure that's already there isn't a change to undo" {
   same_again = each(up + "10\r", "s0\r")
   screen = after(ten_bikes + down + "4\r" + left + same_again + "u")
   expect screen[3..5] == ["City bike · · · · · 10 ·", "Cargo bike · · · · · · ·"]
-}
-
-// Each part's stock by its name, in the order of the sheet.
-fn Desk.stock(self) -> Map<Text, Int> {
-  var stock = Map<Text, Int>()
-  for id, part in @app.workshop.catalog.parts {
-    stock[part.name] = @app.workshop.schedule.parts[id].stock
-  }
-
-  stock
 }
 
 test "parts are received, built into bicycles and delivered" {
@@ -412,22 +324,7 @@ test "demand stays in view when its bicycle becomes part of something else" {
   expect desk.press(delete)[3] == "Cargo bike · · · · · · ·"
 }
 
-const all_keys: List<Text> = [
-  up,
-  down,
-  left,
-  right,
-  home,
-  delete,
-  escape,
-  ten_bikes,
-  rush_job,
-  "\x1b[6~",
-  "n2027-02-03\r",
-] + "\t\t\r\x7f059-ccrxdsuleon".char_list().map(char => "{char}")
-
 type Choices = List<u8> where it.size <= 25
-type Extent = Size where it <= 100
 
 test "whatever is pressed, on a screen of any size, the disk has what's shown" (
   choices: Choices,
@@ -479,9 +376,6 @@ test "a confirmed build keeps its components when the assembly changes" {
   expect desk.app.workshop.schedule.parts[0].needs.map(need => Int(need.quantity)) == [720]
 }
 
-// Asks for 50 city bikes in the week of 1 February, and leaves the cursor a week later.
-const fifty_bikes = right.repeat(4) + "50\r"
-
 test "a cell is late if any of its orders is, and confirmed only if all of them are" {
   both_kinds = fifty_bikes + down + "10\r" + home
   var desk = Desk.example()
@@ -493,20 +387,6 @@ test "a cell is late if any of its orders is, and confirmed only if all of them 
   expect desk.press("c\t").has("Spoke · 3500 · · · · ·")
   _ = desk.select("1500 Spoke")
   expect desk.press("c\t").has("Spoke · 3500✓ · · · · ·")
-}
-
-// Goes to the order list from either screen, and down it to the first order that answers to this
-// name, such as "50 Wheel", "50 Wheel due 5 Feb 2027" or "confirmed 2".
-fn Desk.select(edit self, name: Str) -> List<Text> {
-  if @app.screen is :plan { _ = @press("\t") }
-  workshop = copy @app.workshop
-  row = workshop.schedule.by_date.find_where(id => {
-    order = workshop.schedule.orders[id]
-    amount = "{order.quantity} {workshop.catalog.parts[order.part].name}"
-    [amount, "{amount} due {day_text(order.due)}", wording.status(order)].has(name)
-  })
-
-  @press(home + down.repeat(row else panic("the list has no {name}")))
 }
 
 test "a late order is marked as late even when it's confirmed" {
@@ -549,25 +429,6 @@ test "the order list's foot tells two long names apart" {
     == ["Spoke stainless 2.0mm x 262mm", "Place it in 5 days."]
 }
 
-// The lines below the order list.
-fn foot(screen: [Text]) -> [Text] {
-  screen[
-    (screen.find_where(line => line.starts_with("──")) else panic("the list has no foot")) + 1..
-  ]
-}
-
-type Word = Size where 1 <= it <= 90
-type Words = List<Word> where 1 <= it.size <= 4
-type Width = Size where 60 <= it <= 120
-
-// A name made of words of these lengths, some of which are wider than the screen.
-fn long_name(words: Words, letter: Str) -> Text { words.map(size => letter.repeat(size)).join(" ") }
-
-// Text that has been wrapped still has all of its characters, in their order.
-fn shows_whole(screen: [Text], text: Str) -> Bool {
-  without_borders(screen).join("").replace(" ", "").contains(text.replace(" ", ""))
-}
-
 test "whichever order is selected, its part's whole name and its standing are on the screen" (
   spoke: Words,
   wheel: Words,
@@ -587,17 +448,6 @@ test "whichever order is selected, its part's whole name and its standing are on
     expect shows(foot(screen), "Place it in {order.start - today()} days.")
     screen = desk.press(down)
   }
-}
-
-fn Desk.count(edit self, name: Str, quantity: Size) {
-  _ = @go_to(name)
-  expect @press("s{quantity}\r").has("The stock of {name} is now {quantity}.")
-}
-
-// The parts that the question lists.
-fn listed(screen: [Text]) -> List<Text> {
-  without_borders(screen)
-    .filter(line => line.contains(" in stock, ") and line.ends_with("the sheet"))
 }
 
 test "renaming a part doesn't lose its stock without asking" {
@@ -658,7 +508,7 @@ test "the table's and the order list's keys do nothing while the question is ope
   screen = desk.press(escape + each("", "\t", "\t" + down) + "l")
   before = copy desk.app
   files_before = copy Fs.files
-  for key in all_keys.filter(key => key != escape) + ["Y", "\x1b[200~y\x1b[201~"] {
+  for key in all_keys.filter(key => key != escape) + ["Y", pasted("y")] {
     expect desk.press(key) == screen
   }
 
@@ -737,9 +587,6 @@ test "the question can be answered on a screen of any size" (width: Extent, heig
   expect desk.stock()["Spoke"] == 950
 }
 
-// Asks for 6, 10 and 12 city bikes in the weeks of 18 January to 1 February.
-const three_weeks = right.repeat(2) + "6\r10\r12\r" + home
-
 test "sheets are refused if a confirmed build would make a part contain itself" {
   var desk = Desk.example()
   _ = desk.press(three_weeks)
@@ -787,14 +634,6 @@ test "the foot says when an order is expected, and only the late part is flagged
     == ["4 Jan 2027 buy 1000 Spoke 25 Jan 2027 proposed LATE"]
 }
 
-// Has three confirmed orders, for five cargo bikes in the week of 15 February.
-fn Desk.with_cargo_confirmed() -> Desk {
-  var desk = Desk.example()
-  _ = desk.press(down + right.repeat(6) + "5\r\tc" + down + "c" + down + "c\t")
-  expect desk.app.workshop.book.confirmed.size == 3 and desk.app.workshop.schedule.orders.size == 3
-  desk
-}
-
 test "overdue orders come today, and on a tie a build waits for the first part in the sheet" {
   var desk = Desk.with_cargo_confirmed()
   expect desk.expectation("5 Cargo bike") is none
@@ -815,14 +654,6 @@ test "a plan isn't refused for an order that's expected after the calendar ends"
   _ = desk.press("50\r")
   expect desk.expectation("48 City bike") == "Expected after 9999, waiting for City frame."
   expect desk.outlook() == ["9999-12-27,50,City bike,2,after 9999,35"]
-}
-
-// Exports the outlook, and returns the rows below its headings.
-fn Desk.outlook(edit self) -> List<Text> {
-  expect shows(@press("e"), "The outlook is in outlook.csv.")
-  lines = Fs.files["shop/outlook.csv"].utf8_lossy().lines().map(line => copy line)
-  expect lines[0] == "week,quantity,part,on_time,ready,days_late"
-  lines[1..]
 }
 
 test "e exports the outlook" {
@@ -965,15 +796,6 @@ test "no key changes the plan in the outlook" {
   expect desk.session.has_quit()
 }
 
-// Opens the outlook, and returns what there is to chase for its last row.
-fn Desk.to_chase(edit self) -> List<Text> {
-  list = @press("o\x1b[F")
-  lines = without_borders(@press("\r")).filter(line => line.contains(", expected "))
-  expect @press(escape) == list
-  _ = @press(escape)
-  lines
-}
-
 test "Enter on a late row shows what to chase" {
   var desk = Desk.example()
   expect shows(desk.press("o\r"), "Not done: there's no demand.")
@@ -1059,23 +881,8 @@ test "a saved plan whose confirmed builds alone make a circle is refused, and le
   expect Fs.files["shop/plan.json"] == saved
 }
 
-// Has the 1000 Spoke confirmed and selected. They're due on 27 January, two days after they're
-// needed.
-fn Desk.with_spokes_confirmed() -> Desk {
-  var desk = Desk.example()
-  _ = desk.press(three_weeks)
-  _ = desk.select("1000 Spoke")
-  expect desk.press("c").has("Confirmed order 1 for 1000 Spoke, due 27 Jan 2027.")
-  expect desk.last_row() == ready_on_3_feb
-  desk
-}
-
-fn Desk.last_row(edit self) -> Text { @outlook().last() else panic("there's no demand") }
-
-const ready_on_3_feb = "2027-02-01,12,City bike,0,2027-02-03,2"
 const ready_on_10_feb = "2027-02-01,12,City bike,0,2027-02-10,9"
 const ready_on_time = "2027-02-01,12,City bike,12,2027-02-01,0"
-const new_day_hint = "Press n to enter a new day from the supplier."
 
 test "n gives a purchase a new day, on which it's then expected" {
   var desk = Desk.with_spokes_confirmed()
@@ -1091,7 +898,7 @@ test "n gives a purchase a new day, on which it's then expected" {
     new_day_hint,
   ]
 
-  expect desk.last_row() == ready_on_10_feb
+  expect desk.last_outlook_row() == ready_on_10_feb
   expect Fs.files["shop/orders.csv"] == orders_before
     and desk.app.workshop.schedule.orders.size == 10
   expect desk.to_chase() == [
@@ -1111,14 +918,14 @@ test "a second new day replaces the first, and Enter with nothing typed takes it
   var desk = Desk.with_spokes_confirmed()
   expect foot(desk.press("n2027-02-03\rn2027-01-25\r"))[1..4]
     == ["It's first needed on 25 Jan 2027.", "Promised for 25 Jan 2027.", new_day_hint]
-  expect desk.last_row() == ready_on_time
+  expect desk.last_outlook_row() == ready_on_time
   expect desk.press("\t")[3] == "City bike · · · 6 10 12 ·"
   _ = desk.press("\tu")
-  expect desk.last_row() == ready_on_10_feb
+  expect desk.last_outlook_row() == ready_on_10_feb
 
   screen = desk.press(each("n\r", "n  \r"))
   expect screen.has("There's now no new day for order 1 for 1000 Spoke.")
-  expect not shows(screen, "Promised") and desk.last_row() == ready_on_3_feb
+  expect not shows(screen, "Promised") and desk.last_outlook_row() == ready_on_3_feb
 }
 
 test "a new day is refused for what isn't a date, or is before today" {
@@ -1155,15 +962,15 @@ test "n is named and accepted just on a confirmed purchase" {
 test "a new day goes when the order is received or canceled" {
   var desk = Desk.with_spokes_confirmed()
   _ = desk.press("n2027-02-03\rr")
-  expect desk.stock()["Spoke"] == 1900 and desk.last_row() == ready_on_time
+  expect desk.stock()["Spoke"] == 1900 and desk.last_outlook_row() == ready_on_time
   _ = desk.press("u\t")
-  expect desk.last_row() == ready_on_10_feb
+  expect desk.last_outlook_row() == ready_on_10_feb
   _ = desk.select("1000 Spoke")
   _ = desk.press("x\t")
   _ = desk.select("1000 Spoke")
   screen = desk.press("c")
   expect screen.has("Confirmed order 2 for 1000 Spoke, due 27 Jan 2027.")
-  expect not shows(screen, "Promised") and desk.last_row() == ready_on_3_feb
+  expect not shows(screen, "Promised") and desk.last_outlook_row() == ready_on_3_feb
 }
 
 test "a new day that's in time makes nothing late" {
@@ -1212,13 +1019,13 @@ test "a purchase can be given a new day after its part has become an assembly" {
   var desk = Desk.with_spokes_confirmed()
   edit_sheets("Wheel,Spoke,36", "Wheel,Spoke,36\nSpoke,Steel tube,1")
   _ = desk.press("ln2027-02-03\r")
-  expect desk.last_row() == ready_on_10_feb
+  expect desk.last_outlook_row() == ready_on_10_feb
 }
 
 test "the last day of the calendar can be a new day" {
   var desk = Desk.with_spokes_confirmed()
   expect desk.press("n9999-12-31\r").has("Promised for 31 Dec 9999.")
-  expect desk.last_row().starts_with("2027-02-01,12,City bike,0,after 9999,")
+  expect desk.last_outlook_row().starts_with("2027-02-01,12,City bike,0,after 9999,")
 }
 
 test "the new day goes to the order that was asked about, if the list changes at midnight" {
@@ -1278,7 +1085,6 @@ test "after an earlier day, more is proposed only if that could come sooner" {
   expect desk.outlook() == ["2027-02-01,28,City bike,2,2027-02-03,2"]
 }
 
-const not_needed = "Nothing needs it now. It stays until you cancel it."
 const counted_on = "The plan still counts on it."
 
 test "the plan still counts on a purchase that would be proposed again if it were canceled" {
@@ -1297,7 +1103,7 @@ test "the plan still counts on a purchase that would be proposed again if it wer
     "1 Feb 2027 buy 1000 Spoke 22 Feb 2027 confirmed 2 LATE",
   ]
   expect foot(desk.select("confirmed 2"))[1] == "Late: it arrives 28 days after it's needed."
-  expect desk.last_row() == "2027-02-01,12,City bike,0,2027-03-01,28"
+  expect desk.last_outlook_row() == "2027-02-01,12,City bike,0,2027-03-01,28"
 }
 
 test "the plan still counts on a build that will come before a delayed proposal" {
@@ -1358,7 +1164,7 @@ test "the old place outlasts whatever is done with n, but no other key" {
   expect selected_after("cn" + each(escape, "\r", "soon\r" + up + down + escape) + down) == "Spoke"
   expect selected_after(down.repeat(5) + "cn" + down) == "Saddle"
 
-  other = each("c", "e", "z", "N", right, escape, "\t\t", "\r\r", "o" + escape, "l", "\x1b[1;2B")
+  other = each("c", "e", "z", "N", right, escape, "\t\t", "\r\r", "o" + escape, "l", shift_down)
   expect selected_after("c" + other + down) == "City bike"
 }
 
@@ -1369,16 +1175,6 @@ test "a proposal that takes the old place is reached by both Down and Up" {
   screen = desk.press("c" + each(down, up))
   expect screen.has("21 Dec 2026 buy 1000 Spoke 11 Jan 2027 proposed LATE")
   expect foot(screen)[..2] == ["Spoke", "Late: it had to be placed 16 days ago."]
-}
-
-// Demand for both bicycles, from this week on.
-type Rush = [(u8, u8); 4]
-
-fn Desk.with_rush(rush: Rush) -> Desk {
-  var desk = Desk.example()
-  for (city, cargo) in rush { _ = desk.press("{city}" + down + "{cargo}" + up + right) }
-  _ = desk.press("\t")
-  desk
 }
 
 // A row of the order list, by what stays the same when other orders are confirmed.
@@ -1496,7 +1292,7 @@ test "a count that includes what the dialog says leaves the shelf's figure after
 ) {
   var desk = Desk.with_rush(rush)
   for choice in confirmed {
-    desk.app.order_row = choice % max(desk.listings().size, 1)
+    desk.app.order_row = choice % max(desk.app.workshop.schedule.by_date.size, 1)
     _ = desk.press("c")
   }
 
@@ -1549,10 +1345,6 @@ test "a figure that's typed past the width of its cell begins with an ellipsis" 
   expect after("1234567")[3] == "City bike · 1234567_ · · · · ·"
   expect after("12345678")[3] == "City bike · …345678_ · · · · ·"
 }
-
-type Digits = Size where 1 <= it <= 18
-
-fn figure_of(digits: Digits) -> Text { "123456789123456789".first_bytes(digits) }
 
 // Each run of digits on the screen, unless an ellipsis beside it says that it isn't whole.
 fn figures_on(screen: [Text]) -> List<Text> {

@@ -1,0 +1,13 @@
+// What a terminal sends for the keys that aren't characters.
+pub const up = "\x1b[A"
+pub const down = "\x1b[B"
+pub const right = "\x1b[C"
+pub const left = "\x1b[D"
+pub const home = "\x1b[H"
+pub const end = "\x1b[F"
+pub const page_down = "\x1b[6~"
+pub const delete = "\x1b[3~"
+pub const escape = "\x1b"
+pub const shift_down = "\x1b[1;2B"
+
+pub fn pasted(text: Str) -> Text { "\x1b[200~{text}\x1b[201~" }
