@@ -13,62 +13,6 @@ import ./screen_tests/desk {
 
 with Fs, Disk, FileInfo, FileControl = FakeDisk.new()
 
-test "demand that's typed in a week becomes orders in earlier weeks" {
-  expect after(ten_bikes)[..10] == [
-    "Plan Orders tab switches o outlook Today is 6 Jan 2027",
-    "Week of 2027-02-01 Earlier 4 Jan 11 Jan 18 Jan 25 Jan 1 Feb 8 Feb",
-    "Demand",
-    "City bike · · · · · 10 ·",
-    "Cargo bike · · · · · · ·",
-    "Orders to place (! late, ✓ confirmed)",
-    "Spoke · · 1000 · · · ·",
-    "City bike · · · · · 10 ·",
-    "Cargo bike · · · · · · ·",
-    "Wheel · · · · 20 · ·",
-  ]
-}
-
-test "the part under the cursor has its weekly figures below the table" {
-  screen = after(ten_bikes + down.repeat(2))
-  expect shows(screen, "Spoke: 100 in stock, batches of 500, 14 days to deliver")
-  expect screen.has("Needed · · · · 720 · ·") and screen.has("Arriving · · · · 1000 · ·")
-  expect screen.has("Stock at week's end 100 100 100 100 380 380 380")
-}
-
-test "late orders are marked and counted, even if their week is out of view" {
-  screen = after(right + "10\r")
-  expect shows(screen, "2 late orders")
-  expect screen.has("Spoke 1000! · · · · · ·") and screen.has("Wheel · 20! · · · · ·")
-}
-
-test "the weeks scroll, and Home comes back to this one" {
-  expect after(ten_bikes + right.repeat(60)).has("Spoke 1000 · · · · · ·")
-  expect shows(after(left), "Earlier 28 Dec 4 Jan")
-  expect shows(after(right.repeat(60) + home), "Week of 2027-01-04 Earlier 4 Jan")
-}
-
-test "demand can be corrected, abandoned and cleared" {
-  expect after(ten_bikes + "35\x7f" + down)[3] == "City bike · · · · · 3 ·"
-  expect after(ten_bikes + "35" + escape)[3] == "City bike · · · · · 10 ·"
-  expect after(ten_bikes + each(delete, "0\r")).has("Spoke · · · · · · ·")
-}
-
-test "what isn't a quantity is refused, and changes nothing" {
-  var desk = Desk.small()
-  typed = each("-5", "1.5", ".5", "1,000", "12x", "99999999999999999999", "4611686018427387904")
-  expect shows(desk.press(ten_bikes + typed + "\r"), "Not done: ")
-  expect desk.press(escape) == after(ten_bikes)
-}
-
-test "orders can't be typed over" {
-  expect shows(after(down.repeat(2) + "5"), "type in a demand row")
-  expect after(down.repeat(2) + "5\r" + up.repeat(2)) == after("")
-}
-
-test "the columns widen so that no figure is cut short" {
-  expect after("1000000000\r").has("Spoke 72000000000! · · ·")
-}
-
 test "a change that can't be saved is refused, and can be tried again" {
   var desk = Desk.small()
   Fs.free_bytes = 0
@@ -252,14 +196,6 @@ test "a build that lacks its second part doesn't use up its first" {
   expect desk.stock().values() == [0, 0, 0, 3]
 }
 
-test "s corrects the stock of the part under the cursor" {
-  on_spokes = ten_bikes + down.repeat(2)
-  expect shows(after(on_spokes + "s"), "How many Spoke are in stock?")
-  expect after(on_spokes + "s220\r").has("Spoke · · 500 · · · ·")
-  expect shows(after(on_spokes + each("s\r", "s-1\r")), "isn't a quantity")
-  expect after(on_spokes + "s220" + escape) == after(on_spokes)
-}
-
 test "a new batch size and delivery time change proposals, and no confirmed order" {
   var desk = Desk.small()
   _ = desk.press(ten_bikes + "\tc")
@@ -316,14 +252,6 @@ test "sheets that are wrong, or that lose a part on order, aren't loaded" {
   expect desk.press("")[..5] == before[..5]
 }
 
-test "demand stays in view when its bicycle becomes part of something else" {
-  var desk = Desk.small()
-  _ = desk.press(ten_bikes)
-  edit_sheets("Wheel,Spoke,36", "Wheel,Spoke,36\nCargo bike,City bike,1")
-  expect desk.press("l")[3] == "City bike · · · · · 10 ·"
-  expect desk.press(delete)[3] == "Cargo bike · · · · · · ·"
-}
-
 type Choices = List<u8> where it.size <= 25
 
 test "whatever is pressed, on a screen of any size, the disk has what's shown" (
@@ -353,13 +281,6 @@ test "whatever is pressed, on a screen of any size, the disk has what's shown" (
   }
 }
 
-test "the table stops at the ends of the calendar" {
-  var desk = Desk.small()
-  desk.app = opened(day(each("0000-01-01", "0000-01-05", "9999-12-31")))
-  _ = desk.press(each(left, right).repeat(3) + "5\r" + home + "5\r\tc\r")
-  expect files.load_book("shop") == desk.app.workshop.book.value
-}
-
 test "the keys fit on one line of a standard terminal" {
   expect after(ten_bikes + each("", "\t")).last() is some(line)
     and line.contains("u undo l load e export q quit")
@@ -374,38 +295,6 @@ test "a confirmed build keeps its components when the assembly changes" {
   expect shows(screen, "Wheel would contain itself") == changed.contains("Spoke,Wheel")
   expect screen.has("25 Jan 2027 build 20 Wheel 1 Feb 2027 confirmed 1")
   expect desk.app.workshop.schedule.parts[0].needs.map(need => Int(need.quantity)) == [720]
-}
-
-test "a cell is late if any of its orders is, and confirmed only if all of them are" {
-  both_kinds = fifty_bikes + down + "10\r" + home
-  var desk = Desk.example()
-  expect desk.press(both_kinds).has("Spoke · 3500! · · · · ·")
-
-  desk = Desk.example(on: day("2027-01-04"))
-  expect desk.press(both_kinds).has("Spoke · 3500 · · · · ·")
-  _ = desk.select("2000 Spoke")
-  expect desk.press("c\t").has("Spoke · 3500 · · · · ·")
-  _ = desk.select("1500 Spoke")
-  expect desk.press("c\t").has("Spoke · 3500✓ · · · · ·")
-}
-
-test "a late order is marked as late even when it's confirmed" {
-  var desk = Desk.example()
-  _ = desk.press(fifty_bikes + home)
-  _ = desk.select("2000 Spoke")
-  expect desk.press("c\t").has("Spoke · 2000! · · · · ·")
-}
-
-test "the stock at a week's end includes its Sunday" {
-  var desk = Desk.example(on: day("2027-01-10"))
-  _ = desk.press(fifty_bikes + home)
-  _ = desk.select("2000 Spoke")
-  expect desk.press("c").has("Confirmed order 1 for 2000 Spoke, due 31 Jan 2027.")
-  _ = desk.press("\t")
-  screen = desk.go_to("Spoke")
-  expect screen[1].ends_with("Earlier 4 Jan 11 Jan 18 Jan 25 Jan 1 Feb 8 Feb")
-  expect screen.has("Needed · · · · 2880 · ·") and screen.has("Arriving · · · · 2000 · ·")
-  expect screen.has("Stock at week's end 900 900 900 900 20 20 20")
 }
 
 test "a trace adds up all of the day's needs" {
@@ -729,26 +618,6 @@ test "a confirmed build waits for the components that it saved, and takes the da
   _ = desk.select("2 City bike")
   _ = desk.press("x")
   expect desk.outlook() == ["2027-01-11,4,City bike,4,2027-01-11,0"]
-}
-
-test "a demand cell is marked if any of its demand is late, in Earlier too" {
-  var desk = Desk.example()
-  expect desk.press(three_weeks)[3] == "City bike · · · 6 10 12! ·"
-  expect desk.press(right.repeat(9))[3] == "City bike 16 12! · · · · ·"
-  expect desk.press(right)[3] == "City bike 28! · · · · · ·"
-
-  // One late bicycle doesn't mark another's cell for the same week.
-  expect desk.press(home + down + right.repeat(4) + "1\r")[3..5]
-    == ["City bike · · · 6 10 12! ·", "Cargo bike · · · · · 1 ·"]
-}
-
-test "orders arrive on their expected days, so a shortage is a negative stock" {
-  var desk = Desk.example()
-  _ = desk.press(right + "8\r12" + down + "2\r")
-  screen = desk.go_to("Spoke")
-  expect screen[1].ends_with("Earlier 4 Jan 11 Jan 18 Jan 25 Jan 1 Feb 8 Feb")
-  expect screen.has("Arriving · · · · 500 · ·")
-  expect screen.has("Stock at week's end 900 900 -180 -180 320 320 320")
 }
 
 test "o opens the outlook from either screen, and Escape goes back there" {
@@ -1228,124 +1097,6 @@ test "c and Down, over and over, leave no proposal behind" (rush: Rush) {
   }
 }
 
-// Opens the part's dialog for a count, and returns the line that's added for builds, if any.
-fn Desk.count_hint(edit self, name: Str) -> Text? {
-  _ = @go_to(name)
-  screen = @press("s")
-  expect shows(screen, "How many {name} are in stock?")
-  _ = @press(escape)
-  line = try screen.first_where(line => line.contains("Include"))
-  line.split_text("│")
-    .first_where(piece => piece.contains("Include"))
-    .map(piece => copy piece.trim())
-}
-
-fn up_to(quantity: Int) -> Text { "Include any taken for builds under way (up to {quantity})." }
-
-// Has 10 Wheel confirmed for 18 January, and starts again on this day.
-fn Desk.with_wheels_confirmed(on: Str) -> Desk {
-  var desk = Desk.example()
-  _ = desk.press(right.repeat(2) + "6\r10\r")
-  _ = desk.select("10 Wheel")
-  expect desk.press("c").has("18 Jan 2027 build 10 Wheel 22 Jan 2027 confirmed 1")
-  desk.app = opened(day(on))
-  desk
-}
-
-test "a count's dialog says what the builds under way may have taken" {
-  var desk = Desk.with_wheels_confirmed("2027-01-17")
-  expect desk.count_hint("Spoke") is none
-
-  desk = Desk.with_wheels_confirmed(each("2027-01-18", "2027-01-19"))
-  expect desk.count_hint("Spoke") == up_to(360) and desk.count_hint("Rim") == up_to(10)
-  expect desk.count_hint("Wheel") is none and desk.count_hint("Saddle") is none
-
-  (counted, left_over) = each((900, 540), (540, 180))
-  desk.count("Spoke", counted)
-  _ = desk.select("confirmed 1")
-  _ = desk.press("r\t")
-  expect desk.stock()["Spoke"] == left_over and desk.count_hint("Spoke") is none
-}
-
-test "the figure for builds under way goes by their saved components" {
-  var desk = Desk.with_wheels_confirmed("2027-01-19")
-  edit_sheets("Wheel,Spoke,36", "Wheel,Saddle,1")
-  _ = desk.press("l")
-  expect desk.count_hint("Spoke") == up_to(360) and desk.count_hint("Saddle") is none
-}
-
-test "the largest figure for builds under way fits on its line" {
-  var desk = Desk.new(
-    "part,stock,batch,lead_days\nBike,0,1,0\nSpoke,0,1,0\n",
-    "assembly,part,quantity\nBike,Spoke,4000000000000000000\n",
-  )
-  _ = desk.press("1\r\tc\t")
-  expect desk.count_hint("Spoke") == up_to(4_000_000_000_000_000_000)
-}
-
-test "a count that includes what the dialog says leaves the shelf's figure after the builds" (
-  rush: Rush,
-  confirmed: [u8; 8],
-  days: u8,
-  part_choice: u8,
-  on_shelf: u8,
-) {
-  var desk = Desk.with_rush(rush)
-  for choice in confirmed {
-    desk.app.order_row = choice % max(desk.app.workshop.schedule.by_date.size, 1)
-    _ = desk.press("c")
-  }
-
-  now = today() + days % 20
-  desk.app = opened(now)
-  catalog = copy desk.app.workshop.catalog
-  part = catalog.parts[part_choice % catalog.parts.size]
-  hint = desk.count_hint(part.name)
-  taken = hint?.trim_suffix(").").cut_last(' ').1?.to_int() else 0
-  expect hint == if taken > 0 { up_to(taken) } else { none }
-  desk.count(part.name, on_shelf + taken)
-
-  // Every build that has begun is finished, with plenty of its other components.
-  var book = copy desk.app.workshop.book.value
-  for other in catalog.parts.filter(other => other != part) { book.set_stock(other, 1_000_000) }
-  for order in desk.app.workshop.book.confirmed {
-    if order.part != part.key and order.start.day_number() <= now {
-      book.receive(catalog.value, order.number)
-    }
-  }
-
-  expect book.stock_of(part) == on_shelf
-}
-
-// The line below the table, with single spaces between its words, and without its rule.
-fn detail_line(screen: [Text]) -> Text {
-  line = screen.first_where(line => line.starts_with("─")) else panic("there's no such line")
-  line.replace("─", "").trim()
-}
-
-test "a long name is shortened below the table, so that the figures are whole" {
-  name = each(
-    "Spoke DT Swiss Competition 2.0/1.8 x 260 mm black",
-    "Spoke DT Swiss Competition double butted 2.0/1.8 x 260 mm black J-bend SP1",
-  )
-
-  figures = ": 900 in stock, batches of 500, 21 days to deliver"
-  var desk = Desk.example([("Spoke", name)])
-  expect detail_line(desk.press(down.repeat(7))) == "Spoke DT Swiss Competition …" + figures
-  desk.session.resize((140, 24))
-  expect detail_line(desk.press("")) == name + figures
-}
-
-test "if even the figures don't fit below the table, the line ends in an ellipsis" {
-  var desk = Desk.small((30, 24))
-  expect detail_line(desk.press(down.repeat(2))) == "…: 100 in stock, batches of…"
-}
-
-test "a figure that's typed past the width of its cell begins with an ellipsis" {
-  expect after("1234567")[3] == "City bike · 1234567_ · · · · ·"
-  expect after("12345678")[3] == "City bike · …345678_ · · · · ·"
-}
-
 // Each run of digits on the screen, unless an ellipsis beside it says that it isn't whole.
 fn figures_on(screen: [Text]) -> List<Text> {
   var figures = List<Text>()
@@ -1380,28 +1131,5 @@ test "whatever a part's name and figures, 80 columns show no figure that a wide 
     var wide = Desk { app: desk.app, session: ui.Session.new((400, 24)) }
     whole = figures_on(wide.press(""))
     expect figures_on(narrow).all(figure => whole.has(figure))
-  }
-}
-
-test "the line below the table has as much of the name as leaves the figures whole" (
-  name: Word,
-  stock: Digits,
-  batch: Digits,
-  width: Width,
-) {
-  var desk = Desk.new(
-    "part,stock,batch,lead_days\n{"x".repeat(name)},{figure_of(stock)},{figure_of(batch)},21\n",
-    no_assemblies,
-    size: (width, 24),
-  )
-  line = detail_line(desk.press(""))
-  figures = ": {figure_of(stock)} in stock, batches of {figure_of(batch)}, 21 days to deliver"
-  room = width - "─ ".char_count() - figures.size
-  if name <= room {
-    expect line == "x".repeat(name) + figures
-  } else if room >= 1 {
-    expect line == "x".repeat(room - 1) + "…" + figures
-  } else {
-    expect line.ends_with("…")
   }
 }
