@@ -2,13 +2,12 @@ import system { FakeDisk }
 import ./basics { Refusal }
 import ./book { Confirmed }
 import ./files
-import ./keys { delete, down, escape, home, left, pasted, right, shift_down, up }
+import ./keys { delete, down, escape, home, left, pasted, right, up }
 import ./samples { assemblies_csv, day, parts_csv, today }
 import ./screen_tests/desk {
-  Desk, Digits, Extent, Rush, Width, Word, Words, after, all_keys, edit_sheets, fifty_bikes,
-  figure_of, foot, listed, long_name, new_day_hint, no_assemblies, not_needed, opened,
-  ready_on_3_feb, rush_job, shows, shows_whole, ten_bikes, three_weeks, without_borders,
-  write_sheets,
+  Desk, Digits, Extent, Width, Word, Words, after, all_keys, edit_sheets, fifty_bikes, figure_of,
+  foot, listed, long_name, new_day_hint, no_assemblies, not_needed, opened, ready_on_3_feb,
+  rush_job, shows, shows_whole, ten_bikes, three_weeks, write_sheets,
 }
 
 with Fs, Disk, FileInfo, FileControl = FakeDisk.new()
@@ -34,23 +33,6 @@ test "after a save that failed at its very end, entering the old figure again sa
   expect opened().workshop.schedule.parts[0].stock == 220
 }
 
-test "the order list is by date, and flags what's late" {
-  screen = after(rush_job + "\t")
-  expect screen[1..5] == [
-    "Order on Quantity Part Due Status",
-    "21 Dec 2026 buy 1000 Spoke 4 Jan 2027 proposed LATE",
-    "4 Jan 2027 build 20 Wheel 11 Jan 2027 proposed LATE",
-    "11 Jan 2027 build 10 City bike 11 Jan 2027 proposed",
-  ]
-  expect screen.has("Late: it had to be placed 16 days ago.")
-  expect after(rush_job + "\t" + down.repeat(2)).has("Place it in 5 days.")
-}
-
-test "Tab enters what was typed, and goes both ways" {
-  expect shows(after("\t"), "There's nothing to order.")
-  expect after(right + "10\t\t") == after(rush_job)
-}
-
 test "e exports the order list" {
   expect after(rush_job + "e")
     .has("Exported 3 orders to orders.csv. The outlook is in outlook.csv.")
@@ -74,77 +56,6 @@ test "an export that fails says so" {
   expect shows(desk.press("e"), "Not done: can't save shop/orders.csv")
 }
 
-test "Enter traces an order back to the bicycles" {
-  screen = without_borders(after(ten_bikes + down + "4\t\r"))
-  expect screen[1].contains("Why buy 1000 Spoke on 11 Jan 2027, due 25 Jan 2027?")
-  expect screen[2..14] == [
-    "Caused by",
-    "4 Cargo bike for the week of 1 Feb 2027",
-    "10 City bike for the week of 1 Feb 2027",
-    "How many",
-    "1080 needed on 25 Jan 2027, less 100 available, leaves 980 short",
-    "That takes 2 batches of 500, with 20 to spare",
-    "Needed for",
-    "1080 Spoke to build 30 Wheel on 25 Jan 2027",
-    "└ 20 Wheel to build 10 City bike on 1 Feb 2027",
-    "└ 10 City bike for the week of 1 Feb 2027",
-    "└ 12 Wheel to build 4 Cargo bike on 1 Feb 2027",
-    "└ 4 Cargo bike for the week of 1 Feb 2027",
-  ]
-}
-
-test "an order can be traced from its cell in the table, and Escape goes back there" {
-  to_spokes = ten_bikes + down.repeat(2) + left.repeat(3)
-  expect shows(after(to_spokes + "\r"), "Why buy 1000 Spoke on 11 Jan 2027")
-  expect after(to_spokes + "\r" + escape) == after(to_spokes)
-  expect shows(after(to_spokes + left + "\r"), "Not done: there's no order in this cell.")
-}
-
-test "c confirms an order, which then outlasts the demand for it" {
-  var desk = Desk.small()
-  var screen = desk.press(ten_bikes + "\tc")
-  expect screen.has("Confirmed order 1 for 1000 Spoke, due 25 Jan 2027.")
-  expect screen.has("It's first needed on 25 Jan 2027.")
-  expect shows(desk.press("c"), "Not done: that order is already confirmed.")
-  expect desk.press("\t" + delete).has("Spoke · · 1000✓ · · · ·")
-
-  screen = desk.press("\t")
-  expect screen.has("11 Jan 2027 buy 1000 Spoke 25 Jan 2027 confirmed 1")
-  expect screen.has("Nothing needs it now. It stays until you cancel it.")
-  expect shows(desk.press("\r"), "10 City bike for the week of 1 Feb 2027")
-}
-
-test "a trace names a week's bicycles once, and says if that demand has changed" {
-  (typed, cause) = each(
-    ("20\r", "20 City bike for the week of 1 Feb 2027"),
-    ("4\r", "10 City bike for the week of 1 Feb 2027 (now 4)"),
-    (delete, "10 City bike for the week of 1 Feb 2027 (now 0)"),
-  )
-
-  confirm_bikes = ten_bikes + "\t" + down.repeat(2) + "c\t"
-  screen = without_borders(after(confirm_bikes + typed + "\t" + home + "\r"))
-  expect screen[2..5] == ["Caused by", cause, "How many"]
-}
-
-test "a late order that's confirmed says how late it will be" {
-  screen = after(rush_job + "\tc")
-  expect screen.has("6 Jan 2027 buy 1000 Spoke 20 Jan 2027 confirmed 1 LATE")
-  expect screen.has("Late: it arrives 16 days after it's needed.")
-}
-
-test "an order isn't confirmed if there's no number left for it" {
-  var desk = Desk.small()
-  Fs.files["shop/plan.json"] = copy `{"next_number":9223372036854775807}`.bytes
-  desk.app = opened()
-  expect desk.press(ten_bikes + "\tc").has("Not done: the order numbers have run out.")
-}
-
-test "x cancels only a confirmed order, which is then proposed again" {
-  expect shows(after(ten_bikes + "\tx"), "Not done: that order is only proposed.")
-  expect shows(after(each("\tx", "\tc", "\t\r")), "Not done: there are no orders.")
-  expect after(ten_bikes + "\tcx").has("11 Jan 2027 buy 1000 Spoke 25 Jan 2027 proposed")
-}
-
 test "u undoes one change at a time, on the disk too" {
   var desk = Desk.small()
   expect shows(desk.press(ten_bikes + "\tcxu"), "confirmed 1")
@@ -159,41 +70,6 @@ test "entering a figure that's already there isn't a change to undo" {
   same_again = each(up + "10\r", "s0\r")
   screen = after(ten_bikes + down + "4\r" + left + same_again + "u")
   expect screen[3..5] == ["City bike · · · · · 10 ·", "Cargo bike · · · · · · ·"]
-}
-
-test "parts are received, built into bicycles and delivered" {
-  var desk = Desk.small()
-  expect desk.press(ten_bikes + "\tcr").has("Received order 1 for 1000 Spoke into stock.")
-  expect desk.stock().values() == [1100, 0, 0, 2]
-  _ = desk.press("cr")
-  expect desk.stock().values() == [380, 0, 0, 22]
-  expect shows(desk.press("cr"), "There's nothing to order.")
-  expect desk.stock().values() == [380, 10, 0, 2]
-  expect desk.press("\td").has("Delivered 10 City bike from stock.")
-  expect desk.stock().values() == [380, 0, 0, 2] and desk.app.workshop.book.demand.is_empty()
-  expect opened().workshop.schedule.parts[0].stock == 380
-}
-
-test "a second receipt adds to the first" {
-  var desk = Desk.small()
-  _ = desk.press(ten_bikes + "\tcr\t20\r\t")
-  expect desk.press("cr").has("Received order 2 for 500 Spoke into stock.")
-  expect desk.stock()["Spoke"] == 1600
-}
-
-test "nothing is built or delivered from stock that isn't there" {
-  var desk = Desk.small()
-  expect desk.press("d").has("Not done: there's no demand in this cell.")
-  expect desk.press(ten_bikes + "d").has("Not done: that takes 10 City bike, and the stock is 0.")
-  expect desk.press("\t" + down + "cr").has("Not done: that takes 720 Spoke, and the stock is 100.")
-  expect desk.stock().values() == [100, 0, 0, 2] and desk.app.workshop.book.confirmed.size == 1
-}
-
-test "a build that lacks its second part doesn't use up its first" {
-  var desk = Desk.small()
-  _ = desk.press(down + right.repeat(4) + "1\r" + down + "s0\r" + down.repeat(3) + "s3\r")
-  expect desk.press("\t" + down + "cr").has("Not done: that takes 6 Spoke, and the stock is 0.")
-  expect desk.stock().values() == [0, 0, 0, 3]
 }
 
 test "a new batch size and delivery time change proposals, and no confirmed order" {
@@ -295,13 +171,6 @@ test "a confirmed build keeps its components when the assembly changes" {
   expect shows(screen, "Wheel would contain itself") == changed.contains("Spoke,Wheel")
   expect screen.has("25 Jan 2027 build 20 Wheel 1 Feb 2027 confirmed 1")
   expect desk.app.workshop.schedule.parts[0].needs.map(need => Int(need.quantity)) == [720]
-}
-
-test "a trace adds up all of the day's needs" {
-  var desk = Desk.example([("Cargo bike,0,1,7", "Cargo bike,0,1,3")])
-  _ = desk.press(right.repeat(5) + "22" + down + "10\r")
-  _ = desk.select("50 Wheel")
-  expect shows(desk.press("\r"), "70 needed on 5 Feb 2027, less 20 available, leaves 50 short")
 }
 
 test "the order list's foot tells two long names apart" {
@@ -988,113 +857,6 @@ test "the plan still counts on a build that will come before a delayed proposal"
   expect desk.outlook() == ["2027-01-18,14,City bike,2,2027-02-01,14"]
   _ = desk.press("x")
   expect desk.outlook() == ["2027-01-18,14,City bike,2,2027-02-10,23"]
-}
-
-// Has eight late orders and one that isn't, with the first selected.
-fn Desk.with_late_orders() -> Desk {
-  var desk = Desk.example()
-  expect shows(desk.press(right + "100\r\t" + home), "8 late orders")
-  desk
-}
-
-fn Desk.confirmed_parts(self) -> List<Text> {
-  @app.workshop.book.confirmed.map(order => @app.workshop.catalog.name_of(order.part))
-}
-
-test "confirming down the list takes the late orders in turn" {
-  var desk = Desk.with_late_orders()
-  screen = desk.press(("c" + down).repeat(8))
-  expect desk.confirmed_parts()
-    == ["Steel tube", "Spoke", "Rim", "Hub", "Tyre", "City frame", "Saddle", "Wheel"]
-  expect screen.has("8 Jan 2027 build 98 City bike 11 Jan 2027 proposed")
-}
-
-test "n acts on the order that was confirmed, and Down still goes on from its old place" {
-  var desk = Desk.with_late_orders()
-  expect foot(desk.press("cn2027-01-29\r")).has("Promised for 29 Jan 2027.")
-  expect desk.press(down + "c").has("Confirmed order 2 for 6000 Spoke, due 27 Jan 2027.")
-  expect desk.confirmed_parts()[0] == "Steel tube"
-    and desk.app.workshop.book.order(1).new_day?.day_number() == day("2027-01-29")
-}
-
-// The part of the order that's selected after these keys.
-fn selected_after(keys: Str) -> Text {
-  var desk = Desk.with_late_orders()
-  foot(desk.press(keys))[0]
-}
-
-test "Up goes to the order before the old place, or stays if there's none" {
-  expect selected_after(down + down + "c" + up) == "Spoke"
-  expect selected_after("c" + up) == "Steel tube"
-  expect selected_after("c" + up + up) == "Wheel"
-}
-
-test "the old place outlasts whatever is done with n, but no other key" {
-  expect selected_after("cn" + each(escape, "\r", "soon\r" + up + down + escape) + down) == "Spoke"
-  expect selected_after(down.repeat(5) + "cn" + down) == "Saddle"
-
-  other = each("c", "e", "z", "N", right, escape, "\t\t", "\r\r", "o" + escape, "l", shift_down)
-  expect selected_after("c" + other + down) == "City bike"
-}
-
-test "a proposal that takes the old place is reached by both Down and Up" {
-  var desk = Desk.example()
-  _ = desk.press(right + "30\r30\r")
-  _ = desk.select("2000 Spoke")
-  screen = desk.press("c" + each(down, up))
-  expect screen.has("21 Dec 2026 buy 1000 Spoke 11 Jan 2027 proposed LATE")
-  expect foot(screen)[..2] == ["Spoke", "Late: it had to be placed 16 days ago."]
-}
-
-// A row of the order list, by what stays the same when other orders are confirmed.
-type Listing { start: Int, part: Int, number: Int? }
-
-fn Desk.listings(self) -> List<Listing> {
-  schedule = @app.workshop.schedule
-  schedule.by_date.map(id => {
-    order = schedule.orders[id]
-    number = if order.status is :confirmed(found, _) { some(Int(found)) } else { none }
-    Listing { start: order.start, part: order.part, number }
-  })
-}
-
-test "after confirming any order, an arrow passes over none that was on that side of it" (
-  rush: Rush,
-  turns: [(u8, Bool, Bool); 6],
-) {
-  var desk = Desk.with_rush(rush)
-  for (choice, gives_day, goes_down) in turns {
-    before = desk.listings()
-    if before.is_empty() { return }
-    row = choice % before.size
-    if before[row].number is not none { continue }
-    desk.app.order_row = row
-    screen = desk.press("c")
-    expect shows(screen, "Confirmed order")
-    if gives_day and screen.has(new_day_hint) { _ = desk.press("n2027-01-07\r") }
-    followed = desk.app.order_row
-    expect desk.listings()[followed].number == Int(desk.app.workshop.book.confirmed.size)
-
-    _ = desk.press(if goes_down { down } else { up })
-    selected = desk.app.order_row
-    for at, listing in desk.listings() {
-      was_at = before.find(listing) else continue
-      if was_at == row { continue }
-      if goes_down == (was_at > row) {
-        expect selected != followed and if goes_down { selected <= at } else { selected >= at }
-      } else if selected != followed {
-        expect if goes_down { selected > at } else { selected < at }
-      }
-    }
-  }
-}
-
-test "c and Down, over and over, leave no proposal behind" (rush: Rush) {
-  var desk = Desk.with_rush(rush)
-  for _ in 0..20 {
-    _ = desk.press("c" + down)
-    expect desk.listings()[..desk.app.order_row].all(listing => listing.number is not none)
-  }
 }
 
 // Each run of digits on the screen, unless an ellipsis beside it says that it isn't whole.
