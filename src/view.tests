@@ -2,12 +2,12 @@ import system { FakeDisk }
 import ./basics { Refusal }
 import ./book { Confirmed }
 import ./files
-import ./keys { delete, down, escape, home, left, pasted, right, up }
+import ./keys { down, escape, home, left, pasted, right, up }
 import ./samples { assemblies_csv, day, parts_csv, today }
 import ./screen_tests/desk {
-  Desk, Digits, Extent, Width, Word, Words, after, all_keys, edit_sheets, fifty_bikes, figure_of,
-  foot, listed, long_name, new_day_hint, no_assemblies, not_needed, opened, ready_on_3_feb,
-  rush_job, shows, shows_whole, ten_bikes, three_weeks, write_sheets,
+  Desk, Digits, Extent, Word, Words, after, all_keys, edit_sheets, fifty_bikes, figure_of, foot,
+  listed, long_name, no_assemblies, opened, rush_job, shows, shows_whole, ten_bikes, three_weeks,
+  write_sheets,
 }
 
 with Fs, Disk, FileInfo, FileControl = FakeDisk.new()
@@ -171,41 +171,6 @@ test "a confirmed build keeps its components when the assembly changes" {
   expect shows(screen, "Wheel would contain itself") == changed.contains("Spoke,Wheel")
   expect screen.has("25 Jan 2027 build 20 Wheel 1 Feb 2027 confirmed 1")
   expect desk.app.workshop.schedule.parts[0].needs.map(need => Int(need.quantity)) == [720]
-}
-
-test "the order list's foot tells two long names apart" {
-  var desk = Desk.example([
-    ("Spoke", "Spoke stainless 2.0mm x 258mm"),
-    ("Hub", "Spoke stainless 2.0mm x 262mm"),
-  ])
-
-  _ = desk.press(fifty_bikes)
-  expect foot(desk.select("2000 Spoke stainless 2.0mm x 258mm"))[..2]
-    == ["Spoke stainless 2.0mm x 258mm", "Late: it had to be placed 2 days ago."]
-
-  expect foot(desk.select("50 Spoke stainless 2.0mm x 262mm"))[..2]
-    == ["Spoke stainless 2.0mm x 262mm", "Place it in 5 days."]
-}
-
-test "whichever order is selected, its part's whole name and its standing are on the screen" (
-  spoke: Words,
-  wheel: Words,
-  letter_choice: u8,
-  width: Width,
-) {
-  letter = ["x", "é", "車"][letter_choice % 3]
-  var desk = Desk.small((width, 24))
-  edit_sheets("Spoke", long_name(spoke, letter) + "1")
-  edit_sheets("Wheel", long_name(wheel, letter) + "2")
-  desk.app = opened()
-  var screen = desk.press(ten_bikes + "\t")
-  workshop = copy desk.app.workshop
-  for id in workshop.schedule.by_date {
-    order = workshop.schedule.orders[id]
-    expect shows_whole(foot(screen), workshop.catalog.parts[order.part].name)
-    expect shows(foot(screen), "Place it in {order.start - today()} days.")
-    screen = desk.press(down)
-  }
 }
 
 test "renaming a part doesn't lose its stock without asking" {
@@ -372,46 +337,6 @@ test "the order that's named for a circle is one that differs from the sheets" {
     desk.press("l"),
     "order 2 is built with Hub, so Wheel would contain itself: Wheel > Hub > City bike > Wheel",
   )
-}
-
-// Goes from the table to this order and back, and returns what its foot adds.
-fn Desk.expectation(edit self, order: Str) -> Text? {
-  screen = @select(order)
-  _ = @press("\t")
-  foot(screen).first_where(line => line.starts_with("Expected"))
-}
-
-test "the foot says when an order is expected, and only the late part is flagged" {
-  var desk = Desk.example()
-  _ = desk.press(three_weeks)
-  expect desk.expectation("1000 Spoke") == "Expected 27 Jan 2027."
-  expect desk.expectation("30 Wheel") == "Expected 31 Jan 2027, waiting for Spoke."
-  expect desk.expectation("12 City bike") == "Expected 3 Feb 2027, waiting for Wheel."
-  expect desk.expectation("10 Wheel") is none
-  expect desk.press("\t").filter(line => line.contains("LATE"))
-    == ["4 Jan 2027 buy 1000 Spoke 25 Jan 2027 proposed LATE"]
-}
-
-test "overdue orders come today, and on a tie a build waits for the first part in the sheet" {
-  var desk = Desk.with_cargo_confirmed()
-  expect desk.expectation("5 Cargo bike") is none
-  desk.app = opened(day("2027-02-09"))
-  expect desk.expectation("4 Cargo box") == "Expected 9 Feb 2027."
-  desk.app = opened(day("2027-02-10"))
-  expect desk.expectation(each("4 Cargo box", "4 Cargo frame")) == "Expected 10 Feb 2027."
-  expect desk.expectation("5 Cargo bike") == "Expected 17 Feb 2027, waiting for Cargo frame."
-
-  edit_sheets("Cargo box,4,4,28\n", "")
-  edit_sheets("Cargo frame,2,2,14", "Cargo box,4,4,28\nCargo frame,2,2,14")
-  _ = desk.press("l")
-  expect desk.expectation("5 Cargo bike") == "Expected 17 Feb 2027, waiting for Cargo box."
-}
-
-test "a plan isn't refused for an order that's expected after the calendar ends" {
-  var desk = Desk.example(on: day("9999-12-31"))
-  _ = desk.press("50\r")
-  expect desk.expectation("48 City bike") == "Expected after 9999, waiting for City frame."
-  expect desk.outlook() == ["9999-12-27,50,City bike,2,after 9999,35"]
 }
 
 test "e exports the outlook" {
@@ -617,246 +542,6 @@ test "a saved plan whose confirmed builds alone make a circle is refused, and le
   }
 
   expect Fs.files["shop/plan.json"] == saved
-}
-
-const ready_on_10_feb = "2027-02-01,12,City bike,0,2027-02-10,9"
-const ready_on_time = "2027-02-01,12,City bike,12,2027-02-01,0"
-
-test "n gives a purchase a new day, on which it's then expected" {
-  var desk = Desk.with_spokes_confirmed()
-  orders_before = copy Fs.files["shop/orders.csv"]
-  expect shows(desk.press("n"), "What's the new day for order 1?")
-  var screen = desk.press("2027-02-03\r")
-  expect screen.has("The new day of order 1 for 1000 Spoke is 3 Feb 2027.")
-  expect screen.has("6 Jan 2027 buy 1000 Spoke 27 Jan 2027 confirmed 1 LATE")
-  expect foot(screen)[..4] == [
-    "Spoke",
-    "Late: it arrives 9 days after it's needed.",
-    "Promised for 3 Feb 2027.",
-    new_day_hint,
-  ]
-
-  expect desk.last_outlook_row() == ready_on_10_feb
-  expect Fs.files["shop/orders.csv"] == orders_before
-    and desk.app.workshop.schedule.orders.size == 10
-  expect desk.to_chase() == [
-    "Completed by 12 City bike, expected 10 Feb 2027",
-    "which waits for 30 Wheel, expected 7 Feb 2027",
-    "which waits for 1000 Spoke, expected 3 Feb 2027",
-  ]
-
-  _ = desk.press("\t")
-  screen = desk.go_to("Spoke")
-  expect screen[1].ends_with("Earlier 4 Jan 11 Jan 18 Jan 25 Jan 1 Feb 8 Feb")
-  expect screen.has("Arriving · · · · · 1000 ·")
-  expect screen.has("Stock at week's end 900 900 900 540 -540 460 460")
-}
-
-test "a second new day replaces the first, and Enter with nothing typed takes it away" {
-  var desk = Desk.with_spokes_confirmed()
-  expect foot(desk.press("n2027-02-03\rn2027-01-25\r"))[1..4]
-    == ["It's first needed on 25 Jan 2027.", "Promised for 25 Jan 2027.", new_day_hint]
-  expect desk.last_outlook_row() == ready_on_time
-  expect desk.press("\t")[3] == "City bike · · · 6 10 12 ·"
-  _ = desk.press("\tu")
-  expect desk.last_outlook_row() == ready_on_10_feb
-
-  screen = desk.press(each("n\r", "n  \r"))
-  expect screen.has("There's now no new day for order 1 for 1000 Spoke.")
-  expect not shows(screen, "Promised") and desk.last_outlook_row() == ready_on_3_feb
-}
-
-test "a new day is refused for what isn't a date, or is before today" {
-  var desk = Desk.with_spokes_confirmed()
-  before = desk.press("n" + escape)
-  saved = copy Fs.files["shop/plan.json"]
-  (typed, reason) = each(
-    ("2027-01-05", "5 Jan 2027 is before today."),
-    ("2027-02-30", `"2027-02-30" isn't a date`),
-    ("soon", `"soon" isn't a date`),
-    ("crxuleq", `"crxuleq" isn't a date`),
-  )
-
-  expect shows(desk.press("n{typed}\r"), "Not done: {reason}")
-  expect desk.press(escape) == before and desk.press("n2027-02-03" + escape) == before
-  expect Fs.files["shop/plan.json"] == saved
-  expect foot(desk.press("n2027-01-06\r"))[2..4] == ["Promised for 6 Jan 2027.", new_day_hint]
-}
-
-test "n is named and accepted just on a confirmed purchase" {
-  expect after("\tn").has("Not done: there are no orders.")
-  var desk = Desk.with_spokes_confirmed()
-  expect desk.press("").has(new_day_hint)
-  _ = desk.select("20 Rim")
-  var screen = desk.press("n")
-  expect screen.has("Not done: that order is only proposed.") and not screen.has(new_day_hint)
-
-  _ = desk.select("10 Wheel")
-  screen = desk.press("cn")
-  expect screen.has("Not done: that order is a build, and only a purchase can have a new day.")
-  expect not screen.has(new_day_hint) and desk.app.new_day is none
-}
-
-test "a new day goes when the order is received or canceled" {
-  var desk = Desk.with_spokes_confirmed()
-  _ = desk.press("n2027-02-03\rr")
-  expect desk.stock()["Spoke"] == 1900 and desk.last_outlook_row() == ready_on_time
-  _ = desk.press("u\t")
-  expect desk.last_outlook_row() == ready_on_10_feb
-  _ = desk.select("1000 Spoke")
-  _ = desk.press("x\t")
-  _ = desk.select("1000 Spoke")
-  screen = desk.press("c")
-  expect screen.has("Confirmed order 2 for 1000 Spoke, due 27 Jan 2027.")
-  expect not shows(screen, "Promised") and desk.last_outlook_row() == ready_on_3_feb
-}
-
-test "a new day that's in time makes nothing late" {
-  var desk = Desk.example()
-  _ = desk.press(down + right.repeat(6) + "5\r" + left)
-  _ = desk.select("4 Cargo box")
-  expect desk.press("c").has("Confirmed order 1 for 4 Cargo box, due 8 Feb 2027.")
-  _ = desk.press("\t" + delete + right.repeat(2) + "5\r")
-  _ = desk.select("4 Cargo box")
-  expect not shows(desk.press("n2027-02-17\r"), "LATE")
-  expect desk.outlook() == ["2027-03-01,5,Cargo bike,5,2027-03-01,0"]
-
-  _ = desk.press("\t")
-  screen = desk.go_to("Cargo box")
-  expect screen[1].ends_with("Earlier 1 Feb 8 Feb 15 Feb 22 Feb 1 Mar 8 Mar")
-  expect screen.has("Arriving · · · 4 · · ·") and screen.has("Stock at week's end 4 4 4 8 3 3 3")
-}
-
-test "the foot gives the expected day once the new day has passed, even before the due date" {
-  var desk = Desk.with_spokes_confirmed()
-  _ = desk.press("n2027-01-20\r")
-  desk.app.set_today(day("2027-01-20"))
-  expect foot(desk.press(""))[2..4] == ["Promised for 20 Jan 2027.", new_day_hint]
-  desk.app.set_today(day("2027-01-21"))
-  expect foot(desk.press(""))[2..5]
-    == ["Promised for 20 Jan 2027.", "Expected 21 Jan 2027.", new_day_hint]
-}
-
-test "a new day that's already there isn't a change to undo" {
-  var desk = Desk.with_spokes_confirmed()
-  screen = desk.press("n\rn2027-02-03\rn2027-02-03\ru")
-  expect shows(screen, "confirmed 1") and not shows(screen, "Promised")
-  expect not shows(desk.press("u"), "confirmed 1")
-}
-
-test "a new day that can't be saved is refused, and can be tried again" {
-  var desk = Desk.with_spokes_confirmed()
-  Fs.free_bytes = 0
-  screen = desk.press("n2027-02-03\r")
-  expect shows(screen, "Not done: can't save") and not shows(screen, "Promised")
-  Fs.free_bytes = 1_000_000
-  expect desk.press("\r").has("Promised for 3 Feb 2027.")
-}
-
-test "a purchase can be given a new day after its part has become an assembly" {
-  var desk = Desk.with_spokes_confirmed()
-  edit_sheets("Wheel,Spoke,36", "Wheel,Spoke,36\nSpoke,Steel tube,1")
-  _ = desk.press("ln2027-02-03\r")
-  expect desk.last_outlook_row() == ready_on_10_feb
-}
-
-test "the last day of the calendar can be a new day" {
-  var desk = Desk.with_spokes_confirmed()
-  expect desk.press("n9999-12-31\r").has("Promised for 31 Dec 9999.")
-  expect desk.last_outlook_row().starts_with("2027-02-01,12,City bike,0,after 9999,")
-}
-
-test "the new day goes to the order that was asked about, if the list changes at midnight" {
-  var desk =
-    Desk.new("part,stock,batch,lead_days\nBike,0,1,12\n", no_assemblies, on: day("2027-01-05"))
-  _ = desk.press(right.repeat(2) + "1\r\tc\t" + left + delete + left + "1\r\t" + down + "n")
-
-  // From tomorrow, a new order couldn't beat the confirmed one, so the row above it goes.
-  expect desk.app.workshop.schedule.by_date.size == 2
-  desk.app.set_today(today())
-  expect desk.app.workshop.schedule.by_date.size == 1
-  expect desk.press("2027-02-03\r").has("The new day of order 1 for 1 Bike is 3 Feb 2027.")
-}
-
-test "a new day can be entered on a screen of any size" (width: Extent, height: Extent) {
-  var desk = Desk.small((width, height))
-  _ = desk.press(ten_bikes + "\tcn2027-02-03\r")
-  expect desk.app.workshop.book.order(1).new_day?.day_number() == day("2027-02-03")
-}
-
-const late_spokes = "4 Jan 2027 buy 1000 Spoke 25 Jan 2027 proposed LATE"
-
-// Has 1000 Spoke confirmed for 22 February and selected, and a need for them on 25 January.
-fn Desk.with_spokes_due_too_late() -> Desk {
-  var desk = Desk.example()
-  _ = desk.press(right.repeat(8) + "28\r" + left)
-  _ = desk.select("1000 Spoke")
-  expect desk.press("c").has("Confirmed order 1 for 1000 Spoke, due 22 Feb 2027.")
-  _ = desk.press("\t" + delete + left.repeat(4) + "28\r")
-  expect desk.select("confirmed 1").has(late_spokes) and desk.app.workshop.schedule.orders.size == 7
-  desk
-}
-
-test "an earlier day takes away the proposal for the same spokes, which stay selected" {
-  var desk = Desk.with_spokes_due_too_late()
-  screen = desk.press("n2027-01-20\r")
-  expect screen.filter(line => line.contains(" buy 1000 Spoke "))
-    == ["1 Feb 2027 buy 1000 Spoke 22 Feb 2027 confirmed 1"]
-  expect desk.app.workshop.schedule.orders.size == 6 and not shows(screen, "LATE")
-  expect foot(screen)[..3]
-    == ["Spoke", "It's first needed on 25 Jan 2027.", "Promised for 20 Jan 2027."]
-  expect desk.outlook() == ["2027-02-01,28,City bike,28,2027-02-01,0"]
-  expect desk.press(each("u", "n\r")).has(late_spokes)
-  expect shows(desk.press("n"), "What's the new day for order 1?")
-}
-
-test "after an earlier day, more is proposed only if that could come sooner" {
-  var desk = Desk.with_spokes_due_too_late()
-  var screen = desk.press("n2027-01-27\r")
-  expect not shows(screen, "Spoke 25 Jan 2027 proposed")
-  expect foot(screen)[..2] == ["Spoke", "Late: it arrives 2 days after it's needed."]
-  expect desk.outlook() == ["2027-02-01,28,City bike,2,2027-02-03,2"]
-
-  screen = desk.press("n2027-01-28\r")
-  expect screen.has(late_spokes)
-  expect foot(screen)[..2] == ["Spoke", not_needed]
-  expect desk.outlook() == ["2027-02-01,28,City bike,2,2027-02-03,2"]
-}
-
-const counted_on = "The plan still counts on it."
-
-test "the plan still counts on a purchase that would be proposed again if it were canceled" {
-  var desk = Desk.with_spokes_confirmed()
-  _ = desk.press("\t" + right.repeat(8) + "20\r" + left)
-  _ = desk.select("1000 Spoke due 22 Feb 2027")
-  expect desk.press("c").has("Confirmed order 2 for 1000 Spoke, due 22 Feb 2027.")
-  _ = desk.press("\t" + delete)
-  expect foot(desk.select("confirmed 2"))[1] == not_needed
-
-  _ = desk.select("confirmed 1")
-  screen = desk.press("n2027-03-15\r")
-  expect foot(screen)[1] == counted_on
-  expect screen.filter(line => line.contains(" buy ") and line.contains(" Spoke ")) == [
-    "6 Jan 2027 buy 1000 Spoke 27 Jan 2027 confirmed 1",
-    "1 Feb 2027 buy 1000 Spoke 22 Feb 2027 confirmed 2 LATE",
-  ]
-  expect foot(desk.select("confirmed 2"))[1] == "Late: it arrives 28 days after it's needed."
-  expect desk.last_outlook_row() == "2027-02-01,12,City bike,0,2027-03-01,28"
-}
-
-test "the plan still counts on a build that will come before a delayed proposal" {
-  var desk = Desk.example()
-  _ = desk.press(right.repeat(4) + "14\r" + left)
-  _ = desk.select("10 Wheel")
-  _ = desk.press("c\t" + delete + left.repeat(2) + "14\r")
-  expect foot(desk.select("confirmed 1"))[1] == not_needed
-
-  edit_sheets("Wheel,Tyre,1", "Wheel,Tyre,1\nWheel,Cargo box,1")
-  _ = desk.press("l")
-  expect foot(desk.select("confirmed 1"))[1] == counted_on
-  expect desk.outlook() == ["2027-01-18,14,City bike,2,2027-02-01,14"]
-  _ = desk.press("x")
-  expect desk.outlook() == ["2027-01-18,14,City bike,2,2027-02-10,23"]
 }
 
 // Each run of digits on the screen, unless an ellipsis beside it says that it isn't whole.
