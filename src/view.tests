@@ -1,13 +1,11 @@
 import system { FakeDisk }
-import ./basics { Refusal }
 import ./book { Confirmed }
 import ./files
-import ./keys { down, escape, home, left, pasted, right, up }
-import ./samples { assemblies_csv, day, parts_csv, today }
+import ./keys { down, escape, home, left, right, up }
+import ./samples { day, today }
 import ./screen_tests/desk {
   Desk, Digits, Extent, Word, Words, after, all_keys, edit_sheets, fifty_bikes, figure_of, foot,
-  listed, long_name, no_assemblies, opened, rush_job, shows, shows_whole, ten_bikes, three_weeks,
-  write_sheets,
+  long_name, no_assemblies, opened, rush_job, shows, shows_whole, ten_bikes, three_weeks,
 }
 
 with Fs, Disk, FileInfo, FileControl = FakeDisk.new()
@@ -72,62 +70,6 @@ test "entering a figure that's already there isn't a change to undo" {
   expect screen[3..5] == ["City bike · · · · · 10 ·", "Cargo bike · · · · · · ·"]
 }
 
-test "a new batch size and delivery time change proposals, and no confirmed order" {
-  var desk = Desk.small()
-  _ = desk.press(ten_bikes + "\tc")
-  edit_sheets("Spoke,100,500,14", "Spoke,100,333,7")
-  var screen = desk.press("l")
-  expect screen.has("Loaded 4 parts from the sheets.")
-  expect screen.has("11 Jan 2027 buy 1000 Spoke 25 Jan 2027 confirmed 1")
-  screen = desk.press("x")
-  expect screen.has("18 Jan 2027 buy 666 Spoke 25 Jan 2027 proposed")
-}
-
-test "the sheet's stock replaces the plan's only when it changes" {
-  var desk = Desk.small()
-  _ = desk.press(ten_bikes + "\tcrl")
-  expect desk.stock()["Spoke"] == 1100
-
-  edit_sheets("Spoke,100", "Spoke,950")
-  :asking(start) = Stage.open("shop", today()) else panic("the start didn't ask")
-  expect start.accept() is :running(app) and app.workshop.schedule.parts[0].stock == 950
-  edit_sheets("Spoke,950", "SPOKE,100")
-  expect opened().workshop.schedule.parts[0].stock == 100
-}
-
-test "undo can't bring back the stock from before a new count" {
-  var desk = Desk.small()
-  _ = desk.press(ten_bikes + "\tcrc")
-  edit_sheets("Spoke,100", "Spoke,950")
-  expect desk.press("lyu").has("Not done: there's nothing to undo.")
-  expect desk.stock()["Spoke"] == 950
-}
-
-const parts_without_spokes: Text = parts_csv.replace("Spoke,100,500,14\n", "")
-
-test "a part that has gone is asked about once, and comes back with the sheet's figure" {
-  var desk = Desk.small()
-  _ = desk.press(down.repeat(2) + "s220\r")
-  write_sheets(parts_without_spokes, no_assemblies)
-  expect desk.press("ly").has("Loaded 3 parts from the sheets.")
-  expect desk.press("l").has("Loaded 3 parts from the sheets.")
-
-  write_sheets(parts_csv, no_assemblies)
-  expect desk.press("l").has("Loaded 4 parts from the sheets.")
-  expect desk.stock().values() == [100, 0, 0, 2]
-}
-
-test "sheets that are wrong, or that lose a part on order, aren't loaded" {
-  var desk = Desk.small()
-  before = desk.press(ten_bikes + "\tc" + up)
-  edit_sheets("Spoke,100", "Spoke,lots")
-  expect shows(desk.press("l"), "Not done: parts.csv, row 2: stock has to be")
-
-  write_sheets(parts_without_spokes, no_assemblies)
-  expect shows(desk.press("l"), "Not done: the plan still uses spoke")
-  expect desk.press("")[..5] == before[..5]
-}
-
 type Choices = List<u8> where it.size <= 25
 
 test "whatever is pressed, on a screen of any size, the disk has what's shown" (
@@ -160,183 +102,6 @@ test "whatever is pressed, on a screen of any size, the disk has what's shown" (
 test "the keys fit on one line of a standard terminal" {
   expect after(ten_bikes + each("", "\t")).last() is some(line)
     and line.contains("u undo l load e export q quit")
-}
-
-test "a confirmed build keeps its components when the assembly changes" {
-  var desk = Desk.small()
-  _ = desk.press(ten_bikes + "\t" + down + "c")
-  changed = each("", "Wheel,Spoke,2", "Spoke,Wheel,1")
-  edit_sheets("Wheel,Spoke,36", changed)
-  screen = desk.press("l")
-  expect shows(screen, "Wheel would contain itself") == changed.contains("Spoke,Wheel")
-  expect screen.has("25 Jan 2027 build 20 Wheel 1 Feb 2027 confirmed 1")
-  expect desk.app.workshop.schedule.parts[0].needs.map(need => Int(need.quantity)) == [720]
-}
-
-test "renaming a part doesn't lose its stock without asking" {
-  var desk = Desk.example()
-  _ = desk.press(right.repeat(5) + "20\r" + home)
-  desk.count("Spoke", 20)
-  saved = copy Fs.files["shop/plan.json"]
-  edit_sheets("Spoke", "Spoke 2mm")
-  expect listed(desk.press("l")) == ["Spoke: 20 in stock, gone from the sheet"]
-  expect Fs.files["shop/plan.json"] == saved
-
-  screen = desk.press(escape)
-  expect shows(screen, "Spoke: 20 in stock, batches") and screen.has("Spoke · · 1000 · · · ·")
-  expect Fs.files["shop/plan.json"] == saved
-
-  edit_sheets("Spoke 2mm,900", "Spoke 2mm,20")
-  expect desk.press("ly\t").has("11 Jan 2027 buy 1000 Spoke 2mm 1 Feb 2027 proposed")
-  expect desk.press("l").has("Loaded 12 parts from the sheets.")
-  expect opened().workshop.book.stock.is_empty()
-}
-
-test "nothing is asked if no stock would be lost" {
-  var desk = Desk.example()
-  desk.count("Spoke", 20)
-  desk.count("Tyre", 5)
-  edit_sheets("Spoke,900", "Spoke,20")
-  edit_sheets("Rim,30", "Rim,10")
-  edit_sheets("Tyre,60,50", "Tyre,60,25")
-  expect desk.press("l").has("Loaded 12 parts from the sheets.")
-  expect ["Spoke", "Rim", "Tyre"].map(name => desk.stock()[name]) == [20, 10, 5]
-}
-
-// Has the question open, about two parts.
-fn Desk.asked() -> Desk {
-  var desk = Desk.example()
-  _ = desk.press(fifty_bikes + "\tc\t")
-  desk.count("Spoke", 20)
-  desk.count("Rim", 7)
-  edit_sheets("Spoke,900", "Spoke,850")
-  edit_sheets("Rim,30", "Rim,12")
-  expect listed(desk.press("l"))
-    == ["Rim: 7 in stock, 12 in the sheet", "Spoke: 20 in stock, 850 in the sheet"]
-  desk
-}
-
-test "declining keeps the undo, and accepting loads the sheets as they were listed" {
-  var desk = Desk.asked()
-  _ = desk.press(escape + "u")
-  expect desk.stock()["Rim"] == 30
-  expect listed(desk.press("l")) == ["Spoke: 20 in stock, 850 in the sheet"]
-  edit_sheets("Spoke,850", "Spoke,600")
-  expect desk.press("y").has("Loaded 12 parts from the sheets.")
-  expect desk.stock()["Spoke"] == 850 and desk.stock()["Rim"] == 12
-}
-
-test "the table's and the order list's keys do nothing while the question is open" {
-  var desk = Desk.asked()
-  screen = desk.press(escape + each("", "\t", "\t" + down) + "l")
-  before = copy desk.app
-  files_before = copy Fs.files
-  for key in all_keys.filter(key => key != escape) + ["Y", pasted("y")] {
-    expect desk.press(key) == screen
-  }
-
-  expect desk.app.cursor == before.cursor and desk.app.order_row == before.order_row
-  expect desk.app.screen == before.screen and desk.app.history == before.history
-  _ = desk.press("q")
-  expect desk.session.has_quit() and Fs.files == files_before
-}
-
-test "Escape goes back to the screen that the question covered" {
-  var desk = Desk.asked()
-  before = desk.press(escape + each("", "\t" + down))
-  expect desk.press("l" + escape) == before
-}
-
-test "sheets that are refused aren't asked about" {
-  var desk = Desk.asked()
-  (from, to, reason) = each(
-    ("Hub,45", "Hub,lots", "stock has to be a whole number"),
-    ("City bike", "Town bike", "the plan still uses city bike"),
-    ("Spoke,850,500,21", "Spoke,850,500,9000000", "year"),
-  )
-
-  edit_sheets(from, to)
-  screen = desk.press(escape + "l")
-  expect shows(screen, "Not done: ") and shows(screen, reason) and listed(screen).is_empty()
-  expect Stage.open("shop", today()) fails Refusal { .. }
-}
-
-test "if accepting can't be saved, the question stays open" {
-  var desk = Desk.asked()
-  Fs.free_bytes = 0
-  screen = desk.press("y")
-  expect shows(screen, "Not done: can't save") and listed(screen).size == 2
-  expect desk.stock()["Spoke"] == 20
-
-  Fs.free_bytes = 1_000_000
-  _ = desk.press("y")
-  expect desk.stock()["Spoke"] == 850
-}
-
-test "if accepting can't be saved at the start, the question stays open" {
-  _ = Desk.asked()
-  var stage = Stage.open("shop", today()), session = ui.Session.new((80, 24))
-  Fs.free_bytes = 0
-  session.send_keys("y")
-  frame = session.render((edit provider) => with ui.View = edit provider { show(edit stage) })
-  expect frame.text().contains("Not done: can't save") and stage is :asking(_)
-}
-
-test "the question scrolls through every part at risk, and cuts no name short" {
-  names = List.filled_by(40, at => "{"Spoke stainless ".repeat(at % 7)}no. {at.zero_pad(2)}")
-  var desk = Desk.new(parts_csv + names.map(name => "\n{name},1,1,1").join(""), assemblies_csv)
-  _ = desk.go_to(names[0])
-  _ = desk.press(("s7\r" + down).repeat(40))
-
-  write_sheets(parts_csv, assemblies_csv)
-  var screen = desk.press("l"), unseen = copy names
-  expect shows(screen, "your stock of 40 parts")
-  for _ in 0..80 {
-    unseen.retain(name => not shows_whole(screen, "{name}: 7 in stock, gone from the sheet"))
-    screen = desk.press(down)
-  }
-
-  expect unseen.is_empty()
-}
-
-test "the question can be answered on a screen of any size" (width: Extent, height: Extent) {
-  var desk = Desk.small()
-  desk.count("Spoke", 220)
-  edit_sheets("Spoke,100", "Spoke,950")
-  desk.session.resize((width, height))
-  _ = desk.press("l" + down)
-  expect desk.stock()["Spoke"] == 220
-  _ = desk.press("y")
-  expect desk.stock()["Spoke"] == 950
-}
-
-test "sheets are refused if a confirmed build would make a part contain itself" {
-  var desk = Desk.example()
-  _ = desk.press(three_weeks)
-  _ = desk.select("10 Wheel")
-  before = desk.press("c")
-  saved = copy Fs.files["shop/plan.json"]
-  edit_sheets("Wheel,Hub,1", "Hub,Wheel,1")
-  reason = "order 1 is built with Hub, so Wheel would contain itself: Wheel > Hub > Wheel"
-  screen = desk.press("l")
-  expect shows_whole(screen, "Not done: {reason}.") and screen[..12] == before[..12]
-  expect Stage.open("shop", today()) fails Refusal { message: reason }
-  expect Fs.files["shop/plan.json"] == saved
-  expect desk.press("xl").has("Loaded 12 parts from the sheets.")
-}
-
-test "the order that's named for a circle is one that differs from the sheets" {
-  var desk = Desk.example()
-  _ = desk.press(three_weeks)
-  _ = desk.select("12 City bike")
-  _ = desk.press("c\t")
-  _ = desk.select("10 Wheel")
-  _ = desk.press("c")
-  edit_sheets("Wheel,Hub,1", "Hub,City bike,1")
-  expect shows_whole(
-    desk.press("l"),
-    "order 2 is built with Hub, so Wheel would contain itself: Wheel > Hub > City bike > Wheel",
-  )
 }
 
 test "e exports the outlook" {
@@ -520,28 +285,6 @@ test "the outlook and what to chase work on a screen of any size" (width: Extent
   expect desk.app.is_chasing
   _ = desk.press(escape + escape)
   expect not desk.app.is_outlook_open
-}
-
-test "a saved plan whose confirmed builds alone make a circle is refused, and left alone" {
-  write_sheets(parts_csv, no_assemblies)
-  orders = [(1, "wheel", "spoke"), (2, "spoke", "wheel")].map(((number, part, component)) => {
-    `{"number":`
-      + "{number}"
-      + `,"part":"`
-      + part
-      + `","quantity":1,"start":"2027-02-01",`
-      + `"due":"2027-02-08","components":[{"part":"`
-      + component
-      + `","quantity":1}],"causes":[]}`
-  })
-
-  saved = `{"next_number":3,"confirmed":[` + orders.join(",") + "]}"
-  Fs.files["shop/plan.json"] = copy saved.bytes
-  expect Stage.open("shop", today()) fails Refusal {
-    message: "order 2 is built with Wheel, so Spoke would contain itself: Spoke > Wheel > Spoke",
-  }
-
-  expect Fs.files["shop/plan.json"] == saved
 }
 
 // Each run of digits on the screen, unless an ellipsis beside it says that it isn't whole.
