@@ -4,6 +4,7 @@ import extra/tui
 import server/scenarios {
   HostProcess, becomes_true, main_host, read_file, run_command, start_command, write_file,
 }
+import ./keys { down, escape, right }
 import ./samples { example_assemblies, example_parts }
 
 fn write_sheets() {
@@ -28,6 +29,20 @@ fn start() -> HostProcess {
   program = start_command("shop", has_terminal: true)
   press(program, "", "Spoke")
   program
+}
+
+// Starts with `--today`, and waits for the screen to show the text.
+fn start_on(today: Str, expected: Str) -> HostProcess {
+  program = start_command("shop --today {today}", has_terminal: true)
+  press(program, "", expected)
+  program
+}
+
+// Starts on a fresh copy of the example workshop.
+fn start_example() -> HostProcess {
+  write_file("shop/parts.csv", example_parts)
+  write_file("shop/assemblies.csv", example_assemblies)
+  start_on("2027-01-06", "Spoke")
 }
 
 test "q quits, and Ctrl-C isn't a success" with scenarios {
@@ -123,23 +138,14 @@ test "the outlook and what to chase follow the date, while they're open" with sc
 test "--today sets the date" with scenarios {
   scenarios.run(main, autostart: false, () => {
     write_sheets()
-    press(start_command("shop --today 2030-05-17", has_terminal: true), "", "Today is 17 May 2030")
+    _ = start_on("2030-05-17", "Today is 17 May 2030")
     expect run_command("shop --today 2030-02-30").exit_code == 2
   })
 }
 
-const right = "\x1b[C"
-const down = "\x1b[B"
-const escape = "\x1b"
-
-fn start_example() -> HostProcess { start_command("shop --today 2027-01-06", has_terminal: true) }
-
 test "a figure in the sheet doesn't wipe out a receipt without asking" with scenarios {
   scenarios.run(main, autostart: false, () => {
-    write_file("shop/parts.csv", example_parts)
-    write_file("shop/assemblies.csv", example_assemblies)
     var program = start_example()
-    press(program, "", "Spoke")
     press(program, right.repeat(5) + "40\r\t" + down + "c", "Confirmed order 1 for 1500 Spoke")
     write_file("shop/parts.csv", example_parts.replace("Spoke,900", "Spoke,850"))
     press(program, "r", "Received order 1 for 1500 Spoke")
@@ -147,14 +153,12 @@ test "a figure in the sheet doesn't wipe out a receipt without asking" with scen
     expect program.wait_for_exit(5s) == 0
     saved = read_file("shop/plan.json")
 
-    program = start_example()
-    press(program, "", "Spoke: 2400 in stock, 850 in the sheet")
+    program = start_on("2027-01-06", "Spoke: 2400 in stock, 850 in the sheet")
     program.type_text(each(escape, "q"))
     expect program.wait_for_exit(5s) == 0
     expect read_file("shop/plan.json") == saved
 
-    program = start_example()
-    press(program, "", "Spoke: 2400 in stock, 850 in the sheet")
+    program = start_on("2027-01-06", "Spoke: 2400 in stock, 850 in the sheet")
     press(program, "y" + down.repeat(7), "Spoke: 850 in stock, batches")
     press(program, "\t" + down + "\r", "Why buy 1500 Spoke on 11 Jan 2027")
   })
@@ -204,25 +208,20 @@ test "the start asks once about a part that has gone, and only about stock that 
 test "a new day outlasts a load and a kill, and once it has passed the order comes today"
     with scenarios {
   scenarios.run(main, autostart: false, () => {
-    write_file("shop/parts.csv", example_parts)
-    write_file("shop/assemblies.csv", example_assemblies)
     var program = start_example()
-    press(program, "", "Spoke")
     press(program, right.repeat(2) + "6\r10\r12\r\tc", "Confirmed order 1 for 1000 Spoke")
     press(program, "n2027-02-03\rl", "Loaded 12 parts")
     program.signal(:kill)
     _ = program.wait_for_exit(5s)
 
-    program = start_command("shop --today 2027-01-07", has_terminal: true)
-    press(program, "", "Spoke")
+    program = start_on("2027-01-07", "Spoke")
     press(program, "e", "Exported")
     expect read_file("shop/outlook.csv") is some(text)
       and text.ends_with("2027-02-01,12,City bike,0,2027-02-10,9\r\n")
     program.signal(:kill)
     _ = program.wait_for_exit(5s)
 
-    program = start_command("shop --today 2027-02-05", has_terminal: true)
-    press(program, "", "Spoke")
+    program = start_on("2027-02-05", "Spoke")
     press(program, "\t", "Promised for 3 Feb 2027.")
     expect screen(program).contains("Expected 5 Feb 2027.")
   })
