@@ -1,4 +1,5 @@
 // The exports that `e` writes.
+import io
 import system { FakeDisk }
 import ./desk { Desk, after, rush_job, shows, three_weeks }
 
@@ -36,6 +37,13 @@ test "an export that fails says so" {
   var desk = Desk.small()
   Fs.free_bytes = 0
   expect shows(desk.press("e"), "Not done: can't save shop/orders.csv")
+}
+
+test "if the order list can't be exported, the outlook isn't either" {
+  var desk = Desk.example()
+  io.make_folders("shop/orders.csv")
+  expect desk.press("e").any(line => line.starts_with("Not done: can't save shop/orders.csv"))
+  expect not Fs.files.has("shop/outlook.csv")
 }
 
 test "an outlook that can't be exported says so" {

@@ -94,6 +94,15 @@ test "the foot gives the expected day once the new day has passed, even before t
     == ["Promised for 20 Jan 2027.", "Expected 21 Jan 2027.", new_day_hint]
 }
 
+test "an overdue purchase says so, with or without a new day" {
+  var desk = Desk.with_spokes_confirmed()
+  desk.app = opened(day("2027-01-28"))
+  overdue = "Late: it was due 1 day ago."
+  expect foot(desk.select("confirmed 1"))[1..4] == [overdue, "Expected 28 Jan 2027.", new_day_hint]
+  expect foot(desk.press("n2027-02-03\r"))[1..4]
+    == [overdue, "Promised for 3 Feb 2027.", new_day_hint]
+}
+
 const counted_on = "The plan still counts on it."
 
 test "the plan still counts on a purchase that would be proposed again if it were canceled" {
@@ -113,6 +122,26 @@ test "the plan still counts on a purchase that would be proposed again if it wer
   ]
   expect foot(desk.select("confirmed 2"))[1] == "Late: it arrives 28 days after it's needed."
   expect desk.last_outlook_row() == "2027-02-01,12,City bike,0,2027-03-01,28"
+}
+
+fn proposed_spokes(desk: Desk) -> List<Int> {
+  workshop = desk.app.workshop
+  orders = workshop.schedule.orders_of(workshop.catalog.find("spoke") else panic("it's listed"))
+  orders.filter(order => order.status is :proposed(_)).map(order => Int(order.quantity))
+}
+
+test "the plan still counts on a purchase that makes a proposal smaller" {
+  var desk = Desk.example()
+  _ = desk.press(right.repeat(4) + "28\r")
+  _ = desk.select("1000 Spoke")
+  _ = desk.press("c\t" + right.repeat(3) + "20\r" + left)
+  _ = desk.select("1000 Spoke due 22 Feb 2027")
+  _ = desk.press("c\t" + delete + left.repeat(4) + "40\r")
+  _ = desk.select("confirmed 1")
+  expect foot(desk.press("n2027-03-15\r"))[1] == counted_on and proposed_spokes(desk) == [500]
+  expect desk.press("x").has("Canceled order 1 for 1000 Spoke. Press u to undo.")
+  expect proposed_spokes(desk) == [1500]
+  expect desk.press("u").has("Undid the last change.") and proposed_spokes(desk) == [500]
 }
 
 test "the plan still counts on a build that will come before a delayed proposal" {

@@ -62,6 +62,14 @@ test "a proposal that takes the old place is reached by both Down and Up" {
   expect foot(screen)[..2] == ["Spoke", "Late: it had to be placed 16 days ago."]
 }
 
+test "when confirming is undone, the selection keeps its row" {
+  var desk = Desk.with_late_orders()
+  screen = desk.press("cu")
+  expect screen[2].contains(" Steel tube ") and screen[2].ends_with("proposed LATE")
+  expect desk.app.order_row == 7 and screen[9].contains(" 180 Wheel ")
+  expect foot(screen)[0] == "Wheel"
+}
+
 // A row of the order list, by what stays the same when other orders are confirmed.
 type Listing { start: Int, part: Int, number: Int? }
 

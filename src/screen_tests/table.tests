@@ -1,7 +1,7 @@
 // The production table, and the figures below it.
 import system { FakeDisk }
 import ../files
-import ../keys { delete, down, escape, home, left, right, up }
+import ../keys { page_down, page_up, pasted, delete, down, escape, home, left, right, up }
 import ../samples { day }
 import ./desk {
   Desk, Digits, Width, Word, after, edit_sheets, fifty_bikes, figure_of, no_assemblies, opened,
@@ -9,6 +9,12 @@ import ./desk {
 }
 
 with Fs, Disk, FileInfo, FileControl = FakeDisk.new()
+
+// The line below the table, with single spaces between its words, and without its rule.
+fn detail_line(screen: [Text]) -> Text {
+  line = screen.first_where(line => line.starts_with("─")) else panic("there's no such line")
+  line.replace("─", "").trim()
+}
 
 test "demand that's typed in a week becomes orders in earlier weeks" {
   expect after(ten_bikes)[..10] == [
@@ -29,6 +35,13 @@ test "late orders are marked and counted, even if their week is out of view" {
   screen = after(right + "10\r")
   expect shows(screen, "2 late orders")
   expect screen.has("Spoke 1000! · · · · · ·") and screen.has("Wheel · 20! · · · · ·")
+}
+
+test "Page Down stops at the last row, and Page Up goes ten rows back" {
+  var desk = Desk.example()
+  expect detail_line(desk.press(down.repeat(7) + page_down)).starts_with("Cargo box: ")
+  expect detail_line(desk.press(page_up)).starts_with("Cargo bike: ")
+    and desk.app.row() is :orders(_)
 }
 
 test "the weeks scroll, and Home comes back to this one" {
@@ -55,6 +68,15 @@ test "what isn't a quantity is refused, and changes nothing" {
   typed = each("-5", "1.5", ".5", "1,000", "12x", "99999999999999999999", "4611686018427387904")
   expect shows(desk.press(ten_bikes + typed + "\r"), "Not done: ")
   expect desk.press(escape) == after(ten_bikes)
+}
+
+test "q is just a character in a cell, and what's pasted is ignored" {
+  var desk = Desk.example()
+  expect desk.press("5q")[3] == "City bike · 5q_ · · · · ·" and not desk.session.has_quit()
+  expect shows(desk.press("\r"), `Not done: "5q" isn't a quantity`)
+  expect desk.press(escape)[3] == "City bike · · · · · · ·"
+  expect desk.press(pasted("12") + "\r")[3] == "City bike · · · · · · ·"
+  expect desk.app.workshop.book.demand.is_empty()
 }
 
 test "orders can't be typed over" {
@@ -117,6 +139,15 @@ test "the part under the cursor has its weekly figures below the table" {
   expect screen.has("Stock at week's end 100 100 100 100 380 380 380")
 }
 
+test "below the table, a part is made of its components or bought in" {
+  var desk = Desk.example()
+  var screen = desk.press(down.repeat(6))
+  expect detail_line(screen) == "Wheel: 20 in stock, batches of 10, 4 days to build"
+  expect screen.has("Made of 36 Spoke, 1 Rim, 1 Hub, 1 Tyre")
+  screen = desk.press(down)
+  expect detail_line(screen).starts_with("Spoke: ") and screen.has("Bought in")
+}
+
 test "the stock at a week's end includes its Sunday" {
   var desk = Desk.example(on: day("2027-01-10"))
   _ = desk.press(fifty_bikes + home)
@@ -136,12 +167,6 @@ test "orders arrive on their expected days, so a shortage is a negative stock" {
   expect screen[1].ends_with("Earlier 4 Jan 11 Jan 18 Jan 25 Jan 1 Feb 8 Feb")
   expect screen.has("Arriving · · · · 500 · ·")
   expect screen.has("Stock at week's end 900 900 -180 -180 320 320 320")
-}
-
-// The line below the table, with single spaces between its words, and without its rule.
-fn detail_line(screen: [Text]) -> Text {
-  line = screen.first_where(line => line.starts_with("─")) else panic("there's no such line")
-  line.replace("─", "").trim()
 }
 
 test "a long name is shortened below the table, so that the figures are whole" {

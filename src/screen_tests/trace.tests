@@ -1,7 +1,7 @@
 // The trace of an order.
 import system { FakeDisk }
 import ../keys { delete, down, escape, home, left, right }
-import ./desk { Desk, after, shows, ten_bikes, without_borders }
+import ./desk { three_weeks, Desk, after, shows, ten_bikes, without_borders }
 
 with Fs, Disk, FileInfo, FileControl = FakeDisk.new()
 
@@ -48,4 +48,48 @@ test "a trace adds up all of the day's needs" {
   _ = desk.press(right.repeat(5) + "22" + down + "10\r")
   _ = desk.select("50 Wheel")
   expect shows(desk.press("\r"), "70 needed on 5 Feb 2027, less 20 available, leaves 50 short")
+}
+
+// The lines from a heading to the bottom of the trace's panel.
+fn below(heading: Str, screen: [Text]) -> List<Text> {
+  lines = without_borders(screen)
+  first = (lines.find(heading) else panic("the trace has no {heading}")) + 1
+  last = lines.find_last_where(line => line.contains("──")) else panic("the panel has no border")
+  lines[first..last]
+}
+
+test "a trace ends at a confirmed order, whose own trace has what it was confirmed for" {
+  var desk = Desk.example()
+  _ = desk.press(three_weeks)
+  _ = desk.select("30 Wheel")
+  _ = desk.press("c")
+  _ = desk.select("1000 Spoke")
+  expect below("Needed for", desk.press("\r"))
+    == ["1080 Spoke to build 30 Wheel on 25 Jan 2027 (confirmed order 1)"]
+
+  _ = desk.press(escape)
+  _ = desk.select("30 Wheel")
+  expect below("Caused by", desk.press("\r")) == [
+    "12 City bike for the week of 1 Feb 2027",
+    "Confirmed as order 1",
+    "The demand above is what the order was confirmed for.",
+  ]
+}
+
+test "a build that's reached by two paths is followed back only once" {
+  var desk = Desk.example([
+    ("Wheel,20,10,4", "Wheel,20,10,7"),
+    ("Cargo box,4,4,28", "Cargo box,4,4,28\nBolt,0,1,0"),
+    ("Wheel,Tyre,1", "Wheel,Tyre,1\nCity frame,Bolt,2\nWheel,Bolt,1"),
+  ])
+
+  _ = desk.press(right.repeat(8) + "28\r")
+  _ = desk.select("70 Bolt")
+  expect below("Needed for", desk.press("\r")) == [
+    "30 Bolt to build 15 City frame on 19 Feb 2027",
+    "└ 26 City frame to build 26 City bike on 26 Feb 2027",
+    "└ 28 City bike for the week of 1 Mar 2027",
+    "40 Bolt to build 40 Wheel on 19 Feb 2027",
+    "└ 52 Wheel to build 26 City bike on 26 Feb 2027 (see above)",
+  ]
 }
