@@ -19,38 +19,53 @@ pub fn Notice.not_done(reason: Refusal) -> Notice {
 
 pub type Screen = plan | orders
 
-// The dialog keeps its order's number, since the list can change under it at midnight.
-pub data NewDayDialog { number: Positive, typed: Text = "" }
+// What's open over the table or the order list, and has the keys until it's closed.
+pub type Cover =
+  | nothing
+  | count_dialog(typed: Text)
+  // This keeps its order's number, since the list can change under it at midnight.
+  | new_day_dialog(number: Positive, typed: Text)
+  | trace(Frozen<Explanation>)
+  | question(Question)
+  // In these two, `row` is a position in the outlook's demand.
+  | outlook(row: Size)
+  | chase(row: Size)
 
 // Confirming has moved the order with this number away from its place in the list.
 pub data Moved { number: Positive, from: Place }
 
-pub data App {
+pub type App {
   folder: Path,
-  workshop: Workshop,
+  pub readonly workshop: Workshop,
   // The book as it was before each change, the latest last.
-  history: List<Frozen<Book>> = [],
-  screen: Screen = :plan,
-  cursor: Cursor,
+  pub readonly history: List<Frozen<Book>> = [],
+  pub readonly screen: Screen = :plan,
+  pub readonly cover: Cover = :nothing,
+  pub cursor: Cursor,
   // What has been typed into the cell under the cursor, and not yet entered.
-  typed: Text = "",
-  // What has been typed into the dialog for a stock count, while that's open.
-  count: Text? = none,
-  new_day: NewDayDialog? = none,
+  pub typed: Text = "",
   // A position in the order list.
-  order_row: Size = 0,
+  pub order_row: Size = 0,
   // While this is set, Down and Up go on from the order's old place.
-  moved: Moved? = none,
-  // A trace covers the screen that it was opened from.
-  explanation: Frozen<Explanation>? = none,
-  // So does the question whether to load the sheets, until it's answered.
-  question: Question? = none,
-  is_outlook_open: Bool = false,
-  // A position in the outlook's demand.
-  outlook_row: Size = 0,
-  // What to chase for that row covers the outlook.
-  is_chasing: Bool = false,
-  notice: Notice = Notice {},
+  pub moved: Moved? = none,
+  pub notice: Notice = Notice {},
+}
+
+pub fn App.new(take folder: Path, take workshop: Workshop) -> App {
+  cursor = Cursor.new(workshop.today())
+  App { folder, workshop, cursor }
+}
+
+// Goes back to what was open before.
+pub fn App.close(edit self) {
+  @cover = if @cover is :chase(row) { :outlook(row) } else { :nothing }
+}
+
+pub fn App.set_dialog_text(edit self, text: Str) {
+  match edit @cover {
+    :count_dialog(typed) | :new_day_dialog(_, typed) => typed = text
+    else => panic("a dialog is open")
+  }
 }
 
 pub fn App.reload(edit self) {
@@ -63,11 +78,11 @@ pub fn App.reload(edit self) {
     last files.load_catalog(_) returned found and asks_or_loads(old self, self, found, [])
   }
 
-  claim if succeeds and @question is none {
+  claim if succeeds and @cover is not :question(_) {
     last files.save_book(_, saved) returned _ and identical(saved, @workshop.book.value)
   }
 
-  claim if succeeds and @question is not none { files.save_book never called }
+  claim if succeeds and @cover is :question(_) { files.save_book never called }
   claim if fails { identical(self, old self) }
 
   @load(Frozen.of(files.load_catalog(@folder)), agreed: [])
@@ -75,33 +90,33 @@ pub fn App.reload(edit self) {
 
 pub fn App.accept(edit self) {
   claim if succeeds {
-    old @question is some(shown)
+    old @cover is :question(shown)
       and asks_or_loads(old self, self, shown.catalog.value, shown.at_risk.value)
   }
 
-  claim if succeeds and @question is none {
+  claim if succeeds and @cover is not :question(_) {
     last files.save_book(_, saved) returned _ and identical(saved, @workshop.book.value)
   }
 
   claim if fails { identical(self, old self) }
 
-  question = copy @question else panic("there's a question to answer")
+  :question(question) = copy @cover else panic("there's a question to answer")
   @load(question.catalog, agreed: question.at_risk.value)
 }
 
 pub fn App.decline(edit self) {
-  claim identical(self, App { ..old self, question: none })
+  claim identical(self, App { ..old self, cover: :nothing })
   claim never uses files
 
-  @question = none
+  @cover = :nothing
 }
 
 // Either the question is all that has changed, or the sheets are loaded at the cost that was
 // agreed.
 spec fn asks_or_loads(before: App, after: App, catalog: Catalog, agreed: [AtRisk]) -> Bool {
   book = before.workshop.book.value
-  if after.question is some(question) {
-    identical(after, App { ..before, question: after.question })
+  if after.cover is :question(question) {
+    identical(after, App { ..before, cover: after.cover })
       and has_to_ask(question, book, catalog, agreed)
   } else {
     after.history.is_empty()
@@ -111,18 +126,18 @@ spec fn asks_or_loads(before: App, after: App, catalog: Catalog, agreed: [AtRisk
 
 fn App.load(edit self, catalog: Frozen<Catalog>, agreed: [AtRisk]) {
   claim if succeeds { asks_or_loads(old self, self, catalog.value, agreed) }
-  claim if succeeds and @question is none {
+  claim if succeeds and @cover is not :question(_) {
     last files.save_book(_, saved) returned _ and identical(saved, @workshop.book.value)
   }
 
-  claim if succeeds and @question is not none { files.save_book never called }
+  claim if succeeds and @cover is :question(_) { files.save_book never called }
   claim if fails { identical(self, old self) }
 
   match loading.load(catalog, @workshop.book.value, @workshop.today(), agreed) {
-    :ask(question) => @question = question
+    :ask(question) => @cover = :question(question)
     :loaded(workshop) => {
       @adopt(workshop)
-      @question = none
+      @cover = :nothing
 
       // Earlier books may hold stock from before a new count, or parts that have gone.
       @history.clear()
@@ -201,22 +216,25 @@ fn App.selected_order(self) -> OrderId {
   }) else fail refusal("there's no order in this cell")
 }
 
-pub fn App.explain(edit self) {
-  @explanation = Frozen.of(Explanation.new(@workshop, @selected_order()))
+pub fn App.open_trace(edit self) {
+  @cover = :trace(Frozen.of(Explanation.new(@workshop, @selected_order())))
 }
 
-pub fn App.open_outlook(edit self) {
-  @is_outlook_open = true
-  @outlook_row = 0
+pub fn App.open_outlook(edit self) { @cover = :outlook(0) }
+
+pub fn App.select_in_outlook(edit self, row: Size) {
+  require @cover is :outlook(_)
+
+  @cover = :outlook(row)
 }
 
-pub fn App.chase(edit self) {
-  promise = @workshop.outlook.demand.get(@outlook_row) else fail refusal("there's no demand")
+pub fn App.open_chase(edit self, row: Size) {
+  promise = @workshop.outlook.demand.get(row) else fail refusal("there's no demand")
   if not promise.is_late() {
     fail refusal("that demand isn't late, so there's nothing to chase")
   }
 
-  @is_chasing = true
+  @cover = :chase(row)
 }
 
 pub fn App.confirm(edit self) {
@@ -283,34 +301,34 @@ pub fn App.receive(edit self) {
   @notice.text = "Received {@order_name(order)} into stock."
 }
 
-pub fn App.ask_new_day(edit self) {
+pub fn App.open_new_day_dialog(edit self) {
   order = @selected_confirmed()
   if not order.components.is_empty() {
     fail refusal("that order is a build, and only a purchase can have a new day")
   }
 
-  @new_day = NewDayDialog { number: order.number }
+  @cover = :new_day_dialog(order.number, "")
 }
 
 pub fn App.enter_new_day(edit self) {
   claim if succeeds {
-    old @new_day is some(dialog)
+    old @cover is :new_day_dialog(number, in_dialog)
       and last parse_new_day(typed, today) returned day
-      and typed == dialog.typed
+      and typed == in_dialog
       and today == @workshop.today()
-      and gives_new_day((old @workshop).book.value, @workshop.book.value, dialog.number, day)
+      and gives_new_day((old @workshop).book.value, @workshop.book.value, number, day)
   }
 
   claim if fails { identical(self, old self) }
 
-  dialog = copy @new_day else panic("the dialog is open")
-  day = parse_new_day(dialog.typed, @workshop.today())
-  @change(book => book.set_new_day(dialog.number, day))
-  @new_day = none
+  :new_day_dialog(number, typed) = copy @cover else panic("the dialog is open")
+  day = parse_new_day(typed, @workshop.today())
+  @change(book => book.set_new_day(number, day))
+  @cover = :nothing
 
   // Proposals above the order may have come or gone.
-  @order_row = @row_of(dialog.number)
-  name = @order_name(@workshop.book.order(dialog.number))
+  @order_row = @row_of(number)
+  name = @order_name(@workshop.book.order(number))
   @notice.text = if day is some(date) {
     "The new day of {name} is {day_text(date.day_number())}."
   } else {
@@ -328,13 +346,15 @@ pub fn App.deliver(edit self) {
   @notice.text = "Delivered {quantity} {part.name} from stock."
 }
 
+pub fn App.open_count_dialog(edit self) { @cover = :count_dialog("") }
+
 pub fn App.enter_count(edit self, text: Str) {
   claim @confirmed() == (old self).confirmed()
 
   part = copy @part()
   quantity = parse_quantity(text)
   @change(book => book.set_stock(part, quantity))
-  @count = none
+  @cover = :nothing
   @notice.text = "The stock of {part.name} is now {quantity}."
 }
 

@@ -268,16 +268,17 @@ fn give_new_day(new_day: Int?, edit app: App) -> Bool {
   before = app.confirmed_as_placed()
   number = app.selected_confirmed().number
   is_given = app.is_done(current => {
-    current.ask_new_day()
-    if edit current.new_day is some(dialog) and new_day is some(day) {
-      dialog.typed = "{date_of(day)}"
-    }
-
+    current.open_new_day_dialog()
+    if new_day is some(day) { current.set_dialog_text("{date_of(day)}") }
     current.enter_new_day()
   })
 
   expect app.confirmed_as_placed() == before and app.selected_confirmed().number == number
   is_given
+}
+
+fn App.question(self) -> Question? {
+  if @cover is :question(question) { question } else { none }
 }
 
 fn listed(question: Question?) -> List<(Size, Int, Int?)> {
@@ -292,18 +293,18 @@ fn press_load(sheets: Model, agrees: Bool, edit app: App, edit model: Model) {
   saved = copy Fs.files.get("shop/plan.json")
   expect app.is_done(current => current.reload()) == model.can_load(sheets)
   if not model.can_load(sheets) {
-    expect app.question is none
+    expect app.question() is none
     return
   }
 
-  expect listed(app.question) == model.at_risk(sheets)
-  if app.question is not none {
+  expect listed(app.question()) == model.at_risk(sheets)
+  if app.question() is not none {
     expect Fs.files.get("shop/plan.json") == saved
     if not agrees { return app.decline() }
     app.accept()
   }
 
-  expect app.question is none
+  expect app.question() is none
   model.load(sheets)
 }
 

@@ -1,6 +1,5 @@
 // Draws the outlook, which has a row for each week's demand, and what to chase for a late one.
 import extra/term_ui as ui
-import ./app { App }
 import ./basics { day_text }
 import ./outlook { Promise }
 import ./styles
@@ -16,15 +15,17 @@ table Column | title: Str  | width: ui.Length | align: ui.Align {
   days_late  | "Days late" | :fit             | :right
 }
 
-pub fn show(edit app: App) {
-  demand = app.workshop.outlook.demand
+// Returns the row that's now selected.
+pub fn show(workshop: Workshop, selected: Size) -> Size {
+  demand = workshop.outlook.demand
   ui.label(
     "Outlook, if each order is placed on its day, or today if that has passed",
     style: styles.heading,
   )
   if demand.is_empty() {
     ui.text("There's no demand. Type some into the table's weeks.")
-    return ui.spacer()
+    ui.spacer()
+    return selected
   }
 
   headings = Column.all.map(each => ui.TableColumn {
@@ -33,16 +34,17 @@ pub fn show(edit app: App) {
     align: each.align,
   })
 
-  app.outlook_row = ui.table_list("outlook", headings, demand.size, app.outlook_row, (row, at) => {
+  now_selected = ui.table_list("outlook", headings, demand.size, selected, (row, at) => {
     promise = demand[row]
     column = Column.all[at]
     style = if promise.is_late() { styles.warning } else { styles.plain }
-    ui.label(cell_text(app.workshop, promise, column), style: style, align: column.align)
+    ui.label(cell_text(workshop, promise, column), style: style, align: column.align)
   })
 
   // The list cuts a long name short, so the foot has all of it.
   ui.separator()
-  ui.text(app.workshop.catalog.parts[demand[app.outlook_row].part].name, style: styles.strong)
+  ui.text(workshop.catalog.parts[demand[now_selected].part].name, style: styles.strong)
+  now_selected
 }
 
 fn cell_text(workshop: Workshop, promise: Promise, column: Column) -> Text {

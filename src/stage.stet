@@ -4,7 +4,6 @@ import ./basics { Day }
 import ./book { Book, keeps_stock }
 import ./catalog { Catalog }
 import ./files
-import ./grid { Cursor }
 import ./loading { AtRisk, Question, has_to_ask, is_loaded }
 
 // A start that's waiting for an answer. `saved` is what plan.json has.
@@ -78,7 +77,7 @@ fn begin(
     :ask(question) => :asking(Start { folder, saved, today, question })
     :loaded(workshop) => {
       if workshop.book.value != saved.value { files.save_book(folder, workshop.book.value) }
-      :running(App { folder, workshop, cursor: Cursor.new(today) })
+      :running(App.new(folder, workshop))
     }
   }
 }

@@ -4,6 +4,7 @@ import extra/tui { Key }
 import ./app { App, Notice, Screen }
 import ./basics { day_text }
 import ./catalog { Catalog }
+import ./explanation { Explanation }
 import ./grid_view
 import ./loading { Question }
 import ./orders_view
@@ -63,24 +64,22 @@ fn ask(question: Question, names: Catalog, notice: Notice) -> Answer {
 }
 
 fn show_app(edit app: App) {
-  if app.question is some(question) {
-    return match ask(question, app.workshop.catalog.value, app.notice) {
+  match app.cover {
+    :nothing | :count_dialog(_) | :new_day_dialog(_, _) => show_screen(edit app)
+    :trace(explanation) => show_trace(edit app, explanation)
+    :question(question) => match ask(question, app.workshop.catalog.value, app.notice) {
       :accept => app.attempt(current => current.accept())
       :decline => app.attempt(current => current.decline())
       :waiting => {}
     }
+    :outlook(row) => show_outlook(edit app, row)
+    :chase(row) => show_chase(edit app, row)
   }
+}
 
+// The table or the order list, which stays in view behind a dialog.
+fn show_screen(edit app: App) {
   title_bar(app)
-  if app.explanation is some(explanation) {
-    orders_view.show_explanation(explanation.value)
-    if ui.is_pressed(:escape, help: "back") or ui.is_pressed(:enter) { app.explanation = none }
-    if ui.is_pressed(:char('q'), help: "quit") { ui.quit() }
-    return ui.key_help()
-  }
-
-  if app.is_outlook_open { return show_outlook(edit app) }
-
   match app.screen {
     :plan => {
       grid_view.show(edit app)
@@ -98,23 +97,38 @@ fn show_app(edit app: App) {
   if app.typed.is_empty() { common_keys(edit app) }
   notice_line(app.notice)
   ui.key_help()
-  count_dialog(edit app)
-  new_day_dialog(edit app)
+  if app.cover is :count_dialog(typed) { count_dialog(edit app, typed) }
+  if app.cover is :new_day_dialog(number, typed) { new_day_dialog(edit app, number, typed) }
 }
 
-// None of the keys that change the plan work here.
-fn show_outlook(edit app: App) {
-  if app.is_chasing {
-    outlook_view.show_chase(app.workshop, app.workshop.outlook.demand[app.outlook_row])
-    if ui.is_pressed(:escape, help: "back") or ui.is_pressed(:enter) {
-      app.attempt(current => current.is_chasing = false)
-    }
-  } else {
-    outlook_view.show(edit app)
-    if ui.is_pressed(:enter, help: "what to chase") { app.attempt(current => current.chase()) }
-    if ui.is_pressed(:escape, help: "back") {
-      app.attempt(current => current.is_outlook_open = false)
-    }
+fn show_trace(edit app: App, explanation: Frozen<Explanation>) {
+  title_bar(app)
+  orders_view.show_explanation(explanation.value)
+  if ui.is_pressed(:escape, help: "back") or ui.is_pressed(:enter) { app.close() }
+  if ui.is_pressed(:char('q'), help: "quit") { ui.quit() }
+  ui.key_help()
+}
+
+// None of the keys that change the plan work here, or in what to chase.
+fn show_outlook(edit app: App, row: Size) {
+  title_bar(app)
+  selected = outlook_view.show(app.workshop, row)
+  app.select_in_outlook(selected)
+  if ui.is_pressed(:enter, help: "what to chase") {
+    app.attempt(current => current.open_chase(selected))
+  }
+
+  if ui.is_pressed(:escape, help: "back") { app.attempt(current => current.close()) }
+  export_and_quit_keys(edit app)
+  notice_line(app.notice)
+  ui.key_help()
+}
+
+fn show_chase(edit app: App, row: Size) {
+  title_bar(app)
+  outlook_view.show_chase(app.workshop, app.workshop.outlook.demand[row])
+  if ui.is_pressed(:escape, help: "back") or ui.is_pressed(:enter) {
+    app.attempt(current => current.close())
   }
 
   export_and_quit_keys(edit app)
@@ -122,28 +136,26 @@ fn show_outlook(edit app: App) {
   ui.key_help()
 }
 
-fn count_dialog(edit app: App) {
-  var typed = app.count else return
+fn count_dialog(edit app: App, take typed: Text) {
   taken = app.workshop.book.in_builds_under_way(app.part(), app.workshop.today())
   hint = if taken > 0 { "Include any taken for builds under way (up to {taken})." } else { "" }
   width = max(dialog_width, hint.size + dialog_margins)
   ui.dialog("count", "How many {app.part().name} are in stock?", width: :fixed(width), () => {
     is_entered = ui.text_input("quantity", edit typed)
     if taken > 0 { ui.text(hint) }
-    app.count = typed
+    app.set_dialog_text(typed)
     if is_entered { app.attempt(current => current.enter_count(typed)) }
-    if ui.is_pressed(:escape, help: "cancel") { app.attempt(current => current.count = none) }
+    if ui.is_pressed(:escape, help: "cancel") { app.attempt(current => current.close()) }
   })
 }
 
-fn new_day_dialog(edit app: App) {
-  var dialog = app.new_day else return
-  ui.dialog("new day", "What's the new day for order {dialog.number}?", () => {
-    is_entered = ui.text_input("day", edit dialog.typed, placeholder: "YYYY-MM-DD")
+fn new_day_dialog(edit app: App, number: Int, take typed: Text) {
+  ui.dialog("new day", "What's the new day for order {number}?", () => {
+    is_entered = ui.text_input("day", edit typed, placeholder: "YYYY-MM-DD")
     ui.text("Enter with nothing typed takes it away.", style: styles.muted)
-    app.new_day = dialog
+    app.set_dialog_text(typed)
     if is_entered { app.attempt(current => current.enter_new_day()) }
-    if ui.is_pressed(:escape, help: "cancel") { app.attempt(current => current.new_day = none) }
+    if ui.is_pressed(:escape, help: "cancel") { app.attempt(current => current.close()) }
   })
 }
 
@@ -152,7 +164,7 @@ fn new_day_dialog(edit app: App) {
 fn keys_after_move(edit app: App) {
   ui.intercept_keys(event => {
     :key(key, mods) = event else return false
-    if app.new_day is not none or event is :key(:char('n'), :plain) { return false }
+    if app.cover is :new_day_dialog(_, _) or event is :key(:char('n'), :plain) { return false }
     moved = app.moved.take() else return false
     if key is not :down | :up or mods is not :plain { return false }
     app.go_on_from(moved, is_down: key is :down)
@@ -167,11 +179,11 @@ fn order_keys(edit app: App) {
   if ui.is_pressed(:char('x'), help: "cancel") { app.attempt(current => current.cancel()) }
 
   // The line of keys is full, so the foot names this one.
-  if ui.is_pressed(:char('n')) { app.attempt(current => current.ask_new_day()) }
+  if ui.is_pressed(:char('n')) { app.attempt(current => current.open_new_day_dialog()) }
 }
 
 fn trace_key(edit app: App) {
-  if ui.is_pressed(:enter, help: "trace") { app.attempt(current => current.explain()) }
+  if ui.is_pressed(:enter, help: "trace") { app.attempt(current => current.open_trace()) }
 }
 
 fn common_keys(edit app: App) {
@@ -247,7 +259,9 @@ fn plan_keys(edit app: App) {
     trace_key(edit app)
   }
 
-  if ui.is_pressed(:char('s'), help: "stock") { app.attempt(current => current.count = "") }
+  if ui.is_pressed(:char('s'), help: "stock") {
+    app.attempt(current => current.open_count_dialog())
+  }
 }
 
 fn typing_keys(edit app: App) {

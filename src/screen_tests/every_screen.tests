@@ -58,7 +58,7 @@ test "whatever is pressed, on a screen of any size, the disk has what's shown" (
   for choice in choices {
     key = all_keys[choice % all_keys.size]
     before = copy desk.app.workshop.book.confirmed
-    asked_about = desk.app.new_day?.number
+    asked_about = if desk.app.cover is :new_day_dialog(number, _) { some(number) } else { none }
     _ = desk.press(key)
     expect files.load_book("shop") == desk.app.workshop.book.value
 

@@ -84,7 +84,7 @@ test "n is named and accepted just on a confirmed purchase" {
   _ = desk.select("10 Wheel")
   screen = desk.press("cn")
   expect screen.has("Not done: that order is a build, and only a purchase can have a new day.")
-  expect not screen.has(new_day_hint) and desk.app.new_day is none
+  expect not screen.has(new_day_hint) and desk.app.cover is :nothing
 }
 
 test "a new day goes when the order is received or canceled" {

@@ -171,7 +171,7 @@ test "what to chase says so if putting the clock back has made the demand on tim
 test "the outlook and what to chase work on a screen of any size" (width: Extent, height: Extent) {
   var desk = Desk.small((width, height))
   _ = desk.press(rush_job + "o" + down + "\r" + down)
-  expect desk.app.is_chasing
+  expect desk.app.cover is :chase(_)
   _ = desk.press(escape + escape)
-  expect not desk.app.is_outlook_open
+  expect desk.app.cover is :nothing
 }
