@@ -8,7 +8,8 @@ import ./export
 import ./files
 import ./grid { Cursor, Row }
 import ./loading { AtRisk, Question, has_to_ask, is_loaded }
-import ./schedule { OrderId, Place }
+import ./schedule { OrderId }
+import ./selection { Selection }
 import ./workshop { Workshop }
 
 pub data Notice { text: Text = "", is_problem: Bool = false }
@@ -31,23 +32,20 @@ pub type Cover =
   | outlook(row: Size)
   | chase(row: Size)
 
-// Confirming has moved the order with this number away from its place in the list.
-pub data Moved { number: Positive, from: Place }
+// A step that can be undone. Undoing a new day moves the selection, as entering one does.
+pub data Change { book_before: Frozen<Book>, is_new_day: Bool }
 
 pub type App {
   folder: Path,
   pub readonly workshop: Workshop,
-  // The book as it was before each change, the latest last.
-  pub readonly history: List<Frozen<Book>> = [],
+  // The latest change is last.
+  pub readonly history: List<Change> = [],
   pub readonly screen: Screen = :plan,
   pub readonly cover: Cover = :nothing,
   pub cursor: Cursor,
   // What has been typed into the cell under the cursor, and not yet entered.
   pub typed: Text = "",
-  // A position in the order list.
-  pub order_row: Size = 0,
-  // While this is set, Down and Up go on from the order's old place.
-  pub moved: Moved? = none,
+  pub selection: Selection = Selection.new(),
   pub notice: Notice = Notice {},
 }
 
@@ -206,7 +204,7 @@ pub fn App.switch_screen(edit self) {
 fn App.selected_order(self) -> OrderId {
   schedule = @workshop.schedule
   if @screen is :orders {
-    return schedule.by_date.get(@order_row) else fail refusal("there are no orders")
+    return @selection.order(schedule.value) else fail refusal("there are no orders")
   }
 
   monday = @cursor.monday
@@ -248,36 +246,7 @@ pub fn App.confirm(edit self) {
   order = @workshop.confirmation(proposal)
   @change(book => book.confirm(order))
   @notice.text = "Confirmed {@order_name(order)}, due {day_text(order.due.day_number())}."
-
-  // A late order moves down the list to today, and the selection goes with it.
-  @order_row = @row_of(order.number)
-
-  // One that hasn't moved is now the last before its proposal's place.
-  schedule = @workshop.schedule
-  if schedule.by_date.find_last_where(id => schedule.orders[id].place() < place) != @order_row {
-    @moved = Moved { number: order.number, from: place }
-  }
-}
-
-// What's left of an earlier proposal for the part may have taken the old place. Down and Up both go
-// to that, so that neither skips it.
-pub fn App.go_on_from(edit self, moved: Moved, is_down: Bool) {
-  schedule = @workshop.schedule
-  own = schedule.by_date[@row_of(moved.number)]
-  row = if is_down {
-    schedule.by_date.find_where(id => id != own and schedule.orders[id].place() >= moved.from)
-  } else {
-    schedule.by_date.find_last_where(id => id != own and schedule.orders[id].place() <= moved.from)
-  }
-
-  @order_row = row else @order_row
-}
-
-fn App.row_of(self, number: Int) -> Size {
-  schedule = @workshop.schedule
-  schedule.by_date.find_where(id => {
-    schedule.orders[id].status is :confirmed(found, _) and found == number
-  }) else panic("a confirmed order is in the list")
+  @selection.after_confirming(@workshop.schedule.value, order.number, from: place)
 }
 
 pub fn App.cancel(edit self) {
@@ -323,11 +292,9 @@ pub fn App.enter_new_day(edit self) {
 
   :new_day_dialog(number, typed) = copy @cover else panic("the dialog is open")
   day = parse_new_day(typed, @workshop.today())
-  @change(book => book.set_new_day(number, day))
+  @change(book => book.set_new_day(number, day), is_new_day: true)
   @cover = :nothing
-
-  // Proposals above the order may have come or gone.
-  @order_row = @row_of(number)
+  @selection.after_new_day(@workshop.schedule.value, number)
   name = @order_name(@workshop.book.order(number))
   @notice.text = if day is some(date) {
     "The new day of {name} is {day_text(date.day_number())}."
@@ -377,7 +344,7 @@ fn App.order_name(self, order: Confirmed) -> Text {
 pub fn App.undo(edit self) {
   claim if succeeds {
     (old @history).last() is some(previous)
-      and restores(previous.value, @workshop.book.value)
+      and restores(previous.book_before.value, @workshop.book.value)
       and identical(@history, (old @history)[..(old @history).size - 1])
   }
 
@@ -388,18 +355,16 @@ pub fn App.undo(edit self) {
 
   claim if fails { identical(self, old self) }
 
-  earlier = @history.last() else fail refusal("there's nothing to undo")
-  var book = copy earlier.value
+  undone = copy @history.last() else fail refusal("there's nothing to undo")
+  var book = copy undone.book_before.value
   book.skip_numbers_of(@workshop.book.value)
-  schedule = copy @workshop.schedule
-  selected = schedule.by_date.get(@order_row).map(id => schedule.orders[id].status)
-  undoes_new_day = book.confirmed.size == @workshop.book.confirmed.size
-    and book.confirmed != @workshop.book.confirmed
+  schedule_before = copy @workshop.schedule
   @adopt(Workshop.new(@workshop.catalog, book, @workshop.today()))
   _ = @history.pop()
+  if undone.is_new_day {
+    @selection.after_undoing_new_day(schedule_before.value, @workshop.schedule.value)
+  }
 
-  // As when the day was entered, proposals above the selected order may have come or gone.
-  if undoes_new_day and selected is some(:confirmed(number, _)) { @order_row = @row_of(number) }
   @notice.text = "Undid the last change."
 }
 
@@ -416,12 +381,13 @@ pub fn App.export(edit self) {
   @notice.text = "Exported {count} to {files.orders_file}. The outlook is in {files.outlook_file}."
 }
 
-fn App.change(edit self, edit_book: fn(edit Book) fails Refusal) {
+fn App.change(edit self, edit_book: fn(edit Book) fails Refusal, is_new_day: Bool = false) {
   claim if succeeds {
     last files.save_book(_, saved) returned _ and identical(saved, @workshop.book.value)
   }
 
-  claim identical(self, old self) or identical(@history, old @history + [old @workshop.book])
+  claim identical(self, old self)
+    or identical(@history, old @history + [Change { book_before: old @workshop.book, is_new_day }])
   claim if fails { identical(self, old self) }
 
   before = copy @workshop.book
@@ -431,7 +397,7 @@ fn App.change(edit self, edit_book: fn(edit Book) fails Refusal) {
   // This isn't a step to undo, but a save that failed may have left another book on the disk.
   if book == before.value { return files.save_book(@folder, before.value) }
   @adopt(Workshop.new(@workshop.catalog, book, @workshop.today()))
-  @history.push(before)
+  @history.push(Change { book_before: before, is_new_day })
 }
 
 // Every change to the book goes through here.

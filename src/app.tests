@@ -172,15 +172,12 @@ fn App.proposed_units(self) -> List<Int> {
 
 fn App.select_order(edit self, id: OrderId) {
   @screen = :orders
-  @order_row = @workshop.schedule.by_date.find(id) else panic("the order isn't in the list")
+  @selection.row = @workshop.schedule.by_date.find(id) else panic("the order isn't in the list")
 }
 
 fn App.select_confirmed(edit self, job: Job) {
-  id = @workshop.schedule.orders.find_where(order => {
-    order.status is :confirmed(found, _) and job.number == Int(found)
-  })
-
-  @select_order(id else panic("the confirmed order isn't in the schedule"))
+  @screen = :orders
+  @selection.row = @workshop.schedule.row_of(job.number else panic("the job is confirmed"))
 }
 
 // Returns false if the table has no such row.

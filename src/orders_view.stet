@@ -32,11 +32,11 @@ pub fn show(edit app: App) {
     align: each.align,
   })
 
-  app.order_row = ui.table_list(
+  app.selection.row = ui.table_list(
     "orders",
     headings,
     schedule.by_date.size,
-    app.order_row,
+    app.selection.row,
     (row, at) => {
       order = schedule.orders[schedule.by_date[row]]
       column = Column.all[at]
@@ -45,7 +45,7 @@ pub fn show(edit app: App) {
   )
 
   // The list cuts a long name short, so the foot has all of it.
-  id = schedule.by_date[app.order_row]
+  id = schedule.by_date[app.selection.row]
   selected = schedule.orders[id]
   ui.separator()
   ui.text(app.workshop.catalog.parts[selected.part].name, style: styles.strong)

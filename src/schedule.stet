@@ -301,6 +301,12 @@ pub fn Schedule.orders_of(self, part: PartId) -> List<Order> {
   @parts[part].orders.map(id => @orders[id])
 }
 
+// The position in the order list of the confirmed order with this number.
+pub fn Schedule.row_of(self, number: Int) -> Size {
+  @by_date.find_where(id => @orders[id].status is :confirmed(found, _) and found == number)
+    else panic("a confirmed order is in the list")
+}
+
 // Whether its part's proposals would have other days or quantities without this confirmed order.
 pub fn Schedule.proposals_rely_on(self, catalog: Catalog, id: OrderId) -> Bool {
   part = catalog.parts[@orders[id].part]

@@ -10,6 +10,7 @@ import ./loading { Question }
 import ./orders_view
 import ./outlook_view
 import ./question_view
+import ./selection { ListKey }
 import ./stage { Stage }
 import ./styles
 
@@ -87,7 +88,7 @@ fn show_screen(edit app: App) {
       if app.typed.is_empty() { plan_keys(edit app) } else { typing_keys(edit app) }
     }
     :orders => {
-      keys_after_move(edit app)
+      selection_keys(edit app)
       orders_view.show(edit app)
       order_keys(edit app)
     }
@@ -159,16 +160,19 @@ fn new_day_dialog(edit app: App, number: Int, take typed: Text) {
   })
 }
 
-// After confirming has moved an order, the next key decides whether its old place is used. Neither
-// `n` nor the keys in its dialog count.
-fn keys_after_move(edit app: App) {
+// The selection sees every key before the list or a dialog does.
+fn selection_keys(edit app: App) {
   ui.intercept_keys(event => {
-    :key(key, mods) = event else return false
-    if app.cover is :new_day_dialog(_, _) or event is :key(:char('n'), :plain) { return false }
-    moved = app.moved.take() else return false
-    if key is not :down | :up or mods is not :plain { return false }
-    app.go_on_from(moved, is_down: key is :down)
-    true
+    key: ListKey = match event {
+      :key(_, _) if app.cover is :new_day_dialog(_, _) => :new_day
+      :key(:char('n'), :plain) => :new_day
+      :key(:up, :plain) => :up
+      :key(:down, :plain) => :down
+      :key(_, _) => :other
+      else => return false
+    }
+
+    app.selection.takes_key(app.workshop.schedule.value, key)
   })
 }
 

@@ -78,7 +78,7 @@ test "a count that includes what the dialog says leaves the shelf's figure after
 ) {
   var desk = Desk.with_rush(rush)
   for choice in confirmed {
-    desk.app.order_row = choice % max(desk.app.workshop.schedule.by_date.size, 1)
+    desk.app.selection.row = choice % max(desk.app.workshop.schedule.by_date.size, 1)
     _ = desk.press("c")
   }
 

@@ -64,7 +64,7 @@ test "the table's and the order list's keys do nothing while the question is ope
     expect desk.press(key) == screen
   }
 
-  expect desk.app.cursor == before.cursor and desk.app.order_row == before.order_row
+  expect desk.app.cursor == before.cursor and desk.app.selection.row == before.selection.row
   expect desk.app.screen == before.screen and desk.app.history == before.history
   _ = desk.press("q")
   expect desk.session.has_quit() and Fs.files == files_before

@@ -66,7 +66,7 @@ test "when confirming is undone, the selection keeps its row" {
   var desk = Desk.with_late_orders()
   screen = desk.press("cu")
   expect screen[2].contains(" Steel tube ") and screen[2].ends_with("proposed LATE")
-  expect desk.app.order_row == 7 and screen[9].contains(" 180 Wheel ")
+  expect desk.app.selection.row == 7 and screen[9].contains(" 180 Wheel ")
   expect foot(screen)[0] == "Wheel"
 }
 
@@ -92,15 +92,17 @@ test "after confirming any order, an arrow passes over none that was on that sid
     if before.is_empty() { return }
     row = choice % before.size
     if before[row].number is not none { continue }
-    desk.app.order_row = row
+
+    // Going there by keys would be several times slower.
+    desk.app.selection.row = row
     screen = desk.press("c")
     expect shows(screen, "Confirmed order")
     if gives_day and screen.has(new_day_hint) { _ = desk.press("n2027-01-07\r") }
-    followed = desk.app.order_row
+    followed = desk.app.selection.row
     expect desk.listings()[followed].number == Int(desk.app.workshop.book.confirmed.size)
 
     _ = desk.press(if goes_down { down } else { up })
-    selected = desk.app.order_row
+    selected = desk.app.selection.row
     for at, listing in desk.listings() {
       was_at = before.find(listing) else continue
       if was_at == row { continue }
@@ -117,6 +119,6 @@ test "c and Down, over and over, leave no proposal behind" (rush: Rush) {
   var desk = Desk.with_rush(rush)
   for _ in 0..20 {
     _ = desk.press("c" + down)
-    expect desk.listings()[..desk.app.order_row].all(listing => listing.number is not none)
+    expect desk.listings()[..desk.app.selection.row].all(listing => listing.number is not none)
   }
 }
