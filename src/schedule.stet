@@ -144,6 +144,13 @@ pub fn Schedule.new(catalog: Catalog, book: Book, today: Day) -> Schedule {
     }
   }
 
+  // The selection relies on this to find an order's old place.
+  claim if succeeds {
+    every row in 1..result.by_date.size {
+      result.orders[result.by_date[row - 1]].place() <= result.orders[result.by_date[row]].place()
+    }
+  }
+
   var schedule = Schedule { today, parts: stock_and_demand(catalog, book) }
   schedule.add_confirmed(catalog, sort_by_arrival(book.confirmed, today))
   prove every part in 0..schedule.parts.size {
@@ -207,12 +214,15 @@ fn sort_by_date(orders: [Order], confirmed_count: Size) -> List<OrderId> {
   claim is_permutation(result, range_list(0, orders.size))
   claim every id in result { id < orders.size }
   claim every row in 1..result.size { orders[result[row - 1]].start <= orders[result[row]].start }
+  claim every row in 1..result.size {
+    orders[result[row - 1]].place() <= orders[result[row]].place()
+  }
 
   var ids = List.filled_by(orders.size, id => OrderId(id))
 
   // Ties go by due date and not by arrival, so that a new day doesn't reorder the confirmed orders.
   ids[..confirmed_count].sort_by(id => (orders[id].due, number_of(orders[id])))
-  ids.sorted_by(id => (orders[id].start, orders[id].part))
+  ids.sorted_by(id => orders[id].place())
 }
 
 fn number_of(order: Order) -> Positive {
