@@ -428,7 +428,7 @@ fn expect_promises_kept(app: App, model: Model, part: Size) {
   }
 
   for promise in outlook.demand.filter(promise => promise.part == app.id_of(part)) {
-    ready = promise.completed_by?.day else Int.min_value()
+    ready = promise.completed_by?.expected else Int.min_value()
     changes.push((min(ready, promise.monday), -promise.on_time))
     changes.push((ready, promise.on_time - promise.quantity))
   }

@@ -180,8 +180,8 @@ fn draw_detail(edit frame: Frame, y: Int, columns: Columns, workshop: Workshop, 
   })
 
   draw_cells(edit frame, y + 3, columns, span => {
-    earlier = outlook.arrived_before(schedule, id, span.first)
-    number_cell(outlook.arrived_before(schedule, id, span.end) - earlier)
+    earlier = outlook.expected_before(schedule, id, span.first)
+    number_cell(outlook.expected_before(schedule, id, span.end) - earlier)
   })
 
   draw_cells(edit frame, y + 4, columns, span => {

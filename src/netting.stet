@@ -1,7 +1,7 @@
 // Decides how much of one part to order, and for which days.
 import ./basics { Positive, Quantity }
 
-// Something that raises or lowers the stock on a day: positive for an arrival, negative for a need.
+// Something that raises or lowers the stock on a day: positive for an order, negative for a need.
 pub data Movement { day: Int, change: Int }
 
 // `shortage` is what would be missing on `day` without this order.

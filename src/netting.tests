@@ -18,7 +18,7 @@ test "what's left of a batch goes to later needs, in whatever order they're give
   expect ordered(0, 10, [(15, -1), (1, -4), (8, -6)]) == [(1, 10), (15, 10)]
 }
 
-test "an arrival counts from its own day" {
+test "an order counts from the day of its movement" {
   expect ordered(0, 1, [(8, -5), (8, 5)]).is_empty()
   expect ordered(0, 1, [(8, -5), (9, 5), (10, -7)]) == [(8, 5), (10, 2)]
 }

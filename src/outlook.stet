@@ -3,8 +3,8 @@ part outlook_rules, proofs/outlook
 
 import ./basics { Day, Positive, Quantity }
 import ./catalog { PartId }
-import ./schedule { Need, Order, OrderId, PartPlan, Schedule, delivered_by, needed_by, orders_for }
-import ./supply { Arrival, Supply, arrived_by }
+import ./schedule { Need, Order, OrderId, PartPlan, Schedule, arrived_by, needed_by, orders_for }
+import ./supply { Lot, Supply, supplied_by }
 
 // `waits_for` is the order of a component that holds up a build the longest. The days are Ints,
 // since waiting can take them past the end of the calendar.
@@ -17,7 +17,7 @@ pub data Promise {
   monday: Day,
   quantity: Positive,
   on_time: Quantity,
-  completed_by: Arrival?,
+  completed_by: Lot?,
 }
 
 // `ahead` is how many of the part go to the needs that are ahead of this one.
@@ -39,8 +39,8 @@ fn Promise.new(part: PartId, need: Need, ahead: Int, supply: Supply) -> Promise 
 }
 
 pub fn Promise.days_late(self) -> Int {
-  arrival = @completed_by else return 0
-  max(arrival.day - @monday, 0)
+  lot = @completed_by else return 0
+  max(lot.expected - @monday, 0)
 }
 
 pub fn Promise.is_late(self) -> Bool { @days_late() > 0 }
@@ -117,7 +117,7 @@ pub fn Outlook.gives_out(self, schedule: Schedule, id: OrderId) -> Bool {
 }
 
 // How many of a part are expected before `day`.
-pub fn Outlook.arrived_before(self, schedule: Schedule, part: PartId, day: Int) -> Int {
+pub fn Outlook.expected_before(self, schedule: Schedule, part: PartId, day: Int) -> Int {
   schedule.parts[part].orders.sum(id => {
     if @orders[id].expected < day { Int(schedule.orders[id].quantity) } else { 0 }
   })
@@ -132,7 +132,7 @@ pub fn Outlook.stock_before(self, schedule: Schedule, part: PartId, day: Int) ->
 
   plan = schedule.parts[part]
   used = plan.needs.sum(need => if need.day < day { Int(need.quantity) } else { 0 })
-  plan.stock + @arrived_before(schedule, part, day) - used
+  plan.stock + @expected_before(schedule, part, day) - used
 }
 
 // The graph library doesn't claim enough to prove its answer right, so that's checked each time.
@@ -153,8 +153,12 @@ fn earliest_begin(order: Order, today: Day) -> Day {
   if order.status is :confirmed(_, _) { order.start } else { max(order.start, today) }
 }
 
+// An order that begins late is expected that much after its day of arrival. One with a new day
+// never does, since it's confirmed and has no components to wait for, so it's expected on that very
+// day.
 fn Forecast.new(order: Order, begin: Int, today: Day) -> Forecast {
-  Forecast { begin, expected: max(begin + order.arrival - order.start, today) }
+  delay = begin - order.start
+  Forecast { begin, expected: max(order.arrival + delay, today) }
 }
 
 // Each order's position in the order list.
@@ -184,9 +188,15 @@ fn Outlook.share_out(edit self, schedule: Schedule, rows: [Size], part: PartId) 
   } by {
     prove every day: Int {
       expected_by(day, plan.orders, schedule.orders, @orders)
-        == delivered_by(day, orders_for(schedule.orders, part))
+        == arrived_by(day, orders_for(schedule.orders, part))
     } by {
-      punctual_is_due(day, plan.orders, orders_for(schedule.orders, part), schedule.orders, @orders)
+      expected_on_arrival(
+        day,
+        plan.orders,
+        orders_for(schedule.orders, part),
+        schedule.orders,
+        @orders,
+      )
     }
   }
 
@@ -214,8 +224,8 @@ fn Outlook.share_out(edit self, schedule: Schedule, rows: [Size], part: PartId) 
 
     spec before = @orders
     match need.source {
-      :order(id) => if supply.completing(ahead + need.quantity) is some(arrival) {
-        @wait_for(arrival, id, schedule)
+      :order(id) => if supply.completing(ahead + need.quantity) is some(lot) {
+        @wait_for(lot, id, schedule)
       }
       :demand => @demand.push(Promise.new(part, need, ahead, supply))
     }
@@ -237,17 +247,17 @@ fn Outlook.share_out(edit self, schedule: Schedule, rows: [Size], part: PartId) 
 }
 
 fn Outlook.supply_of(self, plan: PartPlan, schedule: Schedule, rows: [Size]) -> Supply {
-  Supply.new(plan.stock, @arrivals(plan.orders.sorted_by(id => rows[id]), schedule))
+  Supply.new(plan.stock, @lots_of(plan.orders.sorted_by(id => rows[id]), schedule))
 }
 
-fn Outlook.arrivals(self, ids: [OrderId], schedule: Schedule) -> List<Arrival> {
+fn Outlook.lots_of(self, ids: [OrderId], schedule: Schedule) -> List<Lot> {
   claim every day: Int {
-    arrived_by(day, result) == expected_by(day, ids, schedule.orders, @orders)
+    supplied_by(day, result) == expected_by(day, ids, schedule.orders, @orders)
   }
 
-  ids.map(id => Arrival {
+  ids.map(id => Lot {
     order: id,
-    day: @orders[id].expected,
+    expected: @orders[id].expected,
     quantity: schedule.orders[id].quantity,
   })
 }
@@ -261,13 +271,13 @@ fn place_in_queue(need: Need, schedule: Schedule, rows: [Size]) -> (Day, Int, Si
 }
 
 // Of components that come on the same day, the build waits for the first in the parts sheet.
-fn Outlook.wait_for(edit self, arrival: Arrival, build: OrderId, schedule: Schedule) {
+fn Outlook.wait_for(edit self, lot: Lot, build: OrderId, schedule: Schedule) {
   forecast = @orders[build]
-  wins_tie = arrival.day == forecast.begin
+  wins_tie = lot.expected == forecast.begin
     and forecast.waits_for is some(other)
-    and schedule.orders[arrival.order].part < schedule.orders[other].part
-  if arrival.day > forecast.begin or wins_tie {
-    delayed = Forecast.new(schedule.orders[build], arrival.day, schedule.today)
-    @orders[build] = Forecast { ..delayed, waits_for: arrival.order }
+    and schedule.orders[lot.order].part < schedule.orders[other].part
+  if lot.expected > forecast.begin or wins_tie {
+    delayed = Forecast.new(schedule.orders[build], lot.expected, schedule.today)
+    @orders[build] = Forecast { ..delayed, waits_for: lot.order }
   }
 }

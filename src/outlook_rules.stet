@@ -47,8 +47,8 @@ spec fn promised_by(day: Int, part: Int, demand: [Promise]) -> Int {
 
 // What's in stock is promised for any day at all.
 spec fn Promise.units_by(self, day: Int) -> Int {
-  arrival = @completed_by else return @quantity
-  if arrival.day <= day { @quantity } else if @monday <= day { @on_time } else { 0 }
+  lot = @completed_by else return @quantity
+  if lot.expected <= day { @quantity } else if @monday <= day { @on_time } else { 0 }
 }
 
 // Each week's rows for the part add up to its demand.
@@ -67,7 +67,7 @@ spec fn wanted_for(monday: Int, needs: [Need]) -> Int {
   needs.sum(need => if need.source is :demand and need.day == monday { need.quantity } else { 0 })
 }
 
-// Every order is expected on its due date or its new day, and all demand is there by its Monday.
+// Every order is expected on its day of arrival, and all demand is there by its Monday.
 pub spec fn Outlook.is_as_planned(self, schedule: Schedule) -> Bool {
   are_punctual(@orders, schedule.orders) and every promise in @demand { promise.is_met_in_time() }
 }
@@ -79,6 +79,5 @@ spec fn are_punctual(forecasts: [Forecast], orders: [Order]) -> Bool {
 }
 
 spec fn Promise.is_met_in_time(self) -> Bool {
-  @on_time == @quantity
-    and if @completed_by is some(arrival) { arrival.day <= @monday } else { true }
+  @on_time == @quantity and if @completed_by is some(lot) { lot.expected <= @monday } else { true }
 }

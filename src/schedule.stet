@@ -19,8 +19,13 @@ pub data Need { day: Day, quantity: Positive, source: Source }
 // this one cover every need. The plan may still count on it, which `Workshop.counts_on` says.
 pub type Status = proposed(shortage: Positive) | confirmed(number: Positive, needed_on: Day?)
 
-// `start` is the day to place the order, or to begin building an assembly. `arrival` is the due
-// date, unless the supplier has given a new day. Then it's that day, or today once that has passed.
+// `start` is the day to place the order, or to begin building an assembly. It has four days at its
+// other end, and each has its own word throughout the program:
+// - It's *due* on the day that it was proposed or confirmed for.
+// - It *arrives* on that day, unless the supplier has given a new day. Then it's on the new day, or
+//   today once that has passed. Flags go by this.
+// - Proposals *count* a confirmed order from the day that `counts_from` gives.
+// - It's *expected* on the day in its `outlook.Forecast`, which allows for a late start.
 pub data Order {
   part: PartId,
   quantity: Positive,
@@ -324,7 +329,7 @@ pub fn Schedule.proposals_rely_on(self, catalog: Catalog, id: OrderId) -> Bool {
   others = plan.orders.filter(other => other != id).map(other => @orders[other])
   confirmed = others.filter(order => order.status is :confirmed(_, _))
   proposed = others.filter(order => order.status is :proposed(_))
-  movements = as_uses(plan.needs) + as_arrivals(confirmed, part.lead_days, @today)
+  movements = as_uses(plan.needs) + as_counted(confirmed, part.lead_days, @today)
   netting.propose(plan.stock, part.batch, movements).map(each => (each.day, each.quantity))
     != proposed.map(order => (Int(order.due), order.quantity))
 }
@@ -349,7 +354,7 @@ fn Schedule.plan_part(edit self, catalog: Catalog, id: PartId) {
   part = catalog.parts[id]
   stock = @parts[id].stock
   uses = as_uses(@parts[id].needs)
-  movements = uses + as_arrivals(@orders_of(id), part.lead_days, @today)
+  movements = uses + as_counted(@orders_of(id), part.lead_days, @today)
 
   // No total of this part's stock, needs or orders can exceed this, here or on the screen.
   bound = movements.sum(each => i128(each.change.abs())) + i128(stock) + i128(part.batch)
@@ -401,9 +406,9 @@ fn as_uses(needs: [Need]) -> List<Movement> {
   needs.map(need => Movement { day: need.day, change: -need.quantity })
 }
 
-fn as_arrivals(confirmed: [Order], lead_days: Quantity, today: Day) -> List<Movement> {
+fn as_counted(confirmed: [Order], lead_days: Quantity, today: Day) -> List<Movement> {
   proved require all_confirmed(confirmed)
-  claim every arrival in result { arrival.change > 0 }
+  claim every each in result { each.change > 0 }
   claim every day: Day {
     netting.moved_by(day, result) == counted_by(day, confirmed, today + lead_days)
   }
@@ -508,8 +513,8 @@ fn Order.note_first_need(edit self, day: Day) {
 // sooner, that's every day, or else confirming a late order would only propose it again. An
 // earlier new day stands for the due date, but a later one mustn't add to what's proposed.
 fn counts_from(order: Order, lead_days: Quantity, today: Day) -> Day {
-  due = min(order.due, order.arrival)
-  if due - today <= lead_days { first_day } else { due }
+  earlier = min(order.due, order.arrival)
+  if earlier - today <= lead_days { first_day } else { earlier }
 }
 
 fn as_confirmed(id: PartId, order: Confirmed, today: Day) -> Order {

@@ -114,8 +114,8 @@ spec fn left_on(day: Int, plan: PartPlan, orders: [Order], soonest: Int) -> Int 
 
 spec fn counted_by(day: Int, orders: [Order], soonest: Int) -> Int {
   orders.sum(order => {
-    due = min(order.due, order.arrival)
-    if due <= day or (order.status is :confirmed(_, _) and due <= soonest) {
+    earlier = min(order.due, order.arrival)
+    if earlier <= day or (order.status is :confirmed(_, _) and earlier <= soonest) {
       order.quantity
     } else {
       0
@@ -163,13 +163,12 @@ spec fn all_confirmed(orders: [Order]) -> Bool {
   every order in orders { order.status is :confirmed(_, _) }
 }
 
-// What there is at the end of a day, if every order arrives on its due date, or its new day if it
-// has one.
+// What there is at the end of a day, if every order comes on its day of arrival.
 spec fn on_hand(day: Int, plan: PartPlan, orders: [Order]) -> Int {
-  plan.stock + delivered_by(day, orders) - needed_by(day, plan.needs)
+  plan.stock + arrived_by(day, orders) - needed_by(day, plan.needs)
 }
 
-pub spec fn delivered_by(day: Int, orders: [Order]) -> Int {
+pub spec fn arrived_by(day: Int, orders: [Order]) -> Int {
   orders.sum(order => if order.arrival <= day { order.quantity } else { 0 })
 }
 

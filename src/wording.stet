@@ -46,8 +46,8 @@ pub fn expected_day(day: Int) -> Text { day_text(Day.of(day) else return beyond_
 
 // When all of the demand is ready. `format` writes a day that's in the calendar.
 pub fn ready(promise: Promise, format: fn(Day) -> Text) -> Text {
-  arrival = promise.completed_by else return "in stock"
-  format(Day.of(arrival.day) else return beyond_calendar)
+  lot = promise.completed_by else return "in stock"
+  format(Day.of(lot.expected) else return beyond_calendar)
 }
 
 pub fn days(count: Int) -> Text { count.with_noun("day", "days") }

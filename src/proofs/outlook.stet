@@ -102,7 +102,7 @@ proof fn queued_by_then(at: Int, queue: [Need]) {
 }
 
 // `own` is the orders that have these ids.
-proof fn punctual_is_due(
+proof fn expected_on_arrival(
   day: Int,
   ids: [OrderId],
   own: [Order],
@@ -111,9 +111,9 @@ proof fn punctual_is_due(
 ) {
   require are_punctual(forecasts, orders), own.size == ids.size
   require every at, id in ids { id < orders.size and orders[id] == own[at] }
-  claim expected_by(day, ids, orders, forecasts) == delivered_by(day, own)
+  claim expected_by(day, ids, orders, forecasts) == arrived_by(day, own)
 
   if ids.size > 0 {
-    punctual_is_due(day, ids[..ids.size - 1], own[..own.size - 1], orders, forecasts)
+    expected_on_arrival(day, ids[..ids.size - 1], own[..own.size - 1], orders, forecasts)
   }
 }

@@ -275,8 +275,8 @@ proof fn splits_at(at: Int, day: Int, orders: [Order]) {
   }
 
   spec supplied = orders[..at].sum(each => each.quantity) + proposed_by(day, orders)
-  claim delivered_by(day, orders) <= supplied
+  claim arrived_by(day, orders) <= supplied
   claim if every order in orders[..at] { order.arrival <= day } {
-    delivered_by(day, orders) == supplied
+    arrived_by(day, orders) == supplied
   }
 }
