@@ -227,8 +227,8 @@ pub fn App.select_in_outlook(edit self, row: Size) {
 }
 
 pub fn App.open_chase(edit self, row: Size) {
-  promise = @workshop.outlook.demand.get(row) else fail refusal("there's no demand")
-  if not promise.is_late() {
+  forecast = @workshop.outlook.demand.get(row) else fail refusal("there's no demand")
+  if not forecast.is_late() {
     fail refusal("that demand isn't late, so there's nothing to chase")
   }
 

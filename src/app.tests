@@ -393,7 +393,7 @@ fn expect_same_outlook(app: App, plain: PlainOutlook) {
     expect forecast.waits_for == plain.list[row].waits_for.map(other => listed[other])
   }
 
-  expect app.workshop.outlook.demand.map(promise => app.workshop.outlook.to_chase(promise))
+  expect app.workshop.outlook.demand.map(forecast => app.workshop.outlook.to_chase(forecast))
     == plain.answers().map(answer => answer.to_chase.map(row => listed[row]))
 }
 
@@ -413,8 +413,8 @@ fn expected_outlook_export(plain: PlainOutlook) -> Text {
   text
 }
 
-// Does all that the outlook promises, each thing on its day, and never runs out of the part.
-fn expect_promises_kept(app: App, model: Model, part: Size) {
+// Does all that the outlook expects, each thing on its day, and never runs out of the part.
+fn expect_outlook_can_be_kept(app: App, model: Model, part: Size) {
   outlook = app.workshop.outlook
   var changes = List<(Int, Int)>()
   for id, order in app.workshop.schedule.orders {
@@ -427,10 +427,10 @@ fn expect_promises_kept(app: App, model: Model, part: Size) {
     }
   }
 
-  for promise in outlook.demand.filter(promise => promise.part == app.id_of(part)) {
-    ready = promise.completed_by?.expected else Int.min_value()
-    changes.push((min(ready, promise.monday), -promise.on_time))
-    changes.push((ready, promise.on_time - promise.quantity))
+  for forecast in outlook.demand.filter(forecast => forecast.part == app.id_of(part)) {
+    ready = forecast.completed_by?.expected else Int.min_value()
+    changes.push((min(ready, forecast.monday), -forecast.on_time))
+    changes.push((ready, forecast.on_time - forecast.quantity))
   }
 
   var stock = model.items[part].stock
@@ -487,7 +487,7 @@ fn expect_same_plan(edit app: App, model: Model) {
   for part in model.rows {
     expect_agreement(app, model, part)
     expect_no_surprise(app, model, part)
-    expect_promises_kept(app, model, part)
+    expect_outlook_can_be_kept(app, model, part)
   }
 
   expect_no_more_for_new_days(app)
@@ -498,7 +498,7 @@ fn expect_same_plan(edit app: App, model: Model) {
   expect_sound_advice(app, model, plain)
   expect Fs.files["shop/outlook.csv"] == expected_outlook_export(plain)
   expect app.workshop.schedule.orders.any(order => order.is_late)
-    or not app.workshop.outlook.demand.any(promise => promise.is_late())
+    or not app.workshop.outlook.demand.any(forecast => forecast.is_late())
 }
 
 test "the stock, the orders, their flags, their causes, the outlook and the exports agree with a plain model" (

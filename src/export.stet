@@ -30,14 +30,14 @@ pub fn order_list(workshop: Workshop) -> Text {
 pub fn outlook(workshop: Workshop) -> Text {
   var sheet = csv.Writer.for_people(',', [:general, :general, :words])
   sheet.write_row(["week", "quantity", "part", "on_time", "ready", "days_late"])
-  for promise in workshop.outlook.demand {
+  for forecast in workshop.outlook.demand {
     sheet.write_row([
-      "{date_of(promise.monday)}",
-      "{promise.quantity}",
-      workshop.catalog.parts[promise.part].name,
-      "{promise.on_time}",
-      wording.ready(promise, day => "{date_of(day)}"),
-      "{promise.days_late()}",
+      "{date_of(forecast.monday)}",
+      "{forecast.quantity}",
+      workshop.catalog.parts[forecast.part].name,
+      "{forecast.on_time}",
+      wording.ready(forecast, day => "{date_of(day)}"),
+      "{forecast.days_late()}",
     ])
   }
 

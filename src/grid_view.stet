@@ -129,8 +129,8 @@ fn demand_cell(workshop: Workshop, part: PartId, span: Span) -> Cell {
     if need.source is :demand and span.has(need.day) { Int(need.quantity) } else { 0 }
   }))
 
-  promises = workshop.outlook.demand_in(span.first, span.end)
-  if promises.any(promise => promise.part == part and promise.is_late()) {
+  forecasts = workshop.outlook.demand_in(span.first, span.end)
+  if forecasts.any(forecast => forecast.part == part and forecast.is_late()) {
     cell.late()
   } else {
     cell

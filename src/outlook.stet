@@ -8,11 +8,11 @@ import ./supply { Lot, Supply, supplied_by }
 
 // `waits_for` is the order of a component that holds up a build the longest. The days are Ints,
 // since waiting can take them past the end of the calendar.
-pub data Forecast { begin: Int, expected: Int, waits_for: OrderId? = none }
+pub data OrderForecast { begin: Int, expected: Int, waits_for: OrderId? = none }
 
 // How a week's demand for a part will be met. `on_time` is how many are there by the Monday, and
 // `completed_by` is none if the stock covers them all.
-pub data Promise {
+pub data DemandForecast {
   part: PartId,
   monday: Day,
   quantity: Positive,
@@ -21,7 +21,7 @@ pub data Promise {
 }
 
 // `ahead` is how many of the part go to the needs that are ahead of this one.
-fn Promise.new(part: PartId, need: Need, ahead: Int, supply: Supply) -> Promise {
+fn DemandForecast.new(part: PartId, need: Need, ahead: Int, supply: Supply) -> DemandForecast {
   claim result.part == part and result.monday == need.day and result.quantity == need.quantity
   claim every day: Int {
     result.units_by(day) <= min(need.quantity, max(supply.there_by(day) - ahead, 0))
@@ -29,7 +29,7 @@ fn Promise.new(part: PartId, need: Need, ahead: Int, supply: Supply) -> Promise 
 
   claim result.is_met_in_time() == (ahead + need.quantity <= supply.there_by(need.day))
 
-  Promise {
+  DemandForecast {
     part,
     monday: need.day,
     quantity: need.quantity,
@@ -38,25 +38,25 @@ fn Promise.new(part: PartId, need: Need, ahead: Int, supply: Supply) -> Promise 
   }
 }
 
-pub fn Promise.days_late(self) -> Int {
+pub fn DemandForecast.days_late(self) -> Int {
   lot = @completed_by else return 0
   max(lot.expected - @monday, 0)
 }
 
-pub fn Promise.is_late(self) -> Bool { @days_late() > 0 }
+pub fn DemandForecast.is_late(self) -> Bool { @days_late() > 0 }
 
 pub type Outlook {
   // These are in the order of `Schedule.orders`.
-  pub readonly orders: List<Forecast>,
+  pub readonly orders: List<OrderForecast>,
   // These are by week, and then in the catalog's order.
-  pub readonly demand: List<Promise> = [],
+  pub readonly demand: List<DemandForecast> = [],
 }
 
 // `bottom_up` has every part, each after the components of all its builds.
 pub fn Outlook.new(schedule: Schedule, bottom_up: [PartId]) -> Outlook {
   claim are_timed(result.orders, schedule.orders, schedule.today)
 
-  // All demand is listed, and nothing is promised twice.
+  // All demand is listed, and nothing is given out twice.
   claim every part in 0..schedule.parts.size {
     result.lists_demand(schedule, part) and result.can_be_kept(schedule, part)
   }
@@ -66,7 +66,7 @@ pub fn Outlook.new(schedule: Schedule, bottom_up: [PartId]) -> Outlook {
   if not checks_out(bottom_up, schedule) { panic("components come before their assemblies") }
   var outlook = Outlook {
     orders: schedule.orders.map(order => {
-      Forecast.new(order, earliest_begin(order, schedule.today), schedule.today)
+      OrderForecast.new(order, earliest_begin(order, schedule.today), schedule.today)
     }),
   }
 
@@ -88,19 +88,19 @@ pub fn Outlook.new(schedule: Schedule, bottom_up: [PartId]) -> Outlook {
     }
   }
 
-  outlook.demand.sort_by(promise => (promise.monday, promise.part))
+  outlook.demand.sort_by(forecast => (forecast.monday, forecast.part))
   outlook
 }
 
 // The demand for the weeks whose Mondays are from `first` up to, but not including, `end`.
-pub fn Outlook.demand_in(self, first: Int, end: Int) -> [Promise] {
-  later = @demand[@demand.partition_point(promise => promise.monday < first)..]
-  later[..later.partition_point(promise => promise.monday < end)]
+pub fn Outlook.demand_in(self, first: Int, end: Int) -> [DemandForecast] {
+  later = @demand[@demand.partition_point(forecast => forecast.monday < first)..]
+  later[..later.partition_point(forecast => forecast.monday < end)]
 }
 
 // The order that completes the demand, then the order that this one waits for longest, and so on.
-pub fn Outlook.to_chase(self, promise: Promise) -> List<OrderId> {
-  var chain = List<OrderId>(), next = promise.completed_by?.order
+pub fn Outlook.to_chase(self, forecast: DemandForecast) -> List<OrderId> {
+  var chain = List<OrderId>(), next = forecast.completed_by?.order
   while next is some(id) {
     chain.push(id)
     next = @orders[id].waits_for
@@ -156,9 +156,9 @@ fn earliest_begin(order: Order, today: Day) -> Day {
 // An order that begins late is expected that much after its day of arrival. One with a new day
 // never does, since it's confirmed and has no components to wait for, so it's expected on that very
 // day.
-fn Forecast.new(order: Order, begin: Int, today: Day) -> Forecast {
+fn OrderForecast.new(order: Order, begin: Int, today: Day) -> OrderForecast {
   delay = begin - order.start
-  Forecast { begin, expected: max(order.arrival + delay, today) }
+  OrderForecast { begin, expected: max(order.arrival + delay, today) }
 }
 
 // Each order's position in the order list.
@@ -214,7 +214,7 @@ fn Outlook.share_out(edit self, schedule: Schedule, rows: [Size], part: PartId) 
     }
 
     invariant every day: Int {
-      taken_by(day, queue[..at], @orders) + promised_by(day, part, @demand)
+      taken_by(day, queue[..at], @orders) + allotted_by(day, part, @demand)
         <= min(ahead, supply.there_by(day))
     }
 
@@ -227,7 +227,7 @@ fn Outlook.share_out(edit self, schedule: Schedule, rows: [Size], part: PartId) 
       :order(id) => if supply.completing(ahead + need.quantity) is some(lot) {
         @wait_for(lot, id, schedule)
       }
-      :demand => @demand.push(Promise.new(part, need, ahead, supply))
+      :demand => @demand.push(DemandForecast.new(part, need, ahead, supply))
     }
 
     prove every day: Int {
@@ -277,7 +277,7 @@ fn Outlook.wait_for(edit self, lot: Lot, build: OrderId, schedule: Schedule) {
     and forecast.waits_for is some(other)
     and schedule.orders[lot.order].part < schedule.orders[other].part
   if lot.expected > forecast.begin or wins_tie {
-    delayed = Forecast.new(schedule.orders[build], lot.expected, schedule.today)
-    @orders[build] = Forecast { ..delayed, waits_for: lot.order }
+    delayed = OrderForecast.new(schedule.orders[build], lot.expected, schedule.today)
+    @orders[build] = OrderForecast { ..delayed, waits_for: lot.order }
   }
 }

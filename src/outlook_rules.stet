@@ -4,7 +4,7 @@ part of outlook
 // An order doesn't begin before its day, nor a proposed one before today, and only a build waits
 // any longer. It takes as many days as lie between its day and its arrival, and isn't expected
 // before today.
-spec fn are_timed(forecasts: [Forecast], orders: [Order], today: Day) -> Bool {
+spec fn are_timed(forecasts: [OrderForecast], orders: [Order], today: Day) -> Bool {
   forecasts.size == orders.size and every id, order in orders {
     forecasts[id].begin >= order.start
       and (order.status is :confirmed(_, _) or forecasts[id].begin >= today)
@@ -17,12 +17,12 @@ spec fn are_timed(forecasts: [Forecast], orders: [Order], today: Day) -> Bool {
 spec fn Outlook.can_be_kept(self, schedule: Schedule, part: Int) -> Bool {
   plan = schedule.parts.get(part) else return false
   every day: Int {
-    taken_by(day, plan.needs, @orders) + promised_by(day, part, @demand)
+    taken_by(day, plan.needs, @orders) + allotted_by(day, part, @demand)
       <= plan.stock + expected_by(day, plan.orders, schedule.orders, @orders)
   }
 }
 
-spec fn expected_by(day: Int, ids: [OrderId], orders: [Order], forecasts: [Forecast]) -> Int {
+spec fn expected_by(day: Int, ids: [OrderId], orders: [Order], forecasts: [OrderForecast]) -> Int {
   ids.sum(id => if id < orders.size and id < forecasts.size and forecasts[id].expected <= day {
     orders[id].quantity
   } else {
@@ -31,7 +31,7 @@ spec fn expected_by(day: Int, ids: [OrderId], orders: [Order], forecasts: [Forec
 }
 
 // A build takes its components on the day that it begins.
-spec fn taken_by(day: Int, needs: [Need], forecasts: [Forecast]) -> Int {
+spec fn taken_by(day: Int, needs: [Need], forecasts: [OrderForecast]) -> Int {
   needs.sum(
     need => if need.source is :order(id) and id < forecasts.size and forecasts[id].begin <= day {
       need.quantity
@@ -41,12 +41,12 @@ spec fn taken_by(day: Int, needs: [Need], forecasts: [Forecast]) -> Int {
   )
 }
 
-spec fn promised_by(day: Int, part: Int, demand: [Promise]) -> Int {
-  demand.sum(promise => if promise.part == part { promise.units_by(day) } else { 0 })
+spec fn allotted_by(day: Int, part: Int, demand: [DemandForecast]) -> Int {
+  demand.sum(forecast => if forecast.part == part { forecast.units_by(day) } else { 0 })
 }
 
-// What's in stock is promised for any day at all.
-spec fn Promise.units_by(self, day: Int) -> Int {
+// What's in stock is there on any day at all.
+spec fn DemandForecast.units_by(self, day: Int) -> Int {
   lot = @completed_by else return @quantity
   if lot.expected <= day { @quantity } else if @monday <= day { @on_time } else { 0 }
 }
@@ -59,7 +59,7 @@ spec fn Outlook.lists_demand(self, schedule: Schedule, part: Int) -> Bool {
   }
 }
 
-spec fn listed_for(monday: Int, part: Int, demand: [Promise]) -> Int {
+spec fn listed_for(monday: Int, part: Int, demand: [DemandForecast]) -> Int {
   demand.sum(each => if each.part == part and each.monday == monday { each.quantity } else { 0 })
 }
 
@@ -69,15 +69,15 @@ spec fn wanted_for(monday: Int, needs: [Need]) -> Int {
 
 // Every order is expected on its day of arrival, and all demand is there by its Monday.
 pub spec fn Outlook.is_as_planned(self, schedule: Schedule) -> Bool {
-  are_punctual(@orders, schedule.orders) and every promise in @demand { promise.is_met_in_time() }
+  are_punctual(@orders, schedule.orders) and every forecast in @demand { forecast.is_met_in_time() }
 }
 
-spec fn are_punctual(forecasts: [Forecast], orders: [Order]) -> Bool {
+spec fn are_punctual(forecasts: [OrderForecast], orders: [Order]) -> Bool {
   forecasts.size == orders.size and every id, order in orders {
     forecasts[id].begin == order.start and forecasts[id].expected == order.arrival
   }
 }
 
-spec fn Promise.is_met_in_time(self) -> Bool {
+spec fn DemandForecast.is_met_in_time(self) -> Bool {
   @on_time == @quantity and if @completed_by is some(lot) { lot.expected <= @monday } else { true }
 }

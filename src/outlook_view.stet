@@ -1,7 +1,7 @@
 // Draws the outlook, which has a row for each week's demand, and what to chase for a late one.
 import extra/term_ui as ui
 import ./basics { day_text }
-import ./outlook { Promise }
+import ./outlook { DemandForecast }
 import ./styles
 import ./wording
 import ./workshop { Workshop }
@@ -35,10 +35,10 @@ pub fn show(workshop: Workshop, selected: Size) -> Size {
   })
 
   now_selected = ui.table_list("outlook", headings, demand.size, selected, (row, at) => {
-    promise = demand[row]
+    forecast = demand[row]
     column = Column.all[at]
-    style = if promise.is_late() { styles.warning } else { styles.plain }
-    ui.label(cell_text(workshop, promise, column), style: style, align: column.align)
+    style = if forecast.is_late() { styles.warning } else { styles.plain }
+    ui.label(cell_text(workshop, forecast, column), style: style, align: column.align)
   })
 
   // The list cuts a long name short, so the foot has all of it.
@@ -47,27 +47,27 @@ pub fn show(workshop: Workshop, selected: Size) -> Size {
   now_selected
 }
 
-fn cell_text(workshop: Workshop, promise: Promise, column: Column) -> Text {
+fn cell_text(workshop: Workshop, forecast: DemandForecast, column: Column) -> Text {
   match column {
-    :week => day_text(promise.monday)
-    :quantity => "{promise.quantity}"
-    :part => workshop.catalog.parts[promise.part].name
-    :on_time => "{promise.on_time}"
-    :ready => wording.ready(promise, day_text)
-    :days_late => "{promise.days_late()}"
+    :week => day_text(forecast.monday)
+    :quantity => "{forecast.quantity}"
+    :part => workshop.catalog.parts[forecast.part].name
+    :on_time => "{forecast.on_time}"
+    :ready => wording.ready(forecast, day_text)
+    :days_late => "{forecast.days_late()}"
   }
 }
 
-pub fn show_chase(workshop: Workshop, promise: Promise) {
+pub fn show_chase(workshop: Workshop, forecast: DemandForecast) {
   parts = workshop.catalog.parts
   ui.panel("What to chase", height: :fill, padding: (1, 0), () => {
     demand =
-      "{promise.quantity} {parts[promise.part].name} for the week of {day_text(promise.monday)}"
+      "{forecast.quantity} {parts[forecast.part].name} for the week of {day_text(forecast.monday)}"
 
     // The date can change while this is open.
-    if not promise.is_late() { return ui.text("{demand}: no longer late") }
-    ui.text("{demand}: {wording.days(promise.days_late())} late", style: styles.warning)
-    chain = workshop.outlook.to_chase(promise)
+    if not forecast.is_late() { return ui.text("{demand}: no longer late") }
+    ui.text("{demand}: {wording.days(forecast.days_late())} late", style: styles.warning)
+    chain = workshop.outlook.to_chase(forecast)
     ui.scroll_list("chase", chain.size, at => {
       order = workshop.schedule.orders[chain[at]]
       link = if at == 0 { "Completed by" } else { "which waits for" }

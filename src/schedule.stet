@@ -25,7 +25,7 @@ pub type Status = proposed(shortage: Positive) | confirmed(number: Positive, nee
 // - It *arrives* on that day, unless the supplier has given a new day. Then it's on the new day, or
 //   today once that has passed. Flags go by this.
 // - Proposals *count* a confirmed order from the day that `counts_from` gives.
-// - It's *expected* on the day in its `outlook.Forecast`, which allows for a late start.
+// - It's *expected* on the day in its `outlook.OrderForecast`, which allows for a late start.
 pub data Order {
   part: PartId,
   quantity: Positive,

@@ -1,6 +1,6 @@
 // How orders and demand are described, on the screen and in the exports alike.
 import ./basics { Day, day_text }
-import ./outlook { Promise }
+import ./outlook { DemandForecast }
 import ./schedule { Order, OrderId }
 import ./workshop { Workshop }
 
@@ -45,8 +45,8 @@ pub fn standing(workshop: Workshop, id: OrderId) -> Text {
 pub fn expected_day(day: Int) -> Text { day_text(Day.of(day) else return beyond_calendar) }
 
 // When all of the demand is ready. `format` writes a day that's in the calendar.
-pub fn ready(promise: Promise, format: fn(Day) -> Text) -> Text {
-  lot = promise.completed_by else return "in stock"
+pub fn ready(forecast: DemandForecast, format: fn(Day) -> Text) -> Text {
+  lot = forecast.completed_by else return "in stock"
   format(Day.of(lot.expected) else return beyond_calendar)
 }
 

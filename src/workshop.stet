@@ -24,7 +24,7 @@ pub type Workshop {
 pub fn Workshop.new(take catalog: Frozen<Catalog>, take book: Book, today: Day) -> Workshop {
   claim if succeeds and not result.schedule.value.orders.any(order => order.is_late) {
     result.outlook.value.is_as_planned(result.schedule.value)
-      and every promise in result.outlook.value.demand { not promise.is_late() }
+      and every forecast in result.outlook.value.demand { not forecast.is_late() }
   }
 
   // A purchase is expected on its new day, or today once that has passed.

@@ -23,7 +23,7 @@ spec fn is_unused_by(assembly: Int, needs: [Need], orders: [Order]) -> Bool {
 }
 
 // Only the builds behind these needs have changed, and none begins any sooner.
-spec fn only_delays(needs: [Need], before: [Forecast], after: [Forecast]) -> Bool {
+spec fn only_delays(needs: [Need], before: [OrderForecast], after: [OrderForecast]) -> Bool {
   after.size == before.size and every id, forecast in before {
     after[id].begin >= forecast.begin
       and (after[id] == forecast
@@ -31,22 +31,27 @@ spec fn only_delays(needs: [Need], before: [Forecast], after: [Forecast]) -> Boo
   }
 }
 
-spec fn adds_demand_for(part: Int, before: [Promise], after: [Promise]) -> Bool {
+spec fn adds_demand_for(part: Int, before: [DemandForecast], after: [DemandForecast]) -> Bool {
   every other: Int {
     other == part or every day: Int {
-      promised_by(day, other, after) == promised_by(day, other, before)
+      allotted_by(day, other, after) == allotted_by(day, other, before)
         and listed_for(day, other, after) == listed_for(day, other, before)
     }
   }
 }
 
-spec fn has_no_rows(part: Int, demand: [Promise]) -> Bool {
+spec fn has_no_rows(part: Int, demand: [DemandForecast]) -> Bool {
   every day: Int {
-    promised_by(day, part, demand) == 0 and listed_for(day, part, demand) == 0
+    allotted_by(day, part, demand) == 0 and listed_for(day, part, demand) == 0
   }
 }
 
-proof fn delays_take_less(day: Int, needs: [Need], before: [Forecast], after: [Forecast]) {
+proof fn delays_take_less(
+  day: Int,
+  needs: [Need],
+  before: [OrderForecast],
+  after: [OrderForecast],
+) {
   require after.size == before.size and every id, each in before { after[id].begin >= each.begin }
   claim taken_by(day, needs, after) <= taken_by(day, needs, before)
 
@@ -59,8 +64,8 @@ proof fn same_days_bring_the_same(
   day: Int,
   ids: [OrderId],
   orders: [Order],
-  before: [Forecast],
-  after: [Forecast],
+  before: [OrderForecast],
+  after: [OrderForecast],
 ) {
   require after.size == before.size
   require every id in ids { id < before.size and after[id] == before[id] }
@@ -107,7 +112,7 @@ proof fn expected_on_arrival(
   ids: [OrderId],
   own: [Order],
   orders: [Order],
-  forecasts: [Forecast],
+  forecasts: [OrderForecast],
 ) {
   require are_punctual(forecasts, orders), own.size == ids.size
   require every at, id in ids { id < orders.size and orders[id] == own[at] }
