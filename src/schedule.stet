@@ -329,8 +329,7 @@ pub fn Schedule.proposals_rely_on(self, catalog: Catalog, id: OrderId) -> Bool {
   others = plan.orders.filter(other => other != id).map(other => @orders[other])
   confirmed = others.filter(order => order.status is :confirmed(_, _))
   proposed = others.filter(order => order.status is :proposed(_))
-  movements = as_uses(plan.needs) + as_counted(confirmed, part.lead_days, @today)
-  netting.propose(plan.stock, part.batch, movements).map(each => (each.day, each.quantity))
+  proposals_for(part, plan, confirmed, @today).map(each => (each.day, each.quantity))
     != proposed.map(order => (Int(order.due), order.quantity))
 }
 
@@ -353,16 +352,19 @@ fn Schedule.plan_part(edit self, catalog: Catalog, id: PartId) {
 
   part = catalog.parts[id]
   stock = @parts[id].stock
-  uses = as_uses(@parts[id].needs)
-  movements = uses + as_counted(@orders_of(id), part.lead_days, @today)
+  waiting = @orders_of(id)
 
   // No total of this part's stock, needs or orders can exceed this, here or on the screen.
-  bound = movements.sum(each => i128(each.change.abs())) + i128(stock) + i128(part.batch)
+  bound = @parts[id].needs.sum(need => i128(need.quantity))
+    + waiting.sum(order => i128(order.quantity))
+    + i128(stock)
+    + i128(part.batch)
   if bound > Int.max_value() { fail too_many(part) }
 
-  proposals = netting.propose(stock, part.batch, movements)
-  needs_and_proposals =
-    uses + proposals.map(each => Movement { day: each.day, change: each.quantity })
+  proposals = proposals_for(part, @parts[id], waiting, @today)
+  spec movements = as_uses(@parts[id].needs) + as_counted(waiting, part.lead_days, @today)
+  needs_and_proposals = as_uses(@parts[id].needs)
+    + proposals.map(each => Movement { day: each.day, change: each.quantity })
   spec others = needs_and_proposals
   prove every day: Int {
     netting.moved_by(day, others)
@@ -397,6 +399,14 @@ fn Schedule.plan_part(edit self, catalog: Catalog, id: PartId) {
   proof noted_flags_are_right(@parts[id], confirmed, proposed, others, @today)
 
   @largest_total = max(@largest_total, stock + @orders_of(id).sum(order => Int(order.quantity)))
+}
+
+// What a part has to have proposed, if these are its confirmed orders.
+fn proposals_for(part: Part, plan: PartPlan, confirmed: [Order], today: Day) -> List<Proposal> {
+  proved require all_confirmed(confirmed)
+
+  movements = as_uses(plan.needs) + as_counted(confirmed, part.lead_days, today)
+  netting.propose(plan.stock, part.batch, movements)
 }
 
 fn as_uses(needs: [Need]) -> List<Movement> {
