@@ -3,12 +3,12 @@ import system { FakeDisk }
 import ./basics { date_of, day_text }
 import ./book { Demand }
 import ./catalog { PartId }
+import ./foot { Foot }
 import ./model { Item, Job, Model, Use, Wish, total_by }
 import ./origin
 import ./outlook_model { Answer, PlainOutlook }
 import ./samples { day, today }
 import ./stage { Stage }
-import ./wording
 
 with Fs, Disk, FileInfo, FileControl = FakeDisk.new()
 
@@ -467,7 +467,7 @@ fn expect_sound_advice(app: App, model: Model, plain: PlainOutlook) {
   for row, id in app.workshop.schedule.by_date {
     job = app.job(id)
     number = job.number else continue
-    standing = wording.standing(app.workshop, id)
+    standing = Foot.new(app.workshop, id).standing
     if standing.starts_with("Nothing needs it now") and not model.is_build(job) {
       canceled = app.supposing(book => book.cancel(number))
       expect canceled.proposals() == app.proposals()

@@ -53,7 +53,7 @@ fn demand_text(workshop: Workshop, demand: Demand) -> Text {
   "{demand.quantity} {name} for the week of {day_text(demand.week.day_number())}{note}"
 }
 
-pub fn order_text(workshop: Workshop, order: Order) -> Text {
+fn order_text(workshop: Workshop, order: Order) -> Text {
   part = workshop.catalog.parts[order.part]
   "{wording.action(order)} {order.quantity} {part.name} on {day_text(order.start)}"
 }

@@ -1,10 +1,11 @@
-// Draws the order list, and the trace of one order.
+// Draws the order list with its foot, and the trace of one order.
 import extra/term_ui as ui
 import extra/tui
 import ./app { App }
-import ./basics { Day, day_text }
+import ./basics { day_text }
 import ./explanation { Explanation }
-import ./schedule { Order, OrderId }
+import ./foot { Foot }
+import ./schedule { Order }
 import ./styles
 import ./wording
 import ./workshop { Workshop }
@@ -44,33 +45,16 @@ pub fn show(edit app: App) {
     },
   )
 
-  // The list cuts a long name short, so the foot has all of it.
-  id = schedule.by_date[app.selection.row]
-  selected = schedule.orders[id]
+  show_foot(Foot.new(app.workshop, schedule.by_date[app.selection.row]))
+}
+
+fn show_foot(foot: Foot) {
   ui.separator()
-  ui.text(app.workshop.catalog.parts[selected.part].name, style: styles.strong)
-  ui.label(wording.standing(app.workshop, id))
-  new_day = new_day_of(app.workshop, selected)
-  if new_day is some(day) { ui.label("Promised for {day_text(day)}.") }
-  if app.workshop.outlook.orders[id].expected > (new_day else selected.due) {
-    ui.text(expectation(app.workshop, id))
-  }
-
-  if selected.status is :confirmed(_, _) and not selected.is_build {
-    ui.label("Press n to enter a new day from the supplier.", style: styles.muted)
-  }
-}
-
-fn new_day_of(workshop: Workshop, order: Order) -> Day? {
-  :confirmed(number, _) = order.status else return none
-  workshop.book.order(number).new_day.map(date => date.day_number())
-}
-
-fn expectation(workshop: Workshop, id: OrderId) -> Text {
-  forecast = workshop.outlook.orders[id]
-  day = wording.expected_day(forecast.expected)
-  awaited = forecast.waits_for else return "Expected {day}."
-  "Expected {day}, waiting for {workshop.catalog.parts[workshop.schedule.orders[awaited].part].name}."
+  ui.text(foot.name, style: styles.strong)
+  ui.label(foot.standing)
+  if foot.promise is some(line) { ui.label(line) }
+  if foot.expectation is some(line) { ui.text(line) }
+  if foot.hint is some(line) { ui.label(line, style: styles.muted) }
 }
 
 fn cell_text(workshop: Workshop, order: Order, column: Column) -> Text {

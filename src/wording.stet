@@ -1,8 +1,7 @@
 // How orders and demand are described, on the screen and in the exports alike.
 import ./basics { Day, day_text }
 import ./outlook { DemandForecast }
-import ./schedule { Order, OrderId }
-import ./workshop { Workshop }
+import ./schedule { Order }
 
 const beyond_calendar = "after 9999"
 
@@ -15,31 +14,6 @@ pub fn status(order: Order) -> Text {
     :proposed(_) => "proposed"
     :confirmed(number, _) => "confirmed {number}"
   }
-}
-
-// Says in a sentence how the order stands.
-pub fn standing(workshop: Workshop, id: OrderId) -> Text {
-  order = workshop.schedule.orders[id]
-  today = workshop.today()
-  if order.status is :confirmed(_, needed_on) {
-    if order.due < today { return "Late: it was due {days(today - order.due)} ago." }
-    needed = needed_on else {
-      if workshop.counts_on(id) { return "The plan still counts on it." }
-      return "Nothing needs it now. It stays until you cancel it."
-    }
-
-    if needed < order.arrival {
-      return "Late: it arrives {days(order.arrival - needed)} after it's needed."
-    }
-
-    return "It's first needed on {day_text(needed)}."
-  }
-
-  if order.is_late {
-    return "Late: it had to be placed {days(today - order.start)} ago."
-  }
-
-  if order.start == today { "Place it today." } else { "Place it in {days(order.start - today)}." }
 }
 
 pub fn expected_day(day: Int) -> Text { day_text(Day.of(day) else return beyond_calendar) }
