@@ -38,12 +38,14 @@ pub data Order {
 } where @status is :confirmed(_, _) or @arrival == @due
 
 // The order list is sorted by this, so it still marks a spot once other rows have come or gone.
-pub data Place { start: Day, part: PartId, is_proposed: Bool }
+// Within a day it goes by part, with confirmed orders before a proposal. Those share one field,
+// since a third would slow the sort.
+pub data Place { start: Day, within_day: Int }
 
 pub Place is Ordered
 
 pub fn Order.place(self) -> Place {
-  Place { start: @start, part: @part, is_proposed: @status is :proposed(_) }
+  Place { start: @start, within_day: 2 * @part + if @status is :proposed(_) { 1 } else { 0 } }
 }
 
 // `needs` begins with the planner's own demand, if there is any.
