@@ -39,10 +39,10 @@ fn start_on(today: Str, expected: Str) -> HostProcess {
 }
 
 // Starts on a fresh copy of the example workshop.
-fn start_example() -> HostProcess {
+fn start_example(today: Str = "2027-01-06") -> HostProcess {
   write_file("shop/parts.csv", example_parts)
   write_file("shop/assemblies.csv", example_assemblies)
-  start_on("2027-01-06", "Spoke")
+  start_on(today, "Spoke")
 }
 
 test "q quits, and Ctrl-C isn't a success" with scenarios {
@@ -224,5 +224,25 @@ test "a new day outlasts a load and a kill, and once it has passed the order com
     program = start_on("2027-02-05", "Spoke")
     press(program, "\t", "Promised for 3 Feb 2027.")
     expect screen(program).contains("Expected 5 Feb 2027.")
+  })
+}
+
+test "the week's work in README.md goes as it says" with scenarios {
+  scenarios.run(main, autostart: false, () => {
+    var program = start_example("2027-01-08")
+    press(program, right + "6\r" + right + right + "22\r", "22!")
+    press(program, "\t\r", "Why buy 1000 Spoke on 4 Jan 2027, due 25 Jan 2027?")
+    expect screen(program).contains("1440 needed on 25 Jan 2027, less 900 available")
+    press(program, escape + "c", "Confirmed order 1 for 1000 Spoke, due 29 Jan 2027.")
+    press(program, down + "c", "Confirmed order 2 for 4 City bike, due 11 Jan 2027.")
+    program.type_text("q")
+    expect program.wait_for_exit(5s) == 0
+
+    program = start_on("2027-01-11", "Spoke")
+    press(program, "\tr", "Received order 2 for 4 City bike into stock.")
+    press(program, "\td", "Delivered 6 City bike from stock.")
+    press(program, "e", "Exported")
+    expect read_file("shop/outlook.csv") is some(text)
+      and text.ends_with("days_late\r\n2027-02-01,22,City bike,0,2027-02-05,4\r\n")
   })
 }

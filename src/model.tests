@@ -1,4 +1,5 @@
-// A slow, plain planner, written from the spec and NOTES.md. It calls none of the program's code.
+// A slow, plain planner, written from the spec, README.md and NOTES.md. It calls none of the
+// program's code.
 
 // `in_sheet` is the stock figure that the sheet had when the part was last loaded.
 pub data Item { stock: Int, in_sheet: Int, batch: Int, lead: Int }

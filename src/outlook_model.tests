@@ -1,4 +1,5 @@
-// A slow, plain outlook, written from the rules in NOTES.md. It calls none of the program's code.
+// A slow, plain outlook, written from the rules in README.md and NOTES.md. It calls none of the
+// program's code.
 import ./model { Job, Model, Wish }
 
 // `waits_for` is a row of the order list.
